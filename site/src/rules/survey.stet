@@ -1,0 +1,126 @@
+// One game: the pinches thrown so far, what the player called each fish, and the final guess.
+import ./pond { Pond }
+
+pub const largest_guess = 99
+pub type Guess = Int where 1 <= it <= largest_guess, "Enter a whole number from 1 to 99."
+
+// A name stands for one page of the notebook. It's the number of the sighting that began the page.
+pub type Name = Int
+
+// One fish at one pinch. `fish` is who it really was, and `name` is who the player took it for.
+pub data Sighting { pinch: Int, fish: Int, name: Name }
+
+// A fish that's at the surface now. It has no name until the player calls it.
+pub data Riser { fish: Int, name: Name? = none }
+
+pub type Stage = feeding | guessing | cleared(guess: Guess)
+
+// `sightings` has the feedings that are over, and `risers` has the one that's going on.
+pub type Survey {
+  pub readonly pond: Pond,
+  pub readonly stage: Stage = :feeding,
+  pub readonly pinches_thrown: Size = 0,
+  pub readonly sightings: List<Sighting> = [],
+  pub readonly risers: List<Riser> = [],
+}
+  claim @pinches_thrown <= @pond.feedings.size
+  claim @stage == :feeding or (@pinches_thrown == @pond.feedings.size and @risers.is_empty())
+  // The fish at the surface are the ones that the pond sent up for the latest pinch.
+  claim @risers.is_empty()
+    or (@pinches_thrown > 0 and are_up(@risers, @pond.feedings[@pinches_thrown - 1]))
+  // Two fish that are up together can't be the same one, so they never share a name.
+  claim every i, a in @risers {
+    every j, b in @risers { i == j or a.name is none or a.name != b.name }
+  }
+
+spec fn are_up(risers: [Riser], feeding: [Int]) -> Bool {
+  risers.size == feeding.size and (every slot, riser in risers { riser.fish == feeding[slot] })
+}
+
+pub fn Survey.new(take pond: Pond) -> Survey { Survey { pond } }
+
+pub fn Survey.pinches_left(self) -> Int { @pond.feedings.size - @pinches_thrown }
+
+// The name that the riser in this slot gets if the player calls it new.
+pub fn Survey.new_name(self, slot: Int) -> Name { @sightings.size + slot }
+
+// The sighting that began each page of the notebook.
+pub fn Survey.pages(self) -> List<Sighting> {
+  var pages = List<Sighting>()
+  for number, sighting in @sightings {
+    if sighting.name == number { pages.push(sighting) }
+  }
+
+  pages
+}
+
+pub fn Survey.first_uncalled(self) -> Int? { @risers.find_where(riser => riser.name is none) }
+
+pub fn Survey.can_move_on(self) -> Bool { @stage == :feeding and @first_uncalled() is none }
+
+// Says who the riser in this slot is, which has to be a new fish or one from the notebook. If
+// another riser had been given that name, it goes back to being uncalled.
+pub fn Survey.call(edit self, slot: Int, name: Name) -> ignorable Bool {
+  claim identical(self, Survey { ..old self, risers: @risers })
+  claim if result { @risers[slot].name == name } else { identical(self, old self) }
+  claim every other, riser in old @risers {
+    other == slot or riser.name == name or @risers[other] == riser
+  }
+
+  if not (0 <= slot < @risers.size) { return false }
+  if name != @new_name(slot) and not @pages().any(page => page.name == name) { return false }
+  if @risers.find_where(riser => riser.name == name) is some(holder) { @risers[holder].name = none }
+  @risers[slot].name = name
+  true
+}
+
+// Writes down the fish that are up and throws the next pinch, or after the last one asks for the
+// guess. It does nothing until every riser has been called.
+pub fn Survey.move_on(edit self) -> ignorable Bool {
+  claim identical(@pond, old @pond)
+  claim result
+    == (old @stage == :feeding and (every riser in old @risers { riser.name is not none }))
+  claim result or identical(self, old self)
+
+  // The record grows by exactly the fish that were up, under the names that they were given.
+  claim if result { @sightings.size == old @sightings.size + old @risers.size }
+  claim every number, sighting in old @sightings { @sightings[number] == sighting }
+  claim every slot, riser in old @risers {
+    if result {
+      records(@sightings[old @sightings.size + slot], riser, old @pinches_thrown - 1)
+    }
+  }
+
+  if not @can_move_on() { return false }
+  @sightings.append(@risers.map(riser => written_down(riser, @pinches_thrown - 1)))
+  if @pond.feedings.get(@pinches_thrown) is some(feeding) {
+    @risers = feeding.map(fish => Riser { fish })
+    @pinches_thrown += 1
+  } else {
+    @risers = []
+    @stage = :guessing
+  }
+
+  true
+}
+
+fn written_down(riser: Riser, pinch: Int) -> Sighting {
+  Sighting { pinch, fish: riser.fish, name: riser.name else panic("every riser has been called") }
+}
+
+spec fn records(sighting: Sighting, riser: Riser, pinch: Int) -> Bool {
+  sighting.pinch == pinch and sighting.fish == riser.fish and riser.name == sighting.name
+}
+
+// Takes the player's one guess, and clears the water.
+pub fn Survey.clear(edit self, guess: Guess) -> ignorable Bool {
+  claim result == (old @stage == :guessing)
+  claim identical(self, Survey {
+    ..old self,
+    stage: if result { :cleared(guess) } else { old @stage },
+  })
+
+  if @stage != :guessing { return false }
+  @stage = :cleared(guess)
+  true
+}
