@@ -75,7 +75,7 @@ fn tail_fin(tail: Tail) -> Fin {
       0.0,
       0.62,
       21,
-      across => 77.0 - 17.0 * across * across + 3.5 * (across * 5.0 * pi).cos(),
+      across => 76.0 - 12.0 * across * across - 3.0 * (across * 5.0 * pi).cos(),
     )
   }
 }
@@ -89,7 +89,7 @@ fn side_fin(markings: Markings, side: F64, flutter: F64) -> Fin {
 
   fin(
     root,
-    side * (0.98 - flutter),
+    side * (0.85 - flutter),
     spread,
     9,
     across => length * (0.96 - 0.26 * across * across + 0.13 * across * side),
@@ -131,7 +131,7 @@ fn spots(markings: Markings) -> List<Spot> {
       Vector { x: 16.5, y: flank * 0.72 },
       grain + 4.0,
     ),
-    spot(markings.rump, Vector { x: 81.0 }, Vector { x: 11.5, y: 22.0 }, grain + 6.0),
+    spot(markings.rump, Vector { x: 80.0 }, Vector { x: 13.0, y: flank * 0.62 }, grain + 6.0),
   ].filter(found => found.patch != :bare)
 }
 

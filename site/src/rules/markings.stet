@@ -61,9 +61,9 @@ pub fn differences(a: Markings, b: Markings) -> List<Feature> {
 }
 
 // Such as "orange coat, white head, forked tail". It leaves out the parts that have no patch.
-pub fn Markings.description(self) -> Text {
+pub fn Markings.description(self, with_coat: Bool = true) -> Text {
   Feature.all
-    .filter(feature => @look(feature) != Patch.bare.name)
+    .filter(feature => @look(feature) != Patch.bare.name and (with_coat or feature != :coat))
     .map(feature => "{@look(feature)} {feature.label}")
     .join(", ")
 }

@@ -1,0 +1,26 @@
+import browser
+import math { pi }
+import ../art/fish { paint_fish, pencil, true_colors }
+import ../art/pose { Pose }
+import ../art/vector { Vector }
+import ../rules/markings { Markings }
+
+// A fish held still, with its head at the top.
+pub view Portrait(markings: Markings, in_pencil: Bool = false) {
+  <canvas
+    class="portrait"
+    class.pencil={in_pencil}
+    key={(markings.description(), in_pencil)}
+    width="270"
+    height="360"
+    role="img"
+    aria-label={markings.description(with_coat: not in_pencil)}
+    on.mount={paint_portrait(element, markings, in_pencil)}
+  ></canvas>
+}
+
+fn paint_portrait(canvas: HTMLCanvasElement, markings: Markings, in_pencil: Bool) {
+  pen = canvas.get_context("2d") else return
+  pose = Pose { at: Vector { x: 135.0, y: 108.0 }, heading: -pi / 2.0, size: 1.9, effort: 0.3 }
+  paint_fish(pen, markings, pose, if in_pencil { pencil() } else { true_colors(markings) })
+}
