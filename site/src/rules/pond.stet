@@ -75,8 +75,11 @@ fn stock(site: Site, population: Size, edit rng: Rng) -> List<Markings> {
   fish
 }
 
+// The first few fish are unrelated, or one family would take over the pond.
+const founders = 4
+
 fn breed(site: Site, stocked: [Markings], edit rng: Rng) -> Markings {
-  if not rng.chance(site.lookalikes) { return random_markings(edit rng) }
+  if stocked.size < founders or not rng.chance(site.lookalikes) { return random_markings(edit rng) }
   parent = rng.choice(stocked) else return random_markings(edit rng)
   var child = copy parent
   while differences(parent, child).size < site.least_difference {
