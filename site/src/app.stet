@@ -1,10 +1,11 @@
-import ./rules/pond { Pond }
-import ./views/portrait { Portrait }
+import ./views/pool { Pool }
 
 view Page() {
-  <main>
-    for number, fish in Pond(:mill, 1).fish key number {
-      <Portrait markings={fish} in_pencil={number % 4 == 3}/>
-    }
+  <main class="game light">
+    <div class="pool">
+      <Pool/>
+      <header><h1>"How Many Goldfish"</h1></header>
+    </div>
+    <div class="notebook"></div>
   </main>
 }

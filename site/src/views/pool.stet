@@ -1,0 +1,59 @@
+// The pond itself: a canvas for the bed, under one for everything that moves.
+import browser
+import ../art/brush { Pen }
+import ../art/lilies { paint_lilies }
+import ../art/vector { Vector }
+import ../art/water { paint_bed, paint_shimmer, paint_water }
+
+// The shorter side of the pond is this many units long, whatever its size on the screen.
+const short_side = 560.0
+
+pub view Pool() {
+  <canvas
+    class="bed"
+    width="1400"
+    height="1100"
+    aria-hidden="true"
+    on.mount={lay_bed(element)}
+  ></canvas>
+  <canvas
+    id="pond"
+    role="img"
+    aria-label="A pond of green water"
+    on.mount={await animate(element)}
+  ></canvas>
+}
+
+fn lay_bed(canvas: HTMLCanvasElement) {
+  pen = canvas.get_context("2d") else return
+  paint_bed(pen, F64(canvas.width), F64(canvas.height))
+}
+
+fn animate(canvas: HTMLCanvasElement) {
+  pen = canvas.get_context("2d") else return
+  loop {
+    clock = await Window.next_frame() / 1000.0
+    extent = fit(canvas, pen) else continue
+    paint_water(pen, extent, clock, 0.0)
+    paint_shimmer(pen, extent, clock)
+    paint_lilies(pen, extent, clock, 0.0)
+  }
+}
+
+// Wipes the canvas, sizes it to its box, and puts the origin in its middle. It returns the distance
+// from there to the edges, or none if the canvas has no room.
+fn fit(canvas: HTMLCanvasElement, pen: Pen) -> Vector? {
+  sharpness = min(window.device_pixel_ratio, 2.0)
+  width = (F64(canvas.client_width) * sharpness).to_int_clamped()
+  height = (F64(canvas.client_height) * sharpness).to_int_clamped()
+  if width == 0 or height == 0 { return none }
+  if canvas.width != width { canvas.width = width }
+  if canvas.height != height { canvas.height = height }
+
+  middle = Vector { x: F64(width), y: F64(height) } / 2.0
+  scale = F64(min(width, height)) / short_side
+  pen.reset_transform()
+  pen.clear_rect(0, 0, width, height)
+  pen.set_transform(scale, 0, 0, scale, middle.x, middle.y)
+  middle / scale
+}
