@@ -1,9 +1,12 @@
 // The pond itself: a canvas for the bed, under one for everything that moves.
 import browser
 import ../art/brush { Pen }
+import ../art/feeding { paint_feeding }
 import ../art/lilies { paint_lilies }
+import ../art/scene { Scene }
 import ../art/vector { Vector }
 import ../art/water { paint_bed, paint_shimmer, paint_water }
+import ../game
 
 // The shorter side of the pond is this many units long, whatever its size on the screen.
 const short_side = 560.0
@@ -20,6 +23,7 @@ pub view Pool() {
     id="pond"
     role="img"
     aria-label="A pond of green water"
+    on.click={touch(event)}
     on.mount={await animate(element)}
   ></canvas>
 }
@@ -29,15 +33,35 @@ fn lay_bed(canvas: HTMLCanvasElement) {
   paint_bed(pen, F64(canvas.width), F64(canvas.height))
 }
 
+fn touch(event: PointerEvent) {
+  offset = Vector { x: event.x - event.width / 2.0, y: event.y - event.height / 2.0 }
+  game.move_on(spot: offset * (short_side / min(event.width, event.height)))
+}
+
 fn animate(canvas: HTMLCanvasElement) {
   pen = canvas.get_context("2d") else return
+  var last_frame = await Window.next_frame()
   loop {
-    clock = await Window.next_frame() / 1000.0
+    now = await Window.next_frame()
+
+    // A hidden tab gets no frames, so a long gap counts as a short one.
+    seconds = min(now - last_frame, 500.0) / 1000.0
+    last_frame = now
     extent = fit(canvas, pen) else continue
-    paint_water(pen, extent, clock, 0.0)
-    paint_shimmer(pen, extent, clock)
-    paint_lilies(pen, extent, clock, 0.0)
+    game.advance_scene(seconds, extent, Window.matches_media("(prefers-reduced-motion: reduce)"))
+    paint(pen, game.scene)
   }
+}
+
+fn paint(pen: Pen, scene: Scene) {
+  Scene { clock, extent, .. } = scene
+  paint_water(pen, extent, clock, 0.0)
+  for rise in scene.rises {
+    paint_feeding(pen, rise, game.survey.pond.fish, clock, extent)
+  }
+
+  paint_shimmer(pen, extent, clock)
+  paint_lilies(pen, extent, clock, 0.0)
 }
 
 // Wipes the canvas, sizes it to its box, and puts the origin in its middle. It returns the distance

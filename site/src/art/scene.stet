@@ -1,0 +1,35 @@
+// Everything that's moving in the pond. The game never waits for it, so nothing here can change a
+// result.
+import ./rise { Rise, seconds_to_dive }
+import ./vector { Vector }
+
+// `extent` is the distance from the pond's middle to its edges. A still scene is for someone who
+// has asked for less motion: its clock is stopped, and each change is shown as already over.
+pub data Scene {
+  clock: F64 = 0.0,
+  extent: Vector = Vector { x: 280.0, y: 280.0 },
+  is_still: Bool = false,
+  rises: List<Rise> = [],
+}
+
+pub fn Scene.advance(edit self, seconds: F64) {
+  if not @is_still { @clock += seconds }
+  now = @clock
+  @rises.retain(rise => now - (rise.ended else now) < seconds_to_dive)
+}
+
+// The feeding whose fish haven't been sent down yet.
+pub fn Scene.current_rise(self) -> Rise? { @rises.last_where(rise => rise.ended is none) }
+
+pub fn Scene.raise(edit self, pinch: Int, take fish: List<Int>, thrown: Vector) {
+  @rises.push(Rise { pinch, fish, thrown, began: @start_of_change() })
+}
+
+pub fn Scene.send_down(edit self) {
+  start = @start_of_change()
+  for edit rise in @rises { rise.ended = rise.ended else start }
+}
+
+fn Scene.start_of_change(self) -> F64 {
+  if @is_still { @clock - 20.0 } else { @clock }
+}

@@ -1,0 +1,34 @@
+// The state of the page, and the moves that change it.
+import router
+import ./art/scene { Scene }
+import ./art/vector { Vector }
+import ./rules/pond { Pond, PondNumber, Site, ponds_at_a_site }
+import ./rules/survey { Survey }
+
+pub var survey = Survey(pond_in_address())
+pub var scene = Scene {}
+
+// A link names a pond by its site and number. Whatever it leaves out or garbles is chosen for it.
+fn pond_in_address() -> Pond {
+  site = Site.from_name(router.query("site") else "") else :courtyard
+  Pond(site, number_in_address() else random_number())
+}
+
+fn number_in_address() -> PondNumber? { PondNumber.of(try (try router.query("pond")).to_int()) }
+
+fn random_number() -> PondNumber { 1 + Random.below(ponds_at_a_site) }
+
+// Ends the feeding, and throws the next pinch at this spot if there's one left.
+pub fn move_on(spot: Vector = Vector {}) {
+  if not @survey.move_on() { return }
+  @scene.send_down()
+  if @survey.stage == :feeding {
+    @scene.raise(@survey.pinches_thrown, @survey.risers.map(riser => riser.fish), spot)
+  }
+}
+
+pub fn advance_scene(seconds: F64, extent: Vector, is_still: Bool) {
+  @scene.extent = extent
+  @scene.is_still = is_still
+  @scene.advance(seconds)
+}
