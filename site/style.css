@@ -4,6 +4,7 @@
 
 :root {
   --font-heading: "Iowan Old Style", "Palatino Linotype", Palatino, Charter, Georgia, serif;
+  --font-size: 15px;
   --radius: 10px;
   --paper: #faf4e4;
   --paper-shade: #efe6cf;
@@ -13,6 +14,7 @@
   --water: #35684f;
   --deep-water: #143628;
   --gold: #ffd166;
+  --margin: 1.5rem;
 }
 
 body { background: var(--deep-water) }
@@ -47,6 +49,75 @@ body { background: var(--deep-water) }
   color: var(--ink);
   box-shadow: 0 0 2rem #04140e99;
 }
+
+.notebook > * { padding: var(--margin) }
+.notebook :is(h2, h3) { font-family: var(--font-heading) }
+.notebook h2 { font-size: 1.5rem; font-weight: 600; line-height: 1.15 }
+.notebook footer { display: flex; gap: 0.6rem; padding-block: 0.8rem; border-top: 1px solid var(--rule) }
+.notebook footer button { height: 2.9rem; font-size: 1rem }
+.notebook footer button:last-child { flex: 1 }
+
+/* The part of the notebook that scrolls. */
+.leaves { position: relative; flex: 1; min-height: 0; overflow-y: auto }
+
+.welcome { display: grid; gap: 1.1rem; align-content: safe center }
+.welcome h2 { font-size: 2rem }
+.welcome ol { display: grid; gap: 0.5rem; padding-left: 1.3rem }
+.welcome li::marker { color: var(--primary-text); font-weight: 700 }
+
+/* Calling the fish */
+.notebook .calls { display: grid; gap: 0.8rem; padding-bottom: 0.2rem }
+.progress { display: flex; align-items: center; justify-content: space-between; gap: 1rem }
+.flakes { display: flex; gap: 0.3rem }
+.flakes i { width: 0.55rem; height: 0.55rem; border-radius: 2px 5px; background: var(--rule); rotate: 20deg }
+.flakes .thrown { background: var(--primary) }
+.prompt { display: flex; align-items: center; justify-content: space-between; gap: 0.8rem }
+.prompt p { font-weight: 600; line-height: 1.25 }
+.prompt button { flex: none; height: 2.6rem }
+.hint { margin-top: 0.8rem; color: var(--faint-ink); font-style: italic }
+
+.risers { display: grid; grid-template-columns: repeat(3, minmax(0, 1fr)); gap: 0.5rem }
+
+.riser {
+  position: relative;
+  display: flex;
+  align-items: center;
+  justify-content: start;
+  gap: 0.5rem;
+  height: 3.1rem;
+  padding: 0 0.55rem;
+  border: 2px solid var(--rule);
+  border-radius: var(--radius);
+  font-weight: 600;
+  line-height: 1.15;
+  text-align: start;
+}
+
+.riser small { display: block; color: var(--faint-ink); font-size: 0.75rem; font-weight: 400 }
+.riser[aria-pressed="true"] { border-color: var(--ink); background: #fffdf6 }
+.riser[aria-pressed="true"] .letter { background: var(--gold); color: var(--ink) }
+
+.letter {
+  display: grid;
+  flex: none;
+  place-items: center;
+  width: 1.7rem;
+  height: 1.7rem;
+  border-radius: 50%;
+  background: var(--deep-water);
+  color: #fffbe9;
+  font-weight: 700;
+}
+
+.calls + .leaves { padding-top: 0.6rem }
+.pages { display: grid; grid-template-columns: repeat(auto-fill, minmax(5.6rem, 1fr)); gap: 0.6rem }
+.page { position: relative; display: grid; grid-template-columns: minmax(0, 1fr); gap: 0.15rem; align-content: start; text-align: center }
+.page b { font-family: var(--font-heading); font-size: 1rem }
+.page .letter { position: absolute; inset: -0.35rem -0.35rem auto auto; border: 2px solid var(--paper) }
+.page.fresh { animation: appear 0.35s }
+button.page:hover .portrait { outline: 3px solid var(--gold) }
+
+@keyframes appear { from { opacity: 0; translate: 0 0.5rem } }
 
 .portrait { display: block; width: 100%; border-radius: 8px; background: radial-gradient(#4b8566, var(--water)) }
 .portrait.pencil { background: var(--paper-shade) }

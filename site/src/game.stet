@@ -2,11 +2,17 @@
 import router
 import ./art/scene { Scene }
 import ./art/vector { Vector }
+import ./names { pet_name }
 import ./rules/pond { Pond, PondNumber, Site, ponds_at_a_site }
-import ./rules/survey { Survey }
+import ./rules/survey { Name, Survey }
 
 pub var survey = Survey(pond_in_address())
 pub var scene = Scene {}
+
+// The slot of the riser that the next call is about.
+pub var selected = 0
+
+pub fn name_text(name: Name) -> Text { pet_name(@survey.pond, name) }
 
 // A link names a pond by its site and number. Whatever it leaves out or garbles is chosen for it.
 fn pond_in_address() -> Pond {
@@ -21,10 +27,26 @@ fn random_number() -> PondNumber { 1 + Random.below(ponds_at_a_site) }
 // Ends the feeding, and throws the next pinch at this spot if there's one left.
 pub fn move_on(spot: Vector = Vector {}) {
   if not @survey.move_on() { return }
+  @selected = 0
   @scene.send_down()
   if @survey.stage == :feeding {
     @scene.raise(@survey.pinches_thrown, @survey.risers.map(riser => riser.fish), spot)
   }
+}
+
+pub fn select(slot: Int) {
+  if 0 <= slot < @survey.risers.size { @selected = slot }
+}
+
+pub fn call(name: Name) {
+  if @survey.call(@selected, name) { @selected = @survey.first_uncalled() else @selected }
+}
+
+pub fn call_new() { call(@survey.new_name(@selected)) }
+
+// A touch near the feeding picks out a fish, and one on open water throws the next pinch.
+pub fn touch_water(spot: Vector) {
+  if @scene.slot_near(spot) is some(slot) { select(slot) } else { move_on(spot: spot) }
 }
 
 pub fn advance_scene(seconds: F64, extent: Vector, is_still: Bool) {

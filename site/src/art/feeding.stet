@@ -2,7 +2,7 @@
 import browser
 import math { tau }
 import ../rules/markings { Markings }
-import ./brush { Pen, fill, stroke, trace_circle }
+import ./brush { Pen, fill, glow, stroke, trace_circle }
 import ./color { rgb }
 import ./easing { ease, ease_out }
 import ./fish { paint_fish, paint_shadow, true_colors }
@@ -31,6 +31,11 @@ pub fn paint_feeding(pen: Pen, rise: Rise, fish: [Markings], clock: F64, extent:
   }
 
   paint_flakes(pen, rise, clock, extent)
+}
+
+// A patch of sunlight, to go under the fish that the player is being asked about.
+pub fn paint_spotlight(pen: Pen, swimmer: Swimmer) {
+  glow(pen, swimmer.middle(), 150.0, rgb(0xe6f7b0), 0.5 * (1.0 - swimmer.depth))
 }
 
 fn paint_swimmer(pen: Pen, markings: Markings, swimmer: Swimmer) {

@@ -19,6 +19,9 @@ pub data Rise { pinch: Int, fish: List<Int>, thrown: Vector, began: F64, ended: 
 // `depth` runs from 0 at the surface to 1, where a fish can't be seen.
 pub data Swimmer { pose: Pose, depth: F64, tag_at: Vector }
 
+// Halfway from the nose to the tip of the tail.
+pub fn Swimmer.middle(self) -> Vector { @pose.at - polar(@pose.heading, 35.0) }
+
 // The flakes drift out to open water, where the fish have room and no lily covers them.
 pub fn Rise.center(self, extent: Vector) -> Vector {
   room = Vector { x: max(extent.x - reach, 1.0), y: max(extent.y - reach, 1.0) }
@@ -58,7 +61,6 @@ pub fn Rise.slot_near(self, point: Vector, clock: F64, extent: Vector) -> Int? {
   if (point - @center(extent)).length() > reach { return none }
   List.filled_by(@fish.size, slot => slot).min_by(slot => {
     swimmer = @swimmer(slot, clock, extent)
-    middle = swimmer.pose.at - polar(swimmer.pose.heading, 35.0)
-    min((point - middle).length(), (point - swimmer.tag_at).length())
+    min((point - swimmer.middle()).length(), (point - swimmer.tag_at).length())
   })
 }

@@ -21,6 +21,10 @@ pub fn Scene.advance(edit self, seconds: F64) {
 // The feeding whose fish haven't been sent down yet.
 pub fn Scene.current_rise(self) -> Rise? { @rises.last_where(rise => rise.ended is none) }
 
+pub fn Scene.slot_near(self, point: Vector) -> Int? {
+  (try @current_rise()).slot_near(point, @clock, @extent)
+}
+
 pub fn Scene.raise(edit self, pinch: Int, take fish: List<Int>, thrown: Vector) {
   @rises.push(Rise { pinch, fish, thrown, began: @start_of_change() })
 }

@@ -1,0 +1,22 @@
+// The words that stand for fish: a letter while one is at the surface, and a name in the notebook.
+import ./rules/pond { Pond }
+import ./rules/survey { Name }
+
+// None of these hints at a color. There's a prime number of them, so any stride visits them all.
+const pet_names: List<Text> = [
+  "Pip", "Mabel", "Otto", "Biscuit", "Juno", "Wanda", "Fig", "Noodle", "Clem", "Dot", "Hugo",
+  "Miso", "Tilly", "Gus", "Bubbles", "Edna", "Kipper", "Lulu", "Basil", "Nemo", "Queenie", "Rex",
+  "Suki", "Toast", "Una", "Vince", "Waffle", "Yoyo", "Ziggy", "Agnes", "Boris", "Cleo", "Dash",
+  "Elvis", "Finn", "Greta", "Hattie", "Ivan", "Jelly", "Koko", "Moby",
+]
+
+pub fn pet_name(pond: Pond, name: Name) -> Text {
+  stride = 1 + pond.number % (pet_names.size - 1)
+  pet_names[(pond.number + name * stride) % pet_names.size]
+}
+
+pub table letter(slot: Int) -> Str {
+  0    => "A"
+  1    => "B"
+  else => "C"
+}

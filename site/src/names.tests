@@ -1,0 +1,10 @@
+import ./rules/pond { PondNumber, Site }
+
+test "no two pages share a name, even if every sighting is called new" (
+  site: Site,
+  number: PondNumber,
+) {
+  pond = Pond(site, number)
+  most_pages = 3 * site.pinches
+  expect Set.of(List.filled_by(most_pages, name => pet_name(pond, name))).size == most_pages
+}

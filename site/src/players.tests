@@ -1,0 +1,39 @@
+// Helpers for the page tests, which play as a person would.
+import test_tabs { BrowserTab, css, open_blank_tab }
+
+// The pond is painted in every frame, so the tests have few of them.
+pub fn open_pond(address: Str) -> BrowserTab {
+  tab = open_blank_tab()
+  tab.set_frame_rate(2)
+  tab.visit(address)
+  tab
+}
+
+pub fn page_of(name: Str) -> Text { css(".page.known", showing: name) }
+
+// Each call is "new", or the name of a page in the notebook.
+pub fn call_all(tab: BrowserTab, names: [Str]) {
+  for name in names {
+    tab.click(if name == "new" { "New fish" } else { page_of(name) })
+  }
+}
+
+// Eight fish live here, and two of them never rise. Recognizing everyone gives these calls:
+//
+//   1. Biscuit, Noodle and Miso, all new
+//   2. Noodle, Biscuit, Miso
+//   3. Yoyo (new), Miso, Greta (new)
+//   4. Miso, Noodle
+//   5. Yoyo, Miso, Bubbles (new)
+pub const known_pond = "/?site=courtyard&pond=3"
+
+pub fn at_second_pinch() -> BrowserTab {
+  tab = open_pond(known_pond)
+  tab.click("Throw the first pinch")
+  call_all(tab, ["new", "new", "new"])
+  tab.click("Throw the next pinch")
+  tab
+}
+
+// What the player has called each fish at the surface.
+pub fn calls(tab: BrowserTab) -> List<Text> { tab.texts(css(".riser .called")) }

@@ -1,0 +1,94 @@
+// The notebook, where the player says who each fish at the surface is.
+import icons { Icon }
+import ../game
+import ../names { letter }
+import ../rules/survey { Name, Riser }
+import ./portrait { Portrait }
+
+pub view Notebook() {
+  live pinches = game.survey.pond.feedings.size
+
+  <header class="calls">
+    <div class="progress">
+      <h2>"Pinch {game.survey.pinches_thrown} of {@pinches}"</h2>
+      <div class="flakes" aria-hidden="true">
+        for pinch in 0..@pinches { <i class.thrown={pinch < game.survey.pinches_thrown}></i> }
+      </div>
+    </div>
+    <div class="risers" role="group" aria-label="Fish at the surface">
+      for slot, riser in game.survey.risers key slot { <RiserButton slot={slot} riser={riser}/> }
+    </div>
+    <div class="prompt">
+      <p role="status">{prompt()}</p>
+      <button class.primary={not game.survey.can_move_on()} on.click={game.call_new()}>
+        <Icon name={icons.plus}/>
+        "New fish"
+      </button>
+    </div>
+  </header>
+  <div class="leaves">
+    <Pages/>
+    if game.survey.sightings.is_empty() {
+      <p class="hint">
+        "Each new fish gets a name and a page here, so that you can look for it later."
+      </p>
+    }
+  </div>
+  <footer>
+    <button
+      class.primary={game.survey.can_move_on()}
+      disabled={not game.survey.can_move_on()}
+      on.click={game.move_on()}
+    >
+      if game.survey.pinches_left() > 0 { "Throw the next pinch" } else { "Make your estimate" }
+    </button>
+  </footer>
+}
+
+fn prompt() -> Text {
+  if game.survey.can_move_on() { return "All called. Pick a letter to change your mind." }
+  fish = "fish {letter(game.selected)}"
+  if game.survey.sightings.is_empty() { return "Your notebook is empty, so {fish} must be new." }
+  "Is {fish} new, or one of those below?"
+}
+
+view RiserButton(slot: Int, riser: Riser) {
+  <button class="plain riser" aria-pressed={slot == game.selected} on.click={game.select(slot)}>
+    <b class="letter">{letter(slot)}</b>
+    if riser.name is some(name) {
+      <span class="called">
+        {game.name_text(name)}
+        <small>
+          if name == game.survey.new_name(slot) { "new" } else { "returning" }
+        </small>
+      </span>
+    } else {
+      <span class="called muted">"Who?"</span>
+    }
+    <span class="sr-only">{game.survey.pond.fish[riser.fish].description()}</span>
+  </button>
+}
+
+view Pages() {
+  <div class="pages">
+    for page in game.survey.pages() key page.name {
+      // The second click of a double click would give the same name to the next fish.
+      <button class="plain page known" on.click={if event.click_count < 2 { game.call(page.name) }}>
+        <Sketch fish={page.fish} name={page.name}/>
+      </button>
+    }
+    for slot, riser in game.survey.risers key slot {
+      if riser.name == game.survey.new_name(slot) {
+        <div class="page fresh"><Sketch fish={riser.fish} name={game.survey.new_name(slot)}/></div>
+      }
+    }
+  </div>
+}
+
+view Sketch(fish: Int, name: Name) {
+  <Portrait markings={game.survey.pond.fish[fish]} in_pencil={game.survey.pond.site == :mill}/>
+  <b>{game.name_text(name)}</b>
+  if game.survey.risers.find_where(riser => riser.name == name) is some(slot) {
+    <span class="letter">{letter(slot)}</span>
+  }
+}

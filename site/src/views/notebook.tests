@@ -1,0 +1,75 @@
+import test_tabs { BrowserTab, css, role, wait }
+import ../players { at_second_pinch, call_all, calls, known_pond, open_pond, page_of }
+import ../rules/pond { Pond }
+
+with test_tabs
+
+test "new fish get pages, and the next pinch waits for the last of them" {
+  tab = open_pond(known_pond)
+  tab.click("Throw the first pinch")
+  expect tab.is_visible("Pinch 1 of 5") and calls(tab) == ["Who?", "Who?", "Who?"]
+  call_all(tab, ["new", "new"])
+  expect tab.texts(role(:status)) == ["Your notebook is empty, so fish C must be new."]
+  expect tab.is_disabled("Throw the next pinch")
+  call_all(tab, ["new"])
+  expect tab.texts(css(".page b")) == ["Biscuit", "Noodle", "Miso"]
+  tab.click("Throw the next pinch")
+  expect tab.is_visible("Pinch 2 of 5") and tab.count(css(".flakes .thrown")) == 2
+}
+
+test "a page shows the fish that began it, and a returning fish looks the same" {
+  tab = at_second_pinch()
+  noodle = Pond(:courtyard, 3).fish[5].description()
+  expect tab.attribute(css(".page:nth-child(2) .portrait"), "aria-label") == noodle
+  expect tab.has_text(css(".riser:first-child"), noodle)
+}
+
+test "a call can be changed until the next pinch" {
+  tab = at_second_pinch()
+  call_all(tab, ["new", "Biscuit", "Miso"])
+  expect calls(tab) == ["Edna new", "Biscuit returning", "Miso returning"]
+  tab.click(css(".riser:first-child"))
+  call_all(tab, ["Noodle"])
+  expect calls(tab) == ["Noodle returning", "Biscuit returning", "Miso returning"]
+  expect tab.texts(css(".page b")) == ["Biscuit", "Noodle", "Miso"]
+  expect tab.texts(css(".page .letter")) == ["B", "A", "C"]
+}
+
+test "one name can't go to two fish that are up together" {
+  tab = at_second_pinch()
+  call_all(tab, ["Biscuit", "Biscuit"])
+  expect calls(tab) == ["Who?", "Biscuit returning", "Who?"]
+  expect tab.texts(role(:status)) == ["Is fish A new, or one of those below?"]
+}
+
+test "a double click on a page calls just one fish" {
+  tab = at_second_pinch()
+  tab.double_click(page_of("Noodle"))
+  expect calls(tab) == ["Noodle returning", "Who?", "Who?"]
+}
+
+test "open water takes the next pinch only once everyone has been called" {
+  tab = at_second_pinch()
+  wait(1s)
+  click_water(tab, 30.0, 150.0)
+  expect tab.is_visible("Pinch 2 of 5")
+  call_all(tab, ["Noodle", "Biscuit", "Miso"])
+  click_water(tab, 30.0, 150.0)
+  expect tab.is_visible("Pinch 3 of 5")
+}
+
+test "a click on a fish picks it out, and doesn't end the feeding" {
+  tab = at_second_pinch()
+  call_all(tab, ["Noodle", "Biscuit", "Miso"])
+  wait(3s)
+  click_water(tab, 500.0, 265.0)
+  expect tab.texts(css(".riser[aria-pressed=true] .called")) == ["Noodle returning"]
+  click_water(tab, 255.0, 385.0)
+  expect tab.texts(css(".riser[aria-pressed=true] .called")) == ["Miso returning"]
+}
+
+fn click_water(tab: BrowserTab, x: F64, y: F64) {
+  tab.point_at(css("#pond"), x, y)
+  tab.pointer_down()
+  tab.pointer_up()
+}
