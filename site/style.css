@@ -117,6 +117,20 @@ body { background: var(--deep-water) }
 .page.fresh { animation: appear 0.35s }
 button.page:hover .portrait { outline: 3px solid var(--gold) }
 
+/* The guess */
+.guessing, .verdict { display: grid; grid-template-columns: minmax(0, 1fr); gap: 1rem; align-content: start }
+.guess { display: flex; flex-flow: row wrap; gap: 0.8rem; margin-bottom: 0.4rem }
+.guess :is(button, input) { height: 3.2rem }
+.guess .primary { flex: 1 0 auto; font-size: 1rem }
+.stepper { display: flex; gap: 0.3rem }
+.stepper button { width: 3.2rem }
+.stepper input { width: 4.5rem; font: 600 1.8rem var(--font-heading); text-align: center }
+.page small { margin-top: -0.3rem; color: var(--faint-ink) }
+
+/* The verdict */
+.verdict > header { display: grid; gap: 0.3rem }
+.verdict > header h2 { font-size: 2rem }
+
 @keyframes appear { from { opacity: 0; translate: 0 0.5rem } }
 
 .portrait { display: block; width: 100%; border-radius: 8px; background: radial-gradient(#4b8566, var(--water)) }

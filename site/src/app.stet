@@ -1,6 +1,8 @@
 import ./game
+import ./views/guess { GuessForm }
 import ./views/notebook { Notebook }
 import ./views/pool { Pool }
+import ./views/verdict { Verdict }
 import ./views/welcome { Welcome }
 
 view Page() {
@@ -10,7 +12,12 @@ view Page() {
       <header><h1>"How Many Goldfish"</h1></header>
     </div>
     <div class="notebook">
-      if game.survey.pinches_thrown == 0 { <Welcome/> } else { <Notebook/> }
+      match game.survey.stage {
+        :feeding if game.survey.pinches_thrown == 0 => <Welcome/>
+        :feeding => <Notebook/>
+        :guessing => <GuessForm/>
+        :cleared(guess) => <Verdict guess={guess}/>
+      }
     </div>
   </main>
 }

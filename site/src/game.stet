@@ -3,14 +3,17 @@ import router
 import ./art/scene { Scene }
 import ./art/vector { Vector }
 import ./names { pet_name }
+import ./roll_call { roll_call }
 import ./rules/pond { Pond, PondNumber, Site, ponds_at_a_site }
-import ./rules/survey { Name, Survey }
+import ./rules/survey { Guess, Name, Survey }
 
 pub var survey = Survey(pond_in_address())
 pub var scene = Scene {}
 
 // The slot of the riser that the next call is about.
 pub var selected = 0
+
+pub live residents = roll_call(@survey)
 
 pub fn name_text(name: Name) -> Text { pet_name(@survey.pond, name) }
 
@@ -47,6 +50,17 @@ pub fn call_new() { call(@survey.new_name(@selected)) }
 // A touch near the feeding picks out a fish, and one on open water throws the next pinch.
 pub fn touch_water(spot: Vector) {
   if @scene.slot_near(spot) is some(slot) { select(slot) } else { move_on(spot: spot) }
+}
+
+pub fn clear_water(guess: Guess) {
+  if @survey.clear(guess) { @scene.begin_clearing() }
+}
+
+// Leaves this pond for a fresh one.
+pub fn visit(site: Site) {
+  @survey = Survey(Pond(site, random_number()))
+  @selected = 0
+  @scene.cloud_over()
 }
 
 pub fn advance_scene(seconds: F64, extent: Vector, is_still: Bool) {

@@ -37,3 +37,36 @@ pub fn at_second_pinch() -> BrowserTab {
 
 // What the player has called each fish at the surface.
 pub fn calls(tab: BrowserTab) -> List<Text> { tab.texts(css(".riser .called")) }
+
+pub const perfect_calls: List<List<Text>> = [
+  ["Noodle", "Biscuit", "Miso"],
+  ["new", "Miso", "new"],
+  ["Miso", "Noodle"],
+  ["Yoyo", "Miso", "new"],
+]
+
+// Noodle is taken for a newcomer twice, as Edna and then Otto, and the last stranger for Biscuit.
+pub const muddled_calls: List<List<Text>> = [
+  ["new", "Biscuit", "Miso"],
+  ["new", "Miso", "new"],
+  ["Miso", "new"],
+  ["Yoyo", "Miso", "Biscuit"],
+]
+
+// Plays the known pond up to the guess, with these calls for every pinch after the first.
+pub fn at_guess(feedings: List<List<Text>>) -> BrowserTab {
+  tab = at_second_pinch()
+  for number, names in feedings {
+    call_all(tab, names.map(name => name[..]))
+    tab.click(if number < 3 { "Throw the next pinch" } else { "Make your estimate" })
+  }
+
+  tab
+}
+
+pub fn at_verdict(feedings: List<List<Text>>, guess: Int) -> BrowserTab {
+  tab = at_guess(feedings)
+  tab.type("Your estimate", "{guess}")
+  tab.click("Clear the water")
+  tab
+}

@@ -38,7 +38,7 @@ pub fn paint_spotlight(pen: Pen, swimmer: Swimmer) {
   glow(pen, swimmer.middle(), 150.0, rgb(0xe6f7b0), 0.5 * (1.0 - swimmer.depth))
 }
 
-fn paint_swimmer(pen: Pen, markings: Markings, swimmer: Swimmer) {
+pub fn paint_swimmer(pen: Pen, markings: Markings, swimmer: Swimmer) {
   pen.global_alpha = ease((1.0 - swimmer.depth) * 2.5)
   shadow = Pose { ..swimmer.pose, at: swimmer.pose.at + Vector { x: 7.0, y: 12.0 } }
   paint_shadow(pen, markings, shadow, gloom, 0.25 * (1.0 - swimmer.depth))

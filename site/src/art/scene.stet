@@ -1,5 +1,6 @@
 // Everything that's moving in the pond. The game never waits for it, so nothing here can change a
 // result.
+import ./easing { ease }
 import ./rise { Rise, seconds_to_dive }
 import ./vector { Vector }
 
@@ -10,6 +11,7 @@ pub data Scene {
   extent: Vector = Vector { x: 280.0, y: 280.0 },
   is_still: Bool = false,
   rises: List<Rise> = [],
+  cleared_at: F64? = none,
 }
 
 pub fn Scene.advance(edit self, seconds: F64) {
@@ -33,6 +35,16 @@ pub fn Scene.send_down(edit self) {
   start = @start_of_change()
   for edit rise in @rises { rise.ended = rise.ended else start }
 }
+
+pub fn Scene.begin_clearing(edit self) { @cleared_at = @start_of_change() }
+
+pub fn Scene.cloud_over(edit self) {
+  @rises = []
+  @cleared_at = none
+}
+
+// This runs from 0 for murky water to 1 for clear.
+pub fn Scene.clarity(self) -> F64 { ease((@clock - (@cleared_at else @clock)) / 3.0) }
 
 fn Scene.start_of_change(self) -> F64 {
   if @is_still { @clock - 20.0 } else { @clock }

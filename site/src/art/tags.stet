@@ -6,6 +6,7 @@ import ./vector { Vector }
 pub table TagStyle | background: Str | ink: Str  | edge: Str {
   plain            | "#0c2a20cc"     | "#fffbe9" | "#fffbe966"
   bright           | "#ffd166"       | "#2b2a22" | "#fffbe9"
+  warning          | "#b93a14"       | "#fffbe9" | "#fffbe9"
 }
 
 // The tag is centered on `at`, and `size` is the height of its letters.

@@ -2,7 +2,7 @@
 import ./pond { Pond }
 
 pub const largest_guess = 99
-pub type Guess = Int where 1 <= it <= largest_guess, "Enter a whole number from 1 to 99."
+pub type Guess = Int where 1 <= it <= largest_guess
 
 // A name stands for one page of the notebook. It's the number of the sighting that began the page.
 pub type Name = Int

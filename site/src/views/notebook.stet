@@ -85,7 +85,7 @@ view Pages() {
   </div>
 }
 
-view Sketch(fish: Int, name: Name) {
+pub view Sketch(fish: Int, name: Name) {
   <Portrait markings={game.survey.pond.fish[fish]} in_pencil={game.survey.pond.site == :mill}/>
   <b>{game.name_text(name)}</b>
   if game.survey.risers.find_where(riser => riser.name == name) is some(slot) {

@@ -1,14 +1,10 @@
 // The pond itself: a canvas for the bed, under one for everything that moves.
 import browser
 import ../art/brush { Pen }
-import ../art/feeding { paint_feeding, paint_spotlight }
-import ../art/lilies { paint_lilies }
-import ../art/scene { Scene }
-import ../art/tags { paint_tag }
 import ../art/vector { Vector }
-import ../art/water { paint_bed, paint_shimmer, paint_water }
+import ../art/water { paint_bed }
 import ../game
-import ../names { letter }
+import ./frame { paint_frame }
 
 // The shorter side of the pond is this many units long, whatever its size on the screen.
 const short_side = 560.0
@@ -24,10 +20,19 @@ pub view Pool() {
   <canvas
     id="pond"
     role="img"
-    aria-label="A pond of green water"
+    aria-label={description()}
     on.click={touch(event)}
     on.mount={await animate(element)}
   ></canvas>
+}
+
+fn description() -> Text {
+  if game.survey.stage is :cleared(_) {
+    return "Clear water, with {game.residents.size} goldfish in rows"
+  }
+
+  if game.survey.risers.is_empty() { return "A pond of green water" }
+  "Green water, with {game.survey.risers.size} goldfish at the surface"
 }
 
 fn lay_bed(canvas: HTMLCanvasElement) {
@@ -51,36 +56,8 @@ fn animate(canvas: HTMLCanvasElement) {
     last_frame = now
     extent = fit(canvas, pen) else continue
     game.advance_scene(seconds, extent, Window.matches_media("(prefers-reduced-motion: reduce)"))
-    paint(pen, game.scene)
+    paint_frame(pen, game.scene)
   }
-}
-
-fn paint(pen: Pen, scene: Scene) {
-  Scene { clock, extent, .. } = scene
-  paint_water(pen, extent, clock, 0.0)
-  if scene.current_rise() is some(rise) {
-    paint_spotlight(pen, rise.swimmer(game.selected, clock, extent))
-  }
-
-  for rise in scene.rises {
-    paint_feeding(pen, rise, game.survey.pond.fish, clock, extent)
-  }
-
-  paint_shimmer(pen, extent, clock)
-  paint_lilies(pen, extent, clock, 0.0)
-  paint_letters(pen, scene)
-}
-
-fn paint_letters(pen: Pen, scene: Scene) {
-  rise = scene.current_rise() else return
-  for slot, riser in game.survey.risers {
-    swimmer = rise.swimmer(slot, scene.clock, scene.extent)
-    text = if riser.name is some(name) { game.name_text(name) } else { "{letter(slot)}" }
-    pen.global_alpha = max(1.0 - 3.0 * swimmer.depth, 0.0)
-    paint_tag(pen, text, swimmer.tag_at, 18.0, if slot == game.selected { :bright } else { :plain })
-  }
-
-  pen.global_alpha = 1
 }
 
 // Wipes the canvas, sizes it to its box, and puts the origin in its middle. It returns the distance

@@ -1,0 +1,66 @@
+// Paints one frame of the pond, from the deepest thing to the highest.
+import browser
+import ../art/brush { Pen }
+import ../art/easing { ease }
+import ../art/feeding { paint_feeding, paint_spotlight, paint_swimmer }
+import ../art/lilies { paint_lilies }
+import ../art/lineup { Lineup, seconds_to_line_up }
+import ../art/scene { Scene }
+import ../art/tags { TagStyle, paint_tag }
+import ../art/water { paint_shimmer, paint_water }
+import ../game
+import ../names { letter }
+import ../roll_call { Resident }
+
+pub fn paint_frame(pen: Pen, scene: Scene) {
+  Scene { clock, extent, .. } = scene
+  paint_water(pen, extent, clock, scene.clarity())
+  if scene.current_rise() is some(rise) {
+    paint_spotlight(pen, rise.swimmer(game.selected, clock, extent))
+  }
+
+  for rise in scene.rises {
+    paint_feeding(pen, rise, game.survey.pond.fish, clock, extent)
+  }
+
+  paint_shimmer(pen, extent, clock)
+  paint_lilies(pen, extent, clock, scene.clarity())
+  paint_letters(pen, scene)
+  if scene.cleared_at is some(start) {
+    paint_lineup(pen, Lineup(game.residents.size, extent), clock - start)
+  }
+}
+
+fn paint_letters(pen: Pen, scene: Scene) {
+  rise = scene.current_rise() else return
+  for slot, riser in game.survey.risers {
+    swimmer = rise.swimmer(slot, scene.clock, scene.extent)
+    text = if riser.name is some(name) { game.name_text(name) } else { "{letter(slot)}" }
+    pen.global_alpha = max(1.0 - 3.0 * swimmer.depth, 0.0)
+    paint_tag(pen, text, swimmer.tag_at, 18.0, if slot == game.selected { :bright } else { :plain })
+  }
+
+  pen.global_alpha = 1
+}
+
+fn paint_lineup(pen: Pen, lineup: Lineup, age: F64) {
+  for place, resident in game.residents {
+    paint_swimmer(pen, game.survey.pond.fish[resident.fish], lineup.swimmer(place, age))
+  }
+
+  pen.global_alpha = ease(age - seconds_to_line_up + 1.0)
+  size = min(lineup.cell.x / 7.2, 15.0)
+  for place, resident in game.residents {
+    paint_tag(pen, resident.label(), lineup.swimmer(place, age).tag_at, size, style_of(resident))
+  }
+
+  pen.global_alpha = 1
+}
+
+fn style_of(resident: Resident) -> TagStyle {
+  match resident.names.size {
+    0 => :bright
+    1 => :plain
+    else => :warning
+  }
+}

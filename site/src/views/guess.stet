@@ -1,0 +1,64 @@
+// After the last pinch, the player looks back over the notebook and names a number.
+import icons { Icon }
+import ../game
+import ../rules/survey { Guess, Name, largest_guess }
+import ./notebook { Sketch }
+
+pub view GuessForm() {
+  var typed = ""
+  live guess = read_guess(@typed)
+  live pages = game.survey.pages()
+  live met_once = @pages.count(page => times_seen(page.name) == 1)
+
+  // From an empty field, the buttons count up or down from the notebook.
+  fn step(change: Int) {
+    @typed = "{((@guess else @pages.size) + change).clamp(1, largest_guess)}"
+  }
+
+  <div class="leaves guessing">
+    <h2>"How many goldfish live here?"</h2>
+    <p>
+      "Your notebook has "
+      <b>"{@pages.size} fish"</b>
+      " from {game.survey.sightings.size} sightings, "
+      "and you met "<b>"{@met_once}"</b>" of them only once. The more of those there are, the more "
+      "are likely to have stayed below."
+    </p>
+    <form class="guess" on.submit={if @guess is some(guess) { game.clear_water(guess) }}>
+      <div class="stepper">
+        <button type="button" class="icon" aria-label="One fewer" on.click={step(-1)}>
+          <Icon name={icons.minus}/>
+        </button>
+        <input
+          aria-label="Your estimate"
+          inputmode="numeric"
+          placeholder="?"
+          autocomplete="off"
+          autofocus
+          value={edit @typed}
+        />
+        <button type="button" class="icon" aria-label="One more" on.click={step(1)}>
+          <Icon name={icons.plus}/>
+        </button>
+      </div>
+      <button class="primary" disabled={@guess is none}>"Clear the water"</button>
+    </form>
+    if @guess is none and not @typed.is_blank() {
+      <p class="danger" role="alert">"Enter a whole number from 1 to {largest_guess}."</p>
+    }
+    <div class="pages">
+      for page in @pages key page.name {
+        <div class="page">
+          <Sketch fish={page.fish} name={page.name}/>
+          <small>{times_seen(page.name).with_noun("visit", "visits")}</small>
+        </div>
+      }
+    </div>
+  </div>
+}
+
+fn read_guess(typed: Str) -> Guess? { Guess.of(try typed.trim().to_int()) }
+
+fn times_seen(name: Name) -> Int {
+  game.survey.sightings.count(sighting => sighting.name == name)
+}

@@ -1,0 +1,31 @@
+// What the notebook shows once the water has cleared.
+import ../game
+
+pub view Verdict(guess: Int) {
+  live population = game.survey.pond.fish.size
+  live hidden = game.residents.count(resident => resident.names.is_empty())
+
+  <div class="leaves verdict">
+    <header role="status">
+      <h2>"There were {@population} goldfish."</h2>
+      <p>"{how_close(guess, @population)} {who_hid(@hidden)}"</p>
+    </header>
+  </div>
+  <footer>
+    <button class="primary" on.click={game.visit(game.survey.pond.site)}>"Another pond"</button>
+  </footer>
+}
+
+fn how_close(guess: Int, population: Int) -> Text {
+  if guess == population { return "You said {guess}, which is exactly right!" }
+  direction = if guess < population { "few" } else { "many" }
+  "You said {guess}, which is {(guess - population).abs()} too {direction}."
+}
+
+fn who_hid(hidden: Int) -> Text {
+  match hidden {
+    0 => "Every one of them came up."
+    1 => "One never rose."
+    else => "{hidden} of them never rose."
+  }
+}
