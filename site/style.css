@@ -51,6 +51,7 @@ body { background: var(--deep-water) }
 }
 
 .notebook > * { padding: var(--margin) }
+.notebook :is(h2, h3, h4, p, ol, dl, dd, figure) { margin: 0 }
 .notebook :is(h2, h3) { font-family: var(--font-heading) }
 .notebook h2 { font-size: 1.5rem; font-weight: 600; line-height: 1.15 }
 .notebook footer { display: flex; gap: 0.6rem; padding-block: 0.8rem; border-top: 1px solid var(--rule) }
@@ -74,7 +75,7 @@ body { background: var(--deep-water) }
 .prompt { display: flex; align-items: center; justify-content: space-between; gap: 0.8rem }
 .prompt p { font-weight: 600; line-height: 1.25 }
 .prompt button { flex: none; height: 2.6rem }
-.hint { margin-top: 0.8rem; color: var(--faint-ink); font-style: italic }
+.hint { padding-top: 0.8rem; color: var(--faint-ink); font-style: italic }
 
 .risers { display: grid; grid-template-columns: repeat(3, minmax(0, 1fr)); gap: 0.5rem }
 
@@ -125,11 +126,25 @@ button.page:hover .portrait { outline: 3px solid var(--gold) }
 .stepper { display: flex; gap: 0.3rem }
 .stepper button { width: 3.2rem }
 .stepper input { width: 4.5rem; font: 600 1.8rem var(--font-heading); text-align: center }
-.page small { margin-top: -0.3rem; color: var(--faint-ink) }
+.page small { margin-top: -0.2rem; color: var(--faint-ink); font-size: 0.8rem; line-height: 1.2 }
 
 /* The verdict */
 .verdict > header { display: grid; gap: 0.3rem }
 .verdict > header h2 { font-size: 2rem }
+
+.verdict section { display: grid; gap: 0.7rem; padding-top: 1rem; border-top: 1px solid var(--rule) }
+.verdict h3 { font-size: 1.3rem }
+
+/* The album's snapshots are stuck in a little askew. */
+.mix-up { padding: 0.8rem 1rem 1rem; border-radius: var(--radius); background: var(--paper-shade) }
+.mix-up h4 { color: var(--primary-text); font-size: 1rem; font-weight: 700 }
+.snapshots { display: flex; flex-wrap: wrap; gap: 0.8rem; margin-top: 0.7rem }
+.snapshots figure { width: 7.4rem; padding: 0.4rem; background: #fffdf8; box-shadow: 0 1px 4px #2b2a2240; rotate: -1.5deg }
+.snapshots figure:nth-child(even) { rotate: 1.5deg }
+.snapshots .portrait { border-radius: 2px }
+.snapshots figcaption { display: grid; margin-top: 0.3rem; color: var(--ink); line-height: 1.2; text-align: center }
+.snapshots b { font-family: var(--font-heading); font-size: 0.95rem }
+.snapshots small { color: var(--faint-ink); font-size: 0.8rem }
 
 @keyframes appear { from { opacity: 0; translate: 0 0.5rem } }
 

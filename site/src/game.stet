@@ -4,6 +4,7 @@ import ./art/scene { Scene }
 import ./art/vector { Vector }
 import ./names { pet_name }
 import ./roll_call { roll_call }
+import ./rules/album { Album }
 import ./rules/pond { Pond, PondNumber, Site, ponds_at_a_site }
 import ./rules/survey { Guess, Name, Survey }
 
@@ -13,6 +14,7 @@ pub var scene = Scene {}
 // The slot of the riser that the next call is about.
 pub var selected = 0
 
+pub live album = Album(@survey.sightings)
 pub live residents = roll_call(@survey)
 
 pub fn name_text(name: Name) -> Text { pet_name(@survey.pond, name) }

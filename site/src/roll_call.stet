@@ -3,8 +3,10 @@ import ./names { pet_name }
 import ./rules/album { names_of }
 import ./rules/survey { Survey }
 
-// A fish has no names if it never rose, and several if it was counted more than once.
-pub data Resident { key fish: Int, names: List<Text> }
+// A fish is `mistaken` if it only ever had one name, and that was another fish's.
+pub type Standing = unseen | known(Text) | mistaken(Text) | split(name: Text, times: Int)
+
+pub data Resident { key fish: Int, standing: Standing, pinches: List<Int> }
 
 // The fish come in the order that they first rose, and then those that never did.
 pub fn roll_call(survey: Survey) -> List<Resident> {
@@ -12,20 +14,31 @@ pub fn roll_call(survey: Survey) -> List<Resident> {
 
   var residents = List.filled_by(survey.pond.fish.size, fish => Resident {
     fish,
-    names: names_of(survey.sightings, fish).map(name => pet_name(survey.pond, name)),
+    standing: standing_of(survey, fish),
+    pinches: survey.sightings.filter(seen => seen.fish == fish).map(seen => seen.pinch),
   })
 
   residents.sort_by(
-    resident => survey.sightings.find_where(sighting => sighting.fish == resident.fish)
+    resident => survey.sightings.find_where(seen => seen.fish == resident.fish)
       else survey.sightings.size
   )
   residents
 }
 
+fn standing_of(survey: Survey, fish: Int) -> Standing {
+  names = names_of(survey.sightings, fish)
+  first_name = names.first() else return :unseen
+  own_page = survey.pages().first_where(page => page.fish == fish)
+  text = pet_name(survey.pond, own_page?.name else first_name)
+  if names.size > 1 { return :split(text, names.size) }
+  if own_page is none { :mistaken(text) } else { :known(text) }
+}
+
 pub fn Resident.label(self) -> Text {
-  match @names {
-    [] => "never rose"
-    [name] => name
-    [first, ..] => "{first} ×{@names.size}"
+  match @standing {
+    :unseen => "never rose"
+    :known(name) => name
+    :mistaken(name) => "not {name}"
+    :split(name, times) => "{name} ×{times}"
   }
 }

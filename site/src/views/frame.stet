@@ -58,9 +58,9 @@ fn paint_lineup(pen: Pen, lineup: Lineup, age: F64) {
 }
 
 fn style_of(resident: Resident) -> TagStyle {
-  match resident.names.size {
-    0 => :bright
-    1 => :plain
-    else => :warning
+  match resident.standing {
+    :unseen => :bright
+    :known(_) => :plain
+    :mistaken(_) | :split(_, _) => :warning
   }
 }

@@ -1,15 +1,18 @@
 // What the notebook shows once the water has cleared.
 import ../game
+import ./mix_ups { EveryFish, MixUps }
 
 pub view Verdict(guess: Int) {
   live population = game.survey.pond.fish.size
-  live hidden = game.residents.count(resident => resident.names.is_empty())
+  live hidden = game.residents.count(resident => resident.standing == :unseen)
 
   <div class="leaves verdict">
     <header role="status">
       <h2>"There were {@population} goldfish."</h2>
       <p>"{how_close(guess, @population)} {who_hid(@hidden)}"</p>
     </header>
+    <MixUps/>
+    <EveryFish/>
   </div>
   <footer>
     <button class="primary" on.click={game.visit(game.survey.pond.site)}>"Another pond"</button>

@@ -1,0 +1,94 @@
+// The album: where the player went wrong, and then every fish in the pond.
+import ../game
+import ../rules/album { Merge, Split }
+import ../rules/markings { Feature, Markings }
+import ../rules/survey { Name }
+import ../wording { listed, pinches_text }
+import ./portrait { Portrait }
+
+// More clues than this would crowd a caption.
+const most_clues = 3
+
+pub view MixUps() {
+  <section class="album">
+    <h3>"Album"</h3>
+    if game.album.splits.is_empty() and game.album.merges.is_empty() {
+      <p>"No mix-ups. You knew every fish, every time."</p>
+    }
+    for split in game.album.splits { <CountedTwice split={split}/> }
+    for merge in game.album.merges { <Merged merge={merge}/> }
+  </section>
+}
+
+view CountedTwice(split: Split) {
+  live times = if split.names.size == 2 { "twice" } else { "{split.names.size} times" }
+
+  <article class="mix-up split-fish">
+    <h4>"One fish, counted {@times}"</h4>
+    <p>"It went by {listed(split.names.map(name => game.name_text(name)))}."</p>
+    <div class="snapshots">
+      for name in split.names {
+        <Snapshot fish={split.fish} name={name} caption={game.name_text(name)}/>
+      }
+    </div>
+  </article>
+}
+
+view Merged(merge: Merge) {
+  live clues = clues_among(merge.fish.map(fish => game.survey.pond.fish[fish]))
+  live count = if merge.fish.size == 2 { "Two" } else { "{merge.fish.size}" }
+
+  <article class="mix-up merged-fish">
+    <h4>"{@count} fish, merged as {game.name_text(merge.name)}"</h4>
+    <p>"Look at the {listed(@clues.map(feature => "{feature.label}"))}."</p>
+    <div class="snapshots">
+      for fish in merge.fish {
+        <Snapshot
+          fish={fish}
+          name={merge.name}
+          caption={looks(game.survey.pond.fish[fish], @clues)}
+        />
+      }
+    </div>
+  </article>
+}
+
+// A fish, with the pinches at which it was given this name.
+view Snapshot(fish: Int, name: Name, caption: Str) {
+  live visits = game.survey.sightings.filter(seen => seen.fish == fish and seen.name == name)
+
+  <figure>
+    <Portrait markings={game.survey.pond.fish[fish]}/>
+    <figcaption>
+      <b>{caption}</b>
+      <small>{pinches_text(@visits.map(seen => seen.pinch))}</small>
+    </figcaption>
+  </figure>
+}
+
+// The first few features that aren't the same in all of these fish.
+fn clues_among(fish: [Markings]) -> List<Feature> {
+  var clues =
+    Feature.all.filter(feature => fish.any(one => one.look(feature) != fish[0].look(feature)))
+  clues.truncate(most_clues)
+  clues
+}
+
+fn looks(fish: Markings, features: [Feature]) -> Text {
+  features.map(feature => "{fish.look(feature)} {feature.label}").join(", ")
+}
+
+pub view EveryFish() {
+  <section class="everyone">
+    <h3>"Every fish"</h3>
+    <div class="pages">
+      for resident in game.residents {
+        <div class="page">
+          <Portrait markings={game.survey.pond.fish[resident.fish]}/>
+          <b>{resident.label()}</b>
+          if not resident.pinches.is_empty() { <small>{pinches_text(resident.pinches)}</small> }
+        </div>
+      }
+    </div>
+  </section>
+}
