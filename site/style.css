@@ -135,6 +135,28 @@ button.page:hover .portrait { outline: 3px solid var(--gold) }
 .verdict section { display: grid; gap: 0.7rem; padding-top: 1rem; border-top: 1px solid var(--rule) }
 .verdict h3 { font-size: 1.3rem }
 
+.yours { --mark: #b93a14 }
+.perfect { --mark: #2f6f52 }
+.truth { --mark: var(--ink) }
+
+.figures { display: grid; grid-template-columns: 1fr 1.3fr 1fr; gap: 0.5rem }
+.figures div { display: flex; flex-direction: column-reverse; justify-content: start; padding: 0.6rem 0.3rem; border: 1px solid var(--rule); border-radius: var(--radius); background: #fffdf6; text-align: center }
+.figures dd { color: var(--mark); font: 600 2.4rem / 1.1 var(--font-heading) }
+.figures dt { color: var(--faint-ink); font-size: 0.85rem; line-height: 1.2 }
+
+.chart { display: flex; height: 5rem; margin: 1.6rem 0.8rem 2.9rem; border-bottom: 1px solid var(--faint-ink) }
+.column { position: relative; display: flex; flex: 1; align-items: end; justify-content: center; min-width: 0 }
+.column i { width: 82%; border-radius: 3px 3px 0 0; background: #b9c9a8 }
+.column.plausible i { background: #2f6f52 }
+.column span { position: absolute; font-size: 0.8rem; line-height: 1.25rem }
+.tick { top: calc(100% + 0.1rem); color: var(--faint-ink) }
+.pin { padding: 0 0.45rem; border-radius: 1rem; background: var(--mark); color: #fff; font-weight: 600 }
+.pin::after { content: ""; position: absolute; left: calc(50% - 1px) }
+.pin.yours { bottom: calc(100% + 0.3rem) }
+.pin.yours::after { top: 100%; height: 5.3rem; border-left: 2px dotted var(--mark) }
+.pin.truth { top: calc(100% + 1.65rem) }
+.pin.truth::after { bottom: 100%; height: 0.35rem; border-left: 2px solid var(--mark) }
+
 /* The album's snapshots are stuck in a little askew. */
 .mix-up { padding: 0.8rem 1rem 1rem; border-radius: var(--radius); background: var(--paper-shade) }
 .mix-up h4 { color: var(--primary-text); font-size: 1rem; font-weight: 700 }

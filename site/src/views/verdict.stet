@@ -1,5 +1,6 @@
 // What the notebook shows once the water has cleared.
 import ../game
+import ./estimates { Evidence, Figures }
 import ./mix_ups { EveryFish, MixUps }
 
 pub view Verdict(guess: Int) {
@@ -11,7 +12,9 @@ pub view Verdict(guess: Int) {
       <h2>"There were {@population} goldfish."</h2>
       <p>"{how_close(guess, @population)} {who_hid(@hidden)}"</p>
     </header>
+    <Figures guess={guess}/>
     <MixUps/>
+    <Evidence guess={guess}/>
     <EveryFish/>
   </div>
   <footer>

@@ -1,0 +1,37 @@
+import test_tabs { BrowserTab, css }
+import ../players { at_verdict, muddled_calls }
+
+with test_tabs
+
+// The bar's height, as a percentage of the tallest.
+fn bar(tab: BrowserTab, population: Int) -> F64 {
+  tallest = tab.bounding_box(css("[data-population='6'] i")).height
+  (100.0 * tab.bounding_box(css("[data-population='{population}'] i")).height / tallest).round()
+}
+
+// Six fish rose, in four threes and a pair. So the likelihood of n fish is in proportion to
+// n! / (n - 6)! / C(n, 3)^4 / C(n, 2), which gives 100, 53, 24 and 11 for n from 6 to 9.
+test "the comparison comes from who really rose, whatever the player called them" {
+  tab = at_verdict(muddled_calls, 9)
+  expect tab.texts(css(".figures dd")) == ["9", "6", "8"]
+  expect tab.texts(css(".evidence p")) == [
+    "6 different fish made those 14 visits. That’s likeliest in a pond of 6, and anything from 6 to 7 is plausible.",
+    "So these visits were misleading, as they are in about one pond in four.",
+    "Your notebook had 7 fish, from which the same method gives 7.",
+  ]
+  expect [5, 6, 7, 8, 9].map(population => bar(tab, population)) == [0.0, 100.0, 53.0, 24.0, 11.0]
+  expect tab.texts(css(".plausible .tick")) == ["6", "7"]
+  expect tab.texts(css("[data-population='9'] .pin")) == ["you"]
+  expect tab.texts(css("[data-population='8'] .pin")) == ["truth"]
+}
+
+test "a wild guess fits on the chart, and a notebook with no returns sets no limit" {
+  tab = at_verdict(
+    [["new", "new", "new"], ["new", "new", "new"], ["new", "new"], ["new", "new", "new"]],
+    99,
+  )
+  expect tab.texts(css(".figures dd")) == ["99", "6", "8"]
+  expect tab.is_visible("Your notebook had 14 fish, from which the same method gives 99+.")
+  expect tab.texts(css("[data-population='99'] .pin")) == ["you"]
+  expect not tab.overflows_horizontally(css(".verdict"))
+}
