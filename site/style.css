@@ -17,6 +17,8 @@
   --margin: 1.5rem;
 }
 
+.toasts { --toasts-inset: auto 1rem 5rem auto }
+
 body { background: var(--deep-water) }
 
 /* The pond fills the window, with the notebook beside it, or under it on a tall screen. */
@@ -38,7 +40,8 @@ body { background: var(--deep-water) }
   pointer-events: none;
 }
 
-.pool h1 { font-size: 1.8rem; font-weight: 600; line-height: 1.15 }
+.pool p { margin: 0; font-size: 0.9rem; opacity: 0.85 }
+.pool h1 { margin: 0; font-size: 1.8rem; font-weight: 600; line-height: 1.15 }
 
 .notebook {
   position: relative;
@@ -66,6 +69,16 @@ body { background: var(--deep-water) }
 .welcome ol { display: grid; gap: 0.5rem; padding-left: 1.3rem }
 .welcome li::marker { color: var(--primary-text); font-weight: 700 }
 
+.sites { display: grid; gap: 0.5rem }
+.site { display: flex; align-items: center; justify-content: start; gap: 0.9rem; padding: 0.45rem; line-height: 1.3; text-align: start }
+.site b { font-family: var(--font-heading); font-size: 1.15rem }
+.site small { display: block; color: var(--faint-ink) }
+.pair { display: grid; flex: none; grid-template-columns: 3.9rem 3.9rem; gap: 0.25rem }
+
+:is(.site, .riser) { border: 2px solid var(--rule); border-radius: var(--radius) }
+:is(.site, .riser):hover { background: #fffdf6 }
+:is(.site, .riser)[aria-pressed="true"] { border-color: var(--ink); background: #fffdf6 }
+
 /* Calling the fish */
 .notebook .calls { display: grid; gap: 0.8rem; padding-bottom: 0.2rem }
 .progress { display: flex; align-items: center; justify-content: space-between; gap: 1rem }
@@ -87,15 +100,12 @@ body { background: var(--deep-water) }
   gap: 0.5rem;
   height: 3.1rem;
   padding: 0 0.55rem;
-  border: 2px solid var(--rule);
-  border-radius: var(--radius);
   font-weight: 600;
   line-height: 1.15;
   text-align: start;
 }
 
 .riser small { display: block; color: var(--faint-ink); font-size: 0.75rem; font-weight: 400 }
-.riser[aria-pressed="true"] { border-color: var(--ink); background: #fffdf6 }
 .riser[aria-pressed="true"] .letter { background: var(--gold); color: var(--ink) }
 
 .letter {

@@ -1,3 +1,5 @@
+import widgets/dialog
+import widgets/toasts
 import ./game
 import ./views/guess { GuessForm }
 import ./views/notebook { Notebook }
@@ -9,7 +11,10 @@ view Page() {
   <main class="game light">
     <div class="pool">
       <Pool/>
-      <header><h1>"How Many Goldfish"</h1></header>
+      <header>
+        <h1>"How Many Goldfish"</h1>
+        <p>"{game.survey.pond.site.title} no. {game.survey.pond.number}"</p>
+      </header>
     </div>
     <div class="notebook">
       match game.survey.stage {
@@ -19,5 +24,7 @@ view Page() {
         :cleared(guess) => <Verdict guess={guess}/>
       }
     </div>
+    <dialog.ConfirmDialog/>
+    <toasts.ToastList/>
   </main>
 }

@@ -63,6 +63,9 @@ pub fn visit(site: Site) {
   @survey = Survey(Pond(site, random_number()))
   @selected = 0
   @scene.cloud_over()
+
+  // The address may name the pond that was just left.
+  router.replace("/")
 }
 
 pub fn advance_scene(seconds: F64, extent: Vector, is_still: Bool) {

@@ -11,6 +11,9 @@ pub table Site | title: Str | fewest: Int | most: Int | pinches: Int | least_dif
   mill      | "Old millpond"   | 13 | 23 | 12 | 1 | 0.7
 }
 
+// At the hardest site, the notebook doesn't show the color of a fish's coat.
+pub fn Site.is_in_pencil(self) -> Bool { self == :mill }
+
 // Each site has this many ponds, and a pond's number decides everything about it.
 pub const ponds_at_a_site = 9999
 pub type PondNumber = Int where 1 <= it <= ponds_at_a_site

@@ -1,5 +1,6 @@
 // The notebook, where the player says who each fish at the surface is.
 import icons { Icon }
+import widgets/dialog
 import ../game
 import ../names { letter }
 import ../rules/survey { Name, Riser }
@@ -35,6 +36,7 @@ pub view Notebook() {
     }
   </div>
   <footer>
+    <button class="ghost" on.click={await leave()}>"Leave"</button>
     <button
       class.primary={game.survey.can_move_on()}
       disabled={not game.survey.can_move_on()}
@@ -43,6 +45,16 @@ pub view Notebook() {
       if game.survey.pinches_left() > 0 { "Throw the next pinch" } else { "Make your estimate" }
     </button>
   </footer>
+}
+
+fn leave() {
+  is_sure = await dialog.confirm(
+    "Leave this pond?",
+    detail: "You’ll lose your notebook, and won’t learn how many fish there were.",
+    accept: "Leave it",
+    decline: "Keep counting",
+  )
+  if is_sure { game.visit(game.survey.pond.site) }
 }
 
 fn prompt() -> Text {
@@ -86,7 +98,7 @@ view Pages() {
 }
 
 pub view Sketch(fish: Int, name: Name) {
-  <Portrait markings={game.survey.pond.fish[fish]} in_pencil={game.survey.pond.site == :mill}/>
+  <Portrait markings={game.survey.pond.fish[fish]} in_pencil={game.survey.pond.site.is_in_pencil()}/>
   <b>{game.name_text(name)}</b>
   if game.survey.risers.find_where(riser => riser.name == name) is some(slot) {
     <span class="letter">{letter(slot)}</span>

@@ -1,4 +1,7 @@
 // What the notebook shows once the water has cleared.
+import browser
+import icons { Icon }
+import widgets/toasts
 import ../game
 import ./estimates { Evidence, Figures }
 import ./mix_ups { EveryFish, MixUps }
@@ -18,8 +21,19 @@ pub view Verdict(guess: Int) {
     <EveryFish/>
   </div>
   <footer>
+    <button on.click={await share()}><Icon name={icons.link}/>"Challenge a friend"</button>
     <button class="primary" on.click={game.visit(game.survey.pond.site)}>"Another pond"</button>
   </footer>
+}
+
+// The link leads to the same fish, and the same visits.
+fn share() {
+  link = "{window.location.origin}/?site={game.survey.pond.site.name}&pond={game.survey.pond.number}"
+  if await Clipboard.write(link) {
+    toasts.show("Copied a link to this very pond.", kind: :success)
+  } else {
+    toasts.show("Send them this link: {link}", duration: 0s)
+  }
 }
 
 fn how_close(guess: Int, population: Int) -> Text {

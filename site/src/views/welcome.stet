@@ -1,9 +1,32 @@
-// What the notebook shows before the first pinch.
+// What the notebook shows before the first pinch: how to play, and where.
 import ../game
+import ../rules/markings { Markings }
+import ../rules/pond { Site }
+import ./portrait { Portrait }
+
+table blurb(site: Site) -> Str {
+  :courtyard => "A few fish, easy to tell apart."
+  :garden    => "More fish, and some are siblings."
+  :mill      => "Near twins, and only a pencil. You’ll have to remember their colors."
+}
+
+// These two show how alike a site's fish can be. They don't come from any pond.
+fn examples(site: Site) -> (Markings, Markings) {
+  sibling = Markings { coat: :scarlet, head: :white, left: :black, tail: :veil, fins: :long }
+  twin = Markings { right: :black, rump: :white, tail: :fan, build: :round, eyes: :bulging }
+  match site {
+    :courtyard => (
+      Markings { rump: :white, tips: :white, tail: :fan, build: :round },
+      Markings { coat: :lemon, head: :black, fins: :long },
+    )
+    :garden => (sibling, Markings { ..sibling, left: :white, tips: :white })
+    :mill => (twin, Markings { ..twin, head: :white })
+  }
+}
 
 pub view Welcome() {
   <div class="leaves welcome">
-    <h2>"The water is too green to count them."</h2>
+    <h2>"The water’s too green to count them."</h2>
     <ol>
       <li><b>"Throw a pinch of flakes."</b>" Two or three goldfish will come up."</li>
       <li><b>"Say who’s new and who’s back."</b>" No two have quite the same patches and fins."</li>
@@ -11,8 +34,30 @@ pub view Welcome() {
         <b>"Guess how many live here,"</b>" counting any that never rose. Then the pond clears."
       </li>
     </ol>
+    <div class="sites" role="group" aria-label="Where to count">
+      for site in Site.all { <SiteButton site={site}/> }
+    </div>
   </div>
   <footer>
     <button class="primary" on.click={game.move_on()}>"Throw the first pinch"</button>
   </footer>
+}
+
+view SiteButton(site: Site) {
+  live is_here = site == game.survey.pond.site
+
+  <button
+    class="plain site"
+    aria-pressed={@is_here}
+    on.click={if not @is_here { game.visit(site) }}
+  >
+    <span class="pair" aria-hidden="true">
+      <Portrait markings={examples(site).0} in_pencil={site.is_in_pencil()}/>
+      <Portrait markings={examples(site).1} in_pencil={site.is_in_pencil()}/>
+    </span>
+    <span>
+      <b>{site.title}</b>
+      <small>"{site.pinches} pinches. {blurb(site)}"</small>
+    </span>
+  </button>
 }

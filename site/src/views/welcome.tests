@@ -1,0 +1,49 @@
+import test_tabs { css }
+import ../players { at_second_pinch, at_verdict, call_all, known_pond, open_pond, perfect_calls }
+
+with test_tabs
+
+test "the millpond has twelve pinches, and its notebook doesn't give away the coats" {
+  tab = open_pond("/")
+  tab.click(css(".site", showing: "Old millpond"))
+  tab.click("Throw the first pinch")
+  call_all(tab, ["new"])
+  expect tab.is_visible("Pinch 1 of 12") and tab.has_text(css(".riser:first-child"), "coat")
+  label = tab.attribute(css(".page .portrait"), "aria-label") else ""
+  expect label.contains("tail") and not label.contains("coat")
+
+  // The shoulders never have a patch, so this is the coat.
+  box = tab.bounding_box(css(".page .portrait"))
+  coat = tab.color_at(css(".page .portrait"), box.width * 0.5, box.height * 0.21)
+  expect coat.a == 255 and (coat.r - coat.b).abs() < 25
+}
+
+test "choosing the site that's already chosen keeps a friend's pond" {
+  tab = open_pond(known_pond)
+  tab.click(css(".site", showing: "Courtyard pool"))
+  expect tab.is_visible("Courtyard pool no. 3")
+}
+
+test "a garbled link still opens a pond" {
+  for address in ["/?site=ocean&pond=0", "/?pond=99999999999999999999", "/?pond=two"] {
+    expect open_pond(address).has_text(css(".pool p"), "Courtyard pool no.")
+  }
+}
+
+test "leaving a pond asks first" {
+  tab = at_second_pinch()
+  tab.click("Leave")
+  tab.click("Keep counting")
+  expect tab.is_visible("Pinch 2 of 5")
+  tab.click("Leave")
+  tab.click("Leave it")
+  expect tab.is_visible("Throw the first pinch") and tab.address() == "/"
+  expect not tab.is_visible("Courtyard pool no. 3")
+}
+
+test "a challenge links to the pond that was just played" {
+  tab = at_verdict(perfect_calls, 8)
+  tab.click("Challenge a friend")
+  expect (tab.copied() else "").ends_with(known_pond)
+  expect tab.is_visible("Copied a link to this very pond.")
+}
