@@ -30,6 +30,7 @@ body { background: var(--deep-water) }
 
 .pool { position: relative; overflow: hidden; background: var(--water) }
 .pool canvas { position: absolute; inset: 0; width: 100%; height: 100% }
+#pond { cursor: pointer; -webkit-tap-highlight-color: transparent }
 .pool .bed { object-fit: cover }
 
 .pool header {
@@ -42,6 +43,16 @@ body { background: var(--deep-water) }
 
 .pool p { margin: 0; font-size: 0.9rem; opacity: 0.85 }
 .pool h1 { margin: 0; font-size: 1.8rem; font-weight: 600; line-height: 1.15 }
+
+.pool .invitation {
+  position: absolute;
+  inset: 50% 0 auto;
+  color: #fffbe9;
+  font: italic 1.3rem / 0 var(--font-heading);
+  text-align: center;
+  text-shadow: 0 1px 8px #0c2a20;
+  pointer-events: none;
+}
 
 .notebook {
   position: relative;
@@ -180,7 +191,7 @@ button.page:hover .portrait { outline: 3px solid var(--gold) }
 
 @keyframes appear { from { opacity: 0; translate: 0 0.5rem } }
 
-.portrait { display: block; width: 100%; border-radius: 8px; background: radial-gradient(#4b8566, var(--water)) }
+.portrait { display: block; width: 100%; aspect-ratio: 3 / 4; border-radius: 8px; background: radial-gradient(#4b8566, var(--water)) }
 .portrait.pencil { background: var(--paper-shade) }
 
 @media (max-aspect-ratio: 1/1) {

@@ -15,6 +15,9 @@ view Page() {
         <h1>"How Many Goldfish"</h1>
         <p>"{game.survey.pond.site.title} no. {game.survey.pond.number}"</p>
       </header>
+      if game.survey.pinches_thrown == 0 {
+        <p class="invitation">"Touch the water to feed them"</p>
+      }
     </div>
     <div class="notebook">
       match game.survey.stage {

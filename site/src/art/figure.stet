@@ -26,7 +26,12 @@ pub fn Figure.new(markings: Markings, flutter: F64 = 0.0) -> Figure {
   Figure { fins, body: body(markings.build), spots: spots(markings), eyes }
 }
 
-pub fn Fin.outline(self) -> List<Vector> { [@root, @root].list() + @edge }
+// The points partway along each side make it bulge, and let it bend as the fish swims.
+pub fn Fin.outline(self) -> List<Vector> {
+  (first, last) = (@edge[0], @edge[@edge.size - 1])
+  bulge = (first - last) * 0.07
+  [@root.toward(last, 0.55) - bulge, @root, @root, @root.toward(first, 0.55) + bulge].list() + @edge
+}
 
 // The band along the edge, which may be white or black.
 pub fn Fin.tip(self) -> List<Vector> {
@@ -67,15 +72,15 @@ fn tail_fin(tail: Tail) -> Fin {
   root = Vector { x: 92.0 }
   match tail {
     :forked =>
-      fin(root, 0.0, 0.4, 17, across => 30.0 + 52.0 * (across.abs() * pi * 0.58).sin().powi(2))
+      fin(root, 0.0, 0.48, 21, across => 34.0 + 47.0 * (across.abs() * pi * 0.62).sin().powi(3))
     :fan =>
       fin(root, 0.0, 1.15, 21, across => 27.0 + 25.0 * (across.abs() * pi * 0.86).sin().sqrt())
     :veil => fin(
       root,
       0.0,
-      0.62,
-      21,
-      across => 76.0 - 12.0 * across * across - 3.0 * (across * 5.0 * pi).cos(),
+      0.64,
+      31,
+      across => 77.0 - 24.0 * across.powi(4) - 2.2 * (across * 6.0 * pi).cos(),
     )
   }
 }
@@ -132,7 +137,7 @@ fn spots(markings: Markings) -> List<Spot> {
       grain + 4.0,
     ),
     spot(markings.rump, Vector { x: 80.0 }, Vector { x: 13.0, y: flank * 0.62 }, grain + 6.0),
-  ].filter(found => found.patch != :bare)
+  ].filter(found => found.patch != :plain)
 }
 
 // An oval with a ragged edge, whose wobble depends on `grain`.

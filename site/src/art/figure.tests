@@ -24,7 +24,7 @@ fn surface_at(markings: Markings, figure: Figure, point: Vector) -> Surface {
   }
 
   top = figure.fins.last_where(fin => encloses(fin.outline(), point)) else return :water
-  if markings.tips != :bare and encloses(top.tip(), point) {
+  if markings.tips != :plain and encloses(top.tip(), point) {
     :patch(markings.tips)
   } else {
     :coat(markings.coat)

@@ -52,7 +52,7 @@ pub fn Palette.sunk(self, water: Color, depth: F64) -> Palette {
 
 fn Palette.of(self, patch: Patch) -> Color {
   match patch {
-    :bare => @coat
+    :plain => @coat
     :white => @white
     :black => @black
   }
@@ -105,7 +105,7 @@ fn paint_fin(pen: Pen, fin: Fin, tips: Patch, pose: Pose, palette: Palette) {
   pen.fill()
   stroke(pen, palette.shade.css(palette.outline_alpha), 0.7)
 
-  if tips != :bare {
+  if tips != :plain {
     trace_bent(pen, fin.tip(), pose)
     fill(pen, palette.of(tips).css(0.92))
   }
@@ -120,7 +120,7 @@ fn paint_fin(pen: Pen, fin: Fin, tips: Patch, pose: Pose, palette: Palette) {
     )
   }
 
-  stroke(pen, palette.shade.css(0.22), 0.55)
+  stroke(pen, palette.shade.mix(palette.coat, 0.3).css(0.3), 0.55)
 }
 
 fn paint_body(pen: Pen, figure: Figure, build: Build, pose: Pose, palette: Palette) {

@@ -27,7 +27,7 @@ pub fn Pose.bend(self, point: Vector) -> Vector {
 // How far the spine is from straight. A wave runs down it, and grows toward the tail.
 fn Pose.sway(self, x: F64) -> F64 {
   behind = (x - pivot) / 100.0
-  swing = @effort * (0.8 + 0.00042 * x * x)
+  swing = @effort * (0.8 + 0.00052 * x * x)
   @curl * 30.0 * behind * behind + swing * (@beat - x * 0.036).sin()
 }
 

@@ -11,6 +11,7 @@ pub data Scene {
   extent: Vector = Vector { x: 280.0, y: 280.0 },
   is_still: Bool = false,
   rises: List<Rise> = [],
+  first_fed_at: F64? = none,
   cleared_at: F64? = none,
 }
 
@@ -28,6 +29,7 @@ pub fn Scene.slot_near(self, point: Vector) -> Int? {
 }
 
 pub fn Scene.raise(edit self, pinch: Int, take fish: List<Int>, thrown: Vector) {
+  @first_fed_at = @first_fed_at else @start_of_change()
   @rises.push(Rise { pinch, fish, thrown, began: @start_of_change() })
 }
 
@@ -40,8 +42,12 @@ pub fn Scene.begin_clearing(edit self) { @cleared_at = @start_of_change() }
 
 pub fn Scene.cloud_over(edit self) {
   @rises = []
+  @first_fed_at = none
   @cleared_at = none
 }
+
+// This is 1 while the pond is undisturbed, and falls to 0 at the first pinch.
+pub fn Scene.hush(self) -> F64 { 1.0 - ease((@clock - (@first_fed_at else @clock)) / 0.8) }
 
 // This runs from 0 for murky water to 1 for clear.
 pub fn Scene.clarity(self) -> F64 { ease((@clock - (@cleared_at else @clock)) / 3.0) }

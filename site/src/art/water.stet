@@ -16,8 +16,8 @@ const sunlight = rgb(0xf4ffd2)
 pub fn paint_water(pen: Pen, extent: Vector, clock: F64, clarity: F64) {
   thickness = 1.0 - clarity
   water = pen.create_radial_gradient(0, 0, 60, 0, 0, extent.length())
-  water.add_color_stop(0, murk.mix(rgb(0x2a9a9c), clarity).css(1.0 - 0.62 * clarity))
-  water.add_color_stop(1, murk.mix(gloom, 0.6).mix(rgb(0x0d4a55), clarity).css(1.0 - 0.3 * clarity))
+  water.add_color_stop(0, murk.mix(rgb(0x1fb0b4), clarity).css(1.0 - 0.58 * clarity))
+  water.add_color_stop(1, murk.mix(gloom, 0.6).mix(rgb(0x0b6577), clarity).css(1.0 - 0.3 * clarity))
   pen.fill_style = water
   pen.fill_rect(-extent.x, -extent.y, 2.0 * extent.x, 2.0 * extent.y)
   if thickness == 0.0 { return }
@@ -30,18 +30,6 @@ pub fn paint_water(pen: Pen, extent: Vector, clock: F64, clarity: F64) {
       170.0 + 18.0 * F64(cloud),
       color,
       0.2 * thickness,
-    )
-  }
-
-  // Something stirs far down. There are always three of these, so they give nothing away.
-  for glimmer in 20..23 {
-    strength = max((clock * 0.4 + F64(glimmer) * 2.1).sin(), 0.0)
-    glow(
-      pen,
-      wander(glimmer, clock * 0.11, extent * 0.7),
-      62.0,
-      rgb(0xff9a2a),
-      0.3 * strength * thickness,
     )
   }
 

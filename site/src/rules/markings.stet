@@ -3,7 +3,7 @@
 import random { Rng }
 
 pub type Coat = scarlet | orange | lemon | blue
-pub type Patch = bare | white | black
+pub type Patch = plain | white | black
 pub type Tail = forked | fan | veil
 pub type Fins = short | long
 pub type Build = slim | round
@@ -12,11 +12,11 @@ pub type Eyes = small | bulging
 // Left and right are the fish's own.
 pub data Markings {
   coat: Coat = :orange,
-  head: Patch = :bare,
-  left: Patch = :bare,
-  right: Patch = :bare,
-  rump: Patch = :bare,
-  tips: Patch = :bare,
+  head: Patch = :plain,
+  left: Patch = :plain,
+  right: Patch = :plain,
+  rump: Patch = :plain,
+  tips: Patch = :plain,
   tail: Tail = :forked,
   fins: Fins = :short,
   build: Build = :slim,
@@ -63,7 +63,7 @@ pub fn differences(a: Markings, b: Markings) -> List<Feature> {
 // Such as "orange coat, white head, forked tail". It leaves out the parts that have no patch.
 pub fn Markings.description(self, with_coat: Bool = true) -> Text {
   Feature.all
-    .filter(feature => @look(feature) != Patch.bare.name and (with_coat or feature != :coat))
+    .filter(feature => @look(feature) != Patch.plain.name and (with_coat or feature != :coat))
     .map(feature => "{@look(feature)} {feature.label}")
     .join(", ")
 }

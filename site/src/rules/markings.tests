@@ -4,7 +4,7 @@ test "a fish and its mirror image differ on both sides" {
   expect differences(Markings { left: :black }, Markings { right: :black }) == [:left, :right]
 }
 
-test "a description names each feature but the bare ones" {
+test "a description names each feature but the plain ones" {
   fish = Markings { coat: :lemon, head: :black, right: :white, tail: :veil, eyes: :bulging }
   expect fish.description()
     == "lemon coat, black head, white right side, veil tail, short side fins, slim body, bulging eyes"

@@ -5,6 +5,7 @@ import ../art/easing { ease }
 import ../art/feeding { paint_feeding, paint_spotlight, paint_swimmer }
 import ../art/lilies { paint_lilies }
 import ../art/lineup { Lineup, seconds_to_line_up }
+import ../art/lurkers { paint_lurkers }
 import ../art/scene { Scene }
 import ../art/tags { TagStyle, paint_tag }
 import ../art/water { paint_shimmer, paint_water }
@@ -15,6 +16,7 @@ import ../roll_call { Resident }
 pub fn paint_frame(pen: Pen, scene: Scene) {
   Scene { clock, extent, .. } = scene
   paint_water(pen, extent, clock, scene.clarity())
+  if scene.hush() > 0.0 { paint_lurkers(pen, clock, scene.hush()) }
   if scene.current_rise() is some(rise) {
     paint_spotlight(pen, rise.swimmer(game.selected, clock, extent))
   }

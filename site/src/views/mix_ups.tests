@@ -14,7 +14,7 @@ test "the album shows the fish that was counted three times, and the two that we
   expect tab.texts(css(".mix-up small"))
     == ["pinch 1", "pinch 2", "pinch 4", "pinches 1 and 2", "pinch 5"]
   expect tab.texts(css(".merged-fish b"))
-    == ["lemon coat, bare head, black left side", "orange coat, white head, white left side"]
+    == ["lemon coat, plain head, black left side", "orange coat, white head, white left side"]
   for (place, number) in [
     (".split-fish figure:last-child", 5),
     (".merged-fish figure:first-child", 4),

@@ -98,7 +98,10 @@ view Pages() {
 }
 
 pub view Sketch(fish: Int, name: Name) {
-  <Portrait markings={game.survey.pond.fish[fish]} in_pencil={game.survey.pond.site.is_in_pencil()}/>
+  <Portrait
+    markings={game.survey.pond.fish[fish]}
+    in_pencil={game.survey.pond.site.is_in_pencil()}
+  />
   <b>{game.name_text(name)}</b>
   if game.survey.risers.find_where(riser => riser.name == name) is some(slot) {
     <span class="letter">{letter(slot)}</span>

@@ -28,7 +28,8 @@ pub view Verdict(guess: Int) {
 
 // The link leads to the same fish, and the same visits.
 fn share() {
-  link = "{window.location.origin}/?site={game.survey.pond.site.name}&pond={game.survey.pond.number}"
+  link =
+    "{window.location.origin}/?site={game.survey.pond.site.name}&pond={game.survey.pond.number}"
   if await Clipboard.write(link) {
     toasts.show("Copied a link to this very pond.", kind: :success)
   } else {

@@ -28,7 +28,7 @@ pub view Welcome() {
   <div class="leaves welcome">
     <h2>"The water’s too green to count them."</h2>
     <ol>
-      <li><b>"Throw a pinch of flakes."</b>" Two or three goldfish will come up."</li>
+      <li><b>"Throw a pinch of flakes."</b>" Two or three goldfish will rise out of the murk."</li>
       <li><b>"Say who’s new and who’s back."</b>" No two have quite the same patches and fins."</li>
       <li>
         <b>"Guess how many live here,"</b>" counting any that never rose. Then the pond clears."
