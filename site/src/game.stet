@@ -3,31 +3,40 @@ import router
 import ./art/scene { Scene }
 import ./art/vector { Vector }
 import ./names { pet_name }
+import ./opening { opening_survey, random_number, save }
 import ./roll_call { roll_call }
 import ./rules/album { Album }
-import ./rules/pond { Pond, PondNumber, Site, ponds_at_a_site }
+import ./rules/pond { Pond, Site }
 import ./rules/survey { Guess, Name, Survey }
 
-pub var survey = Survey(pond_in_address())
-pub var scene = Scene {}
+pub var survey = opening_survey()
+pub var scene = scene_for(@survey)
 
 // The slot of the riser that the next call is about.
-pub var selected = 0
+pub var selected = @survey.first_uncalled() else 0
 
 pub live album = Album(@survey.sightings)
 pub live residents = roll_call(@survey)
 
 pub fn name_text(name: Name) -> Text { pet_name(@survey.pond, name) }
 
-// A link names a pond by its site and number. Whatever it leaves out or garbles is chosen for it.
-fn pond_in_address() -> Pond {
-  site = Site.from_name(router.query("site") else "") else :courtyard
-  Pond(site, number_in_address() else random_number())
+task keep_for_reload {
+  restart on @survey
+
+  save(@survey)
 }
 
-fn number_in_address() -> PondNumber? { PondNumber.of(try (try router.query("pond")).to_int()) }
+// A game that's resumed may already have fish at the surface, or clear water.
+fn scene_for(resumed: Survey) -> Scene {
+  var opening = Scene { is_still: true }
+  if resumed.pinches_thrown > 0 {
+    opening.raise(resumed.pinches_thrown, resumed.risers.map(riser => riser.fish), Vector {})
+  }
 
-fn random_number() -> PondNumber { 1 + Random.below(ponds_at_a_site) }
+  if resumed.stage != :feeding { opening.send_down() }
+  if resumed.stage is :cleared(_) { opening.begin_clearing() }
+  opening
+}
 
 // Ends the feeding, and throws the next pinch at this spot if there's one left.
 pub fn move_on(spot: Vector = Vector {}) {

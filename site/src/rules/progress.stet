@@ -1,0 +1,39 @@
+// A game in a form that can be saved. It holds only the player's moves, and is restored by playing
+// them again, so even damaged text can't produce a survey that breaks the rules.
+import json { Json }
+import ./pond { Pond, PondNumber, Site }
+import ./survey { Guess, Name, Survey }
+
+// `names` has the call for each fish that has risen so far, in order.
+pub data Progress {
+  site: Site,
+  number: PondNumber,
+  times_moved_on: Int,
+  names: List<Name?>,
+  guess: Guess?,
+}
+
+pub Progress is Json
+
+pub fn progress_of(survey: Survey) -> Progress {
+  Progress {
+    site: survey.pond.site,
+    number: survey.pond.number,
+    times_moved_on: survey.pinches_thrown + (if survey.stage == :feeding { 0 } else { 1 }),
+    names: survey.sightings.map(seen => some(seen.name)) + survey.risers.map(riser => riser.name),
+    guess: if survey.stage is :cleared(guess) { some(guess) } else { none },
+  }
+}
+
+pub fn Progress.resume(self) -> Survey {
+  var survey = Survey(Pond(@site, @number))
+  for _ in 0..@times_moved_on {
+    if not survey.move_on() { break }
+    for slot in 0..survey.risers.size {
+      if @names.get(survey.sightings.size + slot) is some(some(name)) { survey.call(slot, name) }
+    }
+  }
+
+  if @guess is some(guess) { survey.clear(guess) }
+  survey
+}
