@@ -156,6 +156,15 @@ button.page:hover .portrait { outline: 3px solid var(--gold) }
 .verdict section { display: grid; gap: 0.7rem; padding-top: 1rem; border-top: 1px solid var(--rule) }
 .verdict h3 { font-size: 1.3rem }
 
+.stars { display: flex; flex-wrap: wrap; justify-content: space-evenly; gap: 0.3rem 0.8rem; margin: 0; padding: 0; list-style: none }
+.stars li { position: relative; display: flex; align-items: center; gap: 0.3rem; margin: 0; color: var(--faint-ink); font-size: 0.9rem }
+.stars li:not(.earned) { text-decoration: line-through #6a645088 }
+.stars .earned { color: var(--ink); font-weight: 600 }
+.stars svg { width: 1.3rem; height: 1.3rem }
+.best { display: inline-flex; gap: 0.1rem; margin-left: 0.5rem }
+:is(.stars, .best) svg { color: #b9ab88 }
+:is(.stars, .best) .earned svg { color: #b97d0a; fill: var(--gold) }
+
 .yours { --mark: #b93a14 }
 .perfect { --mark: #2f6f52 }
 .truth { --mark: var(--ink) }

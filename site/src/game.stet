@@ -1,5 +1,6 @@
 // The state of the page, and the moves that change it.
 import router
+import storage
 import ./art/scene { Scene }
 import ./art/vector { Vector }
 import ./names { pet_name }
@@ -7,6 +8,7 @@ import ./opening { opening_survey, random_number, save }
 import ./roll_call { roll_call }
 import ./rules/album { Album }
 import ./rules/pond { Pond, Site }
+import ./rules/stars { Bests, Star, stars_earned }
 import ./rules/survey { Guess, Name, Survey }
 
 pub var survey = opening_survey()
@@ -15,6 +17,7 @@ pub var scene = scene_for(@survey)
 // The slot of the riser that the next call is about.
 pub var selected = @survey.first_uncalled() else 0
 
+pub live bests = storage.slot("bests", Bests {})
 pub live album = Album(@survey.sightings)
 pub live residents = roll_call(@survey)
 
@@ -64,8 +67,14 @@ pub fn touch_water(spot: Vector) {
 }
 
 pub fn clear_water(guess: Guess) {
-  if @survey.clear(guess) { @scene.begin_clearing() }
+  if not @survey.clear(guess) { return }
+  @scene.begin_clearing()
+  site = @survey.pond.site
+  count = stars_for(guess).size
+  @bests.change(it => it.record(site, count))
 }
+
+pub fn stars_for(guess: Int) -> List<Star> { stars_earned(@album, @survey.pond.fish.size, guess) }
 
 // Leaves this pond for a fresh one.
 pub fn visit(site: Site) {

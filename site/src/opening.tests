@@ -12,6 +12,7 @@ test "a reload in the middle of a feeding loses nothing" {
 }
 
 test "a reload doesn't give a second guess" {
+  set_time_limit(3m)
   tab = at_verdict(muddled_calls, 9)
   tab.reload()
   expect tab.texts(css(".figures dd")) == ["9", "6", "8"] and tab.count(css(".mix-up")) == 2

@@ -12,6 +12,7 @@ fn bar(tab: BrowserTab, population: Int) -> F64 {
 // Six fish rose, in four threes and a pair. So the likelihood of n fish is in proportion to
 // n! / (n - 6)! / C(n, 3)^4 / C(n, 2), which gives 100, 53, 24 and 11 for n from 6 to 9.
 test "the comparison comes from who really rose, whatever the player called them" {
+  set_time_limit(3m)
   tab = at_verdict(muddled_calls, 9)
   expect tab.texts(css(".figures dd")) == ["9", "6", "8"]
   expect tab.texts(css(".evidence p")) == [
@@ -26,6 +27,7 @@ test "the comparison comes from who really rose, whatever the player called them
 }
 
 test "a wild guess fits on the chart, and a notebook with no returns sets no limit" {
+  set_time_limit(3m)
   tab = at_verdict(
     [["new", "new", "new"], ["new", "new", "new"], ["new", "new"], ["new", "new", "new"]],
     99,

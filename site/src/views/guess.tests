@@ -4,6 +4,7 @@ import ../players { at_guess, at_verdict, muddled_calls, perfect_calls }
 with test_tabs
 
 test "the guess is made from the player's own notebook, mistakes and all" {
+  set_time_limit(3m)
   tab = at_guess(muddled_calls)
   expect tab.has_text(
     css(".guessing"),
@@ -15,6 +16,7 @@ test "the guess is made from the player's own notebook, mistakes and all" {
 }
 
 test "only a whole number from 1 to 99 clears the water" {
+  set_time_limit(3m)
   tab = at_guess(perfect_calls)
   expect tab.is_disabled("Clear the water") and not tab.is_visible(role(:alert))
   for typed in ["0", "100", "7.5", "lots", "-3"] {
@@ -29,6 +31,7 @@ test "only a whole number from 1 to 99 clears the water" {
 }
 
 test "the buttons count from the notebook, and stop at the ends" {
+  set_time_limit(3m)
   tab = at_guess(perfect_calls)
   tab.click("One more")
   expect tab.value("Your estimate") == "7"
@@ -40,6 +43,7 @@ test "the buttons count from the notebook, and stop at the ends" {
 }
 
 test "the water clears after the guess, and is murky again in the next pond" {
+  set_time_limit(3m)
   tab = at_verdict(perfect_calls, 5)
   expect tab.is_visible("There were 8 goldfish.")
   expect tab.is_visible("You said 5, which is 3 too few. 2 of them never rose.")

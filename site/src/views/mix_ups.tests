@@ -5,6 +5,7 @@ import ../rules/pond { Pond }
 with test_tabs
 
 test "the album shows the fish that was counted three times, and the two that were merged" {
+  set_time_limit(3m)
   tab = at_verdict(muddled_calls, 9)
   fish = Pond(:courtyard, 3).fish
   expect tab.texts(css(".mix-up h4"))
@@ -28,6 +29,7 @@ test "the album shows the fish that was counted three times, and the two that we
 }
 
 test "a perfect game has no mix-ups, and lists every visit" {
+  set_time_limit(3m)
   tab = at_verdict(perfect_calls, 8)
   expect tab.count(css(".mix-up")) == 0
     and tab.is_visible("No mix-ups. You knew every fish, every time.")

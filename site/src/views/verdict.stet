@@ -3,6 +3,7 @@ import browser
 import icons { Icon }
 import widgets/toasts
 import ../game
+import ../rules/stars { Star }
 import ./estimates { Evidence, Figures }
 import ./mix_ups { EveryFish, MixUps }
 
@@ -16,6 +17,7 @@ pub view Verdict(guess: Int) {
       <p>"{how_close(guess, @population)} {who_hid(@hidden)}"</p>
     </header>
     <Figures guess={guess}/>
+    <Stars earned={game.stars_for(guess)}/>
     <MixUps/>
     <Evidence guess={guess}/>
     <EveryFish/>
@@ -24,6 +26,18 @@ pub view Verdict(guess: Int) {
     <button on.click={await share()}><Icon name={icons.link}/>"Challenge a friend"</button>
     <button class="primary" on.click={game.visit(game.survey.pond.site)}>"Another pond"</button>
   </footer>
+}
+
+view Stars(earned: List<Star>) {
+  <ul class="stars" aria-label="Stars">
+    for star in Star.all {
+      <li class.earned={earned.has(star)}>
+        <Icon name={icons.star}/>
+        if not earned.has(star) { <span class="sr-only">"Missed: "</span> }
+        {star.label}
+      </li>
+    }
+  </ul>
 }
 
 // The link leads to the same fish, and the same visits.

@@ -1,7 +1,9 @@
 // What the notebook shows before the first pinch: how to play, and where.
+import icons { Icon }
 import ../game
 import ../rules/markings { Markings }
 import ../rules/pond { Site }
+import ../rules/stars { Star }
 import ./portrait { Portrait }
 
 table blurb(site: Site) -> Str {
@@ -45,6 +47,7 @@ pub view Welcome() {
 
 view SiteButton(site: Site) {
   live is_here = site == game.survey.pond.site
+  live best = game.bests.value.at(site)
 
   <button
     class="plain site"
@@ -57,6 +60,11 @@ view SiteButton(site: Site) {
     </span>
     <span>
       <b>{site.title}</b>
+      if @best > 0 {
+        <span class="best" role="img" aria-label="Your best is {@best.with_noun("star", "stars")}">
+          for place in 0..Star.all.size { <span class.earned={place < @best}><Icon name={icons.star}/></span> }
+        </span>
+      }
       <small>"{site.pinches} pinches. {blurb(site)}"</small>
     </span>
   </button>

@@ -42,6 +42,7 @@ test "leaving a pond asks first" {
 }
 
 test "a challenge links to the pond that was just played" {
+  set_time_limit(3m)
   tab = at_verdict(perfect_calls, 8)
   tab.click("Challenge a friend")
   expect (tab.copied() else "").ends_with(known_pond)

@@ -1,0 +1,35 @@
+// What a game can earn. The first two are for skill, and the last takes some luck as well.
+import json { Json }
+import ./album { Album }
+import ./pond { Site }
+
+pub table Star | label: Str {
+  sharp_eyes   | "No mix-ups"
+  sound_guess  | "A plausible guess"
+  spot_on      | "Exactly right"
+}
+
+pub fn stars_earned(album: Album, population: Int, guess: Int) -> List<Star> {
+  // Someone who does everything right gets every star, however misleading the visits were.
+  claim if album.splits.is_empty() and album.merges.is_empty() and guess == population {
+    every star: Star { result.has(star) }
+  }
+
+  Star.all.filter(star => match star {
+    :sharp_eyes => album.splits.is_empty() and album.merges.is_empty()
+    :sound_guess => guess == population or album.perfect.low <= guess <= album.perfect.high
+    :spot_on => guess == population
+  })
+}
+
+// The most stars that one game has earned at each site, by the site's name.
+pub data Bests { stars: Map<Text, Int> = Map() }
+pub Bests is Json
+
+pub fn Bests.at(self, site: Site) -> Int { @stars.get(site.name) else 0 }
+
+pub fn Bests.record(edit self, site: Site, stars: Int) {
+  claim @at(site) == max(old @at(site), stars)
+
+  @stars[site.name] = max(@at(site), stars)
+}
