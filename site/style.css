@@ -29,8 +29,8 @@ body { background: var(--deep-water) }
 }
 
 .pool { position: relative; overflow: hidden; background: var(--water) }
-.pool canvas { position: absolute; inset: 0; width: 100%; height: 100% }
-#pond { cursor: pointer; -webkit-tap-highlight-color: transparent }
+.water, .water canvas { position: absolute; inset: 0; width: 100%; height: 100% }
+.water { cursor: pointer; -webkit-tap-highlight-color: transparent }
 .pool .bed { object-fit: cover }
 
 .pool header {
@@ -131,6 +131,10 @@ body { background: var(--deep-water) }
   font-weight: 700;
 }
 
+.notebook .keys { padding-block: 0.4rem; color: var(--faint-ink); font-size: 0.8rem; text-align: center }
+.keys > kbd { margin-left: 0.2rem }
+.keys > kbd:nth-child(n + 4) { margin-left: 1rem }
+
 .calls + .leaves { padding-top: 0.6rem }
 .pages { display: grid; grid-template-columns: repeat(auto-fill, minmax(5.6rem, 1fr)); gap: 0.6rem }
 .page { position: relative; display: grid; grid-template-columns: minmax(0, 1fr); gap: 0.15rem; align-content: start; text-align: center }
@@ -150,6 +154,7 @@ button.page:hover .portrait { outline: 3px solid var(--gold) }
 .page small { margin-top: -0.2rem; color: var(--faint-ink); font-size: 0.8rem; line-height: 1.2 }
 
 /* The verdict */
+.verdict { outline: none }
 .verdict > header { display: grid; gap: 0.3rem }
 .verdict > header h2 { font-size: 2rem }
 
@@ -207,4 +212,29 @@ button.page:hover .portrait { outline: 3px solid var(--gold) }
   .game { grid-template: min(42dvh, 100vw) minmax(0, 1fr) / minmax(0, 1fr) }
   .pool header { inset: 0.6rem auto auto 0.8rem }
   .pool h1 { font-size: 1.1rem }
+  .pool header p { font-size: 0.75rem }
+}
+
+@media (max-width: 56rem), (max-height: 36rem) {
+  :root { --margin: 0.8rem }
+  .notebook h2 { font-size: 1.15rem }
+  .welcome h2, .verdict > header h2 { font-size: 1.45rem }
+  .notebook .calls { gap: 0.4rem; padding-top: 0.6rem }
+  .notebook footer { padding-block: 0.5rem }
+  .notebook footer button { height: 2.6rem }
+  .riser { height: 2.6rem; gap: 0.35rem; padding: 0 0.35rem; font-size: 0.9rem }
+  .pages { grid-template-columns: repeat(auto-fill, minmax(4.2rem, 1fr)); gap: 0.4rem }
+  .page b { font-size: 0.85rem; line-height: 1.2 }
+  .keys { display: none }
+  .stars { justify-content: space-between; gap: 0.3rem }
+  .stars li { gap: 0.2rem; font-size: 0.78rem }
+  .stars svg { width: 1rem; height: 1rem }
+}
+
+@media (hover: none) {
+  .keys { display: none }
+}
+
+@media (prefers-reduced-motion: reduce) {
+  .page.fresh { animation: none }
 }

@@ -1,6 +1,8 @@
 import widgets/dialog
+import widgets/shortcuts
 import widgets/toasts
 import ./game
+import ./keys
 import ./views/guess { GuessForm }
 import ./views/notebook { Notebook }
 import ./views/pool { Pool }
@@ -8,7 +10,12 @@ import ./views/verdict { Verdict }
 import ./views/welcome { Welcome }
 
 view Page() {
-  <main class="game light">
+  var listener = shortcuts.Listener()
+
+  <main
+    class="game light"
+    on.keydown={if @listener.press(event, keys.commands()) is some(move) { keys.play(move) }}
+  >
     <div class="pool">
       <Pool/>
       <header>

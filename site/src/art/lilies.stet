@@ -22,13 +22,15 @@ const pads = [
 
 // As the water clears, the pads drift aside to make room.
 pub fn paint_lilies(pen: Pen, extent: Vector, clock: F64, clarity: F64) {
+  scale = min(extent.x, extent.y) / 280.0
   for number, pad in pads {
     phase = clock * 0.35 + F64(number) * 2.3
     pen.save()
     pen.translate(
-      pad.corner.0 * (extent.x - pad.inset.0 + 44.0 * clarity) + 2.5 * phase.sin(),
-      pad.corner.1 * (extent.y - pad.inset.1 + 44.0 * clarity) + 2.5 * (phase * 0.8).cos(),
+      pad.corner.0 * (extent.x - scale * pad.inset.0 + 44.0 * clarity) + 2.5 * phase.sin(),
+      pad.corner.1 * (extent.y - scale * pad.inset.1 + 44.0 * clarity) + 2.5 * (phase * 0.8).cos(),
     )
+    pen.scale(scale, scale)
     disc(pen, Vector { x: 5.0, y: 8.0 }, pad.radius, gloom.css(0.3))
     pen.rotate(F64(number) * 2.0 + 0.04 * phase.sin())
     paint_pad(pen, pad.radius, F64(number % 3) / 2.0)

@@ -11,8 +11,8 @@ pub const seconds_to_line_up = 5.0
 const berth = Vector { x: 140.0, y: 222.0 }
 
 // These keep the rows clear of the title and the lilies.
-const top_margin = 58.0
-const margin = 34.0
+const top_margin = 68.0
+const margin = 26.0
 
 pub data Lineup { count: Int, columns: Int, rows: Int, cell: Vector, size: F64 }
 

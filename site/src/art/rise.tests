@@ -1,7 +1,7 @@
 import ../rules/markings { Markings }
 import ./figure { Figure }
 
-const extent = Vector { x: 282.0, y: 280.0 }
+const extent = Vector { x: 252.0, y: 250.0 }
 
 fn rise_of(count: Size, pinch: Int, thrown: Vector = Vector {}) -> Rise {
   Rise { pinch, fish: List.filled(count, 0), thrown, began: 0.0 }

@@ -1,6 +1,7 @@
 // The notebook, where the player says who each fish at the surface is.
 import icons { Icon }
 import widgets/dialog
+import widgets/shortcuts { KeyCaps }
 import ../game
 import ../names { letter }
 import ../rules/survey { Name, Riser }
@@ -35,6 +36,16 @@ pub view Notebook() {
       </p>
     }
   </div>
+  <p class="keys">
+    <KeyCaps keys="a"/>
+    <KeyCaps keys="b"/>
+    <KeyCaps keys="c"/>
+    " pick a fish"
+    <KeyCaps keys="n"/>
+    " new"
+    <KeyCaps keys="t"/>
+    " throw"
+  </p>
   <footer>
     <button class="ghost" on.click={await leave()}>"Leave"</button>
     <button
@@ -65,7 +76,15 @@ fn prompt() -> Text {
 }
 
 view RiserButton(slot: Int, riser: Riser) {
-  <button class="plain riser" aria-pressed={slot == game.selected} on.click={game.select(slot)}>
+  // The button that threw the pinch has just been disabled, so the first fish takes the focus.
+  live is_first_up = slot == 0 and game.survey.risers.all(other => other.name is none)
+
+  <button
+    class="plain riser"
+    aria-pressed={slot == game.selected}
+    autofocus={@is_first_up}
+    on.click={game.select(slot)}
+  >
     <b class="letter">{letter(slot)}</b>
     if riser.name is some(name) {
       <span class="called">

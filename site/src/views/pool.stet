@@ -6,24 +6,29 @@ import ../art/water { paint_bed }
 import ../game
 import ./frame { paint_frame }
 
-// The shorter side of the pond is this many units long, whatever its size on the screen.
-const short_side = 560.0
-
 pub view Pool() {
-  <canvas
-    class="bed"
-    width="1400"
-    height="1100"
-    aria-hidden="true"
-    on.mount={lay_bed(element)}
-  ></canvas>
-  <canvas
-    id="pond"
-    role="img"
-    aria-label={description()}
-    on.click={touch(event)}
-    on.mount={await animate(element)}
-  ></canvas>
+  // The notebook has a button for everything that a click here can do.
+  <div class="water" role="presentation" on.click={touch(event)}>
+    <canvas
+      class="bed"
+      width="1400"
+      height="1100"
+      aria-hidden="true"
+      on.mount={lay_bed(element)}
+    ></canvas>
+    <canvas
+      id="pond"
+      role="img"
+      aria-label={description()}
+      on.mount={await animate(element)}
+    ></canvas>
+  </div>
+}
+
+// The pond's shorter side is 560 units long, except on a small screen, which shows it closer up.
+fn pixels_a_unit(width: F64, height: F64) -> F64 {
+  side = min(width, height)
+  side / (if side < 450.0 { 500.0 } else { 560.0 })
 }
 
 fn description() -> Text {
@@ -42,7 +47,7 @@ fn lay_bed(canvas: HTMLCanvasElement) {
 
 fn touch(event: PointerEvent) {
   offset = Vector { x: event.x - event.width / 2.0, y: event.y - event.height / 2.0 }
-  game.touch_water(offset * (short_side / min(event.width, event.height)))
+  game.touch_water(offset / pixels_a_unit(event.width, event.height))
 }
 
 fn animate(canvas: HTMLCanvasElement) {
@@ -71,7 +76,7 @@ fn fit(canvas: HTMLCanvasElement, pen: Pen) -> Vector? {
   if canvas.height != height { canvas.height = height }
 
   middle = Vector { x: F64(width), y: F64(height) } / 2.0
-  scale = F64(min(width, height)) / short_side
+  scale = sharpness * pixels_a_unit(F64(canvas.client_width), F64(canvas.client_height))
   pen.reset_transform()
   pen.clear_rect(0, 0, width, height)
   pen.set_transform(scale, 0, 0, scale, middle.x, middle.y)

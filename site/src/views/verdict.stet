@@ -11,8 +11,8 @@ pub view Verdict(guess: Int) {
   live population = game.survey.pond.fish.size
   live hidden = game.residents.count(resident => resident.standing == :unseen)
 
-  <div class="leaves verdict">
-    <header role="status">
+  <div class="leaves verdict" role="region" aria-labelledby="outcome" tabindex="0" autofocus>
+    <header id="outcome">
       <h2>"There were {@population} goldfish."</h2>
       <p>"{how_close(guess, @population)} {who_hid(@hidden)}"</p>
     </header>

@@ -41,7 +41,10 @@ pub view Welcome() {
     </div>
   </div>
   <footer>
-    <button class="primary" on.click={game.move_on()}>"Throw the first pinch"</button>
+    // This is where "Another pond" was, so a double click on that shouldn't start the game.
+    <button class="primary" on.click={if event.click_count < 2 { game.move_on() }}>
+      "Throw the first pinch"
+    </button>
   </footer>
 }
 
@@ -62,7 +65,9 @@ view SiteButton(site: Site) {
       <b>{site.title}</b>
       if @best > 0 {
         <span class="best" role="img" aria-label="Your best is {@best.with_noun("star", "stars")}">
-          for place in 0..Star.all.size { <span class.earned={place < @best}><Icon name={icons.star}/></span> }
+          for place in 0..Star.all.size {
+            <span class.earned={place < @best}><Icon name={icons.star}/></span>
+          }
         </span>
       }
       <small>"{site.pinches} pinches. {blurb(site)}"</small>
