@@ -154,7 +154,7 @@ button.page:hover .portrait { outline: 3px solid var(--gold) }
 .page small { margin-top: -0.2rem; color: var(--faint-ink); font-size: 0.8rem; line-height: 1.2 }
 
 /* The verdict */
-.verdict { outline: none }
+.verdict { outline: none; animation: come-clear 2s ease-in }
 .verdict > header { display: grid; gap: 0.3rem }
 .verdict > header h2 { font-size: 2rem }
 
@@ -193,16 +193,20 @@ button.page:hover .portrait { outline: 3px solid var(--gold) }
 .pin.truth::after { bottom: 100%; height: 0.35rem; border-left: 2px solid var(--mark) }
 
 /* The album's snapshots are stuck in a little askew. */
-.mix-up { padding: 0.8rem 1rem 1rem; border-radius: var(--radius); background: var(--paper-shade) }
+.mix-up { display: flex; flex-wrap: wrap; align-items: center; gap: 0.7rem; padding: 1rem; border-radius: var(--radius); background: var(--paper-shade) }
+.mix-up hgroup { flex: 1 1 7.5rem }
+.mix-up p { color: var(--ink); font-size: 0.95rem }
 .mix-up h4 { color: var(--primary-text); font-size: 1rem; font-weight: 700 }
-.snapshots { display: flex; flex-wrap: wrap; gap: 0.8rem; margin-top: 0.7rem }
-.snapshots figure { width: 7.4rem; padding: 0.4rem; background: #fffdf8; box-shadow: 0 1px 4px #2b2a2240; rotate: -1.5deg }
+.snapshots { display: flex; flex-wrap: wrap; gap: 0.8rem }
+.snapshots figure { width: 7.2rem; padding: 0.4rem; background: #fffdf8; box-shadow: 0 1px 4px #2b2a2240; rotate: -1.5deg }
 .snapshots figure:nth-child(even) { rotate: 1.5deg }
 .snapshots .portrait { border-radius: 2px }
 .snapshots figcaption { display: grid; margin-top: 0.3rem; color: var(--ink); line-height: 1.2; text-align: center }
 .snapshots b { font-family: var(--font-heading); font-size: 0.95rem }
 .snapshots small { color: var(--faint-ink); font-size: 0.8rem }
 
+/* The answer comes into focus as the water clears, rather than spoiling it. */
+@keyframes come-clear { from, 35% { opacity: 0.1; filter: blur(14px) } }
 @keyframes appear { from { opacity: 0; translate: 0 0.5rem } }
 
 .portrait { display: block; width: 100%; aspect-ratio: 3 / 4; border-radius: 8px; background: radial-gradient(#4b8566, var(--water)) }
@@ -236,5 +240,5 @@ button.page:hover .portrait { outline: 3px solid var(--gold) }
 }
 
 @media (prefers-reduced-motion: reduce) {
-  .page.fresh { animation: none }
+  .page.fresh, .verdict { animation: none }
 }

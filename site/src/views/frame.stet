@@ -51,7 +51,7 @@ fn paint_lineup(pen: Pen, lineup: Lineup, age: F64) {
   }
 
   pen.global_alpha = ease(age - seconds_to_line_up + 1.0)
-  size = min(lineup.cell.x / 7.2, 15.0)
+  size = min(lineup.cell.x / 8.4, 14.0)
   for place, resident in game.residents {
     paint_tag(pen, resident.label(), lineup.swimmer(place, age).tag_at, size, style_of(resident))
   }

@@ -24,8 +24,10 @@ view CountedTwice(split: Split) {
   live times = if split.names.size == 2 { "twice" } else { "{split.names.size} times" }
 
   <article class="mix-up split-fish">
-    <h4>"One fish, counted {@times}"</h4>
-    <p>"It went by {listed(split.names.map(name => game.name_text(name)))}."</p>
+    <hgroup>
+      <h4>"One fish, counted {@times}"</h4>
+      <p>"It went by {listed(split.names.map(name => game.name_text(name)))}."</p>
+    </hgroup>
     <div class="snapshots">
       for name in split.names {
         <Snapshot fish={split.fish} name={name} caption={game.name_text(name)}/>
@@ -39,8 +41,10 @@ view Merged(merge: Merge) {
   live count = if merge.fish.size == 2 { "Two" } else { "{merge.fish.size}" }
 
   <article class="mix-up merged-fish">
-    <h4>"{@count} fish, merged as {game.name_text(merge.name)}"</h4>
-    <p>"Look at the {listed(@clues.map(feature => "{feature.label}"))}."</p>
+    <hgroup>
+      <h4>"{@count} fish, merged as {game.name_text(merge.name)}"</h4>
+      <p>"Look at the {listed(@clues.map(feature => "{feature.label}"))}."</p>
+    </hgroup>
     <div class="snapshots">
       for fish in merge.fish {
         <Snapshot
