@@ -4,8 +4,6 @@ import math { pi, tau }
 import ../rules/markings { Build, Eyes, Fins, Markings, Patch, Tail }
 import ./vector { Vector, polar }
 
-pub const body_length = 100.0
-
 // A fin spreads in rays from its root to its edge.
 pub data Fin { root: Vector, edge: List<Vector> }
 

@@ -39,6 +39,13 @@ spec fn are_up(risers: [Riser], feeding: [Int]) -> Bool {
 
 pub fn Survey.new(take pond: Pond) -> Survey { Survey { pond } }
 
+// Whatever the player does, they're never looking at the same fish twice, or at two that look
+// alike.
+pub proof fn risers_look_different(survey: Survey, earlier: Int, later: Int) {
+  require 0 <= earlier < later < survey.risers.size
+  claim survey.pond.fish[survey.risers[earlier].fish] != survey.pond.fish[survey.risers[later].fish]
+}
+
 pub fn Survey.pinches_left(self) -> Int { @pond.feedings.size - @pinches_thrown }
 
 // The name that the riser in this slot gets if the player calls it new.
@@ -61,6 +68,8 @@ pub fn Survey.can_move_on(self) -> Bool { @stage == :feeding and @first_uncalled
 // Says who the riser in this slot is, which has to be a new fish or one from the notebook. If
 // another riser had been given that name, it goes back to being uncalled.
 pub fn Survey.call(edit self, slot: Int, name: Name) -> ignorable Bool {
+  spec is_allowed = name == old @new_name(slot) or (any page in old @pages() { page.name == name })
+  claim result == (0 <= slot < old @risers.size and is_allowed)
   claim identical(self, Survey { ..old self, risers: @risers })
   claim if result { @risers[slot].name == name } else { identical(self, old self) }
   claim every other, riser in old @risers {
@@ -81,6 +90,11 @@ pub fn Survey.move_on(edit self) -> ignorable Bool {
   claim result
     == (old @stage == :feeding and (every riser in old @risers { riser.name is not none }))
   claim result or identical(self, old self)
+  claim if result and old @pinches_left() > 0 {
+    @pinches_thrown == old @pinches_thrown + 1 and 2 <= @risers.size <= 3
+  }
+
+  claim if result and old @pinches_left() == 0 { @stage == :guessing }
 
   // The record grows by exactly the fish that were up, under the names that they were given.
   claim if result { @sightings.size == old @sightings.size + old @risers.size }
