@@ -71,7 +71,7 @@ fn leave() {
 fn prompt() -> Text {
   if game.survey.can_move_on() { return "All called. Pick a letter to change your mind." }
   fish = "fish {letter(game.selected)}"
-  if game.survey.sightings.is_empty() { return "Your notebook is empty, so {fish} must be new." }
+  if game.survey.sightings.is_empty() { return "It’s the first pinch, so {fish} must be new." }
   "Is {fish} new, or one of those below?"
 }
 

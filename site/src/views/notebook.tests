@@ -9,7 +9,7 @@ test "new fish get pages, and the next pinch waits for the last of them" {
   tab.click("Throw the first pinch")
   expect tab.is_visible("Pinch 1 of 5") and calls(tab) == ["Who?", "Who?", "Who?"]
   call_all(tab, ["new", "new"])
-  expect tab.texts(role(:status)) == ["Your notebook is empty, so fish C must be new."]
+  expect tab.texts(role(:status)) == ["It’s the first pinch, so fish C must be new."]
   expect tab.is_disabled("Throw the next pinch")
   call_all(tab, ["new"])
   expect tab.texts(css(".page b")) == ["Biscuit", "Noodle", "Miso"]
