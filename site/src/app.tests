@@ -1,5 +1,8 @@
 import test_tabs { BrowserTab, TestColor, css, wait }
-import ./players { at_second_pinch, at_verdict, calls, known_pond, muddled_calls, open_pond }
+import ./art/vector { polar }
+import ./players {
+  at_guess, at_second_pinch, at_verdict, calls, known_pond, muddled_calls, open_pond,
+}
 
 with test_tabs
 
@@ -35,6 +38,16 @@ test "fish at the surface wear their markings, and hold still if motion is reduc
       == ["lemon", "black", "white", "black"]
     noodle = [(258.0, 436.0), (272.0, 478.0), (305.0, 540.0)]
     expect noodle.map(((x, y)) => looks(pond_at(tab, x, y))) == ["white", "orange", "black"]
+  }
+}
+
+test "the fish go back down when their feeding is over" {
+  set_time_limit(3m)
+  tab = at_guess(muddled_calls)
+  wait(3s)
+  for step in 0..12 {
+    point = polar(F64(step) * 0.52, 155.0)
+    expect looks(pond_at(tab, 403.0 + point.x, 400.0 + point.y)) == "green"
   }
 }
 

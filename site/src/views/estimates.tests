@@ -1,5 +1,5 @@
 import test_tabs { BrowserTab, css }
-import ../players { at_verdict, muddled_calls }
+import ../players { at_verdict, muddled_calls, open_pond }
 
 with test_tabs
 
@@ -36,4 +36,23 @@ test "a wild guess fits on the chart, and a notebook with no returns sets no lim
   expect tab.is_visible("Your notebook had 14 fish, from which the same method gives 99+.")
   expect tab.texts(css("[data-population='99'] .pin")) == ["you"]
   expect not tab.overflows_horizontally(css(".verdict"))
+}
+
+// All eight of this pond's fish rise, in four threes and a pair. Worked out as above, the
+// likelihoods for 8 to 14 fish are 72, 100, 96, 81, 64, 49 and 37.
+test "the estimate can be above the number seen, to allow for fish that stayed below" {
+  set_time_limit(3m)
+  tab = open_pond("/?site=courtyard&pond=7")
+  tab.press("t")
+  for _ in 0..5 {
+    for key in ["n", "n", "n", "t"] { tab.press(key) }
+  }
+
+  tab.type("Your estimate", "11")
+  tab.press("enter")
+  expect tab.texts(css(".figures dd")) == ["11", "9", "8"]
+  expect tab.texts(css(".plausible .tick")) == ["8", "9", "10", "11", "12"]
+  expect tab.is_visible("You said 11, which is 3 too many. Every one of them came up.")
+  expect tab.has_text(css(".evidence"), "likeliest in a pond of 9, and anything from 8 to 12")
+  expect not tab.has_text(css(".evidence"), "misleading")
 }
