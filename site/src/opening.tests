@@ -1,5 +1,6 @@
-import test_tabs { css }
+import test_tabs { css, open_blank_tab }
 import ./players { at_second_pinch, at_verdict, call_all, calls, muddled_calls, open_pond }
+import ./rules/pond { Pond }
 
 with test_tabs
 
@@ -29,4 +30,55 @@ test "a save that can't be read is a fresh start" {
   tab.store(:tab, "game", `{"site":"garden","number":0}`, is_heard: false)
   tab.reload()
   expect tab.has_text(css(".pool p"), "Courtyard pool") and tab.is_visible("Throw the first pinch")
+}
+
+test "a link to another pond at the same site starts that one" {
+  tab = at_second_pinch()
+  tab.visit("/?site=courtyard&pond=4")
+  expect tab.is_visible("Courtyard pool no. 4") and tab.is_visible("Throw the first pinch")
+}
+
+// The ponds' fingerprints are taken in native code, so this also checks that the browser agrees.
+test "a link that was shared earlier brings up the same fish, at every site" {
+  for (link, pond) in [
+    ("/?site=courtyard&pond=1", Pond(:courtyard, 1)),
+    ("/?site=garden&pond=42", Pond(:garden, 42)),
+    ("/?site=mill&pond=9999", Pond(:mill, 9999)),
+  ] {
+    tab = open_pond(link)
+    for risers in pond.feedings[..2] {
+      tab.press("t")
+      expect tab.texts(css(".riser .sr-only")) == risers.map(fish => pond.fish[fish].description())
+      for _ in risers { tab.press("n") }
+    }
+
+    tab.close()
+  }
+}
+
+// This text was saved by the first version, so leave it as it is.
+test "a game that was saved earlier goes on with the same fish and names" {
+  tab = open_blank_tab()
+  tab.set_frame_rate(2)
+  tab.store(
+    :tab,
+    "game",
+    `{"site":"garden","number":42,"times_moved_on":3,"names":[0,1,2,3,4,null,6]}`,
+  )
+  tab.visit("/")
+  expect tab.is_visible("Garden pond no. 42") and tab.is_visible("Pinch 3 of 8")
+  expect tab.texts(css(".page b")) == ["Mabel", "Juno", "Noodle", "Hugo", "Gus", "Nemo"]
+  expect calls(tab) == ["Who?", "Nemo new"]
+  expect tab.texts(css(".riser .sr-only"))
+    == [8, 1].map(fish => Pond(:garden, 42).fish[fish].description())
+}
+
+test "a reload after leaving a friend's pond stays at the new one" {
+  tab = at_second_pinch()
+  tab.click("Leave")
+  tab.click("Leave it")
+  tab.press("t")
+  before = tab.screen()
+  tab.reload()
+  expect tab.screen() == before and not tab.is_visible("Courtyard pool no. 3")
 }

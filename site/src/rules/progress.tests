@@ -38,3 +38,13 @@ test "a save that skips a call stops at that feeding" {
   survey = damaged.resume()
   expect survey.stage == :feeding and survey.pinches_thrown == 1 and survey.first_uncalled() == 1
 }
+
+// This text is in the first version's format, so leave it as it is.
+test "a finished game that was saved earlier keeps its calls and its guess" {
+  text = `{"site":"courtyard","number":3,"times_moved_on":6,`
+    + `"names":[0,1,2,3,0,2,6,2,8,2,10,6,2,0],"guess":9}`
+  survey = json.decode<Progress>(text).resume()
+  expect survey.stage == :cleared(9)
+  expect survey.sightings.map(seen => seen.fish) == [4, 5, 0, 5, 4, 0, 2, 0, 7, 0, 5, 2, 0, 3]
+  expect survey.sightings.map(seen => seen.name) == [0, 1, 2, 3, 0, 2, 6, 2, 8, 2, 10, 6, 2, 0]
+}
