@@ -14,7 +14,33 @@ pub data Merge { key name: Name, fish: List<Int> }
 pub data Album { splits: List<Split>, merges: List<Merge>, perfect: Estimate, notebook: Estimate }
 
 pub fn Album.new(sightings: [Sighting]) -> Album {
+  // Every fish that got two names is shown, and so is every name that went to two fish.
+  claim every a in sightings {
+    every b in sightings {
+      if a.fish == b.fish and a.name != b.name {
+        any split in result.splits { split.fish == a.fish }
+      }
+    }
+  }
+
+  claim every a in sightings {
+    every b in sightings {
+      if a.name == b.name and a.fish != b.fish {
+        any merge in result.merges { merge.name == a.name }
+      }
+    }
+  }
+
+  // Nobody is blamed for a mix-up that they didn't make, or twice for the same one.
+  claim every split in result.splits { is_true_split(split, sightings) }
+  claim every merge in result.merges { is_true_merge(merge, sightings) }
+  claim has_no_repeats(result.splits.map(split => split.fish))
+  claim has_no_repeats(result.merges.map(merge => merge.name))
+
+  claim result.perfect == estimate(true_feedings(sightings))
+  claim result.perfect.seen == Set.of(sightings.map(sighting => sighting.fish)).size
   claim result.perfect.best >= Set.of(sightings.map(sighting => sighting.fish)).size
+  claim result.notebook.seen == Set.of(sightings.map(sighting => sighting.name)).size
 
   Album {
     splits: find_splits(sightings),
@@ -22,6 +48,32 @@ pub fn Album.new(sightings: [Sighting]) -> Album {
     perfect: estimate(true_feedings(sightings)),
     notebook: estimate(by_pinch(sightings, sighting => sighting.name)),
   }
+}
+
+// Two players who saw the same visits get the same comparison, whatever they called the fish.
+pub proof fn calls_have_no_bearing(mine: [Sighting], yours: [Sighting]) {
+  require mine.size == yours.size
+  require every number, seen in mine {
+    seen.pinch == yours[number].pinch and seen.fish == yours[number].fish
+  }
+
+  claim Album(mine).perfect == Album(yours).perfect
+}
+
+spec fn is_true_split(split: Split, sightings: [Sighting]) -> Bool {
+  split.names.size > 1
+    and has_no_repeats(split.names)
+    and (every name: Name {
+      split.names.has(name) == was_called(sightings, split.fish, name)
+    })
+}
+
+spec fn is_true_merge(merge: Merge, sightings: [Sighting]) -> Bool {
+  merge.fish.size > 1
+    and has_no_repeats(merge.fish)
+    and (every fish: Int {
+      merge.fish.has(fish) == was_called(sightings, fish, merge.name)
+    })
 }
 
 fn find_splits(sightings: [Sighting]) -> List<Split> {
@@ -39,6 +91,8 @@ fn find_splits(sightings: [Sighting]) -> List<Split> {
     split.names == names_of(sightings, split.fish) and split.names.size > 1
   }
 
+  claim has_no_repeats(result.map(split => split.fish))
+
   seen = distinct(sightings.map(sighting => sighting.fish))
   prove every sighting in sightings {
     seen.has(sighting.fish) and names_of(sightings, sighting.fish).has(sighting.name)
@@ -49,6 +103,8 @@ fn find_splits(sightings: [Sighting]) -> List<Split> {
     invariant every earlier in seen[..done] {
       names_of(sightings, earlier).size <= 1 or (any split in splits { split.fish == earlier })
     }
+
+    invariant every split in splits { seen[..done].has(split.fish) }
 
     names = names_of(sightings, fish)
     if names.size > 1 { splits.push(Split { fish, names }) }
@@ -70,6 +126,8 @@ fn find_merges(sightings: [Sighting]) -> List<Merge> {
     merge.fish == fish_called(sightings, merge.name) and merge.fish.size > 1
   }
 
+  claim has_no_repeats(result.map(merge => merge.name))
+
   names = distinct(sightings.map(sighting => sighting.name))
   prove every sighting in sightings {
     names.has(sighting.name) and fish_called(sightings, sighting.name).has(sighting.fish)
@@ -80,6 +138,8 @@ fn find_merges(sightings: [Sighting]) -> List<Merge> {
     invariant every earlier in names[..done] {
       fish_called(sightings, earlier).size <= 1 or (any merge in merges { merge.name == earlier })
     }
+
+    invariant every merge in merges { names[..done].has(merge.name) }
 
     fish = fish_called(sightings, name)
     if fish.size > 1 { merges.push(Merge { name, fish }) }
@@ -118,11 +178,26 @@ pub fn true_feedings(sightings: [Sighting]) -> Feedings {
   by_pinch(sightings, sighting => sighting.fish)
 }
 
+// The labels in order, with a new feeding wherever the pinch changes.
+spec fn grouped(pinches: [Int], labels: [Int]) -> List<List<Int>> {
+  claim result.size > 0
+
+  last = labels.size - 1
+  if last < 0 or pinches.size != labels.size { return [[]] }
+  earlier = grouped(pinches[..last], labels[..last])
+  if last > 0 and pinches[last] != pinches[last - 1] { return earlier + [[labels[last]]] }
+  earlier[..earlier.size - 1] + [earlier[earlier.size - 1] + [labels[last]]]
+}
+
 fn by_pinch(sightings: [Sighting], label: pure fn(Sighting) -> Int) -> Feedings {
   claim result.flat_map(risers => risers) == sightings.map(label)
+  claim result == grouped(sightings.map(sighting => sighting.pinch), sightings.map(label))
 
   var feedings = List<List<Int>>(), risers = List<Int>()
   for number, sighting in sightings {
+    invariant feedings + [risers]
+      == grouped(sightings.map(seen => seen.pinch)[..number], sightings.map(label)[..number])
+
     if number > 0 and sighting.pinch != sightings[number - 1].pinch {
       feedings.push(replace(edit risers, []))
     }
