@@ -1,7 +1,7 @@
 // Compares what the player called each fish with who it really was. It's given the sightings and
 // nothing else, so neither estimate can know about a fish that never rose.
 import ./estimate { Estimate, Feedings, estimate }
-import ./survey { Name, Sighting }
+import ./survey { Name, Sighting, Survey, visits }
 
 // One fish that went by several names, and so was counted more than once.
 pub data Split { key fish: Int, names: List<Name> }
@@ -58,6 +58,25 @@ pub proof fn calls_have_no_bearing(mine: [Sighting], yours: [Sighting]) {
   }
 
   claim Album(mine).perfect == Album(yours).perfect
+}
+
+// However a game was played, its comparison comes from just the visits that the pond sent up.
+pub proof fn comparison_is_of_what_rose(survey: Survey) {
+  require survey.stage != :feeding
+  claim Album(survey.sightings).perfect == estimate(survey.pond.feedings)
+
+  visits_group_into_feedings(survey.pond.feedings, survey.pond.feedings.size)
+}
+
+proof fn visits_group_into_feedings(feedings: [List<Int>], count: Int) {
+  require 0 < count <= feedings.size
+  require every risers in feedings { 2 <= risers.size <= 3 }
+
+  spec seen = visits(feedings, count)
+  claim seen.size > 0 and seen[seen.size - 1].0 == count - 1
+  claim grouped(seen.map(visit => visit.0), seen.map(visit => visit.1)) == feedings[..count]
+
+  if count > 1 { visits_group_into_feedings(feedings, count - 1) }
 }
 
 spec fn is_true_split(split: Split, sightings: [Sighting]) -> Bool {

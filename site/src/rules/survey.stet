@@ -32,12 +32,45 @@ pub type Survey {
   claim every i, a in @risers {
     every j, b in @risers { i == j or a.name is none or a.name != b.name }
   }
+  // Fish are up from the first pinch until the guess.
+  claim @stage != :feeding or @pinches_thrown == 0 or not @risers.is_empty()
+  // The record has just the fish that rose to each earlier pinch, in order.
+  claim @sightings.map(seen => (seen.pinch, seen.fish))
+    == visits(@pond.feedings, feedings_over(@pinches_thrown, @risers))
+  // No name went to two fish at one pinch.
+  claim every later, b in @sightings {
+    every a in @sightings[..later] { a.pinch != b.pinch or a.name != b.name }
+  }
+  claim every seen in @sightings { seen.pinch < feedings_over(@pinches_thrown, @risers) }
+  // Every name that's in use has a page, or is about to begin one.
+  claim every number, seen in @sightings { seen.name <= number and is_page(@sightings, seen.name) }
+  claim every slot, riser in @risers {
+    if riser.name is some(name) { name == @sightings.size + slot or is_page(@sightings, name) }
+  }
+
+spec fn feedings_over(pinches_thrown: Int, risers: [Riser]) -> Int {
+  if risers.is_empty() { pinches_thrown } else { pinches_thrown - 1 }
+}
+
+// Each (pinch, fish) of the first few feedings.
+pub spec fn visits(feedings: [List<Int>], count: Int) -> List<(Int, Int)> {
+  if not (0 < count <= feedings.size) { return [] }
+  visits(feedings, count - 1) + feedings[count - 1].map(fish => (count - 1, fish))
+}
+
+spec fn is_page(sightings: [Sighting], name: Name) -> Bool {
+  0 <= name < sightings.size and sightings[name].name == name
+}
 
 spec fn are_up(risers: [Riser], feeding: [Int]) -> Bool {
   risers.size == feeding.size and (every slot, riser in risers { riser.fish == feeding[slot] })
 }
 
-pub fn Survey.new(take pond: Pond) -> Survey { Survey { pond } }
+pub fn Survey.new(take pond: Pond) -> Survey {
+  claim identical(result.pond, pond) and result.stage == :feeding and result.pinches_thrown == 0
+
+  Survey { pond }
+}
 
 // Whatever the player does, they're never looking at the same fish twice, or at two that look
 // alike.
@@ -49,10 +82,28 @@ pub proof fn risers_look_different(survey: Survey, earlier: Int, later: Int) {
 pub fn Survey.pinches_left(self) -> Int { @pond.feedings.size - @pinches_thrown }
 
 // The name that the riser in this slot gets if the player calls it new.
-pub fn Survey.new_name(self, slot: Int) -> Name { @sightings.size + slot }
+pub fn Survey.new_name(self, slot: Int) -> Name {
+  // Calling a fish new never merges it with another.
+  claim if slot >= 0 {
+    every seen in @sightings { seen.name != result }
+  }
+
+  claim every other, riser in @risers { slot < 0 or other == slot or riser.name != result }
+
+  @sightings.size + slot
+}
 
 // The sighting that began each page of the notebook.
 pub fn Survey.pages(self) -> List<Sighting> {
+  // Every name has a page, and that shows the first fish to be given it.
+  claim every seen in @sightings {
+    any page in result { page.name == seen.name }
+  }
+
+  claim every page in result {
+    0 <= page.name < @sightings.size and page == @sightings[page.name]
+  }
+
   var pages = List<Sighting>()
   for number, sighting in @sightings {
     if sighting.name == number { pages.push(sighting) }
@@ -92,6 +143,10 @@ pub fn Survey.move_on(edit self) -> ignorable Bool {
   claim result or identical(self, old self)
   claim if result and old @pinches_left() > 0 {
     @pinches_thrown == old @pinches_thrown + 1 and 2 <= @risers.size <= 3
+  }
+
+  claim if result {
+    every riser in @risers { riser.name is none }
   }
 
   claim if result and old @pinches_left() == 0 { @stage == :guessing }
