@@ -19,42 +19,69 @@ pub type Feedings = List<List<Int>>
 // `seen` counts the different fish. The plausible populations run from `low` to `high`.
 pub data Estimate { seen: Int, best: Int, low: Int, high: Int }
 
+// All that the method needs: how many different fish rose, and how many came to each feeding.
+data Tally { seen: Int, sizes: List<Int> }
+
 pub fn estimate(feedings: Feedings) -> Estimate {
   claim result.seen == Set.of(feedings.flat_map(risers => risers)).size
   claim result.seen <= result.low <= result.best <= result.high
+  claim result.high <= max(result.seen, 99)
 
-  seen = count_distinct(feedings)
-  var best = seen
-  while best < ceiling and gain_from_one_more(feedings, seen, best) > 1.0 { best += 1 }
-
-  var low = best, high = best
-  while low > seen and support(feedings, best, low - 1) >= plausible_support { low -= 1 }
-  while high < ceiling and support(feedings, best, high + 1) >= plausible_support { high += 1 }
-  Estimate { seen, best, low, high }
+  tally(feedings).estimate()
 }
 
-fn count_distinct(feedings: Feedings) -> Int { Set.of(feedings.flat_map(risers => risers)).size }
+// A fish's label is its place in the pond, so a large one would hint at the population.
+pub proof fn labels_have_no_bearing(a: Feedings, b: Feedings) {
+  require a.map(risers => risers.size) == b.map(risers => risers.size)
+  require Set.of(a.flat_map(risers => risers)).size == Set.of(b.flat_map(risers => risers)).size
+  claim estimate(a) == estimate(b)
+}
 
 // How likely the sightings are with this population, as a fraction of how likely they are with the
 // best one. It's zero if there would be fewer fish than were seen.
 pub fn support(feedings: Feedings, best: Int, population: Int) -> F64 {
-  seen = count_distinct(feedings)
-  if population < seen { return 0.0 }
+  tally(feedings).support(best, population)
+}
+
+fn tally(feedings: Feedings) -> Tally {
+  claim result.seen == Set.of(feedings.flat_map(risers => risers)).size
+  claim result.sizes == feedings.map(risers => risers.size)
+
+  Tally {
+    seen: Set.of(feedings.flat_map(risers => risers)).size,
+    sizes: feedings.map(risers => risers.size),
+  }
+}
+
+fn Tally.estimate(self) -> Estimate {
+  claim terminates
+
+  var best = @seen
+  while best < ceiling and @gain_from_one_more(best) > 1.0 { best += 1 }
+
+  var low = best, high = best
+  while low > @seen and @support(best, low - 1) >= plausible_support { low -= 1 }
+  while high < ceiling and @support(best, high + 1) >= plausible_support { high += 1 }
+  Estimate { seen: @seen, best, low, high }
+}
+
+fn Tally.support(self, best: Int, population: Int) -> F64 {
+  if population < @seen { return 0.0 }
 
   var fraction = 1.0
-  for smaller in best..population { fraction *= gain_from_one_more(feedings, seen, smaller) }
-  for smaller in population..best { fraction /= gain_from_one_more(feedings, seen, smaller) }
+  for smaller in best..population { fraction *= @gain_from_one_more(smaller) }
+  for smaller in population..best { fraction /= @gain_from_one_more(smaller) }
   fraction
 }
 
 // How many times likelier the sightings become when the population grows by one. With n fish, their
 // likelihood is n! / (n - seen)!, divided by the number of ways to choose each feeding's risers.
 // Dividing just once, at the end, keeps a tie in a small pond exact.
-fn gain_from_one_more(feedings: Feedings, seen: Int, population: Int) -> F64 {
+fn Tally.gain_from_one_more(self, population: Int) -> F64 {
   larger = population + 1
-  var numerator = F64(larger), denominator = F64(larger - seen)
-  for risers in feedings {
-    numerator *= F64(larger - risers.size)
+  var numerator = F64(larger), denominator = F64(larger - @seen)
+  for size in @sizes {
+    numerator *= F64(larger - size)
     denominator *= F64(larger)
   }
 

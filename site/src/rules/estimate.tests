@@ -1,3 +1,4 @@
+import big { Nat }
 import ./pond { Pond, PondNumber, Site }
 
 test "when everyone keeps coming back, the estimate is the fish that were seen" {
@@ -43,6 +44,63 @@ test "the estimate agrees with a slow model" (site: Site, number: PondNumber) {
     expect support(feedings, found.best, population).is_near(fraction, 0.000001)
     if not fraction.is_near(0.5, 0.000001) {
       expect (found.low <= population <= found.high) == (fraction > 0.5)
+    }
+  }
+}
+
+// The likelihood as an exact fraction, apart from a factor that's the same for every population.
+data Likelihood { above: Nat, below: Nat }
+
+fn exact_likelihood(feedings: Feedings, population: Int) -> Likelihood {
+  var met = Set<Int>(), above = Nat.from_u64(1), below = Nat.from_u64(1)
+  for risers in feedings {
+    for already_up, fish in risers {
+      if not met.has(fish) { above = above.mul(Nat.from_u64(u64(population - met.size))) }
+      below = below.mul(Nat.from_u64(u64(population - already_up)))
+      met.add(fish)
+    }
+  }
+
+  Likelihood { above, below }
+}
+
+fn Likelihood.is_under(self, other: Likelihood) -> Bool {
+  @above.mul(other.below).compare(other.above.mul(@below)) < 0
+}
+
+fn exact_estimate(feedings: Feedings, seen: Int) -> Estimate {
+  var best = seen, peak = exact_likelihood(feedings, seen)
+  for population in seen..=99 {
+    likelihood = exact_likelihood(feedings, population)
+    if peak.is_under(likelihood) { (best, peak) = (population, likelihood) }
+  }
+
+  half = Likelihood { ..peak, below: peak.below.shl(1) }
+  var plausible = List<Int>()
+  for population in seen..=99 {
+    if not exact_likelihood(feedings, population).is_under(half) { plausible.push(population) }
+  }
+
+  Estimate { seen, best, low: plausible[0], high: plausible[plausible.size - 1] }
+}
+
+// The fish take turns, so all of them are seen.
+fn feedings_with(pinches: Int, threes: Int, seen: Int) -> Feedings {
+  List.filled_by(pinches, pinch => {
+    start = 2 * pinch + min(pinch, threes)
+    List.filled_by(if pinch < threes { 3 } else { 2 }, slot => (start + slot) % seen)
+  })
+}
+
+// The slow model above has to allow for rounding, so it can't judge a tie.
+test "every count that a pond or a notebook can reach gives the exact estimate, ties and all" {
+  set_time_limit(3m)
+  for site in Site.all {
+    for threes in 0..=site.pinches {
+      for seen in (if threes > 0 { 3 } else { 2 })..=2 * site.pinches + threes {
+        feedings = feedings_with(site.pinches, threes, seen)
+        expect estimate(feedings) == exact_estimate(feedings, seen)
+      }
     }
   }
 }
