@@ -10,7 +10,17 @@ pub data Resident { key fish: Int, standing: Standing, pinches: List<Int> }
 
 // The fish come in the order that they first rose, and then those that never did.
 pub fn roll_call(survey: Survey) -> List<Resident> {
+  // Each of the pond's fish is listed once.
   claim result.size == survey.pond.fish.size
+  claim every fish in 0..survey.pond.fish.size {
+    any resident in result { resident.fish == fish }
+  }
+
+  // A fish is said never to have risen just when it didn't.
+  claim every resident in result {
+    (resident.standing == :unseen)
+      == (every seen in survey.sightings { seen.fish != resident.fish })
+  }
 
   var residents = List.filled_by(survey.pond.fish.size, fish => Resident {
     fish,
@@ -26,6 +36,8 @@ pub fn roll_call(survey: Survey) -> List<Resident> {
 }
 
 fn standing_of(survey: Survey, fish: Int) -> Standing {
+  claim (result == :unseen) == (every seen in survey.sightings { seen.fish != fish })
+
   names = names_of(survey.sightings, fish)
   first_name = names.first() else return :unseen
   own_page = survey.pages().first_where(page => page.fish == fish)

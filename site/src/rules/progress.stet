@@ -16,6 +16,8 @@ pub data Progress {
 pub Progress is Json
 
 pub fn progress_of(survey: Survey) -> Progress {
+  claim result.site == survey.pond.site and result.number == survey.pond.number
+
   Progress {
     site: survey.pond.site,
     number: survey.pond.number,
@@ -26,6 +28,10 @@ pub fn progress_of(survey: Survey) -> Progress {
 }
 
 pub fn Progress.resume(self) -> Survey {
+  // Even a damaged save opens the pond that it names, and no guess but its own.
+  claim result.pond == Pond(@site, @number)
+  claim if result.stage is :cleared(guess) { @guess == guess }
+
   var survey = Survey(Pond(@site, @number))
   for _ in 0..@times_moved_on {
     if not survey.move_on() { break }

@@ -15,6 +15,12 @@ pub fn stars_earned(album: Album, population: Int, guess: Int) -> List<Star> {
     every star: Star { result.has(star) }
   }
 
+  // No star is given for something that the player didn't do.
+  claim result.has(:sharp_eyes) == (album.splits.size + album.merges.size == 0)
+  claim result.has(:spot_on) == (guess == population)
+  claim result.has(:sound_guess)
+    == (guess == population or (album.perfect.low <= guess and guess <= album.perfect.high))
+
   Star.all.filter(star => match star {
     :sharp_eyes => album.splits.is_empty() and album.merges.is_empty()
     :sound_guess => guess == population or album.perfect.low <= guess <= album.perfect.high
@@ -30,6 +36,7 @@ pub fn Bests.at(self, site: Site) -> Int { @stars.get(site.name) else 0 }
 
 pub fn Bests.record(edit self, site: Site, stars: Int) {
   claim @at(site) == max(old @at(site), stars)
+  claim every other: Site { other == site or @at(other) == old @at(other) }
 
   @stars[site.name] = max(@at(site), stars)
 }
