@@ -1,5 +1,9 @@
 // Helpers for the page tests, which play as a person would.
+import json
 import test_tabs { BrowserTab, css, open_blank_tab }
+import ./rules/pond { Pond }
+import ./rules/progress { progress_of }
+import ./rules/survey { Survey }
 
 // The pond is painted in every frame, so the tests have few of them.
 pub fn open_pond(address: Str) -> BrowserTab {
@@ -69,4 +73,26 @@ pub fn at_verdict(feedings: List<List<Text>>, guess: Int) -> BrowserTab {
   tab.type("Your estimate", "{guess}")
   tab.click("Clear the water")
   tab
+}
+
+// Opens the page on a saved game, which is quicker than playing up to that point.
+pub fn open_game(survey: Survey) -> BrowserTab {
+  tab = open_blank_tab()
+  tab.set_frame_rate(2)
+  tab.store(:tab, "game", json.encode(progress_of(survey)))
+  tab.visit("/")
+  tab
+}
+
+// A game that's waiting for its guess, in which every fish was recognized.
+pub fn played_perfectly(pond: Pond) -> Survey {
+  var survey = Survey(pond)
+  while survey.move_on() {
+    for slot, riser in copy survey.risers {
+      page = survey.pages().first_where(page => page.fish == riser.fish)
+      survey.call(slot, page?.name else survey.new_name(slot))
+    }
+  }
+
+  survey
 }
