@@ -14,11 +14,14 @@ type Shade = background | white | black | graphite | coat(Coat) | unclear
 
 fn shade_of(color: TestColor) -> Shade {
   TestColor { r, g, b, a } = color
-  if a < 100 or (g > r + 10 and g > b + 10) { return :background }
+  (is_murk, is_clear_water) = (g > r + 10 and g > b + 10, g > 2 * r + 20)
+  if a < 100 or is_murk or is_clear_water { return :background }
+
   (darkest, lightest) = (min(r, min(g, b)), max(r, max(g, b)))
   if lightest < 95 { return :black }
+  if darkest > 195 { return :white }
   if lightest - darkest < 35 {
-    return if darkest > 205 { :white } else if 135 < darkest < 190 { :graphite } else { :unclear }
+    return if 135 < darkest < 185 { :graphite } else { :unclear }
   }
 
   if b > g and g > r + 15 { return :coat(:blue) }
@@ -99,7 +102,9 @@ fn Specimen.read(self, coat: Coat, shade: Shade) -> Markings? {
   is_round = try @has_pair(Vector { x: 54.0, y: 21.0 }, seen => seen != :background)
   fin_tip =
     Vector { x: 25.0, y: if is_round { 18.5 } else { 12.0 } } + polar(0.85 - @pose.flutter(), 38.0)
-  pupil = Vector { x: 10.0, y: if is_round { 19.4 } else { 16.7 } }
+
+  // This is just behind the glint.
+  pupil = Vector { x: 11.2, y: if is_round { 19.4 } else { 16.7 } }
   tail = try @tail()
   (angle, reach) = near_the_tip(tail)
   Markings {

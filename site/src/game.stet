@@ -17,6 +17,10 @@ pub var scene = scene_for(@survey)
 // The slot of the riser that the next call is about.
 pub var selected = @survey.first_uncalled() else 0
 
+// The water shows the fish that the notebook is asking about, and stays murky until the guess.
+tested claim @scene.fish_up() == @survey.risers.map(riser => riser.fish)
+tested claim (@scene.cleared_at is not none) == (@survey.stage is :cleared(_))
+
 pub live bests = storage.slot("bests", Bests {})
 pub live album = Album(@survey.sightings)
 pub live residents = roll_call(@survey)
@@ -32,11 +36,7 @@ task keep_for_reload {
 // A game that's resumed may already have fish at the surface, or clear water.
 fn scene_for(resumed: Survey) -> Scene {
   var opening = Scene { is_still: true }
-  if resumed.pinches_thrown > 0 {
-    opening.raise(resumed.pinches_thrown, resumed.risers.map(riser => riser.fish), Vector {})
-  }
-
-  if resumed.stage != :feeding { opening.send_down() }
+  opening.follow(resumed, Vector {})
   if resumed.stage is :cleared(_) { opening.begin_clearing() }
   opening
 }
@@ -45,10 +45,7 @@ fn scene_for(resumed: Survey) -> Scene {
 pub fn move_on(spot: Vector = Vector {}) {
   if not @survey.move_on() { return }
   @selected = 0
-  @scene.send_down()
-  if @survey.stage == :feeding {
-    @scene.raise(@survey.pinches_thrown, @survey.risers.map(riser => riser.fish), spot)
-  }
+  @scene.follow(@survey, spot)
 }
 
 pub fn select(slot: Int) {

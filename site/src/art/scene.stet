@@ -1,5 +1,6 @@
 // Everything that's moving in the pond. The game never waits for it, so nothing here can change a
 // result.
+import ../rules/survey { Survey }
 import ./easing { ease }
 import ./rise { Rise, seconds_to_dive }
 import ./vector { Vector }
@@ -28,14 +29,21 @@ pub fn Scene.slot_near(self, point: Vector) -> Int? {
   (try @current_rise()).slot_near(point, @clock, @extent)
 }
 
-pub fn Scene.raise(edit self, pinch: Int, take fish: List<Int>, thrown: Vector) {
-  @first_fed_at = @first_fed_at else @start_of_change()
-  @rises.push(Rise { pinch, fish, thrown, began: @start_of_change() })
-}
+// The pond's numbers for the fish that are up, in the order of their letters.
+pub fn Scene.fish_up(self) -> List<Int> { @current_rise()?.fish else [] }
 
-pub fn Scene.send_down(edit self) {
+// Sends down any fish that are up, and raises those that the survey is asking about.
+pub fn Scene.follow(edit self, survey: Survey, thrown: Vector) {
+  claim @fish_up() == survey.risers.map(riser => riser.fish)
+  claim @rises.count(rise => rise.ended is none) <= 1
+
   start = @start_of_change()
   for edit rise in @rises { rise.ended = rise.ended else start }
+  if survey.pinches_thrown > 0 { @first_fed_at = @first_fed_at else start }
+  if survey.risers.is_empty() { return }
+
+  fish = survey.risers.map(riser => riser.fish)
+  @rises.push(Rise { pinch: survey.pinches_thrown, fish, thrown, began: start })
 }
 
 pub fn Scene.begin_clearing(edit self) { @cleared_at = @start_of_change() }

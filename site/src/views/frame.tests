@@ -1,0 +1,120 @@
+import test_tabs { BrowserTab, TestColor, css, wait }
+import ../art/rise { Rise, Swimmer }
+import ../art/vector { Vector }
+import ../eyesight { Specimen }
+import ../players { known_pond, open_game, open_pond, played_perfectly }
+import ../roll_call { roll_call }
+import ../rules/pond { Pond }
+import ../rules/survey { Survey }
+
+with test_tabs
+
+// The pond's canvas. Its shorter side is 560 units long.
+data Water { tab: BrowserTab, middle: Vector, scale: F64 }
+
+fn Water.new(tab: BrowserTab) -> Water {
+  box = tab.bounding_box(css("#pond"))
+  middle = Vector { x: box.width, y: box.height } / 2.0
+  Water { tab, middle, scale: min(box.width, box.height) / 560.0 }
+}
+
+fn Water.extent(self) -> Vector { @middle / @scale }
+
+fn Water.fish_at(self, swimmer: Swimmer) -> Text {
+  Specimen {
+    tab: @tab,
+    canvas: css("#pond"),
+    pose: swimmer.pose,
+    origin: @middle,
+    scale: @scale,
+  }.appearance()
+}
+
+// Where the fish of a pinch are, in the order of their letters, this long after it was thrown.
+fn Water.swimmers(self, pinch: Int, count: Size, age: F64) -> List<Swimmer> {
+  rise = Rise { pinch: pinch + 1, fish: List.filled(count, 0), thrown: Vector {}, began: 0.0 }
+  List.filled_by(count, slot => rise.swimmer(slot, age, @extent()))
+}
+
+// With reduced motion, everything is shown as it would be after this many seconds.
+const still_age = 20.0
+
+test "each pinch, as it's thrown, brings up the fish that the notebook asks about" {
+  set_time_limit(3m)
+  pond = Pond(:courtyard, 3)
+  tab = open_pond(known_pond)
+  water = Water(tab)
+  wait(1s)
+  for pinch, risers in pond.feedings {
+    tab.press("t")
+    wait(3s)
+    shown = water.swimmers(pinch, risers.size, 3.0).map(swimmer => water.fish_at(swimmer))
+    expect shown == risers.map(fish => pond.fish[fish].description())
+    expect shown == tab.texts(css(".riser .sr-only"))
+    for _ in risers { tab.press("n") }
+  }
+}
+
+test "a millpond's fish keep every feature from the first pinch to the last, across a reload" {
+  set_time_limit(3m)
+  pond = Pond(:mill, 206)
+  tab = open_game(Survey(pond))
+  tab.set_reduced_motion(true)
+  water = Water(tab)
+  wait(1s)
+  for pinch, risers in pond.feedings {
+    tab.press("t")
+    if pinch == 6 { tab.reload() }
+    wait(1s)
+    expect water.swimmers(pinch, risers.size, still_age).map(swimmer => water.fish_at(swimmer))
+      == risers.map(fish => pond.fish[fish].description())
+    for _ in risers { tab.press("n") }
+  }
+}
+
+test "the clear water shows every feature of every fish, in the album's order" {
+  set_time_limit(3m)
+  var survey = played_perfectly(Pond(:garden, 42))
+  survey.clear(15)
+  tab = open_game(survey)
+  tab.set_reduced_motion(true)
+  tab.reload()
+  wait(1s)
+  water = Water(tab)
+  lineup = Lineup(15, water.extent())
+  for place, resident in roll_call(survey) {
+    expect water.fish_at(lineup.swimmer(place, still_age))
+      == survey.pond.fish[resident.fish].description()
+  }
+}
+
+fn Water.color_at(self, point: Vector) -> TestColor {
+  pixel = @middle + point * @scale
+  @tab.color_at(css("#pond"), pixel.x, pixel.y)
+}
+
+// This looks above the tag's letters, and `across` from its middle.
+fn Water.is_gold_tag(self, swimmer: Swimmer, across: F64) -> Bool {
+  @color_at(swimmer.tag_at + Vector { x: across, y: -11.5 })
+    == TestColor { r: 0xff, g: 0xd1, b: 0x66, a: 255 }
+}
+
+test "a letter's key picks out that fish's tag, which widens to take its name" {
+  set_time_limit(3m)
+  tab = open_pond(known_pond)
+  tab.set_reduced_motion(true)
+  wait(1s)
+  tab.press("t")
+  water = Water(tab)
+  swimmers = water.swimmers(0, 3, still_age)
+  for (key, slot) in [("c", 2), ("a", 0), ("b", 1)] {
+    only_it = List.filled_by(3, other => other == slot)
+    tab.press(key)
+    wait(1s)
+    expect swimmers.map(swimmer => water.is_gold_tag(swimmer, 0.0)) == only_it
+    expect not water.is_gold_tag(swimmers[slot], 16.0)
+    for next in ["n", key] { tab.press(next) }
+    wait(1s)
+    expect swimmers.map(swimmer => water.is_gold_tag(swimmer, 16.0)) == only_it
+  }
+}
