@@ -85,6 +85,5 @@ pub fn visit(site: Site) {
 
 pub fn advance_scene(seconds: F64, extent: Vector, is_still: Bool) {
   @scene.extent = extent
-  @scene.is_still = is_still
-  @scene.advance(seconds)
+  @scene.advance(seconds, is_still: is_still)
 }

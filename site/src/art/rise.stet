@@ -7,8 +7,8 @@ import ./vector { Vector, polar }
 
 const orbit = 108.0
 const radians_a_second = 0.2
-const seconds_to_rise = 1.7
-pub const seconds_to_dive = 1.1
+const seconds_to_rise = 1.5
+pub const seconds_to_dive = 0.7
 
 // Everything in a feeding, including its tags, stays this close to its center.
 pub const reach = 222.0
@@ -30,7 +30,9 @@ pub fn Rise.center(self, extent: Vector) -> Vector {
 
 pub fn Rise.swimmer(self, slot: Int, clock: F64, extent: Vector) -> Swimmer {
   age = clock - @began
-  deep = 1.0 - ease_out((age - 0.15 - 0.12 * F64(slot)) / seconds_to_rise)
+
+  // They wait for the last pinch's fish to dive, or one that comes straight back would show twice.
+  deep = 1.0 - ease_out((age - seconds_to_dive - 0.12 * F64(slot)) / seconds_to_rise)
   gone = @progress_of_dive(clock)
   spin = if @pinch % 2 == 0 { 1.0 } else { -1.0 }
 

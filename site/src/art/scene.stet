@@ -16,7 +16,13 @@ pub data Scene {
   cleared_at: F64? = none,
 }
 
-pub fn Scene.advance(edit self, seconds: F64) {
+// Every change is over by the time that it's this old.
+const seconds_to_settle = 20.0
+
+pub fn Scene.advance(edit self, seconds: F64, is_still: Bool = false) {
+  // Whatever is under way has to finish before the clock stops.
+  if is_still and not @is_still { @clock += seconds_to_settle }
+  @is_still = is_still
   if not @is_still { @clock += seconds }
   now = @clock
   @rises.retain(rise => now - (rise.ended else now) < seconds_to_dive)
@@ -46,7 +52,11 @@ pub fn Scene.follow(edit self, survey: Survey, thrown: Vector) {
   @rises.push(Rise { pinch: survey.pinches_thrown, fish, thrown, began: start })
 }
 
-pub fn Scene.begin_clearing(edit self) { @cleared_at = @start_of_change() }
+// A fish that's still diving would also be in the lineup.
+pub fn Scene.begin_clearing(edit self) {
+  @rises = []
+  @cleared_at = @start_of_change()
+}
 
 pub fn Scene.cloud_over(edit self) {
   @rises = []
@@ -61,5 +71,5 @@ pub fn Scene.hush(self) -> F64 { 1.0 - ease((@clock - (@first_fed_at else @clock
 pub fn Scene.clarity(self) -> F64 { ease((@clock - (@cleared_at else @clock)) / 3.0) }
 
 fn Scene.start_of_change(self) -> F64 {
-  if @is_still { @clock - 20.0 } else { @clock }
+  if @is_still { @clock - seconds_to_settle } else { @clock }
 }
