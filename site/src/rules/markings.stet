@@ -60,6 +60,44 @@ pub fn differences(a: Markings, b: Markings) -> List<Feature> {
   Feature.all.filter(feature => a.look(feature) != b.look(feature))
 }
 
+// More clues than this would crowd a caption, so they're only given where they're needed.
+const enough_clues = 3
+
+// The first few features that aren't the same in all of these fish, and any others that it takes to
+// tell each from the rest.
+pub fn clues_among(fish: [Markings]) -> List<Feature> {
+  claim every a in fish {
+    every b in fish {
+      a == b or (any clue in result { a.look(clue) != b.look(clue) })
+    }
+  }
+
+  claim every clue in result {
+    any a in fish {
+      any b in fish { a.look(clue) != b.look(clue) }
+    }
+  }
+
+  var clues = List<Feature>()
+  for done, feature in Feature.all {
+    invariant every a in fish {
+      every b in fish {
+        (every earlier in Feature.all[..done] { a.look(earlier) == b.look(earlier) })
+          or (any clue in clues { a.look(clue) != b.look(clue) })
+      }
+    }
+
+    is_wanted = fish.any(a => fish.any(b => {
+      a.look(feature) != b.look(feature)
+        and (clues.size < enough_clues or clues.all(clue => a.look(clue) == b.look(clue)))
+    }))
+
+    if is_wanted { clues.push(feature) }
+  }
+
+  clues
+}
+
 // Such as "orange coat, white head, forked tail". It leaves out the parts that have no patch.
 pub fn Markings.description(self, with_coat: Bool = true) -> Text {
   Feature.all

@@ -27,3 +27,10 @@ test "random fish vary in every feature" (feature: Feature) {
     fish => fish.look(feature) != Markings {}.look(feature)
   )
 }
+
+test "a fourth clue is given only if two of the fish would otherwise read alike" {
+  odd = Markings { coat: :blue, head: :white, left: :black, rump: :white }
+  expect clues_among([odd, Markings {}]) == [:coat, :head, :left]
+  expect clues_among([odd, Markings {}, Markings { tail: :fan, eyes: :bulging }])
+    == [:coat, :head, :left, :tail]
+}

@@ -1,13 +1,10 @@
 // The album: where the player went wrong, and then every fish in the pond.
 import ../game
 import ../rules/album { Merge, Split }
-import ../rules/markings { Feature, Markings }
+import ../rules/markings { Feature, Markings, clues_among }
 import ../rules/survey { Name }
 import ../wording { listed, pinches_text }
 import ./portrait { Portrait }
-
-// More clues than this would crowd a caption.
-const most_clues = 3
 
 pub view MixUps() {
   <section class="album">
@@ -68,14 +65,6 @@ view Snapshot(fish: Int, name: Name, caption: Str) {
       <small>{pinches_text(@visits.map(seen => seen.pinch))}</small>
     </figcaption>
   </figure>
-}
-
-// The first few features that aren't the same in all of these fish.
-fn clues_among(fish: [Markings]) -> List<Feature> {
-  var clues =
-    Feature.all.filter(feature => fish.any(one => one.look(feature) != fish[0].look(feature)))
-  clues.truncate(most_clues)
-  clues
 }
 
 fn looks(fish: Markings, features: [Feature]) -> Text {

@@ -1,6 +1,10 @@
-import test_tabs { css }
-import ../players { at_verdict, muddled_calls, perfect_calls }
+import random
+import test_tabs { BrowserTab, css }
+import ../eyesight { portrait }
+import ../names { pet_name }
+import ../players { at_verdict, muddled_calls, open_game, perfect_calls }
 import ../rules/pond { Pond }
+import ../rules/survey { Sighting, Survey }
 
 with test_tabs
 
@@ -41,4 +45,69 @@ test "a perfect game has no mix-ups, and lists every visit" {
     "pinch 3",
     "pinch 5",
   ]
+}
+
+// This player picks pages at random.
+fn played_carelessly(pond: Pond, seed: Int) -> Survey {
+  var survey = Survey(pond), rng = random.new(seed)
+  while survey.move_on() {
+    while survey.first_uncalled() is some(slot) {
+      page = survey.pages().get(rng.below(survey.pages().size + 2))
+      survey.call(slot, page?.name else survey.new_name(slot))
+    }
+  }
+
+  survey.clear(20)
+  survey
+}
+
+// A plain model of the album. It has an entry for each `subject` that went with several of the
+// `other`, and that holds the first sighting with each of those.
+fn entries(
+  sightings: [Sighting],
+  subject: fn(Sighting) -> Int,
+  other: fn(Sighting) -> Int,
+) -> List<List<Sighting>> {
+  var found = Map<Int, List<Sighting>>()
+  for seen in sightings {
+    edit entry = found.get_or_insert(subject(seen), [])
+    if entry.all(earlier => other(earlier) != other(seen)) { entry.push(seen) }
+  }
+
+  found.values().filter(entry => entry.size > 1)
+}
+
+fn expect_snapshots(tab: BrowserTab, article: Str, survey: Survey, entry: [Sighting]) {
+  expect tab.texts(css("{article} small")) == entry.map(first => {
+    visits = survey.sightings.filter(seen => seen.fish == first.fish and seen.name == first.name)
+    pinches_text(visits.map(seen => seen.pinch))
+  })
+
+  for place, seen in entry {
+    expect portrait(tab, "{article} figure:nth-child({place + 1})")
+      == survey.pond.fish[seen.fish].description()
+  }
+}
+
+test "a careless game's album has the right names, pinches and pictures for every mix-up" {
+  set_time_limit(3m)
+  survey = played_carelessly(Pond(:mill, 206), 1)
+  splits = entries(survey.sightings, seen => seen.fish, seen => seen.name)
+  merges = entries(survey.sightings, seen => seen.name, seen => seen.fish)
+  expect splits.size > 3 and merges.any(entry => entry.size > 3)
+
+  tab = open_game(survey)
+  expect tab.count(css(".mix-up")) == splits.size + merges.size
+  for place, entry in splits {
+    article = ".split-fish:nth-of-type({place + 1})"
+    expect tab.texts(css("{article} b")) == entry.map(seen => pet_name(survey.pond, seen.name))
+    expect_snapshots(tab, article, survey, entry)
+  }
+
+  for place, entry in merges {
+    article = ".merged-fish:nth-of-type({splits.size + place + 1})"
+    expect tab.has_text(css("{article} h4"), "merged as {pet_name(survey.pond, entry[0].name)}")
+    expect Set.of(tab.texts(css("{article} b"))).size == entry.size
+    expect_snapshots(tab, article, survey, entry)
+  }
 }
