@@ -20,16 +20,24 @@ const pads = [
   Pad { corner: (1.0, 1.0), inset: (104.0, 8.0), radius: 24.0 },
 ]
 
+fn pad_scale(extent: Vector) -> F64 { min(extent.x, extent.y) / 280.0 }
+
 // As the water clears, the pads drift aside to make room.
+fn Pad.center(self, extent: Vector, phase: F64, clarity: F64) -> Vector {
+  scale = pad_scale(extent)
+  Vector {
+    x: @corner.0 * (extent.x - scale * @inset.0 + 44.0 * clarity) + 2.5 * phase.sin(),
+    y: @corner.1 * (extent.y - scale * @inset.1 + 44.0 * clarity) + 2.5 * (phase * 0.8).cos(),
+  }
+}
+
 pub fn paint_lilies(pen: Pen, extent: Vector, clock: F64, clarity: F64) {
-  scale = min(extent.x, extent.y) / 280.0
+  scale = pad_scale(extent)
   for number, pad in pads {
     phase = clock * 0.35 + F64(number) * 2.3
+    center = pad.center(extent, phase, clarity)
     pen.save()
-    pen.translate(
-      pad.corner.0 * (extent.x - scale * pad.inset.0 + 44.0 * clarity) + 2.5 * phase.sin(),
-      pad.corner.1 * (extent.y - scale * pad.inset.1 + 44.0 * clarity) + 2.5 * (phase * 0.8).cos(),
-    )
+    pen.translate(center.x, center.y)
     pen.scale(scale, scale)
     disc(pen, Vector { x: 5.0, y: 8.0 }, pad.radius, gloom.css(0.3))
     pen.rotate(F64(number) * 2.0 + 0.04 * phase.sin())

@@ -12,7 +12,7 @@ fn in_pond(pose: Pose, point: Vector) -> Vector {
   pose.at + polar(pose.heading + bent.angle(), bent.length())
 }
 
-fn outline(markings: Markings, pose: Pose) -> List<Vector> {
+pub fn outline(markings: Markings, pose: Pose) -> List<Vector> {
   figure = Figure(markings, flutter: pose.flutter())
   (figure.body + figure.fins.flat_map(fin => fin.edge)).map(point => in_pond(pose, point))
 }

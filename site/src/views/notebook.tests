@@ -1,4 +1,5 @@
 import test_tabs { BrowserTab, css, role, wait }
+import ../eyesight { portrait }
 import ../players { at_second_pinch, call_all, calls, known_pond, open_pond, page_of }
 import ../rules/pond { Pond }
 
@@ -22,6 +23,23 @@ test "a page shows the fish that began it, and a returning fish looks the same" 
   noodle = Pond(:courtyard, 3).fish[5].description()
   expect tab.attribute(css(".page:nth-child(2) .portrait"), "aria-label") == noodle
   expect tab.has_text(css(".riser:first-child"), noodle)
+}
+
+test "a page keeps the picture of the fish that began it, even once others are given its name" {
+  set_time_limit(3m)
+  fish = Pond(:courtyard, 3).fish
+  tab = at_second_pinch()
+  call_all(tab, ["Miso", "new", "Noodle"])
+  expect pictures(tab) == [4, 5, 0, 4].map(number => fish[number].description())
+
+  // The next fish B is new as well, so its page takes the place of the last one's.
+  tab.click("Throw the next pinch")
+  call_all(tab, ["Biscuit", "new", "new"])
+  expect pictures(tab) == [4, 5, 0, 4, 0, 7].map(number => fish[number].description())
+}
+
+fn pictures(tab: BrowserTab) -> List<Text> {
+  List.filled_by(tab.count(css(".page")), place => portrait(tab, ".page:nth-child({place + 1})"))
 }
 
 test "a call can be changed until the next pinch" {

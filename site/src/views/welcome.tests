@@ -1,5 +1,9 @@
 import test_tabs { css }
-import ../players { at_second_pinch, at_verdict, call_all, known_pond, open_pond, perfect_calls }
+import ../players {
+  at_second_pinch, at_verdict, call_all, calls, known_pond, open_game, open_pond, perfect_calls,
+  played_perfectly,
+}
+import ../rules/pond { Pond, Site }
 
 with test_tabs
 
@@ -47,4 +51,31 @@ test "a challenge links to the pond that was just played" {
   tab.click("Challenge a friend")
   expect (tab.copied() else "").ends_with(known_pond)
   expect tab.is_visible("Copied a link to this very pond.")
+}
+
+test "a friend who follows a challenge gets that pond, and none of the answers" {
+  set_time_limit(3m)
+  for site in [Site.garden, :mill] {
+    var survey = played_perfectly(Pond(site, 9999))
+    survey.clear(20)
+    tab = open_game(survey)
+    tab.click("Challenge a friend")
+    link = tab.copied() else ""
+    expect link.ends_with("/?site={site.name}&pond=9999")
+    tab.close()
+
+    friend = open_pond("/?{link.cut('?').1 else ""}")
+    expect friend.is_visible("{site.title} no. 9999") and friend.is_visible("Throw the first pinch")
+    friend.close()
+  }
+}
+
+test "the keys make no calls behind the question about leaving" {
+  tab = at_second_pinch()
+  tab.click("Leave")
+  tab.press("n")
+  tab.click("Keep counting")
+  expect calls(tab) == ["Who?", "Who?", "Who?"]
+  tab.press("n")
+  expect calls(tab) == ["Edna new", "Who?", "Who?"]
 }
