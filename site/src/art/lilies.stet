@@ -10,12 +10,12 @@ import ./water { gloom }
 data Pad { corner: (F64, F64), inset: (F64, F64), radius: F64, has_flower: Bool = false }
 
 const pads = [
-  Pad { corner: (1.0, -1.0), inset: (128.0, 6.0), radius: 44.0 },
-  Pad { corner: (1.0, -1.0), inset: (4.0, 132.0), radius: 36.0 },
-  Pad { corner: (1.0, -1.0), inset: (38.0, 44.0), radius: 68.0, has_flower: true },
-  Pad { corner: (-1.0, 1.0), inset: (12.0, 128.0), radius: 46.0 },
+  Pad { corner: (1.0, -1.0), inset: (118.0, -2.0), radius: 44.0 },
+  Pad { corner: (1.0, -1.0), inset: (0.0, 128.0), radius: 36.0 },
+  Pad { corner: (1.0, -1.0), inset: (33.0, 39.0), radius: 68.0, has_flower: true },
+  Pad { corner: (-1.0, 1.0), inset: (-1.0, 113.0), radius: 46.0 },
   Pad { corner: (-1.0, 1.0), inset: (34.0, 26.0), radius: 74.0 },
-  Pad { corner: (-1.0, 1.0), inset: (138.0, 14.0), radius: 40.0, has_flower: true },
+  Pad { corner: (-1.0, 1.0), inset: (116.0, 4.0), radius: 40.0, has_flower: true },
   Pad { corner: (1.0, 1.0), inset: (22.0, 18.0), radius: 56.0 },
   Pad { corner: (1.0, 1.0), inset: (104.0, 8.0), radius: 24.0 },
 ]

@@ -1,5 +1,5 @@
 import ../rules/markings { Markings }
-import ./rise { Rise, outline }
+import ./rise { Rise, outline, reach }
 
 test "no lily hides any part of a surfaced fish, in a pond of any shape" (
   fish: Markings,
@@ -24,6 +24,28 @@ test "no lily hides any part of a surfaced fish, in a pond of any shape" (
     for pad in pads {
       center = pad.center(extent, F64(tick), 0.0)
       expect points.all(point => (point - center).length() > pad.radius * pad_scale(extent))
+    }
+  }
+}
+
+// Generated inputs seldom meet the worst case, which is a square pond with the flakes at its edge.
+test "in a square pond, the lilies are out of a feeding's reach wherever the flakes land" {
+  for side in [250.0, 280.0] {
+    extent = Vector { x: side, y: side }
+    for direction in 0..32 {
+      rise = Rise {
+        pinch: 0,
+        fish: [],
+        thrown: polar(tau * F64(direction) / 32.0, side),
+        began: 0.0,
+      }
+
+      for pad in pads {
+        for phase in 0..32 {
+          gap = pad.center(extent, F64(phase), 0.0) - rise.center(extent)
+          expect gap.length() - pad.radius * pad_scale(extent) > reach
+        }
+      }
     }
   }
 }
