@@ -1,6 +1,7 @@
+import math { pi }
 import test_tabs { BrowserTab, TestColor, css, wait }
 import ../art/rise { Rise, Swimmer }
-import ../art/vector { Vector }
+import ../art/vector { Vector, polar }
 import ../eyesight { Specimen }
 import ../players { known_pond, open_game, open_pond, played_perfectly }
 import ../roll_call { roll_call }
@@ -99,7 +100,26 @@ fn Water.is_gold_tag(self, swimmer: Swimmer, across: F64) -> Bool {
     == TestColor { r: 0xff, g: 0xd1, b: 0x66, a: 255 }
 }
 
-test "a letter's key picks out that fish's tag, which widens to take its name" {
+// In any font, a line down the middle of a B crosses three strokes, and a C is open on the right.
+fn Water.letter_on_gold(self, swimmer: Swimmer) -> Str {
+  down = List
+    .filled_by(36, step => Vector { y: F64(step) / 2.0 - 9.0 })
+    .map(offset => @color_at(swimmer.tag_at + offset).r < 150)
+  strokes = List.filled_by(35, step => down[step + 1] and not down[step]).count(begins => begins)
+  if strokes == 3 { return "B" }
+
+  right = List.filled_by(7, step => swimmer.tag_at + Vector { x: F64(step) })
+  if right.any(point => @color_at(point).r < 150) { "A" } else { "C" }
+}
+
+// Whether much of the water around a fish is sunlit. Some of these points fall on the fish itself.
+fn Water.is_lit(self, swimmer: Swimmer) -> Bool {
+  around =
+    List.filled_by(8, step => @color_at(swimmer.middle() + polar(F64(step) * pi / 4.0, 50.0)))
+  around.count(color => color.g > 125 and color.g > color.r + 10) >= 3
+}
+
+test "a letter's key lights that fish and its lettered tag, which widens to take its name" {
   set_time_limit(3m)
   tab = open_pond(known_pond)
   tab.set_reduced_motion(true)
@@ -112,6 +132,8 @@ test "a letter's key picks out that fish's tag, which widens to take its name" {
     tab.press(key)
     wait(1s)
     expect swimmers.map(swimmer => water.is_gold_tag(swimmer, 0.0)) == only_it
+    expect swimmers.map(swimmer => water.is_lit(swimmer)) == only_it
+    expect water.letter_on_gold(swimmers[slot]) == key.upper_ascii()
     expect not water.is_gold_tag(swimmers[slot], 16.0)
     for next in ["n", key] { tab.press(next) }
     wait(1s)
