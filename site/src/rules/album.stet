@@ -58,6 +58,11 @@ pub proof fn calls_have_no_bearing(mine: [Sighting], yours: [Sighting]) {
   }
 
   claim Album(mine).perfect == Album(yours).perfect
+
+  // Both lists fall into the same feedings, which are all that the estimate is given.
+  prove identical(mine.map(seen => seen.pinch), yours.map(seen => seen.pinch))
+  prove identical(mine.map(seen => seen.fish), yours.map(seen => seen.fish))
+  prove identical(true_feedings(mine), true_feedings(yours))
 }
 
 // However a game was played, its comparison comes from just the visits that the pond sent up.
@@ -65,7 +70,12 @@ pub proof fn comparison_is_of_what_rose(survey: Survey) {
   require survey.stage != :feeding
   claim Album(survey.sightings).perfect == estimate(survey.pond.feedings)
 
-  visits_group_into_feedings(survey.pond.feedings, survey.pond.feedings.size)
+  feedings = survey.pond.feedings
+  visits_group_into_feedings(feedings, feedings.size)
+  spec rose = visits(feedings, feedings.size)
+  prove identical(survey.sightings.map(seen => seen.pinch), rose.map(visit => visit.0))
+  prove identical(survey.sightings.map(seen => seen.fish), rose.map(visit => visit.1))
+  prove identical(true_feedings(survey.sightings), feedings)
 }
 
 proof fn visits_group_into_feedings(feedings: [List<Int>], count: Int) {
@@ -194,6 +204,8 @@ fn fish_called(sightings: [Sighting], name: Name) -> List<Int> {
 
 // The feedings as someone who recognized every fish would have written them down.
 pub fn true_feedings(sightings: [Sighting]) -> Feedings {
+  claim result == grouped(sightings.map(seen => seen.pinch), sightings.map(seen => seen.fish))
+
   by_pinch(sightings, sighting => sighting.fish)
 }
 
