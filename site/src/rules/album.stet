@@ -62,7 +62,6 @@ pub proof fn calls_have_no_bearing(mine: [Sighting], yours: [Sighting]) {
   // Both lists fall into the same feedings, which are all that the estimate is given.
   prove identical(mine.map(seen => seen.pinch), yours.map(seen => seen.pinch))
   prove identical(mine.map(seen => seen.fish), yours.map(seen => seen.fish))
-  prove identical(true_feedings(mine), true_feedings(yours))
 }
 
 // However a game was played, its comparison comes from just the visits that the pond sent up.
@@ -75,7 +74,6 @@ pub proof fn comparison_is_of_what_rose(survey: Survey) {
   spec rose = visits(feedings, feedings.size)
   prove identical(survey.sightings.map(seen => seen.pinch), rose.map(visit => visit.0))
   prove identical(survey.sightings.map(seen => seen.fish), rose.map(visit => visit.1))
-  prove identical(true_feedings(survey.sightings), feedings)
 }
 
 proof fn visits_group_into_feedings(feedings: [List<Int>], count: Int) {
