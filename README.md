@@ -30,18 +30,28 @@ plausible if it makes them at least half as likely, or is right. Guesses and est
 
 | Rule | Proved | Only tested |
 |-|-|-|
-| A fish keeps its markings for the whole pond. | No move changes the pond. | The water, the notebook and the album show the right fish, with its patches on the right sides. A reload restores the same game. |
-| Each pinch brings up two or three fish, and none of them twice. | It holds for every pond, and the fish at the surface are that pinch's. | They stay in view, and clear of each other. |
-| Any two fish differ in a feature visible from above. | Any two in a pond differ in at least one of ten features. | Changing any one feature changes a good part of the fish's shapes or colors. |
-| The record is what you said. | Two fish that are up together never share a name. Ending a feeding writes down just those fish, under your names for them, and changes no earlier sighting. | The buttons and keys make the calls that they say. |
-| The album shows each mix-up, and invents none. | The searches find exactly the fish that got several names, and the names that went to several fish. | The album's words, pinches and pictures. |
-| The comparison estimate is never below the number of distinct fish seen. | It holds for any sightings. | It's the likeliest population, by comparison with a slow model. Its plausible range holds the truth about three times in four. |
+| A fish keeps its markings for the whole pond. | No move changes the pond. A save names its pond, and even a damaged one opens the pond that it names. | The water, the notebook and the album paint the right fish, with every feature. A reload restores the same calls and guess. |
+| Each pinch brings up two or three fish, and none of them twice. | It holds for every pond. The fish that you're asked about are that pinch's, and the scene raises just those, in that order. | The page keeps the scene in step with the game, and gives each fish its own letter. No fish is seen diving and rising at once. They stay in view, and clear of each other and the lilies. |
+| Any two fish differ in a feature visible from above. | Any two in a pond differ in at least one of ten features. | Each feature can be read from the pixels, and so can all but the coat in pencil. Changing one changes a good part of the fish, and the colors are far apart. |
+| The record is what rose, under the names that you gave. | However you play, it has just the fish of each finished pinch, in order. Ending a feeding writes down your names for them, and changes no earlier sighting. Two fish that are up together never share a name, a new fish gets an unused one, and every name has a page. | The buttons and keys make the calls that they say. No two pages have the same pet name. |
+| The album shows each mix-up, and invents none. | It holds exactly the fish that got several names and the names that went to several fish, once each. A merge's clues tell each of its fish from the others. The list of every fish has each one once, and marks just those that never rose. | The page shows that album, with the right words, pinches and pictures. |
+| The comparison estimate uses only the sightings. | It depends only on how many different fish rose, and how many came to each pinch. Your calls can't change it. | The page shows that estimate, and its chart. |
+| The comparison estimate is never below the number of distinct fish seen. | It holds for any sightings. | It and its plausible range match exact arithmetic, for every count that a game can reach. The range holds the truth about three times in four. |
+| A star is given for just what it says. | It holds for any album and guess. Recording a game never lowers a best, or changes another site's. | The page awards the stars and remembers them. |
+| A link or a saved game always means the same pond. | | All 29,997 ponds match a fingerprint, and links and saves in the first version's form still open them. |
 
-The estimate uses only the sightings because it's given nothing else: `rules/estimate.stet` imports
-nothing, and `Album` is made from a list of sightings. That your own calls don't affect it is tested.
+The proofs are about calls that return. Stocking a pond draws fish until they differ enough, and it
+isn't proved that this ends, but a test stocks every pond. No proof reaches the painting, the motion
+or the views. game.stet's two `tested claim`s, which tie the scene to the game, are checked after
+each event in the page tests, and not as you play.
 
-The proofs are about calls that return. Stocking a pond draws fish until they differ enough, and
-it's only tested that this ends.
+The pixel tests use `eyesight.tests`, which reads a fish's ten features from a canvas at places that
+were chosen by hand, so a change to a fish's shape or colors may need a change there. They sample
+the 23,328 possible fish: in portraits, every pair of looks comes up at least once.
+
+**Don't update the fingerprints** in rules/pond.tests to get past a failure, since old links would
+then lead to other ponds. Stet doesn't promise that `between`, `chance` and `choice` give the same
+numbers in its next release, so if an upgrade breaks that test, write their old behavior here.
 
 ## The code
 
