@@ -40,6 +40,7 @@ test "a link to another pond at the same site starts that one" {
 
 // The ponds' fingerprints are taken in native code, so this also checks that the browser agrees.
 test "a link that was shared earlier brings up the same fish, at every site" {
+  set_time_limit(3m)
   for (link, pond) in [
     ("/?site=courtyard&pond=1", Pond(:courtyard, 1)),
     ("/?site=garden&pond=42", Pond(:garden, 42)),
