@@ -11,3 +11,16 @@ test "the roll has those that rose in order, and then those that didn't" {
     "Biscuit ×2", "Noodle ×3", "Miso ×5", "Yoyo ×2", "Greta", "Bubbles", "never rose", "never rose",
   ]
 }
+
+// Fish 2 comes to the third and fifth pinches, and is taken for Biscuit and then for Noodle.
+test "a fish that only ever had other fish's names isn't listed as one of them" {
+  var survey = Survey(Pond(:courtyard, 3))
+  for names in [[0, 1, 2].list(), [1, 0, 2], [0, 2, 8], [2, 1], [1, 2, 13]] {
+    survey.move_on()
+    for slot, name in names { expect survey.call(slot, name) }
+  }
+
+  survey.move_on()
+  expect roll_call(survey).map(resident => resident.label())
+    == ["Biscuit", "Noodle", "Miso", "not Biscuit", "Greta", "Bubbles", "never rose", "never rose"]
+}
