@@ -22,6 +22,9 @@ pub fn roll_call(survey: Survey) -> List<Resident> {
       == (every seen in survey.sightings { seen.fish != resident.fish })
   }
 
+  // No fish is listed under another's name, or said to be mistaken if it has one of its own.
+  claim every resident in result { is_rightly_named(survey, resident.fish, resident.standing) }
+
   var residents = List.filled_by(survey.pond.fish.size, fish => Resident {
     fish,
     standing: standing_of(survey, fish),
@@ -35,8 +38,22 @@ pub fn roll_call(survey: Survey) -> List<Resident> {
   residents
 }
 
+spec fn is_rightly_named(survey: Survey, fish: Int, standing: Standing) -> Bool {
+  match standing {
+    :unseen => true
+    :known(text) | :split(text, _) => any page in survey.pages() {
+      page.fish == fish and text == pet_name(survey.pond, page.name)
+    }
+    :mistaken(text) => (every page in survey.pages() { page.fish != fish })
+      and (any seen in survey.sightings {
+        seen.fish == fish and text == pet_name(survey.pond, seen.name)
+      })
+  }
+}
+
 fn standing_of(survey: Survey, fish: Int) -> Standing {
   claim (result == :unseen) == (every seen in survey.sightings { seen.fish != fish })
+  claim is_rightly_named(survey, fish, result)
 
   names = names_of(survey.sightings, fish)
   first_name = names.first() else return :unseen
