@@ -3,7 +3,7 @@ import ./names { pet_name }
 import ./rules/album { names_of }
 import ./rules/survey { Survey }
 
-// A fish is `mistaken` if it only ever had one name, and that was another fish's.
+// A fish is `mistaken` if it only ever had other fish's names, and that holds the first of them.
 pub type Standing = unseen | known(Text) | mistaken(Text) | split(name: Text, times: Int)
 
 pub data Resident { key fish: Int, standing: Standing, pinches: List<Int> }
@@ -58,9 +58,9 @@ fn standing_of(survey: Survey, fish: Int) -> Standing {
   names = names_of(survey.sightings, fish)
   first_name = names.first() else return :unseen
   own_page = survey.pages().first_where(page => page.fish == fish)
-  text = pet_name(survey.pond, own_page?.name else first_name)
-  if names.size > 1 { return :split(text, names.size) }
-  if own_page is none { :mistaken(text) } else { :known(text) }
+    else return :mistaken(pet_name(survey.pond, first_name))
+  text = pet_name(survey.pond, own_page.name)
+  if names.size > 1 { :split(text, names.size) } else { :known(text) }
 }
 
 pub fn Resident.label(self) -> Text {
