@@ -1,11 +1,20 @@
-import test_tabs { css }
+import test_tabs { BrowserTab, css }
 import ../players {
   at_second_pinch, at_verdict, call_all, calls, known_pond, open_game, open_pond, perfect_calls,
   played_perfectly,
 }
+import ../rules/markings { differences }
 import ../rules/pond { Pond, Site }
 
 with test_tabs
+
+fn advice(tab: BrowserTab) -> Text { tab.texts(css(".welcome li"))[1] }
+
+test "the welcome doesn't promise that patches and fins are enough, since in a garden they aren't" {
+  fish = Pond(:garden, 4).fish
+  expect fish.any(a => fish.any(b => differences(a, b) == [:coat, :eyes]))
+  expect not advice(open_pond("/?site=garden&pond=4")).contains("the same patches and fins")
+}
 
 test "the millpond has twelve pinches, and its notebook doesn't give away the coats" {
   tab = open_pond("/")
