@@ -3,7 +3,7 @@ import ../players {
   at_second_pinch, at_verdict, call_all, calls, known_pond, open_game, open_pond, perfect_calls,
   played_perfectly,
 }
-import ../rules/markings { differences }
+import ../rules/markings { Feature, differences }
 import ../rules/pond { Pond, Site }
 
 with test_tabs
@@ -14,6 +14,21 @@ test "the welcome doesn't promise that patches and fins are enough, since in a g
   fish = Pond(:garden, 4).fish
   expect fish.any(a => fish.any(b => differences(a, b) == [:coat, :eyes]))
   expect not advice(open_pond("/?site=garden&pond=4")).contains("the same patches and fins")
+}
+
+table everyday_word(feature: Feature) -> Str {
+  :coat                             => "color"
+  :head or :left or :right or :rump => "patches"
+  :tips or :fins                    => "fins"
+  :tail                             => "tail"
+  :build                            => "body"
+  :eyes                             => "eyes"
+}
+
+// Any one feature may be all that there is between two fish.
+test "the welcome names every way in which fish differ" {
+  told = advice(open_pond("/"))
+  expect Feature.all.filter(feature => not told.contains(everyday_word(feature))) == []
 }
 
 test "the millpond has twelve pinches, and its notebook doesn't give away the coats" {
