@@ -31,7 +31,10 @@ pub view Welcome() {
     <h2>"The water’s too green to count them."</h2>
     <ol>
       <li><b>"Throw a pinch of flakes."</b>" Two or three goldfish will rise out of the murk."</li>
-      <li><b>"Say who’s new and who’s back."</b>" No two have quite the same patches and fins."</li>
+      <li>
+        <b>"Say who’s new and who’s back."</b>
+        " Any two differ in color, patches, fins, tail, body or eyes."
+      </li>
       <li>
         <b>"Guess how many live here,"</b>" counting any that never rose. Then the pond clears."
       </li>
