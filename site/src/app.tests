@@ -107,3 +107,18 @@ test "the notebook and the album fit a phone" {
   expect not finished.overflows_horizontally(css("html"))
   expect not finished.overflows_horizontally(css(".verdict"))
 }
+
+// That's what's left of a window of 1280 by 1024 at four times the size.
+test "the pond is still there when the page is zoomed in" {
+  tab = at_second_pinch()
+  tab.resize(320, 256)
+  expect tab.is_visible(css("#pond")) and tab.bounding_box(css("#pond")).width == 320.0
+}
+
+test "the way to another pond isn't cut off on a narrow phone" {
+  set_time_limit(3m)
+  tab = at_verdict(muddled_calls, 9)
+  tab.resize(320, 568)
+  box = tab.bounding_box("Another pond")
+  expect box.x + box.width <= 320.0
+}
