@@ -1,0 +1,65 @@
+// Every screen, in windows from a zoomed-in laptop's to a large monitor's.
+import test_tabs { BrowserTab, css }
+import ./players { open_game, played_perfectly }
+import ./rules/pond { Pond }
+import ./rules/survey { Survey }
+
+with test_tabs
+
+const widths = [320, 360, 427, 544, 545, 640, 900, 1920]
+const heights = [180, 256, 360, 450, 568, 1080]
+
+// The page may scroll down in a short window, but never sideways.
+fn flaws(tab: BrowserTab) -> List<Text> {
+  var found = List<Text>()
+  water = tab.bounding_box(css("#pond"))
+  if min(water.width, water.height) < 200.0 { found.push("the fish are too small to tell apart") }
+  if tab.overflows_horizontally(css("html, .notebook, .notebook > *")) {
+    found.push("something is cut off")
+  }
+
+  picture = tab.bounding_boxes(css(".portrait"))[0]
+  if tab.bounding_box(css(".leaves")).height < picture.height {
+    found.push("no picture can be seen whole")
+  }
+
+  found
+}
+
+fn expect_to_fit(survey: Survey) {
+  tab = open_game(survey)
+  for width in widths {
+    for height in heights {
+      tab.resize(width, height)
+      expect (width, height, flaws(tab)) == (width, height, [])
+    }
+  }
+}
+
+const millpond = Pond(:mill, 206)
+
+test "the welcome fits any window" {
+  set_time_limit(3m)
+  expect_to_fit(Survey(millpond))
+}
+
+test "the notebook fits any window" {
+  set_time_limit(3m)
+  var survey = Survey(millpond)
+  survey.move_on()
+  for slot in 0..survey.risers.size { survey.call(slot, survey.new_name(slot)) }
+  survey.move_on()
+  expect_to_fit(survey)
+}
+
+test "the guess fits any window" {
+  set_time_limit(3m)
+  expect_to_fit(played_perfectly(millpond))
+}
+
+test "the verdict fits any window" {
+  set_time_limit(3m)
+  var survey = played_perfectly(millpond)
+  survey.clear(99)
+  expect_to_fit(survey)
+}
