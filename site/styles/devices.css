@@ -1,6 +1,9 @@
 /* Changes for small screens, touch and reduced motion. */
-@media (max-aspect-ratio: 1/1) {
-  .game { grid-template: min(42dvh, 100vw) minmax(0, 1fr) / minmax(0, 1fr) }
+@media (max-aspect-ratio: 1/1), (max-width: 34rem) {
+  .game {
+    grid-template: min(42%, 100vw) minmax(0, 1fr) / minmax(0, 1fr);
+    height: max(100dvh, 34rem);
+  }
 }
 
 @media (max-width: 56rem), (max-height: 36rem) {
@@ -12,7 +15,7 @@
   .welcome h2, .verdict > header h2 { font-size: 1.45rem }
   .notebook .calls { gap: 0.4rem; padding-top: 0.6rem }
   .notebook footer { padding-block: 0.5rem }
-  .notebook footer button { height: 2.6rem }
+  .notebook footer button { height: 2.6rem; padding-inline: 0.6rem }
   .riser { height: 2.6rem; gap: 0.35rem; padding: 0 0.35rem; font-size: 0.9rem }
   .pages { grid-template-columns: repeat(auto-fill, minmax(4.2rem, 1fr)); gap: 0.4rem }
   .page b { font-size: 0.85rem; line-height: 1.2 }

@@ -1,8 +1,9 @@
-/* The pond fills the window, with the notebook beside it, or under it on a tall screen. */
+/* The pond fills the window, with the notebook beside it, or under it on a tall or narrow screen.
+   A window that's too short for them scrolls. */
 .game {
   display: grid;
   grid-template: minmax(0, 1fr) / minmax(0, 1fr) clamp(21rem, 37vw, 36rem);
-  height: 100dvh;
+  height: max(100dvh, 20rem);
 }
 
 /* The pond, and the words that float on it. */
