@@ -83,3 +83,12 @@ test "a reload after leaving a friend's pond stays at the new one" {
   tab.reload()
   expect tab.screen() == before and not tab.is_visible("Courtyard pool no. 3")
 }
+
+const warning = "This browser isn’t saving your game, so a reload would lose it."
+
+test "a browser that won't save the game says so, before a reload loses it" {
+  tab = at_second_pinch()
+  tab.set_storage_full(true)
+  call_all(tab, ["Noodle"])
+  expect tab.is_visible(warning)
+}
