@@ -1,5 +1,7 @@
 import test_tabs { css, open_blank_tab }
-import ./players { at_second_pinch, at_verdict, call_all, calls, muddled_calls, open_pond }
+import ./players {
+  at_second_pinch, at_verdict, call_all, calls, known_pond, muddled_calls, open_pond,
+}
 import ./rules/pond { Pond }
 
 with test_tabs
@@ -91,4 +93,35 @@ test "a browser that won't save the game says so, before a reload loses it" {
   tab.set_storage_full(true)
   call_all(tab, ["Noodle"])
   expect tab.is_visible(warning)
+}
+
+table Move | key: Str {
+  throw    | "t"
+  call     | "n"
+  guess    | "enter"
+}
+
+// These take the known pond from the welcome to the verdict.
+fn whole_game() -> List<Move> {
+  feedings = Pond(:courtyard, 3).feedings
+  feedings.flat_map(risers => [Move.throw].list() + risers.map(_ => Move.call)) + [:throw, :guess]
+}
+
+test "at every move, either a reload keeps it or the player is warned" {
+  set_time_limit(3m)
+  tab = open_pond(known_pond)
+  for move in whole_game() {
+    for is_full in [true, false] {
+      if move == :guess { tab.type("Your estimate", "8") }
+      tab.set_storage_full(is_full)
+      tab.press(move.key)
+      expect tab.is_visible(warning) == is_full
+      shown = tab.texts(css(".notebook"))
+      tab.set_storage_full(false)
+      tab.reload()
+      expect is_full or tab.texts(css(".notebook")) == shown
+    }
+  }
+
+  expect tab.is_visible("There were 8 goldfish.")
 }
