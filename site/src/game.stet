@@ -1,6 +1,7 @@
 // The state of the page, and the moves that change it.
 import router
 import storage
+import widgets/toasts
 import ./art/scene { Scene }
 import ./art/vector { Vector }
 import ./names { pet_name }
@@ -17,6 +18,9 @@ pub var scene = scene_for(@survey)
 // The slot of the riser that the next call is about.
 pub var selected = @survey.first_uncalled() else 0
 
+// Whether the latest save worked.
+var is_saved = true
+
 // The water shows the fish that the notebook is asking about, and stays murky until the guess.
 tested claim @scene.fish_up() == @survey.risers.map(riser => riser.fish)
 tested claim (@scene.cleared_at is not none) == (@survey.stage is :cleared(_))
@@ -30,7 +34,11 @@ pub fn name_text(name: Name) -> Text { pet_name(@survey.pond, name) }
 task keep_for_reload {
   restart on @survey
 
-  save(@survey)
+  was_saved = @is_saved
+  @is_saved = save(@survey)
+  if was_saved and not @is_saved {
+    toasts.show("This browser isn’t saving your game, so a reload would lose it.", kind: :warning, duration: 10s)
+  }
 }
 
 // A game that's resumed may already have fish at the surface, or clear water.

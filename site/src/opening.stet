@@ -8,8 +8,9 @@ import ./rules/survey { Survey }
 // Each tab has its own game, so two of them can't write over each other.
 const saved_game = "game"
 
-pub fn save(survey: Survey) {
-  _ = Storage.set(:tab, saved_game, json.encode(progress_of(survey)))
+// Returns false if the browser's storage is full or refused.
+pub fn save(survey: Survey) -> Bool {
+  Storage.set(:tab, saved_game, json.encode(progress_of(survey)))
 }
 
 // The saved game goes on, unless a link asks for a different pond. Whatever a link leaves out or
