@@ -1,4 +1,5 @@
 import test_tabs { css, open_blank_tab }
+import ./eyesight { portrait }
 import ./players {
   at_second_pinch, at_verdict, call_all, calls, known_pond, muddled_calls, open_pond,
 }
@@ -84,6 +85,28 @@ test "a reload after leaving a friend's pond stays at the new one" {
   before = tab.screen()
   tab.reload()
   expect tab.screen() == before and not tab.is_visible("Courtyard pool no. 3")
+}
+
+test "a game is still there after a look at a friend's pond" {
+  tab = open_pond("/")
+  for key in ["t", "n"] { tab.press(key) }
+  before = tab.texts(css(".pool p, .notebook"))
+  tab.visit("/?site=garden&pond=3")
+  tab.back()
+  tab.reload()
+  expect tab.texts(css(".pool p, .notebook")) == before
+}
+
+// The browser keeps the first page in memory, and Back shows it again without loading it.
+test "Back to an older page of the same game doesn't undo the pinches since" {
+  set_time_limit(3m)
+  tab = at_second_pinch()
+  tab.press("n")
+  tab.visit("/")
+  for key in ["n", "n", "t", "n"] { tab.press(key) }
+  tab.back()
+  expect tab.texts(css("h2")) == ["Pinch 3 of 5"]
+  expect portrait(tab, ".page.fresh") == Pond(:courtyard, 3).fish[2].description()
 }
 
 const warning = "This browser isn’t saving your game, so a reload would lose it."
