@@ -1,4 +1,5 @@
-import test_tabs { css, open_blank_tab }
+import random
+import test_tabs { BrowserTab, css, open_blank_tab }
 import ./eyesight { portrait }
 import ./players {
   at_second_pinch, at_verdict, call_all, calls, known_pond, muddled_calls, open_pond,
@@ -147,4 +148,51 @@ test "at every move, either a reload keeps it or the player is warned" {
   }
 
   expect tab.is_visible("There were 8 goldfish.")
+}
+
+type Trip = link | home | back | forward | reload
+
+// The last two leave something for the page to choose.
+const links: List<Text> = [
+  "/?site=courtyard&pond=3", "/?site=courtyard&pond=4", "/?site=garden&pond=3", "/?site=mill",
+  "/?pond=3",
+]
+
+fn pond_shown(tab: BrowserTab) -> Text { tab.texts(css(".pool header p"))[0] }
+
+fn notebook_shown(tab: BrowserTab) -> List<Text> { tab.texts(css("h2, .called, .page b")) }
+
+// The player makes a move on every page that they come to. The model is each pond's notebook as
+// they left it, and the pond at each place in the tab's history.
+test "wherever a tab goes, each pond's notebook is as it was left" {
+  set_time_limit(3m)
+  tab = open_pond("/")
+  var rng = random.new(each(1, 2)), notebooks = Map<Text, List<Text>>()
+  var history = [pond_shown(tab)].list(), place = 0
+  for visit in 0..24 {
+    for key in ["t", "n"] { tab.press(key) }
+    notebooks[pond_shown(tab)] = notebook_shown(tab)
+    match Trip.all[rng.below(Trip.all.size)] {
+      :back if place > 0 => {
+        tab.back()
+        place -= 1
+      }
+      :forward if place < history.size - 1 => {
+        tab.forward()
+        place += 1
+      }
+      :reload => tab.reload()
+      trip => {
+        // A browser adds nothing to its history for the address that it's at, so each is new.
+        address = if trip == :home { "/?" } else { "{links[rng.below(links.size)]}&" }
+        tab.visit("{address}visit={visit}")
+        place += 1
+        history.truncate(place)
+        history.push(pond_shown(tab))
+      }
+    }
+
+    expect pond_shown(tab) == history[place]
+    if notebooks.get(pond_shown(tab)) is some(left) { expect notebook_shown(tab) == left }
+  }
 }
