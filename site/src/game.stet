@@ -5,7 +5,7 @@ import widgets/toasts
 import ./art/scene { Scene }
 import ./art/vector { Vector }
 import ./names { pet_name }
-import ./opening { opening_survey, random_number, save }
+import ./opening { address_of, forget, game_at, opening_survey, random_number, save, saved_game_at }
 import ./roll_call { roll_call }
 import ./rules/album { Album }
 import ./rules/pond { Pond, Site }
@@ -34,18 +34,38 @@ pub fn name_text(name: Name) -> Text { pet_name(@survey.pond, name) }
 task keep_for_reload {
   restart on @survey
 
-  was_saved = @is_saved
-  @is_saved = save(@survey)
-  if was_saved and not @is_saved {
-    toasts.show("This browser isn’t saving your game, so a reload would lose it.", kind: :warning, duration: 10s)
+  keep()
+}
+
+// Back can show a page from the browser's memory, after another has gone on with its game.
+task catch_up {
+  loop {
+    await Window.wait_for(["pageshow"])
+    if @is_saved and saved_game_at(@survey.pond) is some(saved) and saved != @survey { show(saved) }
+    keep()
   }
 }
 
-// A game that's resumed may already have fish at the surface, or clear water.
+fn keep() {
+  // Once a game is under way, its address leads back to it.
+  address = address_of(@survey.pond)
+  if @survey.pinches_thrown > 0 and router.url != "{address}" { router.replace(address) }
+
+  was_saved = @is_saved
+  @is_saved = save(@survey)
+  if was_saved and not @is_saved {
+    toasts.show(
+      "This browser isn’t saving your game, so a reload would lose it.",
+      kind: :warning,
+      duration: 10s,
+    )
+  }
+}
+
+// The page opens with everything already settled.
 fn scene_for(resumed: Survey) -> Scene {
   var opening = Scene { is_still: true }
-  opening.follow(resumed, Vector {})
-  if resumed.stage is :cleared(_) { opening.begin_clearing() }
+  opening.open(resumed)
   opening
 }
 
@@ -83,12 +103,17 @@ pub fn stars_for(guess: Int) -> List<Star> { stars_earned(@album, @survey.pond.f
 
 // Leaves this pond for a fresh one.
 pub fn visit(site: Site) {
-  @survey = Survey(Pond(site, random_number()))
-  @selected = 0
-  @scene.cloud_over()
+  forget(@survey.pond)
+  show(game_at(Pond(site, random_number())))
 
   // The address may name the pond that was just left.
   router.replace("/")
+}
+
+fn show(take game: Survey) {
+  @survey = game
+  @selected = @survey.first_uncalled() else 0
+  @scene.open(@survey)
 }
 
 pub fn advance_scene(seconds: F64, extent: Vector, is_still: Bool) {

@@ -88,6 +88,23 @@ test "a reload after leaving a friend's pond stays at the new one" {
   expect tab.screen() == before and not tab.is_visible("Courtyard pool no. 3")
 }
 
+test "a pond that was left starts afresh from its link" {
+  tab = at_second_pinch()
+  tab.click("Leave")
+  tab.click("Leave it")
+  tab.visit(known_pond)
+  expect tab.is_visible("Courtyard pool no. 3") and tab.is_visible("Throw the first pinch")
+}
+
+test "Back doesn't swap a game that couldn't be saved for its last save" {
+  tab = at_second_pinch()
+  tab.set_storage_full(true)
+  call_all(tab, ["Noodle"])
+  tab.visit("/?site=garden&pond=3")
+  tab.back()
+  expect calls(tab) == ["Noodle returning", "Who?", "Who?"]
+}
+
 test "a game is still there after a look at a friend's pond" {
   tab = open_pond("/")
   for key in ["t", "n"] { tab.press(key) }

@@ -58,10 +58,16 @@ pub fn Scene.begin_clearing(edit self) {
   @cleared_at = @start_of_change()
 }
 
-pub fn Scene.cloud_over(edit self) {
+// Starts over with this game, which may already have fish at the surface, or clear water.
+pub fn Scene.open(edit self, survey: Survey) {
+  claim @fish_up() == survey.risers.map(riser => riser.fish)
+  claim (@cleared_at is not none) == (survey.stage is :cleared(_))
+
   @rises = []
   @first_fed_at = none
   @cleared_at = none
+  @follow(survey, Vector {})
+  if survey.stage is :cleared(_) { @begin_clearing() }
 }
 
 // This is 1 while the pond is undisturbed, and falls to 0 at the first pinch.

@@ -3,6 +3,7 @@ import browser
 import icons { Icon }
 import widgets/toasts
 import ../game
+import ../opening { address_of }
 import ../rules/stars { Star }
 import ./estimates { Evidence, Figures }
 import ./mix_ups { EveryFish, MixUps }
@@ -42,8 +43,7 @@ view Stars(earned: List<Star>) {
 
 // The link leads to the same fish, and the same visits.
 fn share() {
-  link =
-    "{window.location.origin}/?site={game.survey.pond.site.name}&pond={game.survey.pond.number}"
+  link = "{window.location.origin}{address_of(game.survey.pond)}"
   if await Clipboard.write(link) {
     toasts.show("Copied a link to this very pond.", kind: :success)
   } else {
