@@ -50,8 +50,8 @@ were chosen by hand, so a change to a fish's shape or colors may need a change t
 the 23,328 possible fish: in portraits, every pair of looks comes up at least once.
 
 **Don't update the fingerprints** in rules/pond.tests to get past a failure, since old links would
-then lead to other ponds. Stet doesn't promise that `between`, `chance` and `choice` give the same
-numbers in its next release, so if an upgrade breaks that test, write their old behavior here.
+then lead to other ponds. Draw ponds only with random's `stream`, `below` and `float`, which Stet
+promises to keep the same from one release to the next.
 
 ## The code
 

@@ -128,6 +128,4 @@ pub fn Markings.reroll(edit self, feature: Feature, edit rng: Rng) {
   }
 }
 
-fn one_of<T: Copy>(choices: [T], edit rng: Rng) -> T {
-  rng.choice(choices) else panic("every feature has some looks")
-}
+fn one_of<T: Copy>(choices: [T], edit rng: Rng) -> T { choices[rng.below(choices.size)] }

@@ -49,8 +49,12 @@ spec fn is_feeding(risers: [Int], population: Int) -> Bool {
 pub fn Pond.new(site: Site, number: PondNumber) -> Pond {
   claim result.site == site and result.number == number
 
+  // Links and saves name a pond by its number. Stet promises that `stream`, `below` and `float`
+  // give the same numbers in every release, and doesn't promise it of these.
+  claim Rng.between never called and Rng.chance never called and Rng.choice never called
+
   var rng = random.stream(number, Int(site))
-  fish = stock(site, rng.between(site.fewest, site.most), edit rng)
+  fish = stock(site, site.fewest + rng.below(site.most - site.fewest + 1), edit rng)
   var feedings = List<List<Int>>()
   while feedings.size < site.pinches { feedings.push(choose_risers(fish.size, edit rng)) }
   Pond { site, number, fish, feedings }
@@ -82,8 +86,8 @@ fn stock(site: Site, population: Size, edit rng: Rng) -> List<Markings> {
 const founders = 4
 
 fn breed(site: Site, stocked: [Markings], edit rng: Rng) -> Markings {
-  if stocked.size < founders or not rng.chance(site.lookalikes) { return random_markings(edit rng) }
-  parent = rng.choice(stocked) else return random_markings(edit rng)
+  if stocked.size < founders or rng.float() >= site.lookalikes { return random_markings(edit rng) }
+  parent = stocked[rng.below(stocked.size)]
   var child = copy parent
   while differences(parent, child).size < site.least_difference {
     child.reroll(Feature.all[rng.below(Feature.all.size)], edit rng)
@@ -97,7 +101,7 @@ fn choose_risers(population: Int, edit rng: Rng) -> List<Int> {
   require population >= 3
   claim is_feeding(result, population)
 
-  count = rng.between(2, 3)
+  count = 2 + rng.below(2)
   var risers = List<Int>()
   while risers.size < count {
     fish = rng.below(population)
