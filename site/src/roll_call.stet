@@ -25,6 +25,14 @@ pub fn roll_call(survey: Survey) -> List<Resident> {
   // No fish is listed under another's name, or said to be mistaken if it has one of its own.
   claim every resident in result { is_rightly_named(survey, resident.fish, resident.standing) }
 
+  // Each is listed with just the pinches that it came to.
+  claim every resident in result {
+    every pinch: Int {
+      resident.pinches.has(pinch)
+        == (any seen in survey.sightings { seen.fish == resident.fish and seen.pinch == pinch })
+    }
+  }
+
   var residents = List.filled_by(survey.pond.fish.size, fish => Resident {
     fish,
     standing: standing_of(survey, fish),

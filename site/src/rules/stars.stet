@@ -21,6 +21,9 @@ pub fn stars_earned(album: Album, population: Int, guess: Int) -> List<Star> {
   claim result.has(:sound_guess)
     == (guess == population or (album.perfect.low <= guess and guess <= album.perfect.high))
 
+  // A best is the size of this list, so no star is in it twice.
+  claim every star: Star { result.count(earned => earned == star) <= 1 }
+
   Star.all.filter(star => match star {
     :sharp_eyes => album.splits.is_empty() and album.merges.is_empty()
     :sound_guess => guess == population or album.perfect.low <= guess <= album.perfect.high

@@ -104,6 +104,9 @@ pub fn Survey.pages(self) -> List<Sighting> {
     0 <= page.name < @sightings.size and page == @sightings[page.name]
   }
 
+  // No page is shown or counted twice.
+  claim every place in 1..result.size { result[place - 1].name < result[place].name }
+
   var pages = List<Sighting>()
   for number, sighting in @sightings {
     if sighting.name == number { pages.push(sighting) }
@@ -124,7 +127,9 @@ pub fn Survey.call(edit self, slot: Int, name: Name) -> ignorable Bool {
   claim identical(self, Survey { ..old self, risers: @risers })
   claim if result { @risers[slot].name == name } else { identical(self, old self) }
   claim every other, riser in old @risers {
-    other == slot or riser.name == name or @risers[other] == riser
+    loses_name = result and riser.name == name
+    other == slot
+      or @risers[other] == (if loses_name { Riser { ..riser, name: none } } else { riser })
   }
 
   if not (0 <= slot < @risers.size) { return false }
