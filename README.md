@@ -11,6 +11,23 @@ twice or merged, beside the estimate that perfect recognition would have support
 It's written in Stet, whose pages are experimental, and it has only been tried in Chromium. Running
 it needs Node 22.15 or later, and the page tests need Chromium.
 
+## Open questions for the owner
+
+- **Must patches and fins alone tell two fish apart?** The spec gives fish "their own patches and
+  fins", but its rule asks only for a feature visible from above. In 26% of the garden's ponds and
+  95% of the millpond's, two fish differ only in color, body or eyes. Ruling that out would change
+  the ponds that links lead to.
+- **Should the millpond's notebook hide the coats?** In 58% of its ponds, two fish that rise have
+  sketches with all the same features, so only memory tells their pages apart. The sketches could
+  name the coat instead.
+- **Is a fish "counted twice" whenever it went by two names?** The album says so even if you swapped
+  two regulars, which leaves the count right. It could call those swaps.
+- **Should a replay earn stars?** A pond that you've finished can be played again from its link,
+  with the answer known, and that counts toward your best.
+- **Should a game outlast its tab?** Closing the tab ends it, without a question.
+- **Should a damaged link say so?** It opens a pond that's chosen for it, and only the number under
+  the title shows that this isn't the friend's.
+
 ## Playing
 
 - Touch the water, or press **T**, to throw a pinch.
@@ -19,7 +36,10 @@ it needs Node 22.15 or later, and the page tests need Chromium.
 - The courtyard's fish are easy to tell apart. The garden has siblings. The millpond has near twins,
   and its notebook is in pencil, so you have to remember their colors.
 - A game earns a star each for no mix-ups, a plausible guess and an exact one. The browser remembers
-  your best at each site, and a tab keeps its game across a reload.
+  your best at each site.
+- A tab keeps its game across a reload, and across a visit to another pond's link, until you choose
+  **Leave** or **Another pond**. From the first pinch, the address names the pond. A guess isn't kept
+  until it's made. If the browser won't save the game, the page says so.
 - **Challenge a friend** copies a link to the same pond, with the same visits.
 
 Every fish is equally likely to rise. The comparison estimate is the population that makes the
@@ -32,13 +52,14 @@ plausible if it makes them at least half as likely, or is right. Guesses and est
 |-|-|-|
 | A fish keeps its markings for the whole pond. | No move changes the pond. A save names its pond, and even a damaged one opens the pond that it names. | The water, the notebook and the album paint the right fish, with every feature. A reload restores the same calls and guess. |
 | Each pinch brings up two or three fish, and none of them twice. | It holds for every pond. The fish that you're asked about are that pinch's, and the scene raises just those, in that order. | The page keeps the scene in step with the game, and gives each fish its own letter. No fish is seen diving and rising at once. They stay in view, and clear of each other and the lilies. |
-| Any two fish differ in a feature visible from above. | Any two in a pond differ in at least one of ten features. | Each feature can be read from the pixels, and so can all but the coat in pencil. Changing one changes a good part of the fish, and the colors are far apart. |
-| The record is what rose, under the names that you gave. | However you play, it has just the fish of each finished pinch, in order. Ending a feeding writes down your names for them, and changes no earlier sighting. Two fish that are up together never share a name, a new fish gets an unused one, and every name has a page. | The buttons and keys make the calls that they say. No two pages have the same pet name. |
-| The album shows each mix-up, and invents none. | It holds exactly the fish that got several names and the names that went to several fish, once each. A merge's clues tell each of its fish from the others. The list of every fish has each one once, and marks just those that never rose. | The page shows that album, with the right words, pinches and pictures. |
+| Any two fish differ in a feature visible from above. | Any two in a pond differ in at least one of ten features. | Each feature can be read from the pixels, and so can all but the coat in pencil. Changing one changes a good part of the fish, and the colors are far apart. The welcome names every feature, and the pond is at least 200 pixels a side in windows down to 320 by 180. |
+| The record is what rose, under the names that you gave. | However you play, it has just the fish of each finished pinch, in order. Ending a feeding writes down your names for them, and changes no earlier sighting. Two fish that are up together never share a name, a new fish gets an unused one, and every name has one page. | The buttons and keys make the calls that they say. No two pages have the same pet name. |
+| The album shows each mix-up, and invents none. | It holds exactly the fish that got several names and the names that went to several fish, once each. A merge's clues tell each of its fish from the others. The list of every fish has each one once, with just its own pinches. It marks just those that never rose, and gives no fish the name of another's page, except to say that it isn't that fish. | The page shows that album, with the right words, pinches and pictures. |
 | The comparison estimate uses only the sightings. | It depends only on how many different fish rose, and how many came to each pinch. Your calls can't change it. | The page shows that estimate, and its chart. |
 | The comparison estimate is never below the number of distinct fish seen. | It holds for any sightings. | It and its plausible range match exact arithmetic, for every count that a game can reach. The range holds the truth about three times in four. |
 | A star is given for just what it says. | It holds for any album and guess. Recording a game never lowers a best, or changes another site's. | The page awards the stars and remembers them. |
 | A link or a saved game always means the same pond. | | All 29,997 ponds match a fingerprint, and links and saves in the first version's form still open them. |
+| A tab doesn't lose a game unless you leave it. | | Random trips through links, Back, Forward and reloads find each notebook as it was. Every move is either saved or warned about. |
 
 The proofs are about calls that return. Stocking a pond draws fish until they differ enough, and it
 isn't proved that this ends, but a test stocks every pond. No proof reaches the painting, the motion
