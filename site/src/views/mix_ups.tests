@@ -32,6 +32,64 @@ test "the album shows the fish that was counted three times, and the two that we
     == ["Biscuit", "Noodle ×3", "Miso", "Yoyo", "Greta", "not Biscuit", "never rose", "never rose"]
 }
 
+test "a regular that's taken for another regular isn't said to be counted twice" {
+  set_time_limit(3m)
+  tab = at_verdict(
+    [
+      ["Noodle", "Biscuit", "Miso"],
+      ["new", "Miso", "new"],
+      ["Miso", "Biscuit"],
+      ["Yoyo", "Miso", "new"],
+    ],
+    8,
+  )
+  expect tab.texts(css(".mix-up h4"))
+    == ["One fish, mistaken for another", "Two fish, merged as Biscuit"]
+  expect tab.texts(css(".split-fish p")) == ["It went by Noodle and Biscuit."]
+  expect tab.texts(css(".everyone b"))
+    == ["Biscuit", "Noodle", "Miso", "Yoyo", "Greta", "Bubbles", "never rose", "never rose"]
+  expect tab.texts(css(".stars .earned")) == ["A plausible guess", "Exactly right"]
+}
+
+test "a fish with three names and two pages was counted twice" {
+  set_time_limit(3m)
+  tab = at_verdict(
+    [
+      ["new", "Biscuit", "Miso"],
+      ["new", "Miso", "new"],
+      ["Miso", "Biscuit"],
+      ["Yoyo", "Miso", "new"],
+    ],
+    8,
+  )
+  expect tab.texts(css(".mix-up h4")) == ["One fish, counted twice", "Two fish, merged as Biscuit"]
+  expect tab.texts(css(".split-fish p")) == ["It went by Noodle, Edna and Biscuit."]
+  expect tab.texts(css(".split-fish figure b")) == ["Noodle", "Edna", "Biscuit"]
+  expect tab.texts(css(".everyone b"))[1] == "Noodle ×2"
+  expect tab.has_text(css(".evidence"), "Your notebook had 7 fish")
+}
+
+test "a fish with two names and no page wasn't counted at all" {
+  set_time_limit(3m)
+  tab = at_verdict(
+    [
+      ["Noodle", "Biscuit", "Miso"],
+      ["Biscuit", "Miso", "new"],
+      ["Miso", "Noodle"],
+      ["Noodle", "Miso", "new"],
+    ],
+    8,
+  )
+  expect tab.texts(css(".mix-up h4")) == [
+    "One fish, mistaken for another",
+    "Two fish, merged as Biscuit",
+    "Two fish, merged as Noodle",
+  ]
+  expect tab.texts(css(".split-fish p")) == ["It went by Biscuit and Noodle."]
+  expect tab.texts(css(".everyone b"))[3] == "not Biscuit"
+  expect tab.has_text(css(".evidence"), "Your notebook had 5 fish")
+}
+
 test "a perfect game has no mix-ups, and lists every visit" {
   set_time_limit(3m)
   tab = at_verdict(perfect_calls, 8)
