@@ -25,6 +25,11 @@ pub fn roll_call(survey: Survey) -> List<Resident> {
   // No fish is listed under another's name, or said to be mistaken if it has one of its own.
   claim every resident in result { is_rightly_named(survey, resident.fish, resident.standing) }
 
+  // No fish is said to have been counted more or fewer times than it has pages.
+  claim every resident in result {
+    tells_of(resident.standing, survey.pages().count(page => page.fish == resident.fish))
+  }
+
   // Each is listed with just the pinches that it came to.
   claim every resident in result {
     every pinch: Int {
@@ -59,9 +64,19 @@ spec fn is_rightly_named(survey: Survey, fish: Int, standing: Standing) -> Bool 
   }
 }
 
+// Whether a player would take this standing to mean that many pages.
+spec fn tells_of(standing: Standing, pages: Int) -> Bool {
+  match standing {
+    :unseen | :mistaken(_) => pages == 0
+    :known(_) => pages == 1
+    :split(_, times) => pages == times and times > 1
+  }
+}
+
 fn standing_of(survey: Survey, fish: Int) -> Standing {
   claim (result == :unseen) == (every seen in survey.sightings { seen.fish != fish })
   claim is_rightly_named(survey, fish, result)
+  claim tells_of(result, survey.pages().count(page => page.fish == fish))
 
   names = names_of(survey.sightings, fish)
   first_name = names.first() else return :unseen

@@ -3,7 +3,7 @@ import test_tabs { BrowserTab, css }
 import ../eyesight { portrait }
 import ../names { pet_name }
 import ../players { at_verdict, muddled_calls, open_game, perfect_calls }
-import ../rules/pond { Pond }
+import ../rules/pond { Pond, Site }
 import ../rules/survey { Sighting, Survey }
 
 with test_tabs
@@ -168,4 +168,47 @@ test "a careless game's album has the right names, pinches and pictures for ever
     expect Set.of(tab.texts(css("{article} b"))).size == entry.size
     expect_snapshots(tab, article, survey, entry)
   }
+}
+
+// A plain model of the count: the names that a fish was the first to be given.
+fn pages_showing(survey: Survey, fish: Int) -> List<Text> {
+  var owners = Map<Int, Int>()
+  for seen in survey.sightings {
+    if not owners.has(seen.name) { owners[seen.name] = seen.fish }
+  }
+
+  owners.keys().filter(name => owners.get(name) == fish).map(name => pet_name(survey.pond, name))
+}
+
+test "however a game is played, each card and tag counts a fish once for each of its pages" {
+  set_time_limit(3m)
+  var counts_met = Set<Int>()
+  for seed in 0..6 {
+    survey = played_carelessly(Pond(Site.all[seed % 3], 1 + seed), seed)
+    var headings = List<Text>(), tags = List<Text>()
+    for fish in Set.of(survey.sightings.map(seen => seen.fish)) {
+      names = survey.sightings.filter(seen => seen.fish == fish).map(seen => seen.name)
+      pages = pages_showing(survey, fish)
+      tags.push(match pages {
+        [] => "not {pet_name(survey.pond, names[0])}"
+        [own] => own
+        [first, ..] => "{first} ×{pages.size}"
+      })
+
+      if Set.of(names).size == 1 { continue }
+      counts_met.add(min(pages.size, 3))
+      headings.push(match pages.size {
+        0 | 1 => "One fish, mistaken for another"
+        2 => "One fish, counted twice"
+        else => "One fish, counted {pages.size} times"
+      })
+    }
+
+    tab = open_game(survey)
+    expect tab.texts(css(".split-fish h4")) == headings
+    expect tab.texts(css(".everyone b")).filter(tag => tag != "never rose") == tags
+    tab.close()
+  }
+
+  expect counts_met == Set.of([0, 1, 2, 3])
 }
