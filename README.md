@@ -20,8 +20,6 @@ it needs Node 22.15 or later, and the page tests need Chromium.
 - **Should the millpond's notebook hide the coats?** In 58% of its ponds, two fish that rise have
   sketches with all the same features, so only memory tells their pages apart. The sketches could
   name the coat instead.
-- **Is a fish "counted twice" whenever it went by two names?** The album says so even if you swapped
-  two regulars, which leaves the count right. It could call those swaps.
 - **Should a replay earn stars?** A pond that you've finished can be played again from its link,
   with the answer known, and that counts toward your best.
 - **Should a game outlast its tab?** Closing the tab ends it, without a question.
@@ -35,6 +33,10 @@ it needs Node 22.15 or later, and the page tests need Chromium.
   call before the next pinch, pick the fish or its letter (**A**, **B** or **C**).
 - The courtyard's fish are easy to tell apart. The garden has siblings. The millpond has near twins,
   and its notebook is in pencil, so you have to remember their colors.
+- A fish is counted once for each page that shows it, which is each time that you called it new. A
+  fish that went by several names gets a card in the album. With two pages or more, that says
+  "counted twice" or "counted 3 times", and its tag has the same number, as in "Noodle ×2". Otherwise
+  it says "mistaken for another", and its tag is its own page's name, or "not Biscuit" if it has none.
 - A game earns a star each for no mix-ups, a plausible guess and an exact one. The browser remembers
   your best at each site.
 - A tab keeps its game across a reload, and across a visit to another pond's link, until you choose
@@ -55,6 +57,7 @@ plausible if it makes them at least half as likely, or is right. Guesses and est
 | Any two fish differ in a feature visible from above. | Any two in a pond differ in at least one of ten features. | Each feature can be read from the pixels, and so can all but the coat in pencil. Changing one changes a good part of the fish, and the colors are far apart. The welcome names every feature, and the pond is at least 200 pixels a side in windows down to 320 by 180. |
 | The record is what rose, under the names that you gave. | However you play, it has just the fish of each finished pinch, in order. Ending a feeding writes down your names for them, and changes no earlier sighting. Two fish that are up together never share a name, a new fish gets an unused one, and every name has one page. | The buttons and keys make the calls that they say. No two pages have the same pet name. |
 | The album shows each mix-up, and invents none. | It holds exactly the fish that got several names and the names that went to several fish, once each. A merge's clues tell each of its fish from the others. The list of every fish has each one once, with just its own pinches. It marks just those that never rose, and gives no fish the name of another's page, except to say that it isn't that fish. | The page shows that album, with the right words, pinches and pictures. |
+| No fish is said to be counted more or fewer times than it has pages. | The number behind each tag, in the water and in the list of every fish, is the fish's number of pages. A fish with two pages has a card. | The wording of the tags, and the number and wording in each card's heading. |
 | The comparison estimate uses only the sightings. | It depends only on how many different fish rose, and how many came to each pinch. Your calls can't change it. | The page shows that estimate, and its chart. |
 | The comparison estimate is never below the number of distinct fish seen. | It holds for any sightings. | It and its plausible range match exact arithmetic, for every count that a game can reach. The range holds the truth about three times in four. |
 | A star is given for just what it says. | It holds for any album and guess. Recording a game never lowers a best, or changes another site's. | The page awards the stars and remembers them. |

@@ -3,8 +3,15 @@ import ./names { pet_name }
 import ./rules/album { names_of }
 import ./rules/survey { Survey }
 
-// A fish is `mistaken` if it only ever had other fish's names, and that holds the first of them.
-pub type Standing = unseen | known(Text) | mistaken(Text) | split(name: Text, times: Int)
+// A fish with one page is `known`, or `confused` if it went by other fish's names as well. One with
+// several is `recounted`. One with none is `mistaken`, which holds the first name that it was
+// given.
+pub type Standing =
+  | unseen
+  | known(Text)
+  | confused(Text)
+  | recounted(name: Text, times: Int)
+  | mistaken(Text)
 
 pub data Resident { key fish: Int, standing: Standing, pinches: List<Int> }
 
@@ -54,7 +61,7 @@ pub fn roll_call(survey: Survey) -> List<Resident> {
 spec fn is_rightly_named(survey: Survey, fish: Int, standing: Standing) -> Bool {
   match standing {
     :unseen => true
-    :known(text) | :split(text, _) => any page in survey.pages() {
+    :known(text) | :confused(text) | :recounted(text, _) => any page in survey.pages() {
       page.fish == fish and text == pet_name(survey.pond, page.name)
     }
     :mistaken(text) => (every page in survey.pages() { page.fish != fish })
@@ -68,8 +75,8 @@ spec fn is_rightly_named(survey: Survey, fish: Int, standing: Standing) -> Bool 
 spec fn tells_of(standing: Standing, pages: Int) -> Bool {
   match standing {
     :unseen | :mistaken(_) => pages == 0
-    :known(_) => pages == 1
-    :split(_, times) => pages == times and times > 1
+    :known(_) | :confused(_) => pages == 1
+    :recounted(_, times) => pages == times and times > 1
   }
 }
 
@@ -83,14 +90,16 @@ fn standing_of(survey: Survey, fish: Int) -> Standing {
   own_page = survey.pages().first_where(page => page.fish == fish)
     else return :mistaken(pet_name(survey.pond, first_name))
   text = pet_name(survey.pond, own_page.name)
-  if names.size > 1 { :split(text, names.size) } else { :known(text) }
+  times = survey.times_counted(fish)
+  if times > 1 { return :recounted(text, times) }
+  if names.size > 1 { :confused(text) } else { :known(text) }
 }
 
 pub fn Resident.label(self) -> Text {
   match @standing {
     :unseen => "never rose"
-    :known(name) => name
+    :known(name) | :confused(name) => name
     :mistaken(name) => "not {name}"
-    :split(name, times) => "{name} ×{times}"
+    :recounted(name, times) => "{name} ×{times}"
   }
 }

@@ -3,7 +3,7 @@
 import ./estimate { Estimate, Feedings, estimate }
 import ./survey { Name, Sighting, Survey, visits }
 
-// One fish that went by several names, and so was counted more than once.
+// One fish that went by several names. Some or all of them may be other fish's.
 pub data Split { key fish: Int, names: List<Name> }
 
 // One name that was given to several fish, which were counted as one.
@@ -48,6 +48,13 @@ pub fn Album.new(sightings: [Sighting]) -> Album {
     perfect: estimate(true_feedings(sightings)),
     notebook: estimate(by_pinch(sightings, sighting => sighting.name)),
   }
+}
+
+// A fish that was counted more than once always has a card to say so.
+pub proof fn recounts_are_shown(survey: Survey, earlier: Int, later: Int) {
+  require 0 <= earlier < later < survey.pages().size
+  require survey.pages()[earlier].fish == survey.pages()[later].fish
+  claim any split in Album(survey.sightings).splits { split.fish == survey.pages()[later].fish }
 }
 
 // Two players who saw the same visits get the same comparison, whatever they called the fish.

@@ -63,6 +63,6 @@ fn style_of(resident: Resident) -> TagStyle {
   match resident.standing {
     :unseen => :bright
     :known(_) => :plain
-    :mistaken(_) | :split(_, _) => :warning
+    :confused(_) | :recounted(_, _) | :mistaken(_) => :warning
   }
 }

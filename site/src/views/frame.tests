@@ -140,3 +140,22 @@ test "a letter's key lights that fish and its lettered tag, which widens to take
     expect swimmers.map(swimmer => water.is_gold_tag(swimmer, 16.0)) == only_it
   }
 }
+
+// Noodle is taken for Biscuit at the fourth pinch.
+test "a fish that was mistaken for another has a red tag, though it was counted once" {
+  var survey = Survey(Pond(:courtyard, 3))
+  for names in [[0, 1, 2].list(), [1, 0, 2], [6, 2, 8], [2, 0], [6, 2, 13]] {
+    survey.move_on()
+    for slot, name in names { expect survey.call(slot, name) }
+  }
+
+  survey.move_on()
+  expect roll_call(survey)[..6].map(resident => (resident.label(), style_of(resident))) == [
+    ("Biscuit", :plain),
+    ("Noodle", :warning),
+    ("Miso", :plain),
+    ("Yoyo", :plain),
+    ("Greta", :plain),
+    ("Bubbles", :plain),
+  ]
+}

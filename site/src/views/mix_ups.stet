@@ -12,17 +12,15 @@ pub view MixUps() {
     if game.album.splits.is_empty() and game.album.merges.is_empty() {
       <p>"No mix-ups. You knew every fish, every time."</p>
     }
-    for split in game.album.splits { <CountedTwice split={split}/> }
+    for split in game.album.splits { <SplitFish split={split}/> }
     for merge in game.album.merges { <Merged merge={merge}/> }
   </section>
 }
 
-view CountedTwice(split: Split) {
-  live times = if split.names.size == 2 { "twice" } else { "{split.names.size} times" }
-
+view SplitFish(split: Split) {
   <article class="mix-up split-fish">
     <hgroup>
-      <h4>"One fish, counted {@times}"</h4>
+      <h4>"One fish, {what_befell(game.survey.times_counted(split.fish))}"</h4>
       <p>"It went by {listed(split.names.map(name => game.name_text(name)))}."</p>
     </hgroup>
     <div class="snapshots">
@@ -31,6 +29,14 @@ view CountedTwice(split: Split) {
       }
     </div>
   </article>
+}
+
+fn what_befell(times_counted: Int) -> Text {
+  match times_counted {
+    0 | 1 => "mistaken for another"
+    2 => "counted twice"
+    else => "counted {times_counted} times"
+  }
 }
 
 view Merged(merge: Merge) {
