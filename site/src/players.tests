@@ -96,3 +96,10 @@ pub fn played_perfectly(pond: Pond) -> Survey {
 
   survey
 }
+
+// Holds a key until it has repeated this many times.
+pub fn hold(tab: BrowserTab, key: Str, repeats: Int) {
+  tab.key_down(key)
+  for _ in 0..repeats { tab.key_repeat(key) }
+  tab.key_up(key)
+}

@@ -1,6 +1,6 @@
 import test_tabs { BrowserTab, css, role, wait }
 import ../eyesight { portrait }
-import ../players { at_second_pinch, call_all, calls, known_pond, open_pond, page_of }
+import ../players { at_second_pinch, call_all, calls, hold, known_pond, open_pond, page_of }
 import ../rules/pond { Pond }
 
 with test_tabs
@@ -64,6 +64,39 @@ test "a double click on a page calls just one fish" {
   tab = at_second_pinch()
   tab.double_click(page_of("Noodle"))
   expect calls(tab) == ["Noodle returning", "Who?", "Who?"]
+}
+
+test "a double click on New fish calls just one fish, and so does each press of N" {
+  set_time_limit(3m)
+  tab = at_second_pinch()
+  tab.double_click("New fish")
+  expect calls(tab) == ["Edna new", "Who?", "Who?"]
+  hold(tab, "n", 2)
+  expect calls(tab) == ["Edna new", "Nemo new", "Who?"]
+  tab.press("n")
+  expect calls(tab) == ["Edna new", "Nemo new", "Toast new"]
+}
+
+test "at the first pinch, every click on New fish counts, but a held key acts once" {
+  set_time_limit(3m)
+  tab = open_pond(known_pond)
+  tab.click("Throw the first pinch")
+  tab.double_click("New fish")
+  expect calls(tab) == ["Biscuit new", "Noodle new", "Who?"]
+
+  other = open_pond(known_pond)
+  other.click("Throw the first pinch")
+  hold(other, "n", 2)
+  expect calls(other) == ["Biscuit new", "Who?", "Who?"]
+}
+
+test "a T that's still held doesn't end the feeding at the last call" {
+  set_time_limit(3m)
+  tab = open_pond(known_pond)
+  tab.key_down("t")
+  call_all(tab, ["new", "new", "new"])
+  tab.key_repeat("t")
+  expect tab.texts(css("h2")) == ["Pinch 1 of 5"]
 }
 
 test "open water takes the next pinch only once everyone has been called" {
