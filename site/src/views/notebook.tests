@@ -99,6 +99,49 @@ test "a T that's still held doesn't end the feeding at the last call" {
   expect tab.texts(css("h2")) == ["Pinch 1 of 5"]
 }
 
+type Press = key(Text) | click(target: Text) | enter(target: Text)
+
+// Every shortcut, and every kind of button that plays a feeding.
+fn every_press() -> List<Press> {
+  buttons = [
+    css(".riser:last-child"), css(".prompt button"), page_of("Miso"), css("footer :last-child"),
+  ]
+  ["a", "b", "c", "n", "t"].map(key => Press.key(key))
+    + buttons.map(button => Press.click(button))
+    + buttons.map(button => Press.enter(button))
+}
+
+// What the notebook shows after this press, starting from a saved game.
+fn outcome(tab: BrowserTab, saved: Str, press: Press, is_heavy: Bool = false) -> List<Text> {
+  tab.store(:tab, "game", saved, is_heard: false)
+  tab.store(:tab, "game/courtyard/3", saved, is_heard: false)
+  tab.reload()
+  repeats = if is_heavy { 2 } else { 0 }
+  match press {
+    :key(key) => hold(tab, key, repeats)
+    :click(button) | :enter(button) if tab.is_disabled(button) => {}
+    :click(button) => if is_heavy { tab.double_click(button) } else { tab.click(button) }
+    :enter(button) => {
+      tab.focus(button)
+      hold(tab, "enter", repeats)
+    }
+  }
+
+  tab.texts(css("h2, .called, .prompt p"))
+}
+
+test "after the first pinch, a double click or a held key does just what one press does" {
+  set_time_limit(3m)
+  tab = at_second_pinch()
+  tab.resize(320, 568)
+  call_all(tab, List.filled(each(0, 3), "new"))
+  saved = tab.stored(:tab, "game") else panic("the game is saved")
+  for press in every_press() {
+    expect (press, outcome(tab, saved, press, is_heavy: true))
+      == (press, outcome(tab, saved, press))
+  }
+}
+
 test "open water takes the next pinch only once everyone has been called" {
   tab = at_second_pinch()
   wait(1s)
