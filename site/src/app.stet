@@ -12,10 +12,12 @@ import ./views/welcome { Welcome }
 view Page() {
   var listener = shortcuts.Listener()
 
-  <main
-    class="game light"
-    on.keydown={if @listener.press(event, keys.commands()) is some(move) { keys.play(move) }}
-  >
+  // A held key acts once.
+  fn press(key: KeyEvent) {
+    if @listener.press(key, keys.commands()) is some(move) and not key.repeat { keys.play(move) }
+  }
+
+  <main class="game light" on.keydown={press(event)}>
     <div class="pool">
       <Pool/>
       <header>

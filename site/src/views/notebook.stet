@@ -22,7 +22,7 @@ pub view Notebook() {
     </div>
     <div class="prompt">
       <p role="status">{prompt()}</p>
-      <button class.primary={not game.survey.can_move_on()} on.click={game.call_new()}>
+      <button class.primary={not game.survey.can_move_on()} on.click={click_new(event)}>
         <Icon name={icons.plus}/>
         "New fish"
       </button>
@@ -56,6 +56,12 @@ pub view Notebook() {
       if game.survey.pinches_left() > 0 { "Throw the next pinch" } else { "Make your estimate" }
     </button>
   </footer>
+}
+
+// The second click of a double click would call the next fish new as well. That can't be wrong at
+// the first pinch, where a player may well click quickly for each of them.
+fn click_new(event: PointerEvent) {
+  if event.click_count < 2 or game.survey.sightings.is_empty() { game.call_new() }
 }
 
 fn leave() {
