@@ -1,5 +1,5 @@
 import random
-import test_tabs { BrowserTab, css, open_blank_tab }
+import test_tabs { BrowserTab, css, open_blank_tab, wait }
 import ./eyesight { portrait }
 import ./players {
   at_second_pinch, at_verdict, call_all, calls, known_pond, muddled_calls, open_pond,
@@ -125,6 +125,55 @@ test "Back to an older page of the same game doesn't undo the pinches since" {
   tab.back()
   expect tab.texts(css("h2")) == ["Pinch 3 of 5"]
   expect portrait(tab, ".page.fresh") == Pond(:courtyard, 3).fish[2].description()
+}
+
+const notice = "That link is damaged, so this may not be the pond that you were sent."
+
+test "a damaged link says so, and the first pinch can be thrown at once" {
+  set_time_limit(3m)
+  for (address, site) in [
+    ("/?site=mill&pond=165.", "Old millpond"),
+    ("/?site=mil&pond=165", "Courtyard pool no. 165"),
+    ("/?site=garden&pond=0", "Garden pond"),
+    ("/?site=garden&pond=10000", "Garden pond"),
+    ("/?site=garden&pond=", "Garden pond"),
+  ] {
+    tab = open_pond(address)
+    expect tab.is_visible(notice) and pond_shown(tab).starts_with(site)
+    tab.click("Throw the first pinch")
+    expect tab.has_text(css("h2"), "Pinch 1 of") and tab.is_visible(notice)
+    tab.close()
+  }
+}
+
+test "an address that leaves something out, or adds something, isn't damaged" {
+  set_time_limit(3m)
+  for address in ["/", "/?site=mill", "/?pond=3", "/?site=mill&pond=165&from=chat"] {
+    tab = open_pond(address)
+    expect tab.is_visible("Throw the first pinch") and not tab.is_visible(notice)
+    tab.close()
+  }
+}
+
+test "a damaged link that leads back to the game under way says so, until a reload" {
+  set_time_limit(3m)
+  tab = at_second_pinch()
+  tab.visit("/?site=courtyard&pond=10000")
+  expect tab.is_visible("Courtyard pool no. 3") and tab.is_visible("Pinch 2 of 5")
+  expect tab.is_visible(notice)
+  tab.reload()
+  expect tab.is_visible("Courtyard pool no. 3") and tab.is_visible("Pinch 2 of 5")
+  expect not tab.is_visible(notice)
+}
+
+test "the notice is announced, and stays for ten seconds unless it's dismissed" {
+  set_time_limit(3m)
+  tab = open_pond("/?site=mill&pond=165.")
+  wait(10s)
+  expect tab.has_text(css("[aria-live]"), notice)
+  tab.click("Dismiss")
+  wait(1s)
+  expect not tab.is_visible(notice)
 }
 
 const warning = "This browser isn’t saving your game, so a reload would lose it."
