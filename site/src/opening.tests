@@ -4,7 +4,7 @@ import ./eyesight { portrait }
 import ./players {
   at_second_pinch, at_verdict, call_all, calls, known_pond, muddled_calls, open_pond,
 }
-import ./rules/pond { Pond }
+import ./rules/pond { Pond, Site }
 
 with test_tabs
 
@@ -164,6 +164,39 @@ test "a damaged link that leads back to the game under way says so, until a relo
   tab.reload()
   expect tab.is_visible("Courtyard pool no. 3") and tab.is_visible("Pinch 2 of 5")
   expect not tab.is_visible(notice)
+}
+
+// A link that's cut short anywhere, or that has picked something up beside either value.
+fn mangled_links() -> List<Text> {
+  whole = "site=mill&pond=9999"
+  var queries = List.filled_by(whole.size + 1, length => "{whole.first_bytes(length)}")
+  for junk in [".", "0", "-", "%20", "%", "%ff", "%E2%80%A6"] {
+    queries.push("site=mill{junk}&pond=9999")
+    queries.push("site=mill&pond=9999{junk}")
+    queries.push("pond=9{junk}9")
+  }
+
+  queries.map(query => "/?{query}")
+}
+
+// What an address gives for this name, just as it's written.
+fn given(address: Str, name: Str) -> Text? {
+  part = try address[2..].split('&').list().first_where(part => part.cut('=').0 == name)
+  "{part.cut('=').1 else ""}"
+}
+
+test "a link either opens the site and the pond that it gives, or says that it's damaged" {
+  set_time_limit(3m)
+  tab = open_pond("/")
+  tab.resize(320, 568)
+  for address in mangled_links() {
+    tab.visit(address)
+    (title, some(number)) = pond_shown(tab).cut_text(" no. ") else panic("a pond has a number")
+    site = Site.all.first_where(site => site.title == title) else panic("it's one of the sites")
+    is_as_given = (given(address, "site") else site.name) == site.name
+      and (given(address, "pond") else number) == number
+    expect (address, tab.is_visible(notice)) == (address, not is_as_given)
+  }
 }
 
 test "the notice is announced, and stays for ten seconds unless it's dismissed" {
