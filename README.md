@@ -23,8 +23,6 @@ it needs Node 22.15 or later, and the page tests need Chromium.
 - **Should a replay earn stars?** A pond that you've finished can be played again from its link,
   with the answer known, and that counts toward your best.
 - **Should a game outlast its tab?** Closing the tab ends it, without a question.
-- **Should a damaged link say so?** It opens a pond that's chosen for it, and only the number under
-  the title shows that this isn't the friend's.
 
 ## Playing
 
@@ -45,6 +43,11 @@ it needs Node 22.15 or later, and the page tests need Chromium.
   **Leave** or **Another pond**. From the first pinch, the address names the pond. A guess isn't kept
   until it's made. If the browser won't save the game, the page says so.
 - **Challenge a friend** copies a link to the same pond, with the same visits.
+- A link is damaged if it gives a site that isn't one of the three, or a pond that isn't a whole
+  number from 1 to 9999, even an empty one. It still opens a pond, and a notice says for twelve
+  seconds that this may not be the one that you were sent. There's no notice if the address just
+  leaves out the site or the pond, or if the damage leaves another good number, as when 165 is cut
+  to 16. So check the site and the number in the title before you compare scores.
 
 Every fish is equally likely to rise. The comparison estimate is the population that makes the
 visits likeliest, as in a capture and recapture survey, and a tie goes to the smaller one. A guess is
@@ -63,7 +66,7 @@ plausible if it makes them at least half as likely, or is right. Guesses and est
 | The comparison estimate uses only the sightings. | It depends only on how many different fish rose, and how many came to each pinch. Your calls can't change it. | The page shows that estimate, and its chart. |
 | The comparison estimate is never below the number of distinct fish seen. | It holds for any sightings. | It and its plausible range match exact arithmetic, for every count that a game can reach. The range holds the truth about three times in four. |
 | A star is given for just what it says. | It holds for any album and guess. Recording a game never lowers a best, or changes another site's. | The page awards the stars and remembers them. |
-| A link or a saved game always means the same pond. | | All 29,997 ponds match a fingerprint, and links and saves in the first version's form still open them. |
+| A link or a saved game always means the same pond. | | All 29,997 ponds match a fingerprint, and links and saves in the first version's form still open them. A link that's cut short or has junk added opens what it gives, or shows the notice, in a live region for screen readers. |
 | A tab doesn't lose a game unless you leave it. | | Random trips through links, Back, Forward and reloads find each notebook as it was. Every move is either saved or warned about. |
 
 The proofs are about calls that return. Stocking a pond draws fish until they differ enough, and it

@@ -5,7 +5,7 @@ import widgets/toasts
 import ./art/scene { Scene }
 import ./art/vector { Vector }
 import ./names { pet_name }
-import ./opening { address_of, forget, game_at, opening_survey, random_number, save, saved_game_at }
+import ./opening { address_of, forget, game_at, is_address_damaged, opening_survey, random_number, save, saved_game_at }
 import ./roll_call { roll_call }
 import ./rules/album { Album }
 import ./rules/pond { Pond, Site }
@@ -21,6 +21,9 @@ pub var selected = @survey.first_uncalled() else 0
 // Whether the latest save worked.
 var is_saved = true
 
+// This is read as the page opens, since a game that's under way then writes over the address.
+var was_link_damaged = is_address_damaged()
+
 // The water shows the fish that the notebook is asking about, and stays murky until the guess.
 tested claim @scene.fish_up() == @survey.risers.map(riser => riser.fish)
 tested claim (@scene.cleared_at is not none) == (@survey.stage is :cleared(_))
@@ -30,6 +33,20 @@ pub live album = Album(@survey.sightings)
 pub live residents = roll_call(@survey)
 
 pub fn name_text(name: Name) -> Text { pet_name(@survey.pond, name) }
+
+task warn_of_damage {
+  if not @was_link_damaged { return }
+
+  // A link may open in a hidden tab, which gets no frame until it's looked at. And a screen reader
+  // announces a toast only if it has had time to find the empty list.
+  _ = await Window.next_frame()
+  await sleep(300ms)
+  toasts.show(
+    "That link is damaged, so this may not be the pond that you were sent.",
+    kind: :warning,
+    duration: 12s,
+  )
+}
 
 task keep_for_reload {
   restart on @survey

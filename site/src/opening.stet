@@ -28,7 +28,7 @@ pub fn game_at(pond: Pond) -> Survey { saved_game_at(pond) else Survey(pond) }
 // The latest game goes on, unless a link asks for a different pond. Whatever a link leaves out or
 // garbles is chosen for it.
 pub fn opening_survey() -> Survey {
-  site = Site.from_name(router.query("site") else "")
+  site = site_in_address()
   number = number_in_address()
   if saved_under(latest_game) is some(saved) {
     is_wanted = (site else saved.site) == saved.site and (number else saved.number) == saved.number
@@ -39,6 +39,14 @@ pub fn opening_survey() -> Survey {
 }
 
 pub fn address_of(pond: Pond) -> Href { "/?site={pond.site.name}&pond={pond.number}" }
+
+// Whether the address gives a site or a pond that can't be read. Leaving one out isn't damage.
+pub fn is_address_damaged() -> Bool {
+  (router.query("site") is not none and site_in_address() is none)
+    or (router.query("pond") is not none and number_in_address() is none)
+}
+
+fn site_in_address() -> Site? { Site.from_name(try router.query("site")) }
 
 fn number_in_address() -> PondNumber? { PondNumber.of(try (try router.query("pond")).to_int()) }
 

@@ -1,5 +1,5 @@
 import random
-import test_tabs { BrowserTab, css, open_blank_tab, wait }
+import test_tabs { BrowserTab, becomes_true, css, open_blank_tab, wait }
 import ./eyesight { portrait }
 import ./players {
   at_second_pinch, at_verdict, call_all, calls, known_pond, muddled_calls, open_pond,
@@ -129,6 +129,9 @@ test "Back to an older page of the same game doesn't undo the pinches since" {
 
 const notice = "That link is damaged, so this may not be the pond that you were sent."
 
+// The notice waits for the page's first frame, and a moment more.
+fn gives_notice(tab: BrowserTab) -> Bool { becomes_true(1s, () => tab.is_visible(notice)) }
+
 test "a damaged link says so, and the first pinch can be thrown at once" {
   set_time_limit(3m)
   for (address, site) in [
@@ -139,7 +142,7 @@ test "a damaged link says so, and the first pinch can be thrown at once" {
     ("/?site=garden&pond=", "Garden pond"),
   ] {
     tab = open_pond(address)
-    expect tab.is_visible(notice) and pond_shown(tab).starts_with(site)
+    expect gives_notice(tab) and pond_shown(tab).starts_with(site)
     tab.click("Throw the first pinch")
     expect tab.has_text(css("h2"), "Pinch 1 of") and tab.is_visible(notice)
     tab.close()
@@ -150,7 +153,7 @@ test "an address that leaves something out, or adds something, isn't damaged" {
   set_time_limit(3m)
   for address in ["/", "/?site=mill", "/?pond=3", "/?site=mill&pond=165&from=chat"] {
     tab = open_pond(address)
-    expect tab.is_visible("Throw the first pinch") and not tab.is_visible(notice)
+    expect tab.is_visible("Throw the first pinch") and not gives_notice(tab)
     tab.close()
   }
 }
@@ -160,10 +163,10 @@ test "a damaged link that leads back to the game under way says so, until a relo
   tab = at_second_pinch()
   tab.visit("/?site=courtyard&pond=10000")
   expect tab.is_visible("Courtyard pool no. 3") and tab.is_visible("Pinch 2 of 5")
-  expect tab.is_visible(notice)
+  expect gives_notice(tab)
   tab.reload()
   expect tab.is_visible("Courtyard pool no. 3") and tab.is_visible("Pinch 2 of 5")
-  expect not tab.is_visible(notice)
+  expect not gives_notice(tab)
 }
 
 // A link that's cut short anywhere, or that has picked something up beside either value.
@@ -195,18 +198,33 @@ test "a link either opens the site and the pond that it gives, or says that it's
     site = Site.all.first_where(site => site.title == title) else panic("it's one of the sites")
     is_as_given = (given(address, "site") else site.name) == site.name
       and (given(address, "pond") else number) == number
-    expect (address, tab.is_visible(notice)) == (address, not is_as_given)
+    expect (address, gives_notice(tab)) == (address, not is_as_given)
   }
 }
 
 test "the notice is announced, and stays for ten seconds unless it's dismissed" {
   set_time_limit(3m)
   tab = open_pond("/?site=mill&pond=165.")
+
+  // A screen reader announces what's added to a live region, and not what it came with.
+  expect tab.attribute(css(".toasts"), "aria-live") == "polite" and tab.count(css(".toast")) == 0
+  expect gives_notice(tab)
   wait(10s)
   expect tab.has_text(css("[aria-live]"), notice)
   tab.click("Dismiss")
   wait(1s)
   expect not tab.is_visible(notice)
+}
+
+test "a damaged link that's opened in a hidden tab says so when the tab is looked at" {
+  set_time_limit(3m)
+  tab = open_blank_tab()
+  tab.set_frame_rate(2)
+  tab.hide()
+  tab.visit("/?site=mill&pond=165.")
+  wait(1m)
+  tab.show()
+  expect gives_notice(tab)
 }
 
 const warning = "This browser isn’t saving your game, so a reload would lose it."
