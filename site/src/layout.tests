@@ -6,8 +6,8 @@ import ./rules/survey { Survey }
 
 with test_tabs
 
-const widths = [320, 360, 427, 544, 545, 640, 900, 1920]
-const heights = [180, 256, 360, 450, 568, 1080]
+pub const widths = [320, 360, 427, 544, 545, 640, 900, 1920]
+pub const heights = [180, 256, 360, 450, 568, 1080]
 
 // The page may scroll down in a short window, but never sideways.
 fn flaws(tab: BrowserTab) -> List<Text> {

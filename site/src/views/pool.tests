@@ -1,6 +1,7 @@
 import test_tabs { BoundingBox, BrowserTab, css }
 import ../art/lineup { Lineup, seconds_to_line_up }
 import ../art/rise { Rise, Swimmer, outline }
+import ../layout { heights, widths }
 import ../players { open_game, played_perfectly }
 import ../roll_call { roll_call }
 import ../rules/markings { Markings }
@@ -83,5 +84,56 @@ test "on a phone, the title is clear of a line-up of 23" {
   for (width, height) in phones {
     tab.resize(width, height)
     expect fish.size == 23 and Layout(tab).covered_in_lineup(fish) == 0
+  }
+}
+
+// This pond has the longest title.
+test "in any window, the title is in sight, and clear of every riser and line-up" {
+  set_time_limit(3m)
+  pond = Pond(:courtyard, 9999)
+  largest = Markings { tail: :veil, fins: :long, build: :round, eyes: :bulging }
+  tab = open_game(Survey(pond))
+  var failures = List<Text>()
+  for width in widths {
+    for height in heights {
+      tab.resize(width, height)
+      layout = Layout(tab)
+      window = "{width} by {height}"
+      if layout.covers_a_riser(pond, 1 + (width + height) % 2) {
+        failures.push("a riser at {window}")
+      }
+
+      if [5, 9, 15, 23].any(count => layout.covered_in_lineup(List.filled(count, largest)) > 0) {
+        failures.push("a line-up at {window}")
+      }
+
+      expect tab.is_visible("Courtyard pool no. 9999")
+        and not tab.overflows_horizontally(css("h1 + p"))
+      for line in layout.title {
+        expect 0.0 <= line.x and line.x + line.width <= F64(width)
+        expect 0.0 <= line.y and line.y + line.height <= F64(height)
+      }
+    }
+  }
+
+  expect failures == []
+}
+
+// Each window has the pixels that a fish of 100 units took up when these sizes were settled.
+test "the fish at the surface are no smaller than they were" {
+  set_time_limit(3m)
+  tab = open_game(Survey(Pond(:courtyard, 3)))
+  for (width, height, pixels) in [
+    (320, 180, 45.6),
+    (320, 568, 47.7),
+    (360, 640, 53.7),
+    (568, 320, 46.4),
+    (844, 390, 78.0),
+    (768, 1024, 86.0),
+    (1280, 800, 142.8),
+    (1920, 1080, 192.8),
+  ] {
+    tab.resize(width, height)
+    expect pixels <= 100.0 * Layout(tab).scale()
   }
 }
