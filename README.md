@@ -60,6 +60,7 @@ plausible if it makes them at least half as likely, or is right. Guesses and est
 | A fish keeps its markings for the whole pond. | No move changes the pond. A save names its pond, and even a damaged one opens the pond that it names. | The water, the notebook and the album paint the right fish, with every feature. A reload restores the same calls and guess. |
 | Each pinch brings up two or three fish, and none of them twice. | It holds for every pond. The fish that you're asked about are that pinch's, and the scene raises just those, in that order. | The page keeps the scene in step with the game, and gives each fish its own letter. No fish is seen diving and rising at once. They stay in view, and clear of each other and the lilies. |
 | Any two fish differ in a feature visible from above. | Any two in a pond differ in at least one of ten features. | Each feature can be read from the pixels, and so can all but the coat in pencil. Changing one changes a good part of the fish, and the colors are far apart. The welcome names every feature, and the pond is at least 200 pixels a side in windows down to 320 by 180. |
+| The title never lies over a fish or its tag. | | It has a strip of its own, off the water. In 48 windows from 320 by 180 up, it's in sight, and clear of the fish at the surface and in the line-up. |
 | The record is what rose, under the names that you gave. | However you play, it has just the fish of each finished pinch, in order. Ending a feeding writes down your names for them, and changes no earlier sighting. Two fish that are up together never share a name, a new fish gets an unused one, and every name has one page. | The buttons and keys make the calls that they say, one for each press. No two pages have the same pet name. |
 | The album shows each mix-up, and invents none. | It holds exactly the fish that got several names and the names that went to several fish, once each. A merge's clues tell each of its fish from the others. The list of every fish has each one once, with just its own pinches. It marks just those that never rose, and gives no fish the name of another's page, except to say that it isn't that fish. | The page shows that album, with the right words, pinches and pictures. |
 | No fish is said to be counted more or fewer times than it has pages. | The number behind each tag, in the water and in the list of every fish, is the fish's number of pages. A fish with two pages has a card. | The wording of the tags, and the number and wording in each card's heading. |

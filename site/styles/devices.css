@@ -1,23 +1,28 @@
 /* Changes for small screens, touch and reduced motion. */
 @media (max-aspect-ratio: 1/1), (max-width: 34rem) {
   .game {
-    grid-template: min(42%, 100vw) minmax(0, 1fr) / minmax(0, 1fr);
+    grid-template:
+      "title" auto
+      "water" min(42%, 100vw)
+      "notebook" minmax(0, 1fr)
+      / minmax(0, 1fr);
     height: max(100dvh, 34rem);
   }
 }
 
 @media (max-width: 56rem), (max-height: 36rem) {
-  .pool header { inset: 0.6rem auto auto 0.8rem }
-  .pool h1 { font-size: 1.1rem }
+  .pool header { padding: 0.15rem 0.8rem }
+  .pool h1 { font-size: 1rem }
   .pool header p { font-size: 0.75rem }
   .notebook { --margin: 0.8rem }
   .notebook h2 { font-size: 1.15rem }
   .welcome h2, .verdict > header h2 { font-size: 1.45rem }
-  .notebook .calls { gap: 0.4rem; padding-top: 0.6rem }
-  .notebook footer { padding-block: 0.5rem }
+  .notebook .calls { gap: 0.4rem; padding-top: 0.4rem }
+  .calls + .leaves { padding-top: 0.4rem }
+  .notebook footer { padding-block: 0.3rem }
   .notebook footer button { height: 2.6rem; padding-inline: 0.6rem }
   .riser { height: 2.6rem; gap: 0.35rem; padding: 0 0.35rem; font-size: 0.9rem }
-  .pages { grid-template-columns: repeat(auto-fill, minmax(4.2rem, 1fr)); gap: 0.4rem }
+  .pages { grid-template-columns: repeat(auto-fill, minmax(min(4.2rem, 22%), 1fr)); gap: 0.4rem }
   .page b { font-size: 0.85rem; line-height: 1.2 }
   .keys { display: none }
   .stars { justify-content: space-between; gap: 0.3rem }

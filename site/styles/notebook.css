@@ -1,6 +1,7 @@
 /* The notebook, from the welcome to the guess. */
 .notebook {
   --margin: 1.5rem;
+  grid-area: notebook;
   position: relative;
   display: flex;
   flex-direction: column;

@@ -10,7 +10,7 @@ pub const seconds_to_line_up = 5.0
 // The room that a fish of size 1 needs, with its tag.
 const berth = Vector { x: 140.0, y: 222.0 }
 
-// These keep the rows clear of the title and the lilies.
+// These keep the rows clear of the lilies.
 const top_margin = 68.0
 const margin = 26.0
 
