@@ -20,6 +20,4 @@
   --gold: #ffd166;
 }
 
-.toasts { --toasts-inset: auto 1rem 5rem auto }
-
 body { background: var(--deep-water) }

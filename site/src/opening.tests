@@ -216,6 +216,20 @@ test "the notice is announced, and stays for ten seconds unless it's dismissed" 
   expect not tab.is_visible(notice)
 }
 
+test "on a phone, the notice doesn't stop play" {
+  set_time_limit(3m)
+  tab = at_second_pinch()
+  tab.resize(320, 568)
+  tab.visit("/?site=courtyard&pond=10000")
+  expect gives_notice(tab)
+  toast = tab.bounding_box(css(".toast"))
+  expect tab.bounding_boxes(css(".page")).all(page => page.y + page.height / 2.0 < toast.y)
+  expect toast.y + toast.height < tab.bounding_box("Throw the next pinch").y
+  call_all(tab, ["Noodle", "Biscuit", "new"])
+  tab.click("Throw the next pinch")
+  expect tab.is_visible("Pinch 3 of 5") and tab.is_visible(notice)
+}
+
 test "a damaged link that's opened in a hidden tab says so when the tab is looked at" {
   set_time_limit(3m)
   tab = open_blank_tab()

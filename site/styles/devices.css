@@ -25,6 +25,8 @@
   .pages { grid-template-columns: repeat(auto-fill, minmax(min(4.2rem, 22%), 1fr)); gap: 0.4rem }
   .page b { font-size: 0.85rem; line-height: 1.2 }
   .keys { display: none }
+  .toasts { --toasts-inset: auto 0.8rem 3.3rem auto }
+  .toast { padding-block: 0.25rem; font-size: 0.85rem; line-height: 1.25 }
   .stars { justify-content: space-between; gap: 0.3rem }
   .stars li { gap: 0.2rem; font-size: 0.78rem }
   .stars svg { width: 1rem; height: 1rem }

@@ -26,6 +26,9 @@
 .notebook footer button { height: 2.9rem; font-size: 1rem }
 .notebook footer button:last-child { flex: 1 }
 
+/* Notices keep above the footer's buttons. */
+.toasts { --toasts-inset: auto 1rem 5rem auto }
+
 /* The part of the notebook that scrolls. */
 .leaves { position: relative; flex: 1; min-height: 0; overflow-y: auto }
 
