@@ -11,19 +11,6 @@ twice or merged, beside the estimate that perfect recognition would have support
 It's written in Stet, whose pages are experimental, and it has only been tried in Chromium. Running
 it needs Node 22.15 or later, and the page tests need Chromium.
 
-## Open questions for the owner
-
-- **Must patches and fins alone tell two fish apart?** The spec gives fish "their own patches and
-  fins", but its rule asks only for a feature visible from above. In 26% of the garden's ponds and
-  95% of the millpond's, two fish differ only in color, body or eyes. Ruling that out would change
-  the ponds that links lead to.
-- **Should the millpond's notebook hide the coats?** In 58% of its ponds, two fish that rise have
-  sketches with all the same features, so only memory tells their pages apart. The sketches could
-  name the coat instead.
-- **Should a replay earn stars?** A pond that you've finished can be played again from its link,
-  with the answer known, and that counts toward your best.
-- **Should a game outlast its tab?** Closing the tab ends it, without a question.
-
 ## Playing
 
 - Touch the water, or press **T**, to throw a pinch.
@@ -31,17 +18,22 @@ it needs Node 22.15 or later, and the page tests need Chromium.
   call before the next pinch, pick the fish or its letter (**A**, **B** or **C**).
 - A double click makes one call, and a held key acts once. At the first pinch, where every fish must
   be new, every click on **New fish** counts.
+- Any visible feature may be what tells two fish apart. Two may have the same patches and fins, and
+  differ only in color, body or eyes.
 - The courtyard's fish are easy to tell apart. The garden has siblings. The millpond has near twins,
-  and its notebook is in pencil, so you have to remember their colors.
+  and its notebook is in pencil, which hides the coats. Two sketches there may look the same, so you
+  have to remember their colors.
 - A fish is counted once for each page that shows it, which is each time that you called it new. A
   fish that went by several names gets a card in the album. With two pages or more, that says
-  "counted twice" or "counted 3 times", and its tag has the same number, as in "Noodle ×2". Otherwise
-  it says "mistaken for another", and its tag is its own page's name, or "not Biscuit" if it has none.
+  "counted twice" or "counted 3 times", and its tag has the same number, as in "Noodle ×2".
+  Otherwise it says "mistaken for another", and its tag is its own page's name, or "not Biscuit" if
+  it has none. Once the water clears, such a fish's tag is red either way.
 - A game earns a star each for no mix-ups, a plausible guess and an exact one. The browser remembers
-  your best at each site.
+  your best at each site. A replay of a pond that you've finished earns stars too.
 - A tab keeps its game across a reload, and across a visit to another pond's link, until you choose
   **Leave** or **Another pond**. From the first pinch, the address names the pond. A guess isn't kept
   until it's made. If the browser won't save the game, the page says so.
+- A game ends with its tab, and closing the tab doesn't ask first.
 - **Challenge a friend** copies a link to the same pond, with the same visits.
 - A link is damaged if it gives a site that isn't one of the three, or a pond that isn't a whole
   number from 1 to 9999, even an empty one. It still opens a pond, and a notice says for twelve
@@ -60,7 +52,7 @@ plausible if it makes them at least half as likely, or is right. Guesses and est
 | A fish keeps its markings for the whole pond. | No move changes the pond. A save names its pond, and even a damaged one opens the pond that it names. | The water, the notebook and the album paint the right fish, with every feature. A reload restores the same calls and guess. |
 | Each pinch brings up two or three fish, and none of them twice. | It holds for every pond. The fish that you're asked about are that pinch's, and the scene raises just those, in that order. | The page keeps the scene in step with the game, and gives each fish its own letter. No fish is seen diving and rising at once. They stay in view, and clear of each other and the lilies. |
 | Any two fish differ in a feature visible from above. | Any two in a pond differ in at least one of ten features. | Each feature can be read from the pixels, and so can all but the coat in pencil. Changing one changes a good part of the fish, and the colors are far apart. The welcome names every feature, and the pond is at least 200 pixels a side in windows down to 320 by 180. |
-| The title never lies over a fish or its tag. | | It has a strip of its own, off the water. In 48 windows from 320 by 180 up, it's in sight, and clear of the fish at the surface and in the line-up. |
+| The title never lies over a fish or its tag. | | It has a strip of its own, off the water. In 48 windows from 320 by 180 up, it's in sight at the top of the page, and clear of the fish at the surface and in the line-up. |
 | The record is what rose, under the names that you gave. | However you play, it has just the fish of each finished pinch, in order. Ending a feeding writes down your names for them, and changes no earlier sighting. Two fish that are up together never share a name, a new fish gets an unused one, and every name has one page. | The buttons and keys make the calls that they say, one for each press. No two pages have the same pet name. |
 | The album shows each mix-up, and invents none. | It holds exactly the fish that got several names and the names that went to several fish, once each. A merge's clues tell each of its fish from the others. The list of every fish has each one once, with just its own pinches. It marks just those that never rose, and gives no fish the name of another's page, except to say that it isn't that fish. | The page shows that album, with the right words, pinches and pictures. |
 | No fish is said to be counted more or fewer times than it has pages. | The number behind each tag, in the water and in the list of every fish, is the fish's number of pages. A fish with two pages has a card. | The wording of the tags, and the number and wording in each card's heading. |

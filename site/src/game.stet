@@ -5,7 +5,10 @@ import widgets/toasts
 import ./art/scene { Scene }
 import ./art/vector { Vector }
 import ./names { pet_name }
-import ./opening { address_of, forget, game_at, is_address_damaged, opening_survey, random_number, save, saved_game_at }
+import ./opening {
+  address_of, forget, game_at, is_address_damaged, opening_survey, random_number, save,
+  saved_game_at,
+}
 import ./roll_call { roll_call }
 import ./rules/album { Album }
 import ./rules/pond { Pond, Site }

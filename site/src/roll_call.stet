@@ -4,8 +4,8 @@ import ./rules/album { names_of }
 import ./rules/survey { Survey }
 
 // A fish with one page is `known`, or `confused` if it went by other fish's names as well. One with
-// several is `recounted`. One with none is `mistaken`, which holds the first name that it was
-// given.
+// several is `recounted`. One that rose and has none is `mistaken`, which holds the first name that
+// it was given.
 pub type Standing =
   | unseen
   | known(Text)
