@@ -48,7 +48,7 @@ pub fn roll_call(survey: Survey) -> List<Resident> {
   var residents = List.filled_by(survey.pond.fish.size, fish => Resident {
     fish,
     standing: standing_of(survey, fish),
-    pinches: survey.sightings.filter(seen => seen.fish == fish).map(seen => seen.pinch),
+    pinches: pinches_of(survey, fish),
   })
 
   residents.sort_by(
@@ -56,6 +56,15 @@ pub fn roll_call(survey: Survey) -> List<Resident> {
       else survey.sightings.size
   )
   residents
+}
+
+fn pinches_of(survey: Survey, fish: Int) -> List<Int> {
+  claim every pinch: Int {
+    result.has(pinch)
+      == (any seen in survey.sightings { seen.fish == fish and seen.pinch == pinch })
+  }
+
+  survey.sightings.filter(seen => seen.fish == fish).map(seen => seen.pinch)
 }
 
 spec fn is_rightly_named(survey: Survey, fish: Int, standing: Standing) -> Bool {
