@@ -1,9 +1,10 @@
 # How Many Goldfish
 
 A pond is too green to see into. Each pinch of flakes brings two or three goldfish up, and you say
-whether each is new or one that you've met. After the last pinch you guess how many live there,
-counting any that never rose. Then the water clears, and an album shows the fish that you counted
-twice or merged, beside the estimate that perfect recognition would have supported.
+whether each is new or one that you've met. After the last pinch you can correct your notebook, and
+you guess how many live there, counting any that never rose. Then the water clears, and an album
+shows the fish that you counted twice or merged, beside the estimate that perfect recognition would
+have supported.
 
     stet run --watch    # serves it at http://127.0.0.1:8080
     stet release        # writes the site to site/dist, to be served at the top of a site
@@ -23,11 +24,11 @@ it needs Node 22.15 or later, and the page tests need Chromium.
 - The courtyard's fish are easy to tell apart. The garden has siblings. The millpond has near twins,
   and its notebook is in pencil, which hides the coats. Two sketches there may look the same, so you
   have to remember their colors.
-- A fish is counted once for each page that shows it, which is each time that you called it new. A
-  fish that went by several names gets a card in the album. With two pages or more, that says
-  "counted twice" or "counted 3 times", and its tag has the same number, as in "Noodle ×2".
-  Otherwise it says "mistaken for another", and its tag is its own page's name, or "not Biscuit" if
-  it has none. Once the water clears, such a fish's tag is red either way.
+- A fish is counted once for each page that shows it. A fish that went by several names gets a card
+  in the album. With two pages or more, that says "counted twice" or "counted 3 times", and its tag
+  has the same number, as in "Noodle ×2". Otherwise it says "mistaken for another", and its tag is
+  its own page's name, or "not Biscuit" if it has none. Once the water clears, such a fish's tag is
+  red either way.
 - A game earns a star each for no mix-ups, a plausible guess and an exact one. The browser remembers
   your best at each site. A replay of a pond that you've finished earns stars too.
 - A tab keeps its game across a reload, and across a visit to another pond's link, until you choose
@@ -44,6 +45,30 @@ it needs Node 22.15 or later, and the page tests need Chromium.
 Every fish is equally likely to rise. The comparison estimate is the population that makes the
 visits likeliest, as in a capture and recapture survey, and a tie goes to the smaller one. A guess is
 plausible if it makes them at least half as likely, or is right. Guesses and estimates stop at 99.
+
+## Correcting the notebook
+
+From the end of the last pinch until the water clears, you can open any page. It has a portrait of
+the fish that really rose at each of its visits, in pencil at the millpond.
+
+- **Join with another page** puts both pages' visits on one, which keeps the name of whichever had
+  the earlier first visit.
+- **Move**, under a visit, puts it on another page. Or choose **New page**, unless the visit is
+  already alone. That page gets the name that the visit would have had if you'd called it new, or
+  another if a page has that one. A name is free again once its page has gone.
+- While you choose the other page, the portrait that you're matching stays at the top. **Cancel** or
+  **Escape** goes back to the open page, and **Close** or **Escape** from there to the guess.
+- Two fish that rose together can't share a page. Such a correction changes nothing, and names the
+  earliest pinch that's in the way. Any other is accepted, right or wrong, and takes you back to the
+  guess, where what you've typed is still there.
+- Visits are ordered by pinch and then by letter. A page shows its earliest visit, and the pages are
+  in that order. Except in a join, a page keeps its name for as long as it has a visit.
+- **Undo** takes back the latest correction, as far back as the notebook that you called. There's no
+  redo. Corrections, and what Undo can take back, are kept with your calls. An open page isn't.
+- A double click or a held key does what one press does, on **Undo** too.
+- The verdict and the stars go by the corrected notebook. If any correction hasn't been undone, even
+  one that a later one reversed, the album begins with its number of cards before and after, and
+  doesn't say that you knew every fish.
 
 ## The rules that it keeps
 
