@@ -1,15 +1,18 @@
 // A game in a form that can be saved. It holds only the player's moves, and is restored by playing
 // them again, so even damaged text can't produce a survey that breaks the rules.
 import json { Json }
+import ./corrections { Correction }
 import ./pond { Pond, PondNumber, Site }
 import ./survey { Guess, Name, Survey }
 
-// `names` has the call for each fish that has risen so far, in order.
+// `names` has the call for each fish that has risen so far, in order. `corrections` leaves out
+// those that were undone, and an older save hasn't any.
 pub data Progress {
   site: Site,
   number: PondNumber,
   times_moved_on: Int,
   names: List<Name?>,
+  corrections: List<Correction> = [],
   guess: Guess?,
 }
 
@@ -22,7 +25,8 @@ pub fn progress_of(survey: Survey) -> Progress {
     site: survey.pond.site,
     number: survey.pond.number,
     times_moved_on: survey.pinches_thrown + (if survey.stage == :feeding { 0 } else { 1 }),
-    names: survey.sightings.map(seen => some(seen.name)) + survey.risers.map(riser => riser.name),
+    names: survey.as_called().map(seen => some(seen.name)) + survey.risers.map(riser => riser.name),
+    corrections: survey.revisions.map(revision => revision.correction),
     guess: if survey.stage is :cleared(guess) { some(guess) } else { none },
   }
 }
@@ -38,6 +42,11 @@ pub fn Progress.resume(self) -> Survey {
     for slot in 0..survey.risers.size {
       if @names.get(survey.sightings.size + slot) is some(some(name)) { survey.call(slot, name) }
     }
+  }
+
+  // Each correction was made to what the last one left, so none can follow one that's damaged.
+  for correction in @corrections {
+    survey.correct(correction) catch _ { break }
   }
 
   if @guess is some(guess) { survey.clear(guess) }

@@ -48,3 +48,27 @@ test "a finished game that was saved earlier keeps its calls and its guess" {
   expect survey.sightings.map(seen => seen.fish) == [4, 5, 0, 5, 4, 0, 2, 0, 7, 0, 5, 2, 0, 3]
   expect survey.sightings.map(seen => seen.name) == [0, 1, 2, 3, 0, 2, 6, 2, 8, 2, 10, 6, 2, 0]
 }
+
+// The muddled calls of the test above, at the guess.
+fn muddled_save(corrections: Str) -> Survey {
+  text = `{"site":"courtyard","number":3,"times_moved_on":6,`
+    + `"names":[0,1,2,3,0,2,6,2,8,2,10,6,2,0],"corrections":[`
+    + corrections
+    + `]}`
+  json.decode<Progress>(text).resume()
+}
+
+// This text is in the format of the first version that had corrections, so leave it as it is.
+test "a save keeps its corrections, their names and what Undo can take back" {
+  var survey = muddled_save(`{"join":[10,3]},{"move_to_new":0},{"move":[4,4]},{"move_to_new":12}`)
+  expect survey.sightings.map(seen => seen.name) == [4, 1, 2, 3, 4, 2, 6, 2, 8, 2, 3, 6, 12, 0]
+  for _ in 0..4 { expect restored(survey) == survey and survey.undo() }
+  expect survey == muddled_save("")
+}
+
+test "a save with a correction that can't be made stops before it" {
+  for damaged in [`{"join":[0,1]}`, `{"move":[99,0]}`, `{"move_to_new":-1}`] {
+    expect muddled_save(`{"join":[10,3]},` + damaged + `,{"join":[1,3]}`)
+      == muddled_save(`{"join":[10,3]}`)
+  }
+}

@@ -1,10 +1,13 @@
-// One game: the pinches thrown so far, what the player called each fish, and the final guess.
+// One game: the pinches thrown so far, what the player called each fish, their corrections, and the
+// final guess.
+import ./corrections { Correction, Refusal, corrected }
 import ./pond { Pond }
 
 pub const largest_guess = 99
 pub type Guess = Int where 1 <= it <= largest_guess
 
-// A name stands for one page of the notebook. It's the number of the sighting that began the page.
+// A name stands for one page of the notebook. Until that's corrected, it's the number of the
+// sighting that began the page.
 pub type Name = Int
 
 // One fish at one pinch. `fish` is who it really was, and `name` is who the player took it for.
@@ -15,13 +18,18 @@ pub data Riser { fish: Int, name: Name? = none }
 
 pub type Stage = feeding | guessing | cleared(guess: Guess)
 
-// `sightings` has the feedings that are over, and `risers` has the one that's going on.
+// A correction that hasn't been undone, and the sightings as they were just before it.
+pub data Revision { correction: Correction, before: List<Sighting> }
+
+// `sightings` has the feedings that are over, with any corrections made, and `risers` has the one
+// that's going on.
 pub type Survey {
   pub readonly pond: Pond,
   pub readonly stage: Stage = :feeding,
   pub readonly pinches_thrown: Size = 0,
   pub readonly sightings: List<Sighting> = [],
   pub readonly risers: List<Riser> = [],
+  pub readonly revisions: List<Revision> = [],
 }
   claim @pinches_thrown <= @pond.feedings.size
   claim @stage == :feeding or (@pinches_thrown == @pond.feedings.size and @risers.is_empty())
@@ -42,8 +50,10 @@ pub type Survey {
     every a in @sightings[..later] { a.pinch != b.pinch or a.name != b.name }
   }
   claim every seen in @sightings { seen.pinch < feedings_over(@pinches_thrown, @risers) }
-  // Every name that's in use has a page, or is about to begin one.
-  claim every number, seen in @sightings { seen.name <= number and is_page(@sightings, seen.name) }
+  // Nothing is corrected until the feeding is over.
+  claim @stage != :feeding or @revisions.is_empty()
+  // Every name that was called began a page, or is about to begin one.
+  claim are_calls(if @revisions.is_empty() { @sightings } else { @revisions[0].before })
   claim every slot, riser in @risers {
     if riser.name is some(name) { name == @sightings.size + slot or is_page(@sightings, name) }
   }
@@ -56,6 +66,10 @@ spec fn feedings_over(pinches_thrown: Int, risers: [Riser]) -> Int {
 pub spec fn visits(feedings: [List<Int>], count: Int) -> List<(Int, Int)> {
   if not (0 < count <= feedings.size) { return [] }
   visits(feedings, count - 1) + feedings[count - 1].map(fish => (count - 1, fish))
+}
+
+spec fn are_calls(sightings: [Sighting]) -> Bool {
+  every number, seen in sightings { seen.name <= number and is_page(sightings, seen.name) }
 }
 
 spec fn is_page(sightings: [Sighting], name: Name) -> Bool {
@@ -93,26 +107,32 @@ pub fn Survey.new_name(self, slot: Int) -> Name {
   @sightings.size + slot
 }
 
-// The sighting that began each page of the notebook.
+// The earliest sighting on each page of the notebook.
 pub fn Survey.pages(self) -> List<Sighting> {
-  // Every name has a page, and that shows the first fish to be given it.
+  // Every name has a page, and that shows the first fish to have it.
   claim every seen in @sightings {
     any page in result { page.name == seen.name }
   }
 
-  claim every page in result {
-    0 <= page.name < @sightings.size and page == @sightings[page.name]
-  }
+  claim every page in result { @sightings.get(first_visit(@sightings, page.name)) == page }
 
-  // No page is shown or counted twice.
-  claim every place in 1..result.size { result[place - 1].name < result[place].name }
+  // The pages are in the order of those visits, so none is shown or counted twice.
+  claim every later, b in result {
+    every a in result[..later] {
+      first_visit(@sightings, a.name) < first_visit(@sightings, b.name)
+    }
+  }
 
   var pages = List<Sighting>()
   for number, sighting in @sightings {
-    if sighting.name == number { pages.push(sighting) }
+    if @sightings[..number].all(earlier => earlier.name != sighting.name) { pages.push(sighting) }
   }
 
   pages
+}
+
+pub spec fn first_visit(sightings: [Sighting], name: Name) -> Int {
+  sightings.find_where(seen => seen.name == name) else -1
 }
 
 // A fish is counted once for each page that shows it, however many names it went by.
@@ -187,6 +207,26 @@ fn written_down(riser: Riser, pinch: Int) -> Sighting {
 
 spec fn records(sighting: Sighting, riser: Riser, pinch: Int) -> Bool {
   sighting.pinch == pinch and sighting.fish == riser.fish and riser.name == sighting.name
+}
+
+// Makes a correction, or fails with the reason that it's refused.
+pub fn Survey.correct(edit self, correction: Correction) {
+  if @stage != :guessing { fail Refusal.meaningless }
+  after = corrected(@sightings, correction)
+  @revisions.push(Revision { correction, before: replace(edit @sightings, after) })
+}
+
+// Takes back the latest correction.
+pub fn Survey.undo(edit self) -> ignorable Bool {
+  if @stage != :guessing { return false }
+  latest = @revisions.pop() else return false
+  @sightings = latest.before
+  true
+}
+
+// The sightings under the names that they were first given.
+pub fn Survey.as_called(self) -> [Sighting] {
+  if @revisions.is_empty() { @sightings } else { @revisions[0].before }
 }
 
 // Takes the player's one guess, and clears the water.

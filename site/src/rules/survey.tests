@@ -1,3 +1,4 @@
+import random
 import ./pond { PondNumber, Site }
 
 fn after_one_feeding() -> Survey {
@@ -59,4 +60,115 @@ test "however it's played, the record is just what rose" (
 
   expect survey.sightings.size == pond.feedings.sum(feeding => feeding.size)
   expect survey.sightings.all(sighting => survey.pages().any(page => page.name == sighting.name))
+}
+
+fn all_called_new(pond: Pond) -> Survey {
+  var survey = Survey(pond)
+  while survey.move_on() {
+    for slot in 0..survey.risers.size { survey.call(slot, survey.new_name(slot)) }
+  }
+
+  survey
+}
+
+test "nothing is corrected while feeding, and nothing is corrected or undone in clear water" {
+  var feeding = after_one_feeding()
+  for slot in 0..feeding.risers.size { feeding.call(slot, feeding.new_name(slot)) }
+  feeding.move_on()
+  expect feeding.correct(:join(0, 3)) fails Refusal.meaningless
+
+  var survey = all_called_new(Pond(:courtyard, 1))
+  survey.correct(:join(0, 3))
+  survey.clear(8)
+  expect survey.correct(:move_to_new(3)) fails Refusal.meaningless
+  expect not survey.undo() and survey.sightings[3].name == 0
+}
+
+// A plain model of the notebook, from the ticket's words: a list of pages, each with its visits.
+data Leaf { name: Name, visits: List<Int> }
+
+fn leaves_of(survey: Survey) -> List<Leaf> {
+  all = List.filled_by(survey.sightings.size, visit => Int(visit))
+  survey.pages().map(page => Leaf {
+    name: page.name,
+    visits: all.filter(visit => survey.sightings[visit].name == page.name),
+  })
+}
+
+fn model_join(take leaves: List<Leaf>, one: Int, other: Int) -> List<Leaf> {
+  later = leaves.remove(max(one, other))
+  leaves[min(one, other)].visits.append(later.visits)
+  tidied(leaves)
+}
+
+fn model_move(take leaves: List<Leaf>, visit: Int, to: Int) -> List<Leaf> {
+  for edit leaf in leaves { leaf.visits.retain(other => other != visit) }
+  leaves[to].visits.push(visit)
+  tidied(leaves)
+}
+
+fn tidied(leaves: [Leaf]) -> List<Leaf> {
+  leaves
+    .filter(leaf => not leaf.visits.is_empty())
+    .map(leaf => Leaf { name: leaf.name, visits: leaf.visits.sorted() })
+    .sorted_by(leaf => leaf.visits[0])
+}
+
+fn shared_pinches(leaves: [Leaf], sightings: [Sighting]) -> List<Int> {
+  leaves.flat_map(leaf => {
+    pinches = leaf.visits.map(visit => sightings[visit].pinch)
+    pinches.filter(pinch => pinches.count(other => other == pinch) > 1)
+  })
+}
+
+test "corrections match a plain model, and Undo retraces them exactly" (
+  site: Site,
+  number: PondNumber,
+  seed: u16,
+) {
+  called = all_called_new(Pond(site, number))
+  var survey = copy called, earlier = List<Survey>(), rng = random.new(seed)
+  for _ in 0..120 {
+    if rng.below(6) == 0 and earlier.pop() is some(last) { expect survey.undo() and survey == last }
+
+    before = copy survey
+    leaves = leaves_of(before)
+    (from, to) = (rng.below(leaves.size), rng.below(leaves.size))
+    visit = leaves[from].visits[rng.below(leaves[from].visits.size)]
+    if from == to {
+      if leaves[from].visits.size == 1 { continue }
+      survey.correct(:move_to_new(visit))
+      name = survey.sightings[visit].name
+      expect leaves.all(leaf => leaf.name != name) and 0 <= name < survey.sightings.size
+      expect leaves_of(survey)
+        == model_move(leaves + [Leaf { name, visits: [] }], visit, leaves.size)
+    } else {
+      (correction, expected) = if rng.below(3) == 0 {
+        (Correction.join(leaves[from].name, leaves[to].name), model_join(leaves, from, to))
+      } else {
+        (Correction.move(visit, leaves[to].name), model_move(leaves, visit, to))
+      }
+
+      if shared_pinches(expected, called.sightings).min() is some(pinch) {
+        expect refusal_of(edit survey, correction) == Refusal.rose_together(pinch)
+          and survey == before
+        continue
+      }
+
+      survey.correct(correction)
+      expect leaves_of(survey) == expected
+    }
+
+    expect survey.pages() == leaves_of(survey).map(leaf => survey.sightings[leaf.visits[0]])
+    expect survey.as_called() == called.sightings
+    earlier.push(before)
+  }
+
+  for last in reverse earlier { expect survey.undo() and survey == last }
+  expect not survey.undo() and survey == called
+}
+
+fn refusal_of(edit survey: Survey, correction: Correction) -> Refusal? {
+  survey.correct(correction) catch refusal { return refusal }
+  none
 }
