@@ -1,6 +1,7 @@
 @import "stet/look";
 @import "./styles/pool.css";
 @import "./styles/notebook.css";
+@import "./styles/open_page.css";
 @import "./styles/verdict.css";
 @import "./styles/devices.css";
 

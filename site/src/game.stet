@@ -21,6 +21,9 @@ pub var scene = scene_for(@survey)
 // The slot of the riser that the next call is about.
 pub var selected = @survey.first_uncalled() else 0
 
+// The page whose visits the player is going over, before the guess.
+pub var opened: Name? = none
+
 // Whether the latest save worked.
 var is_saved = true
 
@@ -111,6 +114,10 @@ pub fn touch_water(spot: Vector) {
   if @scene.slot_near(spot) is some(slot) { select(slot) } else { move_on(spot: spot) }
 }
 
+pub fn open_page(name: Name) { @opened = name }
+
+pub fn close_page() { @opened = none }
+
 pub fn clear_water(guess: Guess) {
   if not @survey.clear(guess) { return }
   @scene.begin_clearing()
@@ -133,6 +140,7 @@ pub fn visit(site: Site) {
 fn show(take game: Survey) {
   @survey = game
   @selected = @survey.first_uncalled() else 0
+  @opened = none
   @scene.open(@survey)
 }
 

@@ -1,6 +1,7 @@
 // Helpers for the page tests, which play as a person would.
 import json
 import test_tabs { BrowserTab, css, open_blank_tab }
+import ./names { pet_name }
 import ./rules/pond { Pond }
 import ./rules/progress { progress_of }
 import ./rules/survey { Survey }
@@ -96,6 +97,34 @@ pub fn played_perfectly(pond: Pond) -> Survey {
 
   survey
 }
+
+// The same, if every fish was called new.
+pub fn played_naively(pond: Pond) -> Survey {
+  var survey = Survey(pond)
+  while survey.move_on() {
+    for slot in 0..survey.risers.size { survey.call(slot, survey.new_name(slot)) }
+  }
+
+  survey
+}
+
+// The game that `at_guess` plays.
+pub fn called_as(feedings: List<List<Text>>) -> Survey {
+  var survey = Survey(Pond(:courtyard, 3))
+  while survey.move_on() {
+    for slot in 0..survey.risers.size {
+      said = if survey.pinches_thrown == 1 { "new" } else { feedings[survey.pinches_thrown - 2][slot] }
+      page = survey.pages().first_where(page => pet_name(survey.pond, page.name) == said)
+      expect (page is none) == (said == "new")
+      survey.call(slot, page?.name else survey.new_name(slot))
+    }
+  }
+
+  survey
+}
+
+// A page in the list under the guess.
+pub fn listed_page(name: Str) -> Text { css(".guessing .page", showing: name) }
 
 // Holds a key until it has repeated this many times.
 pub fn hold(tab: BrowserTab, key: Str, repeats: Int) {

@@ -1,4 +1,5 @@
 import random
+import ../players { played_naively }
 import ./pond { PondNumber, Site }
 
 fn after_one_feeding() -> Survey {
@@ -62,22 +63,13 @@ test "however it's played, the record is just what rose" (
   expect survey.sightings.all(sighting => survey.pages().any(page => page.name == sighting.name))
 }
 
-fn all_called_new(pond: Pond) -> Survey {
-  var survey = Survey(pond)
-  while survey.move_on() {
-    for slot in 0..survey.risers.size { survey.call(slot, survey.new_name(slot)) }
-  }
-
-  survey
-}
-
 test "nothing is corrected while feeding, and nothing is corrected or undone in clear water" {
   var feeding = after_one_feeding()
   for slot in 0..feeding.risers.size { feeding.call(slot, feeding.new_name(slot)) }
   feeding.move_on()
   expect feeding.correct(:join(0, 3)) fails Refusal.meaningless
 
-  var survey = all_called_new(Pond(:courtyard, 1))
+  var survey = played_naively(Pond(:courtyard, 1))
   survey.correct(:join(0, 3))
   survey.clear(8)
   expect survey.correct(:move_to_new(3)) fails Refusal.meaningless
@@ -126,7 +118,7 @@ test "corrections match a plain model, and Undo retraces them exactly" (
   number: PondNumber,
   seed: u16,
 ) {
-  called = all_called_new(Pond(site, number))
+  called = played_naively(Pond(site, number))
   var survey = copy called, earlier = List<Survey>(), rng = random.new(seed)
   for _ in 0..120 {
     if rng.below(6) == 0 and earlier.pop() is some(last) { expect survey.undo() and survey == last }

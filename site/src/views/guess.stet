@@ -3,6 +3,7 @@ import icons { Icon }
 import ../game
 import ../rules/survey { Guess, Name, largest_guess }
 import ./notebook { Sketch }
+import ./open_page { OpenPage }
 
 pub view GuessForm() {
   var typed = ""
@@ -48,13 +49,14 @@ pub view GuessForm() {
     }
     <div class="pages">
       for page in @pages key page.name {
-        <div class="page">
+        <button class="plain page" aria-haspopup="dialog" on.click={game.open_page(page.name)}>
           <Sketch fish={page.fish} name={page.name}/>
           <small>{times_seen(page.name).with_noun("visit", "visits")}</small>
-        </div>
+        </button>
       }
     </div>
   </div>
+  if game.opened is some(name) { <OpenPage name={name}/> }
 }
 
 fn read_guess(typed: Str) -> Guess? { Guess.of(try typed.trim().to_int()) }

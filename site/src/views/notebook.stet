@@ -122,11 +122,16 @@ view Pages() {
   </div>
 }
 
-pub view Sketch(fish: Int, name: Name) {
+// A fish as this site's notebook draws it.
+pub view Likeness(fish: Int) {
   <Portrait
     markings={game.survey.pond.fish[fish]}
     in_pencil={game.survey.pond.site.is_in_pencil()}
   />
+}
+
+pub view Sketch(fish: Int, name: Name) {
+  <Likeness fish={fish}/>
   <b>{game.name_text(name)}</b>
   if game.survey.risers.find_where(riser => riser.name == name) is some(slot) {
     <span class="letter">{letter(slot)}</span>
