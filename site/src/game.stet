@@ -11,6 +11,7 @@ import ./opening {
 }
 import ./roll_call { roll_call }
 import ./rules/album { Album }
+import ./rules/corrections { Correction, destination }
 import ./rules/pond { Pond, Site }
 import ./rules/stars { Bests, Star, stars_earned }
 import ./rules/survey { Guess, Name, Survey }
@@ -117,6 +118,14 @@ pub fn touch_water(spot: Vector) {
 pub fn open_page(name: Name) { @opened = name }
 
 pub fn close_page() { @opened = none }
+
+// Unless it's refused, this closes the page, and gives the focus to the one that the visits went to.
+pub fn correct(correction: Correction) {
+  target = destination(@survey.sightings, correction)
+  @survey.correct(correction)
+  @opened = none
+  if target is some(name) { Window.focus("page-{name}") }
+}
 
 pub fn clear_water(guess: Guess) {
   if not @survey.clear(guess) { return }

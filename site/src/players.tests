@@ -126,6 +126,42 @@ pub fn called_as(feedings: List<List<Text>>) -> Survey {
 // A page in the list under the guess.
 pub fn listed_page(name: Str) -> Text { css(".guessing .page", showing: name) }
 
+// A page that's offered for a join or a move.
+pub fn choice(name: Str) -> Text { css(".choices .page", showing: name) }
+
+pub fn join(tab: BrowserTab, name: Str, other: Str) {
+  tab.click(listed_page(name))
+  tab.click("Join with another page")
+  tab.click(choice(other))
+}
+
+// `to` is "new", or the name of a page.
+pub fn move_visit(tab: BrowserTab, name: Str, pinch: Int, to: Str) {
+  tab.click(listed_page(name))
+  tab.click("Move pinch {pinch}")
+  tab.click(if to == "new" { "New page" } else { choice(to) })
+}
+
+// These three corrections put the muddled calls right.
+pub fn mend_muddle(tab: BrowserTab) {
+  join(tab, "Otto", "Edna")
+  join(tab, "Noodle", "Edna")
+  move_visit(tab, "Biscuit", 5, "new")
+}
+
+// The pages under the guess, with their numbers of visits, as in "Biscuit 3, Noodle 1".
+pub fn listing(tab: BrowserTab) -> Text {
+  names = tab.texts(css(".guessing .page b"))
+  visits = tab.texts(css(".guessing .page small"))
+  List.filled_by(names.size, place => "{names[place]} {visits[place].cut(' ').0}").join(", ")
+}
+
+pub const muddled_listing = "Biscuit 3, Noodle 1, Miso 5, Edna 1, Yoyo 2, Greta 1, Otto 1"
+pub const mended_listing = "Biscuit 2, Noodle 3, Miso 5, Yoyo 2, Greta 1, Bubbles 1"
+
+// The counts above the guess, as in "7 fish, 4 once".
+pub fn counts(tab: BrowserTab) -> Text { "{tab.texts(css(".guessing > p b")).join(", ")} once" }
+
 // Holds a key until it has repeated this many times.
 pub fn hold(tab: BrowserTab, key: Str, repeats: Int) {
   tab.key_down(key)

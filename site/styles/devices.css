@@ -37,5 +37,5 @@
 }
 
 @media (prefers-reduced-motion: reduce) {
-  .page.fresh, .verdict { animation: none }
+  .page.fresh, .refusal p, .verdict { animation: none }
 }

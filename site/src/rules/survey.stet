@@ -138,6 +138,8 @@ pub spec fn first_visit(sightings: [Sighting], name: Name) -> Int {
 // A fish is counted once for each page that shows it, however many names it went by.
 pub fn Survey.times_counted(self, fish: Int) -> Int { @pages().count(page => page.fish == fish) }
 
+pub fn Survey.times_seen(self, name: Name) -> Int { @sightings.count(seen => seen.name == name) }
+
 pub fn Survey.first_uncalled(self) -> Int? { @risers.find_where(riser => riser.name is none) }
 
 pub fn Survey.can_move_on(self) -> Bool { @stage == :feeding and @first_uncalled() is none }

@@ -1,15 +1,15 @@
 // After the last pinch, the player looks back over the notebook and names a number.
 import icons { Icon }
 import ../game
-import ../rules/survey { Guess, Name, largest_guess }
-import ./notebook { Sketch }
+import ../rules/survey { Guess, largest_guess }
+import ./notebook { PageSummary }
 import ./open_page { OpenPage }
 
 pub view GuessForm() {
   var typed = ""
   live guess = read_guess(@typed)
   live pages = game.survey.pages()
-  live met_once = @pages.count(page => times_seen(page.name) == 1)
+  live met_once = @pages.count(page => game.survey.times_seen(page.name) == 1)
 
   // From an empty field, the buttons count up or down from the notebook.
   fn step(change: Int) {
@@ -49,9 +49,8 @@ pub view GuessForm() {
     }
     <div class="pages">
       for page in @pages key page.name {
-        <button class="plain page" aria-haspopup="dialog" on.click={game.open_page(page.name)}>
-          <Sketch fish={page.fish} name={page.name}/>
-          <small>{times_seen(page.name).with_noun("visit", "visits")}</small>
+        <button id="page-{page.name}" class="plain page" aria-haspopup="dialog" on.click={game.open_page(page.name)}>
+          <PageSummary page={page}/>
         </button>
       }
     </div>
@@ -60,7 +59,3 @@ pub view GuessForm() {
 }
 
 fn read_guess(typed: Str) -> Guess? { Guess.of(try typed.trim().to_int()) }
-
-fn times_seen(name: Name) -> Int {
-  game.survey.sightings.count(sighting => sighting.name == name)
-}

@@ -4,7 +4,7 @@ import widgets/dialog
 import widgets/shortcuts { KeyCaps }
 import ../game
 import ../names { letter }
-import ../rules/survey { Name, Riser }
+import ../rules/survey { Name, Riser, Sighting }
 import ./portrait { Portrait }
 
 pub view Notebook() {
@@ -130,7 +130,13 @@ pub view Likeness(fish: Int) {
   />
 }
 
-pub view Sketch(fish: Int, name: Name) {
+// A page as it's listed once the feeding is over.
+pub view PageSummary(page: Sighting) {
+  <Sketch fish={page.fish} name={page.name}/>
+  <small>{game.survey.times_seen(page.name).with_noun("visit", "visits")}</small>
+}
+
+view Sketch(fish: Int, name: Name) {
   <Likeness fish={fish}/>
   <b>{game.name_text(name)}</b>
   if game.survey.risers.find_where(riser => riser.name == name) is some(slot) {

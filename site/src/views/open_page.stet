@@ -1,30 +1,114 @@
-// One page of the notebook, opened to show every visit on it.
+// One page of the notebook, opened to show every visit on it, and to be corrected.
+import icons { Icon }
 import widgets/dialog
 import ../game
+import ../rules/corrections { Correction }
 import ../rules/survey { Name }
 import ../wording { pinches_text }
-import ./notebook { Likeness }
+import ./notebook { Likeness, PageSummary }
+
+// What the player is choosing another page for.
+type Subject = whole_page | visit(Int)
 
 pub view OpenPage(name: Name) {
-  <dialog.Dialog class="open-page" aria-labelledby="open-title" on.close={game.close_page()}>
-    <Visits name={name}/>
+  var subject: Subject? = none
+
+  fn go_back() {
+    if @subject is none { game.close_page() } else { @subject = none }
+  }
+
+  <dialog.Dialog class="open-page" aria-labelledby="open-title" on.close={go_back()}>
+    if @subject is some(subject) {
+      <Matching name={name} subject={subject} on.cancel={go_back()}/>
+    } else {
+      <Visits name={name} on.move={@subject = :visit(value)}/>
+      <footer>
+        <button class="ghost" on.click={go_back()}>"Close"</button>
+        <button on.click={@subject = :whole_page}>"Join with another page"</button>
+      </footer>
+    }
   </dialog.Dialog>
 }
 
-view Visits(name: Name) {
-  <div class="leaves visits" role="group" aria-labelledby="open-title" tabindex="0" autofocus>
+view Visits(name: Name, on.move: Int) {
+  <div class="leaves visits" role="group" aria-labelledby="open-title" tabindex="-1" autofocus>
     <h2 id="open-title">"{game.name_text(name)}’s visits"</h2>
     <div class="pages">
       for visit, seen in game.survey.sightings key visit {
         if seen.name != name { continue }
+        pinch = pinches_text([seen.pinch])
         <div class="page">
           <Likeness fish={seen.fish}/>
-          <b>{pinches_text([seen.pinch])}</b>
+          <b>{pinch}</b>
+          <button aria-label="Move {pinch}" on.click={on.move(visit)}>"Move"</button>
         </div>
       }
     </div>
   </div>
-  <footer>
-    <button on.click={game.close_page()}>"Close"</button>
-  </footer>
+}
+
+// The other pages scroll under the portrait that's being matched.
+view Matching(name: Name, subject: Subject, on.cancel) {
+  // The pinch behind each refusal so far.
+  var refusals: List<Int> = []
+  live matched = match subject {
+    :whole_page => game.survey.pages().first_where(page => page.name == name)
+    :visit(visit) => game.survey.sightings.get(visit)
+  }
+
+  fn attempt(correction: Correction) {
+    game.correct(correction) catch refusal {
+      :rose_together(pinch) = refusal else panic("each choice is one that the notebook has")
+      @refusals.push(pinch)
+    }
+  }
+
+  fn choose(other: Name) {
+    attempt(match subject {
+      :whole_page => :join(name, other)
+      :visit(visit) => :move(visit, other)
+    })
+  }
+
+  seen = @matched else return
+
+  <div class="pages matching" role="group" aria-labelledby="open-title" tabindex="-1" autofocus>
+    <Likeness fish={seen.fish}/>
+    <div class="question">
+      <h2 id="open-title">
+        match subject {
+          :whole_page => "Join {game.name_text(name)} with which page?"
+          :visit(_) => {
+            "Move {game.name_text(name)}’s "
+            <span>{pinches_text([seen.pinch])}</span>
+            " to which page?"
+          }
+        }
+      </h2>
+      <div class="row">
+        if subject is :visit(visit) and game.survey.times_seen(name) > 1 {
+          <button on.click={attempt(:move_to_new(visit))}>
+            <Icon name={icons.plus}/>"New page"
+          </button>
+        }
+        <button on.click={on.cancel()}>"Cancel"</button>
+      </div>
+    </div>
+    // Each refusal is a new element, so that it's announced even if it's the same as the last.
+    <div class="refusal" role="alert">
+      if @refusals.last() is some(pinch) {
+        <p key={@refusals.size}>
+          "Two fish that rose together at {pinches_text([pinch])} can't share a page."
+        </p>
+      }
+    </div>
+  </div>
+  <div class="leaves choices">
+    <div class="pages">
+      for page in game.survey.pages() key page.name {
+        if page.name == name { continue }
+        <button class="plain page" on.click={choose(page.name)}><PageSummary page={page}/></button>
+      }
+    </div>
+  </div>
 }
