@@ -127,6 +127,8 @@ pub fn correct(correction: Correction) {
   if target is some(name) { Window.focus("page-{name}") }
 }
 
+pub fn undo() { @survey.undo() }
+
 pub fn clear_water(guess: Guess) {
   if not @survey.clear(guess) { return }
   @scene.begin_clearing()

@@ -71,9 +71,13 @@ pub fn at_guess(feedings: List<List<Text>>) -> BrowserTab {
 
 pub fn at_verdict(feedings: List<List<Text>>, guess: Int) -> BrowserTab {
   tab = at_guess(feedings)
+  make_guess(tab, guess)
+  tab
+}
+
+pub fn make_guess(tab: BrowserTab, guess: Int) {
   tab.type("Your estimate", "{guess}")
   tab.click("Clear the water")
-  tab
 }
 
 // Opens the page on a saved game, which is quicker than playing up to that point.

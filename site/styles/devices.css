@@ -24,6 +24,12 @@
   .riser { height: 2.6rem; gap: 0.35rem; padding: 0 0.35rem; font-size: 0.9rem }
   .pages { grid-template-columns: repeat(auto-fill, minmax(min(4.2rem, 22%), 1fr)); gap: 0.4rem }
   .page b { font-size: 0.85rem; line-height: 1.2 }
+  .guessing { gap: 0.6rem }
+  .guess { gap: 0.4rem }
+  .guess :is(button, input) { height: 2.6rem }
+  .guess .primary { padding-inline: 0.5rem }
+  .stepper button { width: 2.6rem }
+  .stepper input { width: 3.6rem; padding-inline: 0 }
   .keys { display: none }
   .toasts { --toasts-inset: auto 0.8rem 3.3rem auto }
   .toast { padding-block: 0.25rem; font-size: 0.85rem; line-height: 1.25 }

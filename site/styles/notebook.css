@@ -154,6 +154,9 @@ button.page:hover .portrait { outline: 3px solid var(--gold) }
 .stepper button { width: 3.2rem }
 .stepper input { width: 4.5rem; font: 600 1.8rem var(--font-heading); text-align: center }
 .page small { margin-top: -0.2rem; color: var(--faint-ink); font-size: 0.8rem; line-height: 1.2 }
+.notebook .corrections { align-items: center; justify-content: space-between; line-height: 1.2 }
+.notebook footer.corrections button { flex: none }
+.corrections small { display: block; color: var(--faint-ink) }
 
 .portrait {
   display: block;

@@ -1,4 +1,4 @@
-// After the last pinch, the player looks back over the notebook and names a number.
+// After the last pinch, the player goes over the notebook, corrects it and names a number.
 import icons { Icon }
 import ../game
 import ../rules/survey { Guess, largest_guess }
@@ -10,6 +10,7 @@ pub view GuessForm() {
   live guess = read_guess(@typed)
   live pages = game.survey.pages()
   live met_once = @pages.count(page => game.survey.times_seen(page.name) == 1)
+  live corrections = game.survey.revisions.size
 
   // From an empty field, the buttons count up or down from the notebook.
   fn step(change: Int) {
@@ -49,12 +50,28 @@ pub view GuessForm() {
     }
     <div class="pages">
       for page in @pages key page.name {
-        <button id="page-{page.name}" class="plain page" aria-haspopup="dialog" on.click={game.open_page(page.name)}>
+        <button
+          id="page-{page.name}"
+          class="plain page"
+          aria-haspopup="dialog"
+          on.click={game.open_page(page.name)}
+        >
           <PageSummary page={page}/>
         </button>
       }
     </div>
   </div>
+  <footer class="corrections">
+    <p>
+      "Open a page to correct it."
+      <small role="status">"{@corrections.with_noun("correction", "corrections")} so far"</small>
+    </p>
+    // A button that was really disabled would lose the focus at the last Undo.
+    <button aria-disabled={@corrections == 0} on.click={game.undo()}>
+      <Icon name={icons.undo_2}/>
+      "Undo"
+    </button>
+  </footer>
   if game.opened is some(name) { <OpenPage name={name}/> }
 }
 

@@ -1,5 +1,8 @@
 import test_tabs { css, role, wait }
-import ../players { at_guess, at_verdict, muddled_calls, perfect_calls }
+import ../players {
+  at_guess, at_verdict, called_as, counts, join, known_pond, listed_page, listing, mend_muddle,
+  mended_listing, muddled_calls, muddled_listing, open_game, perfect_calls, make_guess,
+}
 
 with test_tabs
 
@@ -53,4 +56,53 @@ test "the water clears after the guess, and is murky again in the next pond" {
   wait(1s)
   expect tab.color_at(css("#pond"), 15.0, 400.0).a == 255
     and tab.is_visible("Throw the first pinch")
+}
+
+test "corrections outlast a reload and another pond, and can then all be undone" {
+  set_time_limit(3m)
+  tab = at_guess(muddled_calls)
+  mend_muddle(tab)
+  tab.reload()
+  expect listing(tab) == mended_listing
+  tab.visit("/?site=garden&pond=5")
+  tab.visit(known_pond)
+  expect listing(tab) == mended_listing and tab.texts(role(:status)) == ["3 corrections so far"]
+  for expected in ["5 fish, 1 once", "6 fish, 2 once", "7 fish, 4 once"] {
+    tab.click("Undo")
+    expect counts(tab) == expected
+  }
+
+  expect listing(tab) == muddled_listing and tab.is_disabled("Undo") and tab.is_focused("Undo")
+  make_guess(tab, 8)
+  expect tab.screen() == at_verdict(muddled_calls, 8).screen()
+}
+
+// The browser keeps the first page in memory, with Otto still open.
+test "Back doesn't show an open page that has since been joined to another" {
+  set_time_limit(3m)
+  tab = open_game(called_as(muddled_calls))
+  tab.click(listed_page("Otto"))
+  tab.click("Join with another page")
+  tab.visit("/")
+  join(tab, "Otto", "Edna")
+  tab.back()
+  expect counts(tab) == "6 fish, 2 once" and tab.count(css(".open-page")) == 0
+}
+
+test "a correction or an Undo that can't be saved says so" {
+  set_time_limit(3m)
+  tab = open_game(called_as(muddled_calls))
+  join(tab, "Otto", "Edna")
+  tab.set_storage_full(true)
+  if each(true, false) { tab.click("Undo") } else { join(tab, "Noodle", "Edna") }
+  expect tab.has_text(css(".toast"), "isn’t saving your game")
+}
+
+test "on a phone, the guess, the line about corrections and Undo are all in sight" {
+  set_time_limit(3m)
+  tab = open_game(called_as(muddled_calls))
+  tab.resize(320, 568)
+  expect tab.has_text(css("footer"), "Open a page to correct it.")
+  (button, footer) = (tab.bounding_box("Clear the water"), tab.bounding_box(css("footer")))
+  expect button.y + button.height <= footer.y and footer.y + footer.height <= 568.0
 }

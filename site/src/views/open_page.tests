@@ -83,6 +83,7 @@ test "a refusal names the earliest pinch, and neither it nor Cancel changes anyt
   expect visits(tab) == ["pinch 4"]
   tab.press("escape")
   expect listing(tab) == muddled_listing and tab.is_focused(listed_page("Otto"))
+  expect tab.is_disabled("Undo")
 }
 
 test "a move matches that visit's portrait, and a join matches the page's" {
