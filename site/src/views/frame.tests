@@ -3,8 +3,9 @@ import test_tabs { BrowserTab, TestColor, css, wait }
 import ../art/rise { Rise, Swimmer }
 import ../art/vector { Vector, polar }
 import ../eyesight { Specimen }
-import ../players { known_pond, open_game, open_pond, played_perfectly }
+import ../players { called_as, known_pond, muddled_calls, open_game, open_pond, played_perfectly }
 import ../roll_call { roll_call }
+import ../rules/corrections { Correction }
 import ../rules/pond { Pond }
 import ../rules/survey { Survey }
 
@@ -158,4 +159,14 @@ test "a fish that was mistaken for another has a red tag, though it was counted 
     ("Greta", :plain),
     ("Bubbles", :plain),
   ]
+}
+
+test "no tag is red once every slip has been mended" {
+  var survey = called_as(muddled_calls)
+  expect roll_call(survey).count(resident => style_of(resident) == :warning) == 2
+  for correction in [Correction.join(10, 3), :join(1, 3), :move_to_new(13)] {
+    survey.correct(correction)
+  }
+
+  expect roll_call(survey).count(resident => style_of(resident) == :warning) == 0
 }

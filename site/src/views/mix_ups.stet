@@ -1,6 +1,6 @@
 // The album: where the player went wrong, and then every fish in the pond.
 import ../game
-import ../rules/album { Merge, Split }
+import ../rules/album { Album, Merge, Split }
 import ../rules/markings { Feature, Markings, clues_among }
 import ../rules/survey { Name }
 import ../wording { listed, pinches_text }
@@ -9,13 +9,18 @@ import ./portrait { Portrait }
 pub view MixUps() {
   <section class="album">
     <h3>"Album"</h3>
-    if game.album.splits.is_empty() and game.album.merges.is_empty() {
+    if not game.survey.revisions.is_empty() {
+      before = Album(game.survey.as_called())
+      <p>"Mix-ups before your corrections: {cards(before)}. After: {cards(game.album)}."</p>
+    } else if cards(game.album) == 0 {
       <p>"No mix-ups. You knew every fish, every time."</p>
     }
     for split in game.album.splits { <SplitFish split={split}/> }
     for merge in game.album.merges { <Merged merge={merge}/> }
   </section>
 }
+
+fn cards(album: Album) -> Int { album.splits.size + album.merges.size }
 
 view SplitFish(split: Split) {
   <article class="mix-up split-fish">

@@ -2,7 +2,10 @@ import random
 import test_tabs { BrowserTab, css }
 import ../eyesight { portrait }
 import ../names { pet_name }
-import ../players { at_verdict, muddled_calls, open_game, perfect_calls }
+import ../players {
+  at_verdict, called_as, counts, join, listing, make_guess, mend_muddle, move_visit, muddled_calls,
+  open_game, perfect_calls,
+}
 import ../rules/pond { Pond, Site }
 import ../rules/survey { Sighting, Survey }
 
@@ -211,4 +214,82 @@ test "however a game is played, each card and tag counts a fish once for each of
   }
 
   expect counts_met == Set.of([0, 1, 2, 3])
+}
+
+fn expect_cards(tab: BrowserTab, before: Int, after: Int) {
+  expect tab.texts(css(".album > p"))
+    == ["Mix-ups before your corrections: {before}. After: {after}."]
+  expect tab.count(css(".album h3 + p")) == 1 and tab.count(css(".mix-up")) == after
+}
+
+test "mending every slip earns every star, but the album doesn't say that you always knew" {
+  set_time_limit(3m)
+  tab = open_game(called_as(muddled_calls))
+  mend_muddle(tab)
+  make_guess(tab, 8)
+  expect_cards(tab, 2, 0)
+  expect tab.texts(css(".figures dd")) == ["8", "6", "8"] and tab.count(css(".stars .earned")) == 3
+}
+
+test "a bad correction is accepted and loses a star, and it's final once the water clears" {
+  set_time_limit(3m)
+  tab = open_game(called_as(perfect_calls))
+  join(tab, "Bubbles", "Greta")
+  expect counts(tab) == "5 fish, 0 once"
+  make_guess(tab, 6)
+  for _ in 0..2 {
+    expect_cards(tab, 0, 1)
+    expect tab.texts(css(".mix-up h4")) == ["Two fish, merged as Greta"]
+    expect tab.texts(css(".everyone b"))
+      == ["Biscuit", "Noodle", "Miso", "Yoyo", "Greta", "not Greta", "never rose", "never rose"]
+    expect tab.texts(css(".figures dd")) == ["6", "6", "8"]
+    expect tab.has_text(css(".evidence"), "had 5 fish, from which the same method gives 5.")
+    expect tab.texts(css(".stars .earned")) == ["A plausible guess"]
+    expect tab.texts(css("button")) == ["Challenge a friend", "Another pond"]
+    tab.reload()
+  }
+}
+
+test "a page that gains an earlier visit keeps its name, and moves up" {
+  set_time_limit(3m)
+  var calls = perfect_calls
+  calls[1][0] = "Biscuit"
+  calls[3][0] = "new"
+  tab = open_game(called_as(calls))
+  expect listing(tab) == "Biscuit 3, Noodle 3, Miso 5, Greta 1, Fig 1, Bubbles 1"
+  move_visit(tab, "Biscuit", 3, "Fig")
+  expect listing(tab) == "Biscuit 2, Noodle 3, Miso 5, Fig 2, Greta 1, Bubbles 1"
+  make_guess(tab, 8)
+  expect_cards(tab, 2, 0)
+  expect tab.texts(css(".everyone b"))[3] == "Fig"
+}
+
+test "a page that loses its first visits keeps its name, and shows the fish that's left" {
+  set_time_limit(3m)
+  tab = open_game(called_as(muddled_calls))
+  move_visit(tab, "Biscuit", 1, "new")
+  move_visit(tab, "Biscuit", 2, "Nemo")
+  expect counts(tab) == "8 fish, 5 once"
+  expect listing(tab) == "Nemo 2, Noodle 1, Miso 5, Edna 1, Yoyo 2, Greta 1, Otto 1, Biscuit 1"
+  expect portrait(tab, ".page:last-child") == Pond(:courtyard, 3).fish[3].description()
+  make_guess(tab, 8)
+  expect_cards(tab, 2, 1)
+  expect tab.texts(css(".mix-up h4")) == ["One fish, counted 3 times"]
+  expect tab.texts(css(".everyone b"))[5] == "Biscuit"
+  expect tab.has_text(css(".evidence"), "had 8 fish, from which the same method gives 9.")
+}
+
+test "two fish that were swapped are put right by way of a new page" {
+  set_time_limit(3m)
+  var calls = perfect_calls
+  calls[0] = ["Biscuit", "Noodle", "Miso"]
+  tab = open_game(called_as(calls))
+  move_visit(tab, "Biscuit", 2, "Noodle")
+  expect tab.is_visible("Two fish that rose together at pinch 2 can't share a page.")
+  tab.click("New page")
+  move_visit(tab, "Noodle", 2, "Biscuit")
+  join(tab, "Edna", "Noodle")
+  make_guess(tab, 8)
+  expect_cards(tab, 4, 0)
+  expect tab.count(css(".stars .earned")) == 3
 }
