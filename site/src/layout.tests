@@ -1,6 +1,6 @@
 // Every screen, in windows from a zoomed-in laptop's to a large monitor's.
 import test_tabs { BrowserTab, css }
-import ./players { open_game, played_perfectly }
+import ./players { open_game, played_naively, played_perfectly }
 import ./rules/pond { Pond }
 import ./rules/survey { Survey }
 
@@ -62,4 +62,26 @@ test "the verdict fits any window" {
   var survey = played_perfectly(millpond)
   survey.clear(99)
   expect_to_fit(survey)
+}
+
+test "an open page fits any window, with portraits no smaller than the notebook's" {
+  set_time_limit(3m)
+  var survey = played_naively(millpond)
+  survey.correct(:join(0, 3))
+  tab = open_game(survey)
+  tab.click(css(".page:first-child"))
+  if each(false, true) { tab.click("Move pinch 1") }
+  for width in widths {
+    for height in heights {
+      tab.resize(width, height)
+      usual = tab.bounding_boxes(css(".guessing .portrait"))[0]
+      page = tab.bounding_box(css(".open-page"))
+      expect tab.bounding_boxes(css(".open-page .portrait"))
+        .all(box => box.width > usual.width - 0.1)
+      expect tab.bounding_box(css(".open-page .leaves")).height >= usual.height
+      expect page.y >= 0.0 and page.y + page.height <= F64(height)
+      expect not page.overlaps(tab.bounding_box(css("h1")))
+      expect not tab.overflows_horizontally(css("html, .open-page, .open-page > *"))
+    }
+  }
 }

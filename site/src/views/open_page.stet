@@ -6,6 +6,7 @@ import ../rules/corrections { Correction }
 import ../rules/survey { Name }
 import ../wording { pinches_text }
 import ./notebook { Likeness, PageSummary }
+import ./presses { ignore_held_enter, is_first }
 
 // What the player is choosing another page for.
 type Subject = whole_page | visit(Int)
@@ -17,14 +18,23 @@ pub view OpenPage(name: Name) {
     if @subject is none { game.close_page() } else { @subject = none }
   }
 
-  <dialog.Dialog class="open-page" aria-labelledby="open-title" on.close={go_back()}>
+  <dialog.Dialog
+    class="open-page"
+    aria-labelledby="open-title"
+    on.close={go_back()}
+    on.keydown={ignore_held_enter(event)}
+  >
     if @subject is some(subject) {
       <Matching name={name} subject={subject} on.cancel={go_back()}/>
     } else {
       <Visits name={name} on.move={@subject = :visit(value)}/>
       <footer>
-        <button class="ghost" on.click={go_back()}>"Close"</button>
-        <button on.click={@subject = :whole_page}>"Join with another page"</button>
+        <button class="ghost" on.click={if is_first(event) { go_back() }}>
+          "Close"
+        </button>
+        <button on.click={if is_first(event) { @subject = :whole_page }}>
+          "Join with another page"
+        </button>
       </footer>
     }
   </dialog.Dialog>
@@ -40,7 +50,9 @@ view Visits(name: Name, on.move: Int) {
         <div class="page">
           <Likeness fish={seen.fish}/>
           <b>{pinch}</b>
-          <button aria-label="Move {pinch}" on.click={on.move(visit)}>"Move"</button>
+          <button aria-label="Move {pinch}" on.click={if is_first(event) { on.move(visit) }}>
+            "Move"
+          </button>
         </div>
       }
     </div>
@@ -87,11 +99,13 @@ view Matching(name: Name, subject: Subject, on.cancel) {
       </h2>
       <div class="row">
         if subject is :visit(visit) and game.survey.times_seen(name) > 1 {
-          <button on.click={attempt(:move_to_new(visit))}>
+          <button on.click={if is_first(event) { attempt(:move_to_new(visit)) }}>
             <Icon name={icons.plus}/>"New page"
           </button>
         }
-        <button on.click={on.cancel()}>"Cancel"</button>
+        <button on.click={if is_first(event) { on.cancel() }}>
+          "Cancel"
+        </button>
       </div>
     </div>
     // Each refusal is a new element, so that it's announced even if it's the same as the last.
@@ -107,7 +121,9 @@ view Matching(name: Name, subject: Subject, on.cancel) {
     <div class="pages">
       for page in game.survey.pages() key page.name {
         if page.name == name { continue }
-        <button class="plain page" on.click={choose(page.name)}><PageSummary page={page}/></button>
+        <button class="plain page" on.click={if is_first(event) { choose(page.name) }}>
+          <PageSummary page={page}/>
+        </button>
       }
     </div>
   </div>

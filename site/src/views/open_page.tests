@@ -97,3 +97,49 @@ test "a move matches that visit's portrait, and a join matches the page's" {
   tab.click("Join with another page")
   expect portrait(tab, ".matching") == fish[4].description()
 }
+
+fn tab_to(tab: BrowserTab, target: Str) {
+  for _ in 0..40 {
+    if not tab.is_focused(target) { tab.press("tab") }
+  }
+
+  expect tab.is_focused(target)
+}
+
+test "on a phone, the keyboard alone joins two of 33 pages, with the portrait in sight" {
+  set_time_limit(3m)
+  tab = open_game(played_naively(Pond(:mill, 111)))
+  tab.resize(320, 568)
+  names = tab.texts(css(".page b"))
+  expect names.size == 33 and names[0] == "Agnes" and names[31..] == ["Ivan", "Ziggy"]
+  for button in [listed_page("Agnes"), "Join with another page"] {
+    tab_to(tab, button)
+    tab.press("enter")
+  }
+
+  matched = tab.bounding_box(css(".matching .portrait"))
+  tab_to(tab, choice("Ivan"))
+  ivan = tab.bounding_box(choice("Ivan"))
+  expect tab.bounding_box(css(".matching .portrait")) == matched and matched.y >= 0.0
+  expect matched.y + matched.height <= ivan.y and ivan.y + ivan.height <= 568.0
+  tab.press("enter")
+  expect counts(tab) == "32 fish, 31 once"
+
+  tab.press("enter")
+  expect visits(tab) == ["pinch 1", "pinch 12"] and Set.of(pictures(tab)).size == 1
+  for button in ["Join with another page", choice("Ziggy")] {
+    tab_to(tab, button)
+    tab.press("enter")
+  }
+
+  expect tab.texts(role(:alert)) == ["Two fish that rose together at pinch 12 can't share a page."]
+  for key in ["escape", "escape", "shift+tab", "shift+tab", "1", "6", "enter"] { tab.press(key) }
+  expect tab.is_visible("Mix-ups before your corrections: 11. After: 12.")
+  expect tab.texts(css(".mix-up:last-child :is(h4, p)"))
+    == ["Two fish, merged as Agnes", "Look at the coat."]
+}
+
+test "random clicking and typing at the guess never breaks the page" {
+  set_time_limit(3m)
+  open_game(called_as(muddled_calls)).run_random_steps(80)
+}
