@@ -119,7 +119,8 @@ pub fn open_page(name: Name) { @opened = name }
 
 pub fn close_page() { @opened = none }
 
-// Unless it's refused, this closes the page, and gives the focus to the one that the visits went to.
+// Unless it's refused, this closes the page, and gives the focus to the one that the visits went
+// to.
 pub fn correct(correction: Correction) {
   target = destination(@survey.sightings, correction)
   @survey.correct(correction)

@@ -117,7 +117,12 @@ pub fn called_as(feedings: List<List<Text>>) -> Survey {
   var survey = Survey(Pond(:courtyard, 3))
   while survey.move_on() {
     for slot in 0..survey.risers.size {
-      said = if survey.pinches_thrown == 1 { "new" } else { feedings[survey.pinches_thrown - 2][slot] }
+      said = if survey.pinches_thrown == 1 {
+        "new"
+      } else {
+        feedings[survey.pinches_thrown - 2][slot]
+      }
+
       page = survey.pages().first_where(page => pet_name(survey.pond, page.name) == said)
       expect (page is none) == (said == "new")
       survey.call(slot, page?.name else survey.new_name(slot))

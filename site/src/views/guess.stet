@@ -1,14 +1,13 @@
 // After the last pinch, the player goes over the notebook, corrects it and names a number.
 import icons { Icon }
 import ../game
-import ../rules/survey { Guess, Name, largest_guess }
+import ../rules/survey { Guess, largest_guess }
 import ./notebook { PageSummary }
 import ./open_page { OpenPage }
 import ./presses { ignore_held_enter, is_first }
 
 pub view GuessForm() {
   var typed = ""
-  var was_page_open = false
   live guess = read_guess(@typed)
   live pages = game.survey.pages()
   live met_once = @pages.count(page => game.survey.times_seen(page.name) == 1)
@@ -17,17 +16,6 @@ pub view GuessForm() {
   // From an empty field, the buttons count up or down from the notebook.
   fn step(change: Int) {
     @typed = "{((@guess else @pages.size) + change).clamp(1, largest_guess)}"
-  }
-
-  fn open(name: Name) {
-    @was_page_open = true
-    game.open_page(name)
-  }
-
-  // Quick clicks on the form all count, unless they began on a page that lay over it.
-  fn is_meant(click: PointerEvent) -> Bool {
-    if is_first(click) { @was_page_open = false }
-    not @was_page_open
   }
 
   <div class="leaves guessing" on.keydown={ignore_held_enter(event)}>
@@ -41,7 +29,7 @@ pub view GuessForm() {
     </p>
     <form class="guess" on.submit={if @guess is some(guess) { game.clear_water(guess) }}>
       <div class="stepper">
-        <button type="button" class="icon" aria-label="One fewer" on.click={if is_meant(event) { step(-1) }}>
+        <button type="button" class="icon" aria-label="One fewer" on.click={step(-1)}>
           <Icon name={icons.minus}/>
         </button>
         <input
@@ -52,11 +40,11 @@ pub view GuessForm() {
           autofocus
           value={edit @typed}
         />
-        <button type="button" class="icon" aria-label="One more" on.click={if is_meant(event) { step(1) }}>
+        <button type="button" class="icon" aria-label="One more" on.click={step(1)}>
           <Icon name={icons.plus}/>
         </button>
       </div>
-      <button class="primary" disabled={@guess is none} on.click={if not is_meant(event) { event.prevent_default() }}>"Clear the water"</button>
+      <button class="primary" disabled={@guess is none}>"Clear the water"</button>
     </form>
     if @guess is none and not @typed.is_blank() {
       <p class="danger" role="alert">"Enter a whole number from 1 to {largest_guess}."</p>
@@ -67,7 +55,7 @@ pub view GuessForm() {
           id="page-{page.name}"
           class="plain page"
           aria-haspopup="dialog"
-          on.click={if is_first(event) { open(page.name) }}
+          on.click={game.open_page(page.name)}
         >
           <PageSummary page={page}/>
         </button>
@@ -80,7 +68,11 @@ pub view GuessForm() {
       <small role="status">"{@corrections.with_noun("correction", "corrections")} so far"</small>
     </p>
     // A button that was really disabled would lose the focus at the last Undo.
-    <button aria-disabled={@corrections == 0} on.click={if is_first(event) { game.undo() }} on.keydown={ignore_held_enter(event)}>
+    <button
+      aria-disabled={@corrections == 0}
+      on.click={if is_first(event) { game.undo() }}
+      on.keydown={ignore_held_enter(event)}
+    >
       <Icon name={icons.undo_2}/>
       "Undo"
     </button>

@@ -29,12 +29,8 @@ pub view OpenPage(name: Name) {
     } else {
       <Visits name={name} on.move={@subject = :visit(value)}/>
       <footer>
-        <button class="ghost" on.click={if is_first(event) { go_back() }}>
-          "Close"
-        </button>
-        <button on.click={if is_first(event) { @subject = :whole_page }}>
-          "Join with another page"
-        </button>
+        <button class="ghost" on.click={go_back()}>"Close"</button>
+        <button on.click={@subject = :whole_page}>"Join with another page"</button>
       </footer>
     }
   </dialog.Dialog>
@@ -50,9 +46,7 @@ view Visits(name: Name, on.move: Int) {
         <div class="page">
           <Likeness fish={seen.fish}/>
           <b>{pinch}</b>
-          <button aria-label="Move {pinch}" on.click={if is_first(event) { on.move(visit) }}>
-            "Move"
-          </button>
+          <button aria-label="Move {pinch}" on.click={on.move(visit)}>"Move"</button>
         </div>
       }
     </div>
@@ -103,9 +97,7 @@ view Matching(name: Name, subject: Subject, on.cancel) {
             <Icon name={icons.plus}/>"New page"
           </button>
         }
-        <button on.click={if is_first(event) { on.cancel() }}>
-          "Cancel"
-        </button>
+        <button on.click={on.cancel()}>"Cancel"</button>
       </div>
     </div>
     // Each refusal is a new element, so that it's announced even if it's the same as the last.
