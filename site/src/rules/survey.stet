@@ -1,6 +1,6 @@
 // One game: the pinches thrown so far, what the player called each fish, their corrections, and the
 // final guess.
-import ./corrections { Correction, Refusal, corrected }
+import ./corrections { Correction, Refusal, corrected, is_acceptable }
 import ./pond { Pond }
 
 pub const largest_guess = 99
@@ -46,8 +46,14 @@ pub type Survey {
   claim @sightings.map(seen => (seen.pinch, seen.fish))
     == visits(@pond.feedings, feedings_over(@pinches_thrown, @risers))
   // No name went to two fish at one pinch.
-  claim every later, b in @sightings {
-    every a in @sightings[..later] { a.pinch != b.pinch or a.name != b.name }
+  claim has_no_clash(@sightings)
+  // There are never more names than sightings, so each can have a pet name of its own.
+  claim has_small_names(@sightings)
+  // All that is as true of any notebook that Undo can bring back.
+  claim every revision in @revisions {
+    are_same_visits(revision.before, @sightings)
+      and has_no_clash(revision.before)
+      and has_small_names(revision.before)
   }
   claim every seen in @sightings { seen.pinch < feedings_over(@pinches_thrown, @risers) }
   // Nothing is corrected until the feeding is over.
@@ -66,6 +72,23 @@ spec fn feedings_over(pinches_thrown: Int, risers: [Riser]) -> Int {
 pub spec fn visits(feedings: [List<Int>], count: Int) -> List<(Int, Int)> {
   if not (0 < count <= feedings.size) { return [] }
   visits(feedings, count - 1) + feedings[count - 1].map(fish => (count - 1, fish))
+}
+
+pub spec fn has_no_clash(sightings: [Sighting]) -> Bool {
+  every later, b in sightings {
+    every a in sightings[..later] { a.pinch != b.pinch or a.name != b.name }
+  }
+}
+
+spec fn has_small_names(sightings: [Sighting]) -> Bool {
+  every seen in sightings { 0 <= seen.name < sightings.size }
+}
+
+spec fn are_same_visits(one: [Sighting], other: [Sighting]) -> Bool {
+  one.size == other.size
+    and (every visit, seen in one {
+      seen.pinch == other[visit].pinch and seen.fish == other[visit].fish
+    })
 }
 
 spec fn are_calls(sightings: [Sighting]) -> Bool {
@@ -213,6 +236,22 @@ spec fn records(sighting: Sighting, riser: Riser, pinch: Int) -> Bool {
 
 // Makes a correction, or fails with the reason that it's refused.
 pub fn Survey.correct(edit self, correction: Correction) {
+  claim succeeds == (old @stage == :guessing and is_acceptable(old @sightings, correction))
+  claim if fails {
+    identical(self, old self)
+  } else {
+    @sightings == corrected(old @sightings, correction)
+  }
+
+  // The fish, what rose and the first calls stay as they were.
+  claim identical(self, Survey { ..old self, sightings: @sightings, revisions: @revisions })
+  claim are_same_visits(@sightings, old @sightings) and @as_called() == old @as_called()
+
+  // The notebook is kept for Undo.
+  claim if succeeds {
+    @revisions == old @revisions + [Revision { correction, before: old @sightings }]
+  }
+
   if @stage != :guessing { fail Refusal.meaningless }
   after = corrected(@sightings, correction)
   @revisions.push(Revision { correction, before: replace(edit @sightings, after) })
@@ -220,6 +259,14 @@ pub fn Survey.correct(edit self, correction: Correction) {
 
 // Takes back the latest correction.
 pub fn Survey.undo(edit self) -> ignorable Bool {
+  claim result == (old @stage == :guessing and not old @revisions.is_empty())
+  claim result or identical(self, old self)
+  claim identical(self, Survey { ..old self, sightings: @sightings, revisions: @revisions })
+  claim if result {
+    last = old @revisions.size - 1
+    @sightings == old @revisions[last].before and @revisions == (old @revisions)[..last]
+  }
+
   if @stage != :guessing { return false }
   latest = @revisions.pop() else return false
   @sightings = latest.before
