@@ -79,9 +79,12 @@ the fish that really rose at each of its visits, in pencil at the millpond.
 | Any two fish differ in a feature visible from above. | Any two in a pond differ in at least one of ten features. | Each feature can be read from the pixels, and so can all but the coat in pencil. Changing one changes a good part of the fish, and the colors are far apart. The welcome names every feature, and the pond is at least 200 pixels a side in windows down to 320 by 180. |
 | The title never lies over a fish or its tag. | | It has a strip of its own, off the water. In 48 windows from 320 by 180 up, it's in sight at the top of the page, and clear of the fish at the surface and in the line-up. |
 | The record is what rose, under the names that you gave. | However you play, it has just the fish of each finished pinch, in order. Ending a feeding writes down your names for them, and changes no earlier sighting. Two fish that are up together never share a name, a new fish gets an unused one, and every name has one page. | The buttons and keys make the calls that they say, one for each press. No two pages have the same pet name. |
+| Whatever you correct, every visit is on one page, and no page has two from one pinch. | It holds after any corrections and Undos. A correction is accepted only at the guess, and then unless it would break that rule. It changes the pages of just the visits that it's about, and never the fish or what rose. A join keeps the earlier page's name, and a new page gets one that's free. Each page shows its earliest visit, and they're in that order. A refusal changes nothing. | A free name is always found, and no two pages have the same pet name. A refusal names the earliest pinch, in a live region for screen readers. The buttons make the corrections that they say, once for a click, a double click, a tap or a held key. An open page shows the right fish, no smaller than the notebook's, in 48 windows. |
+| Undo gives back exactly the notebook that you had. | Each correction keeps the notebook as it was, and Undo puts back the latest that's kept, until the water clears. | A save restores the corrections, their names and what Undo can take back. The album's numbers of cards before and after. |
+| A correction gives no hint of whether it's right. | Whether it's accepted, and which page its visits go to, don't depend on who the fish are. | Two ponds with different fish show the same words, given the same calls and corrections. |
 | The album shows each mix-up, and invents none. | It holds exactly the fish that got several names and the names that went to several fish, once each. A merge's clues tell each of its fish from the others. The list of every fish has each one once, with just its own pinches. It marks just those that never rose, and gives no fish the name of another's page, except to say that it isn't that fish. | The page shows that album, with the right words, pinches and pictures. |
 | No fish is said to be counted more or fewer times than it has pages. | The number behind each tag, in the water and in the list of every fish, is the fish's number of pages. A fish with two pages has a card. | The wording of the tags, and the number and wording in each card's heading. |
-| The comparison estimate uses only the sightings. | It depends only on how many different fish rose, and how many came to each pinch. Your calls can't change it. | The page shows that estimate, and its chart. |
+| The comparison estimate uses only the sightings. | It depends only on how many different fish rose, and how many came to each pinch. Your calls and corrections can't change it. | The page shows that estimate, and its chart. |
 | The comparison estimate is never below the number of distinct fish seen. | It holds for any sightings. | It and its plausible range match exact arithmetic, for every count that a game can reach. The range holds the truth about three times in four. |
 | A star is given for just what it says. | It holds for any album and guess. Recording a game never lowers a best, or changes another site's. | The page awards the stars and remembers them. |
 | A link or a saved game always means the same pond. | | All 29,997 ponds match a fingerprint, and links and saves in the first version's form still open them. A link that's cut short or has junk added opens what it gives, or shows the notice, in a live region for screen readers. |
@@ -110,4 +113,5 @@ the motion and the painting. game.stet holds the state, and views/ shows it.
 
 The page uses Stet's look, icons, dialog, toasts and shortcuts. It leaves out extra/data_table, since
 the notebook and the album are galleries of pictures with no columns to sort, and widgets/tabs, so
-that the album and the estimate can be read together.
+that the album and the estimate can be read together. It also leaves out extra/undo, which forgets
+its oldest steps, and doesn't give them out to be saved.

@@ -143,3 +143,35 @@ test "random clicking and typing at the guess never breaks the page" {
   set_time_limit(3m)
   open_game(called_as(muddled_calls)).run_random_steps(80)
 }
+
+// Ponds whose numbers are this far apart have the same pet names.
+const name_cycle = 40 * 41
+
+test "the same corrections get the same words in two ponds, though they're right in only one" {
+  set_time_limit(3m)
+  (mine, yours) = List
+      .filled_by(2000, low => (Pond(:courtyard, low + 1), Pond(:courtyard, low + 1 + name_cycle)))
+      .first_where(((one, other)) => {
+        one.feedings.map(risers => risers.size) == other.feedings.map(risers => risers.size)
+          and one.feedings[0][0] == one.feedings[1][0]
+          and other.feedings[0][0] != other.feedings[1][0]
+      })
+    else panic("some pair has as many fish at each pinch")
+  expect words_while_correcting(mine) == words_while_correcting(yours)
+}
+
+// This joins the first two pinches' fish A, has a move refused, and parts them again.
+fn words_while_correcting(pond: Pond) -> List<Text> {
+  tab = open_game(played_naively(pond))
+  names = tab.texts(css(".page b"))
+  var words = List<Text>()
+  for button in [
+    listed_page(names[0]), "Join with another page", choice(names[pond.feedings[0].size]),
+    listed_page(names[0]), "Move pinch 1", choice(names[1]), "New page", "Undo",
+  ] {
+    tab.click(button)
+    words += tab.texts(css(".notebook"))
+  }
+
+  words
+}
