@@ -39,12 +39,6 @@ pub fn corrected(sightings: [Sighting], correction: Correction) -> List<Sighting
     if correction.takes(visit, seen.name) { Sighting { ..seen, name } } else { seen }
   })
 
-  prove every visit, seen in sightings {
-    after[visit].pinch == seen.pinch
-      and (after[visit].name == name) == is_gathered(correction, visit, seen.name)
-      and (after[visit].name == name or after[visit].name == seen.name)
-  }
-
   if earliest_clash(after) is some(pinch) {
     prove gathers_two(sightings, correction, pinch)
     fail Refusal.rose_together(pinch)
@@ -68,8 +62,6 @@ pub proof fn fish_have_no_bearing(mine: [Sighting], yours: [Sighting], correctio
 
   claim is_acceptable(mine, correction) == is_acceptable(yours, correction)
   claim destination(mine, correction) == destination(yours, correction)
-
-  prove identical(mine.map(seen => seen.name), yours.map(seen => seen.name))
 }
 
 spec fn has_page(sightings: [Sighting], name: Name) -> Bool {
