@@ -4,7 +4,7 @@ import ../game
 import ../rules/survey { Guess, largest_guess }
 import ./notebook { PageSummary }
 import ./open_page { OpenPage }
-import ./presses { ignore_held_enter, is_first }
+import ./presses { ignore_if_held, is_first }
 
 pub view GuessForm() {
   var typed = ""
@@ -18,7 +18,7 @@ pub view GuessForm() {
     @typed = "{((@guess else @pages.size) + change).clamp(1, largest_guess)}"
   }
 
-  <div class="leaves guessing" on.keydown={ignore_held_enter(event)}>
+  <div class="leaves guessing" on.keydown={ignore_if_held(event)}>
     <h2>"How many goldfish live here?"</h2>
     <p>
       "Your notebook has "
@@ -71,7 +71,7 @@ pub view GuessForm() {
     <button
       aria-disabled={@corrections == 0}
       on.click={if is_first(event) { game.undo() }}
-      on.keydown={ignore_held_enter(event)}
+      on.keydown={ignore_if_held(event)}
     >
       <Icon name={icons.undo_2}/>
       "Undo"

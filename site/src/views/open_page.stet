@@ -6,7 +6,7 @@ import ../rules/corrections { Correction }
 import ../rules/survey { Name }
 import ../wording { pinches_text }
 import ./notebook { Likeness, PageSummary }
-import ./presses { ignore_held_enter, is_first }
+import ./presses { ignore_if_held, is_first }
 
 // What the player is choosing another page for.
 type Subject = whole_page | visit(Int)
@@ -22,7 +22,7 @@ pub view OpenPage(name: Name) {
     class="open-page"
     aria-labelledby="open-title"
     on.close={go_back()}
-    on.keydown={ignore_held_enter(event)}
+    on.keydown={ignore_if_held(event)}
   >
     if @subject is some(subject) {
       <Matching name={name} subject={subject} on.cancel={go_back()}/>

@@ -175,3 +175,11 @@ fn words_while_correcting(pond: Pond) -> List<Text> {
 
   words
 }
+
+test "an open page's portraits are as sharp as the notebook's" {
+  set_time_limit(3m)
+  tab = open_game(called_as(muddled_calls))
+  tab.click(listed_page("Otto"))
+  expect tab.attribute(css(".visits .portrait"), "width")
+    == tab.attribute(css(".guessing .page:first-child .portrait"), "width")
+}

@@ -59,3 +59,12 @@ test "a double click that makes a correction doesn't go on to the guess that lay
   expect tab.is_visible("1 correction so far") and tab.value("Your estimate") == "8"
   expect tab.bounding_box("One more").y == under.y
 }
+
+test "a held Escape goes back just one step" {
+  set_time_limit(3m)
+  tab = open_game(called_as(muddled_calls))
+  tab.click(listed_page("Otto"))
+  tab.click("Join with another page")
+  hold(tab, "escape", 3)
+  expect tab.is_visible("Otto’s visits")
+}
