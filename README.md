@@ -62,13 +62,36 @@ the fish that really rose at each of its visits, in pencil at the millpond.
   earliest pinch that's in the way. Any other is accepted, right or wrong, and takes you back to the
   guess, where what you've typed is still there.
 - Visits are ordered by pinch and then by letter. A page shows its earliest visit, and the pages are
-  in that order. Except in a join, a page keeps its name for as long as it has a visit.
-- **Undo** takes back the latest correction, as far back as the notebook that you called. There's no
-  redo. Corrections, and what Undo can take back, are kept with your calls. An open page isn't.
+  in that order. Unless it's joined or renamed, a page keeps its name while it has a visit.
+- **Undo** takes back the latest correction or rename, as far back as the notebook that you had when
+  the feeding ended. There's no redo. Corrections, and what Undo can take back, are kept with your
+  calls. An open page isn't.
 - A double click or a held key does what one press does, on **Undo** too.
 - The verdict and the stars go by the corrected notebook. If any correction hasn't been undone, even
   one that a later one reversed, the album begins with its number of cards before and after, and
   doesn't say that you knew every fish.
+
+## Naming a page
+
+Every page begins with a name from the game, and you can give it one of your own.
+
+- During a feeding, **Rename** (**R**) renames the page that the fish in the light was given, new or
+  old, so that fish has to have been called. At the guess, an open page has **Rename** too, and
+  stays open afterward. Nothing is renamed once the water clears.
+- The field begins with the page's name. **Enter** or **Save** takes what you've typed. **Escape**,
+  **Cancel** or a click outside drops it. Saving a name unchanged is the same as canceling.
+- Spaces at the ends are removed, and what's left has to be 1 to 10 characters, counted as you see
+  them. So "ë" is one however it's typed, and so is a flag or a family emoji. An invisible one
+  doesn't count. A name that's refused changes nothing, and a line says why.
+- No two pages have the same name, so one that another page has is refused. Capitals, extra spaces
+  and invisible characters don't make it a different name. You may take any of the game's names
+  that no page has now. A new page that would have begun with it then gets another, and keeps that.
+- The page goes by your name everywhere. It's kept with your calls, and isn't in a friend's link.
+- Joins and moves treat it like any name. When a page goes, by a join, a move or a changed call, your
+  name goes with it.
+- **Undo** takes back a rename that was made at the guess, in its turn among the corrections. But a
+  rename isn't counted as a correction, at the guess or in the album.
+- In the notebook, a long name runs on to another line. In the water, it's narrowed to fit its tag.
 
 ## The rules that it keeps
 
