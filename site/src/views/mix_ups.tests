@@ -285,7 +285,7 @@ test "two fish that were swapped are put right by way of a new page" {
   calls[0] = ["Biscuit", "Noodle", "Miso"]
   tab = open_game(called_as(calls))
   move_visit(tab, "Biscuit", 2, "Noodle")
-  expect tab.is_visible("Two fish that rose together at pinch 2 can't share a page.")
+  expect tab.is_visible("Two fish that rose together at pinch 2 can’t share a page.")
   tab.click("New page")
   move_visit(tab, "Noodle", 2, "Biscuit")
   join(tab, "Edna", "Noodle")

@@ -104,7 +104,7 @@ view Matching(name: Name, subject: Subject, on.cancel) {
     <div class="refusal" role="alert">
       if @refusals.last() is some(pinch) {
         <p key={@refusals.size}>
-          "Two fish that rose together at {pinches_text([pinch])} can't share a page."
+          "Two fish that rose together at {pinches_text([pinch])} can’t share a page."
         </p>
       }
     </div>

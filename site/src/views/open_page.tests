@@ -57,7 +57,7 @@ test "the counts follow every correction, and a guess that's been typed stays" {
 
 fn expect_refusal(tab: BrowserTab, pinch: Int) {
   expect tab.texts(role(:alert))
-    == ["Two fish that rose together at pinch {pinch} can't share a page."]
+    == ["Two fish that rose together at pinch {pinch} can’t share a page."]
   tab.click("Cancel")
   tab.click("Close")
 }
@@ -132,7 +132,7 @@ test "on a phone, the keyboard alone joins two of 33 pages, with the portrait in
     tab.press("enter")
   }
 
-  expect tab.texts(role(:alert)) == ["Two fish that rose together at pinch 12 can't share a page."]
+  expect tab.texts(role(:alert)) == ["Two fish that rose together at pinch 12 can’t share a page."]
   for key in ["escape", "escape", "shift+tab", "shift+tab", "1", "6", "enter"] { tab.press(key) }
   expect tab.is_visible("Mix-ups before your corrections: 11. After: 12.")
   expect tab.texts(css(".mix-up:last-child :is(h4, p)"))
