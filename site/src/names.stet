@@ -3,7 +3,7 @@ import ./rules/pond { Pond }
 import ./rules/survey { Name }
 
 // None of these hints at a color. There's a prime number of them, so any stride visits them all.
-const pet_names: List<Text> = [
+pub const pet_names: List<Text> = [
   "Pip", "Mabel", "Otto", "Biscuit", "Juno", "Wanda", "Fig", "Noodle", "Clem", "Dot", "Hugo",
   "Miso", "Tilly", "Gus", "Bubbles", "Edna", "Kipper", "Lulu", "Basil", "Nemo", "Queenie", "Rex",
   "Suki", "Toast", "Una", "Vince", "Waffle", "Yoyo", "Ziggy", "Agnes", "Boris", "Cleo", "Dash",

@@ -1,0 +1,75 @@
+// A page's title is the name that the player sees on it. It begins as one of the game's pet names.
+import unicode
+import ../names { pet_name, pet_names }
+import ./pond { Pond }
+import ./survey { Name }
+
+pub const longest_title = 10
+
+// Why a title is refused. The notebook never offers a rename that's `meaningless`, but a damaged
+// save may hold one.
+pub type Objection = blank | too_long | taken(Text) | meaningless
+
+pub type Titles { pub readonly by_page: Map<Name, Text> = Map() }
+  claim every _, title in @by_page { 1 <= unicode.grapheme_count(title) <= longest_title }
+  // No two pages have the same title, or two that would be taken for the same.
+  claim every page, title in @by_page {
+    every other, its_title in @by_page { page == other or gist(title) != gist(its_title) }
+  }
+
+pub fn Titles.new() -> Titles { Titles {} }
+
+// Gives a page what was typed as its title, or fails with the reason that it can't have it.
+pub fn Titles.give(edit self, page: Name, typed: Str) {
+  title = tidied(typed)
+  length = unicode.grapheme_count(title)
+  if length < 1 { fail Objection.blank }
+  if length > longest_title { fail Objection.too_long }
+
+  wanted = gist(title)
+  for other, its_title in @by_page {
+    if other != page and gist(its_title) == wanted { fail Objection.taken(its_title) }
+  }
+
+  @by_page[page] = title
+}
+
+// Titles a new page as if this visit had been called new, or else by the page's own number. If the
+// player has taken those, it works back from the last pet name, which no later visit is due to get.
+pub fn Titles.begin(edit self, pond: Pond, page: Name, visit: Int) {
+  for choice in [visit, page] + List.filled_by(pet_names.size, place => Int(place)).reversed() {
+    @give(page, pet_name(pond, choice)) catch _ { continue }
+    return
+  }
+
+  panic("there are more pet names than pages")
+}
+
+pub fn Titles.keep_only(edit self, pages: [Name]) { @by_page.retain((page, _) => pages.has(page)) }
+
+// What was typed, without the spaces at its ends or any character that can't be seen. An accented
+// letter comes out the same however it was typed.
+pub fn tidied(typed: Str) -> Text {
+  var characters = List<Str>()
+  for character in unicode.graphemes(typed) {
+    if not visible(character).is_empty() { characters.push(character) }
+  }
+
+  first = characters.find_where(has_ink) else return ""
+  last = characters.find_last_where(has_ink) else first
+  unicode.nfc(characters[first..=last].join(""))
+}
+
+fn has_ink(character: Str) -> Bool { not unicode.trim(visible(character)).is_empty() }
+
+// What's left of a title once its capitals, its extra spaces and whatever is invisible are ignored.
+pub fn gist(title: Str) -> Text { unicode.name_key(unicode.words(visible(title)).join(" ")) }
+
+fn visible(text: Str) -> Text {
+  var kept = ""
+  for point in text.chars {
+    if not unicode.is_default_ignorable(point) { kept.push_char(point) }
+  }
+
+  kept
+}

@@ -1,0 +1,76 @@
+// What becomes of a title for page 0, in a notebook whose page 1 is "Zoë Blue".
+fn given(typed: Str) -> Text {
+  var titles = Titles()
+  titles.give(1, "Zoë Blue")
+  titles.give(0, typed)
+  titles.by_page[0]
+}
+
+const family = "👨\u{200d}👩\u{200d}👧"
+
+test "spaces at the ends are removed, and those inside are kept" {
+  expect given(" Two-spot ") == "Two-spot" and given("\u{a0}Tan  cab\u{3000}\t") == "Tan  cab"
+  expect given("   Marmalade2   ") == "Marmalade2"
+}
+
+test "a title has 1 to 10 characters, counted as they're seen" {
+  character = each("W", "ë", "q\u{308}\u{323}", "🇳🇴", "👍🏽", "❤\u{fe0f}", "金", family)
+  for count in [1, 10] {
+    expect given(character.repeat(count)) == unicode.nfc(character).repeat(count)
+  }
+
+  expect given(character.repeat(11)) fails Objection.too_long
+  expect given("Marmalade 2") fails Objection.too_long
+}
+
+test "an accented letter is the same, typed as one code point or two" {
+  expect given(each("<b>Zo\u{eb}</b>", "<b>Zoe\u{308}</b>")) == "<b>Zo\u{eb}</b>"
+}
+
+test "what can't be seen isn't a title, and doesn't count toward one" {
+  expect given(
+    each("", "   ", "\u{200b}", " \u{200d} ", "\u{200b} \u{200b}", "\u{3164}")
+  ) fails Objection.blank
+  expect given("\u{200b} Marma\u{ad}lade2\u{202e}") == "Marmalade2"
+}
+
+test "another page's title is refused, however it's typed" {
+  expect given(
+    each("Zoë Blue", " zoë BLUE", "Zoe\u{308}  Blue", "Zoë\u{a0}Blue\u{200d}")
+  ) fails Objection.taken("Zoë Blue")
+  expect given("Zoe Blue") == "Zoe Blue" and given("ZoëBlue") == "ZoëBlue"
+}
+
+test "a page may change the capitals of its own title" {
+  var titles = Titles()
+  for typed in ["Miso", "MISO"] { titles.give(0, typed) }
+  expect titles.by_page.values() == ["MISO"]
+}
+
+// A saved title is tidied again as it's read.
+test "tidying a title again changes nothing" (picks: List<u8>, text: Text) {
+  parts = [
+    " ",
+    "e",
+    "\u{308}",
+    "\u{200b}",
+    "\u{200d}",
+    "\u{fe0f}",
+    "👩",
+    "🇳",
+    "\u{600}",
+    "\u{1161}",
+  ]
+  for typed in [text, picks.map(pick => parts[pick % 10]).join("")] {
+    expect tidied(tidied(typed)) == tidied(typed)
+  }
+}
+
+test "a new page gets a pet name, even if the player has taken every one that they can" {
+  pond = Pond(:mill, 111)
+  last_page = 3 * pond.site.pinches - 1
+  var titles = Titles()
+  for page in 0..last_page { titles.give(page, pet_name(pond, pet_names.size - 1 - page)) }
+  titles.begin(pond, last_page, last_page)
+  expect titles.by_page[last_page] == pet_name(pond, 5)
+}
