@@ -4,7 +4,6 @@ import storage
 import widgets/toasts
 import ./art/scene { Scene }
 import ./art/vector { Vector }
-import ./names { pet_name }
 import ./opening {
   address_of, forget, game_at, is_address_damaged, opening_survey, random_number, save,
   saved_game_at,
@@ -39,7 +38,7 @@ pub live bests = storage.slot("bests", Bests {})
 pub live album = Album(@survey.sightings)
 pub live residents = roll_call(@survey)
 
-pub fn name_text(name: Name) -> Text { pet_name(@survey.pond, name) }
+pub fn name_text(name: Name) -> Text { @survey.title(name) }
 
 task warn_of_damage {
   if not @was_link_damaged { return }

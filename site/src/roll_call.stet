@@ -1,5 +1,4 @@
 // Lists the whole pond, for when the water has cleared.
-import ./names { pet_name }
 import ./rules/album { names_of }
 import ./rules/survey { Survey }
 
@@ -71,12 +70,10 @@ spec fn is_rightly_named(survey: Survey, fish: Int, standing: Standing) -> Bool 
   match standing {
     :unseen => true
     :known(text) | :confused(text) | :recounted(text, _) => any page in survey.pages() {
-      page.fish == fish and text == pet_name(survey.pond, page.name)
+      page.fish == fish and text == survey.title(page.name)
     }
     :mistaken(text) => (every page in survey.pages() { page.fish != fish })
-      and (any seen in survey.sightings {
-        seen.fish == fish and text == pet_name(survey.pond, seen.name)
-      })
+      and (any seen in survey.sightings { seen.fish == fish and text == survey.title(seen.name) })
   }
 }
 
@@ -97,8 +94,8 @@ fn standing_of(survey: Survey, fish: Int) -> Standing {
   names = names_of(survey.sightings, fish)
   first_name = names.first() else return :unseen
   own_page = survey.pages().first_where(page => page.fish == fish)
-    else return :mistaken(pet_name(survey.pond, first_name))
-  text = pet_name(survey.pond, own_page.name)
+    else return :mistaken(survey.title(first_name))
+  text = survey.title(own_page.name)
   times = survey.times_counted(fish)
   if times > 1 { return :recounted(text, times) }
   if names.size > 1 { :confused(text) } else { :known(text) }

@@ -1,22 +1,23 @@
 // A game in a form that can be saved. It holds only the player's moves, and is restored by playing
 // them again, so even damaged text can't produce a survey that breaks the rules.
 import json { Json }
-import ./corrections { Correction }
 import ./pond { Pond, PondNumber, Site }
-import ./survey { Guess, Name, Survey }
+import ./survey { Change, Guess, Name, Survey }
 
-// `names` has the call for each fish that has risen so far, in order. `corrections` leaves out
-// those that were undone, and an older save hasn't any.
+// `names` has the call for each fish that has risen so far, in order, and `titles` is what the
+// feeding left on the pages. `changes` leaves out those that were undone. An older save may have
+// neither.
 pub data Progress {
   site: Site,
   number: PondNumber,
   times_moved_on: Int,
   names: List<Name?>,
-  corrections: List<Correction> = [],
+  titles: Map<Name, Text> = Map(),
+  changes: List<Change> = [],
   guess: Guess?,
 }
 
-pub Progress is Json
+pub Progress is Json { changes as "corrections" }
 
 pub fn progress_of(survey: Survey) -> Progress {
   claim result.site == survey.pond.site and result.number == survey.pond.number
@@ -26,7 +27,8 @@ pub fn progress_of(survey: Survey) -> Progress {
     number: survey.pond.number,
     times_moved_on: survey.pinches_thrown + (if survey.stage == :feeding { 0 } else { 1 }),
     names: survey.as_called().map(seen => some(seen.name)) + survey.risers.map(riser => riser.name),
-    corrections: survey.revisions.map(revision => revision.correction),
+    titles: survey.titles_as_called().by_page,
+    changes: survey.revisions.map(revision => revision.change),
     guess: if survey.stage is :cleared(guess) { some(guess) } else { none },
   }
 }
@@ -44,9 +46,14 @@ pub fn Progress.resume(self) -> Survey {
     }
   }
 
-  // Each correction was made to what the last one left, so none can follow one that's damaged.
-  for correction in @corrections {
-    survey.correct(correction) catch _ { break }
+  survey.restore_titles(@titles)
+
+  // Each change was made to what the last one left, so none can follow one that's damaged.
+  for change in @changes {
+    match change {
+      :correction(correction) => survey.correct(correction) catch _ { break }
+      :rename((name, title)) => survey.rename(name, title) catch _ { break }
+    }
   }
 
   if @guess is some(guess) { survey.clear(guess) }

@@ -1,4 +1,7 @@
 import json
+import random { Rng }
+import ../names { pet_name, pet_names }
+import ./corrections { Correction }
 
 fn restored(survey: Survey) -> Survey? {
   json.try_decode<Progress>(json.encode(progress_of(survey)))?.resume()
@@ -71,4 +74,113 @@ test "a save with a correction that can't be made stops before it" {
     expect muddled_save(`{"join":[10,3]},` + damaged + `,{"join":[1,3]}`)
       == muddled_save(`{"join":[10,3]}`)
   }
+}
+
+// This text is in the format of the first version that had renames, so leave it as it is.
+test "a save keeps the feeding's titles, even swapped ones, and each rename in its turn" {
+  text = `{"site":"courtyard","number":3,"times_moved_on":6,`
+    + `"names":[0,1,2,3,0,2,6,2,8,2,10,6,2,0],"titles":[[0,"Noodle"],[1,"Biscuit"]],`
+    + `"corrections":[[10,"Spot"],{"join":[10,3]},[3,"Spot"]]}`
+  var survey = json.decode<Progress>(text).resume()
+  var shown = List<Text>()
+  loop {
+    expect restored(survey) == survey
+    shown.push(survey.pages().map(page => survey.title(page.name)).join(" "))
+    if not survey.undo() { break }
+  }
+
+  expect shown == [
+    "Noodle Biscuit Miso Spot Yoyo Greta",
+    "Noodle Biscuit Miso Edna Yoyo Greta",
+    "Noodle Biscuit Miso Edna Yoyo Greta Spot",
+    "Noodle Biscuit Miso Edna Yoyo Greta Otto",
+  ]
+}
+
+test "a save with a title that can't be given keeps its calls, under the game's names" {
+  whole = progress_of(muddled_save(""))
+  (page, title) = each((0, ""), (0, "Marmalade 2"), (0, "Miso"), (99, "Spot"))
+  expect Progress { ..whole, titles: Map.of_pairs([(page, title)]) }.resume() == whole.resume()
+  expect Progress { ..whole, changes: [:rename((page, title))] }.resume() == whole.resume()
+}
+
+// A plain model of the titles, from the ticket's words. It's told only which pages there are.
+data Model { titles: Map<Name, Text> = Map() }
+
+fn Model.is_taken(self, title: Str) -> Bool {
+  @titles.any((_, other) => other.lower_ascii() == title.lower_ascii())
+}
+
+// A page that has gone loses its title, and a new one gets a pet name that no page has.
+fn Model.follow(edit self, survey: Survey, visit: Int) {
+  pages = survey.sightings.map(seen => seen.name) + survey.risers.filter_map(riser => riser.name)
+  @titles.retain((page, _) => pages.has(page))
+  if pages.first_where(page => not @titles.has(page)) is some(page) {
+    title = survey.title(page)
+    due = pet_name(survey.pond, visit)
+    expect pet_names.has(title) and not @is_taken(title) and (title == due or @is_taken(due))
+    @titles[page] = title
+  }
+}
+
+// Most of these titles are ones that a page has, or is due to get.
+fn Model.rename_at_random(edit self, edit survey: Survey, edit rng: Rng) {
+  if @titles.is_empty() { return }
+  page = @titles.keys()[rng.below(@titles.size)]
+  pet = pet_name(survey.pond, rng.below(pet_names.size))
+  title = [pet, pet.upper_ascii(), "Spot {rng.below(5)}", "", "Marmalade 2"][rng.below(5)]
+  others = Model { titles: @titles.filter((other, _) => other != page) }
+  is_allowed = 1 <= title.size <= 10 and not others.is_taken(title)
+  survey.rename(page, " {title} ") catch _ {
+    expect not is_allowed
+    return
+  }
+
+  expect is_allowed
+  @titles[page] = title
+}
+
+test "titles match a plain model through calls, corrections, Undo and saves" (
+  site: Site,
+  number: PondNumber,
+  seed: u16,
+) {
+  set_time_limit(3m)
+  var survey = Survey(Pond(site, number)), model = Model {}, rng = random.new(seed)
+  while survey.move_on() and survey.stage == :feeding {
+    while not survey.can_move_on() {
+      slot = rng.below(survey.risers.size)
+      page = survey.pages().get(rng.below(2 * survey.pages().size + 1))
+      survey.call(slot, page?.name else survey.new_name(slot))
+      model.follow(survey, survey.new_name(slot))
+      model.rename_at_random(edit survey, edit rng)
+      expect survey.titles.by_page == model.titles
+    }
+
+    expect restored(survey) == survey
+  }
+
+  var earlier = List<Survey>(), corrections = 0
+  for _ in 0..30 {
+    before = copy survey
+    visit = rng.below(survey.sightings.size)
+    (from, to) = (survey.sightings[visit].name, model.titles.keys()[rng.below(model.titles.size)])
+    choices = [Correction.join(from, to), :move(visit, to), :move_to_new(visit)]
+    if choices.get(rng.below(5)) is some(correction) {
+      survey.correct(correction) catch _ { continue }
+      corrections += 1
+      model.follow(survey, visit)
+    } else {
+      model.rename_at_random(edit survey, edit rng)
+      expect survey.sightings == before.sightings
+      if model.titles == before.titles.by_page { continue }
+    }
+
+    expect survey.titles.by_page == model.titles and survey.times_corrected() == corrections
+    earlier.push(before)
+  }
+
+  expect restored(survey) == survey
+  for last in reverse earlier { expect survey.undo() and survey == last }
+  expect not survey.undo()
 }

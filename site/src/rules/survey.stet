@@ -1,13 +1,15 @@
-// One game: the pinches thrown so far, what the player called each fish, their corrections, and the
-// final guess.
+// One game: the pinches thrown so far, what the player called each fish, their corrections and
+// renames, and the final guess.
+import json { Json }
 import ./corrections { Correction, Refusal, corrected, is_acceptable }
 import ./pond { Pond }
+import ./titles { Objection, Titles }
 
 pub const largest_guess = 99
 pub type Guess = Int where 1 <= it <= largest_guess
 
 // A name stands for one page of the notebook. Until that's corrected, it's the number of the
-// sighting that began the page.
+// sighting that began the page. What the player sees is the page's title.
 pub type Name = Int
 
 // One fish at one pinch. `fish` is who it really was, and `name` is who the player took it for.
@@ -18,8 +20,13 @@ pub data Riser { fish: Int, name: Name? = none }
 
 pub type Stage = feeding | guessing | cleared(guess: Guess)
 
-// A correction that hasn't been undone, and the sightings as they were just before it.
-pub data Revision { correction: Correction, before: List<Sighting> }
+// What can be done to the notebook at the guess. With no tag, a correction is saved just as it was
+// before there were renames.
+pub type Change = correction(Correction) | rename((Name, Text))
+pub Change is Json { tag = :untagged }
+
+// A change that hasn't been undone, and the sightings and titles as they were just before it.
+pub data Revision { change: Change, before: List<Sighting>, titles: Titles }
 
 // `sightings` has the feedings that are over, with any corrections made, and `risers` has the one
 // that's going on.
@@ -29,6 +36,7 @@ pub type Survey {
   pub readonly pinches_thrown: Size = 0,
   pub readonly sightings: List<Sighting> = [],
   pub readonly risers: List<Riser> = [],
+  pub readonly titles: Titles = Titles(),
   pub readonly revisions: List<Revision> = [],
 }
   claim @pinches_thrown <= @pond.feedings.size
@@ -49,11 +57,14 @@ pub type Survey {
   claim has_no_clash(@sightings)
   // There are never more names than sightings, so each can have a pet name of its own.
   claim has_small_names(@sightings)
+  // Every page has a title, and none is left over from a page that has gone.
+  claim are_titled(@titles, @sightings, @risers)
   // All that is as true of any notebook that Undo can bring back.
   claim every revision in @revisions {
     are_same_visits(revision.before, @sightings)
       and has_no_clash(revision.before)
       and has_small_names(revision.before)
+      and are_titled(revision.titles, revision.before, [])
   }
   claim every seen in @sightings { seen.pinch < feedings_over(@pinches_thrown, @risers) }
   // Nothing is corrected until the feeding is over.
@@ -82,6 +93,14 @@ pub spec fn has_no_clash(sightings: [Sighting]) -> Bool {
 
 spec fn has_small_names(sightings: [Sighting]) -> Bool {
   every seen in sightings { 0 <= seen.name < sightings.size }
+}
+
+spec fn are_titled(titles: Titles, sightings: [Sighting], risers: [Riser]) -> Bool {
+  every name: Name {
+    titles.by_page.has(name)
+      == ((any seen in sightings { seen.name == name })
+        or (any riser in risers { riser.name == name }))
+  }
 }
 
 spec fn are_same_visits(one: [Sighting], other: [Sighting]) -> Bool {
@@ -163,6 +182,13 @@ pub fn Survey.times_counted(self, fish: Int) -> Int { @pages().count(page => pag
 
 pub fn Survey.times_seen(self, name: Name) -> Int { @sightings.count(seen => seen.name == name) }
 
+pub fn Survey.title(self, name: Name) -> Text { @titles.by_page[name] }
+
+// A rename isn't a correction.
+pub fn Survey.times_corrected(self) -> Int {
+  @revisions.count(revision => revision.change is :correction(_))
+}
+
 pub fn Survey.first_uncalled(self) -> Int? { @risers.find_where(riser => riser.name is none) }
 
 pub fn Survey.can_move_on(self) -> Bool { @stage == :feeding and @first_uncalled() is none }
@@ -172,7 +198,7 @@ pub fn Survey.can_move_on(self) -> Bool { @stage == :feeding and @first_uncalled
 pub fn Survey.call(edit self, slot: Int, name: Name) -> ignorable Bool {
   spec is_allowed = name == old @new_name(slot) or (any page in old @pages() { page.name == name })
   claim result == (0 <= slot < old @risers.size and is_allowed)
-  claim identical(self, Survey { ..old self, risers: @risers })
+  claim identical(self, Survey { ..old self, risers: @risers, titles: @titles })
   claim if result { @risers[slot].name == name } else { identical(self, old self) }
   claim every other, riser in old @risers {
     loses_name = result and riser.name == name
@@ -182,6 +208,14 @@ pub fn Survey.call(edit self, slot: Int, name: Name) -> ignorable Bool {
 
   if not (0 <= slot < @risers.size) { return false }
   if name != @new_name(slot) and not @pages().any(page => page.name == name) { return false }
+
+  fresh = @new_name(slot)
+  if name != fresh {
+    @titles.end(fresh)
+  } else if not @titles.by_page.has(fresh) {
+    @titles.begin(@pond, fresh, fresh)
+  }
+
   if @risers.find_where(riser => riser.name == name) is some(holder) { @risers[holder].name = none }
   @risers[slot].name = name
   true
@@ -244,38 +278,90 @@ pub fn Survey.correct(edit self, correction: Correction) {
   }
 
   // The fish, what rose and the first calls stay as they were.
-  claim identical(self, Survey { ..old self, sightings: @sightings, revisions: @revisions })
+  claim identical(self, Survey {
+    ..old self,
+    sightings: @sightings,
+    titles: @titles,
+    revisions: @revisions,
+  })
+
   claim are_same_visits(@sightings, old @sightings) and @as_called() == old @as_called()
 
   // The notebook is kept for Undo.
   claim if succeeds {
-    @revisions == old @revisions + [Revision { correction, before: old @sightings }]
+    @revisions
+      == old @revisions + [
+        Revision { change: :correction(correction), before: old @sightings, titles: old @titles },
+      ]
   }
 
   if @stage != :guessing { fail Refusal.meaningless }
   after = corrected(@sightings, correction)
-  @revisions.push(Revision { correction, before: replace(edit @sightings, after) })
+  var titles = copy @titles
+  for seen in @sightings {
+    if after.all(other => other.name != seen.name) { titles.end(seen.name) }
+  }
+
+  if correction is :move_to_new(visit) { titles.begin(@pond, after[visit].name, visit) }
+  @revisions.push(Revision {
+    change: :correction(correction),
+    before: replace(edit @sightings, after),
+    titles: replace(edit @titles, titles),
+  })
 }
 
-// Takes back the latest correction.
+// Gives a page what was typed as its title, or fails with the reason that it's refused.
+pub fn Survey.rename(edit self, name: Name, typed: Str) {
+  if @stage is :cleared(_) or not @titles.by_page.has(name) { fail Objection.meaningless }
+  before = copy @titles
+  @titles.give(name, typed)
+  if @stage == :guessing and @title(name) != before.by_page[name] {
+    @revisions.push(Revision {
+      change: :rename((name, @title(name))),
+      before: @sightings,
+      titles: before,
+    })
+  }
+}
+
+// Puts back the titles that a save has from the feeding, which come before any change at the guess.
+pub fn Survey.restore_titles(edit self, saved: Map<Name, Text>) {
+  if @stage is not :cleared(_) and @revisions.is_empty() { @titles.restore(saved) }
+}
+
+// Takes back the latest correction or rename.
 pub fn Survey.undo(edit self) -> ignorable Bool {
   claim result == (old @stage == :guessing and not old @revisions.is_empty())
   claim result or identical(self, old self)
-  claim identical(self, Survey { ..old self, sightings: @sightings, revisions: @revisions })
+  claim identical(self, Survey {
+    ..old self,
+    sightings: @sightings,
+    titles: @titles,
+    revisions: @revisions,
+  })
+
   claim if result {
     last = old @revisions.size - 1
-    @sightings == old @revisions[last].before and @revisions == (old @revisions)[..last]
+    @sightings == old @revisions[last].before
+      and @revisions == (old @revisions)[..last]
+      and identical(@titles, old @revisions[last].titles)
   }
 
   if @stage != :guessing { return false }
   latest = @revisions.pop() else return false
   @sightings = latest.before
+  @titles = latest.titles
   true
 }
 
 // The sightings under the names that they were first given.
 pub fn Survey.as_called(self) -> [Sighting] {
   if @revisions.is_empty() { @sightings } else { @revisions[0].before }
+}
+
+// The titles without any change that was made at the guess.
+pub fn Survey.titles_as_called(self) -> read Titles {
+  if @revisions.is_empty() { @titles } else { @revisions[0].titles }
 }
 
 // Takes the player's one guess, and clears the water.

@@ -1,5 +1,6 @@
 import random
-import ../players { played_naively }
+import ../names { pet_name, pet_names }
+import ../players { called_as, muddled_calls, played_naively }
 import ./pond { PondNumber, Site }
 
 fn after_one_feeding() -> Survey {
@@ -153,6 +154,7 @@ test "corrections match a plain model, and Undo retraces them exactly" (
 
     expect survey.pages() == leaves_of(survey).map(leaf => survey.sightings[leaf.visits[0]])
     expect survey.as_called() == called.sightings
+    expect survey.pages().all(page => survey.title(page.name) == pet_name(survey.pond, page.name))
     earlier.push(before)
   }
 
@@ -163,4 +165,64 @@ test "corrections match a plain model, and Undo retraces them exactly" (
 fn refusal_of(edit survey: Survey, correction: Correction) -> Refusal? {
   survey.correct(correction) catch refusal { return refusal }
   none
+}
+
+// The titles in the notebook's order, with those of any new fish that are up.
+fn titles_of(survey: Survey) -> List<Text> {
+  fresh =
+    survey.risers.filter_map(riser => riser.name).filter(name => name >= survey.sightings.size)
+  (survey.pages().map(page => page.name) + fresh).map(name => survey.title(name))
+}
+
+// Courtyard 3, at the second pinch. Its fish A would be new as Edna, and B as Nemo.
+fn with_three_pages() -> Survey {
+  var survey = Survey(Pond(:courtyard, 3))
+  survey.move_on()
+  for slot in 0..3 { survey.call(slot, slot) }
+  survey.move_on()
+  survey
+}
+
+test "a title outlasts the same call made again, and goes when its page does" {
+  var survey = with_three_pages()
+  expect survey.rename(3, "Ginger") fails Objection.meaningless
+  survey.call(0, 3)
+  survey.rename(3, "Ginger")
+  survey.call(0, 3)
+  expect titles_of(survey) == ["Biscuit", "Noodle", "Miso", "Ginger"]
+  survey.call(0, 1)
+  survey.rename(1, "Ginger")
+  survey.call(0, 3)
+  expect titles_of(survey) == ["Biscuit", "Ginger", "Miso", "Edna"]
+}
+
+test "a new page whose pet name the player has taken gets another, and keeps it" {
+  var survey = with_three_pages()
+  survey.rename(0, "edna")
+  for slot in 0..2 { survey.call(slot, 3 + slot) }
+  expect titles_of(survey) == ["edna", "Noodle", "Miso", "Moby", "Nemo"]
+  survey.rename(0, "Two-spot")
+  expect titles_of(survey) == ["Two-spot", "Noodle", "Miso", "Moby", "Nemo"]
+}
+
+test "a visit that leaves a renamed page can have the pet name that the page gave up" {
+  var survey = called_as(muddled_calls)
+  survey.rename(0, "Two-spot")
+  survey.correct(:move_to_new(0))
+  expect titles_of(survey)[..4] == ["Biscuit", "Noodle", "Miso", "Edna"]
+  expect titles_of(survey)[4] == "Two-spot"
+}
+
+test "Undo takes back only a rename at the guess that changed something, and none in clear water" {
+  var feeding = with_three_pages()
+  feeding.rename(0, "Two-spot")
+  expect not feeding.undo() and feeding.title(0) == "Two-spot"
+
+  var survey = called_as(muddled_calls)
+  survey.rename(10, " Otto ")
+  expect not survey.undo()
+  survey.rename(10, "Spot")
+  survey.clear(8)
+  expect survey.rename(10, "Ginger") fails Objection.meaningless
+  expect not survey.undo() and survey.title(10) == "Spot" and survey.times_corrected() == 0
 }

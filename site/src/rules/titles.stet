@@ -45,7 +45,18 @@ pub fn Titles.begin(edit self, pond: Pond, page: Name, visit: Int) {
   panic("there are more pet names than pages")
 }
 
-pub fn Titles.keep_only(edit self, pages: [Name]) { @by_page.retain((page, _) => pages.has(page)) }
+pub fn Titles.end(edit self, page: Name) { @by_page.swap_remove(page) }
+
+// Takes the saved titles all at once, since two pages may have swapped theirs. If any is refused,
+// the save is damaged, and none is taken.
+pub fn Titles.restore(edit self, saved: Map<Name, Text>) {
+  var restored = Titles()
+  for page, title in @by_page {
+    restored.give(page, saved.get(page) else title) catch _ { return }
+  }
+
+  self = restored
+}
 
 // What was typed, without the spaces at its ends or any character that can't be seen. An accented
 // letter comes out the same however it was typed.

@@ -11,7 +11,7 @@ pub view GuessForm() {
   live guess = read_guess(@typed)
   live pages = game.survey.pages()
   live met_once = @pages.count(page => game.survey.times_seen(page.name) == 1)
-  live corrections = game.survey.revisions.size
+  live corrections = game.survey.times_corrected()
 
   // From an empty field, the buttons count up or down from the notebook.
   fn step(change: Int) {
@@ -69,7 +69,7 @@ pub view GuessForm() {
     </p>
     // A button that was really disabled would lose the focus at the last Undo.
     <button
-      aria-disabled={@corrections == 0}
+      aria-disabled={game.survey.revisions.is_empty()}
       on.click={if is_first(event) { game.undo() }}
       on.keydown={ignore_if_held(event)}
     >

@@ -9,7 +9,7 @@ import ./portrait { Portrait }
 pub view MixUps() {
   <section class="album">
     <h3>"Album"</h3>
-    if not game.survey.revisions.is_empty() {
+    if game.survey.times_corrected() > 0 {
       before = Album(game.survey.as_called())
       <p>"Mix-ups before your corrections: {cards(before)}. After: {cards(game.album)}."</p>
     } else if cards(game.album) == 0 {
