@@ -2,6 +2,7 @@
 @import "./styles/pool.css";
 @import "./styles/notebook.css";
 @import "./styles/open_page.css";
+@import "./styles/rename.css";
 @import "./styles/verdict.css";
 @import "./styles/devices.css";
 

@@ -6,6 +6,8 @@ import ./keys
 import ./views/guess { GuessForm }
 import ./views/notebook { Notebook }
 import ./views/pool { Pool }
+import ./views/presses { ignore_if_held }
+import ./views/rename { RenameForm }
 import ./views/verdict { Verdict }
 import ./views/welcome { Welcome }
 
@@ -14,6 +16,7 @@ view Page() {
 
   // A held key acts once.
   fn press(key: KeyEvent) {
+    ignore_if_held(key)
     if @listener.press(key, keys.commands()) is some(move) and not key.repeat { keys.play(move) }
   }
 
@@ -35,6 +38,7 @@ view Page() {
         :guessing => <GuessForm/>
         :cleared(guess) => <Verdict guess={guess}/>
       }
+      if game.renaming is some(name) { <RenameForm name={name}/> }
     </div>
     <dialog.ConfirmDialog/>
     <toasts.ToastList/>

@@ -24,6 +24,9 @@ pub var selected = @survey.first_uncalled() else 0
 // The page whose visits the player is going over, before the guess.
 pub var opened: Name? = none
 
+// The page that the player is typing a name for.
+pub var renaming: Name? = none
+
 // Whether the latest save worked.
 var is_saved = true
 
@@ -35,6 +38,7 @@ tested claim @scene.fish_up() == @survey.risers.map(riser => riser.fish)
 tested claim (@scene.cleared_at is not none) == (@survey.stage is :cleared(_))
 
 pub live bests = storage.slot("bests", Bests {})
+pub live selected_page: Name? = @survey.risers.get(@selected)?.name
 pub live album = Album(@survey.sightings)
 pub live residents = roll_call(@survey)
 
@@ -127,6 +131,19 @@ pub fn correct(correction: Correction) {
   if target is some(name) { Window.focus("page-{name}") }
 }
 
+pub fn start_renaming(name: Name) { @renaming = name }
+
+// Does nothing until the fish in the light has been called.
+pub fn start_renaming_selected() { @renaming = @selected_page }
+
+pub fn stop_renaming() { @renaming = none }
+
+// Unless it's refused, this puts the field away.
+pub fn rename(name: Name, typed: Str) {
+  @survey.rename(name, typed)
+  @renaming = none
+}
+
 pub fn undo() { @survey.undo() }
 
 pub fn clear_water(guess: Guess) {
@@ -152,6 +169,7 @@ fn show(take game: Survey) {
   @survey = game
   @selected = @survey.first_uncalled() else 0
   @opened = none
+  @renaming = none
   @scene.open(@survey)
 }
 

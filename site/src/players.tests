@@ -177,3 +177,10 @@ pub fn hold(tab: BrowserTab, key: Str, repeats: Int) {
   for _ in 0..repeats { tab.key_repeat(key) }
   tab.key_up(key)
 }
+
+// Renames the page that's open, or the one that the fish in the light was given.
+pub fn rename(tab: BrowserTab, typed: Str) {
+  tab.click("Rename")
+  tab.type("Name", typed)
+  tab.click("Save")
+}

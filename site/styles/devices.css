@@ -38,6 +38,13 @@
   .stars svg { width: 1rem; height: 1rem }
 }
 
+/* Three buttons share a narrow notebook, and the last takes two lines if it has to. */
+@container (max-width: 26rem) {
+  .notebook .crowded { gap: 0.3rem }
+  .notebook .crowded button { padding-inline: 0.45rem; font-size: 0.92rem }
+  .notebook .crowded button:last-child { line-height: 1.1; white-space: normal }
+}
+
 @media (hover: none) {
   .keys { display: none }
 }

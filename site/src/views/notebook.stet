@@ -6,6 +6,7 @@ import ../game
 import ../names { letter }
 import ../rules/survey { Name, Riser, Sighting }
 import ./portrait { Portrait }
+import ./presses { is_first }
 
 pub view Notebook() {
   live pinches = game.survey.pond.feedings.size
@@ -43,15 +44,24 @@ pub view Notebook() {
     " pick a fish"
     <KeyCaps keys="n"/>
     " new"
+    <KeyCaps keys="r"/>
+    " rename"
     <KeyCaps keys="t"/>
     " throw"
   </p>
-  <footer>
+  <footer class="crowded">
     <button class="ghost" on.click={await leave()}>"Leave"</button>
+    <button
+      aria-haspopup="dialog"
+      disabled={game.selected_page is none}
+      on.click={game.start_renaming_selected()}
+    >
+      "Rename"
+    </button>
     <button
       class.primary={game.survey.can_move_on()}
       disabled={not game.survey.can_move_on()}
-      on.click={game.move_on()}
+      on.click={if is_first(event) { game.move_on() }}
     >
       if game.survey.pinches_left() > 0 { "Throw the next pinch" } else { "Make your estimate" }
     </button>

@@ -106,7 +106,7 @@ fn every_press() -> List<Press> {
   buttons = [
     css(".riser:last-child"), css(".prompt button"), page_of("Miso"), css("footer :last-child"),
   ]
-  ["a", "b", "c", "n", "t"].map(key => Press.key(key))
+  ["a", "b", "c", "n", "r", "t"].map(key => Press.key(key))
     + buttons.map(button => Press.click(button))
     + buttons.map(button => Press.enter(button))
 }

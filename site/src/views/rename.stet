@@ -1,0 +1,61 @@
+// The field in which a page is given a name of the player's own.
+import browser
+import widgets/dialog
+import ../game
+import ../rules/survey { Name }
+import ../rules/titles { Objection, longest_title }
+import ./presses { ignore_if_held }
+
+pub view RenameForm(name: Name) {
+  var typed = game.name_text(name)
+  var objections: List<Objection> = []
+  var has_heard_press = false
+
+  // The R that opened this may still be held, and mustn't type over the name.
+  fn hear(key: KeyEvent) {
+    if not key.repeat { @has_heard_press = true }
+    if @has_heard_press { ignore_if_held(key) } else { key.prevent_default() }
+  }
+
+  fn save() {
+    game.rename(name, @typed) catch objection { @objections.push(objection) }
+  }
+
+  <dialog.Dialog
+    class="rename"
+    aria-labelledby="rename-title"
+    on.close={game.stop_renaming()}
+    on.keydown={hear(event)}
+  >
+    <h2 id="rename-title">"Rename {game.name_text(name)}"</h2>
+    // Each refusal is a new element, so that it's announced even if it's the same as the last.
+    <div id="objection" class="refusal" role="alert">
+      if @objections.last() is some(objection) {
+        <p key={@objections.size}>{reason(objection)}</p>
+      }
+    </div>
+    <form on.submit={save()}>
+      <input
+        aria-label="Name"
+        aria-describedby="objection"
+        autocomplete="off"
+        spellcheck="false"
+        enterkeyhint="done"
+        autofocus
+        value={edit @typed}
+        on.mount={element.select()}
+      />
+      <button type="button" on.click={game.stop_renaming()}>"Cancel"</button>
+      <button class="primary">"Save"</button>
+    </form>
+  </dialog.Dialog>
+}
+
+fn reason(objection: Objection) -> Text {
+  match objection {
+    :blank => "A name needs at least 1 character."
+    :too_long => "A name can’t have more than {longest_title} characters."
+    :taken(title) => "Another page is already called {title}."
+    :meaningless => panic("only a page that's in the notebook is offered for renaming")
+  }
+}

@@ -1,0 +1,163 @@
+import test_tabs { BrowserTab, css, role }
+import ../players {
+  at_second_pinch, call_all, calls, hold, known_pond, make_guess, open_pond, page_of, perfect_calls,
+  rename,
+}
+
+with test_tabs
+
+fn pages(tab: BrowserTab) -> List<Text> { tab.texts(css(".page b")) }
+
+fn is_renaming(tab: BrowserTab) -> Bool { tab.count(css(".rename")) == 1 }
+
+// At the second pinch, with fish A called this and in the light.
+fn with_a_called(name: Str) -> BrowserTab {
+  tab = at_second_pinch()
+  call_all(tab, [name])
+  tab.press("a")
+  tab
+}
+
+test "a page goes by the player's name to the end of the game, but not in a friend's link" {
+  set_time_limit(3m)
+  tab = open_pond(known_pond)
+  for key in ["t", "r"] { tab.press(key) }
+  expect tab.is_disabled("Rename") and not is_renaming(tab)
+  tab.click("New fish")
+  expect tab.is_disabled("Rename")
+  tab.click(css(".riser:first-child"))
+  rename(tab, " Two-spot ")
+  expect calls(tab) == ["Two-spot new", "Who?", "Who?"] and pages(tab) == ["Two-spot"]
+  tab.press("b")
+  call_all(tab, ["new", "new"])
+  for names in perfect_calls {
+    tab.press("t")
+    for name in names { call_all(tab, [name.replace("Biscuit", "Two-spot")]) }
+  }
+
+  tab.press("t")
+  make_guess(tab, 8)
+  expect tab.texts(css(".everyone b"))
+    == ["Two-spot", "Noodle", "Miso", "Yoyo", "Greta", "Bubbles", "never rose", "never rose"]
+  expect tab.is_visible("No mix-ups. You knew every fish, every time.")
+  expect tab.count(css(".stars .earned")) == 3
+  tab.press("r")
+  expect not is_renaming(tab) and not tab.is_visible("Rename")
+
+  tab.click("Challenge a friend")
+  expect tab.copied() == "https://page.test{known_pond}"
+  friend = open_pond(known_pond)
+  for key in ["t", "n"] { friend.press(key) }
+  expect pages(friend) == ["Biscuit"]
+}
+
+test "the keyboard alone renames a page, whose letters aren't shortcuts, and the name is kept" {
+  set_time_limit(3m)
+  tab = at_second_pinch()
+  tab.press_in(page_of("Noodle"), "enter")
+  for key in ["a", "r"] { tab.press(key) }
+  expect tab.is_focused("Name") and tab.value("Name") == "Noodle"
+  for key in ["T", "a", "n", "space", "c", "a", "b", "enter"] { tab.press(key) }
+  expect tab.is_focused(page_of("Tan cab"))
+  for look in 0..3 {
+    if look == 1 { tab.reload() }
+    if look == 2 {
+      for address in ["/?site=garden&pond=5", known_pond] { tab.visit(address) }
+    }
+
+    expect tab.is_visible("Pinch 2 of 5") and calls(tab) == ["Tan cab returning", "Who?", "Who?"]
+    expect pages(tab) == ["Biscuit", "Tan cab", "Miso"]
+  }
+}
+
+test "a name that's refused says why, and neither it nor one that's dropped changes anything" {
+  set_time_limit(3m)
+  tab = with_a_called("Miso")
+  saved = tab.stored(:tab, "game")
+  tab.click("Rename")
+
+  // A screen reader announces what's added to a live region that it has already found.
+  expect tab.count(css("[role=alert]")) == 1 and tab.count(css("[role=alert] p")) == 0
+  for (typed, why) in [
+    ("", "A name needs at least 1 character."),
+    ("   ", "A name needs at least 1 character."),
+    ("Marmalade 2", "A name can’t have more than 10 characters."),
+    ("noodle", "Another page is already called Noodle."),
+  ] {
+    tab.type("Name", typed)
+    tab.press("enter")
+    expect tab.texts(role(:alert)) == [why] and tab.value("Name") == typed
+  }
+
+  tab.type("Name", "Sunny")
+  tab.press("escape")
+  expect not is_renaming(tab) and tab.is_focused("Rename")
+  tab.click("Rename")
+  expect tab.value("Name") == "Miso" and tab.count(css("[role=alert] p")) == 0
+  tab.type("Name", "Sunny")
+  tab.click("Cancel")
+  expect pages(tab) == ["Biscuit", "Noodle", "Miso"] and tab.stored(:tab, "game") == saved
+}
+
+test "ten characters are accepted and shown as they are, however they're typed" {
+  set_time_limit(3m)
+  tab = with_a_called("Miso")
+  for (typed, shown) in [
+    ("<b>Zo\u{eb}</b>", "<b>Zoë</b>"),
+    ("Marmalade2", "Marmalade2"),
+    ("<b>Zoe\u{308}</b>", "<b>Zoë</b>"),
+  ] {
+    rename(tab, typed)
+    expect pages(tab) == ["Biscuit", "Noodle", shown] and calls(tab)[0] == "{shown} returning"
+  }
+}
+
+test "a name goes with its page when a call is changed" {
+  set_time_limit(3m)
+  tab = with_a_called("new")
+  rename(tab, "Ginger")
+  expect pages(tab) == ["Biscuit", "Noodle", "Miso", "Ginger"]
+  call_all(tab, ["Noodle"])
+  expect pages(tab) == ["Biscuit", "Noodle", "Miso"]
+  for key in ["a", "n"] { tab.press(key) }
+  expect pages(tab) == ["Biscuit", "Noodle", "Miso", "Edna"]
+}
+
+test "a held R doesn't type, and a held Enter doesn't go on to the button that had the focus" {
+  set_time_limit(3m)
+  tab = with_a_called("Noodle")
+  tab.focus("New fish")
+  hold(tab, "r", 3)
+  expect tab.value("Name") == "Noodle"
+  hold(tab, "z", 2)
+  hold(tab, "enter", 3)
+  expect calls(tab) == ["zzz returning", "Who?", "Who?"]
+  tab.focus("Rename")
+  hold(tab, "enter", 3)
+  expect tab.value("Name") == "zzz"
+}
+
+test "a double click opens the field, or closes it, and doesn't throw the pinch that lay under it" {
+  set_time_limit(3m)
+  tab = at_second_pinch()
+  tab.resize(320, 568)
+  call_all(tab, ["Noodle", "Biscuit", "Miso"])
+  for (button, name) in [("Cancel", "Miso"), ("Save", "Sunny")] {
+    tab.double_click("Rename")
+    tab.type("Name", "Sunny")
+    tab.double_click(button)
+    expect tab.is_visible("Pinch 2 of 5") and pages(tab)[2] == name and not is_renaming(tab)
+  }
+}
+
+// The browser keeps the first page in memory, with the field still open.
+test "Back doesn't offer to rename a page that has since gone" {
+  set_time_limit(3m)
+  tab = with_a_called("new")
+  tab.click("Rename")
+  tab.visit("/")
+  tab.press("a")
+  call_all(tab, ["Noodle"])
+  tab.back()
+  expect calls(tab)[0] == "Noodle returning" and not is_renaming(tab)
+}
