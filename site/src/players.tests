@@ -184,3 +184,9 @@ pub fn rename(tab: BrowserTab, typed: Str) {
   tab.type("Name", typed)
   tab.click("Save")
 }
+
+pub fn rename_page(tab: BrowserTab, name: Str, typed: Str) {
+  tab.click(listed_page(name))
+  rename(tab, typed)
+  tab.click("Close")
+}

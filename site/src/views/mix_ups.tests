@@ -4,7 +4,7 @@ import ../eyesight { portrait }
 import ../names { pet_name }
 import ../players {
   at_verdict, called_as, counts, join, listing, make_guess, mend_muddle, move_visit, muddled_calls,
-  open_game, perfect_calls,
+  open_game, perfect_calls, rename_page,
 }
 import ../rules/pond { Pond, Site }
 import ../rules/survey { Sighting, Survey }
@@ -292,4 +292,31 @@ test "two fish that were swapped are put right by way of a new page" {
   make_guess(tab, 8)
   expect_cards(tab, 4, 0)
   expect tab.count(css(".stars .earned")) == 3
+}
+
+test "the album goes by the player's names, and doesn't count a rename as a correction" {
+  set_time_limit(3m)
+  tab = open_game(called_as(muddled_calls))
+  rename_page(tab, "Noodle", "Ginger")
+  rename_page(tab, "Biscuit", "Two-spot")
+  make_guess(tab, 8)
+  for _ in 0..2 {
+    expect tab.texts(css(".album > p")).is_empty()
+    expect tab.texts(css(".mix-up h4"))
+      == ["One fish, counted 3 times", "Two fish, merged as Two-spot"]
+    expect tab.is_visible("It went by Ginger, Edna and Otto.")
+    expect tab.texts(css(".split-fish b")) == ["Ginger", "Edna", "Otto"]
+    expect tab.texts(css(".everyone b")) == [
+      "Two-spot", "Ginger ×3", "Miso", "Yoyo", "Greta", "not Two-spot", "never rose", "never rose",
+    ]
+    tab.reload()
+  }
+}
+
+test "a player who only renamed a page still knew every fish" {
+  set_time_limit(3m)
+  var survey = called_as(perfect_calls)
+  survey.rename(0, "Two-spot")
+  survey.clear(8)
+  expect open_game(survey).is_visible("No mix-ups. You knew every fish, every time.")
 }

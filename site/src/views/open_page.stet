@@ -28,8 +28,9 @@ pub view OpenPage(name: Name) {
       <Matching name={name} subject={subject} on.cancel={go_back()}/>
     } else {
       <Visits name={name} on.move={@subject = :visit(value)}/>
-      <footer>
+      <footer class="crowded">
         <button class="ghost" on.click={go_back()}>"Close"</button>
+        <button aria-haspopup="dialog" on.click={game.start_renaming(name)}>"Rename"</button>
         <button on.click={@subject = :whole_page}>"Join with another page"</button>
       </footer>
     }

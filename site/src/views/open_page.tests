@@ -2,7 +2,7 @@ import test_tabs { BrowserTab, css, role }
 import ../eyesight { portrait }
 import ../players {
   called_as, choice, counts, join, listed_page, listing, mended_listing, move_visit, muddled_calls,
-  muddled_listing, open_game, played_naively,
+  muddled_listing, open_game, played_naively, rename, rename_page,
 }
 import ../rules/pond { Pond }
 
@@ -182,4 +182,41 @@ test "an open page's portraits are as sharp as the notebook's" {
   tab.click(listed_page("Otto"))
   expect tab.attribute(css(".visits .portrait"), "width")
     == tab.attribute(css(".guessing .page:first-child .portrait"), "width")
+}
+
+test "a rename isn't counted as a correction, but Undo takes it back in its turn" {
+  set_time_limit(3m)
+  tab = open_game(called_as(muddled_calls))
+  tab.type("Your estimate", "8")
+  rename_page(tab, "Otto", "Spot")
+  expect counts(tab) == "7 fish, 4 once" and tab.is_visible("0 corrections so far")
+  expect tab.is_focused(listed_page("Spot")) and not tab.is_disabled("Undo")
+  join(tab, "Spot", "Edna")
+  expect listing(tab) == "Biscuit 3, Noodle 1, Miso 5, Edna 2, Yoyo 2, Greta 1"
+  move_visit(tab, "Edna", 4, "new")
+  expect listing(tab) == muddled_listing
+  expect tab.is_visible("2 corrections so far") and tab.value("Your estimate") == "8"
+  tab.reload()
+  for last in ["Greta", "Spot", "Otto"] {
+    tab.click("Undo")
+    expect tab.texts(css(".page:last-child b")) == [last]
+  }
+
+  expect listing(tab) == muddled_listing and tab.is_disabled("Undo")
+}
+
+test "a page stays open while it's renamed, and an unchanged name leaves nothing to undo" {
+  set_time_limit(3m)
+  tab = open_game(called_as(muddled_calls))
+  tab.click(listed_page("Otto"))
+  tab_to(tab, "Rename")
+  for key in ["enter", "x", "escape", "enter", "enter"] { tab.press(key) }
+  rename(tab, " Otto ")
+  expect tab.is_visible("Otto’s visits") and tab.is_focused("Rename")
+  tab.press("escape")
+  expect listing(tab) == muddled_listing and tab.is_disabled("Undo")
+  tab.press("enter")
+  tab_to(tab, "Rename")
+  for key in ["enter", "x", "enter"] { tab.press(key) }
+  expect tab.is_visible("x’s visits") and tab.is_focused("Rename")
 }

@@ -9,9 +9,23 @@ with test_tabs
 // Each kind of button that looks or corrects, in an order that they can be pressed in.
 fn tour() -> List<Text> {
   [
-    listed_page("Otto"), "Join with another page", "Cancel", "Close", listed_page("Otto"),
-    "Join with another page", choice("Miso"), choice("Edna"), listed_page("Biscuit"),
-    "Move pinch 5", "New page", listed_page("Noodle"), "Move pinch 1", choice("Edna"), "Undo",
+    listed_page("Otto"),
+    "Rename",
+    "Save",
+    "Join with another page",
+    "Cancel",
+    "Close",
+    listed_page("Otto"),
+    "Join with another page",
+    choice("Miso"),
+    choice("Edna"),
+    listed_page("Biscuit"),
+    "Move pinch 5",
+    "New page",
+    listed_page("Noodle"),
+    "Move pinch 1",
+    choice("Edna"),
+    "Undo",
   ]
 }
 
@@ -64,7 +78,7 @@ test "a held Escape goes back just one step" {
   set_time_limit(3m)
   tab = open_game(called_as(muddled_calls))
   tab.click(listed_page("Otto"))
-  tab.click("Join with another page")
+  tab.click(each("Join with another page", "Rename"))
   hold(tab, "escape", 3)
   expect tab.is_visible("Otto’s visits")
 }
