@@ -21,7 +21,7 @@
   .calls + .leaves { padding-top: 0.4rem }
   .notebook footer { padding-block: 0.3rem }
   .notebook footer button { height: 2.6rem; padding-inline: 0.6rem }
-  .riser { height: 2.6rem; gap: 0.35rem; padding: 0 0.35rem; font-size: 0.9rem }
+  .riser { min-height: 2.6rem; gap: 0.35rem; padding: 0 0.35rem; font-size: 0.9rem }
   .pages { grid-template-columns: repeat(auto-fill, minmax(min(4.2rem, 22%), 1fr)); gap: 0.4rem }
   .page b { font-size: 0.85rem; line-height: 1.2 }
   .guessing { gap: 0.6rem }
@@ -38,8 +38,14 @@
   .stars svg { width: 1rem; height: 1rem }
 }
 
-/* Three buttons share a narrow notebook, and the last takes two lines if it has to. */
+/* A narrow notebook makes room for long names, and for a footer of three buttons. */
 @container (max-width: 26rem) {
+  .risers { gap: 0.3rem }
+  .riser { gap: 0.2rem; padding: 0 0.2rem; font-size: 0.88rem }
+  .riser .letter { width: 1.3rem; height: 1.3rem }
+  .notebook :is(.riser, .page) .long { font-size: 0.72rem; line-height: 1.05 }
+  .notebook .keys { padding-inline: 0 }
+  .keys > kbd:nth-child(n + 4) { margin-left: 0.5rem }
   .notebook .crowded { gap: 0.3rem }
   .notebook .crowded button { padding-inline: 0.45rem; font-size: 0.92rem }
   .notebook .crowded button:last-child { line-height: 1.1; white-space: normal }

@@ -16,6 +16,13 @@
 .notebook :is(h2, h3) { font-family: var(--font-heading) }
 .notebook h2 { font-size: 1.5rem; font-weight: 600; line-height: 1.15 }
 
+/* Wherever a name is shown, it keeps its spaces, and runs on to another line if it has to. */
+.notebook :is(.called, .page b, h2, .mix-up, .refusal) {
+  min-width: 0;
+  white-space: pre-wrap;
+  overflow-wrap: anywhere;
+}
+
 .notebook footer {
   display: flex;
   gap: 0.6rem;
@@ -84,7 +91,7 @@
   align-items: center;
   justify-content: start;
   gap: 0.5rem;
-  height: 3.1rem;
+  min-height: 3.1rem;
   padding: 0 0.55rem;
   font-weight: 600;
   line-height: 1.15;

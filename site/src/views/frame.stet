@@ -13,6 +13,9 @@ import ../game
 import ../names { letter }
 import ../roll_call { Resident }
 
+// At a feeding, a wider tag would hide some of its fish's markings. The game's own names just fit.
+const widest_tag = 104.0
+
 pub fn paint_frame(pen: Pen, scene: Scene) {
   Scene { clock, extent, .. } = scene
   paint_water(pen, extent, clock, scene.clarity())
@@ -39,7 +42,8 @@ fn paint_letters(pen: Pen, scene: Scene) {
     swimmer = rise.swimmer(slot, scene.clock, scene.extent)
     text = if riser.name is some(name) { game.name_text(name) } else { "{letter(slot)}" }
     pen.global_alpha = max(1.0 - 3.0 * swimmer.depth, 0.0)
-    paint_tag(pen, text, swimmer.tag_at, 18.0, if slot == game.selected { :bright } else { :plain })
+    style: TagStyle = if slot == game.selected { :bright } else { :plain }
+    paint_tag(pen, text, swimmer.tag_at, 18.0, widest_tag, style)
   }
 
   pen.global_alpha = 1
@@ -53,7 +57,8 @@ fn paint_lineup(pen: Pen, lineup: Lineup, age: F64) {
   pen.global_alpha = ease(age - seconds_to_line_up + 1.0)
   size = min(lineup.cell.x / 8.4, 14.0)
   for place, resident in game.residents {
-    paint_tag(pen, resident.label(), lineup.swimmer(place, age).tag_at, size, style_of(resident))
+    at = lineup.swimmer(place, age).tag_at
+    paint_tag(pen, resident.label(), at, size, 0.97 * lineup.cell.x, style_of(resident))
   }
 
   pen.global_alpha = 1

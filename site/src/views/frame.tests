@@ -3,7 +3,10 @@ import test_tabs { BrowserTab, TestColor, css, wait }
 import ../art/rise { Rise, Swimmer }
 import ../art/vector { Vector, polar }
 import ../eyesight { Specimen }
-import ../players { called_as, known_pond, muddled_calls, open_game, open_pond, played_perfectly }
+import ../players {
+  called_as, known_pond, muddled_calls, open_game, open_pond, played_naively, played_perfectly,
+  rename,
+}
 import ../roll_call { roll_call }
 import ../rules/corrections { Correction }
 import ../rules/pond { Pond }
@@ -169,4 +172,40 @@ test "no tag is red once every slip has been mended" {
   }
 
   expect roll_call(survey).count(resident => style_of(resident) == :warning) == 0
+}
+
+test "a fish's tag takes the player's name, and a long one is narrowed to keep off the fish" {
+  set_time_limit(3m)
+  tab = open_pond(known_pond)
+  tab.set_reduced_motion(true)
+  wait(1s)
+  for key in ["t", "n", "a"] { tab.press(key) }
+  water = Water(tab)
+  swimmer = water.swimmers(0, 3, still_age)[0]
+  for (typed, is_gold) in [("i", [false, false]), ("WWWWWWWWWW", [true, false])] {
+    rename(tab, typed)
+    wait(1s)
+    expect water.is_gold_tag(swimmer, 0.0)
+    expect [38.0, 54.0].map(across => water.is_gold_tag(swimmer, across)) == is_gold
+  }
+}
+
+test "in the line-up, a long name's tag keeps to its own place" {
+  set_time_limit(3m)
+  var survey = played_naively(Pond(:mill, 111))
+  survey.rename(0, "WWWWWWWWWW")
+  survey.clear(16)
+  tab = open_game(survey)
+  tab.set_reduced_motion(true)
+  tab.reload()
+  wait(1s)
+  water = Water(tab)
+  lineup = Lineup(16, water.extent())
+  is_red = [-0.4, -0.55].map(across => {
+    offset = Vector { x: across * lineup.cell.x, y: -6.0 }
+    water.color_at(lineup.swimmer(0, still_age).tag_at + offset)
+      == TestColor { r: 0xb9, g: 0x3a, b: 0x14, a: 255 }
+  })
+
+  expect is_red == [true, false]
 }

@@ -1,5 +1,6 @@
 // The notebook, where the player says who each fish at the surface is.
 import icons { Icon }
+import unicode
 import widgets/dialog
 import widgets/shortcuts { KeyCaps }
 import ../game
@@ -103,7 +104,7 @@ view RiserButton(slot: Int, riser: Riser) {
   >
     <b class="letter">{letter(slot)}</b>
     if riser.name is some(name) {
-      <span class="called">
+      <span class="called" class.long={is_long(name)}>
         {game.name_text(name)}
         <small>
           if name == game.survey.new_name(slot) { "new" } else { "returning" }
@@ -115,6 +116,9 @@ view RiserButton(slot: Int, riser: Riser) {
     <span class="sr-only">{game.survey.pond.fish[riser.fish].description()}</span>
   </button>
 }
+
+// None of the game's own names is this long.
+fn is_long(name: Name) -> Bool { unicode.grapheme_count(game.name_text(name)) > 7 }
 
 view Pages() {
   <div class="pages">
@@ -148,7 +152,7 @@ pub view PageSummary(page: Sighting) {
 
 view Sketch(fish: Int, name: Name) {
   <Likeness fish={fish}/>
-  <b>{game.name_text(name)}</b>
+  <b class.long={is_long(name)}>{game.name_text(name)}</b>
   if game.survey.risers.find_where(riser => riser.name == name) is some(slot) {
     <span class="letter">{letter(slot)}</span>
   }
