@@ -101,9 +101,11 @@ Every page begins with a name from the game, and you can give it one of your own
 | Each pinch brings up two or three fish, and none of them twice. | It holds for every pond. The fish that you're asked about are that pinch's, and the scene raises just those, in that order. | The page keeps the scene in step with the game, and gives each fish its own letter. No fish is seen diving and rising at once. They stay in view, and clear of each other and the lilies. |
 | Any two fish differ in a feature visible from above. | Any two in a pond differ in at least one of ten features. | Each feature can be read from the pixels, and so can all but the coat in pencil. Changing one changes a good part of the fish, and the colors are far apart. The welcome names every feature, and the pond is at least 200 pixels a side in windows down to 320 by 180. |
 | The title never lies over a fish or its tag. | | It has a strip of its own, off the water. In 48 windows from 320 by 180 up, it's in sight at the top of the page, and clear of the fish at the surface and in the line-up. |
-| The record is what rose, under the names that you gave. | However you play, it has just the fish of each finished pinch, in order. Ending a feeding writes down your names for them, and changes no earlier sighting. Two fish that are up together never share a name, a new fish gets an unused one, and every name has one page. | The buttons and keys make the calls that they say, one for each press. No two pages have the same pet name. |
-| Whatever you correct, every visit is on one page, and no page has two from one pinch. | It holds after any corrections and Undos. A correction is accepted only at the guess, and then unless it would break that rule. It changes the pages of just the visits that it's about, and never the fish or what rose. A join keeps the earlier page's name, and a new page gets one that's free. Each page shows its earliest visit, and they're in that order. A refusal changes nothing. | A free name is always found, and no two pages have the same pet name. A refusal names the earliest pinch, in a live region for screen readers. The buttons make the corrections that they say, once for a click, a double click, a tap or a held key. An open page shows the right fish, no smaller than the notebook's, in 48 windows. |
-| Undo gives back exactly the notebook that you had. | Each correction keeps the notebook as it was, and Undo puts back the latest that's kept, until the water clears. | A save restores the corrections, their names and what Undo can take back. The album's numbers of cards before and after. |
+| The record is what rose, under the names that you gave. | However you play, it has just the fish of each finished pinch, in order. Ending a feeding writes down your names for them, and changes no earlier sighting. Two fish that are up together never share a name, a new fish gets an unused one, and every name has one page. | The buttons and keys make the calls that they say, one for each press. |
+| Whatever you correct, every visit is on one page, and no page has two from one pinch. | It holds after any corrections and Undos. A correction is accepted only at the guess, and then unless it would break that rule. It changes the pages of just the visits that it's about, and never the fish or what rose. A join keeps the earlier page's name, and a new page gets one that's free. Each page shows its earliest visit, and they're in that order. A refusal changes nothing. | A free name is always found. A refusal names the earliest pinch, in a live region for screen readers. The buttons make the corrections that they say, once for a click, a double click, a tap or a held key. An open page shows the right fish, no smaller than the notebook's, in 48 windows. |
+| No two pages have the same name, and each has 1 to 10 characters. | It holds after any calls, corrections, renames and Undos, and for any save. A page that's still there keeps its name through every call and correction, and no name outlasts its page. Until the water clears, a page takes any name that keeps this rule. | Removing the spaces, counting characters as you see them, and telling when two names are the same. Which of the game's names a new page gets, and that one is always free. A refusal gives its reason, in a live region for screen readers. |
+| A rename changes no call, visit, count, estimate or star. | It changes just that page's name, and what Undo can take back, and adds nothing to the number of corrections. A refusal changes nothing, and an unchanged name leaves nothing to undo. | **Rename** is about the right page, by touch, mouse and keyboard. The name shows everywhere, is saved, and isn't in a link. A long one is whole and clear of its neighbors, from 320 pixels wide. |
+| Undo gives back exactly the notebook that you had. | Each correction, and each rename at the guess, keeps the notebook as it was, with its names. Undo puts back the latest that's kept, until the water clears. | A save restores the corrections, the renames and what Undo can take back. The album's numbers of cards before and after. |
 | A correction gives no hint of whether it's right. | Whether it's accepted, and which page its visits go to, don't depend on who the fish are. | Two ponds with different fish show the same words, given the same calls and corrections. |
 | The album shows each mix-up, and invents none. | It holds exactly the fish that got several names and the names that went to several fish, once each. A merge's clues tell each of its fish from the others. The list of every fish has each one once, with just its own pinches. It marks just those that never rose, and gives no fish the name of another's page, except to say that it isn't that fish. | The page shows that album, with the right words, pinches and pictures. |
 | No fish is said to be counted more or fewer times than it has pages. | The number behind each tag, in the water and in the list of every fish, is the fish's number of pages. A fish with two pages has a card. | The wording of the tags, and the number and wording in each card's heading. |
@@ -129,7 +131,8 @@ promises to keep the same from one release to the next.
 ## The code
 
 Everything is in site/. In src/, rules/ has the game, with no vars or views, and art/ has the shapes,
-the motion and the painting. game.stet holds the state, and views/ shows it.
+the motion and the painting. game.stet holds the state, and views/ shows it. In the rules, a page's
+`Name` is a number that a rename doesn't change, and the name that the player sees is its *title*.
 
     stet prove --thorough
     stet test --thorough --scripts

@@ -3,7 +3,7 @@
 import json { Json }
 import ./corrections { Correction, Refusal, corrected, is_acceptable }
 import ./pond { Pond }
-import ./titles { Objection, Titles }
+import ./titles { Objection, Titles, can_have, differ_only_at, tidy_title }
 
 pub const largest_guess = 99
 pub type Guess = Int where 1 <= it <= largest_guess
@@ -100,6 +100,13 @@ spec fn are_titled(titles: Titles, sightings: [Sighting], risers: [Riser]) -> Bo
     titles.by_page.has(name)
       == ((any seen in sightings { seen.name == name })
         or (any riser in risers { riser.name == name }))
+  }
+}
+
+// Every page that's still there has the title that it had.
+spec fn keeps_titles(before: Titles, after: Titles) -> Bool {
+  every name, title in before.by_page {
+    not after.by_page.has(name) or after.by_page[name] == title
   }
 }
 
@@ -206,12 +213,14 @@ pub fn Survey.call(edit self, slot: Int, name: Name) -> ignorable Bool {
       or @risers[other] == (if loses_name { Riser { ..riser, name: none } } else { riser })
   }
 
+  claim keeps_titles(old @titles, @titles)
+
   if not (0 <= slot < @risers.size) { return false }
   if name != @new_name(slot) and not @pages().any(page => page.name == name) { return false }
 
   fresh = @new_name(slot)
   if name != fresh {
-    @titles.end(fresh)
+    @titles.keep_only(page => page != fresh)
   } else if not @titles.by_page.has(fresh) {
     @titles.begin(@pond, fresh, fresh)
   }
@@ -224,7 +233,7 @@ pub fn Survey.call(edit self, slot: Int, name: Name) -> ignorable Bool {
 // Writes down the fish that are up and throws the next pinch, or after the last one asks for the
 // guess. It does nothing until every riser has been called.
 pub fn Survey.move_on(edit self) -> ignorable Bool {
-  claim identical(@pond, old @pond)
+  claim identical(@pond, old @pond) and identical(@titles, old @titles)
   claim result
     == (old @stage == :feeding and (every riser in old @risers { riser.name is not none }))
   claim result or identical(self, old self)
@@ -287,6 +296,8 @@ pub fn Survey.correct(edit self, correction: Correction) {
 
   claim are_same_visits(@sightings, old @sightings) and @as_called() == old @as_called()
 
+  claim keeps_titles(old @titles, @titles)
+
   // The notebook is kept for Undo.
   claim if succeeds {
     @revisions
@@ -298,10 +309,7 @@ pub fn Survey.correct(edit self, correction: Correction) {
   if @stage != :guessing { fail Refusal.meaningless }
   after = corrected(@sightings, correction)
   var titles = copy @titles
-  for seen in @sightings {
-    if after.all(other => other.name != seen.name) { titles.end(seen.name) }
-  }
-
+  titles.keep_only(page => after.any(seen => seen.name == page))
   if correction is :move_to_new(visit) { titles.begin(@pond, after[visit].name, visit) }
   @revisions.push(Revision {
     change: :correction(correction),
@@ -312,6 +320,32 @@ pub fn Survey.correct(edit self, correction: Correction) {
 
 // Gives a page what was typed as its title, or fails with the reason that it's refused.
 pub fn Survey.rename(edit self, name: Name, typed: Str) {
+  claim succeeds
+    == (old @stage is not :cleared(_)
+      and (old @titles).by_page.has(name)
+      and can_have(old @titles, name, tidy_title(typed)))
+  claim if fails { identical(self, old self) } else { @title(name) == tidy_title(typed) }
+
+  // No other page's title changes, and no call or visit does. Every count, estimate and star is
+  // worked out from those.
+  claim differ_only_at(@titles, old @titles, name)
+  claim identical(self, Survey { ..old self, titles: @titles, revisions: @revisions })
+  claim @as_called() == old @as_called() and @times_corrected() == old @times_corrected()
+
+  // At the guess, the notebook is kept for Undo, unless the title is unchanged.
+  claim if succeeds and @stage == :guessing and @title(name) != old @title(name) {
+    @revisions
+      == old @revisions + [
+        Revision {
+          change: :rename((name, @title(name))),
+          before: old @sightings,
+          titles: old @titles,
+        },
+      ]
+  } else {
+    @revisions == old @revisions
+  }
+
   if @stage is :cleared(_) or not @titles.by_page.has(name) { fail Objection.meaningless }
   before = copy @titles
   @titles.give(name, typed)
@@ -326,6 +360,8 @@ pub fn Survey.rename(edit self, name: Name, typed: Str) {
 
 // Puts back the titles that a save has from the feeding, which come before any change at the guess.
 pub fn Survey.restore_titles(edit self, saved: Map<Name, Text>) {
+  claim identical(self, Survey { ..old self, titles: @titles })
+
   if @stage is not :cleared(_) and @revisions.is_empty() { @titles.restore(saved) }
 }
 

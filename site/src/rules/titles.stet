@@ -21,7 +21,11 @@ pub fn Titles.new() -> Titles { Titles {} }
 
 // Gives a page what was typed as its title, or fails with the reason that it can't have it.
 pub fn Titles.give(edit self, page: Name, typed: Str) {
-  title = tidied(typed)
+  claim succeeds == can_have(old self, page, tidy_title(typed))
+  claim if fails { identical(self, old self) } else { @by_page.get(page) == tidy_title(typed) }
+  claim differ_only_at(self, old self, page)
+
+  title = tidy_title(typed)
   length = unicode.grapheme_count(title)
   if length < 1 { fail Objection.blank }
   if length > longest_title { fail Objection.too_long }
@@ -34,9 +38,24 @@ pub fn Titles.give(edit self, page: Name, typed: Str) {
   @by_page[page] = title
 }
 
+pub spec fn can_have(titles: Titles, page: Name, title: Str) -> Bool {
+  1 <= unicode.grapheme_count(title) <= 10
+    and (every other, its_title in titles.by_page {
+      other == page or gist(its_title) != gist(title)
+    })
+}
+
+pub spec fn differ_only_at(one: Titles, other: Titles, page: Name) -> Bool {
+  every name: Name {
+    name == page or one.by_page.get(name) == other.by_page.get(name)
+  }
+}
+
 // Titles a new page as if this visit had been called new, or else by the page's own number. If the
 // player has taken those, it works back from the last pet name, which no later visit is due to get.
 pub fn Titles.begin(edit self, pond: Pond, page: Name, visit: Int) {
+  claim @by_page.has(page) and differ_only_at(self, old self, page)
+
   for choice in [visit, page] + List.filled_by(pet_names.size, place => Int(place)).reversed() {
     @give(page, pet_name(pond, choice)) catch _ { continue }
     return
@@ -45,11 +64,19 @@ pub fn Titles.begin(edit self, pond: Pond, page: Name, visit: Int) {
   panic("there are more pet names than pages")
 }
 
-pub fn Titles.end(edit self, page: Name) { @by_page.swap_remove(page) }
+pub fn Titles.keep_only(edit self, stays: pure fn(Name) -> Bool) {
+  claim every page: Name {
+    @by_page.get(page) == (if stays(page) { (old @by_page).get(page) } else { none })
+  }
+
+  @by_page.retain((page, _) => stays(page))
+}
 
 // Takes the saved titles all at once, since two pages may have swapped theirs. If any is refused,
 // the save is damaged, and none is taken.
 pub fn Titles.restore(edit self, saved: Map<Name, Text>) {
+  claim every page: Name { @by_page.has(page) == (old @by_page).has(page) }
+
   var restored = Titles()
   for page, title in @by_page {
     restored.give(page, saved.get(page) else title) catch _ { return }
@@ -60,7 +87,7 @@ pub fn Titles.restore(edit self, saved: Map<Name, Text>) {
 
 // What was typed, without the spaces at its ends or any character that can't be seen. An accented
 // letter comes out the same however it was typed.
-pub fn tidied(typed: Str) -> Text {
+pub fn tidy_title(typed: Str) -> Text {
   var characters = List<Str>()
   for character in unicode.graphemes(typed) {
     if not visible(character).is_empty() { characters.push(character) }

@@ -62,7 +62,7 @@ test "tidying a title again changes nothing" (picks: List<u8>, text: Text) {
     "\u{1161}",
   ]
   for typed in [text, picks.map(pick => parts[pick % 10]).join("")] {
-    expect tidied(tidied(typed)) == tidied(typed)
+    expect tidy_title(tidy_title(typed)) == tidy_title(typed)
   }
 }
 

@@ -161,3 +161,14 @@ test "Back doesn't offer to rename a page that has since gone" {
   tab.back()
   expect calls(tab)[0] == "Noodle returning" and not is_renaming(tab)
 }
+
+test "no shortcut plays the game while the field is open, even if the focus has left it" {
+  set_time_limit(3m)
+  tab = at_second_pinch()
+  call_all(tab, ["Noodle", "Biscuit", "Miso"])
+  tab.click("Rename")
+  tab.click(css(".rename h2"))
+  for key in ["a", "n", "t"] { tab.press(key) }
+  expect calls(tab) == ["Noodle returning", "Biscuit returning", "Miso returning"]
+  expect tab.value("Name") == "Miso"
+}
