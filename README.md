@@ -95,30 +95,33 @@ Every page begins with a name from the game, and you can give it one of your own
 
 ## The rules that it keeps
 
+The proofs are about the game's rules. What the page shows, what its buttons do, and that a reload
+brings back the same game are only tested.
+
 | Rule | Proved | Only tested |
 |-|-|-|
-| A fish keeps its markings for the whole pond. | No move changes the pond. A save names its pond, and even a damaged one opens the pond that it names. | The water, the notebook and the album paint the right fish, with every feature. A reload restores the same calls and guess. |
-| Each pinch brings up two or three fish, and none of them twice. | It holds for every pond. The fish that you're asked about are that pinch's, and the scene raises just those, in that order. | The page keeps the scene in step with the game, and gives each fish its own letter. No fish is seen diving and rising at once. They stay in view, and clear of each other and the lilies. |
+| A fish keeps its markings for the whole pond. | No move changes the pond. A save names its pond, and opens that pond if it can be read at all. | The water, the notebook and the album paint the right fish, with every feature. A reload restores the same calls and guess. A save that can't be read is a fresh start. |
+| Each pinch brings up two or three fish, and none of them twice. | It holds for every pond. The fish that you're asked about are that pinch's, and just those are sent to the surface, in that order. | The page keeps the water in step with the game, and gives each fish its own letter. No fish is seen diving and rising at once. They stay in view, and clear of each other and the lilies. |
 | Any two fish differ in a feature visible from above. | Any two in a pond differ in at least one of ten features. | Each feature can be read from the pixels, and so can all but the coat in pencil. Changing one changes a good part of the fish, and the colors are far apart. The welcome names every feature, and the pond is at least 200 pixels a side in windows down to 320 by 180. |
 | The title never lies over a fish or its tag. | | It has a strip of its own, off the water. In 48 windows from 320 by 180 up, it's in sight at the top of the page, and clear of the fish at the surface and in the line-up. |
-| The record is what rose, under the names that you gave. | However you play, it has just the fish of each finished pinch, in order. Ending a feeding writes down your names for them, and changes no earlier sighting. Two fish that are up together never share a name, a new fish gets an unused one, and every name has one page. | The buttons and keys make the calls that they say, one for each press. |
-| Whatever you correct, every visit is on one page, and no page has two from one pinch. | It holds after any corrections and Undos. A correction is accepted only at the guess, and then unless it would break that rule. It changes the pages of just the visits that it's about, and never the fish or what rose. A join keeps the earlier page's name, and a new page gets one that's free. Each page shows its earliest visit, and they're in that order. A refusal changes nothing. | A free name is always found. A refusal names the earliest pinch, in a live region for screen readers. The buttons make the corrections that they say, once for a click, a double click, a tap or a held key. An open page shows the right fish, no smaller than the notebook's, in 48 windows. |
-| No two pages have the same name, and each has 1 to 10 characters. | It holds after any calls, corrections, renames and Undos, and for any save. A page that's still there keeps its name through every call and correction, and no name outlasts its page. Until the water clears, a page takes any name that keeps this rule. | Removing the spaces, counting characters as you see them, and telling when two names are the same. Which of the game's names a new page gets, and that one is always free. A refusal gives its reason, in a live region for screen readers. |
-| A rename changes no call, visit, count, estimate or star. | It changes just that page's name, and what Undo can take back, and adds nothing to the number of corrections. A refusal changes nothing, and an unchanged name leaves nothing to undo. | **Rename** is about the right page, by touch, mouse and keyboard. The name shows everywhere, is saved, and isn't in a link. A long one is whole and clear of its neighbors, from 320 pixels wide. |
+| The notebook has what rose, under the names that you gave. | However you play, it has just the fish of each finished pinch, in order. Ending a feeding writes down your names for them, and changes no earlier sighting. Two fish that are up together never share a name, a new fish gets an unused one, and every name has one page. | The buttons and keys make the calls that they say, one for each press. |
+| Whatever you correct, every visit is on one page, and no page has two from one pinch. | It holds after any corrections and Undos. Corrections are accepted only at the guess. There, one is refused only if it would break this rule. It changes the pages of just the visits that it's about, and never the fish or what rose. A join keeps the earlier page's name, and a new page gets one that's free. Each page shows its earliest visit, and they're in that order. A refusal changes nothing. | A free name is always found. A refusal names the earliest pinch, in a live region for screen readers. The buttons make the corrections that they say, once for a click, a double click, a tap or a held key. An open page shows the right fish, no smaller than the notebook's, in 48 windows. |
+| No two pages have the same name, and each has 1 to 10 characters. | It holds after any calls, corrections, renames and Undos, and for any save. A page that's still there keeps its name through every call and correction, and no name outlasts its page. Until the water clears, a name is refused only for its length, or because the game takes it for another page's. | Removing the spaces, counting characters as you see them, and telling when two names are the same. That takes a few different emoji for the same, such as the flags of Scotland and Wales. Which of the game's names a new page gets, and that one is always free. A refusal gives its reason, in a live region for screen readers. |
+| A rename changes no call, visit, count, estimate or star. | It changes just that page's name, and isn't counted as a correction. At the guess, it also adds a step for Undo. A refusal changes nothing, and an unchanged name leaves nothing to undo. | **Rename** is about the right page, by touch, mouse and keyboard. The name shows everywhere, is saved, and isn't in a link. A long one is whole and clear of its neighbors, from 320 pixels wide. |
 | Undo gives back exactly the notebook that you had. | Each correction, and each rename at the guess, keeps the notebook as it was, with its names. Undo puts back the latest that's kept, until the water clears. | A save restores the corrections, the renames and what Undo can take back. The album's numbers of cards before and after. |
 | A correction gives no hint of whether it's right. | Whether it's accepted, and which page its visits go to, don't depend on who the fish are. | Two ponds with different fish show the same words, given the same calls and corrections. |
-| The album shows each mix-up, and invents none. | It holds exactly the fish that got several names and the names that went to several fish, once each. A merge's clues tell each of its fish from the others. The list of every fish has each one once, with just its own pinches. It marks just those that never rose, and gives no fish the name of another's page, except to say that it isn't that fish. | The page shows that album, with the right words, pinches and pictures. |
+| The album shows each mix-up, and invents none. | Going by the corrected notebook, it has one card for each fish that got several names, one for each name that went to several fish, and no others. A merge's clues tell each of its fish from the others. The list of every fish has each one once, with just its own pinches. It marks just those that never rose, and gives no fish the name of another's page, except to say that it isn't that fish. | The page shows that album, with the right words, pinches and pictures. A name of your own, such as "never rose", can still read like one of the game's tags. |
 | No fish is said to be counted more or fewer times than it has pages. | The number behind each tag, in the water and in the list of every fish, is the fish's number of pages. A fish with two pages has a card. | The wording of the tags, and the number and wording in each card's heading. |
 | The comparison estimate uses only the sightings. | It depends only on how many different fish rose, and how many came to each pinch. Your calls and corrections can't change it. | The page shows that estimate, and its chart. |
 | The comparison estimate is never below the number of distinct fish seen. | It holds for any sightings. | It and its plausible range match exact arithmetic, for every count that a game can reach. The range holds the truth about three times in four. |
-| A star is given for just what it says. | It holds for any album and guess. Recording a game never lowers a best, or changes another site's. | The page awards the stars and remembers them. |
+| A star is given for just what it says. | Each star is given just when it's earned: for an album with no cards, for a guess that's in the plausible range or right, and for an exact guess. Recording a game never lowers a best, or changes another site's. | Working out the plausible range. The page awards the stars and remembers them. |
 | A link or a saved game always means the same pond. | | All 29,997 ponds match a fingerprint, and links and saves in the first version's form still open them. A link that's cut short or has junk added opens what it gives, or shows the notice, in a live region for screen readers. |
 | A tab doesn't lose a game unless you leave it. | | Random trips through links, Back, Forward and reloads find each notebook as it was. Every move is either saved or warned about. |
 
-The proofs are about calls that return. Stocking a pond draws fish until they differ enough, and it
-isn't proved that this ends, but a test stocks every pond. No proof reaches the painting, the motion
-or the views. game.stet's two `tested claim`s, which tie the scene to the game, are checked after
-each event in the page tests, and not as you play.
+The proofs don't rule out a crash or a hang. For instance, stocking a pond draws fish until they
+differ enough, and it isn't proved that this ends, but a test stocks every pond. game.stet's two
+`tested claim`s, which keep the water in step with the game, are checked after each event in the
+page tests, and not as you play.
 
 The pixel tests use `eyesight.tests`, which reads a fish's ten features from a canvas at places that
 were chosen by hand, so a change to a fish's shape or colors may need a change there. They sample
