@@ -55,3 +55,73 @@ Each of these was seen, and none breaks a stated rule.
 - **At the millpond, some mix-ups can't be found by looking at the guess.** In 5,771 of its 9,999
   ponds, two of the fish that rise differ only in their coats, which pencil hides. README.md says
   that this may happen, but not that it's most ponds.
+
+## 2027-01-09, a second look, at 121ad69
+
+Three more bugs. None loses a game, but the first two can leave a call that the player didn't mean,
+which costs a star unless it's corrected at the guess. The code hasn't changed since the review
+above, so its two bugs are still open.
+
+### What was tried
+
+That review checked the rules and the names. This one looked at the water, and at the browser round
+the game. All of it was on the released site, in Chromium.
+
+- Which fish a click picks, mapped over two whole feedings, and then tried by mouse and by touch.
+  Double clicks on the water, and on dialogs that lie over it.
+- Back and Forward to pages that the browser had kept in memory, with a dialog left open. Storage
+  refused outright, a challenge copied over plain HTTP, and a lost graphics process.
+- Dark mode, high contrast, reduced motion and a 24-pixel default font. A line-up of 23 and a guess
+  of 99 at 320 by 568.
+- Caps Lock and a Russian keyboard, shortcuts after the focused button is disabled, a selection
+  dragged out of the name's field, odd guesses, and names that differ by an accent or a space.
+
+A real phone, a real screen reader and other browsers weren't tried.
+
+### Bugs
+
+The points in 1 and 2 are for a window of 1200 by 800 with reduced motion, which holds the fish still.
+Both bugs were also seen with moving fish, by touch, at 390 by 844.
+
+1. **A click on the end of a fish's tail picks another fish.**
+   - Input: in courtyard 3, make the right calls for two pinches. At pinch 3, call A new (Yoyo), B
+     "Biscuit" and C new. To mend B's call, click its big yellow tail at (245, 560), and then Miso's
+     page.
+   - Right answer: B is picked, and becomes Miso. README.md says that to change a call, you "pick the
+     fish or its letter", and the click is well inside B, and nowhere on A.
+   - What it did: it picked A, so Miso went to A. Yoyo's page was gone, B was still Biscuit, and one
+     wrong call had become two. About the last quarter of B's tail does this, and so does a corner of
+     each of the other two tails.
+
+2. **A click on the outer end of a long tag throws the next pinch.**
+   - Input: in courtyard 3, call the first pinch's fish new, rename C "Split fin", and press A. Click
+     C's tag at (680, 432), just after the "n". The tag runs to 685.
+   - Right answer: C is picked, as it is by a click at (670, 432). The tag is the fish's letter.
+   - What it did: it went on to pinch 2. There's no way back, so the call that the player was about to
+     change stands until the guess. This takes a tag at the left or right of the feeding, and only its
+     last few pixels: about 5 on the phone. A name as short as the game's own "Bubbles" did it there.
+
+3. **The notebook's portraits go blank if the browser's graphics restart.**
+   - Input: in courtyard 3, with canvases drawn by the GPU, call the first pinch's fish new and throw
+     the second. Restart the graphics process, as a driver's reset would. Here that was DevTools'
+     `Browser.crashGpuProcess`, with SwiftShader as the GPU.
+   - Right answer: the portraits come back, as the fish in the water do. They're all that the player
+     has to recognize a fish by.
+   - What it did: Biscuit, Noodle and Miso were empty green cards, and still were at the next pinch.
+     Only pages begun afterward had a fish. A reload brings them back, but nothing says so.
+
+### For the owner to decide
+
+Each of these was seen, and none breaks a stated rule.
+
+- **A double click on the water can start a pinch at B or C.** In courtyard 3 at 1200 by 800, with
+  motion, call the first pinch, and double-click at (380, 740). Pinch 2 asks about C, since the
+  second click picked it before it had surfaced. A player who then calls A, B and C in order, without
+  reading the prompt, gets all three wrong. Should it do just what one click does?
+- **High contrast hides some things.** With forced colors, the chart has no bars. In the light theme,
+  the picked fish's name and the chosen site's name are white on cream, and can't be read. In the dark
+  one, black fin tips are faint against a portrait's black ground. Should the game support it?
+- **The line-up's tags can't be read on a small phone.** In millpond 165 at 320 by 568, their letters
+  are about 4 pixels high. The list of every fish has the same words, at the foot of the verdict.
+- **The shortcuts need a Latin keyboard.** With a Russian layout, the N key did nothing. The buttons
+  still do everything that the keys do.
