@@ -60,3 +60,36 @@ test "a click on a fish's nose, tail or tag means that fish" (slot: u8, tick: u8
 
   expect rise.slot_near(extent, clock, extent) is none
 }
+
+// Points all round the edges of a fish's body, fins and eyes, and halfway along each ray of a fin.
+fn all_over(markings: Markings, pose: Pose) -> List<Vector> {
+  figure = Figure(markings, flutter: pose.flutter())
+  rays = figure.fins.flat_map(fin => fin.edge.map(point => fin.root.toward(point, 0.5)))
+  rims = figure.eyes.flat_map(
+    eye => List.filled_by(6, step => eye.center + polar(F64(step), eye.radius))
+  )
+  outline(markings, pose) + (rays + rims).map(point => in_pond(pose, point))
+}
+
+test "a click anywhere on any fish means that fish, from when it first shows" (
+  fish: [Markings; 3],
+  is_pair: Bool,
+  thrown: (i8, i8),
+  tick: u8,
+) {
+  set_time_limit(3m)
+  count = if is_pair { 2 } else { 3 }
+  rise = Rise {
+    pinch: tick % 12,
+    fish: [2, 0, 1][..count],
+    thrown: Vector { x: F64(thrown.0), y: F64(thrown.1) },
+    began: 0.0,
+  }
+
+  slot = tick % 5 % count
+  for clock in [1.0 + F64(tick) / 200.0, 3.0 + F64(tick) * 0.37] {
+    for point in all_over(fish[rise.fish[slot]], rise.swimmer(slot, clock, extent).pose) {
+      expect rise.slot_near(point, clock, extent) == Int(slot)
+    }
+  }
+}
