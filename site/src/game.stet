@@ -115,7 +115,7 @@ pub fn call_new() { call(@survey.new_name(@selected)) }
 
 // A touch near the feeding picks out a fish, and one on open water throws the next pinch.
 pub fn touch_water(spot: Vector) {
-  if @scene.slot_near(spot) is some(slot) { select(slot) } else { move_on(spot: spot) }
+  if @scene.slot_near(spot, @survey.pond.fish) is some(slot) { select(slot) } else { move_on(spot: spot) }
 }
 
 pub fn open_page(name: Name) { @opened = name }

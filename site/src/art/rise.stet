@@ -1,7 +1,9 @@
 // How the fish move at one feeding. They spiral up to the flakes, circle them nose to tail, and
 // spiral away. Each position is a function of the time, so they can never drift into one another.
 import math { pi, tau }
+import ../rules/markings { Markings }
 import ./easing { ease, ease_out }
+import ./figure { Figure }
 import ./pose { Pose }
 import ./vector { Vector, polar }
 
@@ -13,6 +15,9 @@ pub const seconds_to_dive = 0.7
 // Everything in a feeding, including its tags, stays this close to its center.
 pub const reach = 222.0
 
+// A click this close to an edge is on it, since an edge is blurred, and moves during the click.
+const slack = 3.0
+
 // `fish` has the pond's numbers for those that rose, and `thrown` is where the flakes landed.
 pub data Rise { pinch: Int, fish: List<Int>, thrown: Vector, began: F64, ended: F64? = none }
 
@@ -21,6 +26,23 @@ pub data Swimmer { pose: Pose, depth: F64, tag_at: Vector }
 
 // Halfway from the nose to the tip of the tail.
 pub fn Swimmer.middle(self) -> Vector { @pose.at - polar(@pose.heading, 35.0) }
+
+// How far a point is from the nearest part of this fish, which is 0 on it.
+fn Swimmer.gap_to(self, point: Vector, markings: Markings) -> F64 {
+  figure = Figure(markings, flutter: @pose.flutter())
+  offset = point - @pose.at
+  in_its_frame = polar(offset.angle() - @pose.heading, offset.length() / @pose.size)
+  var gap = in_its_frame.gap_to_shape(figure.body.map(corner => @pose.bend(corner)))
+  for fin in figure.fins {
+    gap = min(gap, in_its_frame.gap_to_shape(fin.outline().map(corner => @pose.bend(corner))))
+  }
+
+  for eye in figure.eyes {
+    gap = min(gap, max((in_its_frame - @pose.bend(eye.center)).length() - eye.radius, 0.0))
+  }
+
+  gap * @pose.size
+}
 
 // The flakes drift out to open water, where the fish have room and no lily covers them.
 pub fn Rise.center(self, extent: Vector) -> Vector {
@@ -58,11 +80,17 @@ pub fn Rise.progress_of_dive(self, clock: F64) -> F64 {
   ease((clock - (@ended else clock)) / seconds_to_dive)
 }
 
-// The fish that a click here means, if it's anywhere near the feeding.
-pub fn Rise.slot_near(self, point: Vector, clock: F64, extent: Vector) -> Int? {
-  if (point - @center(extent)).length() > reach { return none }
-  List.filled_by(@fish.size, slot => slot).min_by(slot => {
+// The fish that a click here means: the one that it's on, or in the water among them, the nearest.
+// `fish` has the markings of everyone in the pond.
+pub fn Rise.slot_near(self, point: Vector, fish: [Markings], clock: F64, extent: Vector) -> Int? {
+  var gaps = List<(Int, F64)>()
+  for slot, number in @fish {
     swimmer = @swimmer(slot, clock, extent)
-    min((point - swimmer.middle()).length(), (point - swimmer.tag_at).length())
-  })
+    gaps.push((slot, swimmer.gap_to(point, fish[number])))
+    gaps.push((slot, (point - swimmer.tag_at).length()))
+  }
+
+  (nearest, gap) = try gaps.min_by(found => found.1)
+  is_on_it = gap <= slack and @swimmer(nearest, clock, extent).depth < 1.0
+  if is_on_it or (point - @center(extent)).length() <= reach { nearest } else { none }
 }

@@ -1,6 +1,3 @@
-import ../rules/markings { Markings }
-import ./figure { Figure }
-
 const extent = Vector { x: 252.0, y: 250.0 }
 
 fn rise_of(count: Size, pinch: Int, thrown: Vector = Vector {}) -> Rise {
@@ -55,10 +52,10 @@ test "a click on a fish's nose, tail or tag means that fish" (slot: u8, tick: u8
     in_pond(swimmer.pose, Vector { x: 135.0 }),
     swimmer.tag_at,
   ] {
-    expect rise.slot_near(point, clock, extent) == Int(slot % 3)
+    expect rise.slot_near(point, [Markings {}], clock, extent) == Int(slot % 3)
   }
 
-  expect rise.slot_near(extent, clock, extent) is none
+  expect rise.slot_near(extent, [Markings {}], clock, extent) is none
 }
 
 // Points all round the edges of a fish's body, fins and eyes, and halfway along each ray of a fin.
@@ -89,7 +86,13 @@ test "a click anywhere on any fish means that fish, from when it first shows" (
   slot = tick % 5 % count
   for clock in [1.0 + F64(tick) / 200.0, 3.0 + F64(tick) * 0.37] {
     for point in all_over(fish[rise.fish[slot]], rise.swimmer(slot, clock, extent).pose) {
-      expect rise.slot_near(point, clock, extent) == Int(slot)
+      expect rise.slot_near(point, fish, clock, extent) == Int(slot)
     }
   }
+}
+
+test "a fish that's too deep to see doesn't take a click on the open water over it" {
+  rise = rise_of(3, 0)
+  over_it = rise.swimmer(each(0..3), 0.5, extent).pose.at
+  expect rise.slot_near(over_it, [Markings {}], 0.5, extent) is none
 }

@@ -1,5 +1,6 @@
 // Everything that's moving in the pond. The game never waits for it, so nothing here can change a
 // result.
+import ../rules/markings { Markings }
 import ../rules/survey { Survey }
 import ./easing { ease }
 import ./rise { Rise, seconds_to_dive }
@@ -31,8 +32,8 @@ pub fn Scene.advance(edit self, seconds: F64, is_still: Bool = false) {
 // The feeding whose fish haven't been sent down yet.
 pub fn Scene.current_rise(self) -> Rise? { @rises.last_where(rise => rise.ended is none) }
 
-pub fn Scene.slot_near(self, point: Vector) -> Int? {
-  (try @current_rise()).slot_near(point, @clock, @extent)
+pub fn Scene.slot_near(self, point: Vector, fish: [Markings]) -> Int? {
+  (try @current_rise()).slot_near(point, fish, @clock, @extent)
 }
 
 // The pond's numbers for the fish that are up, in the order of their letters.
