@@ -1,6 +1,6 @@
 // What a click or a tap on the water does.
 import test_tabs { BrowserTab, css, wait }
-import ./players { call_all, calls, known_pond, open_pond, page_of }
+import ./players { call_all, calls, known_pond, open_pond, page_of, rename }
 
 with test_tabs
 
@@ -49,4 +49,14 @@ test "a click on the end of a tail picks that fish, and only open water throws" 
   expect tab.is_visible("Pinch 3 of 5")
   click_at(tab, 100.0, 100.0)
   expect asked_about(tab) == "Pinch 4 of 5, A"
+}
+
+test "a click on the end of a long tag picks its fish" {
+  set_time_limit(3m)
+  tab = still_pond()
+  play(tab, [["new", "new", "new"]])
+  rename(tab, "Split fin")
+  tab.press("a")
+  click_at(tab, 680.0, 432.0)
+  expect asked_about(tab) == "Pinch 1 of 5, C"
 }
