@@ -1,6 +1,12 @@
 // What a click or a tap on the water does.
-import test_tabs { BrowserTab, css, wait }
+import test_tabs { BrowserTab, TestColor, css, wait }
+import ./art/figure { Figure }
+import ./art/rise { Rise, Swimmer, in_pond }
+import ./art/vector { Vector }
+import ./names { letter }
 import ./players { call_all, calls, known_pond, open_pond, page_of, rename }
+import ./rules/markings { Markings }
+import ./rules/pond { Pond }
 
 with test_tabs
 
@@ -40,9 +46,9 @@ test "a click on the end of a tail picks that fish, and only open water throws" 
   click_at(tab, 245.0, 560.0)
   tab.click(page_of("Miso"))
   expect calls(tab) == ["Yoyo new", "Miso returning", "Greta new"]
-  for (x, y, letter) in [(310.0, 200.0, "A"), (612.0, 412.0, "C")] {
+  for (x, y, fish) in [(310.0, 200.0, "A"), (612.0, 412.0, "C")] {
     click_at(tab, x, y)
-    expect asked_about(tab) == "Pinch 3 of 5, {letter}"
+    expect asked_about(tab) == "Pinch 3 of 5, {fish}"
   }
 
   click_at(tab, 380.0, 400.0)
@@ -59,4 +65,79 @@ test "a click on the end of a long tag picks its fish" {
   tab.press("a")
   click_at(tab, 680.0, 432.0)
   expect asked_about(tab) == "Pinch 1 of 5, C"
+}
+
+test "a tag takes clicks just as far as it's painted, whatever its name" {
+  set_time_limit(3m)
+  tab = still_pond()
+  play(tab, [["new", "new", "new"]])
+  rename(tab, each("i", "Bubbles", "Split fin", "金金金", "WWWWWWWWWW"))
+  wait(1s)
+  var end = 720.0
+  while tab.color_at(css("#pond"), end, 432.0) != TestColor { r: 0xff, g: 0xd1, b: 0x66, a: 255 } {
+    end -= 1.0
+  }
+
+  tab.press("a")
+  click_at(tab, end, 432.0)
+  expect asked_about(tab) == "Pinch 1 of 5, C"
+
+  // Up to here, it's the water among the fish.
+  click_at(tab, max(end + 9.0, 677.0), 432.0)
+  expect asked_about(tab) == "Pinch 2 of 5, A"
+}
+
+// Ten wide letters make a tag of 104 units by 30.6, with round ends. This is negative inside it.
+fn gap_to_wide_tag(swimmer: Swimmer, point: Vector) -> F64 {
+  offset = point - swimmer.tag_at
+  Vector { x: max(offset.x.abs() - 36.7, 0.0), y: offset.y }.length() - 15.3
+}
+
+// The nose, both tips of the tail, each side fin, and both ends of the tag.
+fn extremities(markings: Markings, swimmer: Swimmer) -> List<Vector> {
+  [tail, _, left, _, right] =
+    Figure(markings, flutter: swimmer.pose.flutter()).fins else panic("a fish has five fins")
+  [Vector { x: 1.0 }, tail.edge[2], tail.edge[tail.edge.size - 3], left.edge[4], right.edge[4]].map(
+    point => in_pond(swimmer.pose, point)
+  ) + [-51.0, 51.0].map(x => swimmer.tag_at + Vector { x })
+}
+
+test "on a phone, all through a turn, a tap on the tip of a fish or a tag picks the one on top" {
+  set_time_limit(10m)
+  pond = Pond(:courtyard, 3)
+  tab = open_pond(known_pond)
+  tab.resize(390, 844)
+  wait(1s)
+  for key in ["t", "n", "n", "n"] { tab.press(key) }
+  for (key, wide) in [("a", "W"), ("b", "M"), ("c", "Ж")] {
+    tab.press(key)
+    rename(tab, wide.repeat(10))
+  }
+
+  // On a phone, the pond's shorter side is 500 units long.
+  box = tab.bounding_box(css("#pond"))
+  (middle, scale) = (Vector { x: box.width, y: box.height } / 2.0, box.height / 500.0)
+  rise = Rise { pinch: 1, fish: pond.feedings[0], thrown: Vector {}, began: 0.0 }
+  var overlaps = 0
+  for age in 3..=33 by 3 {
+    wait(3s)
+    swimmers = List.filled_by(3, slot => rise.swimmer(slot, F64(age), middle / scale))
+    for slot, swimmer in swimmers {
+      for point in extremities(pond.fish[rise.fish[slot]], swimmer) {
+        // A tap goes to a whole pixel, which may be on either side of the edge of another's tag.
+        gaps = swimmers.map(other => gap_to_wide_tag(other, point))
+        if gaps[slot] > 0.0 and gaps.any(gap => gap.abs() < 3.0) { continue }
+        on_top = gaps.find_last_where(gap => gap < 0.0) else slot
+        if on_top != slot { overlaps += 1 }
+
+        tab.press(letter((on_top + 1) % 3).lower_ascii())
+        pixel = middle + point * scale
+        tab.finger_down(css("#pond"), pixel.x, pixel.y)
+        tab.finger_up()
+        expect (age, point, asked_about(tab)) == (age, point, "Pinch 1 of 5, {letter(on_top)}")
+      }
+    }
+  }
+
+  expect overlaps > 0
 }

@@ -4,7 +4,7 @@ fn rise_of(count: Size, pinch: Int, thrown: Vector = Vector {}) -> Rise {
   Rise { pinch, fish: List.filled(count, 0), thrown, began: 0.0 }
 }
 
-fn in_pond(pose: Pose, point: Vector) -> Vector {
+pub fn in_pond(pose: Pose, point: Vector) -> Vector {
   bent = pose.bend(point) * pose.size
   pose.at + polar(pose.heading + bent.angle(), bent.length())
 }
