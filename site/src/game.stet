@@ -3,6 +3,7 @@ import router
 import storage
 import widgets/toasts
 import ./art/scene { Scene }
+import ./art/tags { Tag }
 import ./art/vector { Vector }
 import ./opening {
   address_of, forget, game_at, is_address_damaged, opening_survey, random_number, save,
@@ -113,9 +114,10 @@ pub fn call(name: Name) {
 
 pub fn call_new() { call(@survey.new_name(@selected)) }
 
-// A touch near the feeding picks out a fish, and one on open water throws the next pinch.
-pub fn touch_water(spot: Vector) {
-  if @scene.slot_near(spot, @survey.pond.fish) is some(slot) { select(slot) } else { move_on(spot: spot) }
+// A touch on a fish, on its tag or near the feeding picks out a fish, and one on open water throws
+// the next pinch.
+pub fn touch_water(spot: Vector, tags: [Tag]) {
+  if @scene.slot_near(spot, @survey.pond.fish, tags) is some(slot) { select(slot) } else { move_on(spot: spot) }
 }
 
 pub fn open_page(name: Name) { @opened = name }

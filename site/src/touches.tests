@@ -87,13 +87,7 @@ test "a tag takes clicks just as far as it's painted, whatever its name" {
   expect asked_about(tab) == "Pinch 2 of 5, A"
 }
 
-// Ten wide letters make a tag of 104 units by 30.6, with round ends. This is negative inside it.
-fn gap_to_wide_tag(swimmer: Swimmer, point: Vector) -> F64 {
-  offset = point - swimmer.tag_at
-  Vector { x: max(offset.x.abs() - 36.7, 0.0), y: offset.y }.length() - 15.3
-}
-
-// The nose, both tips of the tail, each side fin, and both ends of the tag.
+// The nose, both tips of the tail, each side fin, and both ends of a tag of ten wide letters.
 fn extremities(markings: Markings, swimmer: Swimmer) -> List<Vector> {
   [tail, _, left, _, right] =
     Figure(markings, flutter: swimmer.pose.flutter()).fins else panic("a fish has five fins")
@@ -102,7 +96,7 @@ fn extremities(markings: Markings, swimmer: Swimmer) -> List<Vector> {
   ) + [-51.0, 51.0].map(x => swimmer.tag_at + Vector { x })
 }
 
-test "on a phone, all through a turn, a tap on the tip of a fish or a tag picks the one on top" {
+test "on a phone, all through a turn, a tap on the tip of a fish or a tag picks that fish" {
   set_time_limit(10m)
   pond = Pond(:courtyard, 3)
   tab = open_pond(known_pond)
@@ -118,26 +112,16 @@ test "on a phone, all through a turn, a tap on the tip of a fish or a tag picks 
   box = tab.bounding_box(css("#pond"))
   (middle, scale) = (Vector { x: box.width, y: box.height } / 2.0, box.height / 500.0)
   rise = Rise { pinch: 1, fish: pond.feedings[0], thrown: Vector {}, began: 0.0 }
-  var overlaps = 0
   for age in 3..=33 by 3 {
     wait(3s)
-    swimmers = List.filled_by(3, slot => rise.swimmer(slot, F64(age), middle / scale))
-    for slot, swimmer in swimmers {
-      for point in extremities(pond.fish[rise.fish[slot]], swimmer) {
-        // A tap goes to a whole pixel, which may be on either side of the edge of another's tag.
-        gaps = swimmers.map(other => gap_to_wide_tag(other, point))
-        if gaps[slot] > 0.0 and gaps.any(gap => gap.abs() < 3.0) { continue }
-        on_top = gaps.find_last_where(gap => gap < 0.0) else slot
-        if on_top != slot { overlaps += 1 }
-
-        tab.press(letter((on_top + 1) % 3).lower_ascii())
+    for slot, fish in rise.fish {
+      for point in extremities(pond.fish[fish], rise.swimmer(slot, F64(age), middle / scale)) {
+        tab.press(letter((slot + 1) % 3).lower_ascii())
         pixel = middle + point * scale
         tab.finger_down(css("#pond"), pixel.x, pixel.y)
         tab.finger_up()
-        expect (age, point, asked_about(tab)) == (age, point, "Pinch 1 of 5, {letter(on_top)}")
+        expect (age, point, asked_about(tab)) == (age, point, "Pinch 1 of 5, {letter(slot)}")
       }
     }
   }
-
-  expect overlaps > 0
 }

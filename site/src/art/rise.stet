@@ -5,6 +5,7 @@ import ../rules/markings { Markings }
 import ./easing { ease, ease_out }
 import ./figure { Figure }
 import ./pose { Pose }
+import ./tags { Tag }
 import ./vector { Vector, polar }
 
 const orbit = 108.0
@@ -12,7 +13,7 @@ const radians_a_second = 0.2
 const seconds_to_rise = 1.5
 pub const seconds_to_dive = 0.7
 
-// Everything in a feeding, including its tags, stays this close to its center.
+// Fish at the surface stay this close to the center of their feeding. A long tag may stick out.
 pub const reach = 222.0
 
 // A click this close to an edge is on it, since an edge is blurred, and moves during the click.
@@ -26,6 +27,9 @@ pub data Swimmer { pose: Pose, depth: F64, tag_at: Vector }
 
 // Halfway from the nose to the tip of the tail.
 pub fn Swimmer.middle(self) -> Vector { @pose.at - polar(@pose.heading, 35.0) }
+
+// A tag shows only once its fish is near the surface.
+pub fn Swimmer.tag_alpha(self) -> F64 { max(1.0 - 3.0 * @depth, 0.0) }
 
 // How far a point is from the nearest part of this fish, which is 0 on it.
 fn Swimmer.gap_to(self, point: Vector, markings: Markings) -> F64 {
@@ -81,16 +85,27 @@ pub fn Rise.progress_of_dive(self, clock: F64) -> F64 {
 }
 
 // The fish that a click here means: the one that it's on, or in the water among them, the nearest.
-// `fish` has the markings of everyone in the pond.
-pub fn Rise.slot_near(self, point: Vector, fish: [Markings], clock: F64, extent: Vector) -> Int? {
+// A tag counts as its fish. `fish` has the markings of everyone in the pond, and `tags` is by slot.
+pub fn Rise.slot_near(
+  self,
+  point: Vector,
+  fish: [Markings],
+  tags: [Tag],
+  clock: F64,
+  extent: Vector,
+) -> Int? {
+  swimmers = List.filled_by(@fish.size, slot => @swimmer(slot, clock, extent))
   var gaps = List<(Int, F64)>()
   for slot, number in @fish {
-    swimmer = @swimmer(slot, clock, extent)
-    gaps.push((slot, swimmer.gap_to(point, fish[number])))
-    gaps.push((slot, (point - swimmer.tag_at).length()))
+    gaps.push((slot, swimmers[slot].gap_to(point, fish[number])))
   }
 
-  (nearest, gap) = try gaps.min_by(found => found.1)
-  is_on_it = gap <= slack and @swimmer(nearest, clock, extent).depth < 1.0
+  for slot, tag in tags {
+    if swimmers[slot].tag_alpha() > 0.0 { gaps.push((slot, tag.gap_to(point))) }
+  }
+
+  // That's the order in which they're painted, so the last is on top, and wins a tie.
+  (nearest, gap) = try gaps.reversed().min_by(found => found.1)
+  is_on_it = gap <= slack and swimmers[nearest].depth < 1.0
   if is_on_it or (point - @center(extent)).length() <= reach { nearest } else { none }
 }

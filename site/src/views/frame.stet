@@ -7,7 +7,7 @@ import ../art/lilies { paint_lilies }
 import ../art/lineup { Lineup, seconds_to_line_up }
 import ../art/lurkers { paint_lurkers }
 import ../art/scene { Scene }
-import ../art/tags { TagStyle, paint_tag }
+import ../art/tags { Tag, TagStyle, paint_tag }
 import ../art/water { paint_shimmer, paint_water }
 import ../game
 import ../names { letter }
@@ -36,14 +36,25 @@ pub fn paint_frame(pen: Pen, scene: Scene) {
   }
 }
 
+// The tags of the fish that are up, which a click has to find just where they're painted.
+pub fn riser_tags(pen: Pen, scene: Scene) -> List<Tag> {
+  rise = scene.current_rise() else return []
+  var tags = List<Tag>()
+  for slot, riser in game.survey.risers {
+    text = if riser.name is some(name) { game.name_text(name) } else { "{letter(slot)}" }
+    tags.push(
+      Tag(pen, text, rise.swimmer(slot, scene.clock, scene.extent).tag_at, 18.0, widest_tag)
+    )
+  }
+
+  tags
+}
+
 fn paint_letters(pen: Pen, scene: Scene) {
   rise = scene.current_rise() else return
-  for slot, riser in game.survey.risers {
-    swimmer = rise.swimmer(slot, scene.clock, scene.extent)
-    text = if riser.name is some(name) { game.name_text(name) } else { "{letter(slot)}" }
-    pen.global_alpha = max(1.0 - 3.0 * swimmer.depth, 0.0)
-    style: TagStyle = if slot == game.selected { :bright } else { :plain }
-    paint_tag(pen, text, swimmer.tag_at, 18.0, widest_tag, style)
+  for slot, tag in riser_tags(pen, scene) {
+    pen.global_alpha = rise.swimmer(slot, scene.clock, scene.extent).tag_alpha()
+    paint_tag(pen, tag, if slot == game.selected { :bright } else { :plain })
   }
 
   pen.global_alpha = 1
@@ -58,7 +69,7 @@ fn paint_lineup(pen: Pen, lineup: Lineup, age: F64) {
   size = min(lineup.cell.x / 8.4, 14.0)
   for place, resident in game.residents {
     at = lineup.swimmer(place, age).tag_at
-    paint_tag(pen, resident.label(), at, size, 0.97 * lineup.cell.x, style_of(resident))
+    paint_tag(pen, Tag(pen, resident.label(), at, size, 0.97 * lineup.cell.x), style_of(resident))
   }
 
   pen.global_alpha = 1

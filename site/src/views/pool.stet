@@ -4,7 +4,7 @@ import ../art/brush { Pen }
 import ../art/vector { Vector }
 import ../art/water { paint_bed }
 import ../game
-import ./frame { paint_frame }
+import ./frame { paint_frame, riser_tags }
 
 pub view Pool() {
   // The notebook has a button for everything that a click here can do.
@@ -46,8 +46,9 @@ fn lay_bed(canvas: HTMLCanvasElement) {
 }
 
 fn touch(event: PointerEvent) {
+  pen = document.element("canvas#pond").get_context("2d") else return
   offset = Vector { x: event.x - event.width / 2.0, y: event.y - event.height / 2.0 }
-  game.touch_water(offset / pixels_a_unit(event.width, event.height))
+  game.touch_water(offset / pixels_a_unit(event.width, event.height), riser_tags(pen, game.scene))
 }
 
 fn animate(canvas: HTMLCanvasElement) {
