@@ -1,6 +1,6 @@
 #!/usr/bin/env node
-// Restarts Chromium's graphics under the built site, which wipes every canvas, and checks that the
-// pictures come back. A page test can't do this, since `lose_gpu` leaves a 2D canvas alone.
+// Restarts Chromium's graphics under the built site, which wipes every canvas, and checks that each
+// comes back as it was. A page test can't do this, since `lose_gpu` leaves a 2D canvas alone.
 import assert from "node:assert/strict"
 import { spawn, spawnSync } from "node:child_process"
 import { once } from "node:events"
@@ -10,15 +10,26 @@ import os from "node:os"
 import path from "node:path"
 import { setTimeout as sleep } from "node:timers/promises"
 
-const secondPinch = { site: "courtyard", number: 3, times_moved_on: 2, names: [0, 1, 2] }
-
-// Each has a saved game, and the number of pictures that it shows.
-const screens = [{ title: "the second pinch", game: secondPinch, count: 3 }]
-const pictures = ".portrait"
-
-function skip(reason) {
-  fs.writeFileSync(process.env.SKIP_FILE, reason)
+const courtyard = { site: "courtyard", number: 3 }
+const muddled = {
+  ...courtyard,
+  times_moved_on: 6,
+  names: [0, 1, 2, 3, 0, 2, 6, 2, 8, 2, 10, 6, 2, 0],
 }
+
+// Each has a saved game, the buttons to click in it, and the number of portraits that it then has.
+const screens = [
+  { title: "the welcome", game: { ...courtyard, times_moved_on: 0, names: [] }, portraits: 6 },
+  { title: "pinch 2", game: { ...courtyard, times_moved_on: 2, names: [0, 1, 2] }, portraits: 3 },
+  {
+    title: "the millpond",
+    game: { site: "mill", number: 165, times_moved_on: 1, names: [0, 1] },
+    portraits: 2,
+  },
+  { title: "an open page", game: muddled, clicks: ["#page-2"], portraits: 7 + 5 },
+  { title: "a move", game: muddled, clicks: ["#page-2", ".visits button"], portraits: 7 + 7 },
+  { title: "the verdict", game: { ...muddled, guess: 8 }, portraits: 3 + 2 + 8 },
+]
 
 async function serve() {
   const types = { ".html": "text/html", ".css": "text/css", ".js": "text/javascript" }
@@ -82,8 +93,8 @@ async function becomesTrue(condition) {
 
 // This runs in the page. Reading a canvas itself would make Chromium move it off the GPU, so it
 // reads a small copy.
-function thumbnails(selector) {
-  return [...document.querySelectorAll(selector)].map(canvas => {
+function thumbnails() {
+  return [...document.querySelectorAll("canvas")].map(canvas => {
     const pen = new OffscreenCanvas(24, 32).getContext("2d", { willReadFrequently: true })
     pen.drawImage(canvas, 0, 0, 24, 32)
     return [...pen.getImageData(0, 0, 24, 32).data]
@@ -102,34 +113,48 @@ function addWitness() {
   witness.getContext("2d").fillRect(0, 0, 9, 9)
 }
 
-async function check(send, address, { title, game, count }) {
+async function check(send, address, { title, game, clicks = [], portraits }) {
   const { targetId } = await send("Target.createTarget", { url: "about:blank" })
   const { sessionId } = await send("Target.attachToTarget", { targetId, flatten: true })
   const run = async expression =>
     (await send("Runtime.evaluate", { expression, returnByValue: true }, sessionId)).result.value
-  const look = () => run(`(${thumbnails})("${pictures}")`)
+  const look = () => run(`(${thumbnails})()`)
 
   const source = `sessionStorage.setItem("game", '${JSON.stringify(game)}')`
   await send("Page.enable", {}, sessionId)
   await send("Page.addScriptToEvaluateOnNewDocument", { source }, sessionId)
   await send("Page.navigate", { url: address }, sessionId)
+  for (const selector of clicks) {
+    const button = `document.querySelector("${selector}")`
+    assert(await becomesTrue(() => run(`${button} !== null`)), `${title} has no ${selector}`)
+    await run(`${button}.click()`)
+  }
+
+  // There's also a canvas for the water, and one for the pebbles.
+  const count = portraits + 2
   let before
   const isPainted = async () =>
     (before = await look()).length === count && before.every(picture => picture.some(Boolean))
   assert(await becomesTrue(isPainted), `${title} has ${before.length} pictures, or a blank one`)
 
   await run(`(${addWitness})()`)
-  await send("Browser.crashGpuProcess")
-  assert(await becomesTrue(() => run("restarts === 1")), "the graphics didn't restart")
-  let lost
-  await becomesTrue(async () => {
-    const after = await look()
-    lost = before.filter((picture, place) => `${picture}` !== `${after[place]}`).length
-    return lost === 0
-  })
+  for (const restart of [1, 2]) {
+    await send("Browser.crashGpuProcess")
+    assert(await becomesTrue(() => run(`restarts === ${restart}`)), "the graphics didn't restart")
+    let lost
+    await becomesTrue(async () => {
+      const after = await look()
+      lost = before.filter((picture, place) => `${picture}` !== `${after[place]}`).length
+      return lost === 0
+    })
 
-  console.log(`At ${title}, ${lost} of ${count} pictures didn't come back.`)
-  if (lost > 0) process.exitCode = 1
+    console.log(`At ${title}, restart ${restart} lost ${lost} of ${count} pictures.`)
+    if (lost > 0) {
+      process.exitCode = 1
+      break
+    }
+  }
+
   await send("Target.closeTarget", { targetId })
 }
 
@@ -152,5 +177,5 @@ if (program) {
     fs.rmSync(profile, { recursive: true, maxRetries: 5 })
   }
 } else {
-  skip("Chromium wasn't found.")
+  fs.writeFileSync(process.env.SKIP_FILE, "Chromium wasn't found.")
 }
