@@ -92,10 +92,11 @@ async function becomesTrue(condition) {
 }
 
 // This runs in the page. Reading a canvas itself would make Chromium move it off the GPU, so it
-// reads a small copy.
+// reads a small copy. That's opaque, since a nearly clear pixel's own color means little.
 function thumbnails() {
   return [...document.querySelectorAll("canvas")].map(canvas => {
     const pen = new OffscreenCanvas(24, 32).getContext("2d", { willReadFrequently: true })
+    pen.fillRect(0, 0, 24, 32)
     pen.drawImage(canvas, 0, 0, 24, 32)
     return [...pen.getImageData(0, 0, 24, 32).data]
   })
@@ -112,6 +113,11 @@ function addWitness() {
 
   witness.getContext("2d").fillRect(0, 0, 9, 9)
 }
+
+const isBlank = picture => picture.every((level, at) => level === picture[at % 4])
+
+// After a restart, Chromium rounds some colors the other way.
+const areAlike = (one, other) => one.every((level, at) => Math.abs(level - other[at]) <= 1)
 
 async function check(send, address, { title, game, clicks = [], portraits }) {
   const { targetId } = await send("Target.createTarget", { url: "about:blank" })
@@ -133,8 +139,7 @@ async function check(send, address, { title, game, clicks = [], portraits }) {
   // There's also a canvas for the water, and one for the pebbles.
   const count = portraits + 2
   let before
-  const isPainted = async () =>
-    (before = await look()).length === count && before.every(picture => picture.some(Boolean))
+  const isPainted = async () => (before = await look()).length === count && !before.some(isBlank)
   assert(await becomesTrue(isPainted), `${title} has ${before.length} pictures, or a blank one`)
 
   await run(`(${addWitness})()`)
@@ -144,7 +149,7 @@ async function check(send, address, { title, game, clicks = [], portraits }) {
     let lost
     await becomesTrue(async () => {
       const after = await look()
-      lost = before.filter((picture, place) => `${picture}` !== `${after[place]}`).length
+      lost = before.filter((picture, place) => !areAlike(picture, after[place])).length
       return lost === 0
     })
 

@@ -117,7 +117,11 @@ pub fn call_new() { call(@survey.new_name(@selected)) }
 // A touch on a fish, on its tag or near the feeding picks out a fish, and one on open water throws
 // the next pinch.
 pub fn touch_water(spot: Vector, tags: [Tag]) {
-  if @scene.slot_near(spot, @survey.pond.fish, tags) is some(slot) { select(slot) } else { move_on(spot: spot) }
+  if @scene.slot_near(spot, @survey.pond.fish, tags) is some(slot) {
+    select(slot)
+  } else {
+    move_on(spot: spot)
+  }
 }
 
 pub fn open_page(name: Name) { @opened = name }

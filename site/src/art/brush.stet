@@ -6,6 +6,14 @@ import ./vector { Vector }
 
 pub type Pen = CanvasRenderingContext2D
 
+// For a canvas that isn't painted in every frame. A restart of the browser's graphics wipes it.
+pub fn keep_painted(canvas: HTMLCanvasElement, paint: fn()) {
+  loop {
+    paint()
+    _ = await canvas.next_contextrestored()
+  }
+}
+
 // Begins a path that's a closed, smooth curve just inside the points.
 pub fn trace_smooth(pen: Pen, points: [Vector]) {
   last = points.last() else return

@@ -70,7 +70,7 @@ pub fn paint_shimmer(pen: Pen, extent: Vector, clock: F64) {
 
 const pebble_colors = [0xa39a7c, 0x8a8a74, 0xb8ab8a, 0x73786a, 0x9a8468, 0xc4bda2]
 
-// The bed never moves, so it's painted once, on a canvas of its own.
+// The bed never moves, so it has a canvas of its own, which isn't painted in each frame.
 pub fn paint_bed(pen: Pen, width: F64, height: F64) {
   pen.fill_style = "#6f6b50"
   pen.fill_rect(0, 0, width, height)

@@ -1,6 +1,6 @@
 // The pond itself: a canvas for the bed, under one for everything that moves.
 import browser
-import ../art/brush { Pen }
+import ../art/brush { Pen, keep_painted }
 import ../art/vector { Vector }
 import ../art/water { paint_bed }
 import ../game
@@ -14,7 +14,7 @@ pub view Pool() {
       width="1400"
       height="1100"
       aria-hidden="true"
-      on.mount={lay_bed(element)}
+      on.mount={await keep_painted(element, () => lay_bed(element))}
     ></canvas>
     <canvas
       id="pond"

@@ -1,5 +1,6 @@
 import browser
 import math { pi }
+import ../art/brush { keep_painted }
 import ../art/fish { paint_fish, pencil, true_colors }
 import ../art/pose { Pose }
 import ../art/vector { Vector }
@@ -15,7 +16,7 @@ pub view Portrait(markings: Markings, in_pencil: Bool = false) {
     height="120"
     role="img"
     aria-label={markings.description(with_coat: not in_pencil)}
-    on.mount={paint_portrait(element, markings, in_pencil)}
+    on.mount={await keep_painted(element, () => paint_portrait(element, markings, in_pencil))}
   ></canvas>
 }
 
