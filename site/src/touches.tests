@@ -125,3 +125,17 @@ test "on a phone, all through a turn, a tap on the tip of a fish or a tag picks 
     }
   }
 }
+
+test "a double click on open water throws a pinch that asks about A, and a click then picks C" {
+  set_time_limit(3m)
+  tab = open_pond(known_pond)
+  tab.resize(1200, 800)
+  play(tab, [["new", "new", "new"]])
+  wait(2s)
+  tab.point_at(css("#pond"), 380.0, 740.0)
+  tab.double_click(css("#pond"))
+  expect asked_about(tab) == "Pinch 2 of 5, A"
+  wait(3s)
+  click_at(tab, 235.0, 490.0)
+  expect asked_about(tab) == "Pinch 2 of 5, C"
+}

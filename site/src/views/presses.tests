@@ -1,6 +1,7 @@
-import test_tabs { BrowserTab, css }
+import test_tabs { BrowserTab, css, role }
 import ../players {
-  called_as, choice, hold, listed_page, listing, muddled_calls, open_game, played_naively,
+  at_second_pinch, call_all, called_as, choice, hold, listed_page, listing, muddled_calls,
+  open_game, perfect_calls, played_naively,
 }
 import ../rules/pond { Pond }
 
@@ -81,4 +82,18 @@ test "a held Escape goes back just one step" {
   tab.click(each("Join with another page", "Rename"))
   hold(tab, "escape", 3)
   expect tab.is_visible("Otto’s visits")
+}
+
+test "a T that's held at the last pinch doesn't type into the guess" {
+  set_time_limit(3m)
+  tab = at_second_pinch()
+  for pinch, names in perfect_calls {
+    if pinch > 0 { tab.click("Throw the next pinch") }
+    call_all(tab, names.map(name => name[..]))
+  }
+
+  hold(tab, "t", 5)
+  expect tab.value("Your estimate") == "" and not tab.is_visible(role(:alert))
+  for key in ["8", "enter"] { tab.press(key) }
+  expect tab.is_visible("There were 8 goldfish.")
 }
