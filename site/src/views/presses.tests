@@ -1,9 +1,11 @@
-import test_tabs { BrowserTab, css, role }
+import json
+import test_tabs { BrowserTab, css, role, wait }
 import ../players {
   at_second_pinch, call_all, called_as, choice, hold, listed_page, listing, muddled_calls,
   open_game, perfect_calls, played_naively,
 }
 import ../rules/pond { Pond }
+import ../rules/progress { Progress, progress_of }
 
 with test_tabs
 
@@ -96,4 +98,85 @@ test "a T that's held at the last pinch doesn't type into the guess" {
   expect tab.value("Your estimate") == "" and not tab.is_visible(role(:alert))
   for key in ["8", "enter"] { tab.press(key) }
   expect tab.is_visible("There were 8 goldfish.")
+}
+
+// The muddled game, with this many pinches thrown and this many calls made.
+fn part_way(pinches: Int, calls: Int) -> Progress {
+  whole = progress_of(called_as(muddled_calls))
+  Progress { ..whole, times_moved_on: pinches, names: whole.names[..calls] }
+}
+
+// The welcome, a feeding before and after its calls, and the end of the last one.
+const moments = [(0, 0), (2, 3), (2, 6), (5, 14)]
+
+// All that the page shows after these steps, with what's in its fields, and what has the focus.
+fn outcome(tab: BrowserTab, start: Progress, steps: fn()) -> (Text, Text) {
+  for key in ["game", "game/courtyard/3"] {
+    tab.store(:tab, key, json.encode(start), is_heard: false)
+  }
+
+  tab.reload()
+  wait(500ms)
+  steps()
+  (tab.screen(), if tab.count(css(":focus")) == 1 { tab.name_of(css(":focus")) } else { "" })
+}
+
+test "from the welcome to the last pinch, a held key does just what one press does" {
+  set_time_limit(10m)
+  (pinches, calls) = moments[each(0..4)]
+  start = part_way(pinches, calls)
+  tab = open_game(start.resume())
+  for key in ["a", "b", "c", "n", "r", "t", "enter", "escape"] {
+    outcomes = [0, 3].map(repeats => outcome(tab, start, () => hold(tab, key, repeats)))
+    expect (key, outcomes[1]) == (key, outcomes[0])
+  }
+}
+
+test "a key that's already held doesn't type in a field as it opens, but one pressed there does" {
+  set_time_limit(3m)
+  (button, field, text) =
+    each(("Make your estimate", "Your estimate", ""), ("Rename", "Name", "Yoyo"))
+  tab = open_game(part_way(5, 14).resume())
+  tab.key_down("x")
+  tab.click(button)
+
+  // Shift doesn't stop a key from repeating.
+  for _ in 0..2 {
+    tab.key_repeat("x")
+    tab.press("shift")
+  }
+
+  tab.key_up("x")
+  expect tab.value(field) == text
+  hold(tab, "x", 3)
+  hold(tab, "backspace", 1)
+  expect tab.value(field) == "xx"
+}
+
+test "a double click anywhere on the water does just what one click does" {
+  set_time_limit(10m)
+  (pinches, calls) = moments[each(0..4)]
+  start = part_way(pinches, calls)
+  tab = open_game(start.resume())
+  tab.resize(1200, 800)
+  tab.set_reduced_motion(each(false, true))
+  for (x, y) in [(380.0, 740.0), (380.0, 400.0), (100.0, 100.0), (245.0, 500.0)] {
+    outcomes = [false, true].map(is_double => outcome(tab, start, () => {
+      tab.point_at(css("#pond"), x, y)
+      if is_double { return tab.double_click(css("#pond")) }
+      tab.pointer_down()
+      tab.pointer_up()
+    }))
+
+    expect (x, y, outcomes[1]) == (x, y, outcomes[0])
+  }
+}
+
+test "a double click on the water that drops a rename doesn't throw the next pinch" {
+  set_time_limit(3m)
+  tab = open_game(part_way(2, 6).resume())
+  tab.click("Rename")
+  tab.point_at(css(".rename"), -700.0, -600.0)
+  tab.double_click(css(".rename"))
+  expect tab.is_visible("Pinch 2 of 5") and tab.count(css(".rename")) == 0
 }
