@@ -4,10 +4,11 @@ import ../game
 import ../rules/survey { Guess, largest_guess }
 import ./notebook { PageSummary }
 import ./open_page { OpenPage }
-import ./presses { ignore_if_held, is_first }
+import ./presses { Typing, ignore_if_held, is_first }
 
 pub view GuessForm() {
   var typed = ""
+  var typing = Typing()
   live guess = read_guess(@typed)
   live pages = game.survey.pages()
   live met_once = @pages.count(page => game.survey.times_seen(page.name) == 1)
@@ -39,6 +40,7 @@ pub view GuessForm() {
           autocomplete="off"
           autofocus
           value={edit @typed}
+          on.keydown={@typing.hear(event)}
         />
         <button type="button" class="icon" aria-label="One more" on.click={step(1)}>
           <Icon name={icons.plus}/>

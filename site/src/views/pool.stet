@@ -5,10 +5,12 @@ import ../art/vector { Vector }
 import ../art/water { paint_bed }
 import ../game
 import ./frame { paint_frame, riser_tags }
+import ./presses { is_first }
 
 pub view Pool() {
-  // The notebook has a button for everything that a click here can do.
-  <div class="water" role="presentation" on.click={touch(event)}>
+  // The notebook has a button for everything that a click here can do. The rest of a double click
+  // does nothing, and doesn't take the focus from wherever its first click put it.
+  <div class="water" role="presentation" on.mousedown={if not is_first(event) { event.prevent_default() }} on.click={if is_first(event) { touch(event) }}>
     <canvas
       class="bed"
       width="1400"

@@ -4,18 +4,12 @@ import widgets/dialog
 import ../game
 import ../rules/survey { Name }
 import ../rules/titles { Objection, longest_title }
-import ./presses { ignore_if_held }
+import ./presses { Typing, ignore_if_held }
 
 pub view RenameForm(name: Name) {
   var typed = game.name_text(name)
   var objections: List<Objection> = []
-  var has_heard_press = false
-
-  // The R that opened this may still be held, and mustn't type over the name.
-  fn hear(key: KeyEvent) {
-    if not key.repeat { @has_heard_press = true }
-    if @has_heard_press { ignore_if_held(key) } else { key.prevent_default() }
-  }
+  var typing = Typing()
 
   fn save() {
     game.rename(name, @typed) catch objection { @objections.push(objection) }
@@ -25,7 +19,7 @@ pub view RenameForm(name: Name) {
     class="rename"
     aria-labelledby="rename-title"
     on.close={game.stop_renaming()}
-    on.keydown={hear(event)}
+    on.keydown={ignore_if_held(event)}
   >
     <h2 id="rename-title">"Rename {game.name_text(name)}"</h2>
     // Each refusal is a new element, so that it's announced even if it's the same as the last.
@@ -43,6 +37,7 @@ pub view RenameForm(name: Name) {
         enterkeyhint="done"
         autofocus
         value={edit @typed}
+        on.keydown={@typing.hear(event)}
         on.mount={element.select()}
       />
       <button type="button" on.click={game.stop_renaming()}>"Cancel"</button>
