@@ -1,7 +1,7 @@
 import test_tabs { BrowserTab, css, role }
 import ../players {
-  at_second_pinch, call_all, calls, hold, known_pond, make_guess, open_pond, page_of, perfect_calls,
-  rename,
+  at_second_pinch, call_all, called_as, calls, hold, known_pond, listed_page, listing, make_guess,
+  muddled_calls, open_game, open_pond, page_of, perfect_calls, rename,
 }
 
 with test_tabs
@@ -171,4 +171,54 @@ test "no shortcut plays the game while the field is open, even if the focus has 
   for key in ["a", "n", "t"] { tab.press(key) }
   expect calls(tab) == ["Noodle returning", "Biscuit returning", "Miso returning"]
   expect tab.value("Name") == "Miso"
+}
+
+const misleading_names: List<(Text, Text)> = [
+  ("B", "A name can’t be A, B or C, which tag the fish that are up."),
+  (" c ", "A name can’t be A, B or C, which tag the fish that are up."),
+  ("Never Rose", "A name can’t be “never rose”, which tags a fish that stayed below."),
+  ("not Miso", "A name can’t begin with the word “not”, which tags a mistaken fish."),
+  ("NOT sure", "A name can’t begin with the word “not”, which tags a mistaken fish."),
+  ("Miso ×2", "A name can’t have a “×”, which tags a fish that has several pages."),
+  ("\u{2800}", "A name needs at least 1 character."),
+  ("\u{1}", "A name needs at least 1 character."),
+]
+
+test "a name that passes for a tag, or for nothing, is refused in a feeding and at the guess" {
+  set_time_limit(3m)
+  is_at_guess = each(false, true)
+  tab = if is_at_guess { open_game(called_as(muddled_calls)) } else { with_a_called("new") }
+  if is_at_guess { tab.click(listed_page("Edna")) }
+  saved = tab.stored(:tab, "game")
+  for (typed, why) in misleading_names {
+    tab.click("Rename")
+    tab.paste("Name", typed)
+    tab.press("enter")
+    expect (typed, tab.texts(css(".rename [role=alert]"))) == (typed, [why])
+    expect tab.value("Name") == typed
+    tab.press("escape")
+    expect pages(tab)[3] == "Edna" and tab.stored(:tab, "game") == saved
+  }
+
+  if is_at_guess { expect tab.is_disabled(css(".corrections button")) }
+  for typed in ["D", "Bee", "Notch", "Rose", "Miso x2"] {
+    rename(tab, typed)
+    expect pages(tab)[3] == typed and not is_renaming(tab)
+  }
+}
+
+// This text was saved by the last version that accepted such a name, so leave it as it is.
+test "a game that was saved with a page named B opens whole, and that page has another name" {
+  set_time_limit(3m)
+  text = `{"site":"courtyard","number":3,"times_moved_on":6,`
+    + `"names":[0,1,2,3,0,2,6,2,8,2,10,6,2,0],"titles":[[0,"Biscuit"],[1,"Noodle"],[2,"Miso"],`
+    + `[3,"Edna"],[6,"Yoyo"],[8,"Greta"],[10,"Otto"]],`
+    + `"corrections":[[2,"B"],[6,"Spot"],{"join":[10,3]}]}`
+  tab = open_pond(known_pond)
+  tab.store(:tab, "game", text, is_heard: false)
+  for _ in 0..2 {
+    tab.reload()
+    expect listing(tab) == "Biscuit 3, Noodle 1, Fish 1 5, Edna 2, Spot 2, Greta 1"
+    expect tab.is_visible("1 correction so far")
+  }
 }
