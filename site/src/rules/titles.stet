@@ -8,10 +8,20 @@ pub const longest_title = 10
 
 // Why a title is refused. The notebook never offers a rename that's `meaningless`, but a damaged
 // save may hold one.
-pub type Objection = blank | too_long | taken(Text) | meaningless
+pub type Objection =
+  | blank
+  | letter
+  | never_rose
+  | negated
+  | multiplied
+  | too_long
+  | taken(Text)
+  | meaningless
 
 pub type Titles { pub readonly by_page: Map<Name, Text> = Map() }
   claim every _, title in @by_page { 1 <= unicode.grapheme_count(title) <= longest_title }
+  // None passes for one of the game's own tags, or for nothing.
+  claim every _, title in @by_page { misreading(title) is none }
   // No two pages have the same title, or two that would be taken for the same.
   claim every page, title in @by_page {
     every other, its_title in @by_page { page == other or gist(title) != gist(its_title) }
@@ -99,6 +109,29 @@ pub fn tidy_title(typed: Str) -> Text {
 }
 
 fn has_ink(character: Str) -> Bool { not unicode.trim(visible(character)).is_empty() }
+
+// What a player would take this title for, if not a name: nothing, or one of the game's own tags.
+pub fn misreading(title: Str) -> Objection? {
+  match as_read(title) {
+    "" => Objection.blank
+    "a" | "b" | "c" => Objection.letter
+    "never rose" => Objection.never_rose
+    words if words.starts_with("not ") => Objection.negated
+    words if words.contains("×") => Objection.multiplied
+    else => none
+  }
+}
+
+// A title's words, in lower case. A Braille blank looks like a space, and a control character that
+// isn't a space leaves no mark.
+fn as_read(title: Str) -> Text {
+  var marks = ""
+  for point in visible(title).replace("\u{2800}", " ").chars {
+    if point.is_space() or unicode.category(point) != :control { marks.push_char(point) }
+  }
+
+  unicode.words(marks).join(" ").lower_ascii()
+}
 
 // What's left of a title once its capitals, its extra spaces and whatever is invisible are ignored.
 pub fn gist(title: Str) -> Text { unicode.name_key(unicode.words(visible(title)).join(" ")) }

@@ -1,3 +1,7 @@
+import random
+import ../names { letter }
+import ../roll_call { Resident, Standing }
+
 // What becomes of a title for page 0, in a notebook whose page 1 is "Zoë Blue".
 fn given(typed: Str) -> Text {
   var titles = Titles()
@@ -39,6 +43,53 @@ test "another page's title is refused, however it's typed" {
     each("Zoë Blue", " zoë BLUE", "Zoe\u{308}  Blue", "Zoë\u{a0}Blue\u{200d}")
   ) fails Objection.taken("Zoë Blue")
   expect given("Zoe Blue") == "Zoe Blue" and given("ZoëBlue") == "ZoëBlue"
+}
+
+// Each tag that the game puts on a fish that isn't just a page's title, given this one to work
+// with.
+fn tags_of_the_game(title: Str, times: Int) -> List<Text> {
+  standings = [Standing.unseen, :mistaken(title), :recounted(title, times)]
+  [0, 1, 2].map(slot => "{letter(slot)}")
+    + standings.map(standing => Resident { fish: 0, standing, pinches: [] }.label())
+}
+
+// The same to look at, but for its capitals and spacing.
+fn disguised(text: Str, seed: Int) -> Text {
+  unseen = ["", "", "", "\u{200b}", "\u{200d}", "\u{ad}", "\u{fe0f}", "\u{1}", "\u{7f}", "\u{9b}"]
+  gaps = [" ", "  ", "\u{a0}", "\u{3000}", "\t", "\u{2800}", " \u{2800}"]
+  var rng = random.new(seed), typed = ""
+  for point in (" " + text + " ").chars {
+    if point == ' ' {
+      typed.add(gaps[rng.below(gaps.size)])
+    } else {
+      typed.push_char(if rng.below(2) == 0 { point.upper_ascii() } else { point.lower_ascii() })
+    }
+
+    typed.add(unseen[rng.below(unseen.size)])
+  }
+
+  typed
+}
+
+fn objection_to(typed: Str) -> Objection? {
+  _ = given(typed) catch objection { return objection }
+  none
+}
+
+test "no tag of the game's own can be a title, however it's typed" (pet: u8, times: u8, seed: u16) {
+  for tag in tags_of_the_game(["i", pet_names[pet % 41][..]][pet % 2], 2 + times % 11) {
+    expect objection_to(tag) is some(objection) and objection != :too_long
+    expect objection_to(disguised(tag, seed)) == objection_to(tag)
+  }
+}
+
+test "what leaves no mark is refused as empty, however long it is" (spaces: u8, seed: u16) {
+  expect given(disguised(" ".repeat(spaces % 12), seed)) fails Objection.blank
+}
+
+test "a title that only resembles a tag is accepted" {
+  title = each("not", "Not-Miso", "Knot Miso", "never", "neverrose", "A B", "Ｂ", "В", "⠓\u{2800}⠊")
+  expect given(title) == title
 }
 
 test "a page may change the capitals of its own title" {

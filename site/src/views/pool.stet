@@ -10,7 +10,12 @@ import ./presses { is_first }
 pub view Pool() {
   // The notebook has a button for everything that a click here can do. The rest of a double click
   // does nothing, and doesn't take the focus from wherever its first click put it.
-  <div class="water" role="presentation" on.mousedown={if not is_first(event) { event.prevent_default() }} on.click={if is_first(event) { touch(event) }}>
+  <div
+    class="water"
+    role="presentation"
+    on.mousedown={if not is_first(event) { event.prevent_default() }}
+    on.click={if is_first(event) { touch(event) }}
+  >
     <canvas
       class="bed"
       width="1400"

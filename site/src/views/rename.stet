@@ -49,6 +49,10 @@ pub view RenameForm(name: Name) {
 fn reason(objection: Objection) -> Text {
   match objection {
     :blank => "A name needs at least 1 character."
+    :letter => "A name can’t be A, B or C, which tag the fish that are up."
+    :never_rose => "A name can’t be “never rose”, which tags a fish that stayed below."
+    :negated => "A name can’t begin with the word “not”, which tags a mistaken fish."
+    :multiplied => "A name can’t have a “×”, which tags a fish that has several pages."
     :too_long => "A name can’t have more than {longest_title} characters."
     :taken(title) => "Another page is already called {title}."
     :meaningless => panic("only a page that's in the notebook is offered for renaming")
