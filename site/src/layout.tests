@@ -145,7 +145,11 @@ test "long names are whole at the guess, on an open page and in the album, at an
 test "the field for a name, its refusal and its buttons fit any window" {
   set_time_limit(3m)
   tab = open_pond("/?site=mill&pond=111")
-  for key in ["t", "n", "a", "r", "backspace", "enter"] { tab.press(key) }
+  for key in ["t", "n", "a", "r"] { tab.press(key) }
+
+  // These have the shortest refusal and the longest.
+  tab.type("Name", each("", "not sure"))
+  tab.press("enter")
   for width in widths {
     for height in heights {
       tab.resize(width, height)

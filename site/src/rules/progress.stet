@@ -3,6 +3,7 @@
 import json { Json }
 import ./pond { Pond, PondNumber, Site }
 import ./survey { Change, Guess, Name, Survey }
+import ./titles { stand_ins_for }
 
 // `names` has the call for each fish that has risen so far, in order, and `titles` is what the
 // feeding left on the pages. `changes` leaves out those that were undone. An older save may have
@@ -46,16 +47,30 @@ pub fn Progress.resume(self) -> Survey {
     }
   }
 
-  survey.restore_titles(@titles)
+  stand_ins = stand_ins_for(@every_title())
+  survey.restore_titles(
+    Map.of_pairs(@titles.map((page, title) => (page, stand_ins.get(title) else title)))
+  )
 
   // Each change was made to what the last one left, so none can follow one that's damaged.
   for change in @changes {
     match change {
       :correction(correction) => survey.correct(correction) catch _ { break }
-      :rename((name, title)) => survey.rename(name, title) catch _ { break }
+      :rename((name, title)) => survey.rename(name, stand_ins.get(title) else title) catch _ {
+        break
+      }
     }
   }
 
   if @guess is some(guess) { survey.clear(guess) }
   survey
+}
+
+fn Progress.every_title(self) -> List<Text> {
+  var titles = @titles.values()
+  for change in @changes {
+    if change is :rename((_, title)) { titles.push(title) }
+  }
+
+  titles
 }

@@ -184,3 +184,53 @@ test "titles match a plain model through calls, corrections, Undo and saves" (
   for last in reverse earlier { expect survey.undo() and survey == last }
   expect not survey.undo()
 }
+
+// Most of these titles are ones that another page has given up, or that a stand-in might be given.
+fn rename_somehow(edit survey: Survey, edit rng: Rng) {
+  page = survey.titles.by_page.keys()[rng.below(survey.titles.by_page.size)]
+  pet = pet_name(survey.pond, rng.below(pet_names.size))
+  title = ["Old {rng.below(6)}", "FISH {rng.below(4)}", pet][rng.below(3)]
+  survey.rename(page, title) catch _ { return }
+}
+
+// The game is played with "Old 0" to "Old 5", and these are put in their place in its save.
+const once_allowed = ["B", "never rose", "not Miso", "Miso ×2", "\u{2800}", "\u{1}"]
+
+test "a save with titles that are now refused loses just those, at each step of Undo" (
+  site: Site,
+  number: PondNumber,
+  seed: u16,
+) {
+  set_time_limit(3m)
+  var survey = Survey(Pond(site, number)), rng = random.new(seed)
+  while survey.move_on() {
+    for slot in 0..survey.risers.size {
+      survey.call(slot, survey.new_name(slot))
+      rename_somehow(edit survey, edit rng)
+    }
+  }
+
+  for _ in 0..12 {
+    rename_somehow(edit survey, edit rng)
+    visit = rng.below(survey.sightings.size)
+    joined = Correction.join(survey.sightings[visit].name, survey.pages()[0].name)
+    survey.correct([joined, :move_to_new(rng.below(visit + 1))][rng.below(2)]) catch _ { continue }
+  }
+
+  var text = json.encode(progress_of(survey))
+  for place, title in once_allowed { text = text.replace("\"Old {place}\"", json.encode(title)) }
+  var opened = json.decode<Progress>(text).resume()
+  expect restored(opened) == opened and opened.revisions.size == survey.revisions.size
+  loop {
+    expect opened.sightings == survey.sightings
+    for page, title in survey.titles.by_page {
+      if title.starts_with("Old ") {
+        expect opened.title(page).starts_with("Fish ")
+      } else {
+        expect opened.title(page) == title
+      }
+    }
+
+    if not (survey.undo() and opened.undo()) { break }
+  }
+}

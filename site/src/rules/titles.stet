@@ -38,6 +38,7 @@ pub fn Titles.give(edit self, page: Name, typed: Str) {
   title = tidy_title(typed)
   length = unicode.grapheme_count(title)
   if length < 1 { fail Objection.blank }
+  if misreading(title) is some(objection) { fail objection }
   if length > longest_title { fail Objection.too_long }
 
   wanted = gist(title)
@@ -50,6 +51,7 @@ pub fn Titles.give(edit self, page: Name, typed: Str) {
 
 pub spec fn can_have(titles: Titles, page: Name, title: Str) -> Bool {
   1 <= unicode.grapheme_count(title) <= 10
+    and misreading(title) is none
     and (every other, its_title in titles.by_page {
       other == page or gist(its_title) != gist(title)
     })
@@ -93,6 +95,22 @@ pub fn Titles.restore(edit self, saved: Map<Name, Text>) {
   }
 
   self = restored
+}
+
+// An older save may have titles that would now be misread. Each gets a stand-in that's neither a
+// pet name nor one of the saved titles, so it can't be in the way of any other page's.
+pub fn stand_ins_for(saved: [Text]) -> Map<Text, Text> {
+  taken = Set.of(saved.map(title => gist(title)))
+  var stand_ins = Map<Text, Text>(), number = 0
+  for title in saved {
+    // An empty title was never allowed, so that's damage.
+    if title.is_empty() or misreading(title) is none or stand_ins.has(title) { continue }
+    number += 1
+    while taken.has(gist("Fish {number}")) { number += 1 }
+    stand_ins[title] = "Fish {number}"
+  }
+
+  stand_ins
 }
 
 // What was typed, without the spaces at its ends or any character that can't be seen. An accented
