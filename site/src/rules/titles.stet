@@ -145,7 +145,8 @@ pub fn misreading(title: Str) -> Objection? {
 fn as_read(title: Str) -> Text {
   var marks = ""
   for point in visible(title).replace("\u{2800}", " ").chars {
-    if point.is_space() or unicode.category(point) != :control { marks.push_char(point) }
+    is_control = point is '\u{0}'..='\u{1f}' | '\u{7f}'..='\u{9f}'
+    if point.is_space() or not is_control { marks.push_char(point) }
   }
 
   unicode.words(marks).join(" ").lower_ascii()

@@ -87,6 +87,14 @@ test "what leaves no mark is refused as empty, however long it is" (spaces: u8, 
   expect given(disguised(" ".repeat(spaces % 12), seed)) fails Objection.blank
 }
 
+test "of the first few hundred characters, just the controls and spaces leave no mark" {
+  for code in 0..0x250 {
+    point = Char(u32(code))
+    is_unseen = unicode.category(point) is :control | :space_separator | :format
+    expect (code, objection_to("{point}") == Objection.blank) == (code, is_unseen)
+  }
+}
+
 test "a title that only resembles a tag is accepted" {
   title = each("not", "Not-Miso", "Knot Miso", "never", "neverrose", "A B", "Ｂ", "В", "⠓\u{2800}⠊")
   expect given(title) == title
