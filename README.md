@@ -157,9 +157,10 @@ promises to keep the same from one release to the next.
 
 ## The code
 
-Everything is in site/, but for one script in test/. In src/, rules/ has the game, with no vars or views, and art/ has the shapes,
-the motion and the painting. game.stet holds the state, and views/ shows it. In the rules, a page's
-`Name` is a number that a rename doesn't change, and the name that the player sees is its *title*.
+Everything is in site/, but for one script in test/. In src/, rules/ has the game, with no vars or
+views, and art/ has the shapes, the motion and the painting. game.stet holds the state, and views/
+shows it. In the rules, a page's `Name` is a number that a rename doesn't change, and the name that
+the player sees is its *title*.
 
     stet prove --thorough
     stet test --thorough --scripts
