@@ -2,7 +2,8 @@ import random
 import test_tabs { BrowserTab, becomes_true, css, open_blank_tab, wait }
 import ./eyesight { portrait }
 import ./players {
-  at_second_pinch, at_verdict, call_all, calls, known_pond, muddled_calls, open_pond,
+  at_second_pinch, at_verdict, call_all, calls, known_pond, muddled_calls, open_pond, at_guess,
+  join, listing, make_guess, move_visit, rename_page,
 }
 import ./rules/pond { Pond, Site }
 
@@ -76,6 +77,23 @@ test "a game that was saved earlier goes on with the same fish and names" {
   expect calls(tab) == ["Who?", "Nemo new"]
   expect tab.texts(css(".riser .sr-only"))
     == [8, 1].map(fish => Pond(:garden, 42).fish[fish].description())
+}
+
+// Tabs hold saves in this form, so leave the text as it is.
+test "a game's calls, names, corrections and guess are saved in just this text" {
+  set_time_limit(3m)
+  tab = at_guess(muddled_calls)
+  rename_page(tab, "Yoyo", "Spot")
+  join(tab, "Otto", "Edna")
+  move_visit(tab, "Biscuit", 5, "new")
+  move_visit(tab, "Noodle", 1, "Edna")
+  expect listing(tab) == "Biscuit 2, Edna 3, Miso 5, Spot 2, Greta 1, Bubbles 1"
+  make_guess(tab, 8)
+  text = `{"site":"courtyard","number":3,"times_moved_on":6,`
+    + `"names":[0,1,2,3,0,2,6,2,8,2,10,6,2,0],"titles":[[0,"Biscuit"],[1,"Noodle"],[2,"Miso"],`
+    + `[3,"Edna"],[6,"Yoyo"],[8,"Greta"],[10,"Otto"]],`
+    + `"corrections":[[6,"Spot"],{"join":[10,3]},{"move_to_new":13},{"move":[1,3]}],"guess":8}`
+  for key in ["game", "game/courtyard/3"] { expect tab.stored(:tab, key) == text }
 }
 
 test "a reload after leaving a friend's pond stays at the new one" {

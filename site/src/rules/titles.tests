@@ -83,6 +83,11 @@ test "no tag of the game's own can be a title, however it's typed" (pet: u8, tim
   }
 }
 
+test "a name with two faults gets one reason" {
+  expect given(each("not Marmalade", "not ×2")) fails Objection.negated
+  expect given("Marmalade ×2") fails Objection.multiplied
+}
+
 test "what leaves no mark is refused as empty, however long it is" (spaces: u8, seed: u16) {
   expect given(disguised(" ".repeat(spaces % 12), seed)) fails Objection.blank
 }

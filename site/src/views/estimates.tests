@@ -1,5 +1,6 @@
 import test_tabs { BrowserTab, css }
-import ../players { at_verdict, muddled_calls, open_pond }
+import ../players { at_verdict, make_guess, muddled_calls, open_game, open_pond, played_perfectly }
+import ../rules/pond { Pond }
 
 with test_tabs
 
@@ -55,4 +56,17 @@ test "the estimate can be above the number seen, to allow for fish that stayed b
   expect tab.is_visible("You said 11, which is 3 too many. Every one of them came up.")
   expect tab.has_text(css(".evidence"), "likeliest in a pond of 9, and anything from 8 to 12")
   expect not tab.has_text(css(".evidence"), "misleading")
+}
+
+test "if only one population is plausible, the verdict says so, even where it isn't the truth" {
+  set_time_limit(3m)
+  tab = open_game(played_perfectly(Pond(:courtyard, 11)))
+  make_guess(tab, 5)
+  expect tab.texts(css("#outcome > *"))
+    == ["There were 6 goldfish.", "You said 5, which is 1 too few. One never rose."]
+  expect tab.texts(css(".evidence p")) == [
+    "5 different fish made those 12 visits. That’s likeliest in a pond of 5, and less than half as likely in any other.",
+    "So these visits were misleading, as they are in about one pond in four.",
+  ]
+  expect tab.texts(css(".stars .earned")) == ["No mix-ups", "A plausible guess"]
 }

@@ -93,6 +93,20 @@ test "a fish with two names and no page wasn't counted at all" {
   expect tab.has_text(css(".evidence"), "Your notebook had 5 fish")
 }
 
+test "three fish that were merged share one card" {
+  set_time_limit(3m)
+  var calls = perfect_calls
+  calls[1][2] = "Biscuit"
+  calls[3][2] = "Biscuit"
+  tab = at_verdict(calls, 8)
+  expect tab.texts(css(".mix-up :is(h4, p)"))
+    == ["3 fish, merged as Biscuit", "Look at the coat, head and left side."]
+  expect tab.texts(css(".mix-up small")) == ["pinches 1 and 2", "pinch 3", "pinch 5"]
+  expect tab.texts(css(".everyone b")) == [
+    "Biscuit", "Noodle", "Miso", "Yoyo", "not Biscuit", "not Biscuit", "never rose", "never rose",
+  ]
+}
+
 test "a perfect game has no mix-ups, and lists every visit" {
   set_time_limit(3m)
   tab = at_verdict(perfect_calls, 8)

@@ -60,6 +60,20 @@ test "one name can't go to two fish that are up together" {
   expect tab.texts(role(:status)) == ["Is fish A new, or one of those below?"]
 }
 
+test "C picks nothing when just two fish are up" {
+  set_time_limit(3m)
+  tab = at_second_pinch()
+  for names in [["Noodle", "Biscuit", "Miso"], ["new", "Miso", "new"]] {
+    call_all(tab, names)
+    tab.press("t")
+  }
+
+  for key in ["b", "c"] { tab.press(key) }
+  expect tab.texts(role(:status)) == ["Is fish B new, or one of those below?"]
+  for key in ["n", "n"] { tab.press(key) }
+  expect tab.texts(role(:status)) == ["All called. Pick a letter to change your mind."]
+}
+
 test "a double click on a page calls just one fish" {
   tab = at_second_pinch()
   tab.double_click(page_of("Noodle"))

@@ -1,4 +1,4 @@
-import test_tabs { BrowserTab, css, role }
+import test_tabs { BrowserTab, css, role, wait }
 import ../eyesight { portrait }
 import ../players {
   called_as, choice, counts, join, listed_page, listing, mended_listing, move_visit, muddled_calls,
@@ -84,6 +84,25 @@ test "a refusal names the earliest pinch, and neither it nor Cancel changes anyt
   tab.press("escape")
   expect listing(tab) == muddled_listing and tab.is_focused(listed_page("Otto"))
   expect tab.is_disabled("Undo")
+}
+
+test "each click on the water goes back one step, from a join to the guess" {
+  set_time_limit(3m)
+  tab = open_game(called_as(muddled_calls))
+  tab.resize(1200, 800)
+  tab.click(listed_page("Otto"))
+  tab.click("Join with another page")
+  for heading in ["Otto’s visits", ""] {
+    wait(1s)
+
+    // The page is in a dialog, so the middle of the water can only be pointed at from there.
+    tab.point_at(css(".open-page"), -380.0, 300.0)
+    tab.pointer_down()
+    tab.pointer_up()
+    expect tab.texts(css(".open-page h2")).join("") == heading
+  }
+
+  expect listing(tab) == muddled_listing and tab.is_focused(listed_page("Otto"))
 }
 
 test "a move matches that visit's portrait, and a join matches the page's" {

@@ -2,13 +2,29 @@ import test_tabs { BoundingBox, BrowserTab, css }
 import ../art/lineup { Lineup, seconds_to_line_up }
 import ../art/rise { Rise, Swimmer, outline }
 import ../layout { heights, widths }
-import ../players { open_game, played_perfectly }
+import ../players { known_pond, make_guess, open_game, open_pond, played_perfectly }
 import ../roll_call { roll_call }
 import ../rules/markings { Markings }
 import ../rules/pond { Pond }
 import ../rules/survey { Survey }
 
 with test_tabs
+
+test "a screen reader is told what the water shows, from the welcome to the verdict" {
+  set_time_limit(3m)
+  tab = open_pond(known_pond)
+  expect tab.name_of(css("#pond")) == "A pond of green water"
+  for count in [3, 3, 3, 2, 3] {
+    tab.press("t")
+    expect tab.name_of(css("#pond")) == "Green water, with {count} goldfish at the surface"
+    for _ in 0..count { tab.press("n") }
+  }
+
+  tab.press("t")
+  expect tab.name_of(css("#pond")) == "A pond of green water"
+  make_guess(tab, 8)
+  expect tab.name_of(css("#pond")) == "Clear water, with 8 goldfish in rows"
+}
 
 // Where the water and the two lines of the title are, in the window's pixels.
 data Layout { water: BoundingBox, title: List<BoundingBox> }

@@ -222,3 +222,13 @@ test "a game that was saved with a page named B opens whole, and that page has a
     expect tab.is_visible("1 correction so far")
   }
 }
+
+// An earlier version could have saved this text, so leave it as it is.
+test "a saved name that's now refused gets the next stand-in that the save doesn't use" {
+  text = `{"site":"courtyard","number":3,"times_moved_on":2,"names":[0,1,2],`
+    + `"titles":[[0,"B"],[1,"fish 1"],[2,"not Miso"]]}`
+  tab = open_pond(known_pond)
+  tab.store(:tab, "game", text, is_heard: false)
+  tab.reload()
+  expect tab.is_visible("Pinch 2 of 5") and pages(tab) == ["Fish 2", "fish 1", "Fish 3"]
+}
