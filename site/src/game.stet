@@ -40,7 +40,7 @@ tested claim (@scene.cleared_at is not none) == (@survey.stage is :cleared(_))
 
 pub live bests = storage.slot("bests", Bests {})
 pub live selected_page: Name? = @survey.risers.get(@selected)?.name
-pub live album = Album(@survey.sightings)
+pub live album = Album(@survey.visits)
 pub live residents = roll_call(@survey)
 
 pub fn name_text(name: Name) -> Text { @survey.title(name) }
@@ -131,7 +131,7 @@ pub fn close_page() { @opened = none }
 // Unless it's refused, this closes the page, and gives the focus to the one that the visits went
 // to.
 pub fn correct(correction: Correction) {
-  target = destination(@survey.sightings, correction)
+  target = destination(@survey.visits, correction)
   @survey.correct(correction)
   @opened = none
   if target is some(name) { Window.focus("page-{name}") }
@@ -162,8 +162,8 @@ pub fn clear_water(guess: Guess) {
 
 pub fn stars_for(guess: Int) -> List<Star> { stars_earned(@album, @survey.pond.fish.size, guess) }
 
-// Leaves this pond for a fresh one.
-pub fn visit(site: Site) {
+// Leaves this pond for a fresh one at that site.
+pub fn leave_for(site: Site) {
   forget(@survey.pond)
   show(game_at(Pond(site, random_number())))
 

@@ -2,7 +2,7 @@
 import ./rules/pond { Pond }
 import ./rules/survey { Name }
 
-// None of these hints at a color. There's a prime number of them, so any stride visits them all.
+// None of these hints at a color. There's a prime number of them, so any stride reaches them all.
 pub const pet_names: List<Text> = [
   "Pip", "Mabel", "Otto", "Biscuit", "Juno", "Wanda", "Fig", "Noodle", "Clem", "Dot", "Hugo",
   "Miso", "Tilly", "Gus", "Bubbles", "Edna", "Kipper", "Lulu", "Basil", "Nemo", "Queenie", "Rex",

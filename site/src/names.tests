@@ -1,6 +1,6 @@
 import ./rules/pond { PondNumber, Site }
 
-test "no two pages share a name, even if every sighting is called new" (
+test "no two pages share a name, even if every visit is called new" (
   site: Site,
   number: PondNumber,
 ) {

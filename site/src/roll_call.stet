@@ -24,8 +24,7 @@ pub fn roll_call(survey: Survey) -> List<Resident> {
 
   // A fish is said never to have risen just when it didn't.
   claim every resident in result {
-    (resident.standing == :unseen)
-      == (every seen in survey.sightings { seen.fish != resident.fish })
+    (resident.standing == :unseen) == (every visit in survey.visits { visit.fish != resident.fish })
   }
 
   // No fish is listed under another's name, or said to be mistaken if it has one of its own.
@@ -40,7 +39,7 @@ pub fn roll_call(survey: Survey) -> List<Resident> {
   claim every resident in result {
     every pinch: Int {
       resident.pinches.has(pinch)
-        == (any seen in survey.sightings { seen.fish == resident.fish and seen.pinch == pinch })
+        == (any visit in survey.visits { visit.fish == resident.fish and visit.pinch == pinch })
     }
   }
 
@@ -51,8 +50,8 @@ pub fn roll_call(survey: Survey) -> List<Resident> {
   })
 
   residents.sort_by(
-    resident => survey.sightings.find_where(seen => seen.fish == resident.fish)
-      else survey.sightings.size
+    resident => survey.visits.find_where(visit => visit.fish == resident.fish)
+      else survey.visits.size
   )
   residents
 }
@@ -60,10 +59,10 @@ pub fn roll_call(survey: Survey) -> List<Resident> {
 fn pinches_of(survey: Survey, fish: Int) -> List<Int> {
   claim every pinch: Int {
     result.has(pinch)
-      == (any seen in survey.sightings { seen.fish == fish and seen.pinch == pinch })
+      == (any visit in survey.visits { visit.fish == fish and visit.pinch == pinch })
   }
 
-  survey.sightings.filter(seen => seen.fish == fish).map(seen => seen.pinch)
+  survey.visits.filter(visit => visit.fish == fish).map(visit => visit.pinch)
 }
 
 spec fn is_rightly_named(survey: Survey, fish: Int, standing: Standing) -> Bool {
@@ -73,7 +72,7 @@ spec fn is_rightly_named(survey: Survey, fish: Int, standing: Standing) -> Bool 
       page.fish == fish and text == survey.title(page.name)
     }
     :mistaken(text) => (every page in survey.pages() { page.fish != fish })
-      and (any seen in survey.sightings { seen.fish == fish and text == survey.title(seen.name) })
+      and (any visit in survey.visits { visit.fish == fish and text == survey.title(visit.name) })
   }
 }
 
@@ -87,11 +86,11 @@ spec fn tells_of(standing: Standing, pages: Int) -> Bool {
 }
 
 fn standing_of(survey: Survey, fish: Int) -> Standing {
-  claim (result == :unseen) == (every seen in survey.sightings { seen.fish != fish })
+  claim (result == :unseen) == (every visit in survey.visits { visit.fish != fish })
   claim is_rightly_named(survey, fish, result)
   claim tells_of(result, survey.pages().count(page => page.fish == fish))
 
-  names = names_of(survey.sightings, fish)
+  names = names_of(survey.visits, fish)
   first_name = names.first() else return :unseen
   own_page = survey.pages().first_where(page => page.fish == fish)
     else return :mistaken(survey.title(first_name))

@@ -1,7 +1,7 @@
-// Compares what the player called each fish with who it really was. It's given the sightings and
+// Compares what the player called each fish with who it really was. It's given the visits and
 // nothing else, so neither estimate can know about a fish that never rose.
 import ./estimate { Estimate, Feedings, estimate }
-import ./survey { Name, Sighting, Survey, visits }
+import ./survey { Name, Visit, Survey, what_rose }
 
 // One fish that went by several names. Some or all of them may be other fish's.
 pub data Split { key fish: Int, names: List<Name> }
@@ -13,18 +13,18 @@ pub data Merge { key name: Name, fish: List<Int> }
 // method makes of the player's own calls.
 pub data Album { splits: List<Split>, merges: List<Merge>, perfect: Estimate, notebook: Estimate }
 
-pub fn Album.new(sightings: [Sighting]) -> Album {
+pub fn Album.new(visits: [Visit]) -> Album {
   // Every fish that got two names is shown, and so is every name that went to two fish.
-  claim every a in sightings {
-    every b in sightings {
+  claim every a in visits {
+    every b in visits {
       if a.fish == b.fish and a.name != b.name {
         any split in result.splits { split.fish == a.fish }
       }
     }
   }
 
-  claim every a in sightings {
-    every b in sightings {
+  claim every a in visits {
+    every b in visits {
       if a.name == b.name and a.fish != b.fish {
         any merge in result.merges { merge.name == a.name }
       }
@@ -32,21 +32,21 @@ pub fn Album.new(sightings: [Sighting]) -> Album {
   }
 
   // Nobody is blamed for a mix-up that they didn't make, or twice for the same one.
-  claim every split in result.splits { is_true_split(split, sightings) }
-  claim every merge in result.merges { is_true_merge(merge, sightings) }
+  claim every split in result.splits { is_true_split(split, visits) }
+  claim every merge in result.merges { is_true_merge(merge, visits) }
   claim has_no_repeats(result.splits.map(split => split.fish))
   claim has_no_repeats(result.merges.map(merge => merge.name))
 
-  claim result.perfect == estimate(true_feedings(sightings))
-  claim result.perfect.seen == Set.of(sightings.map(sighting => sighting.fish)).size
-  claim result.perfect.best >= Set.of(sightings.map(sighting => sighting.fish)).size
-  claim result.notebook.seen == Set.of(sightings.map(sighting => sighting.name)).size
+  claim result.perfect == estimate(true_feedings(visits))
+  claim result.perfect.seen == Set.of(visits.map(visit => visit.fish)).size
+  claim result.perfect.best >= Set.of(visits.map(visit => visit.fish)).size
+  claim result.notebook.seen == Set.of(visits.map(visit => visit.name)).size
 
   Album {
-    splits: find_splits(sightings),
-    merges: find_merges(sightings),
-    perfect: estimate(true_feedings(sightings)),
-    notebook: estimate(by_pinch(sightings, sighting => sighting.name)),
+    splits: find_splits(visits),
+    merges: find_merges(visits),
+    perfect: estimate(true_feedings(visits)),
+    notebook: estimate(by_pinch(visits, visit => visit.name)),
   }
 }
 
@@ -54,66 +54,64 @@ pub fn Album.new(sightings: [Sighting]) -> Album {
 pub proof fn recounts_are_shown(survey: Survey, earlier: Int, later: Int) {
   require 0 <= earlier < later < survey.pages().size
   require survey.pages()[earlier].fish == survey.pages()[later].fish
-  claim any split in Album(survey.sightings).splits { split.fish == survey.pages()[later].fish }
+  claim any split in Album(survey.visits).splits { split.fish == survey.pages()[later].fish }
 }
 
 // Two players who saw the same visits get the same comparison, whatever they called the fish.
-pub proof fn calls_have_no_bearing(mine: [Sighting], yours: [Sighting]) {
+pub proof fn calls_have_no_bearing(mine: [Visit], yours: [Visit]) {
   require mine.size == yours.size
-  require every number, seen in mine {
-    seen.pinch == yours[number].pinch and seen.fish == yours[number].fish
+  require every place, visit in mine {
+    visit.pinch == yours[place].pinch and visit.fish == yours[place].fish
   }
 
   claim Album(mine).perfect == Album(yours).perfect
 
   // Both lists fall into the same feedings, which are all that the estimate is given.
-  prove identical(mine.map(seen => seen.pinch), yours.map(seen => seen.pinch))
-  prove identical(mine.map(seen => seen.fish), yours.map(seen => seen.fish))
+  prove identical(mine.map(visit => visit.pinch), yours.map(visit => visit.pinch))
+  prove identical(mine.map(visit => visit.fish), yours.map(visit => visit.fish))
 }
 
 // However a game was played, its comparison comes from just the visits that the pond sent up.
 pub proof fn comparison_is_of_what_rose(survey: Survey) {
   require survey.stage != :feeding
-  claim Album(survey.sightings).perfect == estimate(survey.pond.feedings)
+  claim Album(survey.visits).perfect == estimate(survey.pond.feedings)
 
   feedings = survey.pond.feedings
-  visits_group_into_feedings(feedings, feedings.size)
-  spec rose = visits(feedings, feedings.size)
-  prove identical(survey.sightings.map(seen => seen.pinch), rose.map(visit => visit.0))
-  prove identical(survey.sightings.map(seen => seen.fish), rose.map(visit => visit.1))
+  what_rose_groups_into_feedings(feedings, feedings.size)
+  spec rose = what_rose(feedings, feedings.size)
+  prove identical(survey.visits.map(visit => visit.pinch), rose.map(pair => pair.0))
+  prove identical(survey.visits.map(visit => visit.fish), rose.map(pair => pair.1))
 }
 
-proof fn visits_group_into_feedings(feedings: [List<Int>], count: Int) {
+proof fn what_rose_groups_into_feedings(feedings: [List<Int>], count: Int) {
   require 0 < count <= feedings.size
   require every risers in feedings { 2 <= risers.size <= 3 }
 
-  spec seen = visits(feedings, count)
-  claim seen.size > 0 and seen[seen.size - 1].0 == count - 1
-  claim grouped(seen.map(visit => visit.0), seen.map(visit => visit.1)) == feedings[..count]
+  spec rose = what_rose(feedings, count)
+  claim rose.size > 0 and rose[rose.size - 1].0 == count - 1
+  claim grouped(rose.map(pair => pair.0), rose.map(pair => pair.1)) == feedings[..count]
 
-  if count > 1 { visits_group_into_feedings(feedings, count - 1) }
+  if count > 1 { what_rose_groups_into_feedings(feedings, count - 1) }
 }
 
-spec fn is_true_split(split: Split, sightings: [Sighting]) -> Bool {
+spec fn is_true_split(split: Split, visits: [Visit]) -> Bool {
   split.names.size > 1
     and has_no_repeats(split.names)
     and (every name: Name {
-      split.names.has(name) == was_called(sightings, split.fish, name)
+      split.names.has(name) == was_called(visits, split.fish, name)
     })
 }
 
-spec fn is_true_merge(merge: Merge, sightings: [Sighting]) -> Bool {
+spec fn is_true_merge(merge: Merge, visits: [Visit]) -> Bool {
   merge.fish.size > 1
     and has_no_repeats(merge.fish)
-    and (every fish: Int {
-      merge.fish.has(fish) == was_called(sightings, fish, merge.name)
-    })
+    and (every fish: Int { merge.fish.has(fish) == was_called(visits, fish, merge.name) })
 }
 
-fn find_splits(sightings: [Sighting]) -> List<Split> {
+fn find_splits(visits: [Visit]) -> List<Split> {
   // Every fish that got two names is shown.
-  claim every a in sightings {
-    every b in sightings {
+  claim every a in visits {
+    every b in visits {
       if a.fish == b.fish and a.name != b.name {
         any split in result { split.fish == a.fish }
       }
@@ -122,34 +120,34 @@ fn find_splits(sightings: [Sighting]) -> List<Split> {
 
   // Nobody is blamed for a mix-up that they didn't make.
   claim every split in result {
-    split.names == names_of(sightings, split.fish) and split.names.size > 1
+    split.names == names_of(visits, split.fish) and split.names.size > 1
   }
 
   claim has_no_repeats(result.map(split => split.fish))
 
-  seen = distinct(sightings.map(sighting => sighting.fish))
-  prove every sighting in sightings {
-    seen.has(sighting.fish) and names_of(sightings, sighting.fish).has(sighting.name)
+  risen = distinct(visits.map(visit => visit.fish))
+  prove every visit in visits {
+    risen.has(visit.fish) and names_of(visits, visit.fish).has(visit.name)
   }
 
   var splits = List<Split>()
-  for done, fish in seen {
-    invariant every earlier in seen[..done] {
-      names_of(sightings, earlier).size <= 1 or (any split in splits { split.fish == earlier })
+  for done, fish in risen {
+    invariant every earlier in risen[..done] {
+      names_of(visits, earlier).size <= 1 or (any split in splits { split.fish == earlier })
     }
 
-    invariant every split in splits { seen[..done].has(split.fish) }
+    invariant every split in splits { risen[..done].has(split.fish) }
 
-    names = names_of(sightings, fish)
+    names = names_of(visits, fish)
     if names.size > 1 { splits.push(Split { fish, names }) }
   }
 
   splits
 }
 
-fn find_merges(sightings: [Sighting]) -> List<Merge> {
-  claim every a in sightings {
-    every b in sightings {
+fn find_merges(visits: [Visit]) -> List<Merge> {
+  claim every a in visits {
+    every b in visits {
       if a.name == b.name and a.fish != b.fish {
         any merge in result { merge.name == a.name }
       }
@@ -157,33 +155,33 @@ fn find_merges(sightings: [Sighting]) -> List<Merge> {
   }
 
   claim every merge in result {
-    merge.fish == fish_called(sightings, merge.name) and merge.fish.size > 1
+    merge.fish == fish_called(visits, merge.name) and merge.fish.size > 1
   }
 
   claim has_no_repeats(result.map(merge => merge.name))
 
-  names = distinct(sightings.map(sighting => sighting.name))
-  prove every sighting in sightings {
-    names.has(sighting.name) and fish_called(sightings, sighting.name).has(sighting.fish)
+  names = distinct(visits.map(visit => visit.name))
+  prove every visit in visits {
+    names.has(visit.name) and fish_called(visits, visit.name).has(visit.fish)
   }
 
   var merges = List<Merge>()
   for done, name in names {
     invariant every earlier in names[..done] {
-      fish_called(sightings, earlier).size <= 1 or (any merge in merges { merge.name == earlier })
+      fish_called(visits, earlier).size <= 1 or (any merge in merges { merge.name == earlier })
     }
 
     invariant every merge in merges { names[..done].has(merge.name) }
 
-    fish = fish_called(sightings, name)
+    fish = fish_called(visits, name)
     if fish.size > 1 { merges.push(Merge { name, fish }) }
   }
 
   merges
 }
 
-spec fn was_called(sightings: [Sighting], fish: Int, name: Name) -> Bool {
-  any sighting in sightings { sighting.fish == fish and sighting.name == name }
+spec fn was_called(visits: [Visit], fish: Int, name: Name) -> Bool {
+  any visit in visits { visit.fish == fish and visit.name == name }
 }
 
 spec fn has_no_repeats(labels: [Int]) -> Bool {
@@ -193,25 +191,25 @@ spec fn has_no_repeats(labels: [Int]) -> Bool {
 }
 
 // The names that a fish went by, in the order that it got them. It has none if it never rose.
-pub fn names_of(sightings: [Sighting], fish: Int) -> List<Name> {
+pub fn names_of(visits: [Visit], fish: Int) -> List<Name> {
   claim has_no_repeats(result)
-  claim every name: Name { result.has(name) == was_called(sightings, fish, name) }
+  claim every name: Name { result.has(name) == was_called(visits, fish, name) }
 
-  distinct(sightings.filter(sighting => sighting.fish == fish).map(sighting => sighting.name))
+  distinct(visits.filter(visit => visit.fish == fish).map(visit => visit.name))
 }
 
-fn fish_called(sightings: [Sighting], name: Name) -> List<Int> {
+fn fish_called(visits: [Visit], name: Name) -> List<Int> {
   claim has_no_repeats(result)
-  claim every fish: Int { result.has(fish) == was_called(sightings, fish, name) }
+  claim every fish: Int { result.has(fish) == was_called(visits, fish, name) }
 
-  distinct(sightings.filter(sighting => sighting.name == name).map(sighting => sighting.fish))
+  distinct(visits.filter(visit => visit.name == name).map(visit => visit.fish))
 }
 
 // The feedings as someone who recognized every fish would have written them down.
-pub fn true_feedings(sightings: [Sighting]) -> Feedings {
-  claim result == grouped(sightings.map(seen => seen.pinch), sightings.map(seen => seen.fish))
+pub fn true_feedings(visits: [Visit]) -> Feedings {
+  claim result == grouped(visits.map(visit => visit.pinch), visits.map(visit => visit.fish))
 
-  by_pinch(sightings, sighting => sighting.fish)
+  by_pinch(visits, visit => visit.fish)
 }
 
 // The labels in order, with a new feeding wherever the pinch changes.
@@ -225,20 +223,20 @@ spec fn grouped(pinches: [Int], labels: [Int]) -> List<List<Int>> {
   earlier[..earlier.size - 1] + [earlier[earlier.size - 1] + [labels[last]]]
 }
 
-fn by_pinch(sightings: [Sighting], label: pure fn(Sighting) -> Int) -> Feedings {
-  claim result.flat_map(risers => risers) == sightings.map(label)
-  claim result == grouped(sightings.map(sighting => sighting.pinch), sightings.map(label))
+fn by_pinch(visits: [Visit], label: pure fn(Visit) -> Int) -> Feedings {
+  claim result.flat_map(risers => risers) == visits.map(label)
+  claim result == grouped(visits.map(visit => visit.pinch), visits.map(label))
 
   var feedings = List<List<Int>>(), risers = List<Int>()
-  for number, sighting in sightings {
+  for place, visit in visits {
     invariant feedings + [risers]
-      == grouped(sightings.map(seen => seen.pinch)[..number], sightings.map(label)[..number])
+      == grouped(visits.map(visit => visit.pinch)[..place], visits.map(label)[..place])
 
-    if number > 0 and sighting.pinch != sightings[number - 1].pinch {
+    if place > 0 and visit.pinch != visits[place - 1].pinch {
       feedings.push(replace(edit risers, []))
     }
 
-    risers.push(label(sighting))
+    risers.push(label(visit))
   }
 
   feedings.push(risers)

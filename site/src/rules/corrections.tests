@@ -1,13 +1,11 @@
 // Each feeding lists the names that its risers were given.
-fn notebook(feedings: List<List<Name>>) -> List<Sighting> {
-  var sightings = List<Sighting>()
+fn notebook(feedings: List<List<Name>>) -> List<Visit> {
+  var visits = List<Visit>()
   for pinch, names in feedings {
-    for name in names {
-      sightings.push(Sighting { pinch, fish: sightings.size, name })
-    }
+    for name in names { visits.push(Visit { pinch, fish: visits.size, name }) }
   }
 
-  sightings
+  visits
 }
 
 test "a join keeps the name of the page with the earlier first visit, either way round" {

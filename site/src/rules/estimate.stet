@@ -1,7 +1,7 @@
-// Estimates a population from sightings alone, by capture and recapture.
+// Estimates a population from visits alone, by capture and recapture.
 //
 // If every fish is as likely to rise as any other, a small pond sends up the same fish again and
-// again, and a large one keeps sending up strangers. So each population makes the sightings more
+// again, and a large one keeps sending up strangers. So each population makes the visits more
 // or less likely, and the estimate is the one that makes them likeliest (Darroch, 1958).
 //
 // This module imports nothing, so it can't know what's really in a pond.
@@ -9,7 +9,7 @@
 // If nobody ever comes back, a larger pond is always likelier, so the search has to stop somewhere.
 pub const ceiling = 99
 
-// A population is plausible if it makes the sightings at least this fraction as likely as the best
+// A population is plausible if it makes the visits at least this fraction as likely as the best
 // one does.
 pub const plausible_support = 0.5
 
@@ -37,7 +37,7 @@ pub proof fn labels_have_no_bearing(a: Feedings, b: Feedings) {
   claim estimate(a) == estimate(b)
 }
 
-// How likely the sightings are with this population, as a fraction of how likely they are with the
+// How likely the visits are with this population, as a fraction of how likely they are with the
 // best one. It's zero if there would be fewer fish than were seen.
 pub fn support(feedings: Feedings, best: Int, population: Int) -> F64 {
   tally(feedings).support(best, population)
@@ -74,7 +74,7 @@ fn Tally.support(self, best: Int, population: Int) -> F64 {
   fraction
 }
 
-// How many times likelier the sightings become when the population grows by one. With n fish, their
+// How many times likelier the visits become when the population grows by one. With n fish, their
 // likelihood is n! / (n - seen)!, divided by the number of ways to choose each feeding's risers.
 // Dividing just once, at the end, keeps a tie in a small pond exact.
 fn Tally.gain_from_one_more(self, population: Int) -> F64 {

@@ -18,7 +18,7 @@ test "if nobody comes back, the estimate runs up to the ceiling" {
   expect found.seen == 6 and found.best == 99 and found.high == 99
 }
 
-test "no sightings suggest no fish" { expect estimate([]).best == 0 }
+test "no visits suggest no fish" { expect estimate([]).best == 0 }
 
 // A slow model: the chance of each feeding in turn, given who had been seen before it.
 fn chance_of(feedings: Feedings, population: Int) -> F64 {

@@ -21,10 +21,8 @@ test "the harder sites have closer lookalikes" {
   expect closest_pair(Pond(:mill, 1)) == 1
 }
 
-// With more sightings than fish, somebody has to come back, so there's always something to go on.
-test "there are always more sightings than fish" (site: Site) {
-  expect 2 * site.pinches > site.most
-}
+// With more visits than fish, somebody has to come back, so there's always something to go on.
+test "there are always more visits than fish" (site: Site) { expect 2 * site.pinches > site.most }
 
 test "every fish rises about as often as any other, in twos and threes alike" {
   var rng = random.new(7), rises = List.filled(10, 0)

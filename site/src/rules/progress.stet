@@ -27,7 +27,8 @@ pub fn progress_of(survey: Survey) -> Progress {
     site: survey.pond.site,
     number: survey.pond.number,
     times_moved_on: survey.pinches_thrown + (if survey.stage == :feeding { 0 } else { 1 }),
-    names: survey.as_called().map(seen => some(seen.name)) + survey.risers.map(riser => riser.name),
+    names: survey.as_called().map(visit => some(visit.name))
+      + survey.risers.map(riser => riser.name),
     titles: survey.titles_as_called().by_page,
     changes: survey.revisions.map(revision => revision.change),
     guess: if survey.stage is :cleared(guess) { some(guess) } else { none },
@@ -43,7 +44,7 @@ pub fn Progress.resume(self) -> Survey {
   for _ in 0..@times_moved_on {
     if not survey.move_on() { break }
     for slot in 0..survey.risers.size {
-      if @names.get(survey.sightings.size + slot) is some(some(name)) { survey.call(slot, name) }
+      if @names.get(survey.visits.size + slot) is some(some(name)) { survey.call(slot, name) }
     }
   }
 

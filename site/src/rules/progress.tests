@@ -48,8 +48,8 @@ test "a finished game that was saved earlier keeps its calls and its guess" {
     + `"names":[0,1,2,3,0,2,6,2,8,2,10,6,2,0],"guess":9}`
   survey = json.decode<Progress>(text).resume()
   expect survey.stage == :cleared(9)
-  expect survey.sightings.map(seen => seen.fish) == [4, 5, 0, 5, 4, 0, 2, 0, 7, 0, 5, 2, 0, 3]
-  expect survey.sightings.map(seen => seen.name) == [0, 1, 2, 3, 0, 2, 6, 2, 8, 2, 10, 6, 2, 0]
+  expect survey.visits.map(visit => visit.fish) == [4, 5, 0, 5, 4, 0, 2, 0, 7, 0, 5, 2, 0, 3]
+  expect survey.visits.map(visit => visit.name) == [0, 1, 2, 3, 0, 2, 6, 2, 8, 2, 10, 6, 2, 0]
 }
 
 // The muddled calls of the test above, at the guess.
@@ -64,7 +64,7 @@ fn muddled_save(corrections: Str) -> Survey {
 // This text is in the format of the first version that had corrections, so leave it as it is.
 test "a save keeps its corrections, their names and what Undo can take back" {
   var survey = muddled_save(`{"join":[10,3]},{"move_to_new":0},{"move":[4,4]},{"move_to_new":12}`)
-  expect survey.sightings.map(seen => seen.name) == [4, 1, 2, 3, 4, 2, 6, 2, 8, 2, 3, 6, 12, 0]
+  expect survey.visits.map(visit => visit.name) == [4, 1, 2, 3, 4, 2, 6, 2, 8, 2, 3, 6, 12, 0]
   for _ in 0..4 { expect restored(survey) == survey and survey.undo() }
   expect survey == muddled_save("")
 }
@@ -112,12 +112,12 @@ fn Model.is_taken(self, title: Str) -> Bool {
 }
 
 // A page that has gone loses its title, and a new one gets a pet name that no page has.
-fn Model.follow(edit self, survey: Survey, visit: Int) {
-  pages = survey.sightings.map(seen => seen.name) + survey.risers.filter_map(riser => riser.name)
+fn Model.follow(edit self, survey: Survey, place: Int) {
+  pages = survey.visits.map(visit => visit.name) + survey.risers.filter_map(riser => riser.name)
   @titles.retain((page, _) => pages.has(page))
   if pages.first_where(page => not @titles.has(page)) is some(page) {
     title = survey.title(page)
-    due = pet_name(survey.pond, visit)
+    due = pet_name(survey.pond, place)
     expect pet_names.has(title) and not @is_taken(title) and (title == due or @is_taken(due))
     @titles[page] = title
   }
@@ -163,16 +163,16 @@ test "titles match a plain model through calls, corrections, Undo and saves" (
   var earlier = List<Survey>(), corrections = 0
   for _ in 0..30 {
     before = copy survey
-    visit = rng.below(survey.sightings.size)
-    (from, to) = (survey.sightings[visit].name, model.titles.keys()[rng.below(model.titles.size)])
-    choices = [Correction.join(from, to), :move(visit, to), :move_to_new(visit)]
+    place = rng.below(survey.visits.size)
+    (from, to) = (survey.visits[place].name, model.titles.keys()[rng.below(model.titles.size)])
+    choices = [Correction.join(from, to), :move(place, to), :move_to_new(place)]
     if choices.get(rng.below(5)) is some(correction) {
       survey.correct(correction) catch _ { continue }
       corrections += 1
-      model.follow(survey, visit)
+      model.follow(survey, place)
     } else {
       model.rename_at_random(edit survey, edit rng)
-      expect survey.sightings == before.sightings
+      expect survey.visits == before.visits
       if model.titles == before.titles.by_page { continue }
     }
 
@@ -212,9 +212,9 @@ test "a save with titles that are now refused loses just those, at each step of 
 
   for _ in 0..12 {
     rename_somehow(edit survey, edit rng)
-    visit = rng.below(survey.sightings.size)
-    joined = Correction.join(survey.sightings[visit].name, survey.pages()[0].name)
-    survey.correct([joined, :move_to_new(rng.below(visit + 1))][rng.below(2)]) catch _ { continue }
+    place = rng.below(survey.visits.size)
+    joined = Correction.join(survey.visits[place].name, survey.pages()[0].name)
+    survey.correct([joined, :move_to_new(rng.below(place + 1))][rng.below(2)]) catch _ { continue }
   }
 
   var text = json.encode(progress_of(survey))
@@ -222,7 +222,7 @@ test "a save with titles that are now refused loses just those, at each step of 
   var opened = json.decode<Progress>(text).resume()
   expect restored(opened) == opened and opened.revisions.size == survey.revisions.size
   loop {
-    expect opened.sightings == survey.sightings
+    expect opened.visits == survey.visits
     for page, title in survey.titles.by_page {
       if title.starts_with("Old ") {
         expect opened.title(page).starts_with("Fish ")

@@ -9,11 +9,11 @@ pub const largest_guess = 99
 pub type Guess = Int where 1 <= it <= largest_guess
 
 // A name stands for one page of the notebook. Until that's corrected, it's the number of the
-// sighting that began the page. What the player sees is the page's title.
+// visit that began the page. What the player sees is the page's title.
 pub type Name = Int
 
 // One fish at one pinch. `fish` is who it really was, and `name` is who the player took it for.
-pub data Sighting { pinch: Int, fish: Int, name: Name }
+pub data Visit { pinch: Int, fish: Int, name: Name }
 
 // A fish that's at the surface now. It has no name until the player calls it.
 pub data Riser { fish: Int, name: Name? = none }
@@ -25,16 +25,16 @@ pub type Stage = feeding | guessing | cleared(guess: Guess)
 pub type Change = correction(Correction) | rename((Name, Text))
 pub Change is Json { tag = :untagged }
 
-// A change that hasn't been undone, and the sightings and titles as they were just before it.
-pub data Revision { change: Change, before: List<Sighting>, titles: Titles }
+// A change that hasn't been undone, and the visits and titles as they were just before it.
+pub data Revision { change: Change, before: List<Visit>, titles: Titles }
 
-// `sightings` has the feedings that are over, with any corrections made, and `risers` has the one
+// `visits` has the feedings that are over, with any corrections made, and `risers` has the one
 // that's going on.
 pub type Survey {
   pub readonly pond: Pond,
   pub readonly stage: Stage = :feeding,
   pub readonly pinches_thrown: Size = 0,
-  pub readonly sightings: List<Sighting> = [],
+  pub readonly visits: List<Visit> = [],
   pub readonly risers: List<Riser> = [],
   pub readonly titles: Titles = Titles(),
   pub readonly revisions: List<Revision> = [],
@@ -51,28 +51,28 @@ pub type Survey {
   // Fish are up from the first pinch until the guess.
   claim @stage != :feeding or @pinches_thrown == 0 or not @risers.is_empty()
   // The record has just the fish that rose to each earlier pinch, in order.
-  claim @sightings.map(seen => (seen.pinch, seen.fish))
-    == visits(@pond.feedings, feedings_over(@pinches_thrown, @risers))
+  claim @visits.map(visit => (visit.pinch, visit.fish))
+    == what_rose(@pond.feedings, feedings_over(@pinches_thrown, @risers))
   // No name went to two fish at one pinch.
-  claim has_no_clash(@sightings)
-  // There are never more names than sightings, so each can have a pet name of its own.
-  claim has_small_names(@sightings)
+  claim has_no_clash(@visits)
+  // There are never more names than visits, so each can have a pet name of its own.
+  claim has_small_names(@visits)
   // Every page has a title, and none is left over from a page that has gone.
-  claim are_titled(@titles, @sightings, @risers)
+  claim are_titled(@titles, @visits, @risers)
   // All that is as true of any notebook that Undo can bring back.
   claim every revision in @revisions {
-    are_same_visits(revision.before, @sightings)
+    are_same_visits(revision.before, @visits)
       and has_no_clash(revision.before)
       and has_small_names(revision.before)
       and are_titled(revision.titles, revision.before, [])
   }
-  claim every seen in @sightings { seen.pinch < feedings_over(@pinches_thrown, @risers) }
+  claim every visit in @visits { visit.pinch < feedings_over(@pinches_thrown, @risers) }
   // Nothing is corrected until the feeding is over.
   claim @stage != :feeding or @revisions.is_empty()
   // Every name that was called began a page, or is about to begin one.
-  claim are_calls(if @revisions.is_empty() { @sightings } else { @revisions[0].before })
+  claim are_calls(if @revisions.is_empty() { @visits } else { @revisions[0].before })
   claim every slot, riser in @risers {
-    if riser.name is some(name) { name == @sightings.size + slot or is_page(@sightings, name) }
+    if riser.name is some(name) { name == @visits.size + slot or is_page(@visits, name) }
   }
 
 spec fn feedings_over(pinches_thrown: Int, risers: [Riser]) -> Int {
@@ -80,25 +80,25 @@ spec fn feedings_over(pinches_thrown: Int, risers: [Riser]) -> Int {
 }
 
 // Each (pinch, fish) of the first few feedings.
-pub spec fn visits(feedings: [List<Int>], count: Int) -> List<(Int, Int)> {
+pub spec fn what_rose(feedings: [List<Int>], count: Int) -> List<(Int, Int)> {
   if not (0 < count <= feedings.size) { return [] }
-  visits(feedings, count - 1) + feedings[count - 1].map(fish => (count - 1, fish))
+  what_rose(feedings, count - 1) + feedings[count - 1].map(fish => (count - 1, fish))
 }
 
-pub spec fn has_no_clash(sightings: [Sighting]) -> Bool {
-  every later, b in sightings {
-    every a in sightings[..later] { a.pinch != b.pinch or a.name != b.name }
+pub spec fn has_no_clash(visits: [Visit]) -> Bool {
+  every later, b in visits {
+    every a in visits[..later] { a.pinch != b.pinch or a.name != b.name }
   }
 }
 
-spec fn has_small_names(sightings: [Sighting]) -> Bool {
-  every seen in sightings { 0 <= seen.name < sightings.size }
+spec fn has_small_names(visits: [Visit]) -> Bool {
+  every visit in visits { 0 <= visit.name < visits.size }
 }
 
-spec fn are_titled(titles: Titles, sightings: [Sighting], risers: [Riser]) -> Bool {
+spec fn are_titled(titles: Titles, visits: [Visit], risers: [Riser]) -> Bool {
   every name: Name {
     titles.by_page.has(name)
-      == ((any seen in sightings { seen.name == name })
+      == ((any visit in visits { visit.name == name })
         or (any riser in risers { riser.name == name }))
   }
 }
@@ -110,19 +110,19 @@ spec fn keeps_titles(before: Titles, after: Titles) -> Bool {
   }
 }
 
-spec fn are_same_visits(one: [Sighting], other: [Sighting]) -> Bool {
+spec fn are_same_visits(one: [Visit], other: [Visit]) -> Bool {
   one.size == other.size
-    and (every visit, seen in one {
-      seen.pinch == other[visit].pinch and seen.fish == other[visit].fish
+    and (every place, visit in one {
+      visit.pinch == other[place].pinch and visit.fish == other[place].fish
     })
 }
 
-spec fn are_calls(sightings: [Sighting]) -> Bool {
-  every number, seen in sightings { seen.name <= number and is_page(sightings, seen.name) }
+spec fn are_calls(visits: [Visit]) -> Bool {
+  every place, visit in visits { visit.name <= place and is_page(visits, visit.name) }
 }
 
-spec fn is_page(sightings: [Sighting], name: Name) -> Bool {
-  0 <= name < sightings.size and sightings[name].name == name
+spec fn is_page(visits: [Visit], name: Name) -> Bool {
+  0 <= name < visits.size and visits[name].name == name
 }
 
 spec fn are_up(risers: [Riser], feeding: [Int]) -> Bool {
@@ -148,46 +148,44 @@ pub fn Survey.pinches_left(self) -> Int { @pond.feedings.size - @pinches_thrown 
 pub fn Survey.new_name(self, slot: Int) -> Name {
   // Calling a fish new never merges it with another.
   claim if slot >= 0 {
-    every seen in @sightings { seen.name != result }
+    every visit in @visits { visit.name != result }
   }
 
   claim every other, riser in @risers { slot < 0 or other == slot or riser.name != result }
 
-  @sightings.size + slot
+  @visits.size + slot
 }
 
-// The earliest sighting on each page of the notebook.
-pub fn Survey.pages(self) -> List<Sighting> {
+// The earliest visit on each page of the notebook.
+pub fn Survey.pages(self) -> List<Visit> {
   // Every name has a page, and that shows the first fish to have it.
-  claim every seen in @sightings {
-    any page in result { page.name == seen.name }
+  claim every visit in @visits {
+    any page in result { page.name == visit.name }
   }
 
-  claim every page in result { @sightings.get(first_visit(@sightings, page.name)) == page }
+  claim every page in result { @visits.get(first_visit(@visits, page.name)) == page }
 
   // The pages are in the order of those visits, so none is shown or counted twice.
   claim every later, b in result {
-    every a in result[..later] {
-      first_visit(@sightings, a.name) < first_visit(@sightings, b.name)
-    }
+    every a in result[..later] { first_visit(@visits, a.name) < first_visit(@visits, b.name) }
   }
 
-  var pages = List<Sighting>()
-  for number, sighting in @sightings {
-    if @sightings[..number].all(earlier => earlier.name != sighting.name) { pages.push(sighting) }
+  var pages = List<Visit>()
+  for place, visit in @visits {
+    if @visits[..place].all(earlier => earlier.name != visit.name) { pages.push(visit) }
   }
 
   pages
 }
 
-pub spec fn first_visit(sightings: [Sighting], name: Name) -> Int {
-  sightings.find_where(seen => seen.name == name) else -1
+pub spec fn first_visit(visits: [Visit], name: Name) -> Int {
+  visits.find_where(visit => visit.name == name) else -1
 }
 
 // A fish is counted once for each page that shows it, however many names it went by.
 pub fn Survey.times_counted(self, fish: Int) -> Int { @pages().count(page => page.fish == fish) }
 
-pub fn Survey.times_seen(self, name: Name) -> Int { @sightings.count(seen => seen.name == name) }
+pub fn Survey.times_seen(self, name: Name) -> Int { @visits.count(visit => visit.name == name) }
 
 pub fn Survey.title(self, name: Name) -> Text { @titles.by_page[name] }
 
@@ -248,16 +246,16 @@ pub fn Survey.move_on(edit self) -> ignorable Bool {
   claim if result and old @pinches_left() == 0 { @stage == :guessing }
 
   // The record grows by exactly the fish that were up, under the names that they were given.
-  claim if result { @sightings.size == old @sightings.size + old @risers.size }
-  claim every number, sighting in old @sightings { @sightings[number] == sighting }
+  claim if result { @visits.size == old @visits.size + old @risers.size }
+  claim every place, visit in old @visits { @visits[place] == visit }
   claim every slot, riser in old @risers {
     if result {
-      records(@sightings[old @sightings.size + slot], riser, old @pinches_thrown - 1)
+      records(@visits[old @visits.size + slot], riser, old @pinches_thrown - 1)
     }
   }
 
   if not @can_move_on() { return false }
-  @sightings.append(@risers.map(riser => written_down(riser, @pinches_thrown - 1)))
+  @visits.append(@risers.map(riser => written_down(riser, @pinches_thrown - 1)))
   if @pond.feedings.get(@pinches_thrown) is some(feeding) {
     @risers = feeding.map(fish => Riser { fish })
     @pinches_thrown += 1
@@ -269,51 +267,50 @@ pub fn Survey.move_on(edit self) -> ignorable Bool {
   true
 }
 
-fn written_down(riser: Riser, pinch: Int) -> Sighting {
-  Sighting { pinch, fish: riser.fish, name: riser.name else panic("every riser has been called") }
+fn written_down(riser: Riser, pinch: Int) -> Visit {
+  Visit { pinch, fish: riser.fish, name: riser.name else panic("every riser has been called") }
 }
 
-spec fn records(sighting: Sighting, riser: Riser, pinch: Int) -> Bool {
-  sighting.pinch == pinch and sighting.fish == riser.fish and riser.name == sighting.name
+spec fn records(visit: Visit, riser: Riser, pinch: Int) -> Bool {
+  visit.pinch == pinch and visit.fish == riser.fish and riser.name == visit.name
 }
 
 // Makes a correction, or fails with the reason that it's refused.
 pub fn Survey.correct(edit self, correction: Correction) {
-  claim succeeds == (old @stage == :guessing and is_acceptable(old @sightings, correction))
+  claim succeeds == (old @stage == :guessing and is_acceptable(old @visits, correction))
   claim if fails {
     identical(self, old self)
   } else {
-    @sightings == corrected(old @sightings, correction)
+    @visits == corrected(old @visits, correction)
   }
 
   // The fish, what rose and the first calls stay as they were.
   claim identical(self, Survey {
     ..old self,
-    sightings: @sightings,
+    visits: @visits,
     titles: @titles,
     revisions: @revisions,
   })
 
-  claim are_same_visits(@sightings, old @sightings) and @as_called() == old @as_called()
+  claim are_same_visits(@visits, old @visits) and @as_called() == old @as_called()
 
   claim keeps_titles(old @titles, @titles)
 
   // The notebook is kept for Undo.
   claim if succeeds {
     @revisions
-      == old @revisions + [
-        Revision { change: :correction(correction), before: old @sightings, titles: old @titles },
-      ]
+      == old @revisions
+        + [Revision { change: :correction(correction), before: old @visits, titles: old @titles }]
   }
 
   if @stage != :guessing { fail Refusal.meaningless }
-  after = corrected(@sightings, correction)
+  after = corrected(@visits, correction)
   var titles = copy @titles
-  titles.keep_only(page => after.any(seen => seen.name == page))
-  if correction is :move_to_new(visit) { titles.begin(@pond, after[visit].name, visit) }
+  titles.keep_only(page => after.any(visit => visit.name == page))
+  if correction is :move_to_new(place) { titles.begin(@pond, after[place].name, place) }
   @revisions.push(Revision {
     change: :correction(correction),
-    before: replace(edit @sightings, after),
+    before: replace(edit @visits, after),
     titles: replace(edit @titles, titles),
   })
 }
@@ -338,7 +335,7 @@ pub fn Survey.rename(edit self, name: Name, typed: Str) {
       == old @revisions + [
         Revision {
           change: :rename((name, @title(name))),
-          before: old @sightings,
+          before: old @visits,
           titles: old @titles,
         },
       ]
@@ -352,7 +349,7 @@ pub fn Survey.rename(edit self, name: Name, typed: Str) {
   if @stage == :guessing and @title(name) != before.by_page[name] {
     @revisions.push(Revision {
       change: :rename((name, @title(name))),
-      before: @sightings,
+      before: @visits,
       titles: before,
     })
   }
@@ -371,28 +368,28 @@ pub fn Survey.undo(edit self) -> ignorable Bool {
   claim result or identical(self, old self)
   claim identical(self, Survey {
     ..old self,
-    sightings: @sightings,
+    visits: @visits,
     titles: @titles,
     revisions: @revisions,
   })
 
   claim if result {
     last = old @revisions.size - 1
-    @sightings == old @revisions[last].before
+    @visits == old @revisions[last].before
       and @revisions == (old @revisions)[..last]
       and identical(@titles, old @revisions[last].titles)
   }
 
   if @stage != :guessing { return false }
   latest = @revisions.pop() else return false
-  @sightings = latest.before
+  @visits = latest.before
   @titles = latest.titles
   true
 }
 
-// The sightings under the names that they were first given.
-pub fn Survey.as_called(self) -> [Sighting] {
-  if @revisions.is_empty() { @sightings } else { @revisions[0].before }
+// The visits under the names that they were first given.
+pub fn Survey.as_called(self) -> [Visit] {
+  if @revisions.is_empty() { @visits } else { @revisions[0].before }
 }
 
 // The titles without any change that was made at the guess.

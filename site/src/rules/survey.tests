@@ -55,13 +55,13 @@ test "however it's played, the record is just what rose" (
   }
 
   for pinch, feeding in pond.feedings {
-    seen = survey.sightings.filter(sighting => sighting.pinch == pinch)
-    expect seen.map(sighting => sighting.fish) == feeding
-    expect Set.of(seen.map(sighting => sighting.name)).size == feeding.size
+    rose = survey.visits.filter(visit => visit.pinch == pinch)
+    expect rose.map(visit => visit.fish) == feeding
+    expect Set.of(rose.map(visit => visit.name)).size == feeding.size
   }
 
-  expect survey.sightings.size == pond.feedings.sum(feeding => feeding.size)
-  expect survey.sightings.all(sighting => survey.pages().any(page => page.name == sighting.name))
+  expect survey.visits.size == pond.feedings.sum(feeding => feeding.size)
+  expect survey.visits.all(visit => survey.pages().any(page => page.name == visit.name))
 }
 
 test "nothing is corrected while feeding, and nothing is corrected or undone in clear water" {
@@ -74,42 +74,42 @@ test "nothing is corrected while feeding, and nothing is corrected or undone in 
   survey.correct(:join(0, 3))
   survey.clear(8)
   expect survey.correct(:move_to_new(3)) fails Refusal.meaningless
-  expect not survey.undo() and survey.sightings[3].name == 0
+  expect not survey.undo() and survey.visits[3].name == 0
 }
 
 // A plain model of the notebook, from the ticket's words: a list of pages, each with its visits.
-data Leaf { name: Name, visits: List<Int> }
+data Leaf { name: Name, places: List<Int> }
 
 fn leaves_of(survey: Survey) -> List<Leaf> {
-  all = List.filled_by(survey.sightings.size, visit => Int(visit))
+  all = List.filled_by(survey.visits.size, place => Int(place))
   survey.pages().map(page => Leaf {
     name: page.name,
-    visits: all.filter(visit => survey.sightings[visit].name == page.name),
+    places: all.filter(place => survey.visits[place].name == page.name),
   })
 }
 
 fn model_join(take leaves: List<Leaf>, one: Int, other: Int) -> List<Leaf> {
   later = leaves.remove(max(one, other))
-  leaves[min(one, other)].visits.append(later.visits)
+  leaves[min(one, other)].places.append(later.places)
   tidied(leaves)
 }
 
-fn model_move(take leaves: List<Leaf>, visit: Int, to: Int) -> List<Leaf> {
-  for edit leaf in leaves { leaf.visits.retain(other => other != visit) }
-  leaves[to].visits.push(visit)
+fn model_move(take leaves: List<Leaf>, place: Int, to: Int) -> List<Leaf> {
+  for edit leaf in leaves { leaf.places.retain(other => other != place) }
+  leaves[to].places.push(place)
   tidied(leaves)
 }
 
 fn tidied(leaves: [Leaf]) -> List<Leaf> {
   leaves
-    .filter(leaf => not leaf.visits.is_empty())
-    .map(leaf => Leaf { name: leaf.name, visits: leaf.visits.sorted() })
-    .sorted_by(leaf => leaf.visits[0])
+    .filter(leaf => not leaf.places.is_empty())
+    .map(leaf => Leaf { name: leaf.name, places: leaf.places.sorted() })
+    .sorted_by(leaf => leaf.places[0])
 }
 
-fn shared_pinches(leaves: [Leaf], sightings: [Sighting]) -> List<Int> {
+fn shared_pinches(leaves: [Leaf], visits: [Visit]) -> List<Int> {
   leaves.flat_map(leaf => {
-    pinches = leaf.visits.map(visit => sightings[visit].pinch)
+    pinches = leaf.places.map(place => visits[place].pinch)
     pinches.filter(pinch => pinches.count(other => other == pinch) > 1)
   })
 }
@@ -127,22 +127,22 @@ test "corrections match a plain model, and Undo retraces them exactly" (
     before = copy survey
     leaves = leaves_of(before)
     (from, to) = (rng.below(leaves.size), rng.below(leaves.size))
-    visit = leaves[from].visits[rng.below(leaves[from].visits.size)]
+    place = leaves[from].places[rng.below(leaves[from].places.size)]
     if from == to {
-      if leaves[from].visits.size == 1 { continue }
-      survey.correct(:move_to_new(visit))
-      name = survey.sightings[visit].name
-      expect leaves.all(leaf => leaf.name != name) and 0 <= name < survey.sightings.size
+      if leaves[from].places.size == 1 { continue }
+      survey.correct(:move_to_new(place))
+      name = survey.visits[place].name
+      expect leaves.all(leaf => leaf.name != name) and 0 <= name < survey.visits.size
       expect leaves_of(survey)
-        == model_move(leaves + [Leaf { name, visits: [] }], visit, leaves.size)
+        == model_move(leaves + [Leaf { name, places: [] }], place, leaves.size)
     } else {
       (correction, expected) = if rng.below(3) == 0 {
         (Correction.join(leaves[from].name, leaves[to].name), model_join(leaves, from, to))
       } else {
-        (Correction.move(visit, leaves[to].name), model_move(leaves, visit, to))
+        (Correction.move(place, leaves[to].name), model_move(leaves, place, to))
       }
 
-      if shared_pinches(expected, called.sightings).min() is some(pinch) {
+      if shared_pinches(expected, called.visits).min() is some(pinch) {
         expect refusal_of(edit survey, correction) == Refusal.rose_together(pinch)
           and survey == before
         continue
@@ -152,8 +152,8 @@ test "corrections match a plain model, and Undo retraces them exactly" (
       expect leaves_of(survey) == expected
     }
 
-    expect survey.pages() == leaves_of(survey).map(leaf => survey.sightings[leaf.visits[0]])
-    expect survey.as_called() == called.sightings
+    expect survey.pages() == leaves_of(survey).map(leaf => survey.visits[leaf.places[0]])
+    expect survey.as_called() == called.visits
     expect survey.pages().all(page => survey.title(page.name) == pet_name(survey.pond, page.name))
     earlier.push(before)
   }
@@ -169,8 +169,7 @@ fn refusal_of(edit survey: Survey, correction: Correction) -> Refusal? {
 
 // The titles in the notebook's order, with those of any new fish that are up.
 fn titles_of(survey: Survey) -> List<Text> {
-  fresh =
-    survey.risers.filter_map(riser => riser.name).filter(name => name >= survey.sightings.size)
+  fresh = survey.risers.filter_map(riser => riser.name).filter(name => name >= survey.visits.size)
   (survey.pages().map(page => page.name) + fresh).map(name => survey.title(name))
 }
 

@@ -65,10 +65,10 @@ pub spec fn differ_only_at(one: Titles, other: Titles, page: Name) -> Bool {
 
 // Titles a new page as if this visit had been called new, or else by the page's own number. If the
 // player has taken those, it works back from the last pet name, which no later visit is due to get.
-pub fn Titles.begin(edit self, pond: Pond, page: Name, visit: Int) {
+pub fn Titles.begin(edit self, pond: Pond, page: Name, place: Int) {
   claim @by_page.has(page) and differ_only_at(self, old self, page)
 
-  for choice in [visit, page] + List.filled_by(pet_names.size, place => Int(place)).reversed() {
+  for choice in [place, page] + List.filled_by(pet_names.size, pet => Int(pet)).reversed() {
     @give(page, pet_name(pond, choice)) catch _ { continue }
     return
   }

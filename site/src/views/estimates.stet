@@ -1,4 +1,4 @@
-// Sets the player's guess beside what the sightings supported, and beside the truth.
+// Sets the player's guess beside what the visits supported, and beside the truth.
 import ../game
 import ../rules/album { true_feedings }
 import ../rules/estimate { Estimate, ceiling, support }
@@ -37,7 +37,7 @@ fn explanation(perfect: Estimate) -> Text {
     "and anything from {perfect.low} to {capped(perfect.high)} is plausible"
   }
 
-  "{perfect.seen} different fish made those {game.survey.sightings.size} visits. That’s likeliest "
+  "{perfect.seen} different fish made those {game.survey.visits.size} visits. That’s likeliest "
     + "in a pond of {capped(perfect.best)}, {range}."
 }
 
@@ -46,10 +46,10 @@ fn capped(population: Int) -> Text {
   if population < ceiling { "{population}" } else { "{ceiling}+" }
 }
 
-// A bar for each population, as tall as the sightings are likely in a pond of that size.
+// A bar for each population, as tall as the visits are likely in a pond of that size.
 view SupportChart(guess: Int, perfect: Estimate) {
   live truth = game.survey.pond.fish.size
-  live feedings = true_feedings(game.survey.sightings)
+  live feedings = true_feedings(game.survey.visits)
   live first = max(min(guess, perfect.seen) - 1, 1)
   live last = max(max(guess, @truth) + 1, perfect.high + 4)
   live label_step = if @last - @first < 18 { 1 } else if @last - @first < 50 { 5 } else { 10 }

@@ -24,7 +24,7 @@ pub view GuessForm() {
     <p>
       "Your notebook has "
       <b>"{@pages.size} fish"</b>
-      " from {game.survey.sightings.size} sightings, "
+      " from {game.survey.visits.size} sightings, "
       "and you met "<b>"{@met_once}"</b>" of them only once. The more of those there are, the more "
       "are likely to have stayed below."
     </p>

@@ -67,13 +67,13 @@ view Merged(merge: Merge) {
 
 // A fish, with the pinches at which it was given this name.
 view Snapshot(fish: Int, name: Name, caption: Str) {
-  live visits = game.survey.sightings.filter(seen => seen.fish == fish and seen.name == name)
+  live visits = game.survey.visits.filter(visit => visit.fish == fish and visit.name == name)
 
   <figure>
     <Portrait markings={game.survey.pond.fish[fish]}/>
     <figcaption>
       <b>{caption}</b>
-      <small>{pinches_text(@visits.map(seen => seen.pinch))}</small>
+      <small>{pinches_text(@visits.map(visit => visit.pinch))}</small>
     </figcaption>
   </figure>
 }

@@ -7,7 +7,7 @@ import ../players {
   open_game, perfect_calls, rename_page,
 }
 import ../rules/pond { Pond, Site }
-import ../rules/survey { Sighting, Survey }
+import ../rules/survey { Visit, Survey }
 
 with test_tabs
 
@@ -137,45 +137,45 @@ fn played_carelessly(pond: Pond, seed: Int) -> Survey {
 }
 
 // A plain model of the album. It has an entry for each `subject` that went with several of the
-// `other`, and that holds the first sighting with each of those.
+// `other`, and that holds the first visit with each of those.
 fn entries(
-  sightings: [Sighting],
-  subject: fn(Sighting) -> Int,
-  other: fn(Sighting) -> Int,
-) -> List<List<Sighting>> {
-  var found = Map<Int, List<Sighting>>()
-  for seen in sightings {
-    edit entry = found.get_or_insert(subject(seen), [])
-    if entry.all(earlier => other(earlier) != other(seen)) { entry.push(seen) }
+  visits: [Visit],
+  subject: fn(Visit) -> Int,
+  other: fn(Visit) -> Int,
+) -> List<List<Visit>> {
+  var found = Map<Int, List<Visit>>()
+  for visit in visits {
+    edit entry = found.get_or_insert(subject(visit), [])
+    if entry.all(earlier => other(earlier) != other(visit)) { entry.push(visit) }
   }
 
   found.values().filter(entry => entry.size > 1)
 }
 
-fn expect_snapshots(tab: BrowserTab, article: Str, survey: Survey, entry: [Sighting]) {
+fn expect_snapshots(tab: BrowserTab, article: Str, survey: Survey, entry: [Visit]) {
   expect tab.texts(css("{article} small")) == entry.map(first => {
-    visits = survey.sightings.filter(seen => seen.fish == first.fish and seen.name == first.name)
-    pinches_text(visits.map(seen => seen.pinch))
+    visits = survey.visits.filter(visit => visit.fish == first.fish and visit.name == first.name)
+    pinches_text(visits.map(visit => visit.pinch))
   })
 
-  for place, seen in entry {
+  for place, visit in entry {
     expect portrait(tab, "{article} figure:nth-child({place + 1})")
-      == survey.pond.fish[seen.fish].description()
+      == survey.pond.fish[visit.fish].description()
   }
 }
 
 test "a careless game's album has the right names, pinches and pictures for every mix-up" {
   set_time_limit(3m)
   survey = played_carelessly(Pond(:mill, 206), 1)
-  splits = entries(survey.sightings, seen => seen.fish, seen => seen.name)
-  merges = entries(survey.sightings, seen => seen.name, seen => seen.fish)
+  splits = entries(survey.visits, visit => visit.fish, visit => visit.name)
+  merges = entries(survey.visits, visit => visit.name, visit => visit.fish)
   expect splits.size > 3 and merges.any(entry => entry.size > 3)
 
   tab = open_game(survey)
   expect tab.count(css(".mix-up")) == splits.size + merges.size
   for place, entry in splits {
     article = ".split-fish:nth-of-type({place + 1})"
-    expect tab.texts(css("{article} b")) == entry.map(seen => pet_name(survey.pond, seen.name))
+    expect tab.texts(css("{article} b")) == entry.map(visit => pet_name(survey.pond, visit.name))
     expect_snapshots(tab, article, survey, entry)
   }
 
@@ -190,8 +190,8 @@ test "a careless game's album has the right names, pinches and pictures for ever
 // A plain model of the count: the names that a fish was the first to be given.
 fn pages_showing(survey: Survey, fish: Int) -> List<Text> {
   var owners = Map<Int, Int>()
-  for seen in survey.sightings {
-    if not owners.has(seen.name) { owners[seen.name] = seen.fish }
+  for visit in survey.visits {
+    if not owners.has(visit.name) { owners[visit.name] = visit.fish }
   }
 
   owners.keys().filter(name => owners.get(name) == fish).map(name => pet_name(survey.pond, name))
@@ -203,8 +203,8 @@ test "however a game is played, each card and tag counts a fish once for each of
   for seed in 0..6 {
     survey = played_carelessly(Pond(Site.all[seed % 3], 1 + seed), seed)
     var headings = List<Text>(), tags = List<Text>()
-    for fish in Set.of(survey.sightings.map(seen => seen.fish)) {
-      names = survey.sightings.filter(seen => seen.fish == fish).map(seen => seen.name)
+    for fish in Set.of(survey.visits.map(visit => visit.fish)) {
+      names = survey.visits.filter(visit => visit.fish == fish).map(visit => visit.name)
       pages = pages_showing(survey, fish)
       tags.push(match pages {
         [] => "not {pet_name(survey.pond, names[0])}"

@@ -5,7 +5,7 @@ import widgets/dialog
 import widgets/shortcuts { KeyCaps }
 import ../game
 import ../names { letter }
-import ../rules/survey { Name, Riser, Sighting }
+import ../rules/survey { Name, Riser, Visit }
 import ./portrait { Portrait }
 import ./presses { is_first }
 
@@ -32,7 +32,7 @@ pub view Notebook() {
   </header>
   <div class="leaves">
     <Pages/>
-    if game.survey.sightings.is_empty() {
+    if game.survey.visits.is_empty() {
       <p class="hint">
         "Each new fish gets a name and a page here, so that you can look for it later."
       </p>
@@ -72,7 +72,7 @@ pub view Notebook() {
 // The second click of a double click would call the next fish new as well. That can't be wrong at
 // the first pinch, where a player may well click quickly for each of them.
 fn click_new(event: PointerEvent) {
-  if event.click_count < 2 or game.survey.sightings.is_empty() { game.call_new() }
+  if event.click_count < 2 or game.survey.visits.is_empty() { game.call_new() }
 }
 
 fn leave() {
@@ -82,13 +82,13 @@ fn leave() {
     accept: "Leave it",
     decline: "Keep counting",
   )
-  if is_sure { game.visit(game.survey.pond.site) }
+  if is_sure { game.leave_for(game.survey.pond.site) }
 }
 
 fn prompt() -> Text {
   if game.survey.can_move_on() { return "All called. Pick a letter to change your mind." }
   fish = "fish {letter(game.selected)}"
-  if game.survey.sightings.is_empty() { return "It’s the first pinch, so {fish} must be new." }
+  if game.survey.visits.is_empty() { return "It’s the first pinch, so {fish} must be new." }
   "Is {fish} new, or one of those below?"
 }
 
@@ -145,7 +145,7 @@ pub view Likeness(fish: Int) {
 }
 
 // A page as it's listed once the feeding is over.
-pub view PageSummary(page: Sighting) {
+pub view PageSummary(page: Visit) {
   <Sketch fish={page.fish} name={page.name}/>
   <small>{game.survey.times_seen(page.name).with_noun("visit", "visits")}</small>
 }

@@ -9,7 +9,7 @@ import ./notebook { Likeness, PageSummary }
 import ./presses { ignore_if_held, is_first }
 
 // What the player is choosing another page for.
-type Subject = whole_page | visit(Int)
+type Subject = whole_page | visit(place: Int)
 
 pub view OpenPage(name: Name) {
   var subject: Subject? = none
@@ -41,13 +41,13 @@ view Visits(name: Name, on.move: Int) {
   <div class="leaves visits" role="group" aria-labelledby="open-title" tabindex="-1" autofocus>
     <h2 id="open-title">"{game.name_text(name)}’s visits"</h2>
     <div class="pages">
-      for visit, seen in game.survey.sightings key visit {
-        if seen.name != name { continue }
-        pinch = pinches_text([seen.pinch])
+      for place, visit in game.survey.visits key place {
+        if visit.name != name { continue }
+        pinch = pinches_text([visit.pinch])
         <div class="page">
-          <Likeness fish={seen.fish}/>
+          <Likeness fish={visit.fish}/>
           <b>{pinch}</b>
-          <button aria-label="Move {pinch}" on.click={on.move(visit)}>"Move"</button>
+          <button aria-label="Move {pinch}" on.click={on.move(place)}>"Move"</button>
         </div>
       }
     </div>
@@ -60,7 +60,7 @@ view Matching(name: Name, subject: Subject, on.cancel) {
   var refusals: List<Int> = []
   live matched = match subject {
     :whole_page => game.survey.pages().first_where(page => page.name == name)
-    :visit(visit) => game.survey.sightings.get(visit)
+    :visit(place) => game.survey.visits.get(place)
   }
 
   fn attempt(correction: Correction) {
@@ -73,28 +73,28 @@ view Matching(name: Name, subject: Subject, on.cancel) {
   fn choose(other: Name) {
     attempt(match subject {
       :whole_page => :join(name, other)
-      :visit(visit) => :move(visit, other)
+      :visit(place) => :move(place, other)
     })
   }
 
-  seen = @matched else return
+  visit = @matched else return
 
   <div class="pages matching" role="group" aria-labelledby="open-title" tabindex="-1" autofocus>
-    <Likeness fish={seen.fish}/>
+    <Likeness fish={visit.fish}/>
     <div class="question">
       <h2 id="open-title">
         match subject {
           :whole_page => "Join {game.name_text(name)} with which page?"
           :visit(_) => {
             "Move {game.name_text(name)}’s "
-            <span>{pinches_text([seen.pinch])}</span>
+            <span>{pinches_text([visit.pinch])}</span>
             " to which page?"
           }
         }
       </h2>
       <div class="row">
-        if subject is :visit(visit) and game.survey.times_seen(name) > 1 {
-          <button on.click={if is_first(event) { attempt(:move_to_new(visit)) }}>
+        if subject is :visit(place) and game.survey.times_seen(name) > 1 {
+          <button on.click={if is_first(event) { attempt(:move_to_new(place)) }}>
             <Icon name={icons.plus}/>"New page"
           </button>
         }

@@ -25,7 +25,7 @@ pub view Verdict(guess: Int) {
   </div>
   <footer>
     <button on.click={await share()}><Icon name={icons.link}/>"Challenge a friend"</button>
-    <button class="primary" on.click={game.visit(game.survey.pond.site)}>"Another pond"</button>
+    <button class="primary" on.click={game.leave_for(game.survey.pond.site)}>"Another pond"</button>
   </footer>
 }
 

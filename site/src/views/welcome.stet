@@ -58,7 +58,7 @@ view SiteButton(site: Site) {
   <button
     class="plain site"
     aria-pressed={@is_here}
-    on.click={if not @is_here { game.visit(site) }}
+    on.click={if not @is_here { game.leave_for(site) }}
   >
     <span class="pair" aria-hidden="true">
       <Portrait markings={examples(site).0} in_pencil={site.is_in_pencil()}/>
