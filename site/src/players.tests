@@ -94,8 +94,8 @@ pub fn played_perfectly(pond: Pond) -> Survey {
   var survey = Survey(pond)
   while survey.move_on() {
     for slot, riser in copy survey.risers {
-      page = survey.pages().first_where(page => page.fish == riser.fish)
-      survey.call(slot, page?.name else survey.new_name(slot))
+      page = survey.pages().first_where(page => survey.fish_on(page) == riser.fish)
+      survey.call(slot, page else survey.new_name(slot))
     }
   }
 
@@ -123,9 +123,9 @@ pub fn called_as(feedings: List<List<Text>>) -> Survey {
         feedings[survey.pinches_thrown - 2][slot]
       }
 
-      page = survey.pages().first_where(page => pet_name(survey.pond, page.name) == said)
+      page = survey.pages().first_where(page => pet_name(survey.pond, page) == said)
       expect (page is none) == (said == "new")
-      survey.call(slot, page?.name else survey.new_name(slot))
+      survey.call(slot, page else survey.new_name(slot))
     }
   }
 

@@ -32,7 +32,7 @@ pub fn roll_call(survey: Survey) -> List<Resident> {
 
   // No fish is said to have been counted more or fewer times than it has pages.
   claim every resident in result {
-    tells_of(resident.standing, survey.pages().count(page => page.fish == resident.fish))
+    tells_of(resident.standing, survey.pages().count(page => survey.fish_on(page) == resident.fish))
   }
 
   // Each is listed with just the pinches that it came to.
@@ -69,9 +69,9 @@ spec fn is_rightly_named(survey: Survey, fish: Int, standing: Standing) -> Bool 
   match standing {
     :unseen => true
     :known(text) | :confused(text) | :recounted(text, _) => any page in survey.pages() {
-      page.fish == fish and text == survey.title(page.name)
+      survey.fish_on(page) == fish and text == survey.title(page)
     }
-    :mistaken(text) => (every page in survey.pages() { page.fish != fish })
+    :mistaken(text) => (every page in survey.pages() { survey.fish_on(page) != fish })
       and (any visit in survey.visits { visit.fish == fish and text == survey.title(visit.name) })
   }
 }
@@ -88,13 +88,13 @@ spec fn tells_of(standing: Standing, pages: Int) -> Bool {
 fn standing_of(survey: Survey, fish: Int) -> Standing {
   claim (result == :unseen) == (every visit in survey.visits { visit.fish != fish })
   claim is_rightly_named(survey, fish, result)
-  claim tells_of(result, survey.pages().count(page => page.fish == fish))
+  claim tells_of(result, survey.pages().count(page => survey.fish_on(page) == fish))
 
   names = names_of(survey.visits, fish)
   first_name = names.first() else return :unseen
-  own_page = survey.pages().first_where(page => page.fish == fish)
+  own_page = survey.pages().first_where(page => survey.fish_on(page) == fish)
     else return :mistaken(survey.title(first_name))
-  text = survey.title(own_page.name)
+  text = survey.title(own_page)
   times = survey.times_counted(fish)
   if times > 1 { return :recounted(text, times) }
   if names.size > 1 { :confused(text) } else { :known(text) }

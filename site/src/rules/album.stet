@@ -51,10 +51,10 @@ pub fn Album.new(visits: [Visit]) -> Album {
 }
 
 // A fish that was counted more than once always has a card to say so.
-pub proof fn recounts_are_shown(survey: Survey, earlier: Int, later: Int) {
-  require 0 <= earlier < later < survey.pages().size
-  require survey.pages()[earlier].fish == survey.pages()[later].fish
-  claim any split in Album(survey.visits).splits { split.fish == survey.pages()[later].fish }
+pub proof fn recounts_are_shown(survey: Survey, one: Name, other: Name, fish: Int) {
+  require one != other and survey.pages().has(one) and survey.pages().has(other)
+  require survey.fish_on(one) == fish and survey.fish_on(other) == fish
+  claim any split in Album(survey.visits).splits { split.fish == fish }
 }
 
 // Two players who saw the same visits get the same comparison, whatever they called the fish.

@@ -18,7 +18,7 @@ test "a game comes back as it was after every move" (
     while survey.first_uncalled() is some(slot) {
       expect restored(survey) == survey
       page = survey.pages().get((choices.get(moves) else 99) % 100)
-      survey.call(slot, page?.name else survey.new_name(slot))
+      survey.call(slot, page else survey.new_name(slot))
       moves += 1
     }
 
@@ -85,7 +85,7 @@ test "a save keeps the feeding's titles, even swapped ones, and each rename in i
   var shown = List<Text>()
   loop {
     expect restored(survey) == survey
-    shown.push(survey.pages().map(page => survey.title(page.name)).join(" "))
+    shown.push(survey.pages().map(page => survey.title(page)).join(" "))
     if not survey.undo() { break }
   }
 
@@ -151,7 +151,7 @@ test "titles match a plain model through calls, corrections, Undo and saves" (
     while not survey.can_move_on() {
       slot = rng.below(survey.risers.size)
       page = survey.pages().get(rng.below(2 * survey.pages().size + 1))
-      survey.call(slot, page?.name else survey.new_name(slot))
+      survey.call(slot, page else survey.new_name(slot))
       model.follow(survey, survey.new_name(slot))
       model.rename_at_random(edit survey, edit rng)
       expect survey.titles.by_page == model.titles
@@ -213,7 +213,7 @@ test "a save with titles that are now refused loses just those, at each step of 
   for _ in 0..12 {
     rename_somehow(edit survey, edit rng)
     place = rng.below(survey.visits.size)
-    joined = Correction.join(survey.visits[place].name, survey.pages()[0].name)
+    joined = Correction.join(survey.visits[place].name, survey.pages()[0])
     survey.correct([joined, :move_to_new(rng.below(place + 1))][rng.below(2)]) catch _ { continue }
   }
 

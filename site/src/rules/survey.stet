@@ -156,26 +156,30 @@ pub fn Survey.new_name(self, slot: Int) -> Name {
   @visits.size + slot
 }
 
-// The earliest visit on each page of the notebook.
-pub fn Survey.pages(self) -> List<Visit> {
-  // Every name has a page, and that shows the first fish to have it.
-  claim every visit in @visits {
-    any page in result { page.name == visit.name }
+pub fn Survey.pages(self) -> List<Name> {
+  // Every visit is on one of the pages, and none of them is empty.
+  claim every page: Name {
+    result.has(page) == (any visit in @visits { visit.name == page })
   }
 
-  claim every page in result { @visits.get(first_visit(@visits, page.name)) == page }
-
-  // The pages are in the order of those visits, so none is shown or counted twice.
+  // The pages are in the order of their first visits, so none is shown or counted twice.
   claim every later, b in result {
-    every a in result[..later] { first_visit(@visits, a.name) < first_visit(@visits, b.name) }
+    every a in result[..later] { first_visit(@visits, a) < first_visit(@visits, b) }
   }
 
-  var pages = List<Visit>()
-  for place, visit in @visits {
-    if @visits[..place].all(earlier => earlier.name != visit.name) { pages.push(visit) }
+  var pages = List<Name>()
+  for visit in @visits {
+    if not pages.has(visit.name) { pages.push(visit.name) }
   }
 
   pages
+}
+
+// A page shows the fish that made its earliest visit. One with no visit shows none.
+pub fn Survey.fish_on(self, page: Name) -> Int? {
+  claim result == @visits.get(first_visit(@visits, page))?.fish
+
+  @visits.first_where(visit => visit.name == page)?.fish
 }
 
 pub spec fn first_visit(visits: [Visit], name: Name) -> Int {
@@ -183,7 +187,9 @@ pub spec fn first_visit(visits: [Visit], name: Name) -> Int {
 }
 
 // A fish is counted once for each page that shows it, however many names it went by.
-pub fn Survey.times_counted(self, fish: Int) -> Int { @pages().count(page => page.fish == fish) }
+pub fn Survey.times_counted(self, fish: Int) -> Int {
+  @pages().count(page => @fish_on(page) == fish)
+}
 
 pub fn Survey.times_seen(self, name: Name) -> Int { @visits.count(visit => visit.name == name) }
 
@@ -201,7 +207,7 @@ pub fn Survey.can_move_on(self) -> Bool { @stage == :feeding and @first_uncalled
 // Says who the riser in this slot is, which has to be a new fish or one from the notebook. If
 // another riser had been given that name, it goes back to being uncalled.
 pub fn Survey.call(edit self, slot: Int, name: Name) -> ignorable Bool {
-  spec is_allowed = name == old @new_name(slot) or (any page in old @pages() { page.name == name })
+  spec is_allowed = name == old @new_name(slot) or old @pages().has(name)
   claim result == (0 <= slot < old @risers.size and is_allowed)
   claim identical(self, Survey { ..old self, risers: @risers, titles: @titles })
   claim if result { @risers[slot].name == name } else { identical(self, old self) }
@@ -214,7 +220,7 @@ pub fn Survey.call(edit self, slot: Int, name: Name) -> ignorable Bool {
   claim keeps_titles(old @titles, @titles)
 
   if not (0 <= slot < @risers.size) { return false }
-  if name != @new_name(slot) and not @pages().any(page => page.name == name) { return false }
+  if name != @new_name(slot) and not @pages().has(name) { return false }
 
   fresh = @new_name(slot)
   if name != fresh {

@@ -61,7 +61,7 @@ test "however it's played, the record is just what rose" (
   }
 
   expect survey.visits.size == pond.feedings.sum(feeding => feeding.size)
-  expect survey.visits.all(visit => survey.pages().any(page => page.name == visit.name))
+  expect survey.visits.all(visit => survey.pages().has(visit.name))
 }
 
 test "nothing is corrected while feeding, and nothing is corrected or undone in clear water" {
@@ -83,8 +83,8 @@ data Leaf { name: Name, places: List<Int> }
 fn leaves_of(survey: Survey) -> List<Leaf> {
   all = List.filled_by(survey.visits.size, place => Int(place))
   survey.pages().map(page => Leaf {
-    name: page.name,
-    places: all.filter(place => survey.visits[place].name == page.name),
+    name: page,
+    places: all.filter(place => survey.visits[place].name == page),
   })
 }
 
@@ -152,9 +152,10 @@ test "corrections match a plain model, and Undo retraces them exactly" (
       expect leaves_of(survey) == expected
     }
 
-    expect survey.pages() == leaves_of(survey).map(leaf => survey.visits[leaf.places[0]])
+    expect survey.pages().map(page => survey.fish_on(page))
+      == leaves_of(survey).map(leaf => some(survey.visits[leaf.places[0]].fish))
     expect survey.as_called() == called.visits
-    expect survey.pages().all(page => survey.title(page.name) == pet_name(survey.pond, page.name))
+    expect survey.pages().all(page => survey.title(page) == pet_name(survey.pond, page))
     earlier.push(before)
   }
 
@@ -170,7 +171,7 @@ fn refusal_of(edit survey: Survey, correction: Correction) -> Refusal? {
 // The titles in the notebook's order, with those of any new fish that are up.
 fn titles_of(survey: Survey) -> List<Text> {
   fresh = survey.risers.filter_map(riser => riser.name).filter(name => name >= survey.visits.size)
-  (survey.pages().map(page => page.name) + fresh).map(name => survey.title(name))
+  (survey.pages() + fresh).map(name => survey.title(name))
 }
 
 // Courtyard 3, at the second pinch. Its fish A would be new as Edna, and B as Nemo.

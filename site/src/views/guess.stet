@@ -11,7 +11,7 @@ pub view GuessForm() {
   var typing = Typing()
   live guess = read_guess(@typed)
   live pages = game.survey.pages()
-  live met_once = @pages.count(page => game.survey.times_seen(page.name) == 1)
+  live met_once = @pages.count(page => game.survey.times_seen(page) == 1)
   live corrections = game.survey.times_corrected()
 
   // From an empty field, the buttons count up or down from the notebook.
@@ -52,12 +52,12 @@ pub view GuessForm() {
       <p class="danger" role="alert">"Enter a whole number from 1 to {largest_guess}."</p>
     }
     <div class="pages">
-      for page in @pages key page.name {
+      for page in @pages key page {
         <button
-          id="page-{page.name}"
+          id="page-{page}"
           class="plain page"
           aria-haspopup="dialog"
-          on.click={game.open_page(page.name)}
+          on.click={game.open_page(page)}
         >
           <PageSummary page={page}/>
         </button>

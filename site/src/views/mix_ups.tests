@@ -128,7 +128,7 @@ fn played_carelessly(pond: Pond, seed: Int) -> Survey {
   while survey.move_on() {
     while survey.first_uncalled() is some(slot) {
       page = survey.pages().get(rng.below(survey.pages().size + 2))
-      survey.call(slot, page?.name else survey.new_name(slot))
+      survey.call(slot, page else survey.new_name(slot))
     }
   }
 

@@ -5,7 +5,7 @@ import widgets/dialog
 import widgets/shortcuts { KeyCaps }
 import ../game
 import ../names { letter }
-import ../rules/survey { Name, Riser, Visit }
+import ../rules/survey { Name, Riser }
 import ./portrait { Portrait }
 import ./presses { is_first }
 
@@ -122,10 +122,10 @@ fn is_long(name: Name) -> Bool { unicode.grapheme_count(game.name_text(name)) > 
 
 view Pages() {
   <div class="pages">
-    for page in game.survey.pages() key page.name {
+    for page in game.survey.pages() key page {
       // The second click of a double click would give the same name to the next fish.
-      <button class="plain page known" on.click={if event.click_count < 2 { game.call(page.name) }}>
-        <Sketch fish={page.fish} name={page.name}/>
+      <button class="plain page known" on.click={if event.click_count < 2 { game.call(page) }}>
+        <Sketch fish={fish_shown(page)} name={page}/>
       </button>
     }
     for slot, riser in game.survey.risers key slot {
@@ -145,9 +145,13 @@ pub view Likeness(fish: Int) {
 }
 
 // A page as it's listed once the feeding is over.
-pub view PageSummary(page: Visit) {
-  <Sketch fish={page.fish} name={page.name}/>
-  <small>{game.survey.times_seen(page.name).with_noun("visit", "visits")}</small>
+pub view PageSummary(page: Name) {
+  <Sketch fish={fish_shown(page)} name={page}/>
+  <small>{game.survey.times_seen(page).with_noun("visit", "visits")}</small>
+}
+
+fn fish_shown(page: Name) -> Int {
+  game.survey.fish_on(page) else panic("a listed page has a visit")
 }
 
 view Sketch(fish: Int, name: Name) {

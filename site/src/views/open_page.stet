@@ -59,7 +59,7 @@ view Matching(name: Name, subject: Subject, on.cancel) {
   // The pinch behind each refusal so far.
   var refusals: List<Int> = []
   live matched = match subject {
-    :whole_page => game.survey.pages().first_where(page => page.name == name)
+    :whole_page => game.survey.visits.first_where(visit => visit.name == name)
     :visit(place) => game.survey.visits.get(place)
   }
 
@@ -112,9 +112,9 @@ view Matching(name: Name, subject: Subject, on.cancel) {
   </div>
   <div class="leaves choices">
     <div class="pages">
-      for page in game.survey.pages() key page.name {
-        if page.name == name { continue }
-        <button class="plain page" on.click={if is_first(event) { choose(page.name) }}>
+      for page in game.survey.pages() key page {
+        if page == name { continue }
+        <button class="plain page" on.click={if is_first(event) { choose(page) }}>
           <PageSummary page={page}/>
         </button>
       }

@@ -2,8 +2,9 @@ import test_tabs
 import ../eyesight { portrait }
 import ../players { open_game, played_perfectly }
 import ../roll_call { roll_call }
-import ../rules/markings { Feature }
+import ../rules/markings { Feature, Markings }
 import ../rules/pond { Pond, Site }
+import ../rules/survey { Name, Survey }
 
 const varied_ponds = [206, 289, 5]
 
@@ -24,6 +25,11 @@ test "the fish that rise in the varied ponds pair each look with every other" {
   expect pairings.size == 351
 }
 
+// The fish that made this page's earliest visit.
+fn first_on(survey: Survey, page: Name) -> Markings {
+  survey.pond.fish[survey.visits.filter(visit => visit.name == page)[0].fish]
+}
+
 test "a pencil sketch shows every feature of its fish but the coat" with test_tabs {
   set_time_limit(3m)
   for number in varied_ponds {
@@ -31,7 +37,7 @@ test "a pencil sketch shows every feature of its fish but the coat" with test_ta
     tab = open_game(survey)
     for place, page in survey.pages() {
       expect portrait(tab, ".page:nth-child({place + 1})")
-        == survey.pond.fish[page.fish].description(with_coat: false)
+        == first_on(survey, page).description(with_coat: false)
     }
 
     tab.close()
@@ -59,8 +65,7 @@ test "the courtyard's and the garden's notebooks are in color" with test_tabs {
     survey = played_perfectly(Pond(site, 42))
     tab = open_game(survey)
     for place, page in survey.pages() {
-      expect portrait(tab, ".page:nth-child({place + 1})")
-        == survey.pond.fish[page.fish].description()
+      expect portrait(tab, ".page:nth-child({place + 1})") == first_on(survey, page).description()
     }
 
     tab.close()
