@@ -38,7 +38,7 @@ view Page() {
         :guessing => <GuessForm/>
         :cleared(guess) => <Verdict guess={guess}/>
       }
-      if game.renaming is some(name) { <RenameForm name={name}/> }
+      if game.renaming is some(page) { <RenameForm page={page}/> }
     </div>
     <dialog.ConfirmDialog/>
     <toasts.ToastList/>

@@ -14,7 +14,7 @@ import ./rules/album { Album }
 import ./rules/corrections { Correction, destination }
 import ./rules/pond { Pond, Site }
 import ./rules/stars { Bests, Star, stars_earned }
-import ./rules/survey { Guess, Name, Survey }
+import ./rules/survey { Guess, PageNumber, Survey }
 
 pub var survey = opening_survey()
 pub var scene = scene_for(@survey)
@@ -23,10 +23,10 @@ pub var scene = scene_for(@survey)
 pub var selected = @survey.first_uncalled() else 0
 
 // The page whose visits the player is going over, before the guess.
-pub var opened: Name? = none
+pub var opened: PageNumber? = none
 
 // The page that the player is typing a name for.
-pub var renaming: Name? = none
+pub var renaming: PageNumber? = none
 
 // Whether the latest save worked.
 var is_saved = true
@@ -39,11 +39,11 @@ tested claim @scene.fish_up() == @survey.risers.map(riser => riser.fish)
 tested claim (@scene.cleared_at is not none) == (@survey.stage is :cleared(_))
 
 pub live bests = storage.slot("bests", Bests {})
-pub live selected_page: Name? = @survey.risers.get(@selected)?.name
+pub live selected_page: PageNumber? = @survey.risers.get(@selected)?.page
 pub live album = Album(@survey.visits)
 pub live residents = roll_call(@survey)
 
-pub fn name_text(name: Name) -> Text { @survey.title(name) }
+pub fn name_text(page: PageNumber) -> Text { @survey.title(page) }
 
 task warn_of_damage {
   if not @was_link_damaged { return }
@@ -108,11 +108,11 @@ pub fn select(slot: Int) {
   if 0 <= slot < @survey.risers.size { @selected = slot }
 }
 
-pub fn call(name: Name) {
-  if @survey.call(@selected, name) { @selected = @survey.first_uncalled() else @selected }
+pub fn call(page: PageNumber) {
+  if @survey.call(@selected, page) { @selected = @survey.first_uncalled() else @selected }
 }
 
-pub fn call_new() { call(@survey.new_name(@selected)) }
+pub fn call_new() { call(@survey.new_page(@selected)) }
 
 // A touch on a fish, on its tag or near the feeding picks out a fish, and one on open water throws
 // the next pinch.
@@ -124,7 +124,7 @@ pub fn touch_water(spot: Vector, tags: [Tag]) {
   }
 }
 
-pub fn open_page(name: Name) { @opened = name }
+pub fn open_page(page: PageNumber) { @opened = page }
 
 pub fn close_page() { @opened = none }
 
@@ -134,10 +134,10 @@ pub fn correct(correction: Correction) {
   target = destination(@survey.visits, correction)
   @survey.correct(correction)
   @opened = none
-  if target is some(name) { Window.focus("page-{name}") }
+  if target is some(page) { Window.focus("page-{page}") }
 }
 
-pub fn start_renaming(name: Name) { @renaming = name }
+pub fn start_renaming(page: PageNumber) { @renaming = page }
 
 // Does nothing until the fish in the light has been called.
 pub fn start_renaming_selected() { @renaming = @selected_page }
@@ -145,8 +145,8 @@ pub fn start_renaming_selected() { @renaming = @selected_page }
 pub fn stop_renaming() { @renaming = none }
 
 // Unless it's refused, this puts the field away.
-pub fn rename(name: Name, typed: Str) {
-  @survey.rename(name, typed)
+pub fn rename(page: PageNumber, typed: Str) {
+  @survey.rename(page, typed)
   @renaming = none
 }
 

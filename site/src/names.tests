@@ -6,5 +6,5 @@ test "no two pages share a name, even if every visit is called new" (
 ) {
   pond = Pond(site, number)
   most_pages = 3 * site.pinches
-  expect Set.of(List.filled_by(most_pages, name => pet_name(pond, name))).size == most_pages
+  expect Set.of(List.filled_by(most_pages, page => pet_name(pond, page))).size == most_pages
 }

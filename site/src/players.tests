@@ -95,7 +95,7 @@ pub fn played_perfectly(pond: Pond) -> Survey {
   while survey.move_on() {
     for slot, riser in copy survey.risers {
       page = survey.pages().first_where(page => survey.fish_on(page) == riser.fish)
-      survey.call(slot, page else survey.new_name(slot))
+      survey.call(slot, page else survey.new_page(slot))
     }
   }
 
@@ -106,7 +106,7 @@ pub fn played_perfectly(pond: Pond) -> Survey {
 pub fn played_naively(pond: Pond) -> Survey {
   var survey = Survey(pond)
   while survey.move_on() {
-    for slot in 0..survey.risers.size { survey.call(slot, survey.new_name(slot)) }
+    for slot in 0..survey.risers.size { survey.call(slot, survey.new_page(slot)) }
   }
 
   survey
@@ -125,7 +125,7 @@ pub fn called_as(feedings: List<List<Text>>) -> Survey {
 
       page = survey.pages().first_where(page => pet_name(survey.pond, page) == said)
       expect (page is none) == (said == "new")
-      survey.call(slot, page else survey.new_name(slot))
+      survey.call(slot, page else survey.new_page(slot))
     }
   }
 

@@ -1,5 +1,5 @@
 // Lists the whole pond, for when the water has cleared.
-import ./rules/album { names_of }
+import ./rules/album { pages_of }
 import ./rules/survey { Survey }
 
 // A fish with one page is `known`, or `confused` if it went by other fish's names as well. One with
@@ -72,7 +72,7 @@ spec fn is_rightly_named(survey: Survey, fish: Int, standing: Standing) -> Bool 
       survey.fish_on(page) == fish and text == survey.title(page)
     }
     :mistaken(text) => (every page in survey.pages() { survey.fish_on(page) != fish })
-      and (any visit in survey.visits { visit.fish == fish and text == survey.title(visit.name) })
+      and (any visit in survey.visits { visit.fish == fish and text == survey.title(visit.page) })
   }
 }
 
@@ -90,14 +90,14 @@ fn standing_of(survey: Survey, fish: Int) -> Standing {
   claim is_rightly_named(survey, fish, result)
   claim tells_of(result, survey.pages().count(page => survey.fish_on(page) == fish))
 
-  names = names_of(survey.visits, fish)
-  first_name = names.first() else return :unseen
+  called = pages_of(survey.visits, fish)
+  first_called = called.first() else return :unseen
   own_page = survey.pages().first_where(page => survey.fish_on(page) == fish)
-    else return :mistaken(survey.title(first_name))
+    else return :mistaken(survey.title(first_called))
   text = survey.title(own_page)
   times = survey.times_counted(fish)
   if times > 1 { return :recounted(text, times) }
-  if names.size > 1 { :confused(text) } else { :known(text) }
+  if called.size > 1 { :confused(text) } else { :known(text) }
 }
 
 pub fn Resident.label(self) -> Text {

@@ -22,7 +22,7 @@ fn is_settled(scene: Scene) -> Bool {
 }
 
 fn throw(edit survey: Survey, edit scene: Scene) {
-  for slot in 0..survey.risers.size { survey.call(slot, survey.new_name(slot)) }
+  for slot in 0..survey.risers.size { survey.call(slot, survey.new_page(slot)) }
   if survey.move_on() { scene.follow(survey, Vector {}) }
 }
 

@@ -1,23 +1,23 @@
 // Compares what the player called each fish with who it really was. It's given the visits and
 // nothing else, so neither estimate can know about a fish that never rose.
 import ./estimate { Estimate, Feedings, estimate }
-import ./survey { Name, Visit, Survey, what_rose }
+import ./survey { PageNumber, Visit, Survey, what_rose }
 
-// One fish that went by several names. Some or all of them may be other fish's.
-pub data Split { key fish: Int, names: List<Name> }
+// One fish whose visits are on several pages. Some or all of those may show other fish.
+pub data Split { key fish: Int, pages: List<PageNumber> }
 
-// One name that was given to several fish, which were counted as one.
-pub data Merge { key name: Name, fish: List<Int> }
+// One page that has the visits of several fish, which were counted as one.
+pub data Merge { key page: PageNumber, fish: List<Int> }
 
 // `perfect` is the estimate if every fish had been recognized, and `notebook` is what the same
 // method makes of the player's own calls.
 pub data Album { splits: List<Split>, merges: List<Merge>, perfect: Estimate, notebook: Estimate }
 
 pub fn Album.new(visits: [Visit]) -> Album {
-  // Every fish that got two names is shown, and so is every name that went to two fish.
+  // Every fish that's on two pages is shown, and so is every page that has two fish.
   claim every a in visits {
     every b in visits {
-      if a.fish == b.fish and a.name != b.name {
+      if a.fish == b.fish and a.page != b.page {
         any split in result.splits { split.fish == a.fish }
       }
     }
@@ -25,8 +25,8 @@ pub fn Album.new(visits: [Visit]) -> Album {
 
   claim every a in visits {
     every b in visits {
-      if a.name == b.name and a.fish != b.fish {
-        any merge in result.merges { merge.name == a.name }
+      if a.page == b.page and a.fish != b.fish {
+        any merge in result.merges { merge.page == a.page }
       }
     }
   }
@@ -35,23 +35,23 @@ pub fn Album.new(visits: [Visit]) -> Album {
   claim every split in result.splits { is_true_split(split, visits) }
   claim every merge in result.merges { is_true_merge(merge, visits) }
   claim has_no_repeats(result.splits.map(split => split.fish))
-  claim has_no_repeats(result.merges.map(merge => merge.name))
+  claim has_no_repeats(result.merges.map(merge => merge.page))
 
   claim result.perfect == estimate(true_feedings(visits))
   claim result.perfect.seen == Set.of(visits.map(visit => visit.fish)).size
   claim result.perfect.best >= Set.of(visits.map(visit => visit.fish)).size
-  claim result.notebook.seen == Set.of(visits.map(visit => visit.name)).size
+  claim result.notebook.seen == Set.of(visits.map(visit => visit.page)).size
 
   Album {
     splits: find_splits(visits),
     merges: find_merges(visits),
     perfect: estimate(true_feedings(visits)),
-    notebook: estimate(by_pinch(visits, visit => visit.name)),
+    notebook: estimate(by_pinch(visits, visit => visit.page)),
   }
 }
 
 // A fish that was counted more than once always has a card to say so.
-pub proof fn recounts_are_shown(survey: Survey, one: Name, other: Name, fish: Int) {
+pub proof fn recounts_are_shown(survey: Survey, one: PageNumber, other: PageNumber, fish: Int) {
   require one != other and survey.pages().has(one) and survey.pages().has(other)
   require survey.fish_on(one) == fish and survey.fish_on(other) == fish
   claim any split in Album(survey.visits).splits { split.fish == fish }
@@ -95,24 +95,24 @@ proof fn what_rose_groups_into_feedings(feedings: [List<Int>], count: Int) {
 }
 
 spec fn is_true_split(split: Split, visits: [Visit]) -> Bool {
-  split.names.size > 1
-    and has_no_repeats(split.names)
-    and (every name: Name {
-      split.names.has(name) == was_called(visits, split.fish, name)
+  split.pages.size > 1
+    and has_no_repeats(split.pages)
+    and (every page: PageNumber {
+      split.pages.has(page) == was_called(visits, split.fish, page)
     })
 }
 
 spec fn is_true_merge(merge: Merge, visits: [Visit]) -> Bool {
   merge.fish.size > 1
     and has_no_repeats(merge.fish)
-    and (every fish: Int { merge.fish.has(fish) == was_called(visits, fish, merge.name) })
+    and (every fish: Int { merge.fish.has(fish) == was_called(visits, fish, merge.page) })
 }
 
 fn find_splits(visits: [Visit]) -> List<Split> {
-  // Every fish that got two names is shown.
+  // Every fish that's on two pages is shown.
   claim every a in visits {
     every b in visits {
-      if a.fish == b.fish and a.name != b.name {
+      if a.fish == b.fish and a.page != b.page {
         any split in result { split.fish == a.fish }
       }
     }
@@ -120,26 +120,26 @@ fn find_splits(visits: [Visit]) -> List<Split> {
 
   // Nobody is blamed for a mix-up that they didn't make.
   claim every split in result {
-    split.names == names_of(visits, split.fish) and split.names.size > 1
+    split.pages == pages_of(visits, split.fish) and split.pages.size > 1
   }
 
   claim has_no_repeats(result.map(split => split.fish))
 
   risen = distinct(visits.map(visit => visit.fish))
   prove every visit in visits {
-    risen.has(visit.fish) and names_of(visits, visit.fish).has(visit.name)
+    risen.has(visit.fish) and pages_of(visits, visit.fish).has(visit.page)
   }
 
   var splits = List<Split>()
   for done, fish in risen {
     invariant every earlier in risen[..done] {
-      names_of(visits, earlier).size <= 1 or (any split in splits { split.fish == earlier })
+      pages_of(visits, earlier).size <= 1 or (any split in splits { split.fish == earlier })
     }
 
     invariant every split in splits { risen[..done].has(split.fish) }
 
-    names = names_of(visits, fish)
-    if names.size > 1 { splits.push(Split { fish, names }) }
+    pages = pages_of(visits, fish)
+    if pages.size > 1 { splits.push(Split { fish, pages }) }
   }
 
   splits
@@ -148,40 +148,40 @@ fn find_splits(visits: [Visit]) -> List<Split> {
 fn find_merges(visits: [Visit]) -> List<Merge> {
   claim every a in visits {
     every b in visits {
-      if a.name == b.name and a.fish != b.fish {
-        any merge in result { merge.name == a.name }
+      if a.page == b.page and a.fish != b.fish {
+        any merge in result { merge.page == a.page }
       }
     }
   }
 
   claim every merge in result {
-    merge.fish == fish_called(visits, merge.name) and merge.fish.size > 1
+    merge.fish == fish_called(visits, merge.page) and merge.fish.size > 1
   }
 
-  claim has_no_repeats(result.map(merge => merge.name))
+  claim has_no_repeats(result.map(merge => merge.page))
 
-  names = distinct(visits.map(visit => visit.name))
+  pages = distinct(visits.map(visit => visit.page))
   prove every visit in visits {
-    names.has(visit.name) and fish_called(visits, visit.name).has(visit.fish)
+    pages.has(visit.page) and fish_called(visits, visit.page).has(visit.fish)
   }
 
   var merges = List<Merge>()
-  for done, name in names {
-    invariant every earlier in names[..done] {
-      fish_called(visits, earlier).size <= 1 or (any merge in merges { merge.name == earlier })
+  for done, page in pages {
+    invariant every earlier in pages[..done] {
+      fish_called(visits, earlier).size <= 1 or (any merge in merges { merge.page == earlier })
     }
 
-    invariant every merge in merges { names[..done].has(merge.name) }
+    invariant every merge in merges { pages[..done].has(merge.page) }
 
-    fish = fish_called(visits, name)
-    if fish.size > 1 { merges.push(Merge { name, fish }) }
+    fish = fish_called(visits, page)
+    if fish.size > 1 { merges.push(Merge { page, fish }) }
   }
 
   merges
 }
 
-spec fn was_called(visits: [Visit], fish: Int, name: Name) -> Bool {
-  any visit in visits { visit.fish == fish and visit.name == name }
+spec fn was_called(visits: [Visit], fish: Int, page: PageNumber) -> Bool {
+  any visit in visits { visit.fish == fish and visit.page == page }
 }
 
 spec fn has_no_repeats(labels: [Int]) -> Bool {
@@ -190,19 +190,20 @@ spec fn has_no_repeats(labels: [Int]) -> Bool {
   }
 }
 
-// The names that a fish went by, in the order that it got them. It has none if it never rose.
-pub fn names_of(visits: [Visit], fish: Int) -> List<Name> {
+// The pages that a fish's visits are on, in the order of those visits. It has none if it never
+// rose.
+pub fn pages_of(visits: [Visit], fish: Int) -> List<PageNumber> {
   claim has_no_repeats(result)
-  claim every name: Name { result.has(name) == was_called(visits, fish, name) }
+  claim every page: PageNumber { result.has(page) == was_called(visits, fish, page) }
 
-  distinct(visits.filter(visit => visit.fish == fish).map(visit => visit.name))
+  distinct(visits.filter(visit => visit.fish == fish).map(visit => visit.page))
 }
 
-fn fish_called(visits: [Visit], name: Name) -> List<Int> {
+fn fish_called(visits: [Visit], page: PageNumber) -> List<Int> {
   claim has_no_repeats(result)
-  claim every fish: Int { result.has(fish) == was_called(visits, fish, name) }
+  claim every fish: Int { result.has(fish) == was_called(visits, fish, page) }
 
-  distinct(visits.filter(visit => visit.name == name).map(visit => visit.fish))
+  distinct(visits.filter(visit => visit.page == page).map(visit => visit.fish))
 }
 
 // The feedings as someone who recognized every fish would have written them down.

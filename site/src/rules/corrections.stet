@@ -1,9 +1,13 @@
-// What a correction does to the notebook. It goes by pinches and names, and never by who a fish is.
+// What a correction does to the notebook. It goes by pinches and pages, and never by who a fish is.
 import json { Json }
-import ./survey { Name, Visit, first_visit, has_no_clash }
+import ./survey { PageNumber, Visit, first_visit, has_no_clash }
 
 // A visit is known by its place in the notebook's list of them.
-pub type Correction = join(Name, Name) | move(place: Int, to: Name) | move_to_new(place: Int)
+pub type Correction =
+  | join(PageNumber, PageNumber)
+  | move(place: Int, to: PageNumber)
+  | move_to_new(place: Int)
+
 pub Correction is Json
 
 // The notebook never offers a correction that's `meaningless`, but a damaged save may hold one.
@@ -15,7 +19,7 @@ pub fn corrected(visits: [Visit], correction: Correction) -> List<Visit> {
   claim succeeds == is_acceptable(visits, correction)
   claim if succeeds { has_no_clash(result) }
 
-  // Only names change, and only those that it's about.
+  // Only the visits that it's about change, and only in their pages.
   claim if succeeds {
     result.size == visits.size
       and (every place, visit in visits {
@@ -25,18 +29,18 @@ pub fn corrected(visits: [Visit], correction: Correction) -> List<Visit> {
 
   claim if succeeds {
     every place, visit in visits {
-      if is_gathered(correction, place, visit.name) {
-        destination(visits, correction) == result[place].name
+      if is_gathered(correction, place, visit.page) {
+        destination(visits, correction) == result[place].page
       } else {
-        result[place].name == visit.name
+        result[place].page == visit.page
       }
     }
   }
 
-  name = destination(visits, correction) else fail Refusal.meaningless
+  target = destination(visits, correction) else fail Refusal.meaningless
   after = List.filled_by(visits.size, place => {
     visit = visits[place]
-    if correction.takes(place, visit.name) { Visit { ..visit, name } } else { visit }
+    if correction.takes(place, visit.page) { Visit { ..visit, page: target } } else { visit }
   })
 
   if earliest_clash(after) is some(pinch) {
@@ -53,33 +57,33 @@ pub spec fn is_acceptable(visits: [Visit], correction: Correction) -> Bool {
     and (every pinch: Int { not gathers_two(visits, correction, pinch) })
 }
 
-// Two notebooks with the same pinches and names take a correction alike, whoever the fish are.
+// Two notebooks with the same pinches and pages take a correction alike, whoever the fish are.
 pub proof fn fish_have_no_bearing(mine: [Visit], yours: [Visit], correction: Correction) {
   require mine.size == yours.size
   require every place, visit in mine {
-    visit.pinch == yours[place].pinch and visit.name == yours[place].name
+    visit.pinch == yours[place].pinch and visit.page == yours[place].page
   }
 
   claim is_acceptable(mine, correction) == is_acceptable(yours, correction)
   claim destination(mine, correction) == destination(yours, correction)
 }
 
-spec fn has_page(visits: [Visit], name: Name) -> Bool {
-  any visit in visits { visit.name == name }
+spec fn has_page(visits: [Visit], page: PageNumber) -> Bool {
+  any visit in visits { visit.page == page }
 }
 
 spec fn is_offered(visits: [Visit], correction: Correction) -> Bool {
   match correction {
     :join(one, other) => one != other and has_page(visits, one) and has_page(visits, other)
     :move(place, to) =>
-      0 <= place < visits.size and visits[place].name != to and has_page(visits, to)
+      0 <= place < visits.size and visits[place].page != to and has_page(visits, to)
     :move_to_new(place) =>
-      0 <= place < visits.size and visits.count(visit => visit.name == visits[place].name) > 1
+      0 <= place < visits.size and visits.count(visit => visit.page == visits[place].page) > 1
   }
 }
 
 // Whether a visit is among those that the player is asking to have on one page.
-spec fn is_gathered(correction: Correction, place: Int, page: Name) -> Bool {
+spec fn is_gathered(correction: Correction, place: Int, page: PageNumber) -> Bool {
   match correction {
     :join(one, other) => page == one or page == other
     :move(moved, to) => place == moved or page == to
@@ -92,54 +96,54 @@ spec fn gathers_two(visits: [Visit], correction: Correction, pinch: Int) -> Bool
     any earlier, a in visits[..later] {
       a.pinch == pinch
         and b.pinch == pinch
-        and is_gathered(correction, earlier, a.name)
-        and is_gathered(correction, later, b.name)
+        and is_gathered(correction, earlier, a.page)
+        and is_gathered(correction, later, b.page)
     }
   }
 }
 
 // The page that a correction puts its visits on, or none if it's meaningless.
-pub fn destination(visits: [Visit], correction: Correction) -> Name? {
+pub fn destination(visits: [Visit], correction: Correction) -> PageNumber? {
   claim (result is not none) == is_offered(visits, correction)
-  claim if result is some(name) {
+  claim if result is some(page) {
     match correction {
       :join(one, other) =>
-        name == (if first_visit(visits, one) < first_visit(visits, other) { one } else { other })
-      :move(_, to) => name == to
-      :move_to_new(_) => 0 <= name < visits.size and not has_page(visits, name)
+        page == (if first_visit(visits, one) < first_visit(visits, other) { one } else { other })
+      :move(_, to) => page == to
+      :move_to_new(_) => 0 <= page < visits.size and not has_page(visits, page)
     }
   }
 
-  names = visits.map(visit => visit.name)
+  pages = visits.map(visit => visit.page)
   match correction {
     :join(one, other) => {
       if one == other { return none }
-      names[min(try names.find(one), try names.find(other))]
+      pages[min(try pages.find(one), try pages.find(other))]
     }
     :move(place, to) => {
-      if (try names.get(place)) == to or not names.has(to) { return none }
+      if (try pages.get(place)) == to or not pages.has(to) { return none }
       to
     }
     :move_to_new(place) => {
-      from = try names.get(place)
-      if names.count(name => name == from) == 1 { return none }
-      spare_name(names, place)
+      from = try pages.get(place)
+      if pages.count(page => page == from) == 1 { return none }
+      spare_page(pages, place)
     }
   }
 }
 
-// The name that calling this visit new would have given it, or else the first that's free. Names
+// The page that calling this visit new would have begun, or else the first that's free. Numbers
 // are used again, so however many corrections are made, the pet names never run out.
-fn spare_name(names: [Name], place: Int) -> Name {
-  if not names.has(place) { return place }
-  for name in 0..names.size {
-    if not names.has(name) { return name }
+fn spare_page(pages: [PageNumber], place: Int) -> PageNumber {
+  if not pages.has(place) { return place }
+  for page in 0..pages.size {
+    if not pages.has(page) { return page }
   }
 
   panic("two visits share a page, so there are fewer pages than visits")
 }
 
-fn Correction.takes(self, place: Int, page: Name) -> Bool {
+fn Correction.takes(self, place: Int, page: PageNumber) -> Bool {
   match self {
     :join(one, other) => page == one or page == other
     :move(moved, _) | :move_to_new(moved) => place == moved
@@ -151,12 +155,12 @@ fn earliest_clash(visits: [Visit]) -> Int? {
   claim (result is none) == has_no_clash(visits)
   claim if result is some(pinch) {
     any later, b in visits {
-      any a in visits[..later] { a.pinch == pinch and b.pinch == pinch and a.name == b.name }
+      any a in visits[..later] { a.pinch == pinch and b.pinch == pinch and a.page == b.page }
     }
   }
 
   for later, visit in visits {
-    if visits[..later].any(other => other.pinch == visit.pinch and other.name == visit.name) {
+    if visits[..later].any(other => other.pinch == visit.pinch and other.page == visit.page) {
       return visit.pinch
     }
   }

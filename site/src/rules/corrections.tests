@@ -1,27 +1,27 @@
-// Each feeding lists the names that its risers were given.
-fn notebook(feedings: List<List<Name>>) -> List<Visit> {
+// Each feeding lists the pages that its risers were given.
+fn notebook(feedings: List<List<PageNumber>>) -> List<Visit> {
   var visits = List<Visit>()
-  for pinch, names in feedings {
-    for name in names { visits.push(Visit { pinch, fish: visits.size, name }) }
+  for pinch, pages in feedings {
+    for page in pages { visits.push(Visit { pinch, fish: visits.size, page }) }
   }
 
   visits
 }
 
-test "a join keeps the name of the page with the earlier first visit, either way round" {
+test "a join keeps the page with the earlier first visit, either way round" {
   before = notebook([[2, 1], [0, 1]])
   for correction in [Correction.join(0, 2), :join(2, 0)] {
     expect corrected(before, correction) == notebook([[2, 1], [2, 1]])
   }
 }
 
-test "a page keeps its name when its first visit leaves, or an earlier one arrives" {
+test "a page keeps its number when its first visit leaves, or an earlier one arrives" {
   expect corrected(notebook([[0, 1], [2, 1], [0, 1]]), :move(0, 2))
     == notebook([[2, 1], [2, 1], [0, 1]])
   expect corrected(notebook([[0, 1], [2, 1]]), :move(0, 2)) == notebook([[2, 1], [2, 1]])
 }
 
-test "a new page is named as if its visit had been called new, unless that name is taken" {
+test "a new page is numbered as if its visit had been called new, unless that number is taken" {
   before = notebook([[0, 1], [0, 1]])
   expect corrected(before, :move_to_new(3)) == notebook([[0, 1], [0, 3]])
   expect corrected(before, :move_to_new(0)) == notebook([[2, 1], [0, 1]])

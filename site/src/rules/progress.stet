@@ -2,23 +2,26 @@
 // them again, so even damaged text can't produce a survey that breaks the rules.
 import json { Json }
 import ./pond { Pond, PondNumber, Site }
-import ./survey { Change, Guess, Name, Survey }
+import ./survey { Change, Guess, PageNumber, Survey }
 import ./titles { stand_ins_for }
 
-// `names` has the call for each fish that has risen so far, in order, and `titles` is what the
+// `calls` has the call for each fish that has risen so far, in order, and `titles` is what the
 // feeding left on the pages. `changes` leaves out those that were undone. An older save may have
 // neither.
 pub data Progress {
   site: Site,
   number: PondNumber,
   times_moved_on: Int,
-  names: List<Name?>,
-  titles: Map<Name, Text> = Map(),
+  calls: List<PageNumber?>,
+  titles: Map<PageNumber, Text> = Map(),
   changes: List<Change> = [],
   guess: Guess?,
 }
 
-pub Progress is Json { changes as "corrections" }
+pub Progress is Json {
+  calls as "names"
+  changes as "corrections"
+}
 
 pub fn progress_of(survey: Survey) -> Progress {
   claim result.site == survey.pond.site and result.number == survey.pond.number
@@ -27,8 +30,8 @@ pub fn progress_of(survey: Survey) -> Progress {
     site: survey.pond.site,
     number: survey.pond.number,
     times_moved_on: survey.pinches_thrown + (if survey.stage == :feeding { 0 } else { 1 }),
-    names: survey.as_called().map(visit => some(visit.name))
-      + survey.risers.map(riser => riser.name),
+    calls: survey.as_called().map(visit => some(visit.page))
+      + survey.risers.map(riser => riser.page),
     titles: survey.titles_as_called().by_page,
     changes: survey.revisions.map(revision => revision.change),
     guess: if survey.stage is :cleared(guess) { some(guess) } else { none },
@@ -44,7 +47,7 @@ pub fn Progress.resume(self) -> Survey {
   for _ in 0..@times_moved_on {
     if not survey.move_on() { break }
     for slot in 0..survey.risers.size {
-      if @names.get(survey.visits.size + slot) is some(some(name)) { survey.call(slot, name) }
+      if @calls.get(survey.visits.size + slot) is some(some(page)) { survey.call(slot, page) }
     }
   }
 
@@ -57,7 +60,7 @@ pub fn Progress.resume(self) -> Survey {
   for change in @changes {
     match change {
       :correction(correction) => survey.correct(correction) catch _ { break }
-      :rename((name, title)) => survey.rename(name, stand_ins.get(title) else title) catch _ {
+      :rename((page, title)) => survey.rename(page, stand_ins.get(title) else title) catch _ {
         break
       }
     }

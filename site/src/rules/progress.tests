@@ -18,7 +18,7 @@ test "a game comes back as it was after every move" (
     while survey.first_uncalled() is some(slot) {
       expect restored(survey) == survey
       page = survey.pages().get((choices.get(moves) else 99) % 100)
-      survey.call(slot, page else survey.new_name(slot))
+      survey.call(slot, page else survey.new_page(slot))
       moves += 1
     }
 
@@ -34,7 +34,7 @@ test "a save that skips a call stops at that feeding" {
     site: :courtyard,
     number: 3,
     times_moved_on: 1_000_000_000,
-    names: [0, 77, 2],
+    calls: [0, 77, 2],
     guess: 5,
   }
 
@@ -49,7 +49,7 @@ test "a finished game that was saved earlier keeps its calls and its guess" {
   survey = json.decode<Progress>(text).resume()
   expect survey.stage == :cleared(9)
   expect survey.visits.map(visit => visit.fish) == [4, 5, 0, 5, 4, 0, 2, 0, 7, 0, 5, 2, 0, 3]
-  expect survey.visits.map(visit => visit.name) == [0, 1, 2, 3, 0, 2, 6, 2, 8, 2, 10, 6, 2, 0]
+  expect survey.visits.map(visit => visit.page) == [0, 1, 2, 3, 0, 2, 6, 2, 8, 2, 10, 6, 2, 0]
 }
 
 // The muddled calls of the test above, at the guess.
@@ -64,7 +64,7 @@ fn muddled_save(corrections: Str) -> Survey {
 // This text is in the format of the first version that had corrections, so leave it as it is.
 test "a save keeps its corrections, their names and what Undo can take back" {
   var survey = muddled_save(`{"join":[10,3]},{"move_to_new":0},{"move":[4,4]},{"move_to_new":12}`)
-  expect survey.visits.map(visit => visit.name) == [4, 1, 2, 3, 4, 2, 6, 2, 8, 2, 3, 6, 12, 0]
+  expect survey.visits.map(visit => visit.page) == [4, 1, 2, 3, 4, 2, 6, 2, 8, 2, 3, 6, 12, 0]
   for _ in 0..4 { expect restored(survey) == survey and survey.undo() }
   expect survey == muddled_save("")
 }
@@ -105,7 +105,7 @@ test "a save with a title that can't be given keeps its calls, under the game's 
 }
 
 // A plain model of the titles, from the ticket's words. It's told only which pages there are.
-data Model { titles: Map<Name, Text> = Map() }
+data Model { titles: Map<PageNumber, Text> = Map() }
 
 fn Model.is_taken(self, title: Str) -> Bool {
   @titles.any((_, other) => other.lower_ascii() == title.lower_ascii())
@@ -113,7 +113,7 @@ fn Model.is_taken(self, title: Str) -> Bool {
 
 // A page that has gone loses its title, and a new one gets a pet name that no page has.
 fn Model.follow(edit self, survey: Survey, place: Int) {
-  pages = survey.visits.map(visit => visit.name) + survey.risers.filter_map(riser => riser.name)
+  pages = survey.visits.map(visit => visit.page) + survey.risers.filter_map(riser => riser.page)
   @titles.retain((page, _) => pages.has(page))
   if pages.first_where(page => not @titles.has(page)) is some(page) {
     title = survey.title(page)
@@ -151,8 +151,8 @@ test "titles match a plain model through calls, corrections, Undo and saves" (
     while not survey.can_move_on() {
       slot = rng.below(survey.risers.size)
       page = survey.pages().get(rng.below(2 * survey.pages().size + 1))
-      survey.call(slot, page else survey.new_name(slot))
-      model.follow(survey, survey.new_name(slot))
+      survey.call(slot, page else survey.new_page(slot))
+      model.follow(survey, survey.new_page(slot))
       model.rename_at_random(edit survey, edit rng)
       expect survey.titles.by_page == model.titles
     }
@@ -164,7 +164,7 @@ test "titles match a plain model through calls, corrections, Undo and saves" (
   for _ in 0..30 {
     before = copy survey
     place = rng.below(survey.visits.size)
-    (from, to) = (survey.visits[place].name, model.titles.keys()[rng.below(model.titles.size)])
+    (from, to) = (survey.visits[place].page, model.titles.keys()[rng.below(model.titles.size)])
     choices = [Correction.join(from, to), :move(place, to), :move_to_new(place)]
     if choices.get(rng.below(5)) is some(correction) {
       survey.correct(correction) catch _ { continue }
@@ -205,7 +205,7 @@ test "a save with titles that are now refused loses just those, at each step of 
   var survey = Survey(Pond(site, number)), rng = random.new(seed)
   while survey.move_on() {
     for slot in 0..survey.risers.size {
-      survey.call(slot, survey.new_name(slot))
+      survey.call(slot, survey.new_page(slot))
       rename_somehow(edit survey, edit rng)
     }
   }
@@ -213,7 +213,7 @@ test "a save with titles that are now refused loses just those, at each step of 
   for _ in 0..12 {
     rename_somehow(edit survey, edit rng)
     place = rng.below(survey.visits.size)
-    joined = Correction.join(survey.visits[place].name, survey.pages()[0])
+    joined = Correction.join(survey.visits[place].page, survey.pages()[0])
     survey.correct([joined, :move_to_new(rng.below(place + 1))][rng.below(2)]) catch _ { continue }
   }
 

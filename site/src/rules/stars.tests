@@ -9,8 +9,8 @@ test "a guess is plausible anywhere in the range, or if it's right" {
 }
 
 test "either kind of mix-up costs the first star" {
-  split = Album { ..flawless, splits: [Split { fish: 0, names: [0, 3] }] }
-  merged = Album { ..flawless, merges: [Merge { name: 0, fish: [0, 3] }] }
+  split = Album { ..flawless, splits: [Split { fish: 0, pages: [0, 3] }] }
+  merged = Album { ..flawless, merges: [Merge { page: 0, fish: [0, 3] }] }
   expect stars_earned(split, 10, 10) == [:sound_guess, :spot_on]
   expect stars_earned(merged, 10, 11) == [:sound_guess]
 }

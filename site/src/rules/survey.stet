@@ -8,21 +8,21 @@ import ./titles { Objection, Titles, can_have, differ_only_at, tidy_title }
 pub const largest_guess = 99
 pub type Guess = Int where 1 <= it <= largest_guess
 
-// A name stands for one page of the notebook. Until that's corrected, it's the number of the
-// visit that began the page. What the player sees is the page's title.
-pub type Name = Int
+// Until the notebook is corrected, a page's number is the place of the visit that began it. The
+// player never sees it, and a rename doesn't change it.
+pub type PageNumber = Int
 
-// One fish at one pinch. `fish` is who it really was, and `name` is who the player took it for.
-pub data Visit { pinch: Int, fish: Int, name: Name }
+// One fish at one pinch. `fish` is who it really was, and `page` is who the player took it for.
+pub data Visit { pinch: Int, fish: Int, page: PageNumber }
 
-// A fish that's at the surface now. It has no name until the player calls it.
-pub data Riser { fish: Int, name: Name? = none }
+// A fish that's at the surface now. It has no page until the player calls it.
+pub data Riser { fish: Int, page: PageNumber? = none }
 
 pub type Stage = feeding | guessing | cleared(guess: Guess)
 
 // What can be done to the notebook at the guess. With no tag, a correction is saved just as it was
 // before there were renames.
-pub type Change = correction(Correction) | rename((Name, Text))
+pub type Change = correction(Correction) | rename((PageNumber, Text))
 pub Change is Json { tag = :untagged }
 
 // A change that hasn't been undone, and the visits and titles as they were just before it.
@@ -44,35 +44,35 @@ pub type Survey {
   // The fish at the surface are the ones that the pond sent up for the latest pinch.
   claim @risers.is_empty()
     or (@pinches_thrown > 0 and are_up(@risers, @pond.feedings[@pinches_thrown - 1]))
-  // Two fish that are up together can't be the same one, so they never share a name.
+  // Two fish that are up together can't be the same one, so they never share a page.
   claim every i, a in @risers {
-    every j, b in @risers { i == j or a.name is none or a.name != b.name }
+    every j, b in @risers { i == j or a.page is none or a.page != b.page }
   }
   // Fish are up from the first pinch until the guess.
   claim @stage != :feeding or @pinches_thrown == 0 or not @risers.is_empty()
   // The record has just the fish that rose to each earlier pinch, in order.
   claim @visits.map(visit => (visit.pinch, visit.fish))
     == what_rose(@pond.feedings, feedings_over(@pinches_thrown, @risers))
-  // No name went to two fish at one pinch.
+  // No page has two visits from one pinch.
   claim has_no_clash(@visits)
-  // There are never more names than visits, so each can have a pet name of its own.
-  claim has_small_names(@visits)
+  // Every page's number is below the count of visits, so each can have a pet name of its own.
+  claim has_small_numbers(@visits)
   // Every page has a title, and none is left over from a page that has gone.
   claim are_titled(@titles, @visits, @risers)
   // All that is as true of any notebook that Undo can bring back.
   claim every revision in @revisions {
     are_same_visits(revision.before, @visits)
       and has_no_clash(revision.before)
-      and has_small_names(revision.before)
+      and has_small_numbers(revision.before)
       and are_titled(revision.titles, revision.before, [])
   }
   claim every visit in @visits { visit.pinch < feedings_over(@pinches_thrown, @risers) }
   // Nothing is corrected until the feeding is over.
   claim @stage != :feeding or @revisions.is_empty()
-  // Every name that was called began a page, or is about to begin one.
+  // Every call was to a page that had been begun, or begins one.
   claim are_calls(if @revisions.is_empty() { @visits } else { @revisions[0].before })
   claim every slot, riser in @risers {
-    if riser.name is some(name) { name == @visits.size + slot or is_page(@visits, name) }
+    if riser.page is some(page) { page == @visits.size + slot or is_page(@visits, page) }
   }
 
 spec fn feedings_over(pinches_thrown: Int, risers: [Riser]) -> Int {
@@ -87,26 +87,26 @@ pub spec fn what_rose(feedings: [List<Int>], count: Int) -> List<(Int, Int)> {
 
 pub spec fn has_no_clash(visits: [Visit]) -> Bool {
   every later, b in visits {
-    every a in visits[..later] { a.pinch != b.pinch or a.name != b.name }
+    every a in visits[..later] { a.pinch != b.pinch or a.page != b.page }
   }
 }
 
-spec fn has_small_names(visits: [Visit]) -> Bool {
-  every visit in visits { 0 <= visit.name < visits.size }
+spec fn has_small_numbers(visits: [Visit]) -> Bool {
+  every visit in visits { 0 <= visit.page < visits.size }
 }
 
 spec fn are_titled(titles: Titles, visits: [Visit], risers: [Riser]) -> Bool {
-  every name: Name {
-    titles.by_page.has(name)
-      == ((any visit in visits { visit.name == name })
-        or (any riser in risers { riser.name == name }))
+  every page: PageNumber {
+    titles.by_page.has(page)
+      == ((any visit in visits { visit.page == page })
+        or (any riser in risers { riser.page == page }))
   }
 }
 
 // Every page that's still there has the title that it had.
 spec fn keeps_titles(before: Titles, after: Titles) -> Bool {
-  every name, title in before.by_page {
-    not after.by_page.has(name) or after.by_page[name] == title
+  every page, title in before.by_page {
+    not after.by_page.has(page) or after.by_page[page] == title
   }
 }
 
@@ -118,11 +118,11 @@ spec fn are_same_visits(one: [Visit], other: [Visit]) -> Bool {
 }
 
 spec fn are_calls(visits: [Visit]) -> Bool {
-  every place, visit in visits { visit.name <= place and is_page(visits, visit.name) }
+  every place, visit in visits { visit.page <= place and is_page(visits, visit.page) }
 }
 
-spec fn is_page(visits: [Visit], name: Name) -> Bool {
-  0 <= name < visits.size and visits[name].name == name
+spec fn is_page(visits: [Visit], page: PageNumber) -> Bool {
+  0 <= page < visits.size and visits[page].page == page
 }
 
 spec fn are_up(risers: [Riser], feeding: [Int]) -> Bool {
@@ -144,22 +144,22 @@ pub proof fn risers_look_different(survey: Survey, earlier: Int, later: Int) {
 
 pub fn Survey.pinches_left(self) -> Int { @pond.feedings.size - @pinches_thrown }
 
-// The name that the riser in this slot gets if the player calls it new.
-pub fn Survey.new_name(self, slot: Int) -> Name {
+// The page that the riser in this slot gets if the player calls it new.
+pub fn Survey.new_page(self, slot: Int) -> PageNumber {
   // Calling a fish new never merges it with another.
   claim if slot >= 0 {
-    every visit in @visits { visit.name != result }
+    every visit in @visits { visit.page != result }
   }
 
-  claim every other, riser in @risers { slot < 0 or other == slot or riser.name != result }
+  claim every other, riser in @risers { slot < 0 or other == slot or riser.page != result }
 
   @visits.size + slot
 }
 
-pub fn Survey.pages(self) -> List<Name> {
+pub fn Survey.pages(self) -> List<PageNumber> {
   // Every visit is on one of the pages, and none of them is empty.
-  claim every page: Name {
-    result.has(page) == (any visit in @visits { visit.name == page })
+  claim every page: PageNumber {
+    result.has(page) == (any visit in @visits { visit.page == page })
   }
 
   // The pages are in the order of their first visits, so none is shown or counted twice.
@@ -167,70 +167,72 @@ pub fn Survey.pages(self) -> List<Name> {
     every a in result[..later] { first_visit(@visits, a) < first_visit(@visits, b) }
   }
 
-  var pages = List<Name>()
+  var pages = List<PageNumber>()
   for visit in @visits {
-    if not pages.has(visit.name) { pages.push(visit.name) }
+    if not pages.has(visit.page) { pages.push(visit.page) }
   }
 
   pages
 }
 
 // A page shows the fish that made its earliest visit. One with no visit shows none.
-pub fn Survey.fish_on(self, page: Name) -> Int? {
+pub fn Survey.fish_on(self, page: PageNumber) -> Int? {
   claim result == @visits.get(first_visit(@visits, page))?.fish
 
-  @visits.first_where(visit => visit.name == page)?.fish
+  @visits.first_where(visit => visit.page == page)?.fish
 }
 
-pub spec fn first_visit(visits: [Visit], name: Name) -> Int {
-  visits.find_where(visit => visit.name == name) else -1
+pub spec fn first_visit(visits: [Visit], page: PageNumber) -> Int {
+  visits.find_where(visit => visit.page == page) else -1
 }
 
-// A fish is counted once for each page that shows it, however many names it went by.
+// A fish is counted once for each page that shows it, however many its visits are on.
 pub fn Survey.times_counted(self, fish: Int) -> Int {
   @pages().count(page => @fish_on(page) == fish)
 }
 
-pub fn Survey.times_seen(self, name: Name) -> Int { @visits.count(visit => visit.name == name) }
+pub fn Survey.times_seen(self, page: PageNumber) -> Int {
+  @visits.count(visit => visit.page == page)
+}
 
-pub fn Survey.title(self, name: Name) -> Text { @titles.by_page[name] }
+pub fn Survey.title(self, page: PageNumber) -> Text { @titles.by_page[page] }
 
 // A rename isn't a correction.
 pub fn Survey.times_corrected(self) -> Int {
   @revisions.count(revision => revision.change is :correction(_))
 }
 
-pub fn Survey.first_uncalled(self) -> Int? { @risers.find_where(riser => riser.name is none) }
+pub fn Survey.first_uncalled(self) -> Int? { @risers.find_where(riser => riser.page is none) }
 
 pub fn Survey.can_move_on(self) -> Bool { @stage == :feeding and @first_uncalled() is none }
 
 // Says who the riser in this slot is, which has to be a new fish or one from the notebook. If
-// another riser had been given that name, it goes back to being uncalled.
-pub fn Survey.call(edit self, slot: Int, name: Name) -> ignorable Bool {
-  spec is_allowed = name == old @new_name(slot) or old @pages().has(name)
+// another riser had been given that page, it goes back to being uncalled.
+pub fn Survey.call(edit self, slot: Int, page: PageNumber) -> ignorable Bool {
+  spec is_allowed = page == old @new_page(slot) or old @pages().has(page)
   claim result == (0 <= slot < old @risers.size and is_allowed)
   claim identical(self, Survey { ..old self, risers: @risers, titles: @titles })
-  claim if result { @risers[slot].name == name } else { identical(self, old self) }
+  claim if result { @risers[slot].page == page } else { identical(self, old self) }
   claim every other, riser in old @risers {
-    loses_name = result and riser.name == name
+    loses_page = result and riser.page == page
     other == slot
-      or @risers[other] == (if loses_name { Riser { ..riser, name: none } } else { riser })
+      or @risers[other] == (if loses_page { Riser { ..riser, page: none } } else { riser })
   }
 
   claim keeps_titles(old @titles, @titles)
 
   if not (0 <= slot < @risers.size) { return false }
-  if name != @new_name(slot) and not @pages().has(name) { return false }
+  if page != @new_page(slot) and not @pages().has(page) { return false }
 
-  fresh = @new_name(slot)
-  if name != fresh {
-    @titles.keep_only(page => page != fresh)
+  fresh = @new_page(slot)
+  if page != fresh {
+    @titles.keep_only(other => other != fresh)
   } else if not @titles.by_page.has(fresh) {
     @titles.begin(@pond, fresh, fresh)
   }
 
-  if @risers.find_where(riser => riser.name == name) is some(holder) { @risers[holder].name = none }
-  @risers[slot].name = name
+  if @risers.find_where(riser => riser.page == page) is some(holder) { @risers[holder].page = none }
+  @risers[slot].page = page
   true
 }
 
@@ -239,19 +241,19 @@ pub fn Survey.call(edit self, slot: Int, name: Name) -> ignorable Bool {
 pub fn Survey.move_on(edit self) -> ignorable Bool {
   claim identical(@pond, old @pond) and identical(@titles, old @titles)
   claim result
-    == (old @stage == :feeding and (every riser in old @risers { riser.name is not none }))
+    == (old @stage == :feeding and (every riser in old @risers { riser.page is not none }))
   claim result or identical(self, old self)
   claim if result and old @pinches_left() > 0 {
     @pinches_thrown == old @pinches_thrown + 1 and 2 <= @risers.size <= 3
   }
 
   claim if result {
-    every riser in @risers { riser.name is none }
+    every riser in @risers { riser.page is none }
   }
 
   claim if result and old @pinches_left() == 0 { @stage == :guessing }
 
-  // The record grows by exactly the fish that were up, under the names that they were given.
+  // The record grows by exactly the fish that were up, on the pages that they were given.
   claim if result { @visits.size == old @visits.size + old @risers.size }
   claim every place, visit in old @visits { @visits[place] == visit }
   claim every slot, riser in old @risers {
@@ -274,11 +276,11 @@ pub fn Survey.move_on(edit self) -> ignorable Bool {
 }
 
 fn written_down(riser: Riser, pinch: Int) -> Visit {
-  Visit { pinch, fish: riser.fish, name: riser.name else panic("every riser has been called") }
+  Visit { pinch, fish: riser.fish, page: riser.page else panic("every riser has been called") }
 }
 
 spec fn records(visit: Visit, riser: Riser, pinch: Int) -> Bool {
-  visit.pinch == pinch and visit.fish == riser.fish and riser.name == visit.name
+  visit.pinch == pinch and visit.fish == riser.fish and riser.page == visit.page
 }
 
 // Makes a correction, or fails with the reason that it's refused.
@@ -312,8 +314,8 @@ pub fn Survey.correct(edit self, correction: Correction) {
   if @stage != :guessing { fail Refusal.meaningless }
   after = corrected(@visits, correction)
   var titles = copy @titles
-  titles.keep_only(page => after.any(visit => visit.name == page))
-  if correction is :move_to_new(place) { titles.begin(@pond, after[place].name, place) }
+  titles.keep_only(page => after.any(visit => visit.page == page))
+  if correction is :move_to_new(place) { titles.begin(@pond, after[place].page, place) }
   @revisions.push(Revision {
     change: :correction(correction),
     before: replace(edit @visits, after),
@@ -322,25 +324,25 @@ pub fn Survey.correct(edit self, correction: Correction) {
 }
 
 // Gives a page what was typed as its title, or fails with the reason that it's refused.
-pub fn Survey.rename(edit self, name: Name, typed: Str) {
+pub fn Survey.rename(edit self, page: PageNumber, typed: Str) {
   claim succeeds
     == (old @stage is not :cleared(_)
-      and (old @titles).by_page.has(name)
-      and can_have(old @titles, name, tidy_title(typed)))
-  claim if fails { identical(self, old self) } else { @title(name) == tidy_title(typed) }
+      and (old @titles).by_page.has(page)
+      and can_have(old @titles, page, tidy_title(typed)))
+  claim if fails { identical(self, old self) } else { @title(page) == tidy_title(typed) }
 
   // No other page's title changes, and no call or visit does. Every count, estimate and star is
   // worked out from those.
-  claim differ_only_at(@titles, old @titles, name)
+  claim differ_only_at(@titles, old @titles, page)
   claim identical(self, Survey { ..old self, titles: @titles, revisions: @revisions })
   claim @as_called() == old @as_called() and @times_corrected() == old @times_corrected()
 
   // At the guess, the notebook is kept for Undo, unless the title is unchanged.
-  claim if succeeds and @stage == :guessing and @title(name) != old @title(name) {
+  claim if succeeds and @stage == :guessing and @title(page) != old @title(page) {
     @revisions
       == old @revisions + [
         Revision {
-          change: :rename((name, @title(name))),
+          change: :rename((page, @title(page))),
           before: old @visits,
           titles: old @titles,
         },
@@ -349,12 +351,12 @@ pub fn Survey.rename(edit self, name: Name, typed: Str) {
     @revisions == old @revisions
   }
 
-  if @stage is :cleared(_) or not @titles.by_page.has(name) { fail Objection.meaningless }
+  if @stage is :cleared(_) or not @titles.by_page.has(page) { fail Objection.meaningless }
   before = copy @titles
-  @titles.give(name, typed)
-  if @stage == :guessing and @title(name) != before.by_page[name] {
+  @titles.give(page, typed)
+  if @stage == :guessing and @title(page) != before.by_page[page] {
     @revisions.push(Revision {
-      change: :rename((name, @title(name))),
+      change: :rename((page, @title(page))),
       before: @visits,
       titles: before,
     })
@@ -362,7 +364,7 @@ pub fn Survey.rename(edit self, name: Name, typed: Str) {
 }
 
 // Puts back the titles that a save has from the feeding, which come before any change at the guess.
-pub fn Survey.restore_titles(edit self, saved: Map<Name, Text>) {
+pub fn Survey.restore_titles(edit self, saved: Map<PageNumber, Text>) {
   claim identical(self, Survey { ..old self, titles: @titles })
 
   if @stage is not :cleared(_) and @revisions.is_empty() { @titles.restore(saved) }
@@ -393,7 +395,7 @@ pub fn Survey.undo(edit self) -> ignorable Bool {
   true
 }
 
-// The visits under the names that they were first given.
+// The visits on the pages that they were first given.
 pub fn Survey.as_called(self) -> [Visit] {
   if @revisions.is_empty() { @visits } else { @revisions[0].before }
 }

@@ -6,27 +6,27 @@ import ./pond { PondNumber, Site }
 fn after_one_feeding() -> Survey {
   var survey = Survey(Pond(:courtyard, 1))
   survey.move_on()
-  for slot in 0..survey.risers.size { survey.call(slot, survey.new_name(slot)) }
+  for slot in 0..survey.risers.size { survey.call(slot, survey.new_page(slot)) }
   survey.move_on()
   survey
 }
 
 test "the next pinch waits until every fish has been called" {
   var survey = after_one_feeding()
-  survey.call(0, survey.new_name(0))
+  survey.call(0, survey.new_page(0))
   expect not survey.move_on() and survey.pinches_thrown == 2
   expect survey.first_uncalled() == 1
 }
 
-test "giving a name to a second riser takes it from the first" {
+test "giving a page to a second riser takes it from the first" {
   var survey = after_one_feeding()
   expect survey.call(0, 1) and survey.call(1, 1)
-  expect survey.risers[0].name is none and survey.risers[1].name == 1
+  expect survey.risers[0].page is none and survey.risers[1].page == 1
 }
 
-test "a riser can't take a name that isn't in the notebook" {
+test "a riser can't take a page that isn't in the notebook" {
   var survey = after_one_feeding()
-  expect not survey.call(0, survey.new_name(1))
+  expect not survey.call(0, survey.new_page(1))
   expect not survey.call(0, -1) and not survey.call(3, 0)
 }
 
@@ -34,7 +34,7 @@ type Step = call_new(slot: u8) | call_known(slot: u8, page: u8) | move_on | gues
 
 fn play(edit survey: Survey, step: Step) {
   match step {
-    :call_new(slot) => survey.call(slot % 3, survey.new_name(slot % 3))
+    :call_new(slot) => survey.call(slot % 3, survey.new_page(slot % 3))
     :call_known(slot, page) => survey.call(slot % 3, page % 8)
     :move_on => survey.move_on()
     :guess(guess) => survey.clear(guess)
@@ -50,23 +50,23 @@ test "however it's played, the record is just what rose" (
   var survey = Survey(pond)
   while survey.stage == :feeding {
     for step in steps { play(edit survey, step) }
-    while survey.first_uncalled() is some(slot) { survey.call(slot, survey.new_name(slot)) }
+    while survey.first_uncalled() is some(slot) { survey.call(slot, survey.new_page(slot)) }
     survey.move_on()
   }
 
   for pinch, feeding in pond.feedings {
     rose = survey.visits.filter(visit => visit.pinch == pinch)
     expect rose.map(visit => visit.fish) == feeding
-    expect Set.of(rose.map(visit => visit.name)).size == feeding.size
+    expect Set.of(rose.map(visit => visit.page)).size == feeding.size
   }
 
   expect survey.visits.size == pond.feedings.sum(feeding => feeding.size)
-  expect survey.visits.all(visit => survey.pages().has(visit.name))
+  expect survey.visits.all(visit => survey.pages().has(visit.page))
 }
 
 test "nothing is corrected while feeding, and nothing is corrected or undone in clear water" {
   var feeding = after_one_feeding()
-  for slot in 0..feeding.risers.size { feeding.call(slot, feeding.new_name(slot)) }
+  for slot in 0..feeding.risers.size { feeding.call(slot, feeding.new_page(slot)) }
   feeding.move_on()
   expect feeding.correct(:join(0, 3)) fails Refusal.meaningless
 
@@ -74,17 +74,17 @@ test "nothing is corrected while feeding, and nothing is corrected or undone in 
   survey.correct(:join(0, 3))
   survey.clear(8)
   expect survey.correct(:move_to_new(3)) fails Refusal.meaningless
-  expect not survey.undo() and survey.visits[3].name == 0
+  expect not survey.undo() and survey.visits[3].page == 0
 }
 
 // A plain model of the notebook, from the ticket's words: a list of pages, each with its visits.
-data Leaf { name: Name, places: List<Int> }
+data Leaf { page: PageNumber, places: List<Int> }
 
 fn leaves_of(survey: Survey) -> List<Leaf> {
   all = List.filled_by(survey.visits.size, place => Int(place))
   survey.pages().map(page => Leaf {
-    name: page,
-    places: all.filter(place => survey.visits[place].name == page),
+    page: page,
+    places: all.filter(place => survey.visits[place].page == page),
   })
 }
 
@@ -103,7 +103,7 @@ fn model_move(take leaves: List<Leaf>, place: Int, to: Int) -> List<Leaf> {
 fn tidied(leaves: [Leaf]) -> List<Leaf> {
   leaves
     .filter(leaf => not leaf.places.is_empty())
-    .map(leaf => Leaf { name: leaf.name, places: leaf.places.sorted() })
+    .map(leaf => Leaf { page: leaf.page, places: leaf.places.sorted() })
     .sorted_by(leaf => leaf.places[0])
 }
 
@@ -131,15 +131,15 @@ test "corrections match a plain model, and Undo retraces them exactly" (
     if from == to {
       if leaves[from].places.size == 1 { continue }
       survey.correct(:move_to_new(place))
-      name = survey.visits[place].name
-      expect leaves.all(leaf => leaf.name != name) and 0 <= name < survey.visits.size
+      page = survey.visits[place].page
+      expect leaves.all(leaf => leaf.page != page) and 0 <= page < survey.visits.size
       expect leaves_of(survey)
-        == model_move(leaves + [Leaf { name, places: [] }], place, leaves.size)
+        == model_move(leaves + [Leaf { page, places: [] }], place, leaves.size)
     } else {
       (correction, expected) = if rng.below(3) == 0 {
-        (Correction.join(leaves[from].name, leaves[to].name), model_join(leaves, from, to))
+        (Correction.join(leaves[from].page, leaves[to].page), model_join(leaves, from, to))
       } else {
-        (Correction.move(place, leaves[to].name), model_move(leaves, place, to))
+        (Correction.move(place, leaves[to].page), model_move(leaves, place, to))
       }
 
       if shared_pinches(expected, called.visits).min() is some(pinch) {
@@ -170,8 +170,8 @@ fn refusal_of(edit survey: Survey, correction: Correction) -> Refusal? {
 
 // The titles in the notebook's order, with those of any new fish that are up.
 fn titles_of(survey: Survey) -> List<Text> {
-  fresh = survey.risers.filter_map(riser => riser.name).filter(name => name >= survey.visits.size)
-  (survey.pages() + fresh).map(name => survey.title(name))
+  fresh = survey.risers.filter_map(riser => riser.page).filter(page => page >= survey.visits.size)
+  (survey.pages() + fresh).map(page => survey.title(page))
 }
 
 // Courtyard 3, at the second pinch. Its fish A would be new as Edna, and B as Nemo.

@@ -2,7 +2,7 @@
 import unicode
 import ../names { pet_name, pet_names }
 import ./pond { Pond }
-import ./survey { Name }
+import ./survey { PageNumber }
 
 pub const longest_title = 10
 
@@ -18,7 +18,7 @@ pub type Objection =
   | taken(Text)
   | meaningless
 
-pub type Titles { pub readonly by_page: Map<Name, Text> = Map() }
+pub type Titles { pub readonly by_page: Map<PageNumber, Text> = Map() }
   claim every _, title in @by_page { 1 <= unicode.grapheme_count(title) <= longest_title }
   // None passes for one of the game's own tags, or for nothing.
   claim every _, title in @by_page { misreading(title) is none }
@@ -30,7 +30,7 @@ pub type Titles { pub readonly by_page: Map<Name, Text> = Map() }
 pub fn Titles.new() -> Titles { Titles {} }
 
 // Gives a page what was typed as its title, or fails with the reason that it can't have it.
-pub fn Titles.give(edit self, page: Name, typed: Str) {
+pub fn Titles.give(edit self, page: PageNumber, typed: Str) {
   claim succeeds == can_have(old self, page, tidy_title(typed))
   claim if fails { identical(self, old self) } else { @by_page.get(page) == tidy_title(typed) }
   claim differ_only_at(self, old self, page)
@@ -49,7 +49,7 @@ pub fn Titles.give(edit self, page: Name, typed: Str) {
   @by_page[page] = title
 }
 
-pub spec fn can_have(titles: Titles, page: Name, title: Str) -> Bool {
+pub spec fn can_have(titles: Titles, page: PageNumber, title: Str) -> Bool {
   1 <= unicode.grapheme_count(title) <= 10
     and misreading(title) is none
     and (every other, its_title in titles.by_page {
@@ -57,15 +57,15 @@ pub spec fn can_have(titles: Titles, page: Name, title: Str) -> Bool {
     })
 }
 
-pub spec fn differ_only_at(one: Titles, other: Titles, page: Name) -> Bool {
-  every name: Name {
-    name == page or one.by_page.get(name) == other.by_page.get(name)
+pub spec fn differ_only_at(one: Titles, other: Titles, page: PageNumber) -> Bool {
+  every number: PageNumber {
+    number == page or one.by_page.get(number) == other.by_page.get(number)
   }
 }
 
 // Titles a new page as if this visit had been called new, or else by the page's own number. If the
 // player has taken those, it works back from the last pet name, which no later visit is due to get.
-pub fn Titles.begin(edit self, pond: Pond, page: Name, place: Int) {
+pub fn Titles.begin(edit self, pond: Pond, page: PageNumber, place: Int) {
   claim @by_page.has(page) and differ_only_at(self, old self, page)
 
   for choice in [place, page] + List.filled_by(pet_names.size, pet => Int(pet)).reversed() {
@@ -76,8 +76,8 @@ pub fn Titles.begin(edit self, pond: Pond, page: Name, place: Int) {
   panic("there are more pet names than pages")
 }
 
-pub fn Titles.keep_only(edit self, stays: pure fn(Name) -> Bool) {
-  claim every page: Name {
+pub fn Titles.keep_only(edit self, stays: pure fn(PageNumber) -> Bool) {
+  claim every page: PageNumber {
     @by_page.get(page) == (if stays(page) { (old @by_page).get(page) } else { none })
   }
 
@@ -86,8 +86,8 @@ pub fn Titles.keep_only(edit self, stays: pure fn(Name) -> Bool) {
 
 // Takes the saved titles all at once, since two pages may have swapped theirs. If any is refused,
 // the save is damaged, and none is taken.
-pub fn Titles.restore(edit self, saved: Map<Name, Text>) {
-  claim every page: Name { @by_page.has(page) == (old @by_page).has(page) }
+pub fn Titles.restore(edit self, saved: Map<PageNumber, Text>) {
+  claim every page: PageNumber { @by_page.has(page) == (old @by_page).has(page) }
 
   var restored = Titles()
   for page, title in @by_page {

@@ -41,7 +41,7 @@ pub fn riser_tags(pen: Pen, scene: Scene) -> List<Tag> {
   rise = scene.current_rise() else return []
   var tags = List<Tag>()
   for slot, riser in game.survey.risers {
-    text = if riser.name is some(name) { game.name_text(name) } else { "{letter(slot)}" }
+    text = if riser.page is some(page) { game.name_text(page) } else { "{letter(slot)}" }
     tags.push(
       Tag(pen, text, rise.swimmer(slot, scene.clock, scene.extent).tag_at, 18.0, widest_tag)
     )

@@ -148,9 +148,9 @@ test "a letter's key lights that fish and its lettered tag, which widens to take
 // Noodle is taken for Biscuit at the fourth pinch.
 test "a fish that was mistaken for another has a red tag, though it was counted once" {
   var survey = Survey(Pond(:courtyard, 3))
-  for names in [[0, 1, 2].list(), [1, 0, 2], [6, 2, 8], [2, 0], [6, 2, 13]] {
+  for calls in [[0, 1, 2].list(), [1, 0, 2], [6, 2, 8], [2, 0], [6, 2, 13]] {
     survey.move_on()
-    for slot, name in names { expect survey.call(slot, name) }
+    for slot, page in calls { expect survey.call(slot, page) }
   }
 
   survey.move_on()

@@ -79,7 +79,7 @@ pub view GuessForm() {
       "Undo"
     </button>
   </footer>
-  if game.opened is some(name) { <OpenPage name={name}/> }
+  if game.opened is some(page) { <OpenPage page={page}/> }
 }
 
 fn read_guess(typed: Str) -> Guess? { Guess.of(try typed.trim().to_int()) }

@@ -2,7 +2,7 @@
 import ../game
 import ../rules/album { Album, Merge, Split }
 import ../rules/markings { Feature, Markings, clues_among }
-import ../rules/survey { Name }
+import ../rules/survey { PageNumber }
 import ../wording { listed, pinches_text }
 import ./portrait { Portrait }
 
@@ -26,11 +26,11 @@ view SplitFish(split: Split) {
   <article class="mix-up split-fish">
     <hgroup>
       <h4>"One fish, {what_befell(game.survey.times_counted(split.fish))}"</h4>
-      <p>"It went by {listed(split.names.map(name => game.name_text(name)))}."</p>
+      <p>"It went by {listed(split.pages.map(page => game.name_text(page)))}."</p>
     </hgroup>
     <div class="snapshots">
-      for name in split.names {
-        <Snapshot fish={split.fish} name={name} caption={game.name_text(name)}/>
+      for page in split.pages {
+        <Snapshot fish={split.fish} page={page} caption={game.name_text(page)}/>
       }
     </div>
   </article>
@@ -50,14 +50,14 @@ view Merged(merge: Merge) {
 
   <article class="mix-up merged-fish">
     <hgroup>
-      <h4>"{@count} fish, merged as {game.name_text(merge.name)}"</h4>
+      <h4>"{@count} fish, merged as {game.name_text(merge.page)}"</h4>
       <p>"Look at the {listed(@clues.map(feature => "{feature.label}"))}."</p>
     </hgroup>
     <div class="snapshots">
       for fish in merge.fish {
         <Snapshot
           fish={fish}
-          name={merge.name}
+          page={merge.page}
           caption={looks(game.survey.pond.fish[fish], @clues)}
         />
       }
@@ -65,9 +65,9 @@ view Merged(merge: Merge) {
   </article>
 }
 
-// A fish, with the pinches at which it was given this name.
-view Snapshot(fish: Int, name: Name, caption: Str) {
-  live visits = game.survey.visits.filter(visit => visit.fish == fish and visit.name == name)
+// A fish, with the pinches at which it was given this page.
+view Snapshot(fish: Int, page: PageNumber, caption: Str) {
+  live visits = game.survey.visits.filter(visit => visit.fish == fish and visit.page == page)
 
   <figure>
     <Portrait markings={game.survey.pond.fish[fish]}/>

@@ -128,7 +128,7 @@ fn played_carelessly(pond: Pond, seed: Int) -> Survey {
   while survey.move_on() {
     while survey.first_uncalled() is some(slot) {
       page = survey.pages().get(rng.below(survey.pages().size + 2))
-      survey.call(slot, page else survey.new_name(slot))
+      survey.call(slot, page else survey.new_page(slot))
     }
   }
 
@@ -154,7 +154,7 @@ fn entries(
 
 fn expect_snapshots(tab: BrowserTab, article: Str, survey: Survey, entry: [Visit]) {
   expect tab.texts(css("{article} small")) == entry.map(first => {
-    visits = survey.visits.filter(visit => visit.fish == first.fish and visit.name == first.name)
+    visits = survey.visits.filter(visit => visit.fish == first.fish and visit.page == first.page)
     pinches_text(visits.map(visit => visit.pinch))
   })
 
@@ -167,34 +167,34 @@ fn expect_snapshots(tab: BrowserTab, article: Str, survey: Survey, entry: [Visit
 test "a careless game's album has the right names, pinches and pictures for every mix-up" {
   set_time_limit(3m)
   survey = played_carelessly(Pond(:mill, 206), 1)
-  splits = entries(survey.visits, visit => visit.fish, visit => visit.name)
-  merges = entries(survey.visits, visit => visit.name, visit => visit.fish)
+  splits = entries(survey.visits, visit => visit.fish, visit => visit.page)
+  merges = entries(survey.visits, visit => visit.page, visit => visit.fish)
   expect splits.size > 3 and merges.any(entry => entry.size > 3)
 
   tab = open_game(survey)
   expect tab.count(css(".mix-up")) == splits.size + merges.size
   for place, entry in splits {
     article = ".split-fish:nth-of-type({place + 1})"
-    expect tab.texts(css("{article} b")) == entry.map(visit => pet_name(survey.pond, visit.name))
+    expect tab.texts(css("{article} b")) == entry.map(visit => pet_name(survey.pond, visit.page))
     expect_snapshots(tab, article, survey, entry)
   }
 
   for place, entry in merges {
     article = ".merged-fish:nth-of-type({splits.size + place + 1})"
-    expect tab.has_text(css("{article} h4"), "merged as {pet_name(survey.pond, entry[0].name)}")
+    expect tab.has_text(css("{article} h4"), "merged as {pet_name(survey.pond, entry[0].page)}")
     expect Set.of(tab.texts(css("{article} b"))).size == entry.size
     expect_snapshots(tab, article, survey, entry)
   }
 }
 
-// A plain model of the count: the names that a fish was the first to be given.
+// A plain model of the count: the names of the pages that a fish was the first to be given.
 fn pages_showing(survey: Survey, fish: Int) -> List<Text> {
   var owners = Map<Int, Int>()
   for visit in survey.visits {
-    if not owners.has(visit.name) { owners[visit.name] = visit.fish }
+    if not owners.has(visit.page) { owners[visit.page] = visit.fish }
   }
 
-  owners.keys().filter(name => owners.get(name) == fish).map(name => pet_name(survey.pond, name))
+  owners.keys().filter(page => owners.get(page) == fish).map(page => pet_name(survey.pond, page))
 }
 
 test "however a game is played, each card and tag counts a fish once for each of its pages" {
@@ -204,15 +204,15 @@ test "however a game is played, each card and tag counts a fish once for each of
     survey = played_carelessly(Pond(Site.all[seed % 3], 1 + seed), seed)
     var headings = List<Text>(), tags = List<Text>()
     for fish in Set.of(survey.visits.map(visit => visit.fish)) {
-      names = survey.visits.filter(visit => visit.fish == fish).map(visit => visit.name)
+      called = survey.visits.filter(visit => visit.fish == fish).map(visit => visit.page)
       pages = pages_showing(survey, fish)
       tags.push(match pages {
-        [] => "not {pet_name(survey.pond, names[0])}"
+        [] => "not {pet_name(survey.pond, called[0])}"
         [own] => own
         [first, ..] => "{first} ×{pages.size}"
       })
 
-      if Set.of(names).size == 1 { continue }
+      if Set.of(called).size == 1 { continue }
       counts_met.add(min(pages.size, 3))
       headings.push(match pages.size {
         0 | 1 => "One fish, mistaken for another"

@@ -5,7 +5,7 @@ import widgets/dialog
 import widgets/shortcuts { KeyCaps }
 import ../game
 import ../names { letter }
-import ../rules/survey { Name, Riser }
+import ../rules/survey { PageNumber, Riser }
 import ./portrait { Portrait }
 import ./presses { is_first }
 
@@ -94,7 +94,7 @@ fn prompt() -> Text {
 
 view RiserButton(slot: Int, riser: Riser) {
   // The button that threw the pinch has just been disabled, so the first fish takes the focus.
-  live is_first_up = slot == 0 and game.survey.risers.all(other => other.name is none)
+  live is_first_up = slot == 0 and game.survey.risers.all(other => other.page is none)
 
   <button
     class="plain riser"
@@ -103,11 +103,11 @@ view RiserButton(slot: Int, riser: Riser) {
     on.click={game.select(slot)}
   >
     <b class="letter">{letter(slot)}</b>
-    if riser.name is some(name) {
-      <span class="called" class.long={is_long(name)}>
-        {game.name_text(name)}
+    if riser.page is some(page) {
+      <span class="called" class.long={is_long(page)}>
+        {game.name_text(page)}
         <small>
-          if name == game.survey.new_name(slot) { "new" } else { "returning" }
+          if page == game.survey.new_page(slot) { "new" } else { "returning" }
         </small>
       </span>
     } else {
@@ -118,19 +118,19 @@ view RiserButton(slot: Int, riser: Riser) {
 }
 
 // None of the game's own names is this long.
-fn is_long(name: Name) -> Bool { unicode.grapheme_count(game.name_text(name)) > 7 }
+fn is_long(page: PageNumber) -> Bool { unicode.grapheme_count(game.name_text(page)) > 7 }
 
 view Pages() {
   <div class="pages">
     for page in game.survey.pages() key page {
       // The second click of a double click would give the same name to the next fish.
       <button class="plain page known" on.click={if event.click_count < 2 { game.call(page) }}>
-        <Sketch fish={fish_shown(page)} name={page}/>
+        <Sketch fish={fish_shown(page)} page={page}/>
       </button>
     }
     for slot, riser in game.survey.risers key slot {
-      if riser.name == game.survey.new_name(slot) {
-        <div class="page fresh"><Sketch fish={riser.fish} name={game.survey.new_name(slot)}/></div>
+      if riser.page == game.survey.new_page(slot) {
+        <div class="page fresh"><Sketch fish={riser.fish} page={game.survey.new_page(slot)}/></div>
       }
     }
   </div>
@@ -145,19 +145,19 @@ pub view Likeness(fish: Int) {
 }
 
 // A page as it's listed once the feeding is over.
-pub view PageSummary(page: Name) {
-  <Sketch fish={fish_shown(page)} name={page}/>
+pub view PageSummary(page: PageNumber) {
+  <Sketch fish={fish_shown(page)} page={page}/>
   <small>{game.survey.times_seen(page).with_noun("visit", "visits")}</small>
 }
 
-fn fish_shown(page: Name) -> Int {
+fn fish_shown(page: PageNumber) -> Int {
   game.survey.fish_on(page) else panic("a listed page has a visit")
 }
 
-view Sketch(fish: Int, name: Name) {
+view Sketch(fish: Int, page: PageNumber) {
   <Likeness fish={fish}/>
-  <b class.long={is_long(name)}>{game.name_text(name)}</b>
-  if game.survey.risers.find_where(riser => riser.name == name) is some(slot) {
+  <b class.long={is_long(page)}>{game.name_text(page)}</b>
+  if game.survey.risers.find_where(riser => riser.page == page) is some(slot) {
     <span class="letter">{letter(slot)}</span>
   }
 }

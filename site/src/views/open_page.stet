@@ -3,7 +3,7 @@ import icons { Icon }
 import widgets/dialog
 import ../game
 import ../rules/corrections { Correction }
-import ../rules/survey { Name }
+import ../rules/survey { PageNumber }
 import ../wording { pinches_text }
 import ./notebook { Likeness, PageSummary }
 import ./presses { ignore_if_held, is_first }
@@ -11,7 +11,7 @@ import ./presses { ignore_if_held, is_first }
 // What the player is choosing another page for.
 type Subject = whole_page | visit(place: Int)
 
-pub view OpenPage(name: Name) {
+pub view OpenPage(page: PageNumber) {
   var subject: Subject? = none
 
   fn go_back() {
@@ -25,24 +25,24 @@ pub view OpenPage(name: Name) {
     on.keydown={ignore_if_held(event)}
   >
     if @subject is some(subject) {
-      <Matching name={name} subject={subject} on.cancel={go_back()}/>
+      <Matching page={page} subject={subject} on.cancel={go_back()}/>
     } else {
-      <Visits name={name} on.move={@subject = :visit(value)}/>
+      <Visits page={page} on.move={@subject = :visit(value)}/>
       <footer class="crowded">
         <button class="ghost" on.click={go_back()}>"Close"</button>
-        <button aria-haspopup="dialog" on.click={game.start_renaming(name)}>"Rename"</button>
+        <button aria-haspopup="dialog" on.click={game.start_renaming(page)}>"Rename"</button>
         <button on.click={@subject = :whole_page}>"Join with another page"</button>
       </footer>
     }
   </dialog.Dialog>
 }
 
-view Visits(name: Name, on.move: Int) {
+view Visits(page: PageNumber, on.move: Int) {
   <div class="leaves visits" role="group" aria-labelledby="open-title" tabindex="-1" autofocus>
-    <h2 id="open-title">"{game.name_text(name)}’s visits"</h2>
+    <h2 id="open-title">"{game.name_text(page)}’s visits"</h2>
     <div class="pages">
       for place, visit in game.survey.visits key place {
-        if visit.name != name { continue }
+        if visit.page != page { continue }
         pinch = pinches_text([visit.pinch])
         <div class="page">
           <Likeness fish={visit.fish}/>
@@ -55,11 +55,11 @@ view Visits(name: Name, on.move: Int) {
 }
 
 // The other pages scroll under the portrait that's being matched.
-view Matching(name: Name, subject: Subject, on.cancel) {
+view Matching(page: PageNumber, subject: Subject, on.cancel) {
   // The pinch behind each refusal so far.
   var refusals: List<Int> = []
   live matched = match subject {
-    :whole_page => game.survey.visits.first_where(visit => visit.name == name)
+    :whole_page => game.survey.visits.first_where(visit => visit.page == page)
     :visit(place) => game.survey.visits.get(place)
   }
 
@@ -70,9 +70,9 @@ view Matching(name: Name, subject: Subject, on.cancel) {
     }
   }
 
-  fn choose(other: Name) {
+  fn choose(other: PageNumber) {
     attempt(match subject {
-      :whole_page => :join(name, other)
+      :whole_page => :join(page, other)
       :visit(place) => :move(place, other)
     })
   }
@@ -84,16 +84,16 @@ view Matching(name: Name, subject: Subject, on.cancel) {
     <div class="question">
       <h2 id="open-title">
         match subject {
-          :whole_page => "Join {game.name_text(name)} with which page?"
+          :whole_page => "Join {game.name_text(page)} with which page?"
           :visit(_) => {
-            "Move {game.name_text(name)}’s "
+            "Move {game.name_text(page)}’s "
             <span>{pinches_text([visit.pinch])}</span>
             " to which page?"
           }
         }
       </h2>
       <div class="row">
-        if subject is :visit(place) and game.survey.times_seen(name) > 1 {
+        if subject is :visit(place) and game.survey.times_seen(page) > 1 {
           <button on.click={if is_first(event) { attempt(:move_to_new(place)) }}>
             <Icon name={icons.plus}/>"New page"
           </button>
@@ -112,10 +112,10 @@ view Matching(name: Name, subject: Subject, on.cancel) {
   </div>
   <div class="leaves choices">
     <div class="pages">
-      for page in game.survey.pages() key page {
-        if page == name { continue }
-        <button class="plain page" on.click={if is_first(event) { choose(page) }}>
-          <PageSummary page={page}/>
+      for other in game.survey.pages() key other {
+        if other == page { continue }
+        <button class="plain page" on.click={if is_first(event) { choose(other) }}>
+          <PageSummary page={other}/>
         </button>
       }
     </div>

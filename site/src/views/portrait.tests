@@ -4,7 +4,7 @@ import ../players { open_game, played_perfectly }
 import ../roll_call { roll_call }
 import ../rules/markings { Feature, Markings }
 import ../rules/pond { Pond, Site }
-import ../rules/survey { Name, Survey }
+import ../rules/survey { PageNumber, Survey }
 
 const varied_ponds = [206, 289, 5]
 
@@ -26,8 +26,8 @@ test "the fish that rise in the varied ponds pair each look with every other" {
 }
 
 // The fish that made this page's earliest visit.
-fn first_on(survey: Survey, page: Name) -> Markings {
-  survey.pond.fish[survey.visits.filter(visit => visit.name == page)[0].fish]
+fn first_on(survey: Survey, page: PageNumber) -> Markings {
+  survey.pond.fish[survey.visits.filter(visit => visit.page == page)[0].fish]
 }
 
 test "a pencil sketch shows every feature of its fish but the coat" with test_tabs {

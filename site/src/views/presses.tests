@@ -103,7 +103,7 @@ test "a T that's held at the last pinch doesn't type into the guess" {
 // The muddled game, with this many pinches thrown and this many calls made.
 fn part_way(pinches: Int, calls: Int) -> Progress {
   whole = progress_of(called_as(muddled_calls))
-  Progress { ..whole, times_moved_on: pinches, names: whole.names[..calls] }
+  Progress { ..whole, times_moved_on: pinches, calls: whole.calls[..calls] }
 }
 
 // The welcome, a feeding before and after its calls, and the end of the last one.

@@ -2,17 +2,17 @@
 import browser
 import widgets/dialog
 import ../game
-import ../rules/survey { Name }
+import ../rules/survey { PageNumber }
 import ../rules/titles { Objection, longest_title }
 import ./presses { Typing, ignore_if_held }
 
-pub view RenameForm(name: Name) {
-  var typed = game.name_text(name)
+pub view RenameForm(page: PageNumber) {
+  var typed = game.name_text(page)
   var objections: List<Objection> = []
   var typing = Typing()
 
   fn save() {
-    game.rename(name, @typed) catch objection { @objections.push(objection) }
+    game.rename(page, @typed) catch objection { @objections.push(objection) }
   }
 
   <dialog.Dialog
@@ -21,7 +21,7 @@ pub view RenameForm(name: Name) {
     on.close={game.stop_renaming()}
     on.keydown={ignore_if_held(event)}
   >
-    <h2 id="rename-title">"Rename {game.name_text(name)}"</h2>
+    <h2 id="rename-title">"Rename {game.name_text(page)}"</h2>
     // Each refusal is a new element, so that it's announced even if it's the same as the last.
     <div id="objection" class="refusal" role="alert">
       if @objections.last() is some(objection) {
