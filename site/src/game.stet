@@ -43,8 +43,6 @@ pub live selected_page: PageNumber? = @survey.risers.get(@selected)?.page
 pub live album = Album(@survey.visits)
 pub live residents = roll_call(@survey)
 
-pub fn name_text(page: PageNumber) -> Text { @survey.title(page) }
-
 task warn_of_damage {
   if not @was_link_damaged { return }
 

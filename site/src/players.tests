@@ -1,7 +1,7 @@
 // Helpers for the page tests, which play as a person would.
 import json
 import test_tabs { BrowserTab, css, open_blank_tab }
-import ./names { pet_name }
+import ./rules/pet_names { pet_name }
 import ./rules/pond { Pond }
 import ./rules/progress { progress_of }
 import ./rules/survey { Survey }

@@ -68,11 +68,11 @@ fn pinches_of(survey: Survey, fish: Int) -> List<Int> {
 spec fn is_rightly_named(survey: Survey, fish: Int, standing: Standing) -> Bool {
   match standing {
     :unseen => true
-    :known(text) | :confused(text) | :recounted(text, _) => any page in survey.pages() {
-      survey.fish_on(page) == fish and text == survey.title(page)
+    :known(name) | :confused(name) | :recounted(name, _) => any page in survey.pages() {
+      survey.fish_on(page) == fish and name == survey.name_of(page)
     }
-    :mistaken(text) => (every page in survey.pages() { survey.fish_on(page) != fish })
-      and (any visit in survey.visits { visit.fish == fish and text == survey.title(visit.page) })
+    :mistaken(name) => (every page in survey.pages() { survey.fish_on(page) != fish })
+      and (any visit in survey.visits { visit.fish == fish and name == survey.name_of(visit.page) })
   }
 }
 
@@ -93,11 +93,11 @@ fn standing_of(survey: Survey, fish: Int) -> Standing {
   called = pages_of(survey.visits, fish)
   first_called = called.first() else return :unseen
   own_page = survey.pages().first_where(page => survey.fish_on(page) == fish)
-    else return :mistaken(survey.title(first_called))
-  text = survey.title(own_page)
+    else return :mistaken(survey.name_of(first_called))
+  name = survey.name_of(own_page)
   times = survey.times_counted(fish)
-  if times > 1 { return :recounted(text, times) }
-  if called.size > 1 { :confused(text) } else { :known(text) }
+  if times > 1 { return :recounted(name, times) }
+  if called.size > 1 { :confused(name) } else { :known(name) }
 }
 
 pub fn Resident.label(self) -> Text {

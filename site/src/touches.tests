@@ -3,10 +3,10 @@ import test_tabs { BrowserTab, TestColor, css, wait }
 import ./art/figure { Figure }
 import ./art/rise { Rise, Swimmer, in_pond }
 import ./art/vector { Vector }
-import ./names { letter }
 import ./players { call_all, calls, known_pond, open_pond, page_of, rename }
 import ./rules/markings { Markings }
 import ./rules/pond { Pond }
+import ./wording { letter }
 
 with test_tabs
 

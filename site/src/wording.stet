@@ -1,3 +1,10 @@
+// What a fish that's at the surface goes by until it's called.
+pub table letter(slot: Int) -> Str {
+  0    => "A"
+  1    => "B"
+  else => "C"
+}
+
 // Such as "Pip, Otto and Juno".
 pub fn listed(words: [Text]) -> Text {
   last = words.last() else return ""

@@ -1,11 +1,11 @@
 // A game in a form that can be saved. It holds only the player's moves, and is restored by playing
 // them again, so even damaged text can't produce a survey that breaks the rules.
 import json { Json }
+import ./names { stand_ins_for }
 import ./pond { Pond, PondNumber, Site }
 import ./survey { Change, Guess, PageNumber, Survey }
-import ./titles { stand_ins_for }
 
-// `calls` has the call for each fish that has risen so far, in order, and `titles` is what the
+// `calls` has the call for each fish that has risen so far, in order, and `names` is what the
 // feeding left on the pages. `changes` leaves out those that were undone. An older save may have
 // neither.
 pub data Progress {
@@ -13,13 +13,15 @@ pub data Progress {
   number: PondNumber,
   times_moved_on: Int,
   calls: List<PageNumber?>,
-  titles: Map<PageNumber, Text> = Map(),
+  names: Map<PageNumber, Text> = Map(),
   changes: List<Change> = [],
   guess: Guess?,
 }
 
+// Saves that are already in tabs have these keys.
 pub Progress is Json {
   calls as "names"
+  names as "titles"
   changes as "corrections"
 }
 
@@ -32,7 +34,7 @@ pub fn progress_of(survey: Survey) -> Progress {
     times_moved_on: survey.pinches_thrown + (if survey.stage == :feeding { 0 } else { 1 }),
     calls: survey.as_called().map(visit => some(visit.page))
       + survey.risers.map(riser => riser.page),
-    titles: survey.titles_as_called().by_page,
+    names: survey.names_as_called().by_page,
     changes: survey.revisions.map(revision => revision.change),
     guess: if survey.stage is :cleared(guess) { some(guess) } else { none },
   }
@@ -51,18 +53,16 @@ pub fn Progress.resume(self) -> Survey {
     }
   }
 
-  stand_ins = stand_ins_for(@every_title())
-  survey.restore_titles(
-    Map.of_pairs(@titles.map((page, title) => (page, stand_ins.get(title) else title)))
+  stand_ins = stand_ins_for(@every_name())
+  survey.restore_names(
+    Map.of_pairs(@names.map((page, name) => (page, stand_ins.get(name) else name)))
   )
 
   // Each change was made to what the last one left, so none can follow one that's damaged.
   for change in @changes {
     match change {
       :correction(correction) => survey.correct(correction) catch _ { break }
-      :rename((page, title)) => survey.rename(page, stand_ins.get(title) else title) catch _ {
-        break
-      }
+      :rename((page, name)) => survey.rename(page, stand_ins.get(name) else name) catch _ { break }
     }
   }
 
@@ -70,11 +70,11 @@ pub fn Progress.resume(self) -> Survey {
   survey
 }
 
-fn Progress.every_title(self) -> List<Text> {
-  var titles = @titles.values()
+fn Progress.every_name(self) -> List<Text> {
+  var names = @names.values()
   for change in @changes {
-    if change is :rename((_, title)) { titles.push(title) }
+    if change is :rename((_, name)) { names.push(name) }
   }
 
-  titles
+  names
 }

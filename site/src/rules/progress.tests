@@ -1,7 +1,7 @@
 import json
 import random { Rng }
-import ../names { pet_name, pet_names }
 import ./corrections { Correction }
+import ./pet_names { pet_name, pet_names }
 
 fn restored(survey: Survey) -> Survey? {
   json.try_decode<Progress>(json.encode(progress_of(survey)))?.resume()
@@ -77,7 +77,7 @@ test "a save with a correction that can't be made stops before it" {
 }
 
 // This text is in the format of the first version that had renames, so leave it as it is.
-test "a save keeps the feeding's titles, even swapped ones, and each rename in its turn" {
+test "a save keeps the feeding's names, even swapped ones, and each rename in its turn" {
   text = `{"site":"courtyard","number":3,"times_moved_on":6,`
     + `"names":[0,1,2,3,0,2,6,2,8,2,10,6,2,0],"titles":[[0,"Noodle"],[1,"Biscuit"]],`
     + `"corrections":[[10,"Spot"],{"join":[10,3]},[3,"Spot"]]}`
@@ -85,7 +85,7 @@ test "a save keeps the feeding's titles, even swapped ones, and each rename in i
   var shown = List<Text>()
   loop {
     expect restored(survey) == survey
-    shown.push(survey.pages().map(page => survey.title(page)).join(" "))
+    shown.push(survey.pages().map(page => survey.name_of(page)).join(" "))
     if not survey.undo() { break }
   }
 
@@ -97,50 +97,50 @@ test "a save keeps the feeding's titles, even swapped ones, and each rename in i
   ]
 }
 
-test "a save with a title that can't be given keeps its calls, under the game's names" {
+test "a save with a name that can't be given keeps its calls, under the game's names" {
   whole = progress_of(muddled_save(""))
-  (page, title) = each((0, ""), (0, "Marmalade 2"), (0, "Miso"), (99, "Spot"))
-  expect Progress { ..whole, titles: Map.of_pairs([(page, title)]) }.resume() == whole.resume()
-  expect Progress { ..whole, changes: [:rename((page, title))] }.resume() == whole.resume()
+  (page, name) = each((0, ""), (0, "Marmalade 2"), (0, "Miso"), (99, "Spot"))
+  expect Progress { ..whole, names: Map.of_pairs([(page, name)]) }.resume() == whole.resume()
+  expect Progress { ..whole, changes: [:rename((page, name))] }.resume() == whole.resume()
 }
 
-// A plain model of the titles, from the ticket's words. It's told only which pages there are.
-data Model { titles: Map<PageNumber, Text> = Map() }
+// A plain model of the names, from the ticket's words. It's told only which pages there are.
+data Model { names: Map<PageNumber, Text> = Map() }
 
-fn Model.is_taken(self, title: Str) -> Bool {
-  @titles.any((_, other) => other.lower_ascii() == title.lower_ascii())
+fn Model.is_taken(self, name: Str) -> Bool {
+  @names.any((_, other) => other.lower_ascii() == name.lower_ascii())
 }
 
-// A page that has gone loses its title, and a new one gets a pet name that no page has.
+// A page that has gone loses its name, and a new one gets a pet name that no page has.
 fn Model.follow(edit self, survey: Survey, place: Int) {
   pages = survey.visits.map(visit => visit.page) + survey.risers.filter_map(riser => riser.page)
-  @titles.retain((page, _) => pages.has(page))
-  if pages.first_where(page => not @titles.has(page)) is some(page) {
-    title = survey.title(page)
+  @names.retain((page, _) => pages.has(page))
+  if pages.first_where(page => not @names.has(page)) is some(page) {
+    name = survey.name_of(page)
     due = pet_name(survey.pond, place)
-    expect pet_names.has(title) and not @is_taken(title) and (title == due or @is_taken(due))
-    @titles[page] = title
+    expect pet_names.has(name) and not @is_taken(name) and (name == due or @is_taken(due))
+    @names[page] = name
   }
 }
 
-// Most of these titles are ones that a page has, or is due to get.
+// Most of these names are ones that a page has, or is due to get.
 fn Model.rename_at_random(edit self, edit survey: Survey, edit rng: Rng) {
-  if @titles.is_empty() { return }
-  page = @titles.keys()[rng.below(@titles.size)]
+  if @names.is_empty() { return }
+  page = @names.keys()[rng.below(@names.size)]
   pet = pet_name(survey.pond, rng.below(pet_names.size))
-  title = [pet, pet.upper_ascii(), "Spot {rng.below(5)}", "", "Marmalade 2"][rng.below(5)]
-  others = Model { titles: @titles.filter((other, _) => other != page) }
-  is_allowed = 1 <= title.size <= 10 and not others.is_taken(title)
-  survey.rename(page, " {title} ") catch _ {
+  name = [pet, pet.upper_ascii(), "Spot {rng.below(5)}", "", "Marmalade 2"][rng.below(5)]
+  others = Model { names: @names.filter((other, _) => other != page) }
+  is_allowed = 1 <= name.size <= 10 and not others.is_taken(name)
+  survey.rename(page, " {name} ") catch _ {
     expect not is_allowed
     return
   }
 
   expect is_allowed
-  @titles[page] = title
+  @names[page] = name
 }
 
-test "titles match a plain model through calls, corrections, Undo and saves" (
+test "names match a plain model through calls, corrections, Undo and saves" (
   site: Site,
   number: PondNumber,
   seed: u16,
@@ -154,7 +154,7 @@ test "titles match a plain model through calls, corrections, Undo and saves" (
       survey.call(slot, page else survey.new_page(slot))
       model.follow(survey, survey.new_page(slot))
       model.rename_at_random(edit survey, edit rng)
-      expect survey.titles.by_page == model.titles
+      expect survey.names.by_page == model.names
     }
 
     expect restored(survey) == survey
@@ -164,7 +164,7 @@ test "titles match a plain model through calls, corrections, Undo and saves" (
   for _ in 0..30 {
     before = copy survey
     place = rng.below(survey.visits.size)
-    (from, to) = (survey.visits[place].page, model.titles.keys()[rng.below(model.titles.size)])
+    (from, to) = (survey.visits[place].page, model.names.keys()[rng.below(model.names.size)])
     choices = [Correction.join(from, to), :move(place, to), :move_to_new(place)]
     if choices.get(rng.below(5)) is some(correction) {
       survey.correct(correction) catch _ { continue }
@@ -173,10 +173,10 @@ test "titles match a plain model through calls, corrections, Undo and saves" (
     } else {
       model.rename_at_random(edit survey, edit rng)
       expect survey.visits == before.visits
-      if model.titles == before.titles.by_page { continue }
+      if model.names == before.names.by_page { continue }
     }
 
-    expect survey.titles.by_page == model.titles and survey.times_corrected() == corrections
+    expect survey.names.by_page == model.names and survey.times_corrected() == corrections
     earlier.push(before)
   }
 
@@ -185,18 +185,18 @@ test "titles match a plain model through calls, corrections, Undo and saves" (
   expect not survey.undo()
 }
 
-// Most of these titles are ones that another page has given up, or that a stand-in might be given.
+// Most of these names are ones that another page has given up, or that a stand-in might be given.
 fn rename_somehow(edit survey: Survey, edit rng: Rng) {
-  page = survey.titles.by_page.keys()[rng.below(survey.titles.by_page.size)]
+  page = survey.names.by_page.keys()[rng.below(survey.names.by_page.size)]
   pet = pet_name(survey.pond, rng.below(pet_names.size))
-  title = ["Old {rng.below(6)}", "FISH {rng.below(4)}", pet][rng.below(3)]
-  survey.rename(page, title) catch _ { return }
+  name = ["Old {rng.below(6)}", "FISH {rng.below(4)}", pet][rng.below(3)]
+  survey.rename(page, name) catch _ { return }
 }
 
 // The game is played with "Old 0" to "Old 5", and these are put in their place in its save.
 const once_allowed = ["B", "never rose", "not Miso", "Miso ×2", "\u{2800}", "\u{1}"]
 
-test "a save with titles that are now refused loses just those, at each step of Undo" (
+test "a save with names that are now refused loses just those, at each step of Undo" (
   site: Site,
   number: PondNumber,
   seed: u16,
@@ -218,16 +218,16 @@ test "a save with titles that are now refused loses just those, at each step of 
   }
 
   var text = json.encode(progress_of(survey))
-  for place, title in once_allowed { text = text.replace("\"Old {place}\"", json.encode(title)) }
+  for place, name in once_allowed { text = text.replace("\"Old {place}\"", json.encode(name)) }
   var opened = json.decode<Progress>(text).resume()
   expect restored(opened) == opened and opened.revisions.size == survey.revisions.size
   loop {
     expect opened.visits == survey.visits
-    for page, title in survey.titles.by_page {
-      if title.starts_with("Old ") {
-        expect opened.title(page).starts_with("Fish ")
+    for page, name in survey.names.by_page {
+      if name.starts_with("Old ") {
+        expect opened.name_of(page).starts_with("Fish ")
       } else {
-        expect opened.title(page) == title
+        expect opened.name_of(page) == name
       }
     }
 

@@ -2,8 +2,8 @@
 // renames, and the final guess.
 import json { Json }
 import ./corrections { Correction, Refusal, corrected, is_acceptable }
+import ./names { Objection, Names, can_have, differ_only_at, tidy_name }
 import ./pond { Pond }
-import ./titles { Objection, Titles, can_have, differ_only_at, tidy_title }
 
 pub const largest_guess = 99
 pub type Guess = Int where 1 <= it <= largest_guess
@@ -25,8 +25,8 @@ pub type Stage = feeding | guessing | cleared(guess: Guess)
 pub type Change = correction(Correction) | rename((PageNumber, Text))
 pub Change is Json { tag = :untagged }
 
-// A change that hasn't been undone, and the visits and titles as they were just before it.
-pub data Revision { change: Change, before: List<Visit>, titles: Titles }
+// A change that hasn't been undone, and the visits and names as they were just before it.
+pub data Revision { change: Change, before: List<Visit>, names: Names }
 
 // `visits` has the feedings that are over, with any corrections made, and `risers` has the one
 // that's going on.
@@ -36,7 +36,7 @@ pub type Survey {
   pub readonly pinches_thrown: Size = 0,
   pub readonly visits: List<Visit> = [],
   pub readonly risers: List<Riser> = [],
-  pub readonly titles: Titles = Titles(),
+  pub readonly names: Names = Names(),
   pub readonly revisions: List<Revision> = [],
 }
   claim @pinches_thrown <= @pond.feedings.size
@@ -57,14 +57,14 @@ pub type Survey {
   claim has_no_clash(@visits)
   // Every page's number is below the count of visits, so each can have a pet name of its own.
   claim has_small_numbers(@visits)
-  // Every page has a title, and none is left over from a page that has gone.
-  claim are_titled(@titles, @visits, @risers)
+  // Every page has a name, and none is left over from a page that has gone.
+  claim are_named(@names, @visits, @risers)
   // All that is as true of any notebook that Undo can bring back.
   claim every revision in @revisions {
     are_same_visits(revision.before, @visits)
       and has_no_clash(revision.before)
       and has_small_numbers(revision.before)
-      and are_titled(revision.titles, revision.before, [])
+      and are_named(revision.names, revision.before, [])
   }
   claim every visit in @visits { visit.pinch < feedings_over(@pinches_thrown, @risers) }
   // Nothing is corrected until the feeding is over.
@@ -95,19 +95,17 @@ spec fn has_small_numbers(visits: [Visit]) -> Bool {
   every visit in visits { 0 <= visit.page < visits.size }
 }
 
-spec fn are_titled(titles: Titles, visits: [Visit], risers: [Riser]) -> Bool {
+spec fn are_named(names: Names, visits: [Visit], risers: [Riser]) -> Bool {
   every page: PageNumber {
-    titles.by_page.has(page)
+    names.by_page.has(page)
       == ((any visit in visits { visit.page == page })
         or (any riser in risers { riser.page == page }))
   }
 }
 
-// Every page that's still there has the title that it had.
-spec fn keeps_titles(before: Titles, after: Titles) -> Bool {
-  every page, title in before.by_page {
-    not after.by_page.has(page) or after.by_page[page] == title
-  }
+// Every page that's still there has the name that it had.
+spec fn keeps_names(before: Names, after: Names) -> Bool {
+  every page, name in before.by_page { not after.by_page.has(page) or after.by_page[page] == name }
 }
 
 spec fn are_same_visits(one: [Visit], other: [Visit]) -> Bool {
@@ -195,7 +193,7 @@ pub fn Survey.times_seen(self, page: PageNumber) -> Int {
   @visits.count(visit => visit.page == page)
 }
 
-pub fn Survey.title(self, page: PageNumber) -> Text { @titles.by_page[page] }
+pub fn Survey.name_of(self, page: PageNumber) -> Text { @names.by_page[page] }
 
 // A rename isn't a correction.
 pub fn Survey.times_corrected(self) -> Int {
@@ -211,7 +209,7 @@ pub fn Survey.can_move_on(self) -> Bool { @stage == :feeding and @first_uncalled
 pub fn Survey.call(edit self, slot: Int, page: PageNumber) -> ignorable Bool {
   spec is_allowed = page == old @new_page(slot) or old @pages().has(page)
   claim result == (0 <= slot < old @risers.size and is_allowed)
-  claim identical(self, Survey { ..old self, risers: @risers, titles: @titles })
+  claim identical(self, Survey { ..old self, risers: @risers, names: @names })
   claim if result { @risers[slot].page == page } else { identical(self, old self) }
   claim every other, riser in old @risers {
     loses_page = result and riser.page == page
@@ -219,16 +217,16 @@ pub fn Survey.call(edit self, slot: Int, page: PageNumber) -> ignorable Bool {
       or @risers[other] == (if loses_page { Riser { ..riser, page: none } } else { riser })
   }
 
-  claim keeps_titles(old @titles, @titles)
+  claim keeps_names(old @names, @names)
 
   if not (0 <= slot < @risers.size) { return false }
   if page != @new_page(slot) and not @pages().has(page) { return false }
 
   fresh = @new_page(slot)
   if page != fresh {
-    @titles.keep_only(other => other != fresh)
-  } else if not @titles.by_page.has(fresh) {
-    @titles.begin(@pond, fresh, fresh)
+    @names.keep_only(other => other != fresh)
+  } else if not @names.by_page.has(fresh) {
+    @names.begin(@pond, fresh, fresh)
   }
 
   if @risers.find_where(riser => riser.page == page) is some(holder) { @risers[holder].page = none }
@@ -239,7 +237,7 @@ pub fn Survey.call(edit self, slot: Int, page: PageNumber) -> ignorable Bool {
 // Writes down the fish that are up and throws the next pinch, or after the last one asks for the
 // guess. It does nothing until every riser has been called.
 pub fn Survey.move_on(edit self) -> ignorable Bool {
-  claim identical(@pond, old @pond) and identical(@titles, old @titles)
+  claim identical(@pond, old @pond) and identical(@names, old @names)
   claim result
     == (old @stage == :feeding and (every riser in old @risers { riser.page is not none }))
   claim result or identical(self, old self)
@@ -296,78 +294,78 @@ pub fn Survey.correct(edit self, correction: Correction) {
   claim identical(self, Survey {
     ..old self,
     visits: @visits,
-    titles: @titles,
+    names: @names,
     revisions: @revisions,
   })
 
   claim are_same_visits(@visits, old @visits) and @as_called() == old @as_called()
 
-  claim keeps_titles(old @titles, @titles)
+  claim keeps_names(old @names, @names)
 
   // The notebook is kept for Undo.
   claim if succeeds {
     @revisions
       == old @revisions
-        + [Revision { change: :correction(correction), before: old @visits, titles: old @titles }]
+        + [Revision { change: :correction(correction), before: old @visits, names: old @names }]
   }
 
   if @stage != :guessing { fail Refusal.meaningless }
   after = corrected(@visits, correction)
-  var titles = copy @titles
-  titles.keep_only(page => after.any(visit => visit.page == page))
-  if correction is :move_to_new(place) { titles.begin(@pond, after[place].page, place) }
+  var names = copy @names
+  names.keep_only(page => after.any(visit => visit.page == page))
+  if correction is :move_to_new(place) { names.begin(@pond, after[place].page, place) }
   @revisions.push(Revision {
     change: :correction(correction),
     before: replace(edit @visits, after),
-    titles: replace(edit @titles, titles),
+    names: replace(edit @names, names),
   })
 }
 
-// Gives a page what was typed as its title, or fails with the reason that it's refused.
+// Gives a page what was typed as its name, or fails with the reason that it's refused.
 pub fn Survey.rename(edit self, page: PageNumber, typed: Str) {
   claim succeeds
     == (old @stage is not :cleared(_)
-      and (old @titles).by_page.has(page)
-      and can_have(old @titles, page, tidy_title(typed)))
-  claim if fails { identical(self, old self) } else { @title(page) == tidy_title(typed) }
+      and (old @names).by_page.has(page)
+      and can_have(old @names, page, tidy_name(typed)))
+  claim if fails { identical(self, old self) } else { @name_of(page) == tidy_name(typed) }
 
-  // No other page's title changes, and no call or visit does. Every count, estimate and star is
+  // No other page's name changes, and no call or visit does. Every count, estimate and star is
   // worked out from those.
-  claim differ_only_at(@titles, old @titles, page)
-  claim identical(self, Survey { ..old self, titles: @titles, revisions: @revisions })
+  claim differ_only_at(@names, old @names, page)
+  claim identical(self, Survey { ..old self, names: @names, revisions: @revisions })
   claim @as_called() == old @as_called() and @times_corrected() == old @times_corrected()
 
-  // At the guess, the notebook is kept for Undo, unless the title is unchanged.
-  claim if succeeds and @stage == :guessing and @title(page) != old @title(page) {
+  // At the guess, the notebook is kept for Undo, unless the name is unchanged.
+  claim if succeeds and @stage == :guessing and @name_of(page) != old @name_of(page) {
     @revisions
       == old @revisions + [
         Revision {
-          change: :rename((page, @title(page))),
+          change: :rename((page, @name_of(page))),
           before: old @visits,
-          titles: old @titles,
+          names: old @names,
         },
       ]
   } else {
     @revisions == old @revisions
   }
 
-  if @stage is :cleared(_) or not @titles.by_page.has(page) { fail Objection.meaningless }
-  before = copy @titles
-  @titles.give(page, typed)
-  if @stage == :guessing and @title(page) != before.by_page[page] {
+  if @stage is :cleared(_) or not @names.by_page.has(page) { fail Objection.meaningless }
+  before = copy @names
+  @names.give(page, typed)
+  if @stage == :guessing and @name_of(page) != before.by_page[page] {
     @revisions.push(Revision {
-      change: :rename((page, @title(page))),
+      change: :rename((page, @name_of(page))),
       before: @visits,
-      titles: before,
+      names: before,
     })
   }
 }
 
-// Puts back the titles that a save has from the feeding, which come before any change at the guess.
-pub fn Survey.restore_titles(edit self, saved: Map<PageNumber, Text>) {
-  claim identical(self, Survey { ..old self, titles: @titles })
+// Puts back the names that a save has from the feeding, which come before any change at the guess.
+pub fn Survey.restore_names(edit self, saved: Map<PageNumber, Text>) {
+  claim identical(self, Survey { ..old self, names: @names })
 
-  if @stage is not :cleared(_) and @revisions.is_empty() { @titles.restore(saved) }
+  if @stage is not :cleared(_) and @revisions.is_empty() { @names.restore(saved) }
 }
 
 // Takes back the latest correction or rename.
@@ -377,7 +375,7 @@ pub fn Survey.undo(edit self) -> ignorable Bool {
   claim identical(self, Survey {
     ..old self,
     visits: @visits,
-    titles: @titles,
+    names: @names,
     revisions: @revisions,
   })
 
@@ -385,13 +383,13 @@ pub fn Survey.undo(edit self) -> ignorable Bool {
     last = old @revisions.size - 1
     @visits == old @revisions[last].before
       and @revisions == (old @revisions)[..last]
-      and identical(@titles, old @revisions[last].titles)
+      and identical(@names, old @revisions[last].names)
   }
 
   if @stage != :guessing { return false }
   latest = @revisions.pop() else return false
   @visits = latest.before
-  @titles = latest.titles
+  @names = latest.names
   true
 }
 
@@ -400,9 +398,9 @@ pub fn Survey.as_called(self) -> [Visit] {
   if @revisions.is_empty() { @visits } else { @revisions[0].before }
 }
 
-// The titles without any change that was made at the guess.
-pub fn Survey.titles_as_called(self) -> read Titles {
-  if @revisions.is_empty() { @titles } else { @revisions[0].titles }
+// The names without any change that was made at the guess.
+pub fn Survey.names_as_called(self) -> read Names {
+  if @revisions.is_empty() { @names } else { @revisions[0].names }
 }
 
 // Takes the player's one guess, and clears the water.

@@ -1,6 +1,6 @@
 import random
-import ../names { pet_name, pet_names }
 import ../players { called_as, muddled_calls, played_naively }
+import ./pet_names { pet_name, pet_names }
 import ./pond { PondNumber, Site }
 
 fn after_one_feeding() -> Survey {
@@ -155,7 +155,7 @@ test "corrections match a plain model, and Undo retraces them exactly" (
     expect survey.pages().map(page => survey.fish_on(page))
       == leaves_of(survey).map(leaf => some(survey.visits[leaf.places[0]].fish))
     expect survey.as_called() == called.visits
-    expect survey.pages().all(page => survey.title(page) == pet_name(survey.pond, page))
+    expect survey.pages().all(page => survey.name_of(page) == pet_name(survey.pond, page))
     earlier.push(before)
   }
 
@@ -168,10 +168,10 @@ fn refusal_of(edit survey: Survey, correction: Correction) -> Refusal? {
   none
 }
 
-// The titles in the notebook's order, with those of any new fish that are up.
-fn titles_of(survey: Survey) -> List<Text> {
+// The names in the notebook's order, with those of any new fish that are up.
+fn names_of(survey: Survey) -> List<Text> {
   fresh = survey.risers.filter_map(riser => riser.page).filter(page => page >= survey.visits.size)
-  (survey.pages() + fresh).map(page => survey.title(page))
+  (survey.pages() + fresh).map(page => survey.name_of(page))
 }
 
 // Courtyard 3, at the second pinch. Its fish A would be new as Edna, and B as Nemo.
@@ -183,40 +183,40 @@ fn with_three_pages() -> Survey {
   survey
 }
 
-test "a title outlasts the same call made again, and goes when its page does" {
+test "a name outlasts the same call made again, and goes when its page does" {
   var survey = with_three_pages()
   expect survey.rename(3, "Ginger") fails Objection.meaningless
   survey.call(0, 3)
   survey.rename(3, "Ginger")
   survey.call(0, 3)
-  expect titles_of(survey) == ["Biscuit", "Noodle", "Miso", "Ginger"]
+  expect names_of(survey) == ["Biscuit", "Noodle", "Miso", "Ginger"]
   survey.call(0, 1)
   survey.rename(1, "Ginger")
   survey.call(0, 3)
-  expect titles_of(survey) == ["Biscuit", "Ginger", "Miso", "Edna"]
+  expect names_of(survey) == ["Biscuit", "Ginger", "Miso", "Edna"]
 }
 
 test "a new page whose pet name the player has taken gets another, and keeps it" {
   var survey = with_three_pages()
   survey.rename(0, "edna")
   for slot in 0..2 { survey.call(slot, 3 + slot) }
-  expect titles_of(survey) == ["edna", "Noodle", "Miso", "Moby", "Nemo"]
+  expect names_of(survey) == ["edna", "Noodle", "Miso", "Moby", "Nemo"]
   survey.rename(0, "Two-spot")
-  expect titles_of(survey) == ["Two-spot", "Noodle", "Miso", "Moby", "Nemo"]
+  expect names_of(survey) == ["Two-spot", "Noodle", "Miso", "Moby", "Nemo"]
 }
 
 test "a visit that leaves a renamed page can have the pet name that the page gave up" {
   var survey = called_as(muddled_calls)
   survey.rename(0, "Two-spot")
   survey.correct(:move_to_new(0))
-  expect titles_of(survey)[..4] == ["Biscuit", "Noodle", "Miso", "Edna"]
-  expect titles_of(survey)[4] == "Two-spot"
+  expect names_of(survey)[..4] == ["Biscuit", "Noodle", "Miso", "Edna"]
+  expect names_of(survey)[4] == "Two-spot"
 }
 
 test "Undo takes back only a rename at the guess that changed something, and none in clear water" {
   var feeding = with_three_pages()
   feeding.rename(0, "Two-spot")
-  expect not feeding.undo() and feeding.title(0) == "Two-spot"
+  expect not feeding.undo() and feeding.name_of(0) == "Two-spot"
 
   var survey = called_as(muddled_calls)
   survey.rename(10, " Otto ")
@@ -224,5 +224,5 @@ test "Undo takes back only a rename at the guess that changed something, and non
   survey.rename(10, "Spot")
   survey.clear(8)
   expect survey.rename(10, "Ginger") fails Objection.meaningless
-  expect not survey.undo() and survey.title(10) == "Spot" and survey.times_corrected() == 0
+  expect not survey.undo() and survey.name_of(10) == "Spot" and survey.times_corrected() == 0
 }

@@ -10,8 +10,8 @@ import ../art/scene { Scene }
 import ../art/tags { Tag, TagStyle, paint_tag }
 import ../art/water { paint_shimmer, paint_water }
 import ../game
-import ../names { letter }
 import ../roll_call { Resident }
+import ../wording { letter }
 
 // At a feeding, a wider tag would hide some of its fish's markings. The game's own names just fit.
 const widest_tag = 104.0
@@ -41,7 +41,7 @@ pub fn riser_tags(pen: Pen, scene: Scene) -> List<Tag> {
   rise = scene.current_rise() else return []
   var tags = List<Tag>()
   for slot, riser in game.survey.risers {
-    text = if riser.page is some(page) { game.name_text(page) } else { "{letter(slot)}" }
+    text = if riser.page is some(page) { game.survey.name_of(page) } else { "{letter(slot)}" }
     tags.push(
       Tag(pen, text, rise.swimmer(slot, scene.clock, scene.extent).tag_at, 18.0, widest_tag)
     )

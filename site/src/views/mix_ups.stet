@@ -26,11 +26,11 @@ view SplitFish(split: Split) {
   <article class="mix-up split-fish">
     <hgroup>
       <h4>"One fish, {what_befell(game.survey.times_counted(split.fish))}"</h4>
-      <p>"It went by {listed(split.pages.map(page => game.name_text(page)))}."</p>
+      <p>"It went by {listed(split.pages.map(page => game.survey.name_of(page)))}."</p>
     </hgroup>
     <div class="snapshots">
       for page in split.pages {
-        <Snapshot fish={split.fish} page={page} caption={game.name_text(page)}/>
+        <Snapshot fish={split.fish} page={page} caption={game.survey.name_of(page)}/>
       }
     </div>
   </article>
@@ -50,7 +50,7 @@ view Merged(merge: Merge) {
 
   <article class="mix-up merged-fish">
     <hgroup>
-      <h4>"{@count} fish, merged as {game.name_text(merge.page)}"</h4>
+      <h4>"{@count} fish, merged as {game.survey.name_of(merge.page)}"</h4>
       <p>"Look at the {listed(@clues.map(feature => "{feature.label}"))}."</p>
     </hgroup>
     <div class="snapshots">

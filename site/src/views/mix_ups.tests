@@ -1,11 +1,11 @@
 import random
 import test_tabs { BrowserTab, css }
 import ../eyesight { portrait }
-import ../names { pet_name }
 import ../players {
   at_verdict, called_as, counts, join, listing, make_guess, mend_muddle, move_visit, muddled_calls,
   open_game, perfect_calls, rename_page,
 }
+import ../rules/pet_names { pet_name }
 import ../rules/pond { Pond, Site }
 import ../rules/survey { Visit, Survey }
 

@@ -4,8 +4,8 @@ import unicode
 import widgets/dialog
 import widgets/shortcuts { KeyCaps }
 import ../game
-import ../names { letter }
 import ../rules/survey { PageNumber, Riser }
+import ../wording { letter }
 import ./portrait { Portrait }
 import ./presses { is_first }
 
@@ -105,7 +105,7 @@ view RiserButton(slot: Int, riser: Riser) {
     <b class="letter">{letter(slot)}</b>
     if riser.page is some(page) {
       <span class="called" class.long={is_long(page)}>
-        {game.name_text(page)}
+        {game.survey.name_of(page)}
         <small>
           if page == game.survey.new_page(slot) { "new" } else { "returning" }
         </small>
@@ -118,7 +118,7 @@ view RiserButton(slot: Int, riser: Riser) {
 }
 
 // None of the game's own names is this long.
-fn is_long(page: PageNumber) -> Bool { unicode.grapheme_count(game.name_text(page)) > 7 }
+fn is_long(page: PageNumber) -> Bool { unicode.grapheme_count(game.survey.name_of(page)) > 7 }
 
 view Pages() {
   <div class="pages">
@@ -156,7 +156,7 @@ fn fish_shown(page: PageNumber) -> Int {
 
 view Sketch(fish: Int, page: PageNumber) {
   <Likeness fish={fish}/>
-  <b class.long={is_long(page)}>{game.name_text(page)}</b>
+  <b class.long={is_long(page)}>{game.survey.name_of(page)}</b>
   if game.survey.risers.find_where(riser => riser.page == page) is some(slot) {
     <span class="letter">{letter(slot)}</span>
   }

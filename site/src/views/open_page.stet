@@ -20,7 +20,7 @@ pub view OpenPage(page: PageNumber) {
 
   <dialog.Dialog
     class="open-page"
-    aria-labelledby="open-title"
+    aria-labelledby="open-heading"
     on.close={go_back()}
     on.keydown={ignore_if_held(event)}
   >
@@ -38,8 +38,8 @@ pub view OpenPage(page: PageNumber) {
 }
 
 view Visits(page: PageNumber, on.move: Int) {
-  <div class="leaves visits" role="group" aria-labelledby="open-title" tabindex="-1" autofocus>
-    <h2 id="open-title">"{game.name_text(page)}’s visits"</h2>
+  <div class="leaves visits" role="group" aria-labelledby="open-heading" tabindex="-1" autofocus>
+    <h2 id="open-heading">"{game.survey.name_of(page)}’s visits"</h2>
     <div class="pages">
       for place, visit in game.survey.visits key place {
         if visit.page != page { continue }
@@ -79,14 +79,14 @@ view Matching(page: PageNumber, subject: Subject, on.cancel) {
 
   visit = @matched else return
 
-  <div class="pages matching" role="group" aria-labelledby="open-title" tabindex="-1" autofocus>
+  <div class="pages matching" role="group" aria-labelledby="open-heading" tabindex="-1" autofocus>
     <Likeness fish={visit.fish}/>
     <div class="question">
-      <h2 id="open-title">
+      <h2 id="open-heading">
         match subject {
-          :whole_page => "Join {game.name_text(page)} with which page?"
+          :whole_page => "Join {game.survey.name_of(page)} with which page?"
           :visit(_) => {
-            "Move {game.name_text(page)}’s "
+            "Move {game.survey.name_of(page)}’s "
             <span>{pinches_text([visit.pinch])}</span>
             " to which page?"
           }

@@ -2,12 +2,12 @@
 import browser
 import widgets/dialog
 import ../game
+import ../rules/names { Objection, longest_name }
 import ../rules/survey { PageNumber }
-import ../rules/titles { Objection, longest_title }
 import ./presses { Typing, ignore_if_held }
 
 pub view RenameForm(page: PageNumber) {
-  var typed = game.name_text(page)
+  var typed = game.survey.name_of(page)
   var objections: List<Objection> = []
   var typing = Typing()
 
@@ -17,11 +17,11 @@ pub view RenameForm(page: PageNumber) {
 
   <dialog.Dialog
     class="rename"
-    aria-labelledby="rename-title"
+    aria-labelledby="rename-heading"
     on.close={game.stop_renaming()}
     on.keydown={ignore_if_held(event)}
   >
-    <h2 id="rename-title">"Rename {game.name_text(page)}"</h2>
+    <h2 id="rename-heading">"Rename {game.survey.name_of(page)}"</h2>
     // Each refusal is a new element, so that it's announced even if it's the same as the last.
     <div id="objection" class="refusal" role="alert">
       if @objections.last() is some(objection) {
@@ -53,8 +53,8 @@ fn reason(objection: Objection) -> Text {
     :never_rose => "A name can’t be “never rose”, which tags a fish that stayed below."
     :negated => "A name can’t begin with the word “not”, which tags a mistaken fish."
     :multiplied => "A name can’t have a “×”, which tags a fish that has several pages."
-    :too_long => "A name can’t have more than {longest_title} characters."
-    :taken(title) => "Another page is already called {title}."
+    :too_long => "A name can’t have more than {longest_name} characters."
+    :taken(name) => "Another page is already called {name}."
     :meaningless => panic("only a page that's in the notebook is offered for renaming")
   }
 }

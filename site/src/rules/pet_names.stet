@@ -1,6 +1,6 @@
-// The words that stand for fish: a letter while one is at the surface, and a name in the notebook.
-import ./rules/pond { Pond }
-import ./rules/survey { PageNumber }
+// The names that the game gives to new pages.
+import ./pond { Pond }
+import ./survey { PageNumber }
 
 // None of these hints at a color. There's a prime number of them, so any stride reaches them all.
 pub const pet_names: List<Text> = [
@@ -13,10 +13,4 @@ pub const pet_names: List<Text> = [
 pub fn pet_name(pond: Pond, page: PageNumber) -> Text {
   stride = 1 + pond.number % (pet_names.size - 1)
   pet_names[(pond.number + page * stride) % pet_names.size]
-}
-
-pub table letter(slot: Int) -> Str {
-  0    => "A"
-  1    => "B"
-  else => "C"
 }

@@ -1,4 +1,4 @@
-import ./rules/pond { PondNumber, Site }
+import ./pond { PondNumber, Site }
 
 test "no two pages share a name, even if every visit is called new" (
   site: Site,

@@ -1,13 +1,13 @@
 import random
-import ../names { letter }
 import ../roll_call { Resident, Standing }
+import ../wording { letter }
 
-// What becomes of a title for page 0, in a notebook whose page 1 is "Zoë Blue".
+// What becomes of a name for page 0, in a notebook whose page 1 is "Zoë Blue".
 fn given(typed: Str) -> Text {
-  var titles = Titles()
-  titles.give(1, "Zoë Blue")
-  titles.give(0, typed)
-  titles.by_page[0]
+  var names = Names()
+  names.give(1, "Zoë Blue")
+  names.give(0, typed)
+  names.by_page[0]
 }
 
 const family = "👨\u{200d}👩\u{200d}👧"
@@ -17,7 +17,7 @@ test "spaces at the ends are removed, and those inside are kept" {
   expect given("   Marmalade2   ") == "Marmalade2"
 }
 
-test "a title has 1 to 10 characters, counted as they're seen" {
+test "a name has 1 to 10 characters, counted as they're seen" {
   character = each("W", "ë", "q\u{308}\u{323}", "🇳🇴", "👍🏽", "❤\u{fe0f}", "金", family)
   for count in [1, 10] {
     expect given(character.repeat(count)) == unicode.nfc(character).repeat(count)
@@ -31,24 +31,24 @@ test "an accented letter is the same, typed as one code point or two" {
   expect given(each("<b>Zo\u{eb}</b>", "<b>Zoe\u{308}</b>")) == "<b>Zo\u{eb}</b>"
 }
 
-test "what can't be seen isn't a title, and doesn't count toward one" {
+test "what can't be seen isn't a name, and doesn't count toward one" {
   expect given(
     each("", "   ", "\u{200b}", " \u{200d} ", "\u{200b} \u{200b}", "\u{3164}")
   ) fails Objection.blank
   expect given("\u{200b} Marma\u{ad}lade2\u{202e}") == "Marmalade2"
 }
 
-test "another page's title is refused, however it's typed" {
+test "another page's name is refused, however it's typed" {
   expect given(
     each("Zoë Blue", " zoë BLUE", "Zoe\u{308}  Blue", "Zoë\u{a0}Blue\u{200d}")
   ) fails Objection.taken("Zoë Blue")
   expect given("Zoe Blue") == "Zoe Blue" and given("ZoëBlue") == "ZoëBlue"
 }
 
-// Each tag that the game puts on a fish that isn't just a page's title, given this one to work
+// Each tag that the game puts on a fish that isn't just a page's name, given this one to work
 // with.
-fn tags_of_the_game(title: Str, times: Int) -> List<Text> {
-  standings = [Standing.unseen, :mistaken(title), :recounted(title, times)]
+fn tags_of_the_game(name: Str, times: Int) -> List<Text> {
+  standings = [Standing.unseen, :mistaken(name), :recounted(name, times)]
   [0, 1, 2].map(slot => "{letter(slot)}")
     + standings.map(standing => Resident { fish: 0, standing, pinches: [] }.label())
 }
@@ -76,7 +76,7 @@ fn objection_to(typed: Str) -> Objection? {
   none
 }
 
-test "no tag of the game's own can be a title, however it's typed" (pet: u8, times: u8, seed: u16) {
+test "no tag of the game's own can be a name, however it's typed" (pet: u8, times: u8, seed: u16) {
   for tag in tags_of_the_game(["i", pet_names[pet % 41][..]][pet % 2], 2 + times % 11) {
     expect objection_to(tag) is some(objection) and objection != :too_long
     expect objection_to(disguised(tag, seed)) == objection_to(tag)
@@ -100,19 +100,19 @@ test "of the first few hundred characters, just the controls and spaces leave no
   }
 }
 
-test "a title that only resembles a tag is accepted" {
-  title = each("not", "Not-Miso", "Knot Miso", "never", "neverrose", "A B", "Ｂ", "В", "⠓\u{2800}⠊")
-  expect given(title) == title
+test "a name that only resembles a tag is accepted" {
+  name = each("not", "Not-Miso", "Knot Miso", "never", "neverrose", "A B", "Ｂ", "В", "⠓\u{2800}⠊")
+  expect given(name) == name
 }
 
-test "a page may change the capitals of its own title" {
-  var titles = Titles()
-  for typed in ["Miso", "MISO"] { titles.give(0, typed) }
-  expect titles.by_page.values() == ["MISO"]
+test "a page may change the capitals of its own name" {
+  var names = Names()
+  for typed in ["Miso", "MISO"] { names.give(0, typed) }
+  expect names.by_page.values() == ["MISO"]
 }
 
-// A saved title is tidied again as it's read.
-test "tidying a title again changes nothing" (picks: List<u8>, text: Text) {
+// A saved name is tidied again as it's read.
+test "tidying a name again changes nothing" (picks: List<u8>, text: Text) {
   parts = [
     " ",
     "e",
@@ -126,15 +126,15 @@ test "tidying a title again changes nothing" (picks: List<u8>, text: Text) {
     "\u{1161}",
   ]
   for typed in [text, picks.map(pick => parts[pick % 10]).join("")] {
-    expect tidy_title(tidy_title(typed)) == tidy_title(typed)
+    expect tidy_name(tidy_name(typed)) == tidy_name(typed)
   }
 }
 
 test "a new page gets a pet name, even if the player has taken every one that they can" {
   pond = Pond(:mill, 111)
   last_page = 3 * pond.site.pinches - 1
-  var titles = Titles()
-  for page in 0..last_page { titles.give(page, pet_name(pond, pet_names.size - 1 - page)) }
-  titles.begin(pond, last_page, last_page)
-  expect titles.by_page[last_page] == pet_name(pond, 5)
+  var names = Names()
+  for page in 0..last_page { names.give(page, pet_name(pond, pet_names.size - 1 - page)) }
+  names.begin(pond, last_page, last_page)
+  expect names.by_page[last_page] == pet_name(pond, 5)
 }

@@ -1,0 +1,163 @@
+// The names on the notebook's pages. Each begins as one of the game's pet names.
+import unicode
+import ./pet_names { pet_name, pet_names }
+import ./pond { Pond }
+import ./survey { PageNumber }
+
+pub const longest_name = 10
+
+// Why a name is refused. The notebook never offers a rename that's `meaningless`, but a damaged
+// save may hold one.
+pub type Objection =
+  | blank
+  | letter
+  | never_rose
+  | negated
+  | multiplied
+  | too_long
+  | taken(Text)
+  | meaningless
+
+pub type Names { pub readonly by_page: Map<PageNumber, Text> = Map() }
+  claim every _, name in @by_page { 1 <= unicode.grapheme_count(name) <= longest_name }
+  // None passes for one of the game's own tags, or for nothing.
+  claim every _, name in @by_page { misreading(name) is none }
+  // No two pages have the same name, or two that would be taken for the same.
+  claim every page, name in @by_page {
+    every other, its_name in @by_page { page == other or gist(name) != gist(its_name) }
+  }
+
+pub fn Names.new() -> Names { Names {} }
+
+// Gives a page what was typed as its name, or fails with the reason that it can't have it.
+pub fn Names.give(edit self, page: PageNumber, typed: Str) {
+  claim succeeds == can_have(old self, page, tidy_name(typed))
+  claim if fails { identical(self, old self) } else { @by_page.get(page) == tidy_name(typed) }
+  claim differ_only_at(self, old self, page)
+
+  name = tidy_name(typed)
+  length = unicode.grapheme_count(name)
+  if length < 1 { fail Objection.blank }
+  if misreading(name) is some(objection) { fail objection }
+  if length > longest_name { fail Objection.too_long }
+
+  wanted = gist(name)
+  for other, its_name in @by_page {
+    if other != page and gist(its_name) == wanted { fail Objection.taken(its_name) }
+  }
+
+  @by_page[page] = name
+}
+
+pub spec fn can_have(names: Names, page: PageNumber, name: Str) -> Bool {
+  1 <= unicode.grapheme_count(name) <= 10
+    and misreading(name) is none
+    and (every other, its_name in names.by_page { other == page or gist(its_name) != gist(name) })
+}
+
+pub spec fn differ_only_at(one: Names, other: Names, page: PageNumber) -> Bool {
+  every number: PageNumber {
+    number == page or one.by_page.get(number) == other.by_page.get(number)
+  }
+}
+
+// Names a new page as if this visit had been called new, or else by the page's own number. If the
+// player has taken those, it works back from the last pet name, which no later visit is due to get.
+pub fn Names.begin(edit self, pond: Pond, page: PageNumber, place: Int) {
+  claim @by_page.has(page) and differ_only_at(self, old self, page)
+
+  for choice in [place, page] + List.filled_by(pet_names.size, pet => Int(pet)).reversed() {
+    @give(page, pet_name(pond, choice)) catch _ { continue }
+    return
+  }
+
+  panic("there are more pet names than pages")
+}
+
+pub fn Names.keep_only(edit self, stays: pure fn(PageNumber) -> Bool) {
+  claim every page: PageNumber {
+    @by_page.get(page) == (if stays(page) { (old @by_page).get(page) } else { none })
+  }
+
+  @by_page.retain((page, _) => stays(page))
+}
+
+// Takes the saved names all at once, since two pages may have swapped theirs. If any is refused,
+// the save is damaged, and none is taken.
+pub fn Names.restore(edit self, saved: Map<PageNumber, Text>) {
+  claim every page: PageNumber { @by_page.has(page) == (old @by_page).has(page) }
+
+  var restored = Names()
+  for page, name in @by_page {
+    restored.give(page, saved.get(page) else name) catch _ { return }
+  }
+
+  self = restored
+}
+
+// An older save may have names that would now be misread. Each gets a stand-in that's neither a
+// pet name nor one of the saved names, so it can't be in the way of any other page's.
+pub fn stand_ins_for(saved: [Text]) -> Map<Text, Text> {
+  taken = Set.of(saved.map(name => gist(name)))
+  var stand_ins = Map<Text, Text>(), number = 0
+  for name in saved {
+    // An empty name was never allowed, so that's damage.
+    if name.is_empty() or misreading(name) is none or stand_ins.has(name) { continue }
+    number += 1
+    while taken.has(gist("Fish {number}")) { number += 1 }
+    stand_ins[name] = "Fish {number}"
+  }
+
+  stand_ins
+}
+
+// What was typed, without the spaces at its ends or any character that can't be seen. An accented
+// letter comes out the same however it was typed.
+pub fn tidy_name(typed: Str) -> Text {
+  var characters = List<Str>()
+  for character in unicode.graphemes(typed) {
+    if not visible(character).is_empty() { characters.push(character) }
+  }
+
+  first = characters.find_where(has_ink) else return ""
+  last = characters.find_last_where(has_ink) else first
+  unicode.nfc(characters[first..=last].join(""))
+}
+
+fn has_ink(character: Str) -> Bool { not unicode.trim(visible(character)).is_empty() }
+
+// What a player would mistake this name for: nothing, or one of the game's own tags.
+pub fn misreading(name: Str) -> Objection? {
+  match as_read(name) {
+    "" => Objection.blank
+    "a" | "b" | "c" => Objection.letter
+    "never rose" => Objection.never_rose
+    words if words.starts_with("not ") => Objection.negated
+    words if words.contains("×") => Objection.multiplied
+    else => none
+  }
+}
+
+// A name's words, in lower case. A Braille blank looks like a space, and a control character that
+// isn't a space leaves no mark.
+fn as_read(name: Str) -> Text {
+  var marks = ""
+  for point in visible(name).replace("\u{2800}", " ").chars {
+    is_control = point is '\u{0}'..='\u{1f}' | '\u{7f}'..='\u{9f}'
+    if point.is_space() or not is_control { marks.push_char(point) }
+  }
+
+  unicode.words(marks).join(" ").lower_ascii()
+}
+
+// What's left of a name once its capitals, its extra spaces and whatever is invisible are ignored.
+pub fn gist(name: Str) -> Text { unicode.name_key(unicode.words(visible(name)).join(" ")) }
+
+fn visible(text: Str) -> Text {
+  var kept = ""
+  for point in text.chars {
+    if not unicode.is_default_ignorable(point) { kept.push_char(point) }
+  }
+
+  kept
+}
