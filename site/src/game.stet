@@ -12,15 +12,16 @@ import ./opening {
 import ./roll_call { roll_call }
 import ./rules/album { Album }
 import ./rules/corrections { Correction, destination }
+import ./rules/notebook { PageNumber }
 import ./rules/pond { Pond, Site }
 import ./rules/stars { Bests, Star, stars_earned }
-import ./rules/survey { Guess, PageNumber, Survey }
+import ./rules/survey { Guess, Survey }
 
 pub var survey = opening_survey()
 pub var scene = scene_for(@survey)
 
 // The slot of the riser that the next call is about.
-pub var selected = @survey.first_uncalled() else 0
+pub var selected = @survey.notebook.first_uncalled() else 0
 
 // The page whose visits the player is going over, before the guess.
 pub var opened: PageNumber? = none
@@ -35,12 +36,13 @@ var is_saved = true
 var was_link_damaged = is_address_damaged()
 
 // The water shows the fish that the notebook is asking about, and stays murky until the guess.
-tested claim @scene.fish_up() == @survey.risers.map(riser => riser.fish)
+tested claim @scene.fish_up() == @notebook.risers.map(riser => riser.fish)
 tested claim (@scene.cleared_at is not none) == (@survey.stage is :cleared(_))
 
+pub live notebook = @survey.notebook
 pub live bests = storage.slot("bests", Bests {})
-pub live selected_page: PageNumber? = @survey.risers.get(@selected)?.page
-pub live album = Album(@survey.visits)
+pub live selected_page: PageNumber? = @notebook.risers.get(@selected)?.page
+pub live album = Album(@notebook.visits)
 pub live residents = roll_call(@survey)
 
 task warn_of_damage {
@@ -103,14 +105,14 @@ pub fn move_on(spot: Vector = Vector {}) {
 }
 
 pub fn select(slot: Int) {
-  if 0 <= slot < @survey.risers.size { @selected = slot }
+  if 0 <= slot < @notebook.risers.size { @selected = slot }
 }
 
 pub fn call(page: PageNumber) {
-  if @survey.call(@selected, page) { @selected = @survey.first_uncalled() else @selected }
+  if @survey.call(@selected, page) { @selected = @notebook.first_uncalled() else @selected }
 }
 
-pub fn call_new() { call(@survey.new_page(@selected)) }
+pub fn call_new() { call(@notebook.new_page(@selected)) }
 
 // A touch on a fish, on its tag or near the feeding picks out a fish, and one on open water throws
 // the next pinch.
@@ -129,7 +131,7 @@ pub fn close_page() { @opened = none }
 // Unless it's refused, this closes the page, and gives the focus to the one that the visits went
 // to.
 pub fn correct(correction: Correction) {
-  target = destination(@survey.visits, correction)
+  target = destination(@notebook.visits, correction)
   @survey.correct(correction)
   @opened = none
   if target is some(page) { Window.focus("page-{page}") }
@@ -171,7 +173,7 @@ pub fn leave_for(site: Site) {
 
 fn show(take game: Survey) {
   @survey = game
-  @selected = @survey.first_uncalled() else 0
+  @selected = @notebook.first_uncalled() else 0
   @opened = none
   @renaming = none
   @scene.open(@survey)

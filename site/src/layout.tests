@@ -47,7 +47,7 @@ test "the notebook fits any window" {
   set_time_limit(3m)
   var survey = Survey(millpond)
   survey.move_on()
-  for slot in 0..survey.risers.size { survey.call(slot, survey.new_page(slot)) }
+  for slot in 0..survey.notebook.risers.size { survey.call(slot, survey.notebook.new_page(slot)) }
   survey.move_on()
   expect_to_fit(survey)
 }

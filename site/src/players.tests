@@ -93,9 +93,10 @@ pub fn open_game(survey: Survey) -> BrowserTab {
 pub fn played_perfectly(pond: Pond) -> Survey {
   var survey = Survey(pond)
   while survey.move_on() {
-    for slot, riser in copy survey.risers {
-      page = survey.pages().first_where(page => survey.fish_on(page) == riser.fish)
-      survey.call(slot, page else survey.new_page(slot))
+    for slot, riser in copy survey.notebook.risers {
+      page =
+        survey.notebook.pages().first_where(page => survey.notebook.fish_on(page) == riser.fish)
+      survey.call(slot, page else survey.notebook.new_page(slot))
     }
   }
 
@@ -106,7 +107,7 @@ pub fn played_perfectly(pond: Pond) -> Survey {
 pub fn played_naively(pond: Pond) -> Survey {
   var survey = Survey(pond)
   while survey.move_on() {
-    for slot in 0..survey.risers.size { survey.call(slot, survey.new_page(slot)) }
+    for slot in 0..survey.notebook.risers.size { survey.call(slot, survey.notebook.new_page(slot)) }
   }
 
   survey
@@ -116,16 +117,16 @@ pub fn played_naively(pond: Pond) -> Survey {
 pub fn called_as(feedings: List<List<Text>>) -> Survey {
   var survey = Survey(Pond(:courtyard, 3))
   while survey.move_on() {
-    for slot in 0..survey.risers.size {
+    for slot in 0..survey.notebook.risers.size {
       said = if survey.pinches_thrown == 1 {
         "new"
       } else {
         feedings[survey.pinches_thrown - 2][slot]
       }
 
-      page = survey.pages().first_where(page => pet_name(survey.pond, page) == said)
+      page = survey.notebook.pages().first_where(page => pet_name(survey.pond, page) == said)
       expect (page is none) == (said == "new")
-      survey.call(slot, page else survey.new_page(slot))
+      survey.call(slot, page else survey.notebook.new_page(slot))
     }
   }
 

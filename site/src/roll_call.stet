@@ -24,7 +24,8 @@ pub fn roll_call(survey: Survey) -> List<Resident> {
 
   // A fish is said never to have risen just when it didn't.
   claim every resident in result {
-    (resident.standing == :unseen) == (every visit in survey.visits { visit.fish != resident.fish })
+    (resident.standing == :unseen)
+      == (every visit in survey.notebook.visits { visit.fish != resident.fish })
   }
 
   // No fish is listed under another's name, or said to be mistaken if it has one of its own.
@@ -32,14 +33,18 @@ pub fn roll_call(survey: Survey) -> List<Resident> {
 
   // No fish is said to have been counted more or fewer times than it has pages.
   claim every resident in result {
-    tells_of(resident.standing, survey.pages().count(page => survey.fish_on(page) == resident.fish))
+    tells_of(
+      resident.standing,
+      survey.notebook.pages().count(page => survey.notebook.fish_on(page) == resident.fish),
+    )
   }
 
   // Each is listed with just the pinches that it came to.
   claim every resident in result {
     every pinch: Int {
-      resident.pinches.has(pinch)
-        == (any visit in survey.visits { visit.fish == resident.fish and visit.pinch == pinch })
+      resident.pinches.has(pinch) == (any visit in survey.notebook.visits {
+        visit.fish == resident.fish and visit.pinch == pinch
+      })
     }
   }
 
@@ -50,8 +55,8 @@ pub fn roll_call(survey: Survey) -> List<Resident> {
   })
 
   residents.sort_by(
-    resident => survey.visits.find_where(visit => visit.fish == resident.fish)
-      else survey.visits.size
+    resident => survey.notebook.visits.find_where(visit => visit.fish == resident.fish)
+      else survey.notebook.visits.size
   )
   residents
 }
@@ -59,20 +64,24 @@ pub fn roll_call(survey: Survey) -> List<Resident> {
 fn pinches_of(survey: Survey, fish: Int) -> List<Int> {
   claim every pinch: Int {
     result.has(pinch)
-      == (any visit in survey.visits { visit.fish == fish and visit.pinch == pinch })
+      == (any visit in survey.notebook.visits { visit.fish == fish and visit.pinch == pinch })
   }
 
-  survey.visits.filter(visit => visit.fish == fish).map(visit => visit.pinch)
+  survey.notebook.visits.filter(visit => visit.fish == fish).map(visit => visit.pinch)
 }
 
 spec fn is_rightly_named(survey: Survey, fish: Int, standing: Standing) -> Bool {
   match standing {
     :unseen => true
-    :known(name) | :confused(name) | :recounted(name, _) => any page in survey.pages() {
-      survey.fish_on(page) == fish and name == survey.name_of(page)
+    :known(name) | :confused(name) | :recounted(name, _) => any page in survey.notebook.pages() {
+      survey.notebook.fish_on(page) == fish and name == survey.notebook.name_of(page)
     }
-    :mistaken(name) => (every page in survey.pages() { survey.fish_on(page) != fish })
-      and (any visit in survey.visits { visit.fish == fish and name == survey.name_of(visit.page) })
+    :mistaken(name) => (every page in survey.notebook.pages() {
+      survey.notebook.fish_on(page) != fish
+    })
+      and (any visit in survey.notebook.visits {
+        visit.fish == fish and name == survey.notebook.name_of(visit.page)
+      })
   }
 }
 
@@ -86,16 +95,19 @@ spec fn tells_of(standing: Standing, pages: Int) -> Bool {
 }
 
 fn standing_of(survey: Survey, fish: Int) -> Standing {
-  claim (result == :unseen) == (every visit in survey.visits { visit.fish != fish })
+  claim (result == :unseen) == (every visit in survey.notebook.visits { visit.fish != fish })
   claim is_rightly_named(survey, fish, result)
-  claim tells_of(result, survey.pages().count(page => survey.fish_on(page) == fish))
+  claim tells_of(
+    result,
+    survey.notebook.pages().count(page => survey.notebook.fish_on(page) == fish),
+  )
 
-  called = pages_of(survey.visits, fish)
+  called = pages_of(survey.notebook.visits, fish)
   first_called = called.first() else return :unseen
-  own_page = survey.pages().first_where(page => survey.fish_on(page) == fish)
-    else return :mistaken(survey.name_of(first_called))
-  name = survey.name_of(own_page)
-  times = survey.times_counted(fish)
+  own_page = survey.notebook.pages().first_where(page => survey.notebook.fish_on(page) == fish)
+    else return :mistaken(survey.notebook.name_of(first_called))
+  name = survey.notebook.name_of(own_page)
+  times = survey.notebook.times_counted(fish)
   if times > 1 { return :recounted(name, times) }
   if called.size > 1 { :confused(name) } else { :known(name) }
 }

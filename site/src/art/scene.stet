@@ -42,15 +42,15 @@ pub fn Scene.fish_up(self) -> List<Int> { @current_rise()?.fish else [] }
 
 // Sends down any fish that are up, and raises those that the survey is asking about.
 pub fn Scene.follow(edit self, survey: Survey, thrown: Vector) {
-  claim @fish_up() == survey.risers.map(riser => riser.fish)
+  claim @fish_up() == survey.notebook.risers.map(riser => riser.fish)
   claim @rises.count(rise => rise.ended is none) <= 1
 
   start = @start_of_change()
   for edit rise in @rises { rise.ended = rise.ended else start }
   if survey.pinches_thrown > 0 { @first_fed_at = @first_fed_at else start }
-  if survey.risers.is_empty() { return }
+  if survey.notebook.risers.is_empty() { return }
 
-  fish = survey.risers.map(riser => riser.fish)
+  fish = survey.notebook.risers.map(riser => riser.fish)
   @rises.push(Rise { pinch: survey.pinches_thrown, fish, thrown, began: start })
 }
 
@@ -62,7 +62,7 @@ pub fn Scene.begin_clearing(edit self) {
 
 // Starts over with this game, which may already have fish at the surface, or clear water.
 pub fn Scene.open(edit self, survey: Survey) {
-  claim @fish_up() == survey.risers.map(riser => riser.fish)
+  claim @fish_up() == survey.notebook.risers.map(riser => riser.fish)
   claim (@cleared_at is not none) == (survey.stage is :cleared(_))
 
   @rises = []

@@ -22,7 +22,7 @@ fn is_settled(scene: Scene) -> Bool {
 }
 
 fn throw(edit survey: Survey, edit scene: Scene) {
-  for slot in 0..survey.risers.size { survey.call(slot, survey.new_page(slot)) }
+  for slot in 0..survey.notebook.risers.size { survey.call(slot, survey.notebook.new_page(slot)) }
   if survey.move_on() { scene.follow(survey, Vector {}) }
 }
 
@@ -78,5 +78,5 @@ test "at any pace, no fish shows twice, and soon just the pinch's own are up" (
   }
 
   scene.advance(2.5, is_still: is_still)
-  expect in_sight(scene) == survey.risers.map(riser => riser.fish) and is_settled(scene)
+  expect in_sight(scene) == survey.notebook.risers.map(riser => riser.fish) and is_settled(scene)
 }

@@ -1,7 +1,8 @@
 // Compares what the player called each fish with who it really was. It's given the visits and
 // nothing else, so neither estimate can know about a fish that never rose.
 import ./estimate { Estimate, Feedings, estimate }
-import ./survey { PageNumber, Visit, Survey, what_rose }
+import ./notebook { PageNumber, Visit }
+import ./survey { Survey, what_rose }
 
 // One fish whose visits are on several pages. Some or all of those may show other fish.
 pub data Split { key fish: Int, pages: List<PageNumber> }
@@ -52,9 +53,9 @@ pub fn Album.new(visits: [Visit]) -> Album {
 
 // A fish that was counted more than once always has a card to say so.
 pub proof fn recounts_are_shown(survey: Survey, one: PageNumber, other: PageNumber, fish: Int) {
-  require one != other and survey.pages().has(one) and survey.pages().has(other)
-  require survey.fish_on(one) == fish and survey.fish_on(other) == fish
-  claim any split in Album(survey.visits).splits { split.fish == fish }
+  require one != other and survey.notebook.pages().has(one) and survey.notebook.pages().has(other)
+  require survey.notebook.fish_on(one) == fish and survey.notebook.fish_on(other) == fish
+  claim any split in Album(survey.notebook.visits).splits { split.fish == fish }
 }
 
 // Two players who saw the same visits get the same comparison, whatever they called the fish.
@@ -74,13 +75,13 @@ pub proof fn calls_have_no_bearing(mine: [Visit], yours: [Visit]) {
 // However a game was played, its comparison comes from just the visits that the pond sent up.
 pub proof fn comparison_is_of_what_rose(survey: Survey) {
   require survey.stage != :feeding
-  claim Album(survey.visits).perfect == estimate(survey.pond.feedings)
+  claim Album(survey.notebook.visits).perfect == estimate(survey.pond.feedings)
 
   feedings = survey.pond.feedings
   what_rose_groups_into_feedings(feedings, feedings.size)
   spec rose = what_rose(feedings, feedings.size)
-  prove identical(survey.visits.map(visit => visit.pinch), rose.map(pair => pair.0))
-  prove identical(survey.visits.map(visit => visit.fish), rose.map(pair => pair.1))
+  prove identical(survey.notebook.visits.map(visit => visit.pinch), rose.map(pair => pair.0))
+  prove identical(survey.notebook.visits.map(visit => visit.fish), rose.map(pair => pair.1))
 }
 
 proof fn what_rose_groups_into_feedings(feedings: [List<Int>], count: Int) {

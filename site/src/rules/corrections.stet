@@ -1,6 +1,9 @@
 // What a correction does to the notebook. It goes by pinches and pages, and never by who a fish is.
 import json { Json }
-import ./survey { PageNumber, Visit, first_visit, has_no_clash }
+import ./notebook {
+  Notebook, PageNumber, Visit, are_same_visits, first_visit, has_no_clash, keeps_names,
+}
+import ./pond { Pond }
 
 // A visit is known by its place in the notebook's list of them.
 pub type Correction =
@@ -13,8 +16,27 @@ pub Correction is Json
 // The notebook never offers a correction that's `meaningless`, but a damaged save may hold one.
 pub type Refusal = rose_together(pinch: Int) | meaningless
 
+// Makes a correction, or fails with the reason that it's refused. A page that's left empty loses
+// its name, and a new one gets a pet name.
+pub fn after_correction(notebook: Notebook, pond: Pond, correction: Correction) -> Notebook {
+  proved require notebook.risers.is_empty()
+  claim succeeds == is_acceptable(notebook.visits, correction)
+  claim if succeeds { result.visits == corrected(notebook.visits, correction) }
+  claim if succeeds {
+    are_same_visits(result.visits, notebook.visits) and result.risers.is_empty()
+  }
+
+  claim if succeeds { keeps_names(notebook.names, result.names) }
+
+  visits = corrected(notebook.visits, correction)
+  var names = copy notebook.names
+  names.keep_only(page => visits.any(visit => visit.page == page))
+  if correction is :move_to_new(place) { names.begin(pond, visits[place].page, place) }
+  Notebook(visits, [], names)
+}
+
 // The visits as they are after this correction.
-pub fn corrected(visits: [Visit], correction: Correction) -> List<Visit> {
+fn corrected(visits: [Visit], correction: Correction) -> List<Visit> {
   proved require has_no_clash(visits)
   claim succeeds == is_acceptable(visits, correction)
   claim if succeeds { has_no_clash(result) }

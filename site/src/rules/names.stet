@@ -1,8 +1,8 @@
 // The names on the notebook's pages. Each begins as one of the game's pet names.
 import unicode
+import ./notebook { PageNumber }
 import ./pet_names { pet_name, pet_names }
 import ./pond { Pond }
-import ./survey { PageNumber }
 
 pub const longest_name = 10
 

@@ -1,6 +1,6 @@
 // The names that the game gives to new pages.
+import ./notebook { PageNumber }
 import ./pond { Pond }
-import ./survey { PageNumber }
 
 // None of these hints at a color. There's a prime number of them, so any stride reaches them all.
 pub const pet_names: List<Text> = [

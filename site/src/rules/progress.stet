@@ -2,8 +2,9 @@
 // them again, so even damaged text can't produce a survey that breaks the rules.
 import json { Json }
 import ./names { stand_ins_for }
+import ./notebook { PageNumber }
 import ./pond { Pond, PondNumber, Site }
-import ./survey { Change, Guess, PageNumber, Survey }
+import ./survey { Change, Guess, Survey }
 
 // `calls` has the call for each fish that has risen so far, in order, and `names` is what the
 // feeding left on the pages. `changes` leaves out those that were undone. An older save may have
@@ -32,9 +33,9 @@ pub fn progress_of(survey: Survey) -> Progress {
     site: survey.pond.site,
     number: survey.pond.number,
     times_moved_on: survey.pinches_thrown + (if survey.stage == :feeding { 0 } else { 1 }),
-    calls: survey.as_called().map(visit => some(visit.page))
-      + survey.risers.map(riser => riser.page),
-    names: survey.names_as_called().by_page,
+    calls: survey.as_called().visits.map(visit => some(visit.page))
+      + survey.notebook.risers.map(riser => riser.page),
+    names: survey.as_called().names.by_page,
     changes: survey.revisions.map(revision => revision.change),
     guess: if survey.stage is :cleared(guess) { some(guess) } else { none },
   }
@@ -48,8 +49,10 @@ pub fn Progress.resume(self) -> Survey {
   var survey = Survey(Pond(@site, @number))
   for _ in 0..@times_moved_on {
     if not survey.move_on() { break }
-    for slot in 0..survey.risers.size {
-      if @calls.get(survey.visits.size + slot) is some(some(page)) { survey.call(slot, page) }
+    for slot in 0..survey.notebook.risers.size {
+      if @calls.get(survey.notebook.visits.size + slot) is some(some(page)) {
+        survey.call(slot, page)
+      }
     }
   }
 

@@ -15,10 +15,10 @@ test "a game comes back as it was after every move" (
   var survey = Survey(Pond(:courtyard, number)), moves = 0
   expect restored(survey) == survey
   while survey.move_on() {
-    while survey.first_uncalled() is some(slot) {
+    while survey.notebook.first_uncalled() is some(slot) {
       expect restored(survey) == survey
-      page = survey.pages().get((choices.get(moves) else 99) % 100)
-      survey.call(slot, page else survey.new_page(slot))
+      page = survey.notebook.pages().get((choices.get(moves) else 99) % 100)
+      survey.call(slot, page else survey.notebook.new_page(slot))
       moves += 1
     }
 
@@ -39,7 +39,9 @@ test "a save that skips a call stops at that feeding" {
   }
 
   survey = damaged.resume()
-  expect survey.stage == :feeding and survey.pinches_thrown == 1 and survey.first_uncalled() == 1
+  expect survey.stage == :feeding
+    and survey.pinches_thrown == 1
+    and survey.notebook.first_uncalled() == 1
 }
 
 // This text is in the first version's format, so leave it as it is.
@@ -48,8 +50,10 @@ test "a finished game that was saved earlier keeps its calls and its guess" {
     + `"names":[0,1,2,3,0,2,6,2,8,2,10,6,2,0],"guess":9}`
   survey = json.decode<Progress>(text).resume()
   expect survey.stage == :cleared(9)
-  expect survey.visits.map(visit => visit.fish) == [4, 5, 0, 5, 4, 0, 2, 0, 7, 0, 5, 2, 0, 3]
-  expect survey.visits.map(visit => visit.page) == [0, 1, 2, 3, 0, 2, 6, 2, 8, 2, 10, 6, 2, 0]
+  expect survey.notebook.visits.map(visit => visit.fish)
+    == [4, 5, 0, 5, 4, 0, 2, 0, 7, 0, 5, 2, 0, 3]
+  expect survey.notebook.visits.map(visit => visit.page)
+    == [0, 1, 2, 3, 0, 2, 6, 2, 8, 2, 10, 6, 2, 0]
 }
 
 // The muddled calls of the test above, at the guess.
@@ -64,7 +68,8 @@ fn muddled_save(corrections: Str) -> Survey {
 // This text is in the format of the first version that had corrections, so leave it as it is.
 test "a save keeps its corrections, their names and what Undo can take back" {
   var survey = muddled_save(`{"join":[10,3]},{"move_to_new":0},{"move":[4,4]},{"move_to_new":12}`)
-  expect survey.visits.map(visit => visit.page) == [4, 1, 2, 3, 4, 2, 6, 2, 8, 2, 3, 6, 12, 0]
+  expect survey.notebook.visits.map(visit => visit.page)
+    == [4, 1, 2, 3, 4, 2, 6, 2, 8, 2, 3, 6, 12, 0]
   for _ in 0..4 { expect restored(survey) == survey and survey.undo() }
   expect survey == muddled_save("")
 }
@@ -85,7 +90,7 @@ test "a save keeps the feeding's names, even swapped ones, and each rename in it
   var shown = List<Text>()
   loop {
     expect restored(survey) == survey
-    shown.push(survey.pages().map(page => survey.name_of(page)).join(" "))
+    shown.push(survey.notebook.pages().map(page => survey.notebook.name_of(page)).join(" "))
     if not survey.undo() { break }
   }
 
@@ -113,10 +118,11 @@ fn Model.is_taken(self, name: Str) -> Bool {
 
 // A page that has gone loses its name, and a new one gets a pet name that no page has.
 fn Model.follow(edit self, survey: Survey, place: Int) {
-  pages = survey.visits.map(visit => visit.page) + survey.risers.filter_map(riser => riser.page)
+  pages = survey.notebook.visits.map(visit => visit.page)
+    + survey.notebook.risers.filter_map(riser => riser.page)
   @names.retain((page, _) => pages.has(page))
   if pages.first_where(page => not @names.has(page)) is some(page) {
-    name = survey.name_of(page)
+    name = survey.notebook.name_of(page)
     due = pet_name(survey.pond, place)
     expect pet_names.has(name) and not @is_taken(name) and (name == due or @is_taken(due))
     @names[page] = name
@@ -149,12 +155,12 @@ test "names match a plain model through calls, corrections, Undo and saves" (
   var survey = Survey(Pond(site, number)), model = Model {}, rng = random.new(seed)
   while survey.move_on() and survey.stage == :feeding {
     while not survey.can_move_on() {
-      slot = rng.below(survey.risers.size)
-      page = survey.pages().get(rng.below(2 * survey.pages().size + 1))
-      survey.call(slot, page else survey.new_page(slot))
-      model.follow(survey, survey.new_page(slot))
+      slot = rng.below(survey.notebook.risers.size)
+      page = survey.notebook.pages().get(rng.below(2 * survey.notebook.pages().size + 1))
+      survey.call(slot, page else survey.notebook.new_page(slot))
+      model.follow(survey, survey.notebook.new_page(slot))
       model.rename_at_random(edit survey, edit rng)
-      expect survey.names.by_page == model.names
+      expect survey.notebook.names.by_page == model.names
     }
 
     expect restored(survey) == survey
@@ -163,8 +169,9 @@ test "names match a plain model through calls, corrections, Undo and saves" (
   var earlier = List<Survey>(), corrections = 0
   for _ in 0..30 {
     before = copy survey
-    place = rng.below(survey.visits.size)
-    (from, to) = (survey.visits[place].page, model.names.keys()[rng.below(model.names.size)])
+    place = rng.below(survey.notebook.visits.size)
+    (from, to) =
+      (survey.notebook.visits[place].page, model.names.keys()[rng.below(model.names.size)])
     choices = [Correction.join(from, to), :move(place, to), :move_to_new(place)]
     if choices.get(rng.below(5)) is some(correction) {
       survey.correct(correction) catch _ { continue }
@@ -172,11 +179,11 @@ test "names match a plain model through calls, corrections, Undo and saves" (
       model.follow(survey, place)
     } else {
       model.rename_at_random(edit survey, edit rng)
-      expect survey.visits == before.visits
-      if model.names == before.names.by_page { continue }
+      expect survey.notebook.visits == before.notebook.visits
+      if model.names == before.notebook.names.by_page { continue }
     }
 
-    expect survey.names.by_page == model.names and survey.times_corrected() == corrections
+    expect survey.notebook.names.by_page == model.names and survey.times_corrected() == corrections
     earlier.push(before)
   }
 
@@ -187,7 +194,7 @@ test "names match a plain model through calls, corrections, Undo and saves" (
 
 // Most of these names are ones that another page has given up, or that a stand-in might be given.
 fn rename_somehow(edit survey: Survey, edit rng: Rng) {
-  page = survey.names.by_page.keys()[rng.below(survey.names.by_page.size)]
+  page = survey.notebook.names.by_page.keys()[rng.below(survey.notebook.names.by_page.size)]
   pet = pet_name(survey.pond, rng.below(pet_names.size))
   name = ["Old {rng.below(6)}", "FISH {rng.below(4)}", pet][rng.below(3)]
   survey.rename(page, name) catch _ { return }
@@ -204,16 +211,16 @@ test "a save with names that are now refused loses just those, at each step of U
   set_time_limit(3m)
   var survey = Survey(Pond(site, number)), rng = random.new(seed)
   while survey.move_on() {
-    for slot in 0..survey.risers.size {
-      survey.call(slot, survey.new_page(slot))
+    for slot in 0..survey.notebook.risers.size {
+      survey.call(slot, survey.notebook.new_page(slot))
       rename_somehow(edit survey, edit rng)
     }
   }
 
   for _ in 0..12 {
     rename_somehow(edit survey, edit rng)
-    place = rng.below(survey.visits.size)
-    joined = Correction.join(survey.visits[place].page, survey.pages()[0])
+    place = rng.below(survey.notebook.visits.size)
+    joined = Correction.join(survey.notebook.visits[place].page, survey.notebook.pages()[0])
     survey.correct([joined, :move_to_new(rng.below(place + 1))][rng.below(2)]) catch _ { continue }
   }
 
@@ -222,12 +229,12 @@ test "a save with names that are now refused loses just those, at each step of U
   var opened = json.decode<Progress>(text).resume()
   expect restored(opened) == opened and opened.revisions.size == survey.revisions.size
   loop {
-    expect opened.visits == survey.visits
-    for page, name in survey.names.by_page {
+    expect opened.notebook.visits == survey.notebook.visits
+    for page, name in survey.notebook.names.by_page {
       if name.starts_with("Old ") {
-        expect opened.name_of(page).starts_with("Fish ")
+        expect opened.notebook.name_of(page).starts_with("Fish ")
       } else {
-        expect opened.name_of(page) == name
+        expect opened.notebook.name_of(page) == name
       }
     }
 

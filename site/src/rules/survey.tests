@@ -6,27 +6,27 @@ import ./pond { PondNumber, Site }
 fn after_one_feeding() -> Survey {
   var survey = Survey(Pond(:courtyard, 1))
   survey.move_on()
-  for slot in 0..survey.risers.size { survey.call(slot, survey.new_page(slot)) }
+  for slot in 0..survey.notebook.risers.size { survey.call(slot, survey.notebook.new_page(slot)) }
   survey.move_on()
   survey
 }
 
 test "the next pinch waits until every fish has been called" {
   var survey = after_one_feeding()
-  survey.call(0, survey.new_page(0))
+  survey.call(0, survey.notebook.new_page(0))
   expect not survey.move_on() and survey.pinches_thrown == 2
-  expect survey.first_uncalled() == 1
+  expect survey.notebook.first_uncalled() == 1
 }
 
 test "giving a page to a second riser takes it from the first" {
   var survey = after_one_feeding()
   expect survey.call(0, 1) and survey.call(1, 1)
-  expect survey.risers[0].page is none and survey.risers[1].page == 1
+  expect survey.notebook.risers[0].page is none and survey.notebook.risers[1].page == 1
 }
 
 test "a riser can't take a page that isn't in the notebook" {
   var survey = after_one_feeding()
-  expect not survey.call(0, survey.new_page(1))
+  expect not survey.call(0, survey.notebook.new_page(1))
   expect not survey.call(0, -1) and not survey.call(3, 0)
 }
 
@@ -34,7 +34,7 @@ type Step = call_new(slot: u8) | call_known(slot: u8, page: u8) | move_on | gues
 
 fn play(edit survey: Survey, step: Step) {
   match step {
-    :call_new(slot) => survey.call(slot % 3, survey.new_page(slot % 3))
+    :call_new(slot) => survey.call(slot % 3, survey.notebook.new_page(slot % 3))
     :call_known(slot, page) => survey.call(slot % 3, page % 8)
     :move_on => survey.move_on()
     :guess(guess) => survey.clear(guess)
@@ -50,23 +50,29 @@ test "however it's played, the record is just what rose" (
   var survey = Survey(pond)
   while survey.stage == :feeding {
     for step in steps { play(edit survey, step) }
-    while survey.first_uncalled() is some(slot) { survey.call(slot, survey.new_page(slot)) }
+    while survey.notebook.first_uncalled() is some(slot) {
+      survey.call(slot, survey.notebook.new_page(slot))
+    }
+
     survey.move_on()
   }
 
   for pinch, feeding in pond.feedings {
-    rose = survey.visits.filter(visit => visit.pinch == pinch)
+    rose = survey.notebook.visits.filter(visit => visit.pinch == pinch)
     expect rose.map(visit => visit.fish) == feeding
     expect Set.of(rose.map(visit => visit.page)).size == feeding.size
   }
 
-  expect survey.visits.size == pond.feedings.sum(feeding => feeding.size)
-  expect survey.visits.all(visit => survey.pages().has(visit.page))
+  expect survey.notebook.visits.size == pond.feedings.sum(feeding => feeding.size)
+  expect survey.notebook.visits.all(visit => survey.notebook.pages().has(visit.page))
 }
 
 test "nothing is corrected while feeding, and nothing is corrected or undone in clear water" {
   var feeding = after_one_feeding()
-  for slot in 0..feeding.risers.size { feeding.call(slot, feeding.new_page(slot)) }
+  for slot in 0..feeding.notebook.risers.size {
+    feeding.call(slot, feeding.notebook.new_page(slot))
+  }
+
   feeding.move_on()
   expect feeding.correct(:join(0, 3)) fails Refusal.meaningless
 
@@ -74,17 +80,17 @@ test "nothing is corrected while feeding, and nothing is corrected or undone in 
   survey.correct(:join(0, 3))
   survey.clear(8)
   expect survey.correct(:move_to_new(3)) fails Refusal.meaningless
-  expect not survey.undo() and survey.visits[3].page == 0
+  expect not survey.undo() and survey.notebook.visits[3].page == 0
 }
 
 // A plain model of the notebook, from the ticket's words: a list of pages, each with its visits.
 data Leaf { page: PageNumber, places: List<Int> }
 
 fn leaves_of(survey: Survey) -> List<Leaf> {
-  all = List.filled_by(survey.visits.size, place => Int(place))
-  survey.pages().map(page => Leaf {
+  all = List.filled_by(survey.notebook.visits.size, place => Int(place))
+  survey.notebook.pages().map(page => Leaf {
     page: page,
-    places: all.filter(place => survey.visits[place].page == page),
+    places: all.filter(place => survey.notebook.visits[place].page == page),
   })
 }
 
@@ -107,7 +113,7 @@ fn tidied(leaves: [Leaf]) -> List<Leaf> {
     .sorted_by(leaf => leaf.places[0])
 }
 
-fn shared_pinches(leaves: [Leaf], visits: [Visit]) -> List<Int> {
+fn shared_pinches(leaves: [Leaf], visits: [notebook.Visit]) -> List<Int> {
   leaves.flat_map(leaf => {
     pinches = leaf.places.map(place => visits[place].pinch)
     pinches.filter(pinch => pinches.count(other => other == pinch) > 1)
@@ -131,8 +137,8 @@ test "corrections match a plain model, and Undo retraces them exactly" (
     if from == to {
       if leaves[from].places.size == 1 { continue }
       survey.correct(:move_to_new(place))
-      page = survey.visits[place].page
-      expect leaves.all(leaf => leaf.page != page) and 0 <= page < survey.visits.size
+      page = survey.notebook.visits[place].page
+      expect leaves.all(leaf => leaf.page != page) and 0 <= page < survey.notebook.visits.size
       expect leaves_of(survey)
         == model_move(leaves + [Leaf { page, places: [] }], place, leaves.size)
     } else {
@@ -142,7 +148,7 @@ test "corrections match a plain model, and Undo retraces them exactly" (
         (Correction.move(place, leaves[to].page), model_move(leaves, place, to))
       }
 
-      if shared_pinches(expected, called.visits).min() is some(pinch) {
+      if shared_pinches(expected, called.notebook.visits).min() is some(pinch) {
         expect refusal_of(edit survey, correction) == Refusal.rose_together(pinch)
           and survey == before
         continue
@@ -152,10 +158,11 @@ test "corrections match a plain model, and Undo retraces them exactly" (
       expect leaves_of(survey) == expected
     }
 
-    expect survey.pages().map(page => survey.fish_on(page))
-      == leaves_of(survey).map(leaf => some(survey.visits[leaf.places[0]].fish))
-    expect survey.as_called() == called.visits
-    expect survey.pages().all(page => survey.name_of(page) == pet_name(survey.pond, page))
+    expect survey.notebook.pages().map(page => survey.notebook.fish_on(page))
+      == leaves_of(survey).map(leaf => some(survey.notebook.visits[leaf.places[0]].fish))
+    expect survey.as_called() == called.notebook
+    expect survey.notebook.pages()
+      .all(page => survey.notebook.name_of(page) == pet_name(survey.pond, page))
     earlier.push(before)
   }
 
@@ -170,8 +177,10 @@ fn refusal_of(edit survey: Survey, correction: Correction) -> Refusal? {
 
 // The names in the notebook's order, with those of any new fish that are up.
 fn names_of(survey: Survey) -> List<Text> {
-  fresh = survey.risers.filter_map(riser => riser.page).filter(page => page >= survey.visits.size)
-  (survey.pages() + fresh).map(page => survey.name_of(page))
+  fresh = survey.notebook.risers
+    .filter_map(riser => riser.page)
+    .filter(page => page >= survey.notebook.visits.size)
+  (survey.notebook.pages() + fresh).map(page => survey.notebook.name_of(page))
 }
 
 // Courtyard 3, at the second pinch. Its fish A would be new as Edna, and B as Nemo.
@@ -216,7 +225,7 @@ test "a visit that leaves a renamed page can have the pet name that the page gav
 test "Undo takes back only a rename at the guess that changed something, and none in clear water" {
   var feeding = with_three_pages()
   feeding.rename(0, "Two-spot")
-  expect not feeding.undo() and feeding.name_of(0) == "Two-spot"
+  expect not feeding.undo() and feeding.notebook.name_of(0) == "Two-spot"
 
   var survey = called_as(muddled_calls)
   survey.rename(10, " Otto ")
@@ -224,5 +233,7 @@ test "Undo takes back only a rename at the guess that changed something, and non
   survey.rename(10, "Spot")
   survey.clear(8)
   expect survey.rename(10, "Ginger") fails Objection.meaningless
-  expect not survey.undo() and survey.name_of(10) == "Spot" and survey.times_corrected() == 0
+  expect not survey.undo()
+    and survey.notebook.name_of(10) == "Spot"
+    and survey.times_corrected() == 0
 }

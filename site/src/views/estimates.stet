@@ -37,7 +37,7 @@ fn explanation(perfect: Estimate) -> Text {
     "and anything from {perfect.low} to {capped(perfect.high)} is plausible"
   }
 
-  "{perfect.seen} different fish made those {game.survey.visits.size} visits. That’s likeliest "
+  "{perfect.seen} different fish made those {game.notebook.visits.size} visits. That’s likeliest "
     + "in a pond of {capped(perfect.best)}, {range}."
 }
 
@@ -49,7 +49,7 @@ fn capped(population: Int) -> Text {
 // A bar for each population, as tall as the visits are likely in a pond of that size.
 view SupportChart(guess: Int, perfect: Estimate) {
   live truth = game.survey.pond.fish.size
-  live feedings = true_feedings(game.survey.visits)
+  live feedings = true_feedings(game.notebook.visits)
   live first = max(min(guess, perfect.seen) - 1, 1)
   live last = max(max(guess, @truth) + 1, perfect.high + 4)
   live label_step = if @last - @first < 18 { 1 } else if @last - @first < 50 { 5 } else { 10 }

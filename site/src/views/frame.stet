@@ -40,8 +40,8 @@ pub fn paint_frame(pen: Pen, scene: Scene) {
 pub fn riser_tags(pen: Pen, scene: Scene) -> List<Tag> {
   rise = scene.current_rise() else return []
   var tags = List<Tag>()
-  for slot, riser in game.survey.risers {
-    text = if riser.page is some(page) { game.survey.name_of(page) } else { "{letter(slot)}" }
+  for slot, riser in game.notebook.risers {
+    text = if riser.page is some(page) { game.notebook.name_of(page) } else { "{letter(slot)}" }
     tags.push(
       Tag(pen, text, rise.swimmer(slot, scene.clock, scene.extent).tag_at, 18.0, widest_tag)
     )

@@ -2,16 +2,16 @@
 import icons { Icon }
 import ../game
 import ../rules/survey { Guess, largest_guess }
-import ./notebook { PageSummary }
 import ./open_page { OpenPage }
 import ./presses { Typing, ignore_if_held, is_first }
+import ./sketch { PageSummary }
 
 pub view GuessForm() {
   var typed = ""
   var typing = Typing()
   live guess = read_guess(@typed)
-  live pages = game.survey.pages()
-  live met_once = @pages.count(page => game.survey.times_seen(page) == 1)
+  live pages = game.notebook.pages()
+  live met_once = @pages.count(page => game.notebook.times_seen(page) == 1)
   live corrections = game.survey.times_corrected()
 
   // From an empty field, the buttons count up or down from the notebook.
@@ -24,7 +24,7 @@ pub view GuessForm() {
     <p>
       "Your notebook has "
       <b>"{@pages.size} fish"</b>
-      " from {game.survey.visits.size} sightings, "
+      " from {game.notebook.visits.size} sightings, "
       "and you met "<b>"{@met_once}"</b>" of them only once. The more of those there are, the more "
       "are likely to have stayed below."
     </p>

@@ -2,7 +2,7 @@
 import ../game
 import ../rules/album { Album, Merge, Split }
 import ../rules/markings { Feature, Markings, clues_among }
-import ../rules/survey { PageNumber }
+import ../rules/notebook { PageNumber }
 import ../wording { listed, pinches_text }
 import ./portrait { Portrait }
 
@@ -10,7 +10,7 @@ pub view MixUps() {
   <section class="album">
     <h3>"Album"</h3>
     if game.survey.times_corrected() > 0 {
-      before = Album(game.survey.as_called())
+      before = Album(game.survey.as_called().visits)
       <p>"Mix-ups before your corrections: {cards(before)}. After: {cards(game.album)}."</p>
     } else if cards(game.album) == 0 {
       <p>"No mix-ups. You knew every fish, every time."</p>
@@ -25,12 +25,12 @@ fn cards(album: Album) -> Int { album.splits.size + album.merges.size }
 view SplitFish(split: Split) {
   <article class="mix-up split-fish">
     <hgroup>
-      <h4>"One fish, {what_befell(game.survey.times_counted(split.fish))}"</h4>
-      <p>"It went by {listed(split.pages.map(page => game.survey.name_of(page)))}."</p>
+      <h4>"One fish, {what_befell(game.notebook.times_counted(split.fish))}"</h4>
+      <p>"It went by {listed(split.pages.map(page => game.notebook.name_of(page)))}."</p>
     </hgroup>
     <div class="snapshots">
       for page in split.pages {
-        <Snapshot fish={split.fish} page={page} caption={game.survey.name_of(page)}/>
+        <Snapshot fish={split.fish} page={page} caption={game.notebook.name_of(page)}/>
       }
     </div>
   </article>
@@ -50,7 +50,7 @@ view Merged(merge: Merge) {
 
   <article class="mix-up merged-fish">
     <hgroup>
-      <h4>"{@count} fish, merged as {game.survey.name_of(merge.page)}"</h4>
+      <h4>"{@count} fish, merged as {game.notebook.name_of(merge.page)}"</h4>
       <p>"Look at the {listed(@clues.map(feature => "{feature.label}"))}."</p>
     </hgroup>
     <div class="snapshots">
@@ -67,7 +67,7 @@ view Merged(merge: Merge) {
 
 // A fish, with the pinches at which it was given this page.
 view Snapshot(fish: Int, page: PageNumber, caption: Str) {
-  live visits = game.survey.visits.filter(visit => visit.fish == fish and visit.page == page)
+  live visits = game.notebook.visits.filter(visit => visit.fish == fish and visit.page == page)
 
   <figure>
     <Portrait markings={game.survey.pond.fish[fish]}/>

@@ -5,9 +5,10 @@ import ../players {
   at_verdict, called_as, counts, join, listing, make_guess, mend_muddle, move_visit, muddled_calls,
   open_game, perfect_calls, rename_page,
 }
+import ../rules/notebook { Visit }
 import ../rules/pet_names { pet_name }
 import ../rules/pond { Pond, Site }
-import ../rules/survey { Visit, Survey }
+import ../rules/survey { Survey }
 
 with test_tabs
 
@@ -126,9 +127,9 @@ test "a perfect game has no mix-ups, and lists every visit" {
 fn played_carelessly(pond: Pond, seed: Int) -> Survey {
   var survey = Survey(pond), rng = random.new(seed)
   while survey.move_on() {
-    while survey.first_uncalled() is some(slot) {
-      page = survey.pages().get(rng.below(survey.pages().size + 2))
-      survey.call(slot, page else survey.new_page(slot))
+    while survey.notebook.first_uncalled() is some(slot) {
+      page = survey.notebook.pages().get(rng.below(survey.notebook.pages().size + 2))
+      survey.call(slot, page else survey.notebook.new_page(slot))
     }
   }
 
@@ -154,7 +155,8 @@ fn entries(
 
 fn expect_snapshots(tab: BrowserTab, article: Str, survey: Survey, entry: [Visit]) {
   expect tab.texts(css("{article} small")) == entry.map(first => {
-    visits = survey.visits.filter(visit => visit.fish == first.fish and visit.page == first.page)
+    visits =
+      survey.notebook.visits.filter(visit => visit.fish == first.fish and visit.page == first.page)
     pinches_text(visits.map(visit => visit.pinch))
   })
 
@@ -167,8 +169,8 @@ fn expect_snapshots(tab: BrowserTab, article: Str, survey: Survey, entry: [Visit
 test "a careless game's album has the right names, pinches and pictures for every mix-up" {
   set_time_limit(3m)
   survey = played_carelessly(Pond(:mill, 206), 1)
-  splits = entries(survey.visits, visit => visit.fish, visit => visit.page)
-  merges = entries(survey.visits, visit => visit.page, visit => visit.fish)
+  splits = entries(survey.notebook.visits, visit => visit.fish, visit => visit.page)
+  merges = entries(survey.notebook.visits, visit => visit.page, visit => visit.fish)
   expect splits.size > 3 and merges.any(entry => entry.size > 3)
 
   tab = open_game(survey)
@@ -190,7 +192,7 @@ test "a careless game's album has the right names, pinches and pictures for ever
 // A plain model of the count: the names of the pages that a fish was the first to be given.
 fn pages_showing(survey: Survey, fish: Int) -> List<Text> {
   var owners = Map<Int, Int>()
-  for visit in survey.visits {
+  for visit in survey.notebook.visits {
     if not owners.has(visit.page) { owners[visit.page] = visit.fish }
   }
 
@@ -203,8 +205,8 @@ test "however a game is played, each card and tag counts a fish once for each of
   for seed in 0..6 {
     survey = played_carelessly(Pond(Site.all[seed % 3], 1 + seed), seed)
     var headings = List<Text>(), tags = List<Text>()
-    for fish in Set.of(survey.visits.map(visit => visit.fish)) {
-      called = survey.visits.filter(visit => visit.fish == fish).map(visit => visit.page)
+    for fish in Set.of(survey.notebook.visits.map(visit => visit.fish)) {
+      called = survey.notebook.visits.filter(visit => visit.fish == fish).map(visit => visit.page)
       pages = pages_showing(survey, fish)
       tags.push(match pages {
         [] => "not {pet_name(survey.pond, called[0])}"

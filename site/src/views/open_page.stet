@@ -3,10 +3,10 @@ import icons { Icon }
 import widgets/dialog
 import ../game
 import ../rules/corrections { Correction }
-import ../rules/survey { PageNumber }
+import ../rules/notebook { PageNumber }
 import ../wording { pinches_text }
-import ./notebook { Likeness, PageSummary }
 import ./presses { ignore_if_held, is_first }
+import ./sketch { Likeness, PageSummary }
 
 // What the player is choosing another page for.
 type Subject = whole_page | visit(place: Int)
@@ -39,9 +39,9 @@ pub view OpenPage(page: PageNumber) {
 
 view Visits(page: PageNumber, on.move: Int) {
   <div class="leaves visits" role="group" aria-labelledby="open-heading" tabindex="-1" autofocus>
-    <h2 id="open-heading">"{game.survey.name_of(page)}’s visits"</h2>
+    <h2 id="open-heading">"{game.notebook.name_of(page)}’s visits"</h2>
     <div class="pages">
-      for place, visit in game.survey.visits key place {
+      for place, visit in game.notebook.visits key place {
         if visit.page != page { continue }
         pinch = pinches_text([visit.pinch])
         <div class="page">
@@ -59,8 +59,8 @@ view Matching(page: PageNumber, subject: Subject, on.cancel) {
   // The pinch behind each refusal so far.
   var refusals: List<Int> = []
   live matched = match subject {
-    :whole_page => game.survey.visits.first_where(visit => visit.page == page)
-    :visit(place) => game.survey.visits.get(place)
+    :whole_page => game.notebook.visits.first_where(visit => visit.page == page)
+    :visit(place) => game.notebook.visits.get(place)
   }
 
   fn attempt(correction: Correction) {
@@ -84,16 +84,16 @@ view Matching(page: PageNumber, subject: Subject, on.cancel) {
     <div class="question">
       <h2 id="open-heading">
         match subject {
-          :whole_page => "Join {game.survey.name_of(page)} with which page?"
+          :whole_page => "Join {game.notebook.name_of(page)} with which page?"
           :visit(_) => {
-            "Move {game.survey.name_of(page)}’s "
+            "Move {game.notebook.name_of(page)}’s "
             <span>{pinches_text([visit.pinch])}</span>
             " to which page?"
           }
         }
       </h2>
       <div class="row">
-        if subject is :visit(place) and game.survey.times_seen(page) > 1 {
+        if subject is :visit(place) and game.notebook.times_seen(page) > 1 {
           <button on.click={if is_first(event) { attempt(:move_to_new(place)) }}>
             <Icon name={icons.plus}/>"New page"
           </button>
@@ -112,7 +112,7 @@ view Matching(page: PageNumber, subject: Subject, on.cancel) {
   </div>
   <div class="leaves choices">
     <div class="pages">
-      for other in game.survey.pages() key other {
+      for other in game.notebook.pages() key other {
         if other == page { continue }
         <button class="plain page" on.click={if is_first(event) { choose(other) }}>
           <PageSummary page={other}/>

@@ -37,7 +37,8 @@ test "at the millpond, a visit is in pencil, and its description has no coat" {
   survey = played_naively(Pond(:mill, 111))
   tab = open_game(survey)
   tab.click(listed_page("Agnes"))
-  expect pictures(tab) == [survey.pond.fish[survey.visits[0].fish].description(with_coat: false)]
+  expect pictures(tab)
+    == [survey.pond.fish[survey.notebook.visits[0].fish].description(with_coat: false)]
 }
 
 test "the counts follow every correction, and a guess that's been typed stays" {

@@ -43,8 +43,8 @@ fn description() -> Text {
     return "Clear water, with {game.residents.size} goldfish in rows"
   }
 
-  if game.survey.risers.is_empty() { return "A pond of green water" }
-  "Green water, with {game.survey.risers.size} goldfish at the surface"
+  if game.notebook.risers.is_empty() { return "A pond of green water" }
+  "Green water, with {game.notebook.risers.size} goldfish at the surface"
 }
 
 fn lay_bed(canvas: HTMLCanvasElement) {

@@ -3,8 +3,9 @@ import ../eyesight { portrait }
 import ../players { open_game, played_perfectly }
 import ../roll_call { roll_call }
 import ../rules/markings { Feature, Markings }
+import ../rules/notebook { PageNumber }
 import ../rules/pond { Pond, Site }
-import ../rules/survey { PageNumber, Survey }
+import ../rules/survey { Survey }
 
 const varied_ponds = [206, 289, 5]
 
@@ -27,7 +28,7 @@ test "the fish that rise in the varied ponds pair each look with every other" {
 
 // The fish that made this page's earliest visit.
 fn first_on(survey: Survey, page: PageNumber) -> Markings {
-  survey.pond.fish[survey.visits.filter(visit => visit.page == page)[0].fish]
+  survey.pond.fish[survey.notebook.visits.filter(visit => visit.page == page)[0].fish]
 }
 
 test "a pencil sketch shows every feature of its fish but the coat" with test_tabs {
@@ -35,7 +36,7 @@ test "a pencil sketch shows every feature of its fish but the coat" with test_ta
   for number in varied_ponds {
     survey = played_perfectly(Pond(:mill, number))
     tab = open_game(survey)
-    for place, page in survey.pages() {
+    for place, page in survey.notebook.pages() {
       expect portrait(tab, ".page:nth-child({place + 1})")
         == first_on(survey, page).description(with_coat: false)
     }
@@ -64,7 +65,7 @@ test "the courtyard's and the garden's notebooks are in color" with test_tabs {
   for site in [Site.courtyard, :garden] {
     survey = played_perfectly(Pond(site, 42))
     tab = open_game(survey)
-    for place, page in survey.pages() {
+    for place, page in survey.notebook.pages() {
       expect portrait(tab, ".page:nth-child({place + 1})") == first_on(survey, page).description()
     }
 

@@ -3,11 +3,11 @@ import browser
 import widgets/dialog
 import ../game
 import ../rules/names { Objection, longest_name }
-import ../rules/survey { PageNumber }
+import ../rules/notebook { PageNumber }
 import ./presses { Typing, ignore_if_held }
 
 pub view RenameForm(page: PageNumber) {
-  var typed = game.survey.name_of(page)
+  var typed = game.notebook.name_of(page)
   var objections: List<Objection> = []
   var typing = Typing()
 
@@ -21,7 +21,7 @@ pub view RenameForm(page: PageNumber) {
     on.close={game.stop_renaming()}
     on.keydown={ignore_if_held(event)}
   >
-    <h2 id="rename-heading">"Rename {game.survey.name_of(page)}"</h2>
+    <h2 id="rename-heading">"Rename {game.notebook.name_of(page)}"</h2>
     // Each refusal is a new element, so that it's announced even if it's the same as the last.
     <div id="objection" class="refusal" role="alert">
       if @objections.last() is some(objection) {
