@@ -14,10 +14,9 @@ import ./views/welcome { Welcome }
 view Page() {
   var listener = shortcuts.Listener()
 
-  // A held key acts once.
   fn press(key: KeyEvent) {
-    ignore_if_held(key)
-    if @listener.press(key, keys.commands()) is some(move) and not key.repeat { keys.play(move) }
+    is_held = ignore_if_held(key)
+    if @listener.press(key, keys.commands()) is some(move) and not is_held { keys.play(move) }
   }
 
   <main class="game light" on.keydown={press(event)}>

@@ -3,7 +3,7 @@ import icons { Icon }
 import ../game
 import ../rules/survey { Guess, largest_guess }
 import ./open_page { OpenPage }
-import ./presses { Typing, ignore_if_held, is_first }
+import ./presses { OnceButton, Typing }
 import ./sketch { PageSummary }
 
 pub view GuessForm() {
@@ -19,7 +19,9 @@ pub view GuessForm() {
     @typed = "{((@guess else @pages.size) + change).clamp(1, largest_guess)}"
   }
 
-  <div class="leaves guessing" on.keydown={ignore_if_held(event)}>
+  // If a page goes while it has the focus, Stet gives that to the nearest element round it that
+  // hears keys. A tabindex would do too, but would also take the focus at a click on the words.
+  <div class="leaves guessing" on.keydown={}>
     <h2>"How many goldfish live here?"</h2>
     <p>
       "Your notebook has "
@@ -70,14 +72,10 @@ pub view GuessForm() {
       <small role="status">"{@corrections.with_noun("correction", "corrections")} so far"</small>
     </p>
     // A button that was really disabled would lose the focus at the last Undo.
-    <button
-      aria-disabled={game.survey.revisions.is_empty()}
-      on.click={if is_first(event) { game.undo() }}
-      on.keydown={ignore_if_held(event)}
-    >
+    <OnceButton aria-disabled={game.survey.revisions.is_empty()} on.press={game.undo()}>
       <Icon name={icons.undo_2}/>
       "Undo"
-    </button>
+    </OnceButton>
   </footer>
   if game.opened is some(page) { <OpenPage page={page}/> }
 }

@@ -89,6 +89,18 @@ test "Back doesn't show an open page that has since been joined to another" {
   expect counts(tab) == "6 fish, 2 once" and tab.count(css(".open-page")) == 0
 }
 
+test "if Back finds that the page with the focus has gone, the focus stays at the guess" {
+  set_time_limit(3m)
+  tab = open_game(called_as(muddled_calls))
+  tab.focus(listed_page("Otto"))
+  tab.visit("/")
+  join(tab, "Otto", "Edna")
+  tab.back()
+  expect tab.is_focused(css(".guessing"))
+  tab.press("tab")
+  expect tab.is_focused("One fewer")
+}
+
 test "a correction or an Undo that can't be saved says so" {
   set_time_limit(3m)
   tab = open_game(called_as(muddled_calls))

@@ -5,7 +5,7 @@ import widgets/shortcuts { KeyCaps }
 import ../game
 import ../rules/notebook { Riser }
 import ../wording { letter }
-import ./presses { is_first }
+import ./presses { OnceButton }
 import ./sketch { Sketch, fish_shown, is_long }
 
 pub view Notebook() {
@@ -23,10 +23,14 @@ pub view Notebook() {
     </div>
     <div class="prompt">
       <p role="status">{prompt()}</p>
-      <button class.primary={not game.survey.can_move_on()} on.click={click_new(event)}>
+      <OnceButton
+        class.primary={not game.survey.can_move_on()}
+        counts_every_click={game.notebook.visits.is_empty()}
+        on.press={game.call_new()}
+      >
         <Icon name={icons.plus}/>
         "New fish"
-      </button>
+      </OnceButton>
     </div>
   </header>
   <div class="leaves">
@@ -58,20 +62,14 @@ pub view Notebook() {
     >
       "Rename"
     </button>
-    <button
+    <OnceButton
       class.primary={game.survey.can_move_on()}
       disabled={not game.survey.can_move_on()}
-      on.click={if is_first(event) { game.move_on() }}
+      on.press={game.move_on()}
     >
       if game.survey.pinches_left() > 0 { "Throw the next pinch" } else { "Make your estimate" }
-    </button>
+    </OnceButton>
   </footer>
-}
-
-// The second click of a double click would call the next fish new as well. That can't be wrong at
-// the first pinch, where a player may well click quickly for each of them.
-fn click_new(event: PointerEvent) {
-  if event.click_count < 2 or game.notebook.visits.is_empty() { game.call_new() }
 }
 
 fn leave() {
@@ -119,10 +117,9 @@ view RiserButton(slot: Int, riser: Riser) {
 view Pages() {
   <div class="pages">
     for page in game.notebook.pages() key page {
-      // The second click of a double click would give the same name to the next fish.
-      <button class="plain page known" on.click={if event.click_count < 2 { game.call(page) }}>
+      <OnceButton class="plain page known" on.press={game.call(page)}>
         <Sketch fish={fish_shown(page)} page={page}/>
-      </button>
+      </OnceButton>
     }
     for slot, riser in game.notebook.risers key slot {
       if riser.page == game.notebook.new_page(slot) {

@@ -1,11 +1,10 @@
 // One page of the notebook, opened to show every visit on it, and to be corrected.
 import icons { Icon }
-import widgets/dialog
 import ../game
 import ../rules/corrections { Correction }
 import ../rules/notebook { PageNumber }
 import ../wording { pinches_text }
-import ./presses { ignore_if_held, is_first }
+import ./presses { Dialog, OnceButton }
 import ./sketch { Likeness, PageSummary }
 
 // What the player is choosing another page for.
@@ -18,12 +17,7 @@ pub view OpenPage(page: PageNumber) {
     if @subject is none { game.close_page() } else { @subject = none }
   }
 
-  <dialog.Dialog
-    class="open-page"
-    aria-labelledby="open-heading"
-    on.close={go_back()}
-    on.keydown={ignore_if_held(event)}
-  >
+  <Dialog class="open-page" aria-labelledby="open-heading" on.close={go_back()}>
     if @subject is some(subject) {
       <Matching page={page} subject={subject} on.cancel={go_back()}/>
     } else {
@@ -34,7 +28,7 @@ pub view OpenPage(page: PageNumber) {
         <button on.click={@subject = :whole_page}>"Join with another page"</button>
       </footer>
     }
-  </dialog.Dialog>
+  </Dialog>
 }
 
 view Visits(page: PageNumber, on.move: Int) {
@@ -94,9 +88,9 @@ view Matching(page: PageNumber, subject: Subject, on.cancel) {
       </h2>
       <div class="row">
         if subject is :visit(place) and game.notebook.times_seen(page) > 1 {
-          <button on.click={if is_first(event) { attempt(:move_to_new(place)) }}>
+          <OnceButton on.press={attempt(:move_to_new(place))}>
             <Icon name={icons.plus}/>"New page"
-          </button>
+          </OnceButton>
         }
         <button on.click={on.cancel()}>"Cancel"</button>
       </div>
@@ -114,9 +108,9 @@ view Matching(page: PageNumber, subject: Subject, on.cancel) {
     <div class="pages">
       for other in game.notebook.pages() key other {
         if other == page { continue }
-        <button class="plain page" on.click={if is_first(event) { choose(other) }}>
+        <OnceButton class="plain page" on.press={choose(other)}>
           <PageSummary page={other}/>
-        </button>
+        </OnceButton>
       }
     </div>
   </div>

@@ -5,17 +5,11 @@ import ../art/vector { Vector }
 import ../art/water { paint_bed }
 import ../game
 import ./frame { paint_frame, riser_tags }
-import ./presses { is_first }
+import ./presses { OnceArea }
 
 pub view Pool() {
-  // The notebook has a button for everything that a click here can do. The rest of a double click
-  // does nothing, and doesn't take the focus from wherever its first click put it.
-  <div
-    class="water"
-    role="presentation"
-    on.mousedown={if not is_first(event) { event.prevent_default() }}
-    on.click={if is_first(event) { touch(event) }}
-  >
+  // The notebook has a button for everything that a click here can do.
+  <OnceArea class="water" on.press={touch(value)}>
     <canvas
       class="bed"
       width="1400"
@@ -29,7 +23,7 @@ pub view Pool() {
       aria-label={description()}
       on.mount={await animate(element)}
     ></canvas>
-  </div>
+  </OnceArea>
 }
 
 // The pond's shorter side is 560 units long, except on a small screen, which shows it closer up.

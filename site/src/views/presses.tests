@@ -153,6 +153,14 @@ test "a key that's already held doesn't type in a field as it opens, but one pre
   expect tab.value(field) == "xx"
 }
 
+test "a held Tab goes on through a text field" {
+  set_time_limit(3m)
+  tab = open_game(called_as(muddled_calls))
+  tab.focus("One fewer")
+  hold(tab, "tab", 1)
+  expect tab.is_focused("One more")
+}
+
 test "a double click anywhere on the water does just what one click does" {
   set_time_limit(10m)
   (pinches, calls) = moments[each(0..4)]

@@ -1,10 +1,9 @@
 // The field in which a page is given a name of the player's own.
 import browser
-import widgets/dialog
 import ../game
 import ../rules/names { Objection, longest_name }
 import ../rules/notebook { PageNumber }
-import ./presses { Typing, ignore_if_held }
+import ./presses { Dialog, Typing }
 
 pub view RenameForm(page: PageNumber) {
   var typed = game.notebook.name_of(page)
@@ -15,12 +14,7 @@ pub view RenameForm(page: PageNumber) {
     game.rename(page, @typed) catch objection { @objections.push(objection) }
   }
 
-  <dialog.Dialog
-    class="rename"
-    aria-labelledby="rename-heading"
-    on.close={game.stop_renaming()}
-    on.keydown={ignore_if_held(event)}
-  >
+  <Dialog class="rename" aria-labelledby="rename-heading" on.close={game.stop_renaming()}>
     <h2 id="rename-heading">"Rename {game.notebook.name_of(page)}"</h2>
     // Each refusal is a new element, so that it's announced even if it's the same as the last.
     <div id="objection" class="refusal" role="alert">
@@ -43,7 +37,7 @@ pub view RenameForm(page: PageNumber) {
       <button type="button" on.click={game.stop_renaming()}>"Cancel"</button>
       <button class="primary">"Save"</button>
     </form>
-  </dialog.Dialog>
+  </Dialog>
 }
 
 fn reason(objection: Objection) -> Text {

@@ -5,6 +5,7 @@ import ../rules/markings { Markings }
 import ../rules/pond { Site }
 import ../rules/stars { Star }
 import ./portrait { Portrait }
+import ./presses { OnceButton }
 
 table blurb(site: Site) -> Str {
   :courtyard => "A few fish, easy to tell apart."
@@ -45,9 +46,7 @@ pub view Welcome() {
   </div>
   <footer>
     // This is where "Another pond" was, so a double click on that shouldn't start the game.
-    <button class="primary" on.click={if event.click_count < 2 { game.move_on() }}>
-      "Throw the first pinch"
-    </button>
+    <OnceButton class="primary" on.press={game.move_on()}>"Throw the first pinch"</OnceButton>
   </footer>
 }
 
