@@ -1,6 +1,6 @@
 // Every screen, in windows from a zoomed-in laptop's to a large monitor's.
 import test_tabs { BrowserTab, css }
-import ./players { call_all, open_game, open_pond, played_naively, played_perfectly }
+import ./players { call_all, open_game, open_pond, page_names, played_naively, played_perfectly }
 import ./rules/pond { Pond }
 import ./rules/survey { Survey }
 
@@ -106,7 +106,7 @@ test "on a phone, a finger gives two long names, which are whole, apart and in s
     tab.tap("Save")
   }
 
-  expect tab.texts(css(".page b"))[..2] == widest_names
+  expect page_names(tab)[..2] == widest_names
   expect_whole_names(tab)
   names = tab.bounding_boxes(css(".page b"))
   footer = tab.bounding_box(css("footer"))

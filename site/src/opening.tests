@@ -2,8 +2,8 @@ import random
 import test_tabs { BrowserTab, becomes_true, css, open_blank_tab, wait }
 import ./eyesight { portrait }
 import ./players {
-  at_second_pinch, at_verdict, call_all, calls, known_pond, muddled_calls, open_pond, at_guess,
-  join, listing, make_guess, move_visit, rename_page,
+  at_guess, at_second_pinch, at_verdict, call_all, calls, join, known_pond, listing, make_guess,
+  move_visit, muddled_calls, open_pond, page_names, rename_page,
 }
 import ./rules/pond { Pond, Site }
 
@@ -73,7 +73,7 @@ test "a game that was saved earlier goes on with the same fish and names" {
   )
   tab.visit("/")
   expect tab.is_visible("Garden pond no. 42") and tab.is_visible("Pinch 3 of 8")
-  expect tab.texts(css(".page b")) == ["Mabel", "Juno", "Noodle", "Hugo", "Gus", "Nemo"]
+  expect page_names(tab) == ["Mabel", "Juno", "Noodle", "Hugo", "Gus", "Nemo"]
   expect calls(tab) == ["Who?", "Nemo new"]
   expect tab.texts(css(".riser .sr-only"))
     == [8, 1].map(fish => Pond(:garden, 42).fish[fish].description())

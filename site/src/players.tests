@@ -40,8 +40,23 @@ pub fn at_second_pinch() -> BrowserTab {
   tab
 }
 
+// At the second pinch, with fish A called this and in the light.
+pub fn with_a_called(name: Str) -> BrowserTab {
+  tab = at_second_pinch()
+  call_all(tab, [name])
+  tab.press("a")
+  tab
+}
+
 // What the player has called each fish at the surface.
 pub fn calls(tab: BrowserTab) -> List<Text> { tab.texts(css(".riser .called")) }
+
+// Such as "Pinch 1 of 5, A".
+pub fn asked_about(tab: BrowserTab) -> Text {
+  tab.texts(css("h2, .riser[aria-pressed=true] .letter")).join(", ")
+}
+
+pub fn page_names(tab: BrowserTab) -> List<Text> { tab.texts(css(".page b")) }
 
 pub const perfect_calls: List<List<Text>> = [
   ["Noodle", "Biscuit", "Miso"],
@@ -172,12 +187,20 @@ pub const mended_listing = "Biscuit 2, Noodle 3, Miso 5, Yoyo 2, Greta 1, Bubble
 // The counts above the guess, as in "7 fish, 4 once".
 pub fn counts(tab: BrowserTab) -> Text { "{tab.texts(css(".guessing > p b")).join(", ")} once" }
 
+pub fn click_water(tab: BrowserTab, x: F64, y: F64) {
+  tab.point_at(css("#pond"), x, y)
+  tab.pointer_down()
+  tab.pointer_up()
+}
+
 // Holds a key until it has repeated this many times.
 pub fn hold(tab: BrowserTab, key: Str, repeats: Int) {
   tab.key_down(key)
   for _ in 0..repeats { tab.key_repeat(key) }
   tab.key_up(key)
 }
+
+pub fn is_renaming(tab: BrowserTab) -> Bool { tab.count(css(".rename")) == 1 }
 
 // Renames the page that's open, or the one that the fish in the light was given.
 pub fn rename(tab: BrowserTab, typed: Str) {

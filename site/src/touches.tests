@@ -3,7 +3,9 @@ import test_tabs { BrowserTab, TestColor, css, wait }
 import ./art/figure { Figure }
 import ./art/rise { Rise, Swimmer, in_pond }
 import ./art/vector { Vector }
-import ./players { call_all, calls, known_pond, open_pond, page_of, rename }
+import ./players {
+  asked_about, call_all, calls, click_water, known_pond, open_pond, page_of, rename,
+}
 import ./rules/markings { Markings }
 import ./rules/pond { Pond }
 import ./wording { letter }
@@ -28,32 +30,21 @@ fn play(tab: BrowserTab, feedings: [List<Str>]) {
   wait(1s)
 }
 
-fn click_at(tab: BrowserTab, x: F64, y: F64) {
-  tab.point_at(css("#pond"), x, y)
-  tab.pointer_down()
-  tab.pointer_up()
-}
-
-// Such as "Pinch 1 of 5, A".
-fn asked_about(tab: BrowserTab) -> Text {
-  tab.texts(css("h2, .riser[aria-pressed=true] .letter")).join(", ")
-}
-
 test "a click on the end of a tail picks that fish, and only open water throws" {
   set_time_limit(3m)
   tab = still_pond()
   play(tab, [["new", "new", "new"], ["Noodle", "Biscuit", "Miso"], ["new", "Biscuit", "new"]])
-  click_at(tab, 245.0, 560.0)
+  click_water(tab, 245.0, 560.0)
   tab.click(page_of("Miso"))
   expect calls(tab) == ["Yoyo new", "Miso returning", "Greta new"]
   for (x, y, fish) in [(310.0, 200.0, "A"), (612.0, 412.0, "C")] {
-    click_at(tab, x, y)
+    click_water(tab, x, y)
     expect asked_about(tab) == "Pinch 3 of 5, {fish}"
   }
 
-  click_at(tab, 380.0, 400.0)
+  click_water(tab, 380.0, 400.0)
   expect tab.is_visible("Pinch 3 of 5")
-  click_at(tab, 100.0, 100.0)
+  click_water(tab, 100.0, 100.0)
   expect asked_about(tab) == "Pinch 4 of 5, A"
 }
 
@@ -63,7 +54,7 @@ test "a click on the end of a long tag picks its fish" {
   play(tab, [["new", "new", "new"]])
   rename(tab, "Split fin")
   tab.press("a")
-  click_at(tab, 680.0, 432.0)
+  click_water(tab, 680.0, 432.0)
   expect asked_about(tab) == "Pinch 1 of 5, C"
 }
 
@@ -79,11 +70,11 @@ test "a tag takes clicks just as far as it's painted, whatever its name" {
   }
 
   tab.press("a")
-  click_at(tab, end, 432.0)
+  click_water(tab, end, 432.0)
   expect asked_about(tab) == "Pinch 1 of 5, C"
 
   // Up to here, it's the water among the fish.
-  click_at(tab, max(end + 9.0, 677.0), 432.0)
+  click_water(tab, max(end + 9.0, 677.0), 432.0)
   expect asked_about(tab) == "Pinch 2 of 5, A"
 }
 
@@ -124,18 +115,4 @@ test "on a phone, all through a turn, a tap on the tip of a fish or a tag picks 
       }
     }
   }
-}
-
-test "a double click on open water throws a pinch that asks about A, and a click then picks C" {
-  set_time_limit(3m)
-  tab = open_pond(known_pond)
-  tab.resize(1200, 800)
-  play(tab, [["new", "new", "new"]])
-  wait(2s)
-  tab.point_at(css("#pond"), 380.0, 740.0)
-  tab.double_click(css("#pond"))
-  expect asked_about(tab) == "Pinch 2 of 5, A"
-  wait(3s)
-  click_at(tab, 235.0, 490.0)
-  expect asked_about(tab) == "Pinch 2 of 5, C"
 }

@@ -1,7 +1,7 @@
 import test_tabs { css, role, wait }
 import ../players {
-  at_guess, at_verdict, called_as, counts, join, known_pond, listed_page, listing, mend_muddle,
-  mended_listing, muddled_calls, muddled_listing, open_game, perfect_calls, make_guess,
+  at_guess, at_verdict, called_as, counts, join, known_pond, listed_page, listing, make_guess,
+  mend_muddle, mended_listing, muddled_calls, muddled_listing, open_game, page_names, perfect_calls,
 }
 
 with test_tabs
@@ -13,7 +13,7 @@ test "the guess is made from the player's own notebook, mistakes and all" {
     css(".guessing"),
     "has 7 fish from 14 sightings, and you met 4 of them only once",
   )
-  expect tab.texts(css(".page b")) == ["Biscuit", "Noodle", "Miso", "Edna", "Yoyo", "Greta", "Otto"]
+  expect page_names(tab) == ["Biscuit", "Noodle", "Miso", "Edna", "Yoyo", "Greta", "Otto"]
   expect tab.texts(css(".page small"))
     == ["3 visits", "1 visit", "5 visits", "1 visit", "2 visits", "1 visit", "1 visit"]
 }

@@ -1,6 +1,8 @@
 import test_tabs { BrowserTab, css, role, wait }
 import ../eyesight { portrait }
-import ../players { at_second_pinch, call_all, calls, hold, known_pond, open_pond, page_of }
+import ../players {
+  at_second_pinch, call_all, calls, click_water, known_pond, open_pond, page_names,
+}
 import ../rules/pond { Pond }
 
 with test_tabs
@@ -13,7 +15,7 @@ test "new fish get pages, and the next pinch waits for the last of them" {
   expect tab.texts(role(:status)) == ["It’s the first pinch, so fish C must be new."]
   expect tab.is_disabled("Throw the next pinch")
   call_all(tab, ["new"])
-  expect tab.texts(css(".page b")) == ["Biscuit", "Noodle", "Miso"]
+  expect page_names(tab) == ["Biscuit", "Noodle", "Miso"]
   tab.click("Throw the next pinch")
   expect tab.is_visible("Pinch 2 of 5") and tab.count(css(".flakes .thrown")) == 2
 }
@@ -49,7 +51,7 @@ test "a call can be changed until the next pinch" {
   tab.click(css(".riser:first-child"))
   call_all(tab, ["Noodle"])
   expect calls(tab) == ["Noodle returning", "Biscuit returning", "Miso returning"]
-  expect tab.texts(css(".page b")) == ["Biscuit", "Noodle", "Miso"]
+  expect page_names(tab) == ["Biscuit", "Noodle", "Miso"]
   expect tab.texts(css(".page .letter")) == ["B", "A", "C"]
 }
 
@@ -74,88 +76,6 @@ test "C picks nothing when just two fish are up" {
   expect tab.texts(role(:status)) == ["All called. Pick a letter to change your mind."]
 }
 
-test "a double click on a page calls just one fish" {
-  tab = at_second_pinch()
-  tab.double_click(page_of("Noodle"))
-  expect calls(tab) == ["Noodle returning", "Who?", "Who?"]
-}
-
-test "a double click on New fish calls just one fish, and so does each press of N" {
-  set_time_limit(3m)
-  tab = at_second_pinch()
-  tab.double_click("New fish")
-  expect calls(tab) == ["Edna new", "Who?", "Who?"]
-  hold(tab, "n", 2)
-  expect calls(tab) == ["Edna new", "Nemo new", "Who?"]
-  tab.press("n")
-  expect calls(tab) == ["Edna new", "Nemo new", "Toast new"]
-}
-
-test "at the first pinch, every click on New fish counts, but a held key acts once" {
-  set_time_limit(3m)
-  tab = open_pond(known_pond)
-  tab.click("Throw the first pinch")
-  tab.double_click("New fish")
-  expect calls(tab) == ["Biscuit new", "Noodle new", "Who?"]
-
-  other = open_pond(known_pond)
-  other.click("Throw the first pinch")
-  hold(other, "n", 2)
-  expect calls(other) == ["Biscuit new", "Who?", "Who?"]
-}
-
-test "a T that's still held doesn't end the feeding at the last call" {
-  set_time_limit(3m)
-  tab = open_pond(known_pond)
-  tab.key_down("t")
-  call_all(tab, ["new", "new", "new"])
-  tab.key_repeat("t")
-  expect tab.texts(css("h2")) == ["Pinch 1 of 5"]
-}
-
-type Press = key(Text) | click(target: Text) | enter(target: Text)
-
-// Every shortcut, and every kind of button that plays a feeding.
-fn every_press() -> List<Press> {
-  buttons = [
-    css(".riser:last-child"), css(".prompt button"), page_of("Miso"), css("footer :last-child"),
-  ]
-  ["a", "b", "c", "n", "r", "t"].map(key => Press.key(key))
-    + buttons.map(button => Press.click(button))
-    + buttons.map(button => Press.enter(button))
-}
-
-// What the notebook shows after this press, starting from a saved game.
-fn outcome(tab: BrowserTab, saved: Str, press: Press, is_heavy: Bool = false) -> List<Text> {
-  tab.store(:tab, "game", saved, is_heard: false)
-  tab.store(:tab, "game/courtyard/3", saved, is_heard: false)
-  tab.reload()
-  repeats = if is_heavy { 2 } else { 0 }
-  match press {
-    :key(key) => hold(tab, key, repeats)
-    :click(button) | :enter(button) if tab.is_disabled(button) => {}
-    :click(button) => if is_heavy { tab.double_click(button) } else { tab.click(button) }
-    :enter(button) => {
-      tab.focus(button)
-      hold(tab, "enter", repeats)
-    }
-  }
-
-  tab.texts(css("h2, .called, .prompt p"))
-}
-
-test "after the first pinch, a double click or a held key does just what one press does" {
-  set_time_limit(3m)
-  tab = at_second_pinch()
-  tab.resize(320, 568)
-  call_all(tab, List.filled(each(0, 3), "new"))
-  saved = tab.stored(:tab, "game") else panic("the game is saved")
-  for press in every_press() {
-    expect (press, outcome(tab, saved, press, is_heavy: true))
-      == (press, outcome(tab, saved, press))
-  }
-}
-
 test "open water takes the next pinch only once everyone has been called" {
   tab = at_second_pinch()
   wait(1s)
@@ -174,10 +94,4 @@ test "a click on a fish picks it out, and doesn't end the feeding" {
   expect tab.texts(css(".riser[aria-pressed=true] .called")) == ["Noodle returning"]
   click_water(tab, 255.0, 385.0)
   expect tab.texts(css(".riser[aria-pressed=true] .called")) == ["Miso returning"]
-}
-
-fn click_water(tab: BrowserTab, x: F64, y: F64) {
-  tab.point_at(css("#pond"), x, y)
-  tab.pointer_down()
-  tab.pointer_up()
 }

@@ -2,7 +2,7 @@ import test_tabs { BrowserTab, css, role, wait }
 import ../eyesight { portrait }
 import ../players {
   called_as, choice, counts, join, listed_page, listing, mended_listing, move_visit, muddled_calls,
-  muddled_listing, open_game, played_naively, rename, rename_page,
+  muddled_listing, open_game, page_names, played_naively, rename, rename_page,
 }
 import ../rules/pond { Pond }
 
@@ -130,7 +130,7 @@ test "on a phone, the keyboard alone joins two of 33 pages, with the portrait in
   set_time_limit(3m)
   tab = open_game(played_naively(Pond(:mill, 111)))
   tab.resize(320, 568)
-  names = tab.texts(css(".page b"))
+  names = page_names(tab)
   expect names.size == 33 and names[0] == "Agnes" and names[31..] == ["Ivan", "Ziggy"]
   for button in [listed_page("Agnes"), "Join with another page"] {
     tab_to(tab, button)
@@ -183,7 +183,7 @@ test "the same corrections get the same words in two ponds, though they're right
 // This joins the first two pinches' fish A, has a move refused, and parts them again.
 fn words_while_correcting(pond: Pond) -> List<Text> {
   tab = open_game(played_naively(pond))
-  names = tab.texts(css(".page b"))
+  names = page_names(tab)
   var words = List<Text>()
   for button in [
     listed_page(names[0]), "Join with another page", choice(names[pond.feedings[0].size]),

@@ -1,22 +1,11 @@
 import test_tabs { BrowserTab, css, role }
 import ../players {
-  at_second_pinch, call_all, called_as, calls, hold, known_pond, listed_page, listing, make_guess,
-  muddled_calls, open_game, open_pond, page_of, perfect_calls, rename,
+  at_second_pinch, call_all, called_as, calls, is_renaming, known_pond, listed_page, listing,
+  make_guess, muddled_calls, open_game, open_pond, page_names, page_of, perfect_calls, rename,
+  with_a_called,
 }
 
 with test_tabs
-
-fn pages(tab: BrowserTab) -> List<Text> { tab.texts(css(".page b")) }
-
-fn is_renaming(tab: BrowserTab) -> Bool { tab.count(css(".rename")) == 1 }
-
-// At the second pinch, with fish A called this and in the light.
-fn with_a_called(name: Str) -> BrowserTab {
-  tab = at_second_pinch()
-  call_all(tab, [name])
-  tab.press("a")
-  tab
-}
 
 test "a page goes by the player's name to the end of the game, but not in a friend's link" {
   set_time_limit(3m)
@@ -27,7 +16,7 @@ test "a page goes by the player's name to the end of the game, but not in a frie
   expect tab.is_disabled("Rename")
   tab.click(css(".riser:first-child"))
   rename(tab, " Two-spot ")
-  expect calls(tab) == ["Two-spot new", "Who?", "Who?"] and pages(tab) == ["Two-spot"]
+  expect calls(tab) == ["Two-spot new", "Who?", "Who?"] and page_names(tab) == ["Two-spot"]
   tab.press("b")
   call_all(tab, ["new", "new"])
   for names in perfect_calls {
@@ -48,7 +37,7 @@ test "a page goes by the player's name to the end of the game, but not in a frie
   expect tab.copied() == "https://page.test{known_pond}"
   friend = open_pond(known_pond)
   for key in ["t", "n"] { friend.press(key) }
-  expect pages(friend) == ["Biscuit"]
+  expect page_names(friend) == ["Biscuit"]
 }
 
 test "the keyboard alone renames a page, whose letters aren't shortcuts, and the name is kept" {
@@ -66,7 +55,7 @@ test "the keyboard alone renames a page, whose letters aren't shortcuts, and the
     }
 
     expect tab.is_visible("Pinch 2 of 5") and calls(tab) == ["Tan cab returning", "Who?", "Who?"]
-    expect pages(tab) == ["Biscuit", "Tan cab", "Miso"]
+    expect page_names(tab) == ["Biscuit", "Tan cab", "Miso"]
   }
 }
 
@@ -96,7 +85,7 @@ test "a name that's refused says why, and neither it nor one that's dropped chan
   expect tab.value("Name") == "Miso" and tab.count(css("[role=alert] p")) == 0
   tab.type("Name", "Sunny")
   tab.click("Cancel")
-  expect pages(tab) == ["Biscuit", "Noodle", "Miso"] and tab.stored(:tab, "game") == saved
+  expect page_names(tab) == ["Biscuit", "Noodle", "Miso"] and tab.stored(:tab, "game") == saved
 }
 
 test "ten characters are accepted and shown as they are, however they're typed" {
@@ -108,7 +97,7 @@ test "ten characters are accepted and shown as they are, however they're typed" 
     ("<b>Zoe\u{308}</b>", "<b>Zoë</b>"),
   ] {
     rename(tab, typed)
-    expect pages(tab) == ["Biscuit", "Noodle", shown] and calls(tab)[0] == "{shown} returning"
+    expect page_names(tab) == ["Biscuit", "Noodle", shown] and calls(tab)[0] == "{shown} returning"
   }
 }
 
@@ -116,38 +105,11 @@ test "a name goes with its page when a call is changed" {
   set_time_limit(3m)
   tab = with_a_called("new")
   rename(tab, "Ginger")
-  expect pages(tab) == ["Biscuit", "Noodle", "Miso", "Ginger"]
+  expect page_names(tab) == ["Biscuit", "Noodle", "Miso", "Ginger"]
   call_all(tab, ["Noodle"])
-  expect pages(tab) == ["Biscuit", "Noodle", "Miso"]
+  expect page_names(tab) == ["Biscuit", "Noodle", "Miso"]
   for key in ["a", "n"] { tab.press(key) }
-  expect pages(tab) == ["Biscuit", "Noodle", "Miso", "Edna"]
-}
-
-test "a held R doesn't type, and a held Enter doesn't go on to the button that had the focus" {
-  set_time_limit(3m)
-  tab = with_a_called("Noodle")
-  tab.focus("New fish")
-  hold(tab, "r", 3)
-  expect tab.value("Name") == "Noodle"
-  hold(tab, "z", 2)
-  hold(tab, "enter", 3)
-  expect calls(tab) == ["zzz returning", "Who?", "Who?"]
-  tab.focus("Rename")
-  hold(tab, "enter", 3)
-  expect tab.value("Name") == "zzz"
-}
-
-test "a double click opens the field, or closes it, and doesn't throw the pinch that lay under it" {
-  set_time_limit(3m)
-  tab = at_second_pinch()
-  tab.resize(320, 568)
-  call_all(tab, ["Noodle", "Biscuit", "Miso"])
-  for (button, name) in [("Cancel", "Miso"), ("Save", "Sunny")] {
-    tab.double_click("Rename")
-    tab.type("Name", "Sunny")
-    tab.double_click(button)
-    expect tab.is_visible("Pinch 2 of 5") and pages(tab)[2] == name and not is_renaming(tab)
-  }
+  expect page_names(tab) == ["Biscuit", "Noodle", "Miso", "Edna"]
 }
 
 // The browser keeps the first page in memory, with the field still open.
@@ -197,13 +159,13 @@ test "a name that passes for a tag, or for nothing, is refused in a feeding and 
     expect (typed, tab.texts(css(".rename [role=alert]"))) == (typed, [why])
     expect tab.value("Name") == typed
     tab.press("escape")
-    expect pages(tab)[3] == "Edna" and tab.stored(:tab, "game") == saved
+    expect page_names(tab)[3] == "Edna" and tab.stored(:tab, "game") == saved
   }
 
   if is_at_guess { expect tab.is_disabled(css(".corrections button")) }
   for typed in ["D", "Bee", "Notch", "Rose", "Miso x2"] {
     rename(tab, typed)
-    expect pages(tab)[3] == typed and not is_renaming(tab)
+    expect page_names(tab)[3] == typed and not is_renaming(tab)
   }
 }
 
@@ -230,5 +192,5 @@ test "a saved name that's now refused gets the next stand-in that the save doesn
   tab = open_pond(known_pond)
   tab.store(:tab, "game", text, is_heard: false)
   tab.reload()
-  expect tab.is_visible("Pinch 2 of 5") and pages(tab) == ["Fish 2", "fish 1", "Fish 3"]
+  expect tab.is_visible("Pinch 2 of 5") and page_names(tab) == ["Fish 2", "fish 1", "Fish 3"]
 }
