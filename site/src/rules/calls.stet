@@ -1,5 +1,6 @@
 // What a feeding does to the notebook: each fish that's up is called, and then written down.
 import ./notebook { Notebook, PageNumber, Riser, Visit, are_calls, keeps_names }
+import ./pet_names { give_pet_name }
 import ./pond { Pond }
 
 // A riser has to be called a new fish, or one from the notebook.
@@ -30,7 +31,7 @@ pub fn after_call(take notebook: Notebook, pond: Pond, slot: Int, page: PageNumb
   if page != fresh {
     names.keep_only(other => other != fresh)
   } else if not names.by_page.has(fresh) {
-    names.begin(pond, fresh, fresh)
+    give_pet_name(edit names, pond, fresh, fresh)
   }
 
   if risers.find_where(riser => riser.page == page) is some(holder) { risers[holder].page = none }

@@ -3,6 +3,7 @@ import json { Json }
 import ./notebook {
   Notebook, PageNumber, Visit, are_same_visits, first_visit, has_no_clash, keeps_names,
 }
+import ./pet_names { give_pet_name }
 import ./pond { Pond }
 
 // A visit is known by its place in the notebook's list of them.
@@ -31,7 +32,10 @@ pub fn after_correction(notebook: Notebook, pond: Pond, correction: Correction) 
   visits = corrected(notebook.visits, correction)
   var names = copy notebook.names
   names.keep_only(page => visits.any(visit => visit.page == page))
-  if correction is :move_to_new(place) { names.begin(pond, visits[place].page, place) }
+  if correction is :move_to_new(place) {
+    give_pet_name(edit names, pond, visits[place].page, place)
+  }
+
   Notebook(visits, [], names)
 }
 

@@ -1,8 +1,6 @@
-// The names on the notebook's pages. Each begins as one of the game's pet names.
+// Which names a page can have, and the reason for each refusal.
 import unicode
 import ./notebook { PageNumber }
-import ./pet_names { pet_name, pet_names }
-import ./pond { Pond }
 
 pub const longest_name = 10
 
@@ -61,54 +59,12 @@ pub spec fn differ_only_at(one: Names, other: Names, page: PageNumber) -> Bool {
   }
 }
 
-// Names a new page as if this visit had been called new, or else by the page's own number. If the
-// player has taken those, it works back from the last pet name, which no later visit is due to get.
-pub fn Names.begin(edit self, pond: Pond, page: PageNumber, place: Int) {
-  claim @by_page.has(page) and differ_only_at(self, old self, page)
-
-  for choice in [place, page] + List.filled_by(pet_names.size, pet => Int(pet)).reversed() {
-    @give(page, pet_name(pond, choice)) catch _ { continue }
-    return
-  }
-
-  panic("there are more pet names than pages")
-}
-
 pub fn Names.keep_only(edit self, stays: pure fn(PageNumber) -> Bool) {
   claim every page: PageNumber {
     @by_page.get(page) == (if stays(page) { (old @by_page).get(page) } else { none })
   }
 
   @by_page.retain((page, _) => stays(page))
-}
-
-// Takes the saved names all at once, since two pages may have swapped theirs. If any is refused,
-// the save is damaged, and none is taken.
-pub fn Names.restore(edit self, saved: Map<PageNumber, Text>) {
-  claim every page: PageNumber { @by_page.has(page) == (old @by_page).has(page) }
-
-  var restored = Names()
-  for page, name in @by_page {
-    restored.give(page, saved.get(page) else name) catch _ { return }
-  }
-
-  self = restored
-}
-
-// An older save may have names that would now be misread. Each gets a stand-in that's neither a
-// pet name nor one of the saved names, so it can't be in the way of any other page's.
-pub fn stand_ins_for(saved: [Text]) -> Map<Text, Text> {
-  taken = Set.of(saved.map(name => gist(name)))
-  var stand_ins = Map<Text, Text>(), number = 0
-  for name in saved {
-    // An empty name was never allowed, so that's damage.
-    if name.is_empty() or misreading(name) is none or stand_ins.has(name) { continue }
-    number += 1
-    while taken.has(gist("Fish {number}")) { number += 1 }
-    stand_ins[name] = "Fish {number}"
-  }
-
-  stand_ins
 }
 
 // What was typed, without the spaces at its ends or any character that can't be seen. An accented

@@ -1,6 +1,7 @@
 import random
 import ../roll_call { Resident, Standing }
 import ../wording { letter }
+import ./pet_names { pet_names }
 
 // What becomes of a name for page 0, in a notebook whose page 1 is "Zoë Blue".
 fn given(typed: Str) -> Text {
@@ -128,13 +129,4 @@ test "tidying a name again changes nothing" (picks: List<u8>, text: Text) {
   for typed in [text, picks.map(pick => parts[pick % 10]).join("")] {
     expect tidy_name(tidy_name(typed)) == tidy_name(typed)
   }
-}
-
-test "a new page gets a pet name, even if the player has taken every one that they can" {
-  pond = Pond(:mill, 111)
-  last_page = 3 * pond.site.pinches - 1
-  var names = Names()
-  for page in 0..last_page { names.give(page, pet_name(pond, pet_names.size - 1 - page)) }
-  names.begin(pond, last_page, last_page)
-  expect names.by_page[last_page] == pet_name(pond, 5)
 }

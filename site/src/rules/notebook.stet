@@ -166,4 +166,15 @@ pub spec fn can_rename(notebook: Notebook, page: PageNumber, typed: Str) -> Bool
   notebook.names.by_page.has(page) and can_have(notebook.names, page, tidy_name(typed))
 }
 
-pub fn Notebook.restore_names(edit self, saved: Map<PageNumber, Text>) { @names.restore(saved) }
+// Takes the saved names all at once, since two pages may have swapped theirs. If any is refused,
+// the save is damaged, and none is taken.
+pub fn Notebook.restore_names(edit self, saved: Map<PageNumber, Text>) {
+  claim identical(self, Notebook { ..old self, names: @names })
+
+  var restored = Names()
+  for page, name in @names.by_page {
+    restored.give(page, saved.get(page) else name) catch _ { return }
+  }
+
+  @names = restored
+}

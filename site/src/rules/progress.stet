@@ -1,9 +1,9 @@
 // A game in a form that can be saved. It holds only the player's moves, and is restored by playing
 // them again, so even damaged text can't produce a survey that breaks the rules.
 import json { Json }
-import ./names { stand_ins_for }
 import ./notebook { PageNumber }
 import ./pond { Pond, PondNumber, Site }
+import ./stand_ins { with_stand_ins }
 import ./survey { Change, Guess, Survey }
 
 // `calls` has the call for each fish that has risen so far, in order, and `names` is what the
@@ -56,28 +56,17 @@ pub fn Progress.resume(self) -> Survey {
     }
   }
 
-  stand_ins = stand_ins_for(@every_name())
-  survey.restore_names(
-    Map.of_pairs(@names.map((page, name) => (page, stand_ins.get(name) else name)))
-  )
+  Progress { names, changes, .. } = with_stand_ins(self)
+  survey.restore_names(names)
 
   // Each change was made to what the last one left, so none can follow one that's damaged.
-  for change in @changes {
+  for change in changes {
     match change {
       :correction(correction) => survey.correct(correction) catch _ { break }
-      :rename((page, name)) => survey.rename(page, stand_ins.get(name) else name) catch _ { break }
+      :rename((page, name)) => survey.rename(page, name) catch _ { break }
     }
   }
 
   if @guess is some(guess) { survey.clear(guess) }
   survey
-}
-
-fn Progress.every_name(self) -> List<Text> {
-  var names = @names.values()
-  for change in @changes {
-    if change is :rename((_, name)) { names.push(name) }
-  }
-
-  names
 }
