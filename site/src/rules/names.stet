@@ -34,10 +34,10 @@ pub fn Names.give(edit self, page: PageNumber, typed: Str) {
   claim differ_only_at(self, old self, page)
 
   name = tidy_name(typed)
-  length = unicode.grapheme_count(name)
-  if length < 1 { fail Objection.blank }
+
+  // A name with several faults is refused for the first.
   if misreading(name) is some(objection) { fail objection }
-  if length > longest_name { fail Objection.too_long }
+  if unicode.grapheme_count(name) > longest_name { fail Objection.too_long }
 
   wanted = gist(name)
   for other, its_name in @by_page {
@@ -67,8 +67,9 @@ pub fn Names.keep_only(edit self, stays: pure fn(PageNumber) -> Bool) {
   @by_page.retain((page, _) => stays(page))
 }
 
-// What was typed, without the spaces at its ends or any character that can't be seen. An accented
-// letter comes out the same however it was typed.
+// What was typed, as it's kept and shown. The spaces at its ends go, and so does any character that
+// can't be seen. An invisible part of one that can, such as the joiner in a family emoji, stays. An
+// accented letter comes out the same however it was typed.
 pub fn tidy_name(typed: Str) -> Text {
   var characters = List<Str>()
   for character in unicode.graphemes(typed) {
@@ -80,12 +81,18 @@ pub fn tidy_name(typed: Str) -> Text {
   unicode.nfc(characters[first..=last].join(""))
 }
 
-fn has_ink(character: Str) -> Bool { not unicode.trim(visible(character)).is_empty() }
+fn has_ink(character: Str) -> Bool { not words_in(character).is_empty() }
 
-// What a player would mistake this name for: nothing, or one of the game's own tags.
+// Two names are the same if they have the same words, but for their capitals in any alphabet.
+pub fn gist(name: Str) -> Text { unicode.name_key(words_in(name)) }
+
+// What a player would mistake this name for: nothing, or one of the game's own tags. This differs
+// from `gist` in two ways. It sees through blanks, which do tell one page's name from another's.
+// And the tags are in plain letters, so it takes any other letter for a mere lookalike.
 pub fn misreading(name: Str) -> Objection? {
-  match as_read(name) {
-    "" => Objection.blank
+  match words_in(without_blanks(name)).lower_ascii() {
+    // A name with no characters has no words either, but the prover doesn't know that.
+    words if words.is_empty() or unicode.grapheme_count(name) < 1 => Objection.blank
     "a" | "b" | "c" => Objection.letter
     "never rose" => Objection.never_rose
     words if words.starts_with("not ") => Objection.negated
@@ -94,20 +101,23 @@ pub fn misreading(name: Str) -> Objection? {
   }
 }
 
-// A name's words, in lower case. A Braille blank looks like a space, and a control character that
-// isn't a space leaves no mark.
-fn as_read(name: Str) -> Text {
+// A Braille blank looks like a space, and a control character that isn't a space leaves no mark.
+fn without_blanks(name: Str) -> Text {
   var marks = ""
-  for point in visible(name).replace("\u{2800}", " ").chars {
+  for point in name.chars {
     is_control = point is '\u{0}'..='\u{1f}' | '\u{7f}'..='\u{9f}'
-    if point.is_space() or not is_control { marks.push_char(point) }
+    if point == '\u{2800}' {
+      marks.push(' ')
+    } else if point.is_space() or not is_control {
+      marks.push_char(point)
+    }
   }
 
-  unicode.words(marks).join(" ").lower_ascii()
+  marks
 }
 
-// What's left of a name once its capitals, its extra spaces and whatever is invisible are ignored.
-pub fn gist(name: Str) -> Text { unicode.name_key(unicode.words(visible(name)).join(" ")) }
+// The one way in which a name is read: its words, with nothing invisible, and a space between each.
+fn words_in(text: Str) -> Text { unicode.words(visible(text)).join(" ") }
 
 fn visible(text: Str) -> Text {
   var kept = ""

@@ -106,6 +106,19 @@ test "a name that only resembles a tag is accepted" {
   expect given(name) == name
 }
 
+test "a blank tells a name from another page's, though not from a tag" {
+  blank = each("\u{2800}", "\u{1}")
+  expect given("Zoë Blue{blank}") == "Zoë Blue{blank}"
+  expect given("B{blank}") fails Objection.letter
+}
+
+// A long s is an s to Unicode's rules for capitals.
+test "any alphabet's capitals are ignored in another page's name, but only plain ones in a tag" {
+  expect given("ZOË BLUE") fails Objection.taken("Zoë Blue")
+  expect given("NEVER ROSE") fails Objection.never_rose
+  expect given("never roſe") == "never roſe"
+}
+
 test "a page may change the capitals of its own name" {
   var names = Names()
   for typed in ["Miso", "MISO"] { names.give(0, typed) }
