@@ -1,6 +1,8 @@
 // Every screen, in windows from a zoomed-in laptop's to a large monitor's.
 import test_tabs { BrowserTab, css }
-import ./players { call_all, open_game, open_pond, page_names, played_naively, played_perfectly }
+import ./players {
+  after_one_feeding, call_all, open_game, open_pond, page_names, played_naively, played_perfectly,
+}
 import ./rules/pond { Pond }
 import ./rules/survey { Survey }
 
@@ -45,11 +47,7 @@ test "the welcome fits any window" {
 
 test "the notebook fits any window" {
   set_time_limit(3m)
-  var survey = Survey(millpond)
-  survey.move_on()
-  for slot in 0..survey.notebook.risers.size { survey.call(slot, survey.notebook.new_page(slot)) }
-  survey.move_on()
-  expect_to_fit(survey)
+  expect_to_fit(after_one_feeding(millpond))
 }
 
 test "the guess fits any window" {

@@ -1,4 +1,4 @@
-// Helpers for the page tests, which play as a person would.
+// Helpers that play the game, in a tab as a person would, or by the rules alone.
 import json
 import test_tabs { BrowserTab, css, open_blank_tab }
 import ./rules/pet_names { pet_name }
@@ -121,11 +121,23 @@ pub fn played_perfectly(pond: Pond) -> Survey {
 // The same, if every fish was called new.
 pub fn played_naively(pond: Pond) -> Survey {
   var survey = Survey(pond)
-  while survey.move_on() {
-    for slot in 0..survey.notebook.risers.size { survey.call(slot, survey.notebook.new_page(slot)) }
-  }
-
+  while survey.move_on() { call_the_rest_new(edit survey) }
   survey
+}
+
+// A game at its second pinch, with a page for each fish of the first.
+pub fn after_one_feeding(pond: Pond) -> Survey {
+  var survey = Survey(pond)
+  survey.move_on()
+  call_the_rest_new(edit survey)
+  survey.move_on()
+  survey
+}
+
+pub fn call_the_rest_new(edit survey: Survey) {
+  while survey.notebook.first_uncalled() is some(slot) {
+    expect survey.call(slot, survey.notebook.new_page(slot))
+  }
 }
 
 // The game that `at_guess` plays.
@@ -187,11 +199,14 @@ pub const mended_listing = "Biscuit 2, Noodle 3, Miso 5, Yoyo 2, Greta 1, Bubble
 // The counts above the guess, as in "7 fish, 4 once".
 pub fn counts(tab: BrowserTab) -> Text { "{tab.texts(css(".guessing > p b")).join(", ")} once" }
 
-pub fn click_water(tab: BrowserTab, x: F64, y: F64) {
-  tab.point_at(css("#pond"), x, y)
+// The point is in pixels from the target's top left corner.
+pub fn click_at(tab: BrowserTab, target: Str, x: F64, y: F64) {
+  tab.point_at(target, x, y)
   tab.pointer_down()
   tab.pointer_up()
 }
+
+pub fn click_water(tab: BrowserTab, x: F64, y: F64) { click_at(tab, css("#pond"), x, y) }
 
 // Holds a key until it has repeated this many times.
 pub fn hold(tab: BrowserTab, key: Str, repeats: Int) {

@@ -6,6 +6,7 @@ import ./art/vector { Vector }
 import ./players {
   asked_about, call_all, calls, click_water, known_pond, open_pond, page_of, rename,
 }
+import ./ruler { Ruler }
 import ./rules/markings { Markings }
 import ./rules/pond { Pond }
 import ./wording { letter }
@@ -99,16 +100,14 @@ test "on a phone, all through a turn, a tap on the tip of a fish or a tag picks 
     rename(tab, wide.repeat(10))
   }
 
-  // On a phone, the pond's shorter side is 500 units long.
-  box = tab.bounding_box(css("#pond"))
-  (middle, scale) = (Vector { x: box.width, y: box.height } / 2.0, box.height / 500.0)
+  ruler = Ruler(tab)
   rise = Rise { pinch: 1, fish: pond.feedings[0], thrown: Vector {}, began: 0.0 }
   for age in 3..=33 by 3 {
     wait(3s)
     for slot, fish in rise.fish {
-      for point in extremities(pond.fish[fish], rise.swimmer(slot, F64(age), middle / scale)) {
+      for point in extremities(pond.fish[fish], rise.swimmer(slot, F64(age), ruler.extent())) {
         tab.press(letter((slot + 1) % 3).lower_ascii())
-        pixel = middle + point * scale
+        pixel = ruler.pixel_at(point)
         tab.finger_down(css("#pond"), pixel.x, pixel.y)
         tab.finger_up()
         expect (age, point, asked_about(tab)) == (age, point, "Pinch 1 of 5, {letter(slot)}")

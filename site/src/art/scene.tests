@@ -1,3 +1,4 @@
+import ../players { call_the_rest_new }
 import ../rules/pond { Pond, PondNumber }
 
 // The fish that show at all, however dimly.
@@ -22,7 +23,7 @@ fn is_settled(scene: Scene) -> Bool {
 }
 
 fn throw(edit survey: Survey, edit scene: Scene) {
-  for slot in 0..survey.notebook.risers.size { survey.call(slot, survey.notebook.new_page(slot)) }
+  call_the_rest_new(edit survey)
   if survey.move_on() { scene.follow(survey, Vector {}) }
 }
 

@@ -1,31 +1,23 @@
 import random
-import ../players { called_as, muddled_calls, played_naively }
+import ../players { after_one_feeding, call_the_rest_new, called_as, muddled_calls, played_naively }
 import ./pet_names { pet_name, pet_names }
 import ./pond { PondNumber, Site }
 
-fn after_one_feeding() -> Survey {
-  var survey = Survey(Pond(:courtyard, 1))
-  survey.move_on()
-  for slot in 0..survey.notebook.risers.size { survey.call(slot, survey.notebook.new_page(slot)) }
-  survey.move_on()
-  survey
-}
-
 test "the next pinch waits until every fish has been called" {
-  var survey = after_one_feeding()
+  var survey = after_one_feeding(Pond(:courtyard, 1))
   survey.call(0, survey.notebook.new_page(0))
   expect not survey.move_on() and survey.pinches_thrown == 2
   expect survey.notebook.first_uncalled() == 1
 }
 
 test "giving a page to a second riser takes it from the first" {
-  var survey = after_one_feeding()
+  var survey = after_one_feeding(Pond(:courtyard, 1))
   expect survey.call(0, 1) and survey.call(1, 1)
   expect survey.notebook.risers[0].page is none and survey.notebook.risers[1].page == 1
 }
 
 test "a riser can't take a page that isn't in the notebook" {
-  var survey = after_one_feeding()
+  var survey = after_one_feeding(Pond(:courtyard, 1))
   expect not survey.call(0, survey.notebook.new_page(1))
   expect not survey.call(0, -1) and not survey.call(3, 0)
 }
@@ -50,9 +42,7 @@ test "however it's played, the record is just what rose" (
   var survey = Survey(pond)
   while survey.stage == :feeding {
     for step in steps { play(edit survey, step) }
-    while survey.notebook.first_uncalled() is some(slot) {
-      survey.call(slot, survey.notebook.new_page(slot))
-    }
+    call_the_rest_new(edit survey)
 
     survey.move_on()
   }
@@ -68,10 +58,8 @@ test "however it's played, the record is just what rose" (
 }
 
 test "nothing is corrected while feeding, and nothing is corrected or undone in clear water" {
-  var feeding = after_one_feeding()
-  for slot in 0..feeding.notebook.risers.size {
-    feeding.call(slot, feeding.notebook.new_page(slot))
-  }
+  var feeding = after_one_feeding(Pond(:courtyard, 1))
+  call_the_rest_new(edit feeding)
 
   feeding.move_on()
   expect feeding.correct(:join(0, 3)) fails Refusal.meaningless
@@ -183,17 +171,9 @@ fn names_of(survey: Survey) -> List<Text> {
   (survey.notebook.pages() + fresh).map(page => survey.notebook.name_of(page))
 }
 
-// Courtyard 3, at the second pinch. Its fish A would be new as Edna, and B as Nemo.
-fn with_three_pages() -> Survey {
-  var survey = Survey(Pond(:courtyard, 3))
-  survey.move_on()
-  for slot in 0..3 { survey.call(slot, slot) }
-  survey.move_on()
-  survey
-}
-
+// At the second pinch of courtyard 3, fish A would be new as Edna, and B as Nemo.
 test "a name outlasts the same call made again, and goes when its page does" {
-  var survey = with_three_pages()
+  var survey = after_one_feeding(Pond(:courtyard, 3))
   expect survey.rename(3, "Ginger") fails Objection.meaningless
   survey.call(0, 3)
   survey.rename(3, "Ginger")
@@ -206,7 +186,7 @@ test "a name outlasts the same call made again, and goes when its page does" {
 }
 
 test "a new page whose pet name the player has taken gets another, and keeps it" {
-  var survey = with_three_pages()
+  var survey = after_one_feeding(Pond(:courtyard, 3))
   survey.rename(0, "edna")
   for slot in 0..2 { survey.call(slot, 3 + slot) }
   expect names_of(survey) == ["edna", "Noodle", "Miso", "Moby", "Nemo"]
@@ -223,7 +203,7 @@ test "a visit that leaves a renamed page can have the pet name that the page gav
 }
 
 test "Undo takes back only a rename at the guess that changed something, and none in clear water" {
-  var feeding = with_three_pages()
+  var feeding = after_one_feeding(Pond(:courtyard, 3))
   feeding.rename(0, "Two-spot")
   expect not feeding.undo() and feeding.notebook.name_of(0) == "Two-spot"
 

@@ -4,41 +4,36 @@ import ../art/rise { Rise, Swimmer }
 import ../art/vector { Vector, polar }
 import ../eyesight { Specimen }
 import ../players {
-  called_as, known_pond, muddled_calls, open_game, open_pond, played_naively, played_perfectly,
-  rename,
+  called_as, known_pond, muddled_calls, open_game, open_pond, perfect_calls, played_naively,
+  played_perfectly, rename,
 }
 import ../roll_call { roll_call }
+import ../ruler { Ruler }
 import ../rules/corrections { Correction }
 import ../rules/pond { Pond }
 import ../rules/survey { Survey }
 
 with test_tabs
 
-// The pond's canvas. Its shorter side is 560 units long.
-data Water { tab: BrowserTab, middle: Vector, scale: F64 }
+// The pond's canvas.
+data Water { tab: BrowserTab, ruler: Ruler }
 
-fn Water.new(tab: BrowserTab) -> Water {
-  box = tab.bounding_box(css("#pond"))
-  middle = Vector { x: box.width, y: box.height } / 2.0
-  Water { tab, middle, scale: min(box.width, box.height) / 560.0 }
-}
-
-fn Water.extent(self) -> Vector { @middle / @scale }
+fn Water.new(tab: BrowserTab) -> Water { Water { tab, ruler: Ruler(tab) } }
 
 fn Water.fish_at(self, swimmer: Swimmer) -> Text {
   Specimen {
     tab: @tab,
     canvas: css("#pond"),
     pose: swimmer.pose,
-    origin: @middle,
-    scale: @scale,
+    origin: @ruler.middle(),
+    scale: @ruler.scale,
   }.appearance()
 }
 
 // Where the fish of a pinch are, in the order of their letters, this long after it was thrown.
 fn Water.swimmers(self, pinch: Int, count: Size, age: F64) -> List<Swimmer> {
   rise = Rise { pinch: pinch + 1, fish: List.filled(count, 0), thrown: Vector {}, began: 0.0 }
-  List.filled_by(count, slot => rise.swimmer(slot, age, @extent()))
+  List.filled_by(count, slot => rise.swimmer(slot, age, @ruler.extent()))
 }
 
 // With reduced motion, everything is shown as it would be after this many seconds.
@@ -86,7 +81,7 @@ test "the clear water shows every feature of every fish, in the album's order" {
   tab.reload()
   wait(1s)
   water = Water(tab)
-  lineup = Lineup(15, water.extent())
+  lineup = Lineup(15, water.ruler.extent())
   for place, resident in roll_call(survey) {
     expect water.fish_at(lineup.swimmer(place, still_age))
       == survey.pond.fish[resident.fish].description()
@@ -94,7 +89,7 @@ test "the clear water shows every feature of every fish, in the album's order" {
 }
 
 fn Water.color_at(self, point: Vector) -> TestColor {
-  pixel = @middle + point * @scale
+  pixel = @ruler.pixel_at(point)
   @tab.color_at(css("#pond"), pixel.x, pixel.y)
 }
 
@@ -147,13 +142,9 @@ test "a letter's key lights that fish and its lettered tag, which widens to take
 
 // Noodle is taken for Biscuit at the fourth pinch.
 test "a fish that was mistaken for another has a red tag, though it was counted once" {
-  var survey = Survey(Pond(:courtyard, 3))
-  for calls in [[0, 1, 2].list(), [1, 0, 2], [6, 2, 8], [2, 0], [6, 2, 13]] {
-    survey.move_on()
-    for slot, page in calls { expect survey.call(slot, page) }
-  }
-
-  survey.move_on()
+  var calls = perfect_calls
+  calls[2][1] = "Biscuit"
+  survey = called_as(calls)
   expect roll_call(survey)[..6].map(resident => (resident.label(), style_of(resident))) == [
     ("Biscuit", :plain),
     ("Noodle", :warning),
@@ -200,7 +191,7 @@ test "in the line-up, a long name's tag keeps to its own place" {
   tab.reload()
   wait(1s)
   water = Water(tab)
-  lineup = Lineup(16, water.extent())
+  lineup = Lineup(16, water.ruler.extent())
   is_red = [-0.4, -0.55].map(across => {
     offset = Vector { x: across * lineup.cell.x, y: -6.0 }
     water.color_at(lineup.swimmer(0, still_age).tag_at + offset)

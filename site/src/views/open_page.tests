@@ -1,8 +1,8 @@
 import test_tabs { BrowserTab, css, role, wait }
 import ../eyesight { portrait }
 import ../players {
-  called_as, choice, counts, join, listed_page, listing, mended_listing, move_visit, muddled_calls,
-  muddled_listing, open_game, page_names, played_naively, rename, rename_page,
+  called_as, choice, click_at, counts, join, listed_page, listing, mended_listing, move_visit,
+  muddled_calls, muddled_listing, open_game, page_names, played_naively, rename, rename_page,
 }
 import ../rules/pond { Pond }
 
@@ -97,9 +97,7 @@ test "each click on the water goes back one step, from a join to the guess" {
     wait(1s)
 
     // The page is in a dialog, so the middle of the water can only be pointed at from there.
-    tab.point_at(css(".open-page"), -380.0, 300.0)
-    tab.pointer_down()
-    tab.pointer_up()
+    click_at(tab, css(".open-page"), -380.0, 300.0)
     expect tab.texts(css(".open-page h2")).join("") == heading
   }
 

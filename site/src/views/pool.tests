@@ -4,6 +4,7 @@ import ../art/rise { Rise, Swimmer, outline }
 import ../layout { heights, widths }
 import ../players { known_pond, make_guess, open_game, open_pond, played_perfectly }
 import ../roll_call { roll_call }
+import ../ruler { Ruler }
 import ../rules/markings { Markings }
 import ../rules/pond { Pond }
 import ../rules/survey { Survey }
@@ -27,19 +28,12 @@ test "a screen reader is told what the water shows, from the welcome to the verd
 }
 
 // Where the water and the two lines of the title are, in the window's pixels.
-data Layout { water: BoundingBox, title: List<BoundingBox> }
+data Layout { water: Ruler, title: List<BoundingBox> }
 
 fn Layout.new(tab: BrowserTab) -> Layout {
-  Layout {
-    water: tab.bounding_box(css("#pond")),
-    title: [tab.bounding_box(css("h1")), tab.bounding_box(css("h1 + p"))],
-  }
-}
-
-fn Layout.scale(self) -> F64 { pixels_a_unit(@water.width, @water.height) }
-
-fn Layout.extent(self) -> Vector {
-  Vector { x: @water.width, y: @water.height } / (2.0 * @scale())
+  water = Ruler(tab)
+  expect water.scale == pixels_a_unit(water.box.width, water.box.height)
+  Layout { water, title: [tab.bounding_box(css("h1")), tab.bounding_box(css("h1 + p"))] }
 }
 
 // A tag is taken to be as large as one with the longest name.
@@ -48,7 +42,7 @@ fn Layout.covers(self, fish: Markings, swimmer: Swimmer) -> Bool {
     ((x, y)) => swimmer.tag_at + Vector { x, y }
   )
   (outline(fish, swimmer.pose) + tag).any(point => {
-    at = Vector { x: @water.x, y: @water.y } + (point + @extent()) * @scale()
+    at = Vector { x: @water.box.x, y: @water.box.y } + @water.pixel_at(point)
     @title.any(line => line.x < at.x < line.x + line.width and line.y < at.y < line.y + line.height)
   })
 }
@@ -56,12 +50,13 @@ fn Layout.covers(self, fish: Markings, swimmer: Swimmer) -> Bool {
 // The flakes land all round the pond and in its middle, and the fish swim a full circle.
 fn Layout.covers_a_riser(self, pond: Pond, pinch: Int) -> Bool {
   fish = pond.feedings[pinch - 1]
+  extent = @water.extent()
   for spot in 0..9 {
-    thrown = Vector { x: @extent().x * F64(spot % 3 - 1), y: @extent().y * F64(spot / 3 - 1) }
+    thrown = Vector { x: extent.x * F64(spot % 3 - 1), y: extent.y * F64(spot / 3 - 1) }
     rise = Rise { pinch, fish, thrown, began: 0.0 }
     for age in 3..35 by 2 {
       for slot, number in fish {
-        if @covers(pond.fish[number], rise.swimmer(slot, F64(age), @extent())) { return true }
+        if @covers(pond.fish[number], rise.swimmer(slot, F64(age), extent)) { return true }
       }
     }
   }
@@ -70,7 +65,7 @@ fn Layout.covers_a_riser(self, pond: Pond, pinch: Int) -> Bool {
 }
 
 fn Layout.covered_in_lineup(self, fish: [Markings]) -> Int {
-  lineup = Lineup(fish.size, @extent())
+  lineup = Lineup(fish.size, @water.extent())
   List
     .filled_by(fish.size, place => place)
     .count(place => @covers(fish[place], lineup.swimmer(place, seconds_to_line_up)))
@@ -150,6 +145,6 @@ test "the fish at the surface are no smaller than they were" {
     (1920, 1080, 192.8),
   ] {
     tab.resize(width, height)
-    expect pixels <= 100.0 * Layout(tab).scale()
+    expect pixels <= 100.0 * Layout(tab).water.scale
   }
 }
