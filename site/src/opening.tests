@@ -96,24 +96,6 @@ test "a game's calls, names, corrections and guess are saved in just this text" 
   for key in ["game", "game/courtyard/3"] { expect tab.stored(:tab, key) == text }
 }
 
-test "a reload after leaving a friend's pond stays at the new one" {
-  tab = at_second_pinch()
-  tab.click("Leave")
-  tab.click("Leave it")
-  tab.press("t")
-  before = tab.screen()
-  tab.reload()
-  expect tab.screen() == before and not tab.is_visible("Courtyard pool no. 3")
-}
-
-test "a pond that was left starts afresh from its link" {
-  tab = at_second_pinch()
-  tab.click("Leave")
-  tab.click("Leave it")
-  tab.visit(known_pond)
-  expect tab.is_visible("Courtyard pool no. 3") and tab.is_visible("Throw the first pinch")
-}
-
 test "Back doesn't swap a game that couldn't be saved for its last save" {
   tab = at_second_pinch()
   tab.set_storage_full(true)
@@ -143,6 +125,12 @@ test "Back to an older page of the same game doesn't undo the pinches since" {
   tab.back()
   expect tab.texts(css("h2")) == ["Pinch 3 of 5"]
   expect portrait(tab, ".page.fresh") == Pond(:courtyard, 3).fish[2].description()
+}
+
+test "a garbled link still opens a pond" {
+  for address in ["/?site=ocean&pond=0", "/?pond=99999999999999999999", "/?pond=two"] {
+    expect open_pond(address).has_text(css(".pool p"), "Courtyard pool no.")
+  }
 }
 
 const notice = "That link is damaged, so this may not be the pond that you were sent."

@@ -1,7 +1,11 @@
-import random
+import random { Rng }
 import ../roll_call { Resident, Standing }
 import ../wording { letter }
-import ./pet_names { pet_names }
+import ./corrections { Correction }
+import ./pet_names { pet_name, pet_names }
+import ./pond { Pond, PondNumber, Site }
+import ./progress { restored }
+import ./survey { Survey }
 
 // What becomes of a name for page 0, in a notebook whose page 1 is "Zoë Blue".
 fn given(typed: Str) -> Text {
@@ -142,4 +146,88 @@ test "tidying a name again changes nothing" (picks: List<u8>, text: Text) {
   for typed in [text, picks.map(pick => parts[pick % 10]).join("")] {
     expect tidy_name(tidy_name(typed)) == tidy_name(typed)
   }
+}
+
+// A plain model of the names, written from the rules in README.md. It's told only which pages there
+// are.
+data Model { names: Map<PageNumber, Text> = Map() }
+
+fn Model.is_taken(self, name: Str) -> Bool {
+  @names.any((_, other) => other.lower_ascii() == name.lower_ascii())
+}
+
+// A page that has gone loses its name, and a new one gets a pet name that no page has.
+fn Model.follow(edit self, survey: Survey, place: Int) {
+  pages = survey.notebook.visits.map(visit => visit.page)
+    + survey.notebook.risers.filter_map(riser => riser.page)
+  @names.retain((page, _) => pages.has(page))
+  if pages.first_where(page => not @names.has(page)) is some(page) {
+    name = survey.notebook.name_of(page)
+    due = pet_name(survey.pond, place)
+    expect pet_names.has(name) and not @is_taken(name) and (name == due or @is_taken(due))
+    @names[page] = name
+  }
+}
+
+// Most of these names are ones that a page has, or is due to get.
+fn Model.rename_at_random(edit self, edit survey: Survey, edit rng: Rng) {
+  if @names.is_empty() { return }
+  page = @names.keys()[rng.below(@names.size)]
+  pet = pet_name(survey.pond, rng.below(pet_names.size))
+  name = [pet, pet.upper_ascii(), "Spot {rng.below(5)}", "", "Marmalade 2"][rng.below(5)]
+  others = Model { names: @names.filter((other, _) => other != page) }
+  is_allowed = 1 <= name.size <= 10 and not others.is_taken(name)
+  survey.rename(page, " {name} ") catch _ {
+    expect not is_allowed
+    return
+  }
+
+  expect is_allowed
+  @names[page] = name
+}
+
+test "names match a plain model through calls, corrections, Undo and saves" (
+  site: Site,
+  number: PondNumber,
+  seed: u16,
+) {
+  set_time_limit(3m)
+  var survey = Survey(Pond(site, number)), model = Model {}, rng = random.new(seed)
+  while survey.move_on() and survey.stage == :feeding {
+    while not survey.can_move_on() {
+      slot = rng.below(survey.notebook.risers.size)
+      page = survey.notebook.pages().get(rng.below(2 * survey.notebook.pages().size + 1))
+      survey.call(slot, page else survey.notebook.new_page(slot))
+      model.follow(survey, survey.notebook.new_page(slot))
+      model.rename_at_random(edit survey, edit rng)
+      expect survey.notebook.names.by_page == model.names
+    }
+
+    expect restored(survey) == survey
+  }
+
+  var earlier = List<Survey>(), corrections = 0
+  for _ in 0..30 {
+    before = copy survey
+    place = rng.below(survey.notebook.visits.size)
+    (from, to) =
+      (survey.notebook.visits[place].page, model.names.keys()[rng.below(model.names.size)])
+    choices = [Correction.join(from, to), :move(place, to), :move_to_new(place)]
+    if choices.get(rng.below(5)) is some(correction) {
+      survey.correct(correction) catch _ { continue }
+      corrections += 1
+      model.follow(survey, place)
+    } else {
+      model.rename_at_random(edit survey, edit rng)
+      expect survey.notebook.visits == before.notebook.visits
+      if model.names == before.notebook.names.by_page { continue }
+    }
+
+    expect survey.notebook.names.by_page == model.names and survey.times_corrected() == corrections
+    earlier.push(before)
+  }
+
+  expect restored(survey) == survey
+  for last in reverse earlier { expect survey.undo() and survey == last }
+  expect not survey.undo()
 }

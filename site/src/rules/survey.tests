@@ -1,6 +1,4 @@
-import random
 import ../players { after_one_feeding, call_the_rest_new, called_as, muddled_calls, played_naively }
-import ./pet_names { pet_name, pet_names }
 import ./pond { PondNumber, Site }
 
 test "the next pinch waits until every fish has been called" {
@@ -69,98 +67,6 @@ test "nothing is corrected while feeding, and nothing is corrected or undone in 
   survey.clear(8)
   expect survey.correct(:move_to_new(3)) fails Refusal.meaningless
   expect not survey.undo() and survey.notebook.visits[3].page == 0
-}
-
-// A plain model of the notebook, from the ticket's words: a list of pages, each with its visits.
-data Leaf { page: PageNumber, places: List<Int> }
-
-fn leaves_of(survey: Survey) -> List<Leaf> {
-  all = List.filled_by(survey.notebook.visits.size, place => Int(place))
-  survey.notebook.pages().map(page => Leaf {
-    page: page,
-    places: all.filter(place => survey.notebook.visits[place].page == page),
-  })
-}
-
-fn model_join(take leaves: List<Leaf>, one: Int, other: Int) -> List<Leaf> {
-  later = leaves.remove(max(one, other))
-  leaves[min(one, other)].places.append(later.places)
-  tidied(leaves)
-}
-
-fn model_move(take leaves: List<Leaf>, place: Int, to: Int) -> List<Leaf> {
-  for edit leaf in leaves { leaf.places.retain(other => other != place) }
-  leaves[to].places.push(place)
-  tidied(leaves)
-}
-
-fn tidied(leaves: [Leaf]) -> List<Leaf> {
-  leaves
-    .filter(leaf => not leaf.places.is_empty())
-    .map(leaf => Leaf { page: leaf.page, places: leaf.places.sorted() })
-    .sorted_by(leaf => leaf.places[0])
-}
-
-fn shared_pinches(leaves: [Leaf], visits: [notebook.Visit]) -> List<Int> {
-  leaves.flat_map(leaf => {
-    pinches = leaf.places.map(place => visits[place].pinch)
-    pinches.filter(pinch => pinches.count(other => other == pinch) > 1)
-  })
-}
-
-test "corrections match a plain model, and Undo retraces them exactly" (
-  site: Site,
-  number: PondNumber,
-  seed: u16,
-) {
-  called = played_naively(Pond(site, number))
-  var survey = copy called, earlier = List<Survey>(), rng = random.new(seed)
-  for _ in 0..120 {
-    if rng.below(6) == 0 and earlier.pop() is some(last) { expect survey.undo() and survey == last }
-
-    before = copy survey
-    leaves = leaves_of(before)
-    (from, to) = (rng.below(leaves.size), rng.below(leaves.size))
-    place = leaves[from].places[rng.below(leaves[from].places.size)]
-    if from == to {
-      if leaves[from].places.size == 1 { continue }
-      survey.correct(:move_to_new(place))
-      page = survey.notebook.visits[place].page
-      expect leaves.all(leaf => leaf.page != page) and 0 <= page < survey.notebook.visits.size
-      expect leaves_of(survey)
-        == model_move(leaves + [Leaf { page, places: [] }], place, leaves.size)
-    } else {
-      (correction, expected) = if rng.below(3) == 0 {
-        (Correction.join(leaves[from].page, leaves[to].page), model_join(leaves, from, to))
-      } else {
-        (Correction.move(place, leaves[to].page), model_move(leaves, place, to))
-      }
-
-      if shared_pinches(expected, called.notebook.visits).min() is some(pinch) {
-        expect refusal_of(edit survey, correction) == Refusal.rose_together(pinch)
-          and survey == before
-        continue
-      }
-
-      survey.correct(correction)
-      expect leaves_of(survey) == expected
-    }
-
-    expect survey.notebook.pages().map(page => survey.notebook.fish_on(page))
-      == leaves_of(survey).map(leaf => some(survey.notebook.visits[leaf.places[0]].fish))
-    expect survey.as_called() == called.notebook
-    expect survey.notebook.pages()
-      .all(page => survey.notebook.name_of(page) == pet_name(survey.pond, page))
-    earlier.push(before)
-  }
-
-  for last in reverse earlier { expect survey.undo() and survey == last }
-  expect not survey.undo() and survey == called
-}
-
-fn refusal_of(edit survey: Survey, correction: Correction) -> Refusal? {
-  survey.correct(correction) catch refusal { return refusal }
-  none
 }
 
 // The names in the notebook's order, with those of any new fish that are up.

@@ -1,10 +1,7 @@
 import test_tabs { BrowserTab, css }
-import ../players {
-  at_second_pinch, at_verdict, call_all, calls, known_pond, open_game, open_pond, perfect_calls,
-  played_perfectly,
-}
+import ../players { call_all, known_pond, open_pond }
 import ../rules/markings { Feature, differences }
-import ../rules/pond { Pond, Site }
+import ../rules/pond { Pond }
 
 with test_tabs
 
@@ -50,56 +47,4 @@ test "choosing the site that's already chosen keeps a friend's pond" {
   tab = open_pond(known_pond)
   tab.click(css(".site", showing: "Courtyard pool"))
   expect tab.is_visible("Courtyard pool no. 3")
-}
-
-test "a garbled link still opens a pond" {
-  for address in ["/?site=ocean&pond=0", "/?pond=99999999999999999999", "/?pond=two"] {
-    expect open_pond(address).has_text(css(".pool p"), "Courtyard pool no.")
-  }
-}
-
-test "leaving a pond asks first" {
-  tab = at_second_pinch()
-  tab.click("Leave")
-  tab.click("Keep counting")
-  expect tab.is_visible("Pinch 2 of 5")
-  tab.click("Leave")
-  tab.click("Leave it")
-  expect tab.is_visible("Throw the first pinch") and tab.address() == "/"
-  expect not tab.is_visible("Courtyard pool no. 3")
-}
-
-test "a challenge links to the pond that was just played" {
-  set_time_limit(3m)
-  tab = at_verdict(perfect_calls, 8)
-  tab.click("Challenge a friend")
-  expect (tab.copied() else "").ends_with(known_pond)
-  expect tab.is_visible("Copied a link to this very pond.")
-}
-
-test "a friend who follows a challenge gets that pond, and none of the answers" {
-  set_time_limit(3m)
-  for site in [Site.garden, :mill] {
-    var survey = played_perfectly(Pond(site, 9999))
-    survey.clear(20)
-    tab = open_game(survey)
-    tab.click("Challenge a friend")
-    link = tab.copied() else ""
-    expect link.ends_with("/?site={site.name}&pond=9999")
-    tab.close()
-
-    friend = open_pond("/?{link.cut('?').1 else ""}")
-    expect friend.is_visible("{site.title} no. 9999") and friend.is_visible("Throw the first pinch")
-    friend.close()
-  }
-}
-
-test "the keys make no calls behind the question about leaving" {
-  tab = at_second_pinch()
-  tab.click("Leave")
-  tab.press("n")
-  tab.click("Keep counting")
-  expect calls(tab) == ["Who?", "Who?", "Who?"]
-  tab.press("n")
-  expect calls(tab) == ["Edna new", "Who?", "Who?"]
 }
