@@ -3,7 +3,6 @@ import router
 import storage
 import widgets/toasts
 import ./art/scene { Scene }
-import ./art/tags { Tag }
 import ./art/vector { Vector }
 import ./opening {
   address_of, forget, game_at, is_address_damaged, opening_survey, random_number, save,
@@ -113,16 +112,6 @@ pub fn call(page: PageNumber) {
 }
 
 pub fn call_new() { call(@notebook.new_page(@selected)) }
-
-// A touch on a fish, on its tag or near the feeding picks out a fish, and one on open water throws
-// the next pinch.
-pub fn touch_water(spot: Vector, tags: [Tag]) {
-  if @scene.slot_near(spot, @survey.pond.fish, tags) is some(slot) {
-    select(slot)
-  } else {
-    move_on(spot: spot)
-  }
-}
 
 pub fn open_page(page: PageNumber) { @opened = page }
 

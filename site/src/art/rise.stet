@@ -1,11 +1,8 @@
 // How the fish move at one feeding. They spiral up to the flakes, circle them nose to tail, and
 // spiral away. Each position is a function of the time, so they can never drift into one another.
 import math { pi, tau }
-import ../rules/markings { Markings }
 import ./easing { ease, ease_out }
-import ./figure { Figure }
 import ./pose { Pose }
-import ./tags { Tag }
 import ./vector { Vector, polar }
 
 const orbit = 108.0
@@ -15,9 +12,6 @@ pub const seconds_to_dive = 0.7
 
 // Fish at the surface stay this close to the center of their feeding. A long tag may stick out.
 pub const reach = 222.0
-
-// A click this close to an edge is on it, since an edge is blurred, and moves during the click.
-const slack = 3.0
 
 // `fish` has the pond's numbers for those that rose, and `thrown` is where the flakes landed.
 pub data Rise { pinch: Int, fish: List<Int>, thrown: Vector, began: F64, ended: F64? = none }
@@ -30,23 +24,6 @@ pub fn Swimmer.middle(self) -> Vector { @pose.at - polar(@pose.heading, 35.0) }
 
 // A tag shows only once its fish is near the surface.
 pub fn Swimmer.tag_alpha(self) -> F64 { max(1.0 - 3.0 * @depth, 0.0) }
-
-// How far a point is from the nearest part of this fish, which is 0 on it.
-fn Swimmer.gap_to(self, point: Vector, markings: Markings) -> F64 {
-  figure = Figure(markings, flutter: @pose.flutter())
-  offset = point - @pose.at
-  in_its_frame = polar(offset.angle() - @pose.heading, offset.length() / @pose.size)
-  var gap = in_its_frame.gap_to_shape(figure.body.map(corner => @pose.bend(corner)))
-  for fin in figure.fins {
-    gap = min(gap, in_its_frame.gap_to_shape(fin.outline().map(corner => @pose.bend(corner))))
-  }
-
-  for eye in figure.eyes {
-    gap = min(gap, max((in_its_frame - @pose.bend(eye.center)).length() - eye.radius, 0.0))
-  }
-
-  gap * @pose.size
-}
 
 // The flakes drift out to open water, where the fish have room and no lily covers them.
 pub fn Rise.center(self, extent: Vector) -> Vector {
@@ -82,30 +59,4 @@ pub fn Rise.swimmer(self, slot: Int, clock: F64, extent: Vector) -> Swimmer {
 
 pub fn Rise.progress_of_dive(self, clock: F64) -> F64 {
   ease((clock - (@ended else clock)) / seconds_to_dive)
-}
-
-// The fish that a click here means: the one that it's on, or in the water among them, the nearest.
-// A tag counts as its fish. `fish` has the markings of everyone in the pond, and `tags` is by slot.
-pub fn Rise.slot_near(
-  self,
-  point: Vector,
-  fish: [Markings],
-  tags: [Tag],
-  clock: F64,
-  extent: Vector,
-) -> Int? {
-  swimmers = List.filled_by(@fish.size, slot => @swimmer(slot, clock, extent))
-  var gaps = List<(Int, F64)>()
-  for slot, number in @fish {
-    gaps.push((slot, swimmers[slot].gap_to(point, fish[number])))
-  }
-
-  for slot, tag in tags {
-    if swimmers[slot].tag_alpha() > 0.0 { gaps.push((slot, tag.gap_to(point))) }
-  }
-
-  // That's the order in which they're painted, so the last is on top, and wins a tie.
-  (nearest, gap) = try gaps.reversed().min_by(found => found.1)
-  is_on_it = gap <= slack and swimmers[nearest].depth < 1.0
-  if is_on_it or (point - @center(extent)).length() <= reach { nearest } else { none }
 }

@@ -1,10 +1,8 @@
 // Everything that's moving in the pond. The game never waits for it, so nothing here can change a
 // result.
-import ../rules/markings { Markings }
 import ../rules/survey { Survey }
 import ./easing { ease }
 import ./rise { Rise, seconds_to_dive }
-import ./tags { Tag }
 import ./vector { Vector }
 
 // `extent` is the distance from the pond's middle to its edges. A still scene is for someone who
@@ -32,10 +30,6 @@ pub fn Scene.advance(edit self, seconds: F64, is_still: Bool = false) {
 
 // The feeding whose fish haven't been sent down yet.
 pub fn Scene.current_rise(self) -> Rise? { @rises.last_where(rise => rise.ended is none) }
-
-pub fn Scene.slot_near(self, point: Vector, fish: [Markings], tags: [Tag]) -> Int? {
-  (try @current_rise()).slot_near(point, fish, tags, @clock, @extent)
-}
 
 // The pond's numbers for the fish that are up, in the order of their letters.
 pub fn Scene.fish_up(self) -> List<Int> { @current_rise()?.fish else [] }

@@ -1,6 +1,9 @@
 // The little labels that float beside fish.
 import browser
+import ../rules/notebook { Notebook }
+import ../wording { letter }
 import ./brush { Pen, fill, stroke }
+import ./scene { Scene }
 import ./vector { Vector }
 
 pub table TagStyle | background: Str | ink: Str  | edge: Str {
@@ -20,15 +23,26 @@ pub fn Tag.new(pen: Pen, text: Str, at: Vector, size: F64, room: F64) -> Tag {
   Tag { text, at, size, room, width, height }
 }
 
+// At a feeding, a wider tag would hide some of its fish's markings. The game's own names just fit.
+const widest_tag = 104.0
+
+// Each fish that's up is tagged with its letter until it's called, and then with its name. The
+// painting and the picking both use these, so a click finds a tag just where it's painted.
+pub fn riser_tags(pen: Pen, scene: Scene, notebook: Notebook) -> List<Tag> {
+  rise = scene.current_rise() else return []
+  var tags = List<Tag>()
+  for slot, riser in notebook.risers {
+    text = if riser.page is some(page) { notebook.name_of(page) } else { "{letter(slot)}" }
+    at = rise.swimmer(slot, scene.clock, scene.extent).tag_at
+    tags.push(Tag(pen, text, at, 18.0, widest_tag))
+  }
+
+  tags
+}
+
 fn set_font(pen: Pen, size: F64) { pen.font = "600 {size.round()}px system-ui, sans-serif" }
 
-fn Tag.edge_width(self) -> F64 { @size / 12.0 }
-
-// How far a point is from the tag, which is 0 on it.
-pub fn Tag.gap_to(self, point: Vector) -> F64 {
-  to_end = Vector { x: (@width - @height) / 2.0 }
-  max(point.gap_to_line(@at - to_end, @at + to_end) - (@height + @edge_width()) / 2.0, 0.0)
-}
+pub fn Tag.edge_width(self) -> F64 { @size / 12.0 }
 
 pub fn paint_tag(pen: Pen, tag: Tag, style: TagStyle) {
   Tag { text, at, size, room, width, height } = tag

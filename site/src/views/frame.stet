@@ -7,14 +7,10 @@ import ../art/lilies { paint_lilies }
 import ../art/lineup { Lineup, seconds_to_line_up }
 import ../art/lurkers { paint_lurkers }
 import ../art/scene { Scene }
-import ../art/tags { Tag, TagStyle, paint_tag }
+import ../art/tags { Tag, TagStyle, paint_tag, riser_tags }
 import ../art/water { paint_shimmer, paint_water }
 import ../game
 import ../roll_call { Resident }
-import ../wording { letter }
-
-// At a feeding, a wider tag would hide some of its fish's markings. The game's own names just fit.
-const widest_tag = 104.0
 
 pub fn paint_frame(pen: Pen, scene: Scene) {
   Scene { clock, extent, .. } = scene
@@ -30,29 +26,15 @@ pub fn paint_frame(pen: Pen, scene: Scene) {
 
   paint_shimmer(pen, extent, clock)
   paint_lilies(pen, extent, clock, scene.clarity())
-  paint_letters(pen, scene)
+  paint_riser_tags(pen, scene)
   if scene.cleared_at is some(start) {
     paint_lineup(pen, Lineup(game.residents.size, extent), clock - start)
   }
 }
 
-// The tags of the fish that are up, which a click has to find just where they're painted.
-pub fn riser_tags(pen: Pen, scene: Scene) -> List<Tag> {
-  rise = scene.current_rise() else return []
-  var tags = List<Tag>()
-  for slot, riser in game.notebook.risers {
-    text = if riser.page is some(page) { game.notebook.name_of(page) } else { "{letter(slot)}" }
-    tags.push(
-      Tag(pen, text, rise.swimmer(slot, scene.clock, scene.extent).tag_at, 18.0, widest_tag)
-    )
-  }
-
-  tags
-}
-
-fn paint_letters(pen: Pen, scene: Scene) {
+fn paint_riser_tags(pen: Pen, scene: Scene) {
   rise = scene.current_rise() else return
-  for slot, tag in riser_tags(pen, scene) {
+  for slot, tag in riser_tags(pen, scene, game.notebook) {
     pen.global_alpha = rise.swimmer(slot, scene.clock, scene.extent).tag_alpha()
     paint_tag(pen, tag, if slot == game.selected { :bright } else { :plain })
   }

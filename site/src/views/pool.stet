@@ -1,10 +1,12 @@
 // The pond itself: a canvas for the bed, under one for everything that moves.
 import browser
 import ../art/brush { Pen, keep_painted }
+import ../art/picking { picked_slot }
+import ../art/tags { riser_tags }
 import ../art/vector { Vector }
 import ../art/water { paint_bed }
 import ../game
-import ./frame { paint_frame, riser_tags }
+import ./frame { paint_frame }
 import ./presses { OnceArea }
 
 pub view Pool() {
@@ -46,10 +48,18 @@ fn lay_bed(canvas: HTMLCanvasElement) {
   paint_bed(pen, F64(canvas.width), F64(canvas.height))
 }
 
+// A touch on a fish, on its tag or near the feeding picks out a fish, and one on open water throws
+// the next pinch.
 fn touch(event: PointerEvent) {
   pen = document.element("canvas#pond").get_context("2d") else return
   offset = Vector { x: event.x - event.width / 2.0, y: event.y - event.height / 2.0 }
-  game.touch_water(offset / pixels_a_unit(event.width, event.height), riser_tags(pen, game.scene))
+  spot = offset / pixels_a_unit(event.width, event.height)
+  tags = riser_tags(pen, game.scene, game.notebook)
+  if picked_slot(game.scene, spot, game.survey.pond.fish, tags) is some(slot) {
+    game.select(slot)
+  } else {
+    game.move_on(spot: spot)
+  }
 }
 
 fn animate(canvas: HTMLCanvasElement) {
