@@ -1,5 +1,6 @@
 // Lists the whole pond, for when the water has cleared.
 import ./rules/album { pages_of }
+import ./rules/notebook { Notebook }
 import ./rules/survey { Survey }
 
 // A fish with one page is `known`, or `confused` if it went by other fish's names as well. One with
@@ -29,7 +30,9 @@ pub fn roll_call(survey: Survey) -> List<Resident> {
   }
 
   // No fish is listed under another's name, or said to be mistaken if it has one of its own.
-  claim every resident in result { is_rightly_named(survey, resident.fish, resident.standing) }
+  claim every resident in result {
+    is_rightly_named(survey.notebook, resident.fish, resident.standing)
+  }
 
   // No fish is said to have been counted more or fewer times than it has pages.
   claim every resident in result {
@@ -50,8 +53,8 @@ pub fn roll_call(survey: Survey) -> List<Resident> {
 
   var residents = List.filled_by(survey.pond.fish.size, fish => Resident {
     fish,
-    standing: standing_of(survey, fish),
-    pinches: pinches_of(survey, fish),
+    standing: standing_of(survey.notebook, fish),
+    pinches: pinches_of(survey.notebook, fish),
   })
 
   residents.sort_by(
@@ -61,26 +64,24 @@ pub fn roll_call(survey: Survey) -> List<Resident> {
   residents
 }
 
-fn pinches_of(survey: Survey, fish: Int) -> List<Int> {
+fn pinches_of(notebook: Notebook, fish: Int) -> List<Int> {
   claim every pinch: Int {
     result.has(pinch)
-      == (any visit in survey.notebook.visits { visit.fish == fish and visit.pinch == pinch })
+      == (any visit in notebook.visits { visit.fish == fish and visit.pinch == pinch })
   }
 
-  survey.notebook.visits.filter(visit => visit.fish == fish).map(visit => visit.pinch)
+  notebook.visits.filter(visit => visit.fish == fish).map(visit => visit.pinch)
 }
 
-spec fn is_rightly_named(survey: Survey, fish: Int, standing: Standing) -> Bool {
+spec fn is_rightly_named(notebook: Notebook, fish: Int, standing: Standing) -> Bool {
   match standing {
     :unseen => true
-    :known(name) | :confused(name) | :recounted(name, _) => any page in survey.notebook.pages() {
-      survey.notebook.fish_on(page) == fish and name == survey.notebook.name_of(page)
+    :known(name) | :confused(name) | :recounted(name, _) => any page in notebook.pages() {
+      notebook.fish_on(page) == fish and name == notebook.name_of(page)
     }
-    :mistaken(name) => (every page in survey.notebook.pages() {
-      survey.notebook.fish_on(page) != fish
-    })
-      and (any visit in survey.notebook.visits {
-        visit.fish == fish and name == survey.notebook.name_of(visit.page)
+    :mistaken(name) => (every page in notebook.pages() { notebook.fish_on(page) != fish })
+      and (any visit in notebook.visits {
+        visit.fish == fish and name == notebook.name_of(visit.page)
       })
   }
 }
@@ -94,20 +95,17 @@ spec fn tells_of(standing: Standing, pages: Int) -> Bool {
   }
 }
 
-fn standing_of(survey: Survey, fish: Int) -> Standing {
-  claim (result == :unseen) == (every visit in survey.notebook.visits { visit.fish != fish })
-  claim is_rightly_named(survey, fish, result)
-  claim tells_of(
-    result,
-    survey.notebook.pages().count(page => survey.notebook.fish_on(page) == fish),
-  )
+fn standing_of(notebook: Notebook, fish: Int) -> Standing {
+  claim (result == :unseen) == (every visit in notebook.visits { visit.fish != fish })
+  claim is_rightly_named(notebook, fish, result)
+  claim tells_of(result, notebook.pages().count(page => notebook.fish_on(page) == fish))
 
-  called = pages_of(survey.notebook.visits, fish)
+  called = pages_of(notebook.visits, fish)
   first_called = called.first() else return :unseen
-  own_page = survey.notebook.pages().first_where(page => survey.notebook.fish_on(page) == fish)
-    else return :mistaken(survey.notebook.name_of(first_called))
-  name = survey.notebook.name_of(own_page)
-  times = survey.notebook.times_counted(fish)
+  own_page = notebook.pages().first_where(page => notebook.fish_on(page) == fish)
+    else return :mistaken(notebook.name_of(first_called))
+  name = notebook.name_of(own_page)
+  times = notebook.times_counted(fish)
   if times > 1 { return :recounted(name, times) }
   if called.size > 1 { :confused(name) } else { :known(name) }
 }

@@ -10,9 +10,14 @@ pub data Split { key fish: Int, pages: List<PageNumber> }
 // One page that has the visits of several fish, which were counted as one.
 pub data Merge { key page: PageNumber, fish: List<Int> }
 
-// `perfect` is the estimate if every fish had been recognized, and `notebook` is what the same
+// `perfect` is the estimate if every fish had been recognized, and `by_notebook` is what the same
 // method makes of the player's own calls.
-pub data Album { splits: List<Split>, merges: List<Merge>, perfect: Estimate, notebook: Estimate }
+pub data Album {
+  splits: List<Split>,
+  merges: List<Merge>,
+  perfect: Estimate,
+  by_notebook: Estimate,
+}
 
 pub fn Album.new(visits: [Visit]) -> Album {
   // Every fish that's on two pages is shown, and so is every page that has two fish.
@@ -41,13 +46,13 @@ pub fn Album.new(visits: [Visit]) -> Album {
   claim result.perfect == estimate(true_feedings(visits))
   claim result.perfect.seen == Set.of(visits.map(visit => visit.fish)).size
   claim result.perfect.best >= Set.of(visits.map(visit => visit.fish)).size
-  claim result.notebook.seen == Set.of(visits.map(visit => visit.page)).size
+  claim result.by_notebook.seen == Set.of(visits.map(visit => visit.page)).size
 
   Album {
     splits: find_splits(visits),
     merges: find_merges(visits),
     perfect: estimate(true_feedings(visits)),
-    notebook: estimate(by_pinch(visits, visit => visit.page)),
+    by_notebook: estimate(by_pinch(visits, visit => visit.page)),
   }
 }
 

@@ -11,26 +11,26 @@ fn visits_of(feedings: List<List<(Int, PageNumber)>>) -> List<Visit> {
 test "perfect calls leave nothing to show, and the two estimates agree" {
   album = Album(visits_of([[(7, 0), (8, 1), (9, 2)], [(8, 1), (9, 2), (4, 5)]]))
   expect album.splits.is_empty() and album.merges.is_empty()
-  expect album.perfect.best == 4 and album.notebook == album.perfect
+  expect album.perfect.best == 4 and album.by_notebook == album.perfect
 }
 
 test "a fish that's taken for a newcomer is counted twice, which inflates the notebook" {
   album = Album(visits_of([[(7, 0), (8, 1), (9, 2)], [(8, 3), (9, 2), (4, 5)]]))
   expect album.splits == [Split { fish: 8, pages: [1, 3] }] and album.merges.is_empty()
-  expect album.perfect.best == 4 and album.notebook.best == 8
+  expect album.perfect.best == 4 and album.by_notebook.best == 8
 }
 
 test "a newcomer that's taken for a regular is merged with it, which shrinks the notebook" {
   album = Album(visits_of([[(7, 0), (8, 1), (9, 2)], [(8, 1), (9, 2), (4, 0)]]))
   expect album.merges == [Merge { page: 0, fish: [7, 4] }] and album.splits.is_empty()
-  expect album.perfect.best == 4 and album.notebook.best == 3
+  expect album.perfect.best == 4 and album.by_notebook.best == 3
 }
 
 test "swapping two regulars splits and merges both, though the counts come out the same" {
   album = Album(visits_of([[(7, 0), (8, 1)], [(7, 1), (8, 0)]]))
   expect album.splits == [Split { fish: 7, pages: [0, 1] }, Split { fish: 8, pages: [1, 0] }]
   expect album.merges == [Merge { page: 0, fish: [7, 8] }, Merge { page: 1, fish: [8, 7] }]
-  expect album.notebook == album.perfect
+  expect album.by_notebook == album.perfect
 }
 
 test "visits are grouped by their pinch" {

@@ -10,7 +10,7 @@ pub fn can_call(notebook: Notebook, slot: Int, page: PageNumber) -> Bool {
     == (0 <= slot < notebook.risers.size and (is_known or page == notebook.new_page(slot)))
 
   0 <= slot < notebook.risers.size
-    and (page == notebook.new_page(slot) or notebook.times_seen(page) > 0)
+    and (page == notebook.new_page(slot) or notebook.visit_count(page) > 0)
 }
 
 // Says who the riser in this slot is. If another had been given that page, it goes back to being

@@ -69,6 +69,7 @@ pub spec fn has_no_clash(visits: [Visit]) -> Bool {
   }
 }
 
+// Each visit either began its page, or went on one that an earlier visit began.
 pub spec fn are_calls(visits: [Visit]) -> Bool {
   every place, visit in visits { visit.page <= place and is_page(visits, visit.page) }
 }
@@ -121,7 +122,7 @@ pub spec fn first_visit(visits: [Visit], page: PageNumber) -> Int {
 
 pub fn Notebook.name_of(self, page: PageNumber) -> Text { @names.by_page[page] }
 
-pub fn Notebook.times_seen(self, page: PageNumber) -> Int {
+pub fn Notebook.visit_count(self, page: PageNumber) -> Int {
   @visits.count(visit => visit.page == page)
 }
 

@@ -63,7 +63,7 @@ fn muddled_save(corrections: Str) -> Survey {
 }
 
 // This text is in the format of the first version that had corrections, so leave it as it is.
-test "a save keeps its corrections, their names and what Undo can take back" {
+test "a save keeps its corrections, their pages and what Undo can take back" {
   var survey = muddled_save(`{"join":[10,3]},{"move_to_new":0},{"move":[4,4]},{"move_to_new":12}`)
   expect survey.notebook.visits.map(visit => visit.page)
     == [4, 1, 2, 3, 4, 2, 6, 2, 8, 2, 3, 6, 12, 0]

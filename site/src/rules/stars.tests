@@ -2,7 +2,7 @@ import ./album { Merge, Split }
 import ./estimate { Estimate }
 
 const supported = Estimate { seen: 8, best: 10, low: 9, high: 12 }
-const flawless = Album { splits: [], merges: [], perfect: supported, notebook: supported }
+const flawless = Album { splits: [], merges: [], perfect: supported, by_notebook: supported }
 
 test "a guess is plausible anywhere in the range, or if it's right" {
   expect [8, 9, 12, 13, 14].map(guess => stars_earned(flawless, 14, guess).size) == [1, 2, 2, 1, 3]

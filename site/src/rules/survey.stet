@@ -41,7 +41,7 @@ pub type Survey {
   claim every visit in @notebook.visits {
     visit.pinch < feedings_over(@pinches_thrown, @notebook.risers)
   }
-  // So does any that Undo can bring back.
+  // Any notebook that Undo can bring back has the same visits.
   claim every revision in @revisions {
     are_same_visits(revision.before.visits, @notebook.visits) and revision.before.risers.is_empty()
   }

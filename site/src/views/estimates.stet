@@ -21,10 +21,10 @@ pub view Evidence(guess: Int) {
     if not (game.album.perfect.low <= game.survey.pond.fish.size <= game.album.perfect.high) {
       <p>"So these visits were misleading, as they are in about one pond in four."</p>
     }
-    if game.album.notebook != game.album.perfect {
+    if game.album.by_notebook != game.album.perfect {
       <p>
-        "Your notebook had {game.album.notebook.seen} fish, from which the same method gives "
-        "{capped(game.album.notebook.best)}."
+        "Your notebook had {game.album.by_notebook.seen} fish, from which the same method gives "
+        "{capped(game.album.by_notebook.best)}."
       </p>
     }
   </section>

@@ -11,7 +11,7 @@ pub view GuessForm() {
   var typing = Typing()
   live guess = read_guess(@typed)
   live pages = game.notebook.pages()
-  live met_once = @pages.count(page => game.notebook.times_seen(page) == 1)
+  live met_once = @pages.count(page => game.notebook.visit_count(page) == 1)
   live corrections = game.survey.times_corrected()
 
   // From an empty field, the buttons count up or down from the notebook.

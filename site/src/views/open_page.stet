@@ -87,7 +87,7 @@ view Matching(page: PageNumber, subject: Subject, on.cancel) {
         }
       </h2>
       <div class="row">
-        if subject is :visit(place) and game.notebook.times_seen(page) > 1 {
+        if subject is :visit(place) and game.notebook.visit_count(page) > 1 {
           <OnceButton on.press={attempt(:move_to_new(place))}>
             <Icon name={icons.plus}/>"New page"
           </OnceButton>

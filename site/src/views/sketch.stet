@@ -24,7 +24,7 @@ pub view Sketch(fish: Int, page: PageNumber) {
 // A page as it's listed once the feeding is over.
 pub view PageSummary(page: PageNumber) {
   <Sketch fish={fish_shown(page)} page={page}/>
-  <small>{game.notebook.times_seen(page).with_noun("visit", "visits")}</small>
+  <small>{game.notebook.visit_count(page).with_noun("visit", "visits")}</small>
 }
 
 pub fn fish_shown(page: PageNumber) -> Int {
