@@ -1,7 +1,7 @@
 import test_tabs { BrowserTab, TestColor, css, wait }
 import ./art/vector { polar }
 import ./players {
-  at_guess, at_second_pinch, at_verdict, calls, known_pond, muddled_calls, open_pond,
+  at_guess, at_second_pinch, at_verdict, calls, known_pond, muddled_calls, open_pond, page_of,
 }
 
 with test_tabs
@@ -86,6 +86,25 @@ test "a whole feeding can be played from the keyboard" {
   for key in ["c", "n"] { tab.press(key) }
   tab.press_in(css(".page.known:first-child"), "enter")
   expect calls(tab) == ["Biscuit returning", "Who?", "Toast new"]
+}
+
+test "the short game in README.md goes as it says" {
+  set_time_limit(3m)
+  tab = open_pond(known_pond)
+  steps = "T N N N  T N Biscuit Miso  T N Miso N  T Miso Noodle  T Yoyo Miso N  T 8 Enter"
+  for step in steps.words() {
+    is_key = step.size == 1 or step == "Enter"
+    if is_key { tab.press(step.lower_ascii()) } else { tab.click(page_of(step)) }
+  }
+
+  expect tab.texts(css("#outcome > *"))
+    == ["There were 8 goldfish.", "You said 8, which is exactly right! 2 of them never rose."]
+  expect tab.texts(css(".figures dd")) == ["8", "6", "8"]
+  expect tab.texts(css(".stars .earned")) == ["A plausible guess", "Exactly right"]
+  expect tab.texts(css(".mix-up :is(h4, p)"))
+    == ["One fish, counted twice", "It went by Noodle and Edna."]
+  expect tab.texts(css(".everyone b"))[..6]
+    == ["Biscuit", "Noodle ×2", "Miso", "Yoyo", "Greta", "Bubbles"]
 }
 
 test "random clicking and typing never breaks the page" {
