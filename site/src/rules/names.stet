@@ -73,7 +73,7 @@ pub fn Names.keep_only(edit self, stays: pure fn(PageNumber) -> Bool) {
 pub fn tidy_name(typed: Str) -> Text {
   var characters = List<Str>()
   for character in unicode.graphemes(typed) {
-    if not visible(character).is_empty() { characters.push(character) }
+    if character.chars.any(is_visible) { characters.push(character) }
   }
 
   first = characters.find_where(has_ink) else return ""
@@ -81,7 +81,9 @@ pub fn tidy_name(typed: Str) -> Text {
   unicode.nfc(characters[first..=last].join(""))
 }
 
-fn has_ink(character: Str) -> Bool { not words_in(character).is_empty() }
+fn has_ink(character: Str) -> Bool {
+  character.chars.any(point => is_visible(point) and not point.is_space())
+}
 
 // Two names are the same if they have the same words, but for their capitals in any alphabet.
 pub fn gist(name: Str) -> Text { unicode.name_key(words_in(name)) }
@@ -116,14 +118,16 @@ fn without_blanks(name: Str) -> Text {
   marks
 }
 
-// The one way in which a name is read: its words, with nothing invisible, and a space between each.
+// Every comparison starts here, from the words with nothing invisible and one space between each.
 fn words_in(text: Str) -> Text { unicode.words(visible(text)).join(" ") }
 
 fn visible(text: Str) -> Text {
   var kept = ""
   for point in text.chars {
-    if not unicode.is_default_ignorable(point) { kept.push_char(point) }
+    if is_visible(point) { kept.push_char(point) }
   }
 
   kept
 }
+
+fn is_visible(point: Char) -> Bool { not unicode.is_default_ignorable(point) }
