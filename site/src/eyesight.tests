@@ -99,7 +99,7 @@ pub fn Specimen.appearance(self) -> Text {
 }
 
 fn Specimen.read(self, coat: Coat, shade: Shade) -> Markings? {
-  is_round = try @has_pair(Vector { x: 54.0, y: 21.0 }, visit => visit != :background)
+  is_round = try @has_pair(Vector { x: 54.0, y: 21.0 }, seen => seen != :background)
   fin_tip =
     Vector { x: 25.0, y: if is_round { 18.5 } else { 12.0 } } + polar(0.85 - @pose.flutter(), 38.0)
 
@@ -115,9 +115,9 @@ fn Specimen.read(self, coat: Coat, shade: Shade) -> Markings? {
     rump: try @patch_at(Vector { x: 81.0 }, shade),
     tips: try @patch_at(tail_root + polar(angle, reach), shade),
     tail,
-    fins: if try @has_pair(fin_tip, visit => visit != :background) { :long } else { :short },
+    fins: if try @has_pair(fin_tip, seen => seen != :background) { :long } else { :short },
     build: if is_round { :round } else { :slim },
-    eyes: if try @has_pair(pupil, visit => visit == :black) { :bulging } else { :small },
+    eyes: if try @has_pair(pupil, seen => seen == :black) { :bulging } else { :small },
   }
 }
 

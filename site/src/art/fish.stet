@@ -2,9 +2,9 @@
 // in each.
 import browser
 import ../rules/markings { Build, Coat, Markings, Patch }
-import ./brush { Pen, add_curve, disc, fill, stroke, trace_smooth }
 import ./color { Color, rgb }
 import ./figure { Eye, Figure, Fin, half_width }
+import ./brush { Pen, add_curve, disc, fill, stroke, trace_smooth }
 import ./pose { Pose }
 import ./vector { Vector }
 
